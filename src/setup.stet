@@ -15,3 +15,30 @@ pub data Setup is Json {
 }
   where min_nodes <= nodes, "min_nodes can't be more than nodes",
     lattice.volume(grid) % nodes == 0, "the grid can't be cut into that many equal blocks"
+
+// Whether a node with this much memory can hold one of `blocks` equal blocks.
+pub fn Setup.fits(self, blocks: BlockCount, memory: PositiveBytes) -> Bool {
+  claim result == (lattice.volume(@grid) / blocks * @bytes_per_point <= memory)
+
+  lattice.volume(@grid) / blocks <= memory / @bytes_per_point
+}
+
+// Whether nodes with these memories can share the grid as `blocks` equal blocks.
+pub spec fn Setup.can_use(self, blocks: BlockCount, memories: [PositiveBytes]) -> Bool {
+  lattice.volume(@grid) % blocks == 0 and memories.count(memory => @fits(blocks, memory)) >= blocks
+}
+
+// The most blocks, from `fewest` up to `nodes`, that nodes with these memories can take.
+pub fn Setup.largest_size(self, fewest: BlockCount, memories: [PositiveBytes]) -> BlockCount? {
+  claim if result is some(size) { fewest <= size <= @nodes and @can_use(size, memories) }
+  claim every size in fewest..=@nodes {
+    if @can_use(size, memories) { result is some(chosen) and chosen >= size }
+  }
+
+  points = lattice.volume(@grid)
+  for size in reverse fewest..min(@nodes, memories.size) + 1 {
+    if points % size == 0 and memories.count(memory => @fits(size, memory)) >= size { return size }
+  }
+
+  none
+}

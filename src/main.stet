@@ -7,11 +7,13 @@ import server/config
 import server/http
 import server/saved_state
 import ./access
+import ./node_routes
 import ./operator_routes
 import ./state { database }
 
 fn add_routes(edit router: http.Router<Text>) {
   operator_routes.add_routes(edit router)
+  node_routes.add_routes(edit router)
   router.health("/healthz", () => true)
 }
 

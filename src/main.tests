@@ -1,5 +1,6 @@
 // These tests run the real server on a simulated network, disk and clock.
-import server/scenarios { TestClient, anonymous, as_user }
+import json
+import server/scenarios { Reply, TestClient, anonymous, as_user, kill, start }
 
 with scenarios
 
@@ -19,10 +20,34 @@ fn setup_json(nodes: Int, min_nodes: Int = 1) -> Text {
     + "\"nodes\":{nodes},\"min_nodes\":{min_nodes}}"
 }
 
+// A simulation, as the nodes that have its key see it.
+type Job { path: Text, client: TestClient }
+
+fn create(nodes: Int, min_nodes: Int = 1) -> Job {
+  reply = operator().post("/simulations", setup_json(nodes, min_nodes))
+  Job {
+    path: "/simulations/{reply.text_at("id")}",
+    client: as_user("node").with_header("authorization", "Bearer {reply.text_at("node_key")}"),
+  }
+}
+
+// A node's rack is the first letter of its name.
+fn Job.check_in(self, name: Str, memory: Int = 2048, boot: Str = "first") -> Reply {
+  body = json.object()
+    .put("boot", boot)
+    .put("rack", name[..1])
+    .put("address", "{name}:7000")
+    .put("memory", memory)
+  @client.put("{@path}/nodes/{name}", body.finish())
+}
+
+fn Job.orders(self, name: Str) -> Reply { @client.get("{@path}/nodes/{name}") }
+
 test "only an operator can create a simulation" {
   with_server(() => {
     expect anonymous().post("/simulations", setup_json(4)).status() == 401
     expect operator().post("/simulations", setup_json(4)).status() == 201
+    expect create(4).client.post("/simulations", setup_json(4)).status() == 403
   })
 }
 
@@ -36,5 +61,32 @@ test "a setup that could never be arranged is refused" {
       expect operator().post("/simulations", setup_json(4).replace("4,4,4,32", grid)).status()
         == 400
     }
+  })
+}
+
+test "a node checks in and waits, and a crash doesn't forget it" {
+  with_server(() => {
+    job = create(4)
+    expect job.check_in("a1").text_at("order") == "wait"
+    expect job.check_in("a2", memory: 0).status() == 400
+    kill()
+    start([])
+    expect job.orders("a1").text_at("order") == "wait"
+    expect job.orders("a2").status() == 404
+  })
+}
+
+test "a key only works for its own simulation, and an operator can't speak for a node" {
+  with_server(() => {
+    (job, other) = (create(4), create(4))
+    _ = job.check_in("a1")
+    intruder = Job { ..job, client: other.client }
+    expect intruder.check_in("a2").status() == 403 and intruder.orders("a1").status() == 403
+
+    watcher = Job { ..job, client: operator() }
+    expect watcher.check_in("a2").status() == 403 and watcher.orders("a1").status() == 200
+
+    stranger = Job { ..job, client: anonymous().with_header("authorization", "Bearer a-guess") }
+    expect stranger.check_in("a2").status() == 401 and stranger.orders("a1").status() == 401
   })
 }

@@ -1,0 +1,32 @@
+// The routes that nodes call.
+import json { Json }
+import server/http { Request }
+import server/verbs { Verbs }
+import ./access { KeyHolder, Participant }
+import ./coordinator
+import ./orders { Orders }
+import ./setup { Label, PositiveBytes }
+import ./state { database, Node }
+
+// These writes don't store their replies for an idempotency key, since a stored order could be out
+// of date when it's repeated. Each can safely be sent twice as it is.
+pub fn add_routes(edit router: http.Router<Text>) {
+  router.write("PUT /simulations/:id/nodes/:name", check_in)
+  router.read("GET /simulations/:id/nodes/:name", show)
+}
+
+fn current_orders(request: Request, id: Str, name: Str) -> Orders {
+  database.read(request, state => orders.for_node(state, id, name))
+}
+
+fn show(_: Participant, request: Request, id: Str, name: Label) -> Orders {
+  current_orders(request, id, name)
+}
+
+data CheckIn is Json { boot: Label, rack: Label, address: Label, memory: PositiveBytes }
+
+fn check_in(caller: KeyHolder, request: Request, id: Str, name: Label, body: CheckIn) -> Orders {
+  node = Node { boot: body.boot, rack: body.rack, address: body.address, memory: body.memory }
+  database.change(caller.by, (state, _) => coordinator.check_in(edit state, id, name, node))
+  current_orders(request, id, name)
+}

@@ -1,7 +1,11 @@
 // Every change to a simulation's nodes and arrangement. These functions use no ports, and each runs
 // inside one change to the store, which saves nothing if it fails.
 import error
-import ./state { Node, State }
+import ./arrangement { Arrangement }
+import ./lattice { BlockCount }
+import ./placement { Candidate, Plan }
+import ./setup { Setup }
+import ./state { Node, Obstacle, State }
 
 const max_nodes = 8192
 
@@ -11,5 +15,52 @@ pub fn check_in(edit state: State, id: Str, name: Str, node: Node) {
     fail error.conflict("A simulation can have {max_nodes} nodes.", code: "too_many_nodes")
   }
 
+  // A member that comes back as a different process has lost its block's contents.
+  is_broken = state.block_of(id, name) is not none and state.nodes.get((id, name)) != node
   state.nodes.put((id, name), node)
+  settle(edit state, id, is_broken)
+}
+
+// Makes the simulation's arrangement the one that its nodes now call for. `is_broken` says that a
+// member of the current one has been lost.
+fn settle(edit state: State, id: Str, is_broken: Bool) {
+  simulation = state.simulation(id)
+  setup = simulation.setup
+  current = simulation.arrangement()
+
+  // The first arrangement waits for a full set of nodes.
+  fewest = if simulation.last_number == 0 { setup.nodes } else { setup.min_nodes }
+  memories = state.nodes.all().under(id).map(row => row.value().memory)
+  blocks = setup.largest_size(fewest, memories) else return halt(edit state, id, :too_few_nodes)
+  if not is_broken and current is some(proposed) and proposed.layout.blocks() == blocks { return }
+
+  propose(edit state, id, placement.place(setup.grid, blocks, candidates(state, id, setup, blocks)))
+}
+
+// The nodes that can hold one of this many blocks.
+fn candidates(state: State, id: Str, setup: Setup, blocks: BlockCount) -> List<Candidate> {
+  var found = List<Candidate>()
+  for row in state.nodes.all().under(id) {
+    node = row.value()
+    if setup.fits(blocks, node.memory) {
+      found.push(Candidate { name: row.key().1, rack: node.rack })
+    }
+  }
+
+  found
+}
+
+fn propose(edit state: State, id: Str, plan: Plan) {
+  _ = state.seats.remove_range(:under(id))
+  for block, name in plan.members { state.seats.insert((id, block), name) }
+
+  var simulation = state.simulation(id)
+  simulation.last_number += 1
+  simulation.phase = :arranged(Arrangement(simulation.last_number, plan.layout))
+  state.simulations.put(id, simulation)
+}
+
+fn halt(edit state: State, id: Str, reason: Obstacle) {
+  _ = state.seats.remove_range(:under(id))
+  _ = state.simulations.update(id, simulation => { simulation.phase = :waiting(reason) })
 }

@@ -90,3 +90,35 @@ test "a key only works for its own simulation, and an operator can't speak for a
     expect stranger.check_in("a2").status() == 401 and stranger.orders("a1").status() == 401
   })
 }
+
+fn Job.check_in_all(self, names: [Str]) {
+  for name in names { expect @check_in(name).status() == 200 }
+}
+
+test "once enough nodes with enough memory are in, each learns its block and neighbors" {
+  with_server(() => {
+    job = create(4)
+    job.check_in_all(["a1", "b1", "a2"])
+    expect job.check_in("c1", memory: 511).text_at("reason") == "too_few_nodes"
+    expect job.check_in("b2", memory: 512).text_at("order") == "load"
+    expect job.orders("c1").text_at("order") == "spare"
+
+    orders = job.orders("a1")
+    expect orders.int_at("arrangement") == 1 and orders.json_at("shape") == "[1,1,1,4]"
+    expect orders.json_at("region") == `{"origin":[0,0,0,0],"size":[4,4,4,8]}`
+    expect orders.int_at("neighbors.size") == 8 and orders.text_at("neighbors.0.node") == "a1"
+    expect orders.json_at("neighbors.6")
+      == `{"direction":"+t","block":1,"node":"a2","address":"a2:7000","rack":"a"}`
+    expect orders.text_at("neighbors.7.node") == "b2"
+  })
+}
+
+test "a repeated check-in changes nothing, but a member's reboot makes a new arrangement" {
+  with_server(() => {
+    job = create(2)
+    job.check_in_all(["a1", "a2", "b1"])
+    expect job.check_in("a1").int_at("arrangement") == 1
+    expect job.check_in("b1", boot: "second").text_at("order") == "spare"
+    expect job.check_in("a1", boot: "second").int_at("arrangement") == 2
+  })
+}

@@ -1,13 +1,53 @@
 // What a node is told.
 import json { Json }
-import ./state { State }
+import ./arrangement { Arrangement }
+import ./lattice { Block, Direction, Extents, Region }
+import ./state { Obstacle, State }
 
-pub type Orders = wait(Wait)
+pub type Orders = wait(Wait) | spare | load(Assignment)
 pub Orders is Json { tag = :member("order") }
 
-pub data Wait { reason: Text }
+pub data Wait { reason: Obstacle }
+
+pub data Assignment {
+  arrangement: Int,
+  shape: Extents,
+  block: Block,
+  region: Region,
+  neighbors: List<Neighbor>,
+}
+
+pub data Neighbor { direction: Text, block: Block, node: Text, address: Text, rack: Text }
 
 pub fn for_node(state: State, id: Str, name: Str) -> Orders {
+  simulation = state.simulation(id)
   _ = state.node(id, name)
-  :wait(Wait { reason: "too_few_nodes" })
+  match simulation.phase {
+    :waiting(reason) => :wait(Wait { reason })
+    :arranged(arrangement) => {
+      block = state.block_of(id, name) else return :spare
+      :load(assignment(state, id, arrangement, block))
+    }
+  }
+}
+
+fn assignment(state: State, id: Str, arrangement: Arrangement, block: Block) -> Assignment {
+  layout = arrangement.layout
+  Assignment {
+    arrangement: arrangement.number,
+    shape: layout.shape,
+    block,
+    region: layout.region(block),
+    neighbors: Direction.all.map(direction => {
+      other = layout.neighbor(block, direction)
+      (name, node) = state.member(id, other)
+      Neighbor {
+        direction: direction.label,
+        block: other,
+        node: name,
+        address: node.address,
+        rack: node.rack,
+      }
+    }),
+  }
 }

@@ -2,10 +2,24 @@
 import error
 import server/saved_state { Tx }
 import server/store
+import ./arrangement { Arrangement }
+import ./invariants
+import ./lattice { Block }
 import ./setup { Label, PositiveBytes, Setup }
 
-// `key_hash` is the hash of the key that its nodes sign in with.
-pub data Simulation { setup: Setup, key_hash: Text }
+pub type Obstacle = too_few_nodes
+pub type Phase = waiting(Obstacle) | arranged(Arrangement)
+
+pub data Simulation {
+  setup: Setup,
+  key_hash: Text,  // of the key that its nodes sign in with
+  phase: Phase = :waiting(:too_few_nodes),
+  last_number: Int = 0,  // Its arrangements are numbered from 1.
+}
+
+pub fn Simulation.arrangement(self) -> Arrangement? {
+  if @phase is :arranged(arrangement) { arrangement } else { none }
+}
 
 // A node that's checked in. `boot` tells one run of its process from the next.
 pub data Node { boot: Label, rack: Label, address: Label, memory: PositiveBytes }
@@ -14,6 +28,8 @@ pub data Node { boot: Label, rack: Label, address: Label, memory: PositiveBytes 
 pub type State {
   pub simulations: store.Table<Text, Simulation, store.InMemory, SimulationIndexes> = store.Table(),
   pub nodes: store.Table<(Text, Text), Node> = store.Table(),  // by name
+  // The name of each block's node, in the current arrangement.
+  pub seats: store.Table<(Text, Int), Text, store.InMemory, SeatIndexes> = store.Table(),
 }
 
 pub State is store.Tables
@@ -28,6 +44,12 @@ SimulationIndexes is store.Indexes<Text, Simulation> {
   }
 }
 
+pub data SeatIndexes { node: store.Index<(Text, Text)> }
+
+SeatIndexes is store.Indexes<(Text, Int), Text> {
+  fn add_keys(edit self, key: (Text, Int), name: Text) { @node.add_unique((key.0, name)) }
+}
+
 pub fn State.simulation(self, id: Str) -> Simulation {
   @simulations.get(id)
     else fail error.new(404, "There's no such simulation.", code: "no_simulation")
@@ -36,6 +58,21 @@ pub fn State.simulation(self, id: Str) -> Simulation {
 pub fn State.node(self, id: Str, name: Str) -> Node {
   @nodes.get((id, name))
     else fail error.new(404, "That node isn't checked in.", code: "not_checked_in")
+}
+
+pub fn State.arrangement(self, id: Str) -> Arrangement? { (try @simulations.get(id)).arrangement() }
+
+// Returns none for a spare.
+pub fn State.block_of(self, id: Str, name: Str) -> Block? {
+  ((_, block), _) = try @seats.find(it => it.node, (id, name))
+  block
+}
+
+// The node that has a block of the current arrangement, and its name.
+pub fn State.member(self, id: Str, block: Block) -> (Text, Node) {
+  name = @seats.get((id, block)) else panic("every block has a member")
+  node = @nodes.get((id, name)) else panic("every member is checked in")
+  (name, node)
 }
 
 pub State is saved_state.Stored {
@@ -47,11 +84,16 @@ pub State is saved_state.Stored {
   }
 
   fn rules(before: State, after: State, edit tx: Tx) {
-    State { simulations, nodes: _ } = after
-    same_setup = simulations.all_changes(before.simulations, (_, was, now) => {
-      was is none or now is none or was?.setup == now?.setup
-    })
-
-    tx.guard_rule("a simulation's setup never changes", same_setup)
+    // A new table won't compile until it's listed here, as a reminder to give it a rule.
+    State { simulations: _, nodes: _, seats: _ } = after
+    tx.guard_rule("a simulation's setup never changes", invariants.setups_are_fixed(before, after))
+    tx.guard_rule(
+      "an arrangement is never amended",
+      invariants.arrangements_are_fixed(before, after),
+    )
+    tx.guard_rule(
+      "each block has one node that can hold it",
+      invariants.new_arrangements_are_whole(before, after),
+    )
   }
 }

@@ -1,0 +1,56 @@
+// The checks behind `State.rules`. Each compares the state before a change with the state after it,
+// and shares no decisions with the coordinator.
+import ./state { State }
+
+pub fn setups_are_fixed(before: State, after: State) -> Bool {
+  after.simulations.all_changes(before.simulations, (_, was, now) => {
+    was is none or now is none or was?.setup == now?.setup
+  })
+}
+
+// Whether the simulation had an arrangement, and still has the same one.
+fn keeps_arrangement(before: State, after: State, id: Str) -> Bool {
+  was = before.arrangement(id) else return false
+  after.arrangement(id)?.number == was.number
+}
+
+// While an arrangement stands, so do its shape, its members and all that they said of themselves.
+pub fn arrangements_are_fixed(before: State, after: State) -> Bool {
+  same_layout = after.simulations.all_changes(before.simulations, (id, _, _) => {
+    not keeps_arrangement(before, after, id)
+      or before.arrangement(id)?.layout == after.arrangement(id)?.layout
+  })
+
+  same_seats = after.seats.all_changes(before.seats, ((id, _), was, now) => {
+    was == now or not keeps_arrangement(before, after, id)
+  })
+
+  same_members = after.nodes.all_changes(before.nodes, ((id, name), was, now) => {
+    was == now or before.block_of(id, name) is none or not keeps_arrangement(before, after, id)
+  })
+
+  same_layout and same_seats and same_members
+}
+
+// A new arrangement has an unused number, and gives each block to a checked-in node that can hold
+// it. The index on seats keeps a node from having two.
+pub fn new_arrangements_are_whole(before: State, after: State) -> Bool {
+  after.simulations.all_changes(before.simulations, (id, was, now) => {
+    simulation = now else return true
+    last_number = was?.last_number else 0
+    if simulation.last_number < last_number { return false }
+    arrangement = simulation.arrangement() else return true
+    if keeps_arrangement(before, after, id) { return true }
+
+    blocks = arrangement.layout.blocks()
+    for block in 0..blocks {
+      name = after.seats.get((id, block)) else return false
+      node = after.nodes.get((id, name)) else return false
+      if not simulation.setup.fits(blocks, node.memory) { return false }
+    }
+
+    after.seats.count_under(id) == blocks
+      and arrangement.layout.grid == simulation.setup.grid
+      and last_number < arrangement.number <= simulation.last_number
+  })
+}

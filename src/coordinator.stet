@@ -21,12 +21,27 @@ pub fn check_in(edit state: State, id: Str, name: Str, node: Node) {
   settle(edit state, id, is_broken)
 }
 
+pub fn acknowledge(edit state: State, id: Str, name: Str, boot: Str, number: Int) {
+  state.require_boot(id, name, boot)
+  var simulation = state.simulation(id)
+  var arrangement = simulation.arrangement() else fail not_current()
+  block = state.block_of(id, name) else fail not_current()
+  if not arrangement.acknowledge(block, number) { fail not_current() }
+  simulation.phase = :arranged(arrangement)
+  state.simulations.put(id, simulation)
+}
+
+fn not_current() -> error.Error {
+  error.conflict("That isn't this node's current arrangement.", code: "not_current")
+}
+
 // Makes the simulation's arrangement the one that its nodes now call for. `is_broken` says that a
 // member of the current one has been lost.
 fn settle(edit state: State, id: Str, is_broken: Bool) {
   simulation = state.simulation(id)
   setup = simulation.setup
   current = simulation.arrangement()
+  if not is_broken and current?.is_running() == true { return }
 
   // The first arrangement waits for a full set of nodes.
   fewest = if simulation.last_number == 0 { setup.nodes } else { setup.min_nodes }

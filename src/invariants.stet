@@ -54,3 +54,23 @@ pub fn new_arrangements_are_whole(before: State, after: State) -> Bool {
       and last_number < arrangement.number <= simulation.last_number
   })
 }
+
+// A new arrangement has no acknowledgments. After that, a change adds at most one, and removes
+// none.
+pub fn acknowledgments_are_single(before: State, after: State) -> Bool {
+  after.simulations.all_changes(before.simulations, (_, was, now) => {
+    later = now?.arrangement() else return true
+    is_blank = not later.acknowledged.has(true)
+    earlier = was?.arrangement() else return is_blank
+    if earlier.number != later.number { return is_blank }
+
+    var added = 0
+    for block, had in earlier.acknowledged {
+      has = later.acknowledged.get(block) else return false
+      if had and not has { return false }
+      if has and not had { added += 1 }
+    }
+
+    added <= 1
+  })
+}

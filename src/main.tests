@@ -1,5 +1,6 @@
 // These tests run the real server on a simulated network, disk and clock.
 import json
+import tasks
 import server/scenarios { Reply, TestClient, anonymous, as_user, kill, start }
 
 with scenarios
@@ -120,5 +121,52 @@ test "a repeated check-in changes nothing, but a member's reboot makes a new arr
     expect job.check_in("a1").int_at("arrangement") == 1
     expect job.check_in("b1", boot: "second").text_at("order") == "spare"
     expect job.check_in("a1", boot: "second").int_at("arrangement") == 2
+  })
+}
+
+fn Job.ack(self, name: Str, arrangement: Int, boot: Str = "first") -> Reply {
+  body = json.object().put("boot", boot).put("arrangement", arrangement)
+  @client.post("{@path}/nodes/{name}/ack", body.finish())
+}
+
+test "nobody runs until every member has acknowledged" {
+  with_server(() => {
+    job = create(2)
+    job.check_in_all(["a1"])
+    expect job.ack("a1", 1).text_at("error") == "not_current"
+    job.check_in_all(["a2", "b1"])
+    expect job.ack("b1", 1).text_at("error") == "not_current"
+    expect job.ack("a2", 2).text_at("error") == "not_current"
+    for _ in 0..2 { expect job.ack("a1", 1).text_at("order") == "load" }
+    expect job.orders("a1").json_at("acknowledged") == "true"
+    expect job.orders("a2").json_at("acknowledged") == "false"
+    expect job.ack("a2", 1).text_at("order") == "run"
+    expect job.orders("a1").text_at("order") == "run"
+  })
+}
+
+test "an old arrangement's acknowledgments don't count, and nor do an old process's" {
+  with_server(() => {
+    job = create(2)
+    job.check_in_all(["a1", "a2"])
+    _ = job.ack("a1", 1)
+    _ = job.check_in("a2", boot: "second")
+    expect job.ack("a2", 2).text_at("error") == "replaced"
+    expect job.ack("a2", 2, boot: "second").text_at("order") == "load"
+    expect job.ack("a1", 1).text_at("error") == "not_current"
+    expect job.ack("a1", 2).text_at("order") == "run"
+  })
+}
+
+test "nodes that check in and acknowledge all at once end up running one arrangement" {
+  with_server(() => {
+    job = create(4)
+    names = ["a1", "a2", "b1", "b2"]
+    simulate(only: [], () => {
+      expect tasks.map(names, name => job.check_in(name).status()).all(status => status == 200)
+      expect tasks.map(names, name => job.ack(name, 1).text_at("order")).has("run")
+    })
+
+    expect names.all(name => job.orders(name).text_at("order") == "run")
   })
 }

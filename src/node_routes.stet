@@ -12,6 +12,7 @@ import ./state { database, Node }
 // of date when it's repeated. Each can safely be sent twice as it is.
 pub fn add_routes(edit router: http.Router<Text>) {
   router.write("PUT /simulations/:id/nodes/:name", check_in)
+  router.write("POST /simulations/:id/nodes/:name/ack", acknowledge)
   router.read("GET /simulations/:id/nodes/:name", show)
 }
 
@@ -28,5 +29,15 @@ data CheckIn is Json { boot: Label, rack: Label, address: Label, memory: Positiv
 fn check_in(caller: KeyHolder, request: Request, id: Str, name: Label, body: CheckIn) -> Orders {
   node = Node { boot: body.boot, rack: body.rack, address: body.address, memory: body.memory }
   database.change(caller.by, (state, _) => coordinator.check_in(edit state, id, name, node))
+  current_orders(request, id, name)
+}
+
+data Ack is Json { boot: Label, arrangement: Int }
+
+fn acknowledge(caller: KeyHolder, request: Request, id: Str, name: Label, body: Ack) -> Orders {
+  database.change(caller.by, (state, _) => {
+    coordinator.acknowledge(edit state, id, name, body.boot, body.arrangement)
+  })
+
   current_orders(request, id, name)
 }

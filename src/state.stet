@@ -60,6 +60,13 @@ pub fn State.node(self, id: Str, name: Str) -> Node {
     else fail error.new(404, "That node isn't checked in.", code: "not_checked_in")
 }
 
+// Refuses a message from a process that another has since replaced.
+pub fn State.require_boot(self, id: Str, name: Str, boot: Str) {
+  if @node(id, name).boot != boot {
+    fail error.conflict("Another process has checked in with that name.", code: "replaced")
+  }
+}
+
 pub fn State.arrangement(self, id: Str) -> Arrangement? { (try @simulations.get(id)).arrangement() }
 
 // Returns none for a spare.
@@ -90,6 +97,10 @@ pub State is saved_state.Stored {
     tx.guard_rule(
       "an arrangement is never amended",
       invariants.arrangements_are_fixed(before, after),
+    )
+    tx.guard_rule(
+      "members acknowledge one at a time",
+      invariants.acknowledgments_are_single(before, after),
     )
     tx.guard_rule(
       "each block has one node that can hold it",

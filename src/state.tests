@@ -64,3 +64,16 @@ test "each block goes to a checked-in node that can hold it" {
 
   expect arranged().seats.has_conflict(("s", 1), "a")
 }
+
+test "members acknowledge one at a time, and only an arrangement that has been saved" {
+  expect is_allowed(state => acknowledge(edit state, "a", 1))
+  expect not is_allowed(state => for name in ["a", "b"] { acknowledge(edit state, name, 1) })
+  expect not is_allowed(state => {
+    propose(edit state, 2, ["a", "c"])
+    acknowledge(edit state, "a", 2)
+  })
+}
+
+fn acknowledge(edit state: State, name: Str, number: Int) {
+  coordinator.acknowledge(edit state, "s", name, "first", number) catch e { panic("{e}") }
+}

@@ -2,7 +2,7 @@
 // inside one change to the store, which saves nothing if it fails.
 import error
 import ./arrangement { Arrangement }
-import ./lattice { BlockCount }
+import ./lattice { BlockCount, Layout }
 import ./placement { Candidate, Plan }
 import ./setup { Setup }
 import ./state { Node, Obstacle, State }
@@ -18,6 +18,13 @@ pub fn check_in(edit state: State, id: Str, name: Str, node: Node) {
   // A member that comes back as a different process has lost its block's contents.
   is_broken = state.block_of(id, name) is not none and state.nodes.get((id, name)) != node
   state.nodes.put((id, name), node)
+  settle(edit state, id, is_broken)
+}
+
+// Forgets these nodes, all at once. Any of them may check in again.
+pub fn drop_out(edit state: State, id: Str, names: [Text]) {
+  is_broken = names.any(name => state.block_of(id, name) is not none)
+  for name in names { state.nodes.remove((id, name)) }
   settle(edit state, id, is_broken)
 }
 
@@ -47,9 +54,30 @@ fn settle(edit state: State, id: Str, is_broken: Bool) {
   fewest = if simulation.last_number == 0 { setup.nodes } else { setup.min_nodes }
   memories = state.nodes.all().under(id).map(row => row.value().memory)
   blocks = setup.largest_size(fewest, memories) else return halt(edit state, id, :too_few_nodes)
-  if not is_broken and current is some(proposed) and proposed.layout.blocks() == blocks { return }
+  layout = current?.layout
+  if not is_broken and layout?.blocks() == blocks { return }
 
-  propose(edit state, id, placement.place(setup.grid, blocks, candidates(state, id, setup, blocks)))
+  able = candidates(state, id, setup, blocks)
+  plan = match layout {
+    some(same) if same.blocks() == blocks => repair(state, id, same, able)
+    else => placement.place(setup.grid, blocks, able)
+  }
+
+  propose(edit state, id, plan)
+}
+
+// Keeps each member that's still able where it is, and fills the other blocks with spares.
+fn repair(state: State, id: Str, layout: Layout, able: [Candidate]) -> Plan {
+  var seats = List<Candidate?>.filled(layout.blocks(), none), spares = List<Candidate>()
+  for node in able {
+    if state.block_of(id, node.name) is some(block) {
+      seats[block] = node
+    } else {
+      spares.push(node)
+    }
+  }
+
+  placement.substitute(layout, seats, spares)
 }
 
 // The nodes that can hold one of this many blocks.

@@ -170,3 +170,77 @@ test "nodes that check in and acknowledge all at once end up running one arrange
     expect names.all(name => job.orders(name).text_at("order") == "run")
   })
 }
+
+fn Job.drop(self, name: Str) {
+  expect @client.delete("{@path}/nodes/{name}").status() == 204
+}
+
+fn Job.run_with(self, members: [Str], arrangement: Int) {
+  for name in members { expect @ack(name, arrangement).status() == 200 }
+  expect @orders(members[0]).text_at("order") == "run"
+}
+
+test "a spare takes a failed member's block, and the others keep theirs" {
+  with_server(() => {
+    job = create(4)
+    job.check_in_all(["a1", "a2", "b1", "b2", "c1", "b3"])
+    _ = job.check_in("a3", memory: 511)
+    job.run_with(["a1", "a2", "b1", "b2"], 1)
+    job.drop("a2")
+    expect job.orders("a2").text_at("error") == "not_checked_in"
+    for block, name in ["a1", "b3", "b1", "b2"] {
+      orders = job.orders(name)
+      expect orders.text_at("order") == "load" and orders.int_at("arrangement") == 2
+      expect orders.int_at("block") == block
+    }
+  })
+}
+
+test "spares come and go without disturbing a run" {
+  with_server(() => {
+    job = create(2)
+    job.check_in_all(["a1", "b1"])
+    job.run_with(["a1", "b1"], 1)
+    job.check_in_all(["a2"])
+    job.drop("a2")
+    expect job.orders("a1").text_at("order") == "run"
+    expect job.client.delete("{job.path}/nodes/a2").status() == 404
+  })
+}
+
+test "with no spare it shrinks, as far as min_nodes and memory allow" {
+  with_server(() => {
+    job = create(4, min_nodes: 2)
+    job.check_in_all(["a1", "a2", "a3"])
+    _ = job.check_in("a4", memory: 1023)
+    job.drop("a1")
+    expect job.orders("a2").json_at("shape") == "[1,1,1,2]"
+    expect job.orders("a4").text_at("order") == "spare"
+    job.drop("a2")
+    expect job.orders("a3").text_at("reason") == "too_few_nodes"
+    expect job.check_in("a1").int_at("arrangement") == 3
+  })
+}
+
+test "returning nodes enlarge an arrangement that hasn't started, but not one that has" {
+  with_server(() => {
+    job = create(2)
+    job.check_in_all(["a1", "a2"])
+    job.drop("a2")
+    expect job.check_in("a2").json_at("shape") == "[1,1,1,2]"
+    job.drop("a2")
+    job.run_with(["a1"], 4)
+    expect job.check_in("a2").text_at("order") == "spare"
+  })
+}
+
+test "when a failure races the last acknowledgment, nobody is left running with the lost node" {
+  with_server(() => {
+    job = create(2)
+    job.check_in_all(["a1", "a2", "a3"])
+    _ = job.ack("a1", 1)
+    _ = simulate(only: [], () => tasks.all(() => job.ack("a2", 1), () => job.drop("a1")))
+    expect job.orders("a2").text_at("order") == "load"
+    expect job.ack("a3", 2).text_at("order") == "load"
+  })
+}

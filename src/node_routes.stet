@@ -1,6 +1,6 @@
 // The routes that nodes call.
 import json { Json }
-import server/http { Request }
+import server/http { Request, Response }
 import server/verbs { Verbs }
 import ./access { KeyHolder, Participant }
 import ./coordinator
@@ -8,11 +8,12 @@ import ./orders { Orders }
 import ./setup { Label, PositiveBytes }
 import ./state { database, Node }
 
-// These writes don't store their replies for an idempotency key, since a stored order could be out
-// of date when it's repeated. Each can safely be sent twice as it is.
+// The writes that reply with orders don't store them for an idempotency key, since they could be
+// out of date when they're repeated. Each can safely be sent twice as it is.
 pub fn add_routes(edit router: http.Router<Text>) {
   router.write("PUT /simulations/:id/nodes/:name", check_in)
   router.write("POST /simulations/:id/nodes/:name/ack", acknowledge)
+  router.write("DELETE /simulations/:id/nodes/:name", drop_out)
   router.read("GET /simulations/:id/nodes/:name", show)
 }
 
@@ -40,4 +41,13 @@ fn acknowledge(caller: KeyHolder, request: Request, id: Str, name: Label, body: 
   })
 
   current_orders(request, id, name)
+}
+
+// A node leaves, or a neighbor or an operator reports that it has failed.
+fn drop_out(caller: Participant, request: Request, id: Str, name: Label) -> Response {
+  database.write(request, caller.by, (state, _) => {
+    _ = state.node(id, name)
+    coordinator.drop_out(edit state, id, [name])
+    http.empty(204)
+  })
 }

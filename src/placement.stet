@@ -44,6 +44,51 @@ pub fn place(grid: Extents, blocks: BlockCount, candidates: [Candidate]) -> Plan
 
 fn Trial.cost(self) -> (Int, Int) { (@rack_traffic, @all_traffic) }
 
+// Gives each vacant block to a spare, and leaves the other members where they are. `seats` has each
+// block's node, if it still has one.
+pub fn substitute(layout: Layout, take seats: List<Candidate?>, spares: [Candidate]) -> Plan {
+  require seats.size == layout.blocks(), seats.count(seat => seat is none) <= spares.size
+
+  var unused = Map<Text, List<Candidate>>()
+  for spare in reverse spares { unused.get_or_insert(spare.rack, []).push(spare) }
+
+  // Blocks that have a spare in a neighbor's rack go first, so that no other block takes it.
+  for block in 0..seats.size {
+    if seats[block] is not none { continue }
+    rack = closest_rack(layout, seats, block, unused) else continue
+    edit waiting = unused.get(rack) else panic("that rack has a spare")
+    seats[block] = waiting.pop()
+  }
+
+  // The rest come from the racks with the most spares, so that they may be each other's neighbors.
+  var rest = unused.values().sorted_by(rack => rack.size).join([])
+  var members = List<Text>()
+  for seat in seats {
+    node = seat else rest.pop() else panic("there are enough spares")
+    members.push(node.name)
+  }
+
+  Plan { layout, members }
+}
+
+// Of the racks that have a spare, the one that this block exchanges the most with, if any.
+fn closest_rack(
+  layout: Layout,
+  seats: [Candidate?],
+  block: Block,
+  unused: Map<Text, List<Candidate>>,
+) -> Text? {
+  var traffic = Map<Text, Int>()
+  for direction in Direction.all {
+    neighbor = seats[layout.neighbor(block, direction)] else continue
+    if unused.get(neighbor.rack) is some(spares) and not spares.is_empty() {
+      traffic.get_or_insert(neighbor.rack, 0) += face_area(layout, direction)
+    }
+  }
+
+  traffic.entry_list().max_by(entry => entry.value)?.key
+}
+
 // The positions of each rack's candidates, with the fullest rack first.
 fn by_rack(candidates: [Candidate]) -> List<List<Size>> {
   var racks = Map<Text, List<Size>>()

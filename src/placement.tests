@@ -95,3 +95,28 @@ test "equal racks do at least as well as with any cut into one box for each rack
     expect found <= crossings(Plan { layout: Layout { grid, shape }, members: one_each })
   }
 }
+
+const ring = Layout { grid: [1, 1, 1, 6], shape: [1, 1, 1, 6] }
+
+// A node's rack is the first letter of its name, and "" is a vacant block.
+fn refill(seats: [Str], spares: [Str]) -> List<Text> {
+  seated = seats.map(name => if name == "" { none } else { some(named(name)) })
+  substitute(ring, seated, spares.map(name => named(name))).members
+}
+
+fn named(name: Str) -> Candidate { Candidate { name, rack: name[..1] } }
+
+test "a spare in a neighbor's rack is preferred, and nobody else moves" {
+  expect refill(["a1", "", "a3", "b1", "b2", "b3"], ["b4", "c1", "a4"])
+    == ["a1", "a4", "a3", "b1", "b2", "b3"]
+}
+
+test "a block with no spare nearby doesn't take one that suits another" {
+  expect refill(["a1", "", "a3", "b1", "", "b3"], ["b4", "c1"])
+    == ["a1", "c1", "a3", "b1", "b4", "b3"]
+}
+
+test "a lost rack is replaced from one rack, if that can be done" {
+  expect refill(["", "", "", "b1", "b2", "b3"], ["c1", "d1", "d2", "d3", "e1"])
+    == ["d1", "d2", "d3", "b1", "b2", "b3"]
+}

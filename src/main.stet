@@ -7,6 +7,7 @@ import server/config
 import server/http
 import server/saved_state
 import ./access
+import ./heartbeats { Heard, Inbox }
 import ./node_routes
 import ./operator_routes
 import ./state { database }
@@ -14,6 +15,7 @@ import ./state { database }
 fn add_routes(edit router: http.Router<Text>) {
   operator_routes.add_routes(edit router)
   node_routes.add_routes(edit router)
+  router.background(heartbeats.watch)
   router.health("/healthz", () => true)
 }
 
@@ -26,7 +28,7 @@ fn main() {
 
   // Check the settings first, since opening the data may upgrade it, and that can't be undone.
   http_config.validate(host)
-  with saved_state.Store = database.open() {
+  with saved_state.Store = database.open(), Heard = Inbox {} {
     cores.each(config.core_count(port), _ => {
       http.serve(
         host,

@@ -1,7 +1,7 @@
 // These tests run the real server on a simulated network, disk and clock.
 import json
 import tasks
-import server/scenarios { Reply, TestClient, anonymous, as_user, kill, start }
+import server/scenarios { Reply, TestClient, anonymous, as_user, kill, move_clock, start, wait }
 
 with scenarios
 
@@ -242,5 +242,40 @@ test "when a failure races the last acknowledgment, nobody is left running with 
     _ = simulate(only: [], () => tasks.all(() => job.ack("a2", 1), () => job.drop("a1")))
     expect job.orders("a2").text_at("order") == "load"
     expect job.ack("a3", 2).text_at("order") == "load"
+  })
+}
+
+fn Job.heartbeat(self, name: Str, boot: Str = "first") -> Reply {
+  @client.post("{@path}/nodes/{name}/heartbeat", json.object().put("boot", boot).finish())
+}
+
+test "a node that's silent for longer than the timeout drops out" {
+  with_server(() => {
+    job = create(2)
+    job.check_in_all(["a1", "a2", "a3"])
+    job.run_with(["a1", "a2"], 1)
+    wait(29s)
+    for name in ["a1", "a3"] { expect job.heartbeat(name).status() == 200 }
+    expect job.heartbeat("a2", boot: "another").text_at("error") == "replaced"
+    expect job.orders("a2").text_at("order") == "run"
+    wait(3s)
+    expect job.heartbeat("a2").text_at("error") == "not_checked_in"
+    expect job.heartbeat("a1").text_at("neighbors.6.node") == "a3"
+  })
+}
+
+test "nobody is dropped because the service was down or its clock jumped" {
+  with_server(() => {
+    job = create(2)
+    job.check_in_all(["a1", "a2"])
+    job.run_with(["a1", "a2"], 1)
+    kill()
+    wait(5m)
+    start([])
+    move_clock(2h)
+    wait(29s)
+    expect job.heartbeat("a1").text_at("order") == "run"
+    wait(3s)
+    expect job.heartbeat("a1").json_at("shape") == "[1,1,1,1]"
   })
 }

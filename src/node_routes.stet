@@ -4,6 +4,7 @@ import server/http { Request, Response }
 import server/verbs { Verbs }
 import ./access { KeyHolder, Participant }
 import ./coordinator
+import ./heartbeats { Boot, Heard }
 import ./orders { Orders }
 import ./setup { Label, PositiveBytes }
 import ./state { database, Node }
@@ -14,15 +15,29 @@ pub fn add_routes(edit router: http.Router<Text>) {
   router.write("PUT /simulations/:id/nodes/:name", check_in)
   router.write("POST /simulations/:id/nodes/:name/ack", acknowledge)
   router.write("DELETE /simulations/:id/nodes/:name", drop_out)
+  router.read("POST /simulations/:id/nodes/:name/heartbeat", heartbeat)
   router.read("GET /simulations/:id/nodes/:name", show)
 }
 
-fn current_orders(request: Request, id: Str, name: Str) -> Orders {
+fn show(_: Participant, request: Request, id: Str, name: Label) -> Orders {
   database.read(request, state => orders.for_node(state, id, name))
 }
 
-fn show(_: Participant, request: Request, id: Str, name: Label) -> Orders {
-  current_orders(request, id, name)
+// Returns the orders for a process that has just called, and notes that it's alive.
+fn answer(request: Request, id: Str, name: Str, boot: Str) -> Orders {
+  told = database.read(request, state => {
+    state.require_boot(id, name, boot)
+    orders.for_node(state, id, name)
+  })
+
+  Heard.record(Boot { id, name, boot })
+  told
+}
+
+data Heartbeat is Json { boot: Label }
+
+fn heartbeat(_: KeyHolder, request: Request, id: Str, name: Label, body: Heartbeat) -> Orders {
+  answer(request, id, name, body.boot)
 }
 
 data CheckIn is Json { boot: Label, rack: Label, address: Label, memory: PositiveBytes }
@@ -30,7 +45,7 @@ data CheckIn is Json { boot: Label, rack: Label, address: Label, memory: Positiv
 fn check_in(caller: KeyHolder, request: Request, id: Str, name: Label, body: CheckIn) -> Orders {
   node = Node { boot: body.boot, rack: body.rack, address: body.address, memory: body.memory }
   database.change(caller.by, (state, _) => coordinator.check_in(edit state, id, name, node))
-  current_orders(request, id, name)
+  answer(request, id, name, body.boot)
 }
 
 data Ack is Json { boot: Label, arrangement: Int }
@@ -40,7 +55,7 @@ fn acknowledge(caller: KeyHolder, request: Request, id: Str, name: Label, body: 
     coordinator.acknowledge(edit state, id, name, body.boot, body.arrangement)
   })
 
-  current_orders(request, id, name)
+  answer(request, id, name, body.boot)
 }
 
 // A node leaves, or a neighbor or an operator reports that it has failed.

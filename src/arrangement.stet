@@ -1,22 +1,25 @@
 // One way of sharing out the grid, and who has agreed to it. An arrangement is never amended: any
-// change to its members makes a new one, with a new number, which everyone has to acknowledge anew.
+// change to its members or its checkpoint makes a new one, with a new number, which everyone has to
+// acknowledge anew.
 import server/store
+import ./checkpoints { Checkpoint }
 import ./lattice { Block, Layout }
 
 pub type Arrangement {
   pub readonly number: Int,
   pub readonly layout: Layout,
+  pub readonly restart: Checkpoint?,      // With none, it starts from the beginning.
   pub readonly acknowledged: List<Bool>,  // by each block's member
 }
   claim @acknowledged.size == @layout.blocks()
 
 pub Arrangement is store.Row
 
-pub fn Arrangement.new(number: Int, layout: Layout) -> Arrangement {
-  claim result.number == number and result.layout == layout
+pub fn Arrangement.new(number: Int, layout: Layout, restart: Checkpoint?) -> Arrangement {
+  claim result.number == number and result.layout == layout and result.restart == restart
   claim not result.acknowledged.has(true)
 
-  Arrangement { number, layout, acknowledged: List.filled(layout.blocks(), false) }
+  Arrangement { number, layout, restart, acknowledged: List.filled(layout.blocks(), false) }
 }
 
 // Returns false if the member acknowledged some other arrangement, which doesn't count.

@@ -24,6 +24,7 @@ pub data Piece { checkpoint: Checkpoint, block: Block } where block < volume(che
 // `surviving` is the number of different pieces that checked-in nodes hold.
 pub data Tally is Json { checkpoint: Checkpoint, surviving: Int }
 
+// Of two that are equally new, this takes the later in the list.
 pub fn newest_whole(tallies: [Tally]) -> Checkpoint? {
   claim if result is some(chosen) {
     any tally in tallies {
@@ -38,7 +39,8 @@ pub fn newest_whole(tallies: [Tally]) -> Checkpoint? {
   }
 
   whole = tallies.filter(tally => tally.surviving == volume(tally.checkpoint.shape))
-  whole.max_by(tally => (tally.checkpoint.arrangement, tally.checkpoint.step))?.checkpoint
+  whole.reversed()
+    .max_by(tally => (tally.checkpoint.arrangement, tally.checkpoint.step))?.checkpoint
 }
 
 // A key can't hold an array of numbers, so this spells a checkpoint out.
@@ -78,6 +80,8 @@ pub fn Catalog.holders(self, id: Str, piece: Piece) -> List<Text> {
   key = (id, piece.checkpoint.key(), piece.block)
   @holdings.all_with_key(it => it.copies, key).map(row => copy row.key().1)
 }
+
+pub fn Catalog.holds_any(self, id: Str, name: Str) -> Bool { @holdings.has((id, name)) }
 
 pub fn Catalog.count_copies(self, id: Str, piece: Piece) -> Int {
   @holdings.count_by(it => it.copies, (id, piece.checkpoint.key(), piece.block))

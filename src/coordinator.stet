@@ -2,14 +2,15 @@
 // inside one change to the store, which saves nothing if it fails.
 import error
 import ./arrangement { Arrangement }
+import ./checkpoints { Checkpoint, Piece }
 import ./lattice { BlockCount, Layout }
 import ./placement { Candidate, Plan }
 import ./setup { Setup }
-import ./state { Node, Obstacle, State }
+import ./state { Node, Obstacle, Simulation, State }
 
 const max_nodes = 8192
 
-pub fn check_in(edit state: State, id: Str, name: Str, node: Node) {
+pub fn check_in(edit state: State, id: Str, name: Str, node: Node, pieces: Set<Piece>) {
   _ = state.simulation(id)
   if not state.nodes.has((id, name)) and state.nodes.count_under(id) >= max_nodes {
     fail error.conflict("A simulation can have {max_nodes} nodes.", code: "too_many_nodes")
@@ -18,13 +19,55 @@ pub fn check_in(edit state: State, id: Str, name: Str, node: Node) {
   // A member that comes back as a different process has lost its block's contents.
   is_broken = state.block_of(id, name) is not none and state.nodes.get((id, name)) != node
   state.nodes.put((id, name), node)
+  record_pieces(edit state, id, name, pieces)
   settle(edit state, id, is_broken)
+}
+
+// Replaces the list of pieces that a node holds.
+pub fn report(edit state: State, id: Str, name: Str, boot: Str, pieces: Set<Piece>) {
+  state.require_boot(id, name, boot)
+  record_pieces(edit state, id, name, pieces)
+  settle(edit state, id, is_broken: false)
+}
+
+fn record_pieces(edit state: State, id: Str, name: Str, pieces: Set<Piece>) {
+  simulation = state.simulation(id)
+  for piece in pieces {
+    if not lattice.can_cut(simulation.setup.grid, piece.checkpoint.shape) {
+      fail error.bad_request(
+        "A checkpoint's shape doesn't divide the grid.",
+        code: "bad_checkpoint",
+      )
+    }
+
+    // It would count as newer than every real one.
+    if piece.checkpoint.arrangement > simulation.last_run {
+      fail error.bad_request("A checkpoint's arrangement hasn't run yet.", code: "bad_checkpoint")
+    }
+  }
+
+  state.catalog.report(id, name, pieces)
+  if simulation.has_saved_work { return }
+
+  // Before the first arrangement, even one piece shows that there's earlier work to continue.
+  is_continued = simulation.last_number == 0 and not pieces.is_empty()
+  if is_continued or newest_checkpoint(state, id) is not none {
+    state.simulations.put(id, Simulation { ..simulation, has_saved_work: true })
+  }
+}
+
+fn newest_checkpoint(state: State, id: Str) -> Checkpoint? {
+  checkpoints.newest_whole(state.catalog.survey(id))
 }
 
 // Forgets these nodes, all at once. Any of them may check in again.
 pub fn drop_out(edit state: State, id: Str, names: [Text]) {
   is_broken = names.any(name => state.block_of(id, name) is not none)
-  for name in names { state.nodes.remove((id, name)) }
+  for name in names {
+    state.nodes.remove((id, name))
+    state.catalog.report(id, name, Set())
+  }
+
   settle(edit state, id, is_broken)
 }
 
@@ -34,6 +77,7 @@ pub fn acknowledge(edit state: State, id: Str, name: Str, boot: Str, number: Int
   var arrangement = simulation.arrangement() else fail not_current()
   block = state.block_of(id, name) else fail not_current()
   if not arrangement.acknowledge(block, number) { fail not_current() }
+  if arrangement.is_running() { simulation.last_run = number }
   simulation.phase = :arranged(arrangement)
   state.simulations.put(id, simulation)
 }
@@ -42,8 +86,9 @@ fn not_current() -> error.Error {
   error.conflict("That isn't this node's current arrangement.", code: "not_current")
 }
 
-// Makes the simulation's arrangement the one that its nodes now call for. `is_broken` says that a
-// member of the current one has been lost.
+// Makes the simulation's arrangement the one that its nodes and pieces now call for. One that's
+// running is left alone unless `is_broken` says that it has lost a member. One that hasn't started
+// also gives way to a larger size or a different newest checkpoint.
 fn settle(edit state: State, id: Str, is_broken: Bool) {
   simulation = state.simulation(id)
   setup = simulation.setup
@@ -54,16 +99,23 @@ fn settle(edit state: State, id: Str, is_broken: Bool) {
   fewest = if simulation.last_number == 0 { setup.nodes } else { setup.min_nodes }
   memories = state.nodes.all().under(id).map(row => row.value().memory)
   blocks = setup.largest_size(fewest, memories) else return halt(edit state, id, :too_few_nodes)
-  layout = current?.layout
-  if not is_broken and layout?.blocks() == blocks { return }
+  restart = newest_checkpoint(state, id)
+  if restart is none and simulation.has_saved_work { return halt(edit state, id, :no_checkpoint) }
+
+  if not is_broken
+      and current is some(proposed)
+      and proposed.layout.blocks() == blocks
+      and proposed.restart == restart {
+    return
+  }
 
   able = candidates(state, id, setup, blocks)
-  plan = match layout {
+  plan = match current?.layout {
     some(same) if same.blocks() == blocks => repair(state, id, same, able)
     else => placement.place(setup.grid, blocks, able)
   }
 
-  propose(edit state, id, plan)
+  propose(edit state, id, plan, restart)
 }
 
 // Keeps each member that's still able where it is, and fills the other blocks with spares.
@@ -93,13 +145,13 @@ fn candidates(state: State, id: Str, setup: Setup, blocks: BlockCount) -> List<C
   found
 }
 
-fn propose(edit state: State, id: Str, plan: Plan) {
+fn propose(edit state: State, id: Str, plan: Plan, restart: Checkpoint?) {
   _ = state.seats.remove_range(:under(id))
   for block, name in plan.members { state.seats.insert((id, block), name) }
 
   var simulation = state.simulation(id)
   simulation.last_number += 1
-  simulation.phase = :arranged(Arrangement(simulation.last_number, plan.layout))
+  simulation.phase = :arranged(Arrangement(simulation.last_number, plan.layout, restart))
   state.simulations.put(id, simulation)
 }
 

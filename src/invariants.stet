@@ -1,5 +1,7 @@
 // The checks behind `State.rules`. Each compares the state before a change with the state after it,
 // and shares no decisions with the coordinator.
+import ./checkpoints { Checkpoint, Piece }
+import ./lattice
 import ./state { State }
 
 pub fn setups_are_fixed(before: State, after: State) -> Bool {
@@ -14,11 +16,13 @@ fn keeps_arrangement(before: State, after: State, id: Str) -> Bool {
   after.arrangement(id)?.number == was.number
 }
 
-// While an arrangement stands, so do its shape, its members and all that they said of themselves.
+// While an arrangement stands, so do its shape, its checkpoint, its members and their details.
 pub fn arrangements_are_fixed(before: State, after: State) -> Bool {
-  same_layout = after.simulations.all_changes(before.simulations, (id, _, _) => {
-    not keeps_arrangement(before, after, id)
-      or before.arrangement(id)?.layout == after.arrangement(id)?.layout
+  same_plan = after.simulations.all_changes(before.simulations, (_, was, now) => {
+    earlier = was?.arrangement() else return true
+    later = now?.arrangement() else return true
+    earlier.number != later.number
+      or (earlier.layout == later.layout and earlier.restart == later.restart)
   })
 
   same_seats = after.seats.all_changes(before.seats, ((id, _), was, now) => {
@@ -29,7 +33,7 @@ pub fn arrangements_are_fixed(before: State, after: State) -> Bool {
     was == now or before.block_of(id, name) is none or not keeps_arrangement(before, after, id)
   })
 
-  same_layout and same_seats and same_members
+  same_plan and same_seats and same_members
 }
 
 // A new arrangement has an unused number, and gives each block to a checked-in node that can hold
@@ -72,5 +76,36 @@ pub fn acknowledgments_are_single(before: State, after: State) -> Bool {
     }
 
     added <= 1
+  })
+}
+
+// This is checked when an arrangement is proposed, and again when it's told to run. It looks for
+// each piece, and doesn't rely on the catalog's counts.
+pub fn restarts_are_newest(before: State, after: State) -> Bool {
+  after.simulations.all_changes(before.simulations, (id, was, now) => {
+    simulation = now else return true
+    arrangement = simulation.arrangement() else return true
+    starts = arrangement.is_running() and was?.arrangement()?.is_running() != true
+    if keeps_arrangement(before, after, id) and not starts { return true }
+
+    for tally in reverse after.catalog.survey(id) {
+      if is_whole(after, id, tally.checkpoint) { return arrangement.restart == tally.checkpoint }
+    }
+
+    arrangement.restart is none and not simulation.has_saved_work
+  })
+}
+
+fn is_whole(state: State, id: Str, checkpoint: Checkpoint) -> Bool {
+  for block in 0..lattice.volume(checkpoint.shape) {
+    if state.catalog.count_copies(id, Piece { checkpoint, block }) == 0 { return false }
+  }
+
+  true
+}
+
+pub fn holders_are_checked_in(before: State, after: State) -> Bool {
+  after.nodes.all_changes(before.nodes, ((id, name), _, now) => {
+    now is not none or not after.catalog.holds_any(id, name)
   })
 }

@@ -279,3 +279,92 @@ test "nobody is dropped because the service was down or its clock jumped" {
     expect job.heartbeat("a1").json_at("shape") == "[1,1,1,1]"
   })
 }
+
+// Some pieces of a checkpoint whose shape is [1, 1, 1, `of`].
+fn saved(arrangement: Int, step: Int, pieces: [Int], of: Int = 2) -> Text {
+  json.object()
+    .put("arrangement", arrangement)
+    .put("step", step)
+    .put("shape", [1, 1, 1, of])
+    .put("pieces", pieces)
+    .finish()
+}
+
+fn Job.report(self, name: Str, listed: [Text]) -> Reply {
+  @client.put(
+    "{@path}/nodes/{name}/checkpoints",
+    "\{\"boot\":\"first\",\"checkpoints\":[{listed.join(",")}]}",
+  )
+}
+
+// a1 and a2 are running, and b1 is a spare.
+fn running_pair() -> Job {
+  job = create(2)
+  job.check_in_all(["a1", "a2", "b1"])
+  job.run_with(["a1", "a2"], 1)
+  job
+}
+
+test "a restart passes over a newer checkpoint that has lost a piece" {
+  with_server(() => {
+    job = running_pair()
+    _ = job.report("a1", [saved(1, 10, [0, 1]), saved(1, 20, [0, 1]), saved(1, 30, [0])])
+    expect job.report("a2", [saved(1, 30, [1])]).text_at("order") == "run"
+    job.drop("a2")
+    expect job.orders("b1").json_at("restart") == `{"arrangement":1,"step":20,"shape":[1,1,1,2]}`
+  })
+}
+
+test "a piece that turns up or is lost before the start changes the checkpoint" {
+  with_server(() => {
+    job = running_pair()
+    _ = job.report("a1", [saved(1, 10, [0, 1]), saved(1, 20, [0])])
+    job.drop("a2")
+    _ = job.ack("a1", 2)
+    expect job.report("b1", [saved(1, 20, [1])]).int_at("restart.step") == 20
+    expect job.ack("b1", 2).text_at("error") == "not_current"
+    expect job.report("b1", []).int_at("restart.step") == 10
+  })
+}
+
+test "with its saved work lost, a simulation waits for the holder to come back" {
+  with_server(() => {
+    job = running_pair()
+    _ = job.report("a1", [saved(1, 10, [0])])
+    _ = job.report("a2", [saved(1, 10, [1])])
+    job.drop("a2")
+    expect job.orders("a1").text_at("reason") == "no_checkpoint"
+    body = `{"boot":"second","rack":"a","address":"a2:7000","memory":2048,"checkpoints":[`
+      + saved(1, 10, [1])
+      + "]}"
+    expect job.client.put("{job.path}/nodes/a2", body).int_at("restart.step") == 10
+  })
+}
+
+test "a failure before the first whole checkpoint starts again from the beginning" {
+  with_server(() => {
+    job = running_pair()
+    _ = job.report("a1", [saved(1, 10, [0])])
+    job.drop("a2")
+    expect job.orders("a1").json_at("restart") == "null"
+  })
+}
+
+test "a new simulation waits for all of an earlier job's checkpoint" {
+  with_server(() => {
+    job = create(2)
+    job.check_in_all(["a1"])
+    _ = job.report("a1", [saved(0, 500, [0, 1, 2], of: 4)])
+    expect job.check_in("a2").text_at("reason") == "no_checkpoint"
+    expect job.report("a2", [saved(0, 500, [3], of: 4)]).int_at("restart.step") == 500
+  })
+}
+
+test "a checkpoint that can't exist is refused" {
+  with_server(() => {
+    job = running_pair()
+    for bad in [saved(2, 10, [0]), saved(1, -1, [0]), saved(1, 10, [2]), saved(1, 10, [0], of: 3)] {
+      expect job.report("a1", [bad]).status() == 400
+    }
+  })
+}

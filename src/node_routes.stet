@@ -3,8 +3,10 @@ import json { Json }
 import server/http { Request, Response }
 import server/verbs { Verbs }
 import ./access { KeyHolder, Participant }
+import ./checkpoints { Checkpoint, Counter, Piece }
 import ./coordinator
 import ./heartbeats { Boot, Heard }
+import ./lattice { Block, Extents }
 import ./orders { Orders }
 import ./setup { Label, PositiveBytes }
 import ./state { database, Node }
@@ -12,7 +14,12 @@ import ./state { database, Node }
 // The writes that reply with orders don't store them for an idempotency key, since they could be
 // out of date when they're repeated. Each can safely be sent twice as it is.
 pub fn add_routes(edit router: http.Router<Text>) {
-  router.write("PUT /simulations/:id/nodes/:name", check_in)
+  // A file server may list every piece of several checkpoints.
+  router.with(http.Options { max_body: 1 << 20 }, group => {
+    group.write("PUT /simulations/:id/nodes/:name", check_in)
+    group.write("PUT /simulations/:id/nodes/:name/checkpoints", report)
+  })
+
   router.write("POST /simulations/:id/nodes/:name/ack", acknowledge)
   router.write("DELETE /simulations/:id/nodes/:name", drop_out)
   router.read("POST /simulations/:id/nodes/:name/heartbeat", heartbeat)
@@ -40,11 +47,44 @@ fn heartbeat(_: KeyHolder, request: Request, id: Str, name: Label, body: Heartbe
   answer(request, id, name, body.boot)
 }
 
-data CheckIn is Json { boot: Label, rack: Label, address: Label, memory: PositiveBytes }
+// The pieces that a node holds of one checkpoint.
+data Saved { arrangement: Counter, step: Counter, shape: Extents, pieces: List<Block> }
+  where pieces.all(block => block < lattice.volume(shape)),
+    "lists a piece that its shape doesn't have"
+
+fn all_pieces(listed: [Saved]) -> Set<Piece> {
+  var pieces = Set<Piece>()
+  for saved in listed {
+    checkpoint = Checkpoint { arrangement: saved.arrangement, step: saved.step, shape: saved.shape }
+    for block in saved.pieces { pieces.add(Piece { checkpoint, block }) }
+  }
+
+  pieces
+}
+
+data CheckIn is Json {
+  boot: Label,
+  rack: Label,
+  address: Label,
+  memory: PositiveBytes,
+  checkpoints: List<Saved> = [],
+}
 
 fn check_in(caller: KeyHolder, request: Request, id: Str, name: Label, body: CheckIn) -> Orders {
   node = Node { boot: body.boot, rack: body.rack, address: body.address, memory: body.memory }
-  database.change(caller.by, (state, _) => coordinator.check_in(edit state, id, name, node))
+  pieces = all_pieces(body.checkpoints)
+  database.change(caller.by, (state, _) => coordinator.check_in(edit state, id, name, node, pieces))
+  answer(request, id, name, body.boot)
+}
+
+data Report is Json { boot: Label, checkpoints: List<Saved> }
+
+fn report(caller: KeyHolder, request: Request, id: Str, name: Label, body: Report) -> Orders {
+  pieces = all_pieces(body.checkpoints)
+  database.change(
+    caller.by,
+    (state, _) => coordinator.report(edit state, id, name, body.boot, pieces),
+  )
   answer(request, id, name, body.boot)
 }
 

@@ -1,6 +1,7 @@
 // What a node is told.
 import json { Json }
 import ./arrangement { Arrangement }
+import ./checkpoints { Checkpoint }
 import ./lattice { Block, Direction, Extents, Region }
 import ./state { Obstacle, State }
 
@@ -16,7 +17,10 @@ pub data Assignment {
   block: Block,
   region: Region,
   neighbors: List<Neighbor>,
+  restart: Checkpoint?,
 }
+
+Assignment is Json { writes_null = true }
 
 pub data Neighbor { direction: Text, block: Block, node: Text, address: Text, rack: Text }
 
@@ -60,5 +64,6 @@ fn assignment(state: State, id: Str, arrangement: Arrangement, block: Block) -> 
         rack: node.rack,
       }
     }),
+    restart: arrangement.restart,
   }
 }

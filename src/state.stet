@@ -3,18 +3,21 @@ import error
 import server/saved_state { Tx }
 import server/store
 import ./arrangement { Arrangement }
+import ./checkpoints { Catalog }
 import ./invariants
 import ./lattice { Block }
 import ./setup { Label, PositiveBytes, Setup }
 
-pub type Obstacle = too_few_nodes
+pub type Obstacle = too_few_nodes | no_checkpoint
 pub type Phase = waiting(Obstacle) | arranged(Arrangement)
 
 pub data Simulation {
   setup: Setup,
   key_hash: Text,  // of the key that its nodes sign in with
   phase: Phase = :waiting(:too_few_nodes),
-  last_number: Int = 0,  // Its arrangements are numbered from 1.
+  last_number: Int = 0,          // Its arrangements are numbered from 1.
+  last_run: Int = 0,             // the number of the latest one that was told to run
+  has_saved_work: Bool = false,  // so starting from the beginning would lose something
 }
 
 pub fn Simulation.arrangement(self) -> Arrangement? {
@@ -30,6 +33,7 @@ pub type State {
   pub nodes: store.Table<(Text, Text), Node> = store.Table(),  // by name
   // The name of each block's node, in the current arrangement.
   pub seats: store.Table<(Text, Int), Text, store.InMemory, SeatIndexes> = store.Table(),
+  pub catalog: Catalog = Catalog(),
 }
 
 pub State is store.Tables
@@ -92,7 +96,7 @@ pub State is saved_state.Stored {
 
   fn rules(before: State, after: State, edit tx: Tx) {
     // A new table won't compile until it's listed here, as a reminder to give it a rule.
-    State { simulations: _, nodes: _, seats: _ } = after
+    State { simulations: _, nodes: _, seats: _, catalog: _ } = after
     tx.guard_rule("a simulation's setup never changes", invariants.setups_are_fixed(before, after))
     tx.guard_rule(
       "an arrangement is never amended",
@@ -105,6 +109,14 @@ pub State is saved_state.Stored {
     tx.guard_rule(
       "each block has one node that can hold it",
       invariants.new_arrangements_are_whole(before, after),
+    )
+    tx.guard_rule(
+      "a restart uses the newest whole checkpoint",
+      invariants.restarts_are_newest(before, after),
+    )
+    tx.guard_rule(
+      "a lost node takes its pieces with it",
+      invariants.holders_are_checked_in(before, after),
     )
   }
 }

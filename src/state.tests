@@ -1,4 +1,5 @@
 // These tests break each rule in `State.rules` on purpose, which the routes never do.
+import ./checkpoints { Checkpoint, Piece }
 import ./coordinator
 import ./lattice { Layout }
 
@@ -10,8 +11,8 @@ fn arranged() -> State {
   var state = State {}
   setup = Setup { name: "quarks", grid: [2, 2, 2, 2], bytes_per_point: 1, nodes: 2 }
   state.simulations.insert("s", Simulation { setup, key_hash: "hash" })
-  for name in ["a", "b", "c"] { coordinator.check_in(edit state, "s", name, node) }
-  coordinator.check_in(edit state, "s", "tiny", Node { ..node, memory: 7 })
+  for name in ["a", "b", "c"] { coordinator.check_in(edit state, "s", name, node, Set()) }
+  coordinator.check_in(edit state, "s", "tiny", Node { ..node, memory: 7 }, Set())
   state
 }
 
@@ -23,12 +24,18 @@ fn is_allowed(make_edit: fn(edit State)) -> Bool {
   tx.broken_rule is none
 }
 
-fn propose(edit state: State, number: Int, members: [Str], layout: Layout = halves) {
+fn propose(
+  edit state: State,
+  number: Int,
+  members: [Str],
+  layout: Layout = halves,
+  restart: Checkpoint? = none,
+) {
   _ = state.seats.remove_range(:under("s"))
   for block, name in members { state.seats.put(("s", block), name) }
   _ = state.simulations.update("s", simulation => {
     simulation.last_number = number
-    simulation.phase = :arranged(Arrangement(number, layout))
+    simulation.phase = :arranged(Arrangement(number, layout, restart))
   })
 }
 
@@ -76,4 +83,36 @@ test "members acknowledge one at a time, and only an arrangement that has been s
 
 fn acknowledge(edit state: State, name: Str, number: Int) {
   coordinator.acknowledge(edit state, "s", name, "first", number) catch e { panic("{e}") }
+}
+
+fn at_step(step: Size) -> Checkpoint { Checkpoint { arrangement: 0, step, shape: halves.shape } }
+
+// Node c gets both pieces of steps 1 and 2, and one of step 3.
+fn save(edit state: State) {
+  pieces = List.filled_by(5, n => Piece { checkpoint: at_step(n / 2 + 1), block: n % 2 })
+  state.catalog.report("s", "c", Set.of(pieces)) catch e { panic("{e}") }
+}
+
+test "a restart uses the newest whole checkpoint" {
+  restart = each(none, some(at_step(1)), some(at_step(2)), some(at_step(3)))
+  allowed = is_allowed(state => {
+    save(edit state)
+    propose(edit state, 2, ["a", "b"], restart: restart)
+  })
+
+  expect allowed == (restart == at_step(2))
+}
+
+test "saved work isn't given up" {
+  expect not is_allowed(state => {
+    _ = state.simulations.update("s", simulation => { simulation.has_saved_work = true })
+    propose(edit state, 2, ["a", "b"])
+  })
+}
+
+test "a lost node takes its pieces with it" {
+  expect not is_allowed(state => {
+    save(edit state)
+    state.nodes.remove(("s", "c"))
+  })
 }

@@ -100,3 +100,65 @@ fn stepped(shape: Extents, from: Point, direction: Direction) -> Point {
   to[axis] = (from[axis] + direction.step).floor_mod(shape[axis])
   to
 }
+
+// The points that two regions share, if there are any.
+fn overlap(a: Region, b: Region) -> Region? {
+  claim every point: Point {
+    (a.has(point) and b.has(point)) == (result is some(shared) and shared.has(point))
+  }
+
+  (x, dx) = try overlap_along(a, b, 0)
+  (y, dy) = try overlap_along(a, b, 1)
+  (z, dz) = try overlap_along(a, b, 2)
+  (t, dt) = try overlap_along(a, b, 3)
+  Region { origin: [x, y, z, t], size: [dx, dy, dz, dt] }
+}
+
+fn overlap_along(a: Region, b: Region, axis: Axis) -> (Int, Extent)? {
+  start = max(a.origin[axis], b.origin[axis])
+  end = min(a.origin[axis] + a.size[axis], b.origin[axis] + b.size[axis])
+  if start < end { (start, end - start) } else { none }
+}
+
+// The part of one block that's inside some region.
+pub data Part { block: Block, region: Region }
+
+// Cuts a region along this layout's blocks.
+pub fn Layout.parts_of(self, wanted: Region) -> List<Part> {
+  // Each part is just the wanted points of its block, no block comes twice, and none is missed.
+  claim every part in result { @is_part_of(wanted, part) }
+  claim every i in 0..result.size {
+    every j in 0..i { result[j].block < result[i].block }
+  }
+
+  claim every block in 0..@blocks() {
+    @misses(block, wanted) or any part in result { part.block == block }
+  }
+
+  var parts = List<Part>()
+  for block in 0..@blocks() {
+    invariant every part in parts { part.block < block and @is_part_of(wanted, part) }
+    invariant every i in 0..parts.size {
+      every j in 0..i { parts[j].block < parts[i].block }
+    }
+
+    invariant every done in 0..block {
+      @misses(done, wanted) or any part in parts { part.block == done }
+    }
+
+    if overlap(@region(block), wanted) is some(region) { parts.push(Part { block, region }) }
+  }
+
+  parts
+}
+
+pub spec fn Layout.is_part_of(self, wanted: Region, part: Part) -> Bool {
+  part.block < @blocks() and every point: Point {
+    part.region.has(point) == (wanted.has(point) and @region(part.block).has(point))
+  }
+}
+
+pub spec fn Layout.misses(self, block: Int, wanted: Region) -> Bool {
+  0 <= block < @blocks()
+    and every point: Point { not (wanted.has(point) and @region(block).has(point)) }
+}

@@ -16,3 +16,11 @@ test "a shape has to divide each axis, into at most 4,096 blocks" {
   expect not can_cut([64, 64, 64, 64], [8, 8, 8, 16])
   expect not can_cut([4, 4, 4, 6], [1, 1, 1, 4])
 }
+
+test "a region is cut along blocks that don't line up with it" {
+  thirds = Layout { grid: [1, 1, 1, 6], shape: [1, 1, 1, 3] }
+  expect thirds.parts_of(Region { origin: [0, 0, 0, 3], size: [1, 1, 1, 3] }) == [
+    Part { block: 1, region: Region { origin: [0, 0, 0, 3], size: [1, 1, 1, 1] } },
+    Part { block: 2, region: Region { origin: [0, 0, 0, 4], size: [1, 1, 1, 2] } },
+  ]
+}

@@ -368,3 +368,28 @@ test "a checkpoint that can't exist is refused" {
     }
   })
 }
+
+test "after shrinking, a node is told each piece to load and its nearest holders" {
+  with_server(() => {
+    job = create(4)
+    job.check_in_all(["a1", "a2", "b1", "b2"])
+    job.run_with(["a1", "a2", "b1", "b2"], 1)
+    _ = job.report("a1", [saved(1, 10, [0, 2, 3], of: 4)])
+    _ = job.report("a2", [saved(1, 10, [1], of: 4)])
+    _ = job.report("b1", [saved(1, 10, [2, 1], of: 4)])
+    _ = job.report("b2", [saved(1, 10, [3, 2], of: 4)])
+    job.drop("a2")
+
+    orders = job.orders("b2")
+    expect orders.int_at("block") == 1 and orders.int_at("load.size") == 2
+    expect orders.int_at("load.0.piece") == 2 and orders.int_at("load.1.piece") == 3
+    expect orders.json_at("load.1.needed") == `{"origin":[0,0,0,24],"size":[4,4,4,8]}`
+    expect List.filled_by(3, n => orders.text_at("load.0.sources.{n}.node")) == ["b2", "b1", "a1"]
+
+    // Losing one copy of a piece only shortens its list of holders.
+    _ = job.report("a1", [saved(1, 10, [0], of: 4)])
+    expect job.orders("b2").json_at("load.1.sources") == `[{"node":"b2","address":"b2:7000"}]`
+    job.run_with(["b1", "b2"], 2)
+    expect job.orders("b2").int_at("load.size") == 0
+  })
+}

@@ -1,9 +1,11 @@
 // What a node is told.
 import json { Json }
 import ./arrangement { Arrangement }
-import ./checkpoints { Checkpoint }
-import ./lattice { Block, Direction, Extents, Region }
-import ./state { Obstacle, State }
+import ./checkpoints { Checkpoint, Piece }
+import ./lattice { Block, Direction, Extents, Layout, Region }
+import ./state { Node, Obstacle, State }
+
+const max_sources = 4
 
 pub type Orders = wait(Wait) | spare | load(Assignment) | run(Assignment)
 pub Orders is Json { tag = :member("order") }
@@ -18,11 +20,17 @@ pub data Assignment {
   region: Region,
   neighbors: List<Neighbor>,
   restart: Checkpoint?,
+  load: List<Load>,  // This is empty once it runs, since the pieces may then be deleted.
 }
 
 Assignment is Json { writes_null = true }
 
 pub data Neighbor { direction: Text, block: Block, node: Text, address: Text, rack: Text }
+
+// Piece number `piece` has the points in `holds`, of which the node needs those in `needed`.
+pub data Load { piece: Block, holds: Region, needed: Region, sources: List<Source> }
+
+pub data Source { node: Text, address: Text }
 
 pub fn for_node(state: State, id: Str, name: Str) -> Orders {
   // Nobody is told to run an arrangement until every one of its members has acknowledged it.
@@ -40,7 +48,8 @@ pub fn for_node(state: State, id: Str, name: Str) -> Orders {
     :arranged(arrangement) => {
       block = state.block_of(id, name) else return :spare
       mine = assignment(state, id, arrangement, block)
-      if arrangement.is_running() { :run(mine) } else { :load(mine) }
+      if arrangement.is_running() { return :run(mine) }
+      :load(Assignment { ..mine, load: loads(state, id, name, arrangement, block) })
     }
   }
 }
@@ -65,5 +74,30 @@ fn assignment(state: State, id: Str, arrangement: Arrangement, block: Block) -> 
       }
     }),
     restart: arrangement.restart,
+    load: [],
   }
+}
+
+fn loads(state: State, id: Str, name: Str, arrangement: Arrangement, block: Block) -> List<Load> {
+  checkpoint = arrangement.restart else return []
+  saved = Layout { grid: arrangement.layout.grid, shape: checkpoint.shape }
+  rack = state.node(id, name).rack
+  saved.parts_of(arrangement.layout.region(block)).map(part => Load {
+    piece: part.block,
+    holds: saved.region(part.block),
+    needed: part.region,
+    sources: sources(state, id, Piece { checkpoint, block: part.block }, name, rack),
+  })
+}
+
+// The nearest holders of a piece: the reader itself, then those in its rack, and then the others.
+fn sources(state: State, id: Str, piece: Piece, reader: Str, rack: Str) -> List<Source> {
+  holders = state.catalog.holders(id, piece).map(name => {
+    (copy name, state.nodes.get((id, name)) else panic("every holder is checked in"))
+  })
+
+  holders
+    .sorted_by(((name, node)) => (name != reader, node.rack != rack))
+    .first_items(max_sources)
+    .map(((name, node)) => Source { node: name, address: node.address })
 }

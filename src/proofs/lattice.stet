@@ -63,6 +63,34 @@ pub proof fn neighbors_touch(layout: Layout, block: Block, direction: Direction,
   neighbor_is_one_step_away(layout, block, direction)
 }
 
+// A block that's loaded from the pieces of any other layout gets each of its points once.
+pub proof fn parts_have_each_point_once(
+  saved: Layout,
+  wanted: Region,
+  point: Point,
+  i: Size,
+  j: Size,
+) {
+  require is_inside(saved.grid, point)
+
+  spec parts = saved.parts_of(wanted)
+  claim wanted.has(point) == any part in parts { part.region.has(point) }
+  claim if i < parts.size
+      and j < parts.size
+      and parts[i].region.has(point)
+      and parts[j].region.has(point) {
+    i == j
+  }
+
+  every_point_has_a_block(saved, point)
+  if i < parts.size
+      and j < parts.size
+      and parts[i].region.has(point)
+      and parts[j].region.has(point) {
+    no_point_has_two_blocks(saved, parts[i].block, parts[j].block, point)
+  }
+}
+
 spec fn wrapped(at: Int, length: Int) -> Int {
   if at < 0 { at + length } else if at >= length { at - length } else { at }
 }

@@ -124,3 +124,8 @@ pub fn Catalog.report(edit self, id: Str, name: Str, pieces: Set<Piece>) {
     )
   }
 }
+
+pub fn Catalog.forget(edit self, id: Str) {
+  _ = @holdings.remove_range(:under(id))
+  _ = @tallies.remove_range(:under(id))
+}

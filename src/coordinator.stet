@@ -82,6 +82,14 @@ pub fn acknowledge(edit state: State, id: Str, name: Str, boot: Str, number: Int
   state.simulations.put(id, simulation)
 }
 
+pub fn remove_simulation(edit state: State, id: Str) {
+  _ = state.simulation(id)
+  state.simulations.remove(id)
+  _ = state.nodes.remove_range(:under(id))
+  _ = state.seats.remove_range(:under(id))
+  state.catalog.forget(id)
+}
+
 fn not_current() -> error.Error {
   error.conflict("That isn't this node's current arrangement.", code: "not_current")
 }

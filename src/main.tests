@@ -1,7 +1,9 @@
 // These tests run the real server on a simulated network, disk and clock.
 import json
 import tasks
-import server/scenarios { Reply, TestClient, anonymous, as_user, kill, move_clock, start, wait }
+import server/scenarios {
+  Reply, TestClient, anonymous, as_user, kill, move_clock, start, stored_rows, wait,
+}
 
 with scenarios
 
@@ -391,5 +393,35 @@ test "after shrinking, a node is told each piece to load and its nearest holders
     expect job.orders("b2").json_at("load.1.sources") == `[{"node":"b2","address":"b2:7000"}]`
     job.run_with(["b1", "b2"], 2)
     expect job.orders("b2").int_at("load.size") == 0
+  })
+}
+
+test "an operator sees the whole map" {
+  with_server(() => {
+    job = running_pair()
+    _ = job.report("a1", [saved(1, 10, [0, 1]), saved(1, 20, [0])])
+    shown = operator().get(job.path)
+    expect shown.text_at("simulation.status") == "running" and shown.json_at("spares") == `["b1"]`
+    expect shown.text_at("arrangement.members.1.node") == "a2"
+    expect shown.json_at("arrangement.members.1.region.origin") == "[0,0,0,16]"
+    expect shown.int_at("checkpoints.0.checkpoint.step") == 20
+    expect shown.int_at("checkpoints.0.surviving") == 1
+
+    other = create(2)
+    expect operator().get("/simulations").text_at("simulations.1.reason") == "too_few_nodes"
+    expect other.client.get(job.path).status() == 403
+    expect other.client.get("/simulations").status() == 403
+  })
+}
+
+test "removing a simulation ends its key, and leaves other simulations alone" {
+  with_server(() => {
+    (job, other) = (running_pair(), running_pair())
+    _ = job.report("a1", [saved(1, 10, [0, 1])])
+    expect job.client.delete(job.path).status() == 403
+    expect operator().delete(job.path).status() == 204
+    expect operator().get(job.path).status() == 404 and job.heartbeat("a1").status() == 401
+    expect other.heartbeat("a1").text_at("order") == "run"
+    expect stored_rows("nodes").size == 3 and stored_rows("seats").size == 2
   })
 }

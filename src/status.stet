@@ -1,0 +1,72 @@
+// A whole simulation, as it's shown to an operator.
+import json { Json }
+import ./arrangement { Arrangement }
+import ./checkpoints { Checkpoint, Tally }
+import ./lattice { Block, Extents, Region }
+import ./setup { Setup }
+import ./state { Obstacle, Simulation, State }
+
+pub type Stage = waiting | loading | running
+
+pub data Summary is Json { id: Text, setup: Setup, status: Stage, reason: Obstacle? }
+
+pub data Status is Json {
+  simulation: Summary,
+  arrangement: NodeMap?,
+  spares: List<Text>,
+  checkpoints: List<Tally>,
+}
+
+pub data NodeMap { number: Int, shape: Extents, restart: Checkpoint?, members: List<Member> }
+
+pub data Member {
+  block: Block,
+  region: Region,
+  node: Text,
+  address: Text,
+  rack: Text,
+  acknowledged: Bool,
+}
+
+pub fn summary(id: Str, simulation: Simulation) -> Summary {
+  setup = simulation.setup
+  match simulation.phase {
+    :waiting(reason) => Summary { id, setup, status: :waiting, reason }
+    :arranged(arrangement) => {
+      Summary {
+        id,
+        setup,
+        status: if arrangement.is_running() { :running } else { :loading },
+        reason: none,
+      }
+    }
+  }
+}
+
+pub fn of(state: State, id: Str) -> Status {
+  simulation = state.simulation(id)
+  names = state.nodes.all().under(id).map(row => copy row.key().1)
+  Status {
+    simulation: summary(id, simulation),
+    arrangement: simulation.arrangement().map(arrangement => node_map(state, id, arrangement)),
+    spares: names.filter(name => state.block_of(id, name) is none),
+    checkpoints: state.catalog.survey(id).reversed(),
+  }
+}
+
+fn node_map(state: State, id: Str, arrangement: Arrangement) -> NodeMap {
+  layout = arrangement.layout
+  members = List.filled_by(layout.blocks(), block => {
+    (name, node) = state.member(id, block)
+    Member {
+      block,
+      region: layout.region(block),
+      node: name,
+      address: node.address,
+      rack: node.rack,
+      acknowledged: arrangement.acknowledged[block],
+    }
+  })
+
+  NodeMap { number: arrangement.number, shape: layout.shape, restart: arrangement.restart, members }
+}

@@ -5,7 +5,7 @@ import ./arrangement { Arrangement }
 import ./checkpoints { Checkpoint, Piece }
 import ./lattice { BlockCount, Layout }
 import ./placement { Candidate, Plan }
-import ./setup { Setup }
+import ./setup { PositiveBytes, Setup }
 import ./state { Node, Obstacle, Simulation, State }
 
 const max_nodes = 8192
@@ -82,6 +82,27 @@ pub fn acknowledge(edit state: State, id: Str, name: Str, boot: Str, number: Int
   state.simulations.put(id, simulation)
 }
 
+// Makes a fresh arrangement of the nodes that are here now, at an operator's request. If that can't
+// be done, it fails, and so a run is never stopped for nothing.
+pub fn rearrange(edit state: State, id: Str, may_start_over: Bool) {
+  simulation = state.simulation(id)
+  setup = simulation.setup
+  blocks = setup.largest_size(setup.min_nodes, memories(state, id))
+    else fail error.conflict("Too few nodes have enough memory.", code: "too_few_nodes")
+
+  restart = newest_checkpoint(state, id)
+  if restart is none and simulation.has_saved_work {
+    if not may_start_over {
+      fail error.conflict("No checkpoint covers the grid.", code: "no_checkpoint")
+    }
+
+    state.simulations.put(id, Simulation { ..simulation, has_saved_work: false })
+  }
+
+  plan = placement.place(setup.grid, blocks, candidates(state, id, setup, blocks))
+  propose(edit state, id, plan, restart)
+}
+
 pub fn remove_simulation(edit state: State, id: Str) {
   _ = state.simulation(id)
   state.simulations.remove(id)
@@ -105,8 +126,8 @@ fn settle(edit state: State, id: Str, is_broken: Bool) {
 
   // The first arrangement waits for a full set of nodes.
   fewest = if simulation.last_number == 0 { setup.nodes } else { setup.min_nodes }
-  memories = state.nodes.all().under(id).map(row => row.value().memory)
-  blocks = setup.largest_size(fewest, memories) else return halt(edit state, id, :too_few_nodes)
+  blocks =
+    setup.largest_size(fewest, memories(state, id)) else return halt(edit state, id, :too_few_nodes)
   restart = newest_checkpoint(state, id)
   if restart is none and simulation.has_saved_work { return halt(edit state, id, :no_checkpoint) }
 
@@ -124,6 +145,10 @@ fn settle(edit state: State, id: Str, is_broken: Bool) {
   }
 
   propose(edit state, id, plan, restart)
+}
+
+fn memories(state: State, id: Str) -> List<PositiveBytes> {
+  state.nodes.all().under(id).map(row => row.value().memory)
 }
 
 // Keeps each member that's still able where it is, and fills the other blocks with spares.

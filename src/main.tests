@@ -425,3 +425,41 @@ test "removing a simulation ends its key, and leaves other simulations alone" {
     expect stored_rows("nodes").size == 3 and stored_rows("seats").size == 2
   })
 }
+
+fn Job.arrange(self, may_start_over: Bool = false) -> Reply {
+  operator().post("{@path}/arrange", json.object().put("may_start_over", may_start_over).finish())
+}
+
+test "an operator can start short of nodes, and grow the run later" {
+  with_server(() => {
+    job = create(4, min_nodes: 2)
+    job.check_in_all(["a1"])
+    expect job.arrange().text_at("error") == "too_few_nodes"
+    job.check_in_all(["a2"])
+    expect job.client.post("{job.path}/arrange", "\{}").status() == 403
+    expect job.arrange().int_at("arrangement") == 1
+    job.run_with(["a1", "a2"], 1)
+    _ = job.report("a1", [saved(1, 10, [0, 1])])
+    job.check_in_all(["b1", "b2"])
+
+    // Leave to start over isn't used while a checkpoint survives.
+    expect job.arrange(may_start_over: true).int_at("arrangement") == 2
+    expect job.orders("b2").int_at("restart.step") == 10
+    expect job.report("a1", []).text_at("reason") == "no_checkpoint"
+  })
+}
+
+test "only an operator's word gives up lost work" {
+  with_server(() => {
+    job = running_pair()
+    _ = job.report("b1", [saved(1, 10, [0, 1])])
+    job.drop("b1")
+    expect job.arrange().text_at("error") == "no_checkpoint"
+    expect job.orders("a1").text_at("order") == "run"
+    job.drop("a2")
+    expect job.orders("a1").text_at("reason") == "no_checkpoint"
+    expect job.arrange(may_start_over: true).int_at("arrangement") == 2
+    expect job.orders("a1").json_at("restart") == "null"
+    job.run_with(["a1"], 2)
+  })
+}

@@ -14,6 +14,7 @@ pub fn add_routes(edit router: http.Router<Text>) {
   router.write("POST /simulations", create)
   router.read("GET /simulations", list)
   router.read("GET /simulations/:id", show)
+  router.write("POST /simulations/:id/arrange", arrange)
   router.write("DELETE /simulations/:id", remove)
 }
 
@@ -39,6 +40,15 @@ fn list(_: Operator, request: Request, cursor: Cursor) -> Listing {
 
 fn show(_: Participant, request: Request, id: Str) -> Status {
   database.read(request, state => status.of(state, id))
+}
+
+data Arrange is Json { may_start_over: Bool = false }
+
+fn arrange(caller: Operator, request: Request, id: Str, body: Arrange) -> Response {
+  database.write(request, caller, (state, _) => {
+    coordinator.rearrange(edit state, id, body.may_start_over)
+    http.json(200, json.object().put("arrangement", state.simulation(id).last_number).finish())
+  })
 }
 
 fn remove(caller: Operator, request: Request, id: Str) -> Response {

@@ -26,8 +26,10 @@ fn setup_json(nodes: Int, min_nodes: Int = 1) -> Text {
 // A simulation, as the nodes that have its key see it.
 type Job { path: Text, client: TestClient }
 
-fn create(nodes: Int, min_nodes: Int = 1) -> Job {
-  reply = operator().post("/simulations", setup_json(nodes, min_nodes))
+fn create(nodes: Int, min_nodes: Int = 1) -> Job { create_from(setup_json(nodes, min_nodes)) }
+
+fn create_from(setup: Str) -> Job {
+  reply = operator().post("/simulations", setup)
   Job {
     path: "/simulations/{reply.text_at("id")}",
     client: as_user("node").with_header("authorization", "Bearer {reply.text_at("node_key")}"),
@@ -461,5 +463,41 @@ test "only an operator's word gives up lost work" {
     expect job.arrange(may_start_over: true).int_at("arrangement") == 2
     expect job.orders("a1").json_at("restart") == "null"
     job.run_with(["a1"], 2)
+  })
+}
+
+// A simulated fault can last longer than the usual timeout, and the tests' nodes send no
+// heartbeats.
+fn patient_pair() -> Job {
+  create_from(setup_json(2).replace("}", `,"timeout_seconds":86400}`))
+}
+
+// These run many times, with a crash, a power loss, a full disk or a failed sync at each write.
+test "whatever fails, an order to run is never forgotten" {
+  with_server(() => {
+    job = patient_pair()
+    names = ["a1", "a2"]
+    job.check_in_all(names)
+    replies = simulate(() => tasks.map(names, name => job.ack(name, 1)))
+    if replies.any(reply => reply.end is :status(200) and reply.text_at("order") == "run") {
+      expect names.all(name => job.orders(name).text_at("order") == "run")
+    }
+
+    job.run_with(names, 1)
+  })
+}
+
+test "whatever fails, a lost member is replaced once, and its pieces go with it" {
+  with_server(() => {
+    job = patient_pair()
+    job.check_in_all(["a1", "a2", "b1"])
+    job.run_with(["a1", "a2"], 1)
+    _ = job.report("a1", [saved(1, 10, [0, 1]), saved(1, 20, [0])])
+    _ = job.report("a2", [saved(1, 20, [1])])
+    client = job.client.with_header("idempotency-key", "k")
+    _ = simulate(() => client.delete("{job.path}/nodes/a2"))
+    expect client.delete("{job.path}/nodes/a2").status() == 204
+    orders = job.orders("b1")
+    expect orders.int_at("arrangement") == 2 and orders.int_at("restart.step") == 10
   })
 }

@@ -1,0 +1,261 @@
+// Plays generated histories, and after each step checks what the nodes are told against the rules
+// in NOTES.md. The checks go point by point, and use none of the program's own geometry or
+// counting.
+import server/saved_state
+import ./lattice { Point, Region }
+import ./orders { Assignment }
+
+const quarks = Setup {
+  name: "quarks",
+  grid: [1, 2, 2, 6],
+  bytes_per_point: 1,
+  nodes: 6,
+  min_nodes: 2,
+}
+
+const all_points: List<Point> = List.filled_by(24, n => [0, n / 12, n / 6 % 2, n % 6])
+
+type Who = Int where 0 <= it < 8
+
+type Step =
+  | check_in(Who, is_small: Bool)
+  | drop(Who)
+  | drop_rack(Who)
+  | ack(Who, is_stale: Bool)
+  | all_ack
+  | save(lazy: Who, copy_to: Who)
+  | erase(Who)
+  | rearrange(may_start_over: Bool)
+
+// All that the nodes themselves know.
+type World {
+  memories: Map<Text, Int> = Map(),  // of the nodes that are checked in
+  boots: Map<Text, Text> = Map(),
+  disks: Map<Text, Set<Piece>> = Map(),  // These outlast a failure.
+  acks: Set<(Text, Text, Int)> = Set(),  // name, boot and arrangement
+  clock: Int = 0,
+  has_started: Bool = false,
+  has_saved: Bool = false,
+}
+
+fn rack_of(who: Who) -> Text { "rack {who / 3}" }
+fn World.disk(self, name: Str) -> Set<Piece> { @disks.get(name) else Set() }
+fn World.boot(self, name: Str) -> Text { @boots.get(name) else "never" }
+
+// Each member's assignment, and whether it's told to run.
+fn World.members(self, state: State) -> Map<Text, (Assignment, Bool)> {
+  var members = Map<Text, (Assignment, Bool)>()
+  for name, _ in @memories {
+    match orders.for_node(state, "s", name) {
+      :load(mine) => members[name] = (mine, false)
+      :run(mine) => members[name] = (mine, true)
+      :spare | :wait(_) => {}
+    }
+  }
+
+  members
+}
+
+// Does what the store does with a change, and returns whether it was accepted.
+fn attempt(edit state: State, change: fn(edit State) fails error.Error) -> Bool {
+  var after = copy state, tx = saved_state.fake_tx("", Moment.epoch())
+  change(edit after) catch e {
+    expect e.status is 404 | 409
+    return false
+  }
+
+  saved_state.run_rules(state, after, edit tx)
+  expect tx.broken_rule is none
+  state = after
+  true
+}
+
+fn World.ack(edit self, edit state: State, name: Str, number: Int) {
+  boot = @boot(name)
+  is_current = @members(state).get(name)?.0.arrangement == number
+  expect attempt(edit state, s => acknowledge(edit s, "s", name, boot, number)) == is_current
+  if is_current { @acks.add((name, boot, number)) }
+}
+
+fn World.set_disk(edit self, edit state: State, name: Str, pieces: Set<Piece>) {
+  @disks[name] = pieces
+  accepted = attempt(edit state, s => report(edit s, "s", name, @boot(name), pieces))
+  expect accepted == @memories.has(name)
+  @check(state)
+}
+
+fn World.drop(edit self, edit state: State, names: [Text]) {
+  for name in names { @memories.swap_remove(name) }
+  expect attempt(edit state, s => drop_out(edit s, "s", names))
+}
+
+fn World.play(edit self, edit state: State, step: Step) {
+  @clock += 1
+  match step {
+    :check_in(who, is_small) => {
+      name = "{who}"
+      node = Node {
+        boot: "{@clock}",
+        rack: rack_of(who),
+        address: name,
+        memory: if is_small { 6 } else { 12 },
+      }
+
+      @boots[name] = node.boot
+      @memories[name] = node.memory
+      expect attempt(edit state, s => check_in(edit s, "s", name, node, @disk(name)))
+    }
+    :drop(who) => @drop(edit state, ["{who}"])
+    :drop_rack(who) => @drop(edit state, List.filled_by(3, n => "{who / 3 * 3 + n}"))
+    :ack(who, is_stale) => {
+      latest = state.simulation("s").last_number
+      @ack(edit state, "{who}", if is_stale { latest - 1 } else { latest })
+    }
+    :all_ack => for name, (mine, _) in @members(state) {
+      @ack(edit state, name, mine.arrangement)
+      @check(state)
+    }
+    :save(lazy, copy_to) => for name, (mine, is_running) in @members(state) {
+      if not is_running or name == "{lazy}" { continue }
+
+      // Steps repeat, so different arrangements save the same ones.
+      checkpoint = Checkpoint { arrangement: mine.arrangement, step: @clock % 5, shape: mine.shape }
+      piece = Set.of([Piece { checkpoint, block: mine.block }])
+      for holder in [name, "{copy_to}"] {
+        @set_disk(edit state, holder, @disk(holder).union(piece))
+      }
+    }
+    :erase(who) => @set_disk(edit state, "{who}", Set())
+    :rearrange(may_start_over) => {
+      is_possible =
+        @best_size(2) is not none and (@newest() is not none or not @has_saved or may_start_over)
+      expect attempt(edit state, s => rearrange(edit s, "s", may_start_over)) == is_possible
+      if is_possible { @has_saved = false }
+    }
+  }
+
+  @check(state)
+}
+
+fn contains(region: Region, point: Point) -> Bool {
+  [0, 1, 2, 3].all(axis => 0 <= point[axis] - region.origin[axis] < region.size[axis])
+}
+
+fn piece_has(piece: Piece, point: Point) -> Bool {
+  shape = piece.checkpoint.shape
+  var block = 0
+  for axis in 0..4 {
+    block = block * shape[axis] + point[axis] * shape[axis] / quarks.grid[axis]
+  }
+
+  block == piece.block
+}
+
+fn World.newest(self) -> Checkpoint? {
+  pieces = @memories.keys().flat_map(name => @disk(name).keys())
+  Set.of(pieces.map(piece => piece.checkpoint))
+    .keys()
+    .filter(
+      saved => all_points.all(
+        point => pieces.any(piece => piece.checkpoint == saved and piece_has(piece, point))
+      )
+    )
+    .max_by(saved => (saved.arrangement, saved.step))
+}
+
+fn World.best_size(self, fewest: Int) -> Int? {
+  [6, 4, 3, 2].first_where(
+    n => n >= fewest and @memories.count((_, memory) => memory * n >= 24) >= n
+  )
+}
+
+fn World.check(edit self, state: State) {
+  (members, newest) = (@members(state), @newest())
+  if newest is not none { @has_saved = true }
+  if not members.is_empty() { @has_started = true }
+  size = @best_size(if @has_started { 2 } else { 6 })
+  is_stuck = size is none or (newest is none and @has_saved)
+  if members.is_empty() {
+    expect is_stuck
+    return
+  }
+
+  for point in all_points {
+    expect members.count((_, (mine, _)) => contains(mine.region, point)) == 1
+  }
+
+  for name, (mine, is_running) in members {
+    points = all_points.count(point => contains(mine.region, point))
+    expect points * members.size == 24 and @memories.get(name) is some(memory) and points <= memory
+    expect members.all((_, (theirs, _)) => theirs.arrangement == mine.arrangement)
+    expect is_running
+      == members.all((other, _) => @acks.has((other, @boot(other), mine.arrangement)))
+    check_neighbors(name, mine, members)
+    if is_running { continue }
+    expect not is_stuck and size == members.size and mine.restart == newest
+    @check_loads(mine)
+  }
+}
+
+fn check_neighbors(name: Str, mine: Assignment, members: Map<Text, (Assignment, Bool)>) {
+  expect mine.neighbors.map(each => copy each.direction)
+    == ["+x", "-x", "+y", "-y", "+z", "-z", "+t", "-t"]
+  for way, neighbor in mine.neighbors {
+    (theirs, _) = members.get(neighbor.node) else panic("a neighbor isn't a member")
+    expect theirs.neighbors[way ^ 1].node == name and neighbor.address == neighbor.node
+    axis = way / 2
+    var beyond = copy mine.region.origin
+    beyond[axis] += if way % 2 == 0 { mine.region.size[axis] } else { -1 }
+    beyond[axis] = beyond[axis].floor_mod(quarks.grid[axis])
+    expect contains(theirs.region, beyond)
+  }
+}
+
+fn World.check_loads(self, mine: Assignment) {
+  checkpoint = mine.restart else {
+    expect mine.load.is_empty()
+    return
+  }
+
+  for point in all_points {
+    needed = mine.load.filter(load => contains(load.needed, point))
+    expect needed.size == if contains(mine.region, point) { 1 } else { 0 }
+    for load in needed {
+      piece = Piece { checkpoint, block: load.piece }
+      expect piece_has(piece, point) and contains(load.holds, point) and not load.sources.is_empty()
+      expect load.sources.all(
+        source => @memories.has(source.node) and @disk(source.node).has(piece)
+      )
+    }
+  }
+}
+
+fn play_all(steps: [Step]) -> (World, State) {
+  var state = State {}, world = World {}
+  state.simulations.insert("s", Simulation { setup: quarks, key_hash: "hash" })
+  for step in steps { world.play(edit state, step) }
+  (world, state)
+}
+
+test "no history from a cold start breaks a rule" (steps: List<Step>) {
+  _ = play_all(steps.first_items(40))
+}
+
+// Six members have saved a checkpoint, of which the spare has a copy.
+fn warm_up() -> List<Step> {
+  List.filled_by(7, who => Step.check_in(who, false)) + [:all_ack, :save(7, 6)]
+}
+
+test "no history of a running simulation breaks a rule" (steps: List<Step>) {
+  set_time_limit(120s)
+  _ = play_all(warm_up() + steps.first_items(40))
+}
+
+test "a run that shrinks through every size goes on from its last checkpoint each time" {
+  var steps = warm_up()
+  for who in 0..5 { steps += [:drop(who), :all_ack, :save(7, 6)] }
+  (world, state) = play_all(steps)
+  members = world.members(state)
+  expect members.size == 2 and members.all((_, (mine, _)) => mine.restart is not none)
+  expect members.all((_, (_, is_running)) => is_running)
+}

@@ -91,19 +91,20 @@ pub fn Catalog.count_copies(self, id: Str, piece: Piece) -> Int {
 pub fn Catalog.report(edit self, id: Str, name: Str, pieces: Set<Piece>) {
   held = Set.of(@holdings.get((id, name))?.pieces else [])
   if held == pieces { return }
-  if pieces.is_empty() {
-    @holdings.remove((id, name))
-  } else {
-    @holdings.put((id, name), Holding { pieces: pieces.keys() })
+
+  // Count before editing, since an index is much slower to count once it has many unsaved edits.
+  added = pieces.size - held.size
+  if added > 0 and @holdings.all_by(it => it.copies).under(id).count() + added > max_copies {
+    fail too_many()
   }
 
   var changes = Map<Checkpoint, Int>()
   for piece in held.difference(pieces) {
-    if @count_copies(id, piece) == 0 { changes.get_or_insert(piece.checkpoint, 0) -= 1 }
+    if @count_copies(id, piece) == 1 { changes.get_or_insert(piece.checkpoint, 0) -= 1 }
   }
 
   for piece in pieces.difference(held) {
-    if @count_copies(id, piece) == 1 { changes.get_or_insert(piece.checkpoint, 0) += 1 }
+    if @count_copies(id, piece) == 0 { changes.get_or_insert(piece.checkpoint, 0) += 1 }
   }
 
   for checkpoint, change in changes {
@@ -116,13 +117,19 @@ pub fn Catalog.report(edit self, id: Str, name: Str, pieces: Set<Piece>) {
     }
   }
 
-  copies = @holdings.all_by(it => it.copies).under(id).count()
-  if copies > max_copies or @tallies.count_under(id) > max_checkpoints {
-    fail error.conflict(
-      "A simulation can have {max_checkpoints} checkpoints, in {max_copies} copies of pieces.",
-      code: "too_many_pieces",
-    )
+  if @tallies.count_under(id) > max_checkpoints { fail too_many() }
+  if pieces.is_empty() {
+    @holdings.remove((id, name))
+  } else {
+    @holdings.put((id, name), Holding { pieces: pieces.keys() })
   }
+}
+
+fn too_many() -> error.Error {
+  error.conflict(
+    "A simulation can have {max_checkpoints} checkpoints, in {max_copies} copies of pieces.",
+    code: "too_many_pieces",
+  )
 }
 
 pub fn Catalog.forget(edit self, id: Str) {

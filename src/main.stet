@@ -24,7 +24,16 @@ fn main() {
   host = settings.host("HOST") else "127.0.0.1"
   port = settings.port("PORT") else 8080
   operators = config.tokens_from_env("OPERATOR_TOKENS")
-  http_config = http.Config { max_body: 65_536, staff_role: access.operator_role }
+
+  // Losing a file server or every node at once can edit all of a simulation's pieces in one change,
+  // which takes a second or so at the limits. Stopping it would leave dead nodes in the
+  // arrangement.
+  http_config = http.Config {
+    max_body: 65_536,
+    staff_role: access.operator_role,
+    cpu: 10s,
+    max_background_slice: 30s,
+  }
 
   // Check the settings first, since opening the data may upgrade it, and that can't be undone.
   http_config.validate(host)

@@ -76,11 +76,12 @@ def main():
         orders = stage("heartbeats", lambda name: node("POST", name, "/heartbeat"), names)
         assert all(mine["order"] == "run" for mine in orders)
         check_neighbors(dict(zip(names, orders)))
+        shape = orders[0]["shape"]
 
         # Each member keeps its own pieces and a buddy's. The last two have lost all but step 0.
         def report(block):
             steps = range(1 if block >= MEMBERS - 2 else CHECKPOINTS)
-            saved = [{"arrangement": 1, "step": step, "shape": orders[0]["shape"],
+            saved = [{"arrangement": 1, "step": step, "shape": shape,
                       "pieces": [block, block ^ 1]} for step in steps]
             return node("PUT", names[block], "/checkpoints", checkpoints=saved)
 
@@ -111,6 +112,19 @@ def main():
 
         for mine in orders:
             assert sum(points(load["needed"]) for load in mine["load"]) == points(mine["region"])
+
+        # One file server replaces every member's pieces with as many as the limit allows.
+        def hold(name, steps, expect=200):
+            saved = [{"arrangement": 2, "step": step, "shape": shape, "pieces": list(range(MEMBERS))}
+                     for step in steps]
+            return node("PUT", name, "/checkpoints", expect, checkpoints=saved)
+
+        stage("erase", lambda name: hold(name, []), repaired[1:])
+        stage("file server reports", lambda _: hold(names[0], range(32)))
+        stage("file server replaces all", lambda _: hold(names[0], range(32, 64)))
+        stage("refuse too many pieces", lambda _: hold(names[0], range(33), expect=409))
+        [mine] = stage("fetch a load", lambda _: node("POST", names[1], "/heartbeat"))
+        assert mine["restart"]["step"] == 63
 
         stage("remove", lambda _: call(OPERATOR, "DELETE", path, expect=204))
         server.terminate()

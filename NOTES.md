@@ -10,6 +10,8 @@
   back or an operator agrees to start over. If there never was any, it starts from the beginning.
 - **What makes a piece "surviving"?** A node that is checked in says that it holds a copy. The
   service doesn't make copies, or look inside them.
+- **Do a simulation's nodes trust each other?** We say yes. They share one key, so one could
+  acknowledge for another, or report it as failed.
 
 ## Rules that must always hold
 1. Every grid point belongs to exactly one node, and all blocks are the same size.
@@ -20,3 +22,26 @@
    is never given up without an operator's word.
 5. The pieces that I'm told to load give me every point of my block, once.
 6. No block is given to a node that has dropped out, or that lacks the memory for it.
+
+## Other rules
+- The first arrangement is made as soon as `nodes` nodes with enough memory are in. An operator can
+  start it sooner, with at least `min_nodes`.
+- A block needs its points times `bytes_per_point`, so that figure has to allow for halos and buffers.
+- The most blocks come first, then the least traffic between racks, and then the least between nodes.
+- A running arrangement ends only when it loses a member or an operator asks. So it doesn't grow by
+  itself, and an operator's `arrange` gives up whatever was computed since the last checkpoint.
+- An arrangement that hasn't started is replaced if a larger one becomes possible, or if the newest
+  whole checkpoint changes. A restart also takes the largest size, up to `nodes`.
+- If the size stays the same, surviving members keep their blocks, and a spare in a neighbor's rack
+  is preferred.
+- A member that checks in with a different boot, rack, address or memory has restarted, and
+  everyone has to load again. With the same details, only its list of pieces is replaced.
+- The last list of pieces to arrive wins, so a node should wait for one reply before it sends the next.
+- A node is dropped within about two seconds after its timeout. When the service starts, every node
+  gets a full timeout.
+- A member that sends heartbeats but never acknowledges holds everyone up, until someone removes it.
+- There is saved work once any checkpoint has been whole, or if any piece is listed before the first
+  arrangement. `may_start_over` counts only for that request, and only if no checkpoint is whole.
+- A checkpoint is refused if its shape doesn't divide the grid, or its arrangement is later than
+  the last one that ran.
+- Along an axis with one block, a node is its own neighbor. With two, both neighbors are the same node.

@@ -1,3 +1,97 @@
 # Lattice Node Neighbor Maps
-An HTTP service that gives compute nodes their block of a four-dimensional simulation and their
-neighbors, and rebuilds the arrangement when members drop out.
+An HTTP service that gives compute nodes their block of a four-dimensional grid that wraps around,
+and their eight neighbors. When a member drops out, it substitutes a spare or chooses a smaller
+arrangement, and lists the saved pieces that each node has to load.
+
+## Running it
+Build it with `stet build`, and start it with a token for each operator:
+
+    export OPERATOR=$(openssl rand -hex 16)
+    OPERATOR_TOKENS=olga:$OPERATOR tmp/main &
+
+It listens on `HOST` and `PORT` (127.0.0.1:8080), and saves its data in the folder `DATA` (data).
+Set `HOSTS` to the names that it's called by.
+
+Here two nodes run, one fails, and the other carries on from the checkpoint that it has all of:
+
+    api() { curl -s -X $2 127.0.0.1:8080$3 -H "Authorization: Bearer $1" ${4:+--json} ${4:+"$4"}; echo; }
+    made=$(api $OPERATOR POST /simulations '{"name":"quarks","grid":[16,16,16,64],"bytes_per_point":4096,"nodes":2}')
+    SIM=/simulations/$(echo "$made" | cut -d'"' -f4) KEY=$(echo "$made" | cut -d'"' -f8)
+    for n in a b; do api $KEY PUT $SIM/nodes/$n '{"boot":"1","rack":"r1","address":"'$n':7000","memory":8000000000}'; done
+    for n in a b; do api $KEY POST $SIM/nodes/$n/ack '{"boot":"1","arrangement":1}'; done
+    api $KEY PUT $SIM/nodes/a/checkpoints '{"boot":"1","checkpoints":[{"arrangement":1,"step":100,"shape":[1,1,1,2],"pieces":[0,1]}]}'
+    api $OPERATOR DELETE $SIM/nodes/b
+    api $KEY POST $SIM/nodes/a/heartbeat '{"boot":"1"}'
+
+## The API
+Bodies are JSON, and errors are `{"error": CODE, "message": …}`. Send an operator's token, or the
+simulation's node key, as a bearer token. Lists of four numbers go x, y, z, t.
+
+| Route | Who | Body | Reply |
+|-|-|-|-|
+| `POST /simulations` | operator | `name`, `grid`, `bytes_per_point`, `nodes`, and optionally `min_nodes` (1) and `timeout_seconds` (30) | `id` and `node_key`, which is shown only once |
+| `GET /simulations?from=` | operator | | A page of `simulations`, and the `next` cursor |
+| `GET /simulations/ID` | either | | The status, the whole map, the spares and the checkpoints |
+| `POST /simulations/ID/arrange` | operator | Optionally `may_start_over` | The number of a fresh `arrangement` of the nodes that are here, or 409 if there can't be one |
+| `DELETE /simulations/ID` | operator | | 204 |
+| `PUT …/ID/nodes/NAME` | node | `boot`, `rack`, `address`, `memory` in bytes, and optionally `checkpoints` | Checks in, and returns its orders |
+| `POST …/nodes/NAME/heartbeat` | node | `boot` | Its orders |
+| `POST …/nodes/NAME/ack` | node | `boot`, `arrangement` | Its orders, or 409 `not_current` |
+| `PUT …/nodes/NAME/checkpoints` | node | `boot`, `checkpoints` | Its orders |
+| `GET …/nodes/NAME` | either | | Its orders. This doesn't count as a heartbeat |
+| `DELETE …/nodes/NAME` | either | | 204. The node has left or failed |
+| `GET /healthz` | anyone | | 200 |
+
+### What a node does
+It makes up a new `boot` text each time that its process starts, checks in, and then sends
+heartbeats well within the timeout, even while it's loading. Each reply has an `order`:
+
+| `order` | The node should |
+|-|-|
+| `wait` | Stop computing. The `reason` is `too_few_nodes` or `no_checkpoint` |
+| `spare` | Stop computing, and keep serving its pieces |
+| `load` | Stop computing, load its block, and then acknowledge `arrangement`. Until all have, the order stays `load`, with `acknowledged` true |
+| `run` | Compute, and tag what it sends its neighbors with `arrangement`, so they can ignore a node that hasn't yet heard of a newer one |
+
+On 404 `not_checked_in` it has been dropped, and should stop and check in again. On 409 `replaced`
+another process has its name, and it should exit.
+
+`load` and `run` come with the `shape` (blocks along each axis), the node's `block` number and
+`region` (`origin` and `size`), eight `neighbors` (`+x`, `-x` … `-t`), and the checkpoint to
+`restart` from, which is null for the beginning. Each entry in the list `load` has a `piece`, the
+region that it `holds`, the part that's `needed`, and up to four `sources`, nearest first.
+
+### Checkpoints
+A node lists all that it holds, each time, as `{"arrangement", "step", "shape", "pieces"}`. The
+pieces are block numbers in the arrangement that saved them. Use arrangement 0 for a checkpoint from
+an earlier job. **A piece is lost with its last holder,** so nodes should keep copies of each
+other's, or a file server should check in, with a `memory` of 1, and list them all.
+
+### Limits
+An axis has up to 16,384 points, and a name or other text up to 255 bytes. A simulation has up to
+4,096 members, 8,192 nodes, 1,024 checkpoints and 131,072 copies of pieces. At that size, on four
+cores, a substitution or a new shape takes about 0.1 s, and replacing every piece at once 1.5 s.
+
+## What's proved, checked and tested
+**Proved,** for every grid and shape:
+- Every grid point is in exactly one block, and all blocks are the same size.
+- A block's neighbor is the next block along that axis, around the edge, and has the first block as
+  its neighbor in the opposite direction.
+- The order `run` is only given for the saved arrangement, once each of its blocks is marked as
+  acknowledged. Marks start blank, and an acknowledgment sets just one, and only if it names that
+  arrangement. Matching the sender to its block is only tested.
+- Given the counts of surviving pieces, the checkpoint that's chosen is whole, no whole one is
+  newer, and one is chosen if any is whole. The counting is only tested.
+- Cutting a block along a checkpoint's pieces gives each of its points once, from a piece that has
+  it. Listing the pieces' holders is only tested.
+- Given the nodes' memories, the number of blocks is the largest allowed that they can hold.
+
+**Checked on every change,** which isn't saved if it fails:
+- Each block has its own checked-in node, with enough memory.
+- An arrangement's members, shape and checkpoint never change under its number.
+- When an arrangement is proposed, and again when it starts, its checkpoint is the newest that has a
+  holder for each piece.
+
+**Only tested:** that these answers reach the right nodes, which generated histories check point by
+point; the choice of shape, racks and spares, which is a heuristic and may miss the best; timeouts;
+who may call what; races, crashes and disk faults; and a run at full size.

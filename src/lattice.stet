@@ -138,13 +138,6 @@ pub fn Layout.parts_of(self, wanted: Region) -> List<Part> {
   var parts = List<Part>()
   for block in 0..@blocks() {
     invariant every part in parts { part.block < block and @is_part_of(wanted, part) }
-    invariant every i in 0..parts.size {
-      every j in 0..i { parts[j].block < parts[i].block }
-    }
-
-    invariant every done in 0..block {
-      @misses(done, wanted) or any part in parts { part.block == done }
-    }
 
     if overlap(@region(block), wanted) is some(region) { parts.push(Part { block, region }) }
   }

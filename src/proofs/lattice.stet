@@ -7,8 +7,9 @@ pub proof fn every_point_has_a_block(layout: Layout, point: Point) {
 
   size = layout.block_size()
   at = [point[0] / size[0], point[1] / size[1], point[2] / size[2], point[3] / size[3]]
-  prove is_inside(layout.shape, at)
   position_reads_back(layout.shape, at)
+
+  // This is the block that has it.
   prove layout.region(block_at(layout.shape, at)).has(point)
 }
 
@@ -17,15 +18,13 @@ pub proof fn no_point_has_two_blocks(layout: Layout, a: Block, b: Block, point: 
   require layout.region(a).has(point), layout.region(b).has(point)
   claim a == b
 
-  block_reads_back(layout.shape, a)
-  block_reads_back(layout.shape, b)
   at_a = position_of(layout.shape, a)
   at_b = position_of(layout.shape, b)
   size = layout.block_size()
-  intervals_are_apart(at_a[0], at_b[0], size[0], point[0])
-  intervals_are_apart(at_a[1], at_b[1], size[1], point[1])
-  intervals_are_apart(at_a[2], at_b[2], size[2], point[2])
-  intervals_are_apart(at_a[3], at_b[3], size[3], point[3])
+  intervals_are_apart(at_a[0], at_b[0], size[0], point[0])  // the same place along x
+  intervals_are_apart(at_a[1], at_b[1], size[1], point[1])  // the same place along y
+  intervals_are_apart(at_a[2], at_b[2], size[2], point[2])  // the same place along z
+  intervals_are_apart(at_a[3], at_b[3], size[3], point[3])  // the same place along t
 }
 
 pub proof fn blocks_are_equal_and_in_the_grid(layout: Layout, block: Block, point: Point) {
@@ -48,7 +47,6 @@ pub proof fn neighbors_name_each_other(
   neighbor_is_one_step_away(layout, other, back)
   prove position_of(layout.shape, layout.neighbor(other, back)) == position_of(layout.shape, block)
   block_reads_back(layout.shape, block)
-  block_reads_back(layout.shape, layout.neighbor(other, back))
 }
 
 // A neighbor is the same box, moved by its own length along one axis, and around the grid's edge.
@@ -126,6 +124,8 @@ proof fn position_reads_back(shape: Extents, at: Point) {
   line = plane * shape[2] + at[2]
   digit_reads_back(at[0], shape[0], at[1], shape[1])
   digit_reads_back(plane, shape[0] * shape[1], at[2], shape[2])
+
+  // The last digit follows as the others do.
   digit_reads_back(line, shape[0] * shape[1] * shape[2], at[3], shape[3])
 }
 

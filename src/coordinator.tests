@@ -2,18 +2,24 @@
 // in NOTES.md. The checks go point by point, and use none of the program's own geometry or
 // counting.
 import server/saved_state
-import ./lattice { Point, Region }
+import ./lattice { Axis, Extents, Point, Region }
 import ./orders { Assignment }
 
-const quarks = Setup {
-  name: "quarks",
-  grid: [1, 2, 2, 6],
-  bytes_per_point: 1,
-  nodes: 6,
-  min_nodes: 2,
+// Each has 24 points. Between them, they get three or more blocks along each axis, which it takes
+// for the + and - neighbors to differ.
+table Grid | extents: Extents {
+  long_x   | [6, 1, 2, 2]
+  long_y   | [2, 6, 1, 2]
+  long_z   | [2, 2, 6, 1]
+  long_t   | [1, 2, 2, 6]
+  wide_xy  | [3, 4, 2, 1]
+  wide_zt  | [1, 2, 4, 3]
 }
 
-const all_points: List<Point> = List.filled_by(24, n => [0, n / 12, n / 6 % 2, n % 6])
+fn Grid.points(self) -> List<Point> {
+  [_, y, z, t] = @extents
+  List.filled_by(24, n => [n / (y * z * t), n / (z * t) % y, n / t % z, n % t])
+}
 
 type Who = Int where 0 <= it < 8
 
@@ -29,6 +35,7 @@ type Step =
 
 // All that the nodes themselves know.
 type World {
+  grid: Grid,
   memories: Map<Text, Int> = Map(),  // of the nodes that are checked in
   boots: Map<Text, Text> = Map(),
   disks: Map<Text, Set<Piece>> = Map(),  // These outlast a failure.
@@ -141,11 +148,11 @@ fn contains(region: Region, point: Point) -> Bool {
   [0, 1, 2, 3].all(axis => 0 <= point[axis] - region.origin[axis] < region.size[axis])
 }
 
-fn piece_has(piece: Piece, point: Point) -> Bool {
+fn Grid.piece_has(self, piece: Piece, point: Point) -> Bool {
   shape = piece.checkpoint.shape
   var block = 0
   for axis in 0..4 {
-    block = block * shape[axis] + point[axis] * shape[axis] / quarks.grid[axis]
+    block = block * shape[axis] + point[axis] * shape[axis] / @extents[axis]
   }
 
   block == piece.block
@@ -156,8 +163,8 @@ fn World.newest(self) -> Checkpoint? {
   Set.of(pieces.map(piece => piece.checkpoint))
     .keys()
     .filter(
-      saved => all_points.all(
-        point => pieces.any(piece => piece.checkpoint == saved and piece_has(piece, point))
+      saved => @grid.points().all(
+        point => pieces.any(piece => piece.checkpoint == saved and @grid.piece_has(piece, point))
       )
     )
     .max_by(saved => (saved.arrangement, saved.step))
@@ -180,24 +187,29 @@ fn World.check(edit self, state: State) {
     return
   }
 
-  for point in all_points {
+  for point in @grid.points() {
     expect members.count((_, (mine, _)) => contains(mine.region, point)) == 1
   }
 
   for name, (mine, is_running) in members {
-    points = all_points.count(point => contains(mine.region, point))
+    points = @grid.points().count(point => contains(mine.region, point))
     expect points * members.size == 24 and @memories.get(name) is some(memory) and points <= memory
     expect members.all((_, (theirs, _)) => theirs.arrangement == mine.arrangement)
     expect is_running
       == members.all((other, _) => @acks.has((other, @boot(other), mine.arrangement)))
-    check_neighbors(name, mine, members)
+    @check_neighbors(name, mine, members)
     if is_running { continue }
     expect not is_stuck and size == members.size and mine.restart == newest
     @check_loads(mine)
   }
 }
 
-fn check_neighbors(name: Str, mine: Assignment, members: Map<Text, (Assignment, Bool)>) {
+fn World.check_neighbors(
+  self,
+  name: Str,
+  mine: Assignment,
+  members: Map<Text, (Assignment, Bool)>,
+) {
   expect mine.neighbors.map(each => copy each.direction)
     == ["+x", "-x", "+y", "-y", "+z", "-z", "+t", "-t"]
   for way, neighbor in mine.neighbors {
@@ -206,7 +218,7 @@ fn check_neighbors(name: Str, mine: Assignment, members: Map<Text, (Assignment, 
     axis = way / 2
     var beyond = copy mine.region.origin
     beyond[axis] += if way % 2 == 0 { mine.region.size[axis] } else { -1 }
-    beyond[axis] = beyond[axis].floor_mod(quarks.grid[axis])
+    beyond[axis] = beyond[axis].floor_mod(@grid.extents[axis])
     expect contains(theirs.region, beyond)
   }
 }
@@ -217,12 +229,14 @@ fn World.check_loads(self, mine: Assignment) {
     return
   }
 
-  for point in all_points {
+  for point in @grid.points() {
     needed = mine.load.filter(load => contains(load.needed, point))
     expect needed.size == if contains(mine.region, point) { 1 } else { 0 }
     for load in needed {
       piece = Piece { checkpoint, block: load.piece }
-      expect piece_has(piece, point) and contains(load.holds, point) and not load.sources.is_empty()
+      expect @grid.piece_has(piece, point)
+        and contains(load.holds, point)
+        and not load.sources.is_empty()
       expect load.sources.all(
         source => @memories.has(source.node) and @disk(source.node).has(piece)
       )
@@ -230,15 +244,16 @@ fn World.check_loads(self, mine: Assignment) {
   }
 }
 
-fn play_all(steps: [Step]) -> (World, State) {
-  var state = State {}, world = World {}
-  state.simulations.insert("s", Simulation { setup: quarks, key_hash: "hash" })
+fn play_all(grid: Grid, steps: [Step]) -> (World, State) {
+  var state = State {}, world = World { grid }
+  setup = Setup { name: "quarks", grid: grid.extents, bytes_per_point: 1, nodes: 6, min_nodes: 2 }
+  state.simulations.insert("s", Simulation { setup, key_hash: "hash" })
   for step in steps { world.play(edit state, step) }
   (world, state)
 }
 
-test "no history from a cold start breaks a rule" (steps: List<Step>) {
-  _ = play_all(steps.first_items(40))
+test "no history from a cold start breaks a rule" (grid: Grid, steps: List<Step>) {
+  _ = play_all(grid, steps.first_items(40))
 }
 
 // Six members have saved a checkpoint, of which the spare has a copy.
@@ -246,16 +261,23 @@ fn warm_up() -> List<Step> {
   List.filled_by(7, who => Step.check_in(who, false)) + [:all_ack, :save(7, 6)]
 }
 
-test "no history of a running simulation breaks a rule" (steps: List<Step>) {
+test "no history of a running simulation breaks a rule" (grid: Grid, steps: List<Step>) {
   set_time_limit(120s)
-  _ = play_all(warm_up() + steps.first_items(40))
+  _ = play_all(grid, warm_up() + steps.first_items(40))
 }
 
 test "a run that shrinks through every size goes on from its last checkpoint each time" {
   var steps = warm_up()
   for who in 0..5 { steps += [:drop(who), :all_ack, :save(7, 6)] }
-  (world, state) = play_all(steps)
+  (world, state) = play_all(each(Grid.all), steps)
   members = world.members(state)
   expect members.size == 2 and members.all((_, (mine, _)) => mine.restart is not none)
   expect members.all((_, (_, is_running)) => is_running)
+}
+
+test "along each axis, some grid's members have different + and - neighbors" {
+  axis = each(0..4)
+  (world, state) = play_all(Grid.all[axis], warm_up())
+  (mine, _) = world.members(state)["0"]
+  expect mine.neighbors[2 * axis].node != mine.neighbors[2 * axis + 1].node
 }

@@ -118,6 +118,29 @@ test "once enough nodes with enough memory are in, each learns its block and nei
   })
 }
 
+test "with three blocks along every axis, each label names the node on that side" {
+  with_server(() => {
+    job = create_from(`{"name":"quarks","grid":[3,6,12,15],"bytes_per_point":1,"nodes":81}`)
+    names = List.filled_by(81, n => "a{n}")
+    for name in names { _ = job.check_in(name) }
+    told = Map.of(names, name => (copy name, job.orders(name)))
+    for name, mine in told {
+      expect mine.json_at("region.size") == "[1,2,4,5]"
+      for way, label in ["+x", "-x", "+y", "-y", "+z", "-z", "+t", "-t"] {
+        expect mine.text_at("neighbors.{way}.direction") == label
+        theirs = told[mine.text_at("neighbors.{way}.node")]
+        expect theirs.text_at("neighbors.{way ^ 1}.node") == name
+
+        // One block down is two blocks up, around the edge.
+        length = mine.int_at("region.size.{way / 2}")
+        var origin = List.filled_by(4, axis => mine.int_at("region.origin.{axis}"))
+        origin[way / 2] = (origin[way / 2] + (1 + way % 2) * length) % (3 * length)
+        expect theirs.json_at("region.origin") == json.encode(origin)
+      }
+    }
+  })
+}
+
 test "a repeated check-in changes nothing, but a member's reboot makes a new arrangement" {
   with_server(() => {
     job = create(2)

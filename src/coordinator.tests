@@ -23,8 +23,17 @@ fn Grid.points(self) -> List<Point> {
 
 type Who = Int where 0 <= it < 8
 
+type Detail = rack | address | memory
+
+// Which pieces of an earlier job's checkpoint a node has.
+type Share = even | odd | whole
+
 type Step =
   | check_in(Who, is_small: Bool)
+  | check_in_again(Who, changed: Detail?, is_erased: Bool)  // with the same boot
+  | ack_as_replaced(Who)
+  | erase_as_replaced(Who)
+  | inherit(Who, Share, is_fine: Bool)
   | drop(Who)
   | drop_rack(Who)
   | ack(Who, is_stale: Bool)
@@ -36,10 +45,12 @@ type Step =
 // All that the nodes themselves know.
 type World {
   grid: Grid,
-  memories: Map<Text, Int> = Map(),  // of the nodes that are checked in
-  boots: Map<Text, Text> = Map(),
-  disks: Map<Text, Set<Piece>> = Map(),  // These outlast a failure.
-  acks: Set<(Text, Text, Int)> = Set(),  // name, boot and arrangement
+  memories: Map<Text, Int> = Map(),             // of the nodes that are checked in
+  details: Map<Text, Node> = Map(),             // as each node last gave them
+  old_boots: Map<Text, Text> = Map(),           // of the process that each one replaced
+  disks: Map<Text, Set<Piece>> = Map(),         // These outlast a failure.
+  acks: Set<(Text, Text, Int)> = Set(),         // name, boot and arrangement
+  told: Map<Text, (Assignment, Bool)> = Map(),  // the members, at the last check
   clock: Int = 0,
   has_started: Bool = false,
   has_saved: Bool = false,
@@ -47,7 +58,7 @@ type World {
 
 fn rack_of(who: Who) -> Text { "rack {who / 3}" }
 fn World.disk(self, name: Str) -> Set<Piece> { @disks.get(name) else Set() }
-fn World.boot(self, name: Str) -> Text { @boots.get(name) else "never" }
+fn World.boot(self, name: Str) -> Text { @details.get(name)?.boot else "never" }
 
 // Each member's assignment, and whether it's told to run.
 fn World.members(self, state: State) -> Map<Text, (Assignment, Bool)> {
@@ -63,37 +74,66 @@ fn World.members(self, state: State) -> Map<Text, (Assignment, Bool)> {
   members
 }
 
-// Does what the store does with a change, and returns whether it was accepted.
-fn attempt(edit state: State, change: fn(edit State) fails error.Error) -> Bool {
+// Does what the store does with a change. If it's refused, this returns the error's code.
+fn attempt(edit state: State, change: fn(edit State) fails error.Error) -> Text? {
   var after = copy state, tx = saved_state.fake_tx("", Moment.epoch())
   change(edit after) catch e {
     expect e.status is 404 | 409
-    return false
+    return copy e.client_code()
   }
 
   saved_state.run_rules(state, after, edit tx)
   expect tx.broken_rule is none
   state = after
-  true
+  none
 }
 
 fn World.ack(edit self, edit state: State, name: Str, number: Int) {
   boot = @boot(name)
   is_current = @members(state).get(name)?.0.arrangement == number
-  expect attempt(edit state, s => acknowledge(edit s, "s", name, boot, number)) == is_current
+  refusal = attempt(edit state, s => acknowledge(edit s, "s", name, boot, number))
+  expect (refusal is none) == is_current
   if is_current { @acks.add((name, boot, number)) }
 }
 
 fn World.set_disk(edit self, edit state: State, name: Str, pieces: Set<Piece>) {
   @disks[name] = pieces
-  accepted = attempt(edit state, s => report(edit s, "s", name, @boot(name), pieces))
-  expect accepted == @memories.has(name)
+  refusal = attempt(edit state, s => report(edit s, "s", name, @boot(name), pieces))
+  expect (refusal is none) == @memories.has(name)
   @check(state)
 }
 
 fn World.drop(edit self, edit state: State, names: [Text]) {
   for name in names { @memories.swap_remove(name) }
-  expect attempt(edit state, s => drop_out(edit s, "s", names))
+  expect attempt(edit state, s => drop_out(edit s, "s", names)) is none
+  @check(state, must_end: names.any(name => @told.has(name)))
+}
+
+fn World.check_in(edit self, edit state: State, name: Str, node: Node) {
+  has_restarted = @details.get(name) != node
+  @details[name] = node
+  @memories[name] = node.memory
+  expect attempt(edit state, s => check_in(edit s, "s", name, node, @disk(name))) is none
+  @check(state, must_end: has_restarted and @told.has(name))
+}
+
+fn World.old_boot(self, name: Str) -> Text { @old_boots.get(name) else "never" }
+
+fn World.refusal_of_replaced(self, name: Str) -> Text {
+  if @memories.has(name) { "replaced" } else { "not_checked_in" }
+}
+
+// An earlier job saved step 700 in a piece for each point, and step 900 in a few slabs. Both steps
+// are later than any that this simulation reaches.
+fn Grid.inheritance(self, share: Share, is_fine: Bool) -> Set<Piece> {
+  checkpoint = if is_fine {
+    Checkpoint { arrangement: 0, step: 700, shape: @extents }
+  } else {
+    Checkpoint { arrangement: 0, step: 900, shape: [1, @extents[1], 1, @extents[3]] }
+  }
+
+  pieces = List.filled_by(lattice.volume(checkpoint.shape), block => Piece { checkpoint, block })
+  Set.of(pieces.filter(piece => share == :whole or piece.block % 2 == Int(share)))
 }
 
 fn World.play(edit self, edit state: State, step: Step) {
@@ -104,13 +144,37 @@ fn World.play(edit self, edit state: State, step: Step) {
       node = Node {
         boot: "{@clock}",
         rack: rack_of(who),
-        address: name,
+        address: "{name}:7000",
         memory: if is_small { 6 } else { 12 },
       }
 
-      @boots[name] = node.boot
-      @memories[name] = node.memory
-      expect attempt(edit state, s => check_in(edit s, "s", name, node, @disk(name)))
+      @old_boots[name] = @boot(name)
+      @check_in(edit state, name, node)
+    }
+    :check_in_again(who, changed, is_erased) => {
+      var node = copy @details.get("{who}") else return
+      match changed {
+        some(:rack) => node.rack = "new rack {@clock}"
+        some(:address) => node.address = "{who}:{@clock}"
+        some(:memory) => node.memory = if node.memory == 6 { 12 } else { 6 }
+        none => {}
+      }
+
+      if is_erased { @disks["{who}"] = Set() }
+      @check_in(edit state, "{who}", node)
+    }
+    :ack_as_replaced(who) => {
+      (name, latest) = ("{who}", state.simulation("s").last_number)
+      expect attempt(edit state, s => acknowledge(edit s, "s", name, @old_boot(name), latest))
+        == @refusal_of_replaced(name)
+    }
+    :erase_as_replaced(who) => {
+      name = "{who}"
+      expect attempt(edit state, s => report(edit s, "s", name, @old_boot(name), Set()))
+        == @refusal_of_replaced(name)
+    }
+    :inherit(who, share, is_fine) => {
+      @set_disk(edit state, "{who}", @disk("{who}").union(@grid.inheritance(share, is_fine)))
     }
     :drop(who) => @drop(edit state, ["{who}"])
     :drop_rack(who) => @drop(edit state, List.filled_by(3, n => "{who / 3 * 3 + n}"))
@@ -136,8 +200,10 @@ fn World.play(edit self, edit state: State, step: Step) {
     :rearrange(may_start_over) => {
       is_possible =
         @best_size(2) is not none and (@newest() is not none or not @has_saved or may_start_over)
-      expect attempt(edit state, s => rearrange(edit s, "s", may_start_over)) == is_possible
-      if is_possible { @has_saved = false }
+      refusal = attempt(edit state, s => rearrange(edit s, "s", may_start_over))
+      expect (refusal is none) == is_possible
+      if is_possible { (@has_started, @has_saved) = (true, false) }
+      @check(state, must_end: is_possible)
     }
   }
 
@@ -176,14 +242,24 @@ fn World.best_size(self, fewest: Int) -> Int? {
   )
 }
 
-fn World.check(edit self, state: State) {
+// `must_end` says that the change lost a member, or was an operator's request for a new
+// arrangement.
+fn World.check(edit self, state: State, must_end: Bool = false) {
   (members, newest) = (@members(state), @newest())
-  if newest is not none { @has_saved = true }
+  @check_succession(members, must_end)
+  @told = members
+  is_continued = not @has_started and @memories.any((name, _) => not @disk(name).is_empty())
+  if is_continued or newest is not none { @has_saved = true }
   if not members.is_empty() { @has_started = true }
   size = @best_size(if @has_started { 2 } else { 6 })
   is_stuck = size is none or (newest is none and @has_saved)
   if members.is_empty() {
     expect is_stuck
+    reason: Obstacle = if size is none { :too_few_nodes } else { :no_checkpoint }
+    for name, _ in @memories {
+      expect orders.for_node(state, "s", name) is :wait(told) and told.reason == reason
+    }
+
     return
   }
 
@@ -195,12 +271,30 @@ fn World.check(edit self, state: State) {
     points = @grid.points().count(point => contains(mine.region, point))
     expect points * members.size == 24 and @memories.get(name) is some(memory) and points <= memory
     expect members.all((_, (theirs, _)) => theirs.arrangement == mine.arrangement)
+    expect mine.acknowledged == @acks.has((name, @boot(name), mine.arrangement))
     expect is_running
       == members.all((other, _) => @acks.has((other, @boot(other), mine.arrangement)))
     @check_neighbors(name, mine, members)
     if is_running { continue }
     expect not is_stuck and size == members.size and mine.restart == newest
     @check_loads(mine)
+  }
+}
+
+// An arrangement ends when it must, and otherwise only for a better one, before it has started.
+fn World.check_succession(self, members: Map<Text, (Assignment, Bool)>, must_end: Bool) {
+  for name, (earlier, was_running) in @told {
+    (mine, _) = members.get(name) else {
+      expect must_end or not was_running
+      continue
+    }
+
+    is_as_good = members.size == @told.size and mine.restart == earlier.restart
+    if not must_end and (was_running or is_as_good) {
+      expect mine.arrangement == earlier.arrangement and mine.block == earlier.block
+    } else {
+      expect mine.arrangement > earlier.arrangement
+    }
   }
 }
 
@@ -214,7 +308,9 @@ fn World.check_neighbors(
     == ["+x", "-x", "+y", "-y", "+z", "-z", "+t", "-t"]
   for way, neighbor in mine.neighbors {
     (theirs, _) = members.get(neighbor.node) else panic("a neighbor isn't a member")
-    expect theirs.neighbors[way ^ 1].node == name and neighbor.address == neighbor.node
+    expect theirs.neighbors[way ^ 1].node == name and neighbor.block == theirs.block
+    node = @details[neighbor.node]
+    expect neighbor.address == node.address and neighbor.rack == node.rack
     axis = way / 2
     var beyond = copy mine.region.origin
     beyond[axis] += if way % 2 == 0 { mine.region.size[axis] } else { -1 }
@@ -256,14 +352,57 @@ test "no history from a cold start breaks a rule" (grid: Grid, steps: List<Step>
   _ = play_all(grid, steps.first_items(40))
 }
 
+fn seven_check_in() -> List<Step> { List.filled_by(7, who => Step.check_in(who, false)) }
+
 // Six members have saved a checkpoint, of which the spare has a copy.
-fn warm_up() -> List<Step> {
-  List.filled_by(7, who => Step.check_in(who, false)) + [:all_ack, :save(7, 6)]
-}
+fn warm_up() -> List<Step> { seven_check_in() + [:all_ack, :save(7, 6)] }
 
 test "no history of a running simulation breaks a rule" (grid: Grid, steps: List<Step>) {
   set_time_limit(120s)
   _ = play_all(grid, warm_up() + steps.first_items(40))
+}
+
+test "no history that continues an earlier job breaks a rule" (
+  grid: Grid,
+  first: (Who, Share, Bool),
+  others: List<(Who, Share, Bool)>,
+  steps: List<Step>,
+) {
+  set_time_limit(120s)
+  disks = ([first] + others.first_items(4)).map(
+    ((who, share, is_fine)) => Step.inherit(who, share, is_fine)
+  )
+  _ = play_all(grid, disks + seven_check_in() + steps.first_items(40))
+}
+
+test "an earlier job's checkpoint is used once it's whole, until the new run saves its own" {
+  grid = each(Grid.all)
+  var steps = seven_check_in()
+  steps.insert(0, :inherit(0, :even, true))
+  expect play_all(grid, steps).0.told.is_empty()
+  steps += [:inherit(6, :odd, true)]
+  expect play_all(grid, steps).0.told["0"].0.restart?.step == 700
+  steps += [:all_ack, :save(7, 6), :drop(1)]
+  expect play_all(grid, steps).0.told["0"].0.restart?.arrangement == 1
+}
+
+test "a member that checks in with the same boot ends its arrangement only if a detail differs" {
+  changed = each(none, some(Detail.rack), some(Detail.address), some(Detail.memory))
+  acks = each(Step.ack(0, false), Step.all_ack)
+  (world, _) = play_all(:long_x, seven_check_in() + [acks, :check_in_again(0, changed, false)])
+  expect world.told["0"].0.arrangement == if changed is none { 1 } else { 2 }
+}
+
+test "a replaced process can't acknowledge for its successor, or erase its pieces" {
+  steps = warm_up() + [
+    :check_in(0, false),
+    :check_in(6, false),
+    :ack_as_replaced(0),
+    :erase_as_replaced(0),
+    :erase_as_replaced(6),
+  ]
+  (mine, _) = play_all(:long_x, steps).0.told["0"]
+  expect not mine.acknowledged and mine.restart?.arrangement == 1
 }
 
 test "a run that shrinks through every size goes on from its last checkpoint each time" {

@@ -1,9 +1,11 @@
-// What a node is told.
+// What a node is told. proofs/orders.stet proves that different nodes' orders fit together.
 import json { Json }
 import ./arrangement { Arrangement }
 import ./checkpoints { Checkpoint, Piece }
-import ./lattice { Block, Direction, Extents, Layout, Region }
+import ./lattice { Block, Direction, Extents, Layout, Point, Region }
 import ./state { Node, Obstacle, State }
+
+part proofs/orders
 
 const max_sources = 4
 
@@ -32,6 +34,47 @@ pub data Load { piece: Block, holds: Region, needed: Region, sources: List<Sourc
 
 pub data Source { node: Text, address: Text }
 
+pub spec fn Orders.assignment(self) -> Assignment? {
+  match self {
+    :load(told) | :run(told) => told
+    :wait(_) | :spare => none
+  }
+}
+
+// Whether this describes its block as the arrangement has it.
+spec fn Assignment.is_of(self, state: State, id: Str, arrangement: Arrangement) -> Bool {
+  layout = arrangement.layout
+  @block < layout.blocks()
+    and @arrangement == arrangement.number
+    and @acknowledged == arrangement.acknowledged[@block]
+    and @shape == layout.shape
+    and @region == layout.region(@block)
+    and @restart == arrangement.restart
+    and @neighbors.size == 8
+    and every way: Direction {
+      @neighbors[Int(way)].direction == way.label
+        and @neighbors[Int(way)].block == layout.neighbor(@block, way)
+        and @neighbors[Int(way)].is_seated(state, id)
+    }
+}
+
+spec fn Neighbor.is_seated(self, state: State, id: Str) -> Bool {
+  state.seats.row((id, @block)) == @node
+    and state.nodes.row((id, @node)) is some(node)
+    and @address == node.address
+    and @rack == node.rack
+}
+
+// Whether these are the parts of a region, cut along the pieces of a checkpoint's layout.
+spec fn are_parts_of(loads: [Load], saved: Layout, region: Region) -> Bool {
+  parts = saved.parts_of(region)
+  loads.size == parts.size and every at, load in loads {
+    load.piece == parts[at].block
+      and load.needed == parts[at].region
+      and load.holds == saved.region(load.piece)
+  }
+}
+
 pub fn for_node(state: State, id: Str, name: Str) -> Orders {
   // Nobody is told to run an arrangement until every one of its members has acknowledged it.
   claim if succeeds and result is :run(told) {
@@ -39,6 +82,34 @@ pub fn for_node(state: State, id: Str, name: Str) -> Orders {
       and saved.phase is :arranged(agreed)
       and agreed.number == told.arrangement
       and every block in 0..agreed.layout.blocks() { agreed.acknowledged[block] }
+  }
+
+  // Every node that's checked in gets orders, and every member gets an assignment.
+  claim succeeds == (state.simulations.has(id) and state.nodes.has((id, name)))
+  claim if succeeds and state.arrangement(id) is not none {
+    every block: Int {
+      if state.seats.row((id, block)) == name { result.assignment()?.block == block }
+    }
+  }
+
+  // An assignment is the node's own block of the saved arrangement.
+  claim if succeeds and result.assignment() is some(told) {
+    state.seats.row((id, told.block)) == name
+      and state.arrangement(id) is some(current)
+      and told.is_of(state, id, current)
+  }
+
+  // It's told to load its own region, from the checkpoint that it's told to restart from.
+  claim if succeeds and result is :load(told) and state.arrangement(id) is some(current) {
+    match told.restart {
+      some(checkpoint) => lattice.can_cut(current.layout.grid, checkpoint.shape)
+        and are_parts_of(
+          told.load,
+          Layout { grid: current.layout.grid, shape: checkpoint.shape },
+          told.region,
+        )
+      none => told.load.is_empty()
+    }
   }
 
   simulation = state.simulation(id)

@@ -75,12 +75,19 @@ pub fn State.arrangement(self, id: Str) -> Arrangement? { (try @simulations.get(
 
 // Returns none for a spare.
 pub fn State.block_of(self, id: Str, name: Str) -> Block? {
+  claim if result is some(block) { @seats.row((id, block)) == name }
+  claim every block: Int {
+    if @seats.row((id, block)) == name { result == block }
+  }
+
   ((_, block), _) = try @seats.find(it => it.node, (id, name))
   block
 }
 
 // The node that has a block of the current arrangement, and its name.
 pub fn State.member(self, id: Str, block: Block) -> (Text, Node) {
+  claim @seats.row((id, block)) == result.0 and @nodes.row((id, result.0)) == result.1
+
   name = @seats.get((id, block)) else panic("every block has a member")
   node = @nodes.get((id, name)) else panic("every member is checked in")
   (name, node)

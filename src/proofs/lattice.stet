@@ -33,6 +33,14 @@ pub proof fn blocks_are_equal_and_in_the_grid(layout: Layout, block: Block, poin
   claim if layout.region(block).has(point) { is_inside(layout.grid, point) }
 }
 
+// A direction's label is its sign and its axis, and the eight come in the order that the API gives.
+pub proof fn labels_are_true(way: Direction) {
+  claim way.step == 1 or way.step == -1
+  claim way.label.size == 2 and way.label[1] == "xyzt"[way.axis]
+  claim way.label[0] == if way.step == 1 { '+' } else { '-' }
+  claim Int(way) == 2 * way.axis + if way.step == 1 { 0 } else { 1 }
+}
+
 pub proof fn neighbors_name_each_other(
   layout: Layout,
   block: Block,
@@ -89,7 +97,7 @@ pub proof fn parts_have_each_point_once(
   }
 }
 
-spec fn wrapped(at: Int, length: Int) -> Int {
+pub spec fn wrapped(at: Int, length: Int) -> Int {
   if at < 0 { at + length } else if at >= length { at - length } else { at }
 }
 

@@ -72,6 +72,24 @@ pub fn drop_out(edit state: State, id: Str, names: [Text]) {
 }
 
 pub fn acknowledge(edit state: State, id: Str, name: Str, boot: Str, number: Int) {
+  // It's accepted from a member's present process, for the current arrangement, and not otherwise.
+  claim succeeds
+    == ((old state).nodes.row((id, name))?.boot == boot
+      and (old state).arrangement(id)?.number == number
+      and (old state).block_of(id, name) is not none)
+
+  // It marks the sender's own block, and no other.
+  claim if succeeds and (old state).arrangement(id) is some(was) {
+    state.arrangement(id) is some(now)
+      and (now.number, now.layout, now.restart) == (was.number, was.layout, was.restart)
+      and every block in 0..was.layout.blocks() {
+        now.acknowledged[block] == (was.acknowledged[block] or state.seats.row((id, block)) == name)
+      }
+  }
+
+  claim state.simulations.differs_only_at(old state.simulations, id)
+  claim identical(state, State { ..old state, simulations: state.simulations })
+
   state.require_boot(id, name, boot)
   var simulation = state.simulation(id)
   var arrangement = simulation.arrangement() else fail not_current()

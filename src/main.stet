@@ -7,10 +7,16 @@ import server/config
 import server/http
 import server/saved_state
 import ./access
+import ./arrangement { Arrangement }
+import ./coordinator
 import ./heartbeats { Heard, Inbox }
 import ./node_routes
 import ./operator_routes
 import ./state { database }
+
+// A block is only ever marked as acknowledged by a node's request to acknowledge.
+claim never uses Arrangement.acknowledge except [coordinator.acknowledge]
+claim never uses coordinator.acknowledge except [node_routes.acknowledge]
 
 fn add_routes(edit router: http.Router<Text>) {
   operator_routes.add_routes(edit router)

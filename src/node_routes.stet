@@ -91,6 +91,11 @@ fn report(caller: KeyHolder, request: Request, id: Str, name: Label, body: Repor
 data Ack is Json { boot: Label, arrangement: Int }
 
 fn acknowledge(caller: KeyHolder, request: Request, id: Str, name: Label, body: Ack) -> Orders {
+  // The node, the process and the arrangement are the ones that the request names.
+  claim before coordinator.acknowledge(_, simulation, sender, boot, number) {
+    simulation == id and sender == name and boot == body.boot and number == body.arrangement
+  }
+
   database.change(caller.by, (state, _) => {
     coordinator.acknowledge(edit state, id, name, body.boot, body.arrangement)
   })

@@ -4,6 +4,8 @@ import json { Json }
 import server/store
 import ./lattice { Block, Extents, volume }
 
+part proofs/checkpoints
+
 // These are for each simulation. A copy is one piece on one node.
 const max_copies = 131_072
 const max_checkpoints = 1024
@@ -20,6 +22,18 @@ pub spec fn Checkpoint.is_newer_than(self, other: Checkpoint) -> Bool {
 }
 
 pub data Piece { checkpoint: Checkpoint, block: Block } where block < volume(checkpoint.shape)
+
+pub spec fn Checkpoint.piece(self, block: Int) -> Piece? {
+  if 0 <= block < min(volume(@shape), lattice.max_blocks) {
+    Piece { checkpoint: self, block }
+  } else {
+    none
+  }
+}
+
+spec fn count_of(pieces: [Piece], checkpoint: Checkpoint) -> Int {
+  pieces.count(piece => piece.checkpoint == checkpoint)
+}
 
 // `surviving` is the number of different pieces that checked-in nodes hold.
 pub data Tally is Json { checkpoint: Checkpoint, surviving: Int }
@@ -57,6 +71,12 @@ data HoldingIndexes { copies: store.Index<(Text, CheckpointKey, Int)> }
 
 HoldingIndexes is store.Indexes<(Text, Text), Holding> {
   fn add_keys(edit self, key: (Text, Text), holding: Holding) {
+    claim every entry: (Text, CheckpointKey, Int) {
+      @copies.has(entry)
+        == ((old @copies).has(entry)
+          or any piece in holding.pieces { entry == (key.0, piece.checkpoint.key(), piece.block) })
+    }
+
     for piece in holding.pieces { @copies.add((key.0, piece.checkpoint.key(), piece.block)) }
   }
 }
@@ -72,24 +92,147 @@ pub Catalog is store.Tables
 
 pub fn Catalog.new() -> Catalog { Catalog {} }
 
+// Whether a node's last report listed this piece.
+pub spec fn Catalog.holds(self, id: Str, name: Str, piece: Piece) -> Bool {
+  @holdings.row((id, name)) is some(holding) and holding.pieces.has(piece)
+}
+
+pub spec fn Catalog.survives(self, id: Str, piece: Piece) -> Bool {
+  any name: Text { @holds(id, name, piece) }
+}
+
+pub spec fn Catalog.has_block(self, id: Str, checkpoint: Checkpoint, block: Int) -> Bool {
+  checkpoint.piece(block) is some(piece) and @survives(id, piece)
+}
+
+spec fn Catalog.recount(self, id: Str, checkpoint: Checkpoint) -> Int {
+  range_list(0, volume(checkpoint.shape)).count(block => @has_block(id, checkpoint, block))
+}
+
+spec fn Catalog.tallied(self, id: Str, checkpoint: Checkpoint) -> Int {
+  @tallies.row((id, checkpoint.key()))?.surviving else 0
+}
+
+// Each tally is under its own checkpoint's key, and none is 0.
+spec fn Catalog.is_tidy(self) -> Bool {
+  every key: (Text, CheckpointKey) {
+    if @tallies.row(key) is some(tally) { key.1 == tally.checkpoint.key() and tally.surviving != 0 }
+  }
+}
+
+// Whether every tally matches a recount, and none is missing.
+pub spec fn Catalog.is_valid(self) -> Bool {
+  @is_tidy() and every id: Text {
+    every checkpoint: Checkpoint { @tallied(id, checkpoint) == @recount(id, checkpoint) }
+  }
+}
+
 // Oldest first.
-pub fn Catalog.survey(self, id: Str) -> List<Tally> { @tallies.all().under(id).values() }
+pub fn Catalog.survey(self, id: Str) -> List<Tally> {
+  claim if @is_valid() {
+    every tally in result { tally.surviving == @recount(id, tally.checkpoint) }
+  }
+
+  claim every checkpoint: Checkpoint {
+    if @is_valid() and @recount(id, checkpoint) > 0 {
+      any tally in result { tally.checkpoint == checkpoint }
+    }
+  }
+
+  tallies = @tallies.all().under(id).values()
+  prove every tally in tallies {
+    any key: (Text, CheckpointKey) {
+      key.0 == id and @tallies.row(key) is some(row) and identical(row, tally)
+    }
+  }
+
+  prove every tally in tallies {
+    if @is_tidy() { @tallied(id, tally.checkpoint) == tally.surviving }
+  }
+
+  prove every key: CheckpointKey {
+    if @tallies.row((id, key)) is some(tally) { tallies.has(tally) }
+  }
+
+  tallies
+}
+
+// Whether each of a checkpoint's pieces has a holder. This doesn't look at the tallies.
+pub spec fn Catalog.is_whole(self, id: Str, checkpoint: Checkpoint) -> Bool {
+  every block in 0..volume(checkpoint.shape) { @has_block(id, checkpoint, block) }
+}
+
+// Whether `restart` is whole and no whole checkpoint is newer, or it's none and none is whole.
+pub spec fn Catalog.is_newest(self, id: Str, restart: Checkpoint?) -> Bool {
+  (if restart is some(chosen) { @is_whole(id, chosen) } else { true }) and every other: Checkpoint {
+    if @is_whole(id, other) { restart is some(chosen) and not other.is_newer_than(chosen) }
+  }
+}
+
+pub fn Catalog.newest_checkpoint(self, id: Str) -> Checkpoint? {
+  claim if @is_valid() { @is_newest(id, result) }
+
+  prove every checkpoint: Checkpoint {
+    @is_whole(id, checkpoint) == (@recount(id, checkpoint) == volume(checkpoint.shape))
+  } by {
+    whole_is_a_full_count(self, id, checkpoint)
+  }
+
+  newest_whole(@survey(id))
+}
 
 // The names of the nodes that hold a piece.
 pub fn Catalog.holders(self, id: Str, piece: Piece) -> List<Text> {
+  claim every name: Text { result.has(name) == @holds(id, name, piece) }
+
   key = (id, piece.checkpoint.key(), piece.block)
-  @holdings.all_with_key(it => it.copies, key).map(row => copy row.key().1)
+  @holdings.all_with_key(it => it.copies, key).keys().map(((_, name)) => copy name)
 }
 
 pub fn Catalog.holds_any(self, id: Str, name: Str) -> Bool { @holdings.has((id, name)) }
 
 pub fn Catalog.count_copies(self, id: Str, piece: Piece) -> Int {
-  @holdings.count_by(it => it.copies, (id, piece.checkpoint.key(), piece.block))
+  claim result >= 0 and (result > 0) == @survives(id, piece)
+  claim every name: Text {
+    if @holds(id, name, piece) {
+      (result > 1) == any other: Text { other != name and @holds(id, other, piece) }
+    }
+  }
+
+  count = @holdings.count_by(it => it.copies, (id, piece.checkpoint.key(), piece.block))
+  spec rows = @holdings.rows_with(it => it.copies, (id, piece.checkpoint.key(), piece.block))
+  prove every name: Text {
+    if @holds(id, name, piece) { rows.has((id, name)) }
+  }
+
+  prove every key in rows.keys() { key.0 == id and @holds(id, key.1, piece) }
+  prove if count > 0 { @holds(id, rows.keys()[0].1, piece) }
+  prove if count > 1 {
+    @holds(id, rows.keys()[1].1, piece) and rows.keys()[0].1 != rows.keys()[1].1
+  }
+
+  count
+}
+
+// Whether this is `was`, except that one node now holds just these pieces.
+pub spec fn Catalog.is_report_of(
+  self,
+  was: Catalog,
+  id: Str,
+  name: Str,
+  pieces: Set<Piece>,
+) -> Bool {
+  @holdings.differs_only_at(was.holdings, (id, name))
+    and every piece: Piece { @holds(id, name, piece) == pieces.has(piece) }
 }
 
 // Replaces all that a node holds. If this fails, the change that it's in has to fail too.
 pub fn Catalog.report(edit self, id: Str, name: Str, pieces: Set<Piece>) {
+  claim if succeeds { @is_report_of(old self, id, name, pieces) }
+  claim if succeeds and (old self).is_valid() { @is_valid() }
+
   held = Set.of(@holdings.get((id, name))?.pieces else [])
+  prove every piece: Piece { held.has(piece) == @holds(id, name, piece) }
   if held == pieces { return }
 
   // Count before editing, since an index is much slower to count once it has many unsaved edits.
@@ -98,16 +241,77 @@ pub fn Catalog.report(edit self, id: Str, name: Str, pieces: Set<Piece>) {
     fail too_many()
   }
 
-  var changes = Map<Checkpoint, Int>()
-  for piece in held.difference(pieces) {
-    if @count_copies(id, piece) == 1 { changes.get_or_insert(piece.checkpoint, 0) -= 1 }
+  var lost = held.difference(pieces), found = pieces.difference(held)
+  lost.retain(piece => @count_copies(id, piece) == 1)
+  found.retain(piece => @count_copies(id, piece) == 0)
+  prove every piece: Piece {
+    found.has(piece) == (pieces.has(piece) and not @survives(id, piece))
   }
 
-  for piece in pieces.difference(held) {
-    if @count_copies(id, piece) == 0 { changes.get_or_insert(piece.checkpoint, 0) += 1 }
+  prove every piece: Piece {
+    lost.has(piece)
+      == (held.has(piece)
+        and not pieces.has(piece)
+        and not any other: Text { other != name and @holds(id, other, piece) })
+  }
+
+  @add_to_tallies(id, net_changes(lost, found))
+
+  if @tallies.count_under(id) > max_checkpoints { fail too_many() }
+  if pieces.is_empty() {
+    @holdings.remove((id, name))
+  } else {
+    @holdings.put((id, name), Holding { pieces: pieces.keys() })
+  }
+
+  prove @is_report_of(old self, id, name, pieces)
+  prove differ_by(old self, self, id, lost, found)
+  prove every other: Text {
+    every checkpoint: Checkpoint {
+      if (old self).is_valid() { @tallied(other, checkpoint) == @recount(other, checkpoint) }
+    }
+  } by {
+    if other == id {
+      recount_moves(old self, self, id, lost, found, checkpoint)
+    } else {
+      recount_stays(old self, self, other, checkpoint)
+    }
+  }
+}
+
+// How many pieces each checkpoint has gained.
+fn net_changes(lost: Set<Piece>, found: Set<Piece>) -> Map<Checkpoint, Int> {
+  claim every checkpoint: Checkpoint {
+    (result.get(checkpoint) else 0)
+      == count_of(found.keys(), checkpoint) - count_of(lost.keys(), checkpoint)
+  }
+
+  var changes = Map<Checkpoint, Int>()
+  for piece in lost { changes.get_or_insert(piece.checkpoint, 0) -= 1 }
+  for piece in found { changes.get_or_insert(piece.checkpoint, 0) += 1 }
+  changes
+}
+
+fn Catalog.add_to_tallies(edit self, id: Str, changes: Map<Checkpoint, Int>) {
+  claim identical(@holdings, old @holdings)
+  claim if (old self).is_tidy() { @is_tidy() }
+  claim every other: Text {
+    every checkpoint: Checkpoint {
+      @tallied(other, checkpoint)
+        == (old self).tallied(other, checkpoint)
+          + if other == id { changes.get(checkpoint) else 0 } else { 0 }
+    }
   }
 
   for checkpoint, change in changes {
+    invariant every other: Text {
+      every each: Checkpoint {
+        @tallied(other, each)
+          == (old self).tallied(other, each)
+            + if other == id and not _rest.has(each) { changes.get(each) else 0 } else { 0 }
+      }
+    }
+
     key = (copy id, checkpoint.key())
     surviving = (@tallies.get(key)?.surviving else 0) + change
     if surviving == 0 {
@@ -115,13 +319,6 @@ pub fn Catalog.report(edit self, id: Str, name: Str, pieces: Set<Piece>) {
     } else {
       @tallies.put(key, Tally { checkpoint, surviving })
     }
-  }
-
-  if @tallies.count_under(id) > max_checkpoints { fail too_many() }
-  if pieces.is_empty() {
-    @holdings.remove((id, name))
-  } else {
-    @holdings.put((id, name), Holding { pieces: pieces.keys() })
   }
 }
 
@@ -133,6 +330,16 @@ fn too_many() -> error.Error {
 }
 
 pub fn Catalog.forget(edit self, id: Str) {
+  claim if (old self).is_valid() { @is_valid() }
+
   _ = @holdings.remove_range(:under(id))
   _ = @tallies.remove_range(:under(id))
+  prove every other: Text {
+    every checkpoint: Checkpoint {
+      @recount(other, checkpoint)
+        == if other == id { 0 } else { (old self).recount(other, checkpoint) }
+    }
+  } by {
+    if other != id { recount_stays(old self, self, other, checkpoint) }
+  }
 }

@@ -6,7 +6,7 @@ fn pieces_of(checkpoint: Checkpoint, blocks: [Block]) -> Set<Piece> {
   Set.of(blocks.map(block => Piece { checkpoint, block }))
 }
 
-fn Catalog.newest(self) -> Checkpoint? { newest_whole(@survey("s")) }
+fn Catalog.newest(self) -> Checkpoint? { @newest_checkpoint("s") }
 
 test "two copies of one piece don't stand in for another" {
   var catalog = Catalog()

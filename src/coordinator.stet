@@ -51,13 +51,9 @@ fn record_pieces(edit state: State, id: Str, name: Str, pieces: Set<Piece>) {
 
   // Before the first arrangement, even one piece shows that there's earlier work to continue.
   is_continued = simulation.last_number == 0 and not pieces.is_empty()
-  if is_continued or newest_checkpoint(state, id) is not none {
+  if is_continued or state.catalog.newest_checkpoint(id) is not none {
     state.simulations.put(id, Simulation { ..simulation, has_saved_work: true })
   }
-}
-
-fn newest_checkpoint(state: State, id: Str) -> Checkpoint? {
-  checkpoints.newest_whole(state.catalog.survey(id))
 }
 
 // Forgets these nodes, all at once. Any of them may check in again.
@@ -108,7 +104,7 @@ pub fn rearrange(edit state: State, id: Str, may_start_over: Bool) {
   blocks = setup.largest_size(setup.min_nodes, memories(state, id))
     else fail error.conflict("Too few nodes have enough memory.", code: "too_few_nodes")
 
-  restart = newest_checkpoint(state, id)
+  restart = state.catalog.newest_checkpoint(id)
   if restart is none and simulation.has_saved_work {
     if not may_start_over {
       fail error.conflict("No checkpoint covers the grid.", code: "no_checkpoint")
@@ -146,7 +142,7 @@ fn settle(edit state: State, id: Str, is_broken: Bool) {
   fewest = if simulation.last_number == 0 { setup.nodes } else { setup.min_nodes }
   blocks =
     setup.largest_size(fewest, memories(state, id)) else return halt(edit state, id, :too_few_nodes)
-  restart = newest_checkpoint(state, id)
+  restart = state.catalog.newest_checkpoint(id)
   if restart is none and simulation.has_saved_work { return halt(edit state, id, :no_checkpoint) }
 
   if not is_broken

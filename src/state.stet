@@ -93,6 +93,8 @@ pub fn State.member(self, id: Str, block: Block) -> (Text, Node) {
   (name, node)
 }
 
+pub proof fn new_catalog_is_valid() { claim State {}.catalog.is_valid() }
+
 pub State is saved_state.Stored {
   fn check_caller(self, user: saved_state.AppUser, _now: Moment) {
     hash = user.key_hash else return
@@ -125,5 +127,10 @@ pub State is saved_state.Stored {
       "a lost node takes its pieces with it",
       invariants.holders_are_checked_in(before, after),
     )
+
+    // This is proved of every route and background task, and never runs.
+    if not tx.skips_proof {
+      proved require if before.catalog.is_valid() { after.catalog.is_valid() }
+    }
   }
 }

@@ -189,6 +189,21 @@ pub fn Catalog.holders(self, id: Str, piece: Piece) -> List<Text> {
   @holdings.all_with_key(it => it.copies, key).keys().map(((_, name)) => copy name)
 }
 
+// The checkpoints of which some node holds a piece. This reads every holding, and no tally.
+pub fn Catalog.held_checkpoints(self, id: Str) -> List<Checkpoint> {
+  var found = Set<Checkpoint>()
+  for row in @holdings.all().under(id) {
+    for piece in row.value().pieces { found.add(piece.checkpoint) }
+  }
+
+  found.keys()
+}
+
+// Tests the simulation's id and the name of each node that has listed new pieces since `before`.
+pub fn Catalog.all_reporters(self, before: Catalog, rule: fn(Str, Str) -> Bool) -> Bool {
+  @holdings.all_changes(before.holdings, ((id, name), _, now) => now is none or rule(id, name))
+}
+
 pub fn Catalog.holds_any(self, id: Str, name: Str) -> Bool { @holdings.has((id, name)) }
 
 pub fn Catalog.count_copies(self, id: Str, piece: Piece) -> Int {

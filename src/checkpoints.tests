@@ -1,3 +1,8 @@
+import ./coordinator
+import ./invariants
+import ./setup { Setup }
+import ./state { Node, Simulation, State }
+
 fn halves(arrangement: Counter, step: Counter) -> Checkpoint {
   Checkpoint { arrangement, step, shape: [1, 1, 1, 2] }
 }
@@ -64,4 +69,20 @@ test "the tallies always match a recount" (reports: List<(Few, List<(Few, Bool)>
 
     expect catalog.survey("s") == recount.filter(tally => tally.surviving > 0)
   }
+}
+
+test "a lost tally doesn't hide a checkpoint from the check on each change" {
+  var before = State {}
+  setup = Setup { name: "quarks", grid: [1, 1, 1, 2], bytes_per_point: 1, nodes: 1 }
+  before.simulations.insert("s", Simulation { setup, key_hash: "hash" })
+  node = Node { boot: "first", rack: "a", address: "a:7000", memory: 2 }
+  pieces = pieces_of(halves(0, 10), [0, 1]).union(pieces_of(halves(0, 20), [0, 1]))
+  coordinator.check_in(edit before, "s", "a", node, pieces)
+
+  is_lost = each(false, true)
+  if is_lost { before.catalog.tallies.remove(("s", halves(0, 20).key())) }
+  var after = copy before
+  coordinator.rearrange(edit after, "s", may_start_over: false)
+  expect after.arrangement("s")?.restart == halves(0, if is_lost { 10 } else { 20 })
+  expect invariants.restarts_are_newest(before, after) == not is_lost
 }

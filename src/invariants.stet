@@ -80,7 +80,7 @@ pub fn acknowledgments_are_single(before: State, after: State) -> Bool {
 }
 
 // This is checked when an arrangement is proposed, and again when it's told to run. It looks for
-// each piece, and doesn't rely on the catalog's counts.
+// each piece, and doesn't rely on the catalog's tallies or their order.
 pub fn restarts_are_newest(before: State, after: State) -> Bool {
   after.simulations.all_changes(before.simulations, (id, was, now) => {
     simulation = now else return true
@@ -88,8 +88,10 @@ pub fn restarts_are_newest(before: State, after: State) -> Bool {
     starts = arrangement.is_running() and was?.arrangement()?.is_running() != true
     if keeps_arrangement(before, after, id) and not starts { return true }
 
-    for tally in reverse after.catalog.survey(id) {
-      if is_whole(after, id, tally.checkpoint) { return arrangement.restart == tally.checkpoint }
+    oldest_first = after.catalog.held_checkpoints(id)
+      .sorted_by(held => (held.arrangement, held.step, held.shape))
+    for checkpoint in reverse oldest_first {
+      if is_whole(after, id, checkpoint) { return arrangement.restart == checkpoint }
     }
 
     arrangement.restart is none and not simulation.has_saved_work
@@ -105,7 +107,10 @@ fn is_whole(state: State, id: Str, checkpoint: Checkpoint) -> Bool {
 }
 
 pub fn holders_are_checked_in(before: State, after: State) -> Bool {
-  after.nodes.all_changes(before.nodes, ((id, name), _, now) => {
+  none_left = after.nodes.all_changes(before.nodes, ((id, name), _, now) => {
     now is not none or not after.catalog.holds_any(id, name)
   })
+
+  none_left
+    and after.catalog.all_reporters(before.catalog, (id, name) => after.nodes.has((id, name)))
 }

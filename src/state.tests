@@ -116,3 +116,13 @@ test "a lost node takes its pieces with it" {
     state.nodes.remove(("s", "c"))
   })
 }
+
+test "a node that isn't checked in can't hold a piece" {
+  holder = each("c", "gone")
+  piece = Piece { checkpoint: at_step(1), block: 0 }
+  allowed = is_allowed(state => {
+    state.catalog.report("s", holder, Set.of([piece])) catch e { panic("{e}") }
+  })
+
+  expect allowed == (holder == "c")
+}

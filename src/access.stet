@@ -5,6 +5,7 @@ import error
 import server/auth
 import server/config
 import server/http { SignedIn }
+import server/saved_state { Tx }
 import server/verbs
 import ./state { database }
 
@@ -30,6 +31,8 @@ fn has_key(caller: SignedIn<Text>, id: Str) -> Bool {
 }
 
 pub type Operator = http.Staff<Text>
+
+pub fn is_by_operator(tx: Tx) -> Bool { tx.role == operator_role }
 
 pub data InSimulation { id: Text }
 

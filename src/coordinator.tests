@@ -2,6 +2,7 @@
 // in NOTES.md. The checks go point by point, and use none of the program's own geometry or
 // counting.
 import server/saved_state
+import ./access
 import ./lattice { Axis, Extents, Point, Region }
 import ./orders { Assignment }
 
@@ -75,8 +76,8 @@ fn World.members(self, state: State) -> Map<Text, (Assignment, Bool)> {
 }
 
 // Does what the store does with a change. If it's refused, this returns the error's code.
-fn attempt(edit state: State, change: fn(edit State) fails error.Error) -> Text? {
-  var after = copy state, tx = saved_state.fake_tx("", Moment.epoch())
+fn attempt(edit state: State, change: fn(edit State) fails error.Error, role: Int = 0) -> Text? {
+  var after = copy state, tx = saved_state.fake_tx("", Moment.epoch(), role)
   change(edit after) catch e {
     expect e.status is 404 | 409
     return copy e.client_code()
@@ -200,7 +201,8 @@ fn World.play(edit self, edit state: State, step: Step) {
     :rearrange(may_start_over) => {
       is_possible =
         @best_size(2) is not none and (@newest() is not none or not @has_saved or may_start_over)
-      refusal = attempt(edit state, s => rearrange(edit s, "s", may_start_over))
+      refusal =
+        attempt(edit state, s => rearrange(edit s, "s", may_start_over), access.operator_role)
       expect (refusal is none) == is_possible
       if is_possible { (@has_started, @has_saved) = (true, false) }
       @check(state, must_end: is_possible)

@@ -106,6 +106,29 @@ fn is_whole(state: State, id: Str, checkpoint: Checkpoint) -> Bool {
   true
 }
 
+// `restarts_are_newest` trusts `has_saved_work`, so this and the next check keep that true. It has
+// to be set by a whole checkpoint, or by any piece that's listed before the first arrangement. A
+// recount would be too slow for every report, so this reads the tallies, which are proved right.
+pub fn saved_work_is_noted(before: State, after: State) -> Bool {
+  after.catalog.all_reporters(before.catalog, (id, _) => {
+    simulation = after.simulations.get(id) else return false
+    simulation.has_saved_work
+      or ((before.simulations.get(id)?.last_number else 0) != 0
+        and after.catalog.newest_checkpoint(id) is none)
+  })
+}
+
+// Only an operator gives up saved work, by removing its simulation, or by starting over when no
+// checkpoint is whole.
+pub fn saved_work_is_kept(before: State, after: State, is_by_operator: Bool) -> Bool {
+  after.simulations.all_changes(before.simulations, (id, was, now) => {
+    if was?.has_saved_work != true or now?.has_saved_work == true { return true }
+    simulation = now else return is_by_operator
+    arrangement = simulation.arrangement() else return false
+    is_by_operator and arrangement.restart is none and not keeps_arrangement(before, after, id)
+  })
+}
+
 pub fn holders_are_checked_in(before: State, after: State) -> Bool {
   none_left = after.nodes.all_changes(before.nodes, ((id, name), _, now) => {
     now is not none or not after.catalog.holds_any(id, name)

@@ -2,6 +2,7 @@
 import error
 import server/saved_state { Tx }
 import server/store
+import ./access
 import ./arrangement { Arrangement }
 import ./checkpoints { Catalog }
 import ./invariants
@@ -122,6 +123,11 @@ pub State is saved_state.Stored {
     tx.guard_rule(
       "a restart uses the newest whole checkpoint",
       invariants.restarts_are_newest(before, after),
+    )
+    tx.guard_rule("saved work is noted", invariants.saved_work_is_noted(before, after))
+    tx.guard_rule(
+      "only an operator gives up saved work",
+      invariants.saved_work_is_kept(before, after, access.is_by_operator(tx)),
     )
     tx.guard_rule(
       "a lost node takes its pieces with it",

@@ -16,12 +16,13 @@ fn arranged() -> State {
   state
 }
 
-fn is_allowed(make_edit: fn(edit State)) -> Bool {
-  before = arranged()
-  var after = copy before, tx = saved_state.fake_tx("", Moment.epoch())
+fn is_allowed(make_edit: fn(edit State)) -> Bool { broken_rule(arranged(), make_edit) is none }
+
+fn broken_rule(before: State, make_edit: fn(edit State), role: Int = 0) -> Text? {
+  var after = copy before, tx = saved_state.fake_tx("", Moment.epoch(), role)
   make_edit(edit after)
   saved_state.run_rules(before, after, edit tx)
-  tx.broken_rule is none
+  "{try tx.broken_rule}"
 }
 
 fn propose(
@@ -90,7 +91,16 @@ fn at_step(step: Size) -> Checkpoint { Checkpoint { arrangement: 0, step, shape:
 // Node c gets both pieces of steps 1 and 2, and one of step 3.
 fn save(edit state: State) {
   pieces = List.filled_by(5, n => Piece { checkpoint: at_step(n / 2 + 1), block: n % 2 })
-  state.catalog.report("s", "c", Set.of(pieces)) catch e { panic("{e}") }
+  hold(edit state, "c", pieces)
+  set_saved_work(edit state, true)
+}
+
+fn hold(edit state: State, name: Str, pieces: [Piece]) {
+  state.catalog.report("s", name, Set.of(pieces)) catch e { panic("{e}") }
+}
+
+fn set_saved_work(edit state: State, has_saved_work: Bool) {
+  _ = state.simulations.update("s", simulation => { simulation.has_saved_work = has_saved_work })
 }
 
 test "a restart uses the newest whole checkpoint" {
@@ -105,9 +115,55 @@ test "a restart uses the newest whole checkpoint" {
 
 test "saved work isn't given up" {
   expect not is_allowed(state => {
-    _ = state.simulations.update("s", simulation => { simulation.has_saved_work = true })
+    set_saved_work(edit state, true)
     propose(edit state, 2, ["a", "b"])
   })
+}
+
+test "a whole checkpoint has to be noted as saved work" {
+  expect is_allowed(state => save(edit state))
+  expect broken_rule(arranged(), state => {
+    save(edit state)
+    set_saved_work(edit state, false)
+  }) == "saved work is noted"
+}
+
+test "before the first arrangement, so does a single piece" {
+  var before = arranged()
+  _ = before.seats.remove_range(:under("s"))
+  before.simulations.put("s", Simulation { setup: before.simulation("s").setup, key_hash: "hash" })
+  starts_at_once = each(false, true)
+  expect broken_rule(before, state => {
+    hold(edit state, "c", [Piece { checkpoint: at_step(1), block: 0 }])
+    if starts_at_once { propose(edit state, 1, ["a", "b"]) }
+  }) == "saved work is noted"
+}
+
+fn with_lost_work() -> State {
+  var state = arranged()
+  set_saved_work(edit state, true)
+  state
+}
+
+fn start_over(edit state: State) {
+  set_saved_work(edit state, false)
+  propose(edit state, 2, ["a", "b"])
+}
+
+test "only an operator can start over, or remove a simulation that has saved work" {
+  role = each(0, access.operator_role)
+  refusal: Text? = if role == 0 { "only an operator gives up saved work" } else { none }
+  expect broken_rule(with_lost_work(), state => start_over(edit state), role) == refusal
+  expect broken_rule(with_lost_work(), state => state.simulations.remove("s"), role) == refusal
+}
+
+test "even an operator can't forget saved work in passing, or while a checkpoint is whole" {
+  var before = with_lost_work()
+  expect broken_rule(before, state => set_saved_work(edit state, false), access.operator_role)
+    == "only an operator gives up saved work"
+  save(edit before)
+  expect broken_rule(before, state => start_over(edit state), access.operator_role)
+    == "a restart uses the newest whole checkpoint"
 }
 
 test "a lost node takes its pieces with it" {
@@ -120,9 +176,5 @@ test "a lost node takes its pieces with it" {
 test "a node that isn't checked in can't hold a piece" {
   holder = each("c", "gone")
   piece = Piece { checkpoint: at_step(1), block: 0 }
-  allowed = is_allowed(state => {
-    state.catalog.report("s", holder, Set.of([piece])) catch e { panic("{e}") }
-  })
-
-  expect allowed == (holder == "c")
+  expect is_allowed(state => hold(edit state, holder, [piece])) == (holder == "c")
 }

@@ -345,6 +345,12 @@ fn too_many() -> error.Error {
 }
 
 pub fn Catalog.forget(edit self, id: Str) {
+  claim every other: Text {
+    every piece: Piece {
+      @survives(other, piece) == (other != id and (old self).survives(other, piece))
+    }
+  }
+
   claim if (old self).is_valid() { @is_valid() }
 
   _ = @holdings.remove_range(:under(id))

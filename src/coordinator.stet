@@ -8,9 +8,14 @@ import ./placement { Candidate, Plan }
 import ./setup { PositiveBytes, Setup }
 import ./state { Node, Obstacle, Simulation, State }
 
+part proofs/coordinator
+
 const max_nodes = 8192
 
 pub fn check_in(edit state: State, id: Str, name: Str, node: Node, pieces: Set<Piece>) {
+  claim if succeeds and (old state).is_valid() { state.is_valid() }
+  claim if succeeds { state.keeps_saved_work(old state) }
+
   _ = state.simulation(id)
   if not state.nodes.has((id, name)) and state.nodes.count_under(id) >= max_nodes {
     fail error.conflict("A simulation can have {max_nodes} nodes.", code: "too_many_nodes")
@@ -21,16 +26,29 @@ pub fn check_in(edit state: State, id: Str, name: Str, node: Node, pieces: Set<P
   state.nodes.put((id, name), node)
   record_pieces(edit state, id, name, pieces)
   settle(edit state, id, is_broken)
+  proof others_stay_valid(old state, state, id)
 }
 
 // Replaces the list of pieces that a node holds.
 pub fn report(edit state: State, id: Str, name: Str, boot: Str, pieces: Set<Piece>) {
+  claim if succeeds and (old state).is_valid() { state.is_valid() }
+  claim if succeeds { state.keeps_saved_work(old state) }
+
   state.require_boot(id, name, boot)
   record_pieces(edit state, id, name, pieces)
   settle(edit state, id, is_broken: false)
+  proof others_stay_valid(old state, state, id)
 }
 
 fn record_pieces(edit state: State, id: Str, name: Str, pieces: Set<Piece>) {
+  claim if succeeds {
+    is_confined(old state, state, id) and state.keeps_saved_work(old state)
+  }
+
+  claim if succeeds and (old state).catalog.is_valid() and (old state).notes_saved_work(id) {
+    state.catalog.is_valid() and state.notes_saved_work(id)
+  }
+
   simulation = state.simulation(id)
   for piece in pieces {
     if not lattice.can_cut(simulation.setup.grid, piece.checkpoint.shape) {
@@ -58,13 +76,20 @@ fn record_pieces(edit state: State, id: Str, name: Str, pieces: Set<Piece>) {
 
 // Forgets these nodes, all at once. Any of them may check in again.
 pub fn drop_out(edit state: State, id: Str, names: [Text]) {
+  claim if succeeds and (old state).is_valid() { state.is_valid() }
+  claim if succeeds { state.keeps_saved_work(old state) }
+
   is_broken = names.any(name => state.block_of(id, name) is not none)
   for name in names {
+    invariant only_loses((old state).catalog, state.catalog, id)
+    invariant if (old state).catalog.is_valid() { state.catalog.is_valid() }
+
     state.nodes.remove((id, name))
     state.catalog.report(id, name, Set())
   }
 
   settle(edit state, id, is_broken)
+  proof others_stay_valid(old state, state, id)
 }
 
 pub fn acknowledge(edit state: State, id: Str, name: Str, boot: Str, number: Int) {
@@ -85,6 +110,8 @@ pub fn acknowledge(edit state: State, id: Str, name: Str, boot: Str, number: Int
 
   claim state.simulations.differs_only_at(old state.simulations, id)
   claim identical(state, State { ..old state, simulations: state.simulations })
+  claim if succeeds and (old state).is_valid() { state.is_valid() }
+  claim if succeeds { state.keeps_saved_work(old state) }
 
   state.require_boot(id, name, boot)
   var simulation = state.simulation(id)
@@ -94,11 +121,15 @@ pub fn acknowledge(edit state: State, id: Str, name: Str, boot: Str, number: Int
   if arrangement.is_running() { simulation.last_run = number }
   simulation.phase = :arranged(arrangement)
   state.simulations.put(id, simulation)
+  proof others_stay_valid(old state, state, id)
 }
 
 // Makes a fresh arrangement of the nodes that are here now, at an operator's request. If that can't
 // be done, it fails, and so a run is never stopped for nothing.
 pub fn rearrange(edit state: State, id: Str, may_start_over: Bool) {
+  claim if succeeds and (old state).is_valid() { state.is_valid() }
+  claim if succeeds and not may_start_over { state.keeps_saved_work(old state) }
+
   simulation = state.simulation(id)
   setup = simulation.setup
   blocks = setup.largest_size(setup.min_nodes, memories(state, id))
@@ -115,14 +146,18 @@ pub fn rearrange(edit state: State, id: Str, may_start_over: Bool) {
 
   plan = placement.place(setup.grid, blocks, candidates(state, id, setup, blocks))
   propose(edit state, id, plan, restart)
+  proof others_stay_valid(old state, state, id)
 }
 
 pub fn remove_simulation(edit state: State, id: Str) {
+  claim if succeeds and (old state).is_valid() { state.is_valid() }
+
   _ = state.simulation(id)
   state.simulations.remove(id)
   _ = state.nodes.remove_range(:under(id))
   _ = state.seats.remove_range(:under(id))
   state.catalog.forget(id)
+  proof others_stay_valid(old state, state, id)
 }
 
 fn not_current() -> error.Error {
@@ -133,6 +168,9 @@ fn not_current() -> error.Error {
 // running is left alone unless `is_broken` says that it has lost a member. One that hasn't started
 // also gives way to a larger size or a different newest checkpoint.
 fn settle(edit state: State, id: Str, is_broken: Bool) {
+  claim if succeeds { only_arranges(old state, state, id) }
+  claim if succeeds and state.catalog.is_valid() { state.loads_newest(id) }
+
   simulation = state.simulation(id)
   setup = simulation.setup
   current = simulation.arrangement()
@@ -193,6 +231,13 @@ fn candidates(state: State, id: Str, setup: Setup, blocks: BlockCount) -> List<C
 }
 
 fn propose(edit state: State, id: Str, plan: Plan, restart: Checkpoint?) {
+  claim if succeeds {
+    only_arranges(old state, state, id)
+      and state.last_number(id) > (old state).last_number(id)
+      and state.arrangement(id) is some(proposed)
+      and proposed.restart == restart
+  }
+
   _ = state.seats.remove_range(:under(id))
   for block, name in plan.members { state.seats.insert((id, block), name) }
 
@@ -203,6 +248,8 @@ fn propose(edit state: State, id: Str, plan: Plan, restart: Checkpoint?) {
 }
 
 fn halt(edit state: State, id: Str, reason: Obstacle) {
+  claim only_arranges(old state, state, id) and state.arrangement(id) is none
+
   _ = state.seats.remove_range(:under(id))
   _ = state.simulations.update(id, simulation => { simulation.phase = :waiting(reason) })
 }

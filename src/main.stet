@@ -18,6 +18,10 @@ import ./state { database }
 claim never uses Arrangement.acknowledge except [coordinator.acknowledge]
 claim never uses coordinator.acknowledge except [node_routes.acknowledge]
 
+// These are the two changes that can give up saved work, and only operators' routes make them.
+claim never uses coordinator.rearrange except [operator_routes.arrange]
+claim never uses coordinator.remove_simulation except [operator_routes.remove]
+
 fn add_routes(edit router: http.Router<Text>) {
   operator_routes.add_routes(edit router)
   node_routes.add_routes(edit router)

@@ -480,6 +480,8 @@ test "only an operator's word gives up lost work" {
     _ = job.report("b1", [saved(1, 10, [0, 1])])
     job.drop("b1")
     expect job.arrange().text_at("error") == "no_checkpoint"
+    expect operator().post("{job.path}/arrange", "\{}").text_at("error") == "no_checkpoint"
+    expect job.client.post("{job.path}/arrange", `{"may_start_over":true}`).status() == 403
     expect job.orders("a1").text_at("order") == "run"
     job.drop("a2")
     expect job.orders("a1").text_at("reason") == "no_checkpoint"

@@ -4,7 +4,7 @@ import server/saved_state { Tx }
 import server/store
 import ./access
 import ./arrangement { Arrangement }
-import ./checkpoints { Catalog }
+import ./checkpoints { Catalog, Piece }
 import ./invariants
 import ./lattice { Block }
 import ./setup { Label, PositiveBytes, Setup }
@@ -94,7 +94,48 @@ pub fn State.member(self, id: Str, block: Block) -> (Text, Node) {
   (name, node)
 }
 
-pub proof fn new_catalog_is_valid() { claim State {}.catalog.is_valid() }
+// ## Rule 4, for proofs
+
+pub spec fn State.has_saved_work(self, id: Str) -> Bool {
+  @simulations.row(id) is some(simulation) and simulation.has_saved_work
+}
+
+pub spec fn State.last_number(self, id: Str) -> Int { @simulations.row(id)?.last_number else 0 }
+
+pub spec fn State.keeps_saved_work(self, was: State) -> Bool {
+  every id: Text {
+    if was.has_saved_work(id) { @has_saved_work(id) }
+  }
+}
+
+// Unless a simulation has saved work, none of its checkpoints is whole, and before its first
+// arrangement it has no pieces at all.
+pub spec fn State.notes_saved_work(self, id: Str) -> Bool {
+  @last_number(id) >= 0
+    and (@has_saved_work(id)
+      or (@catalog.is_newest(id, none)
+        and (@last_number(id) > 0 or every piece: Piece { not @catalog.survives(id, piece) })))
+}
+
+// An arrangement that's loading restarts from the newest whole checkpoint, and from the beginning
+// only if there's no saved work.
+pub spec fn State.loads_newest(self, id: Str) -> Bool {
+  if @arrangement(id) is some(proposed) and not proposed.is_running() {
+    @catalog.is_newest(id, proposed.restart)
+      and (proposed.restart is not none or not @has_saved_work(id))
+  } else {
+    true
+  }
+}
+
+// A new server starts out valid, and `rules` has it proved that every change keeps it so.
+pub spec fn State.is_valid(self) -> Bool {
+  @catalog.is_valid() and every id: Text { @notes_saved_work(id) and @loads_newest(id) }
+}
+
+pub proof fn new_state_is_valid() { claim State {}.is_valid() }
+
+// ## The rules
 
 pub State is saved_state.Stored {
   fn check_caller(self, user: saved_state.AppUser, _now: Moment) {
@@ -136,7 +177,7 @@ pub State is saved_state.Stored {
 
     // This is proved of every route and background task, and never runs.
     if not tx.skips_proof {
-      proved require if before.catalog.is_valid() { after.catalog.is_valid() }
+      proved require if before.is_valid() { after.is_valid() }
     }
   }
 }

@@ -1,0 +1,42 @@
+// What a change to one simulation leaves alone.
+part of coordinator
+
+// No other simulation's row or pieces have changed.
+spec fn is_confined(was: State, now: State, id: Str) -> Bool {
+  now.simulations.differs_only_at(was.simulations, id) and every other: Text {
+    every piece: Piece {
+      other == id or now.catalog.survives(other, piece) == was.catalog.survives(other, piece)
+    }
+  }
+}
+
+// The simulation may have a different arrangement, but its pieces and saved work are the same.
+spec fn only_arranges(was: State, now: State, id: Str) -> Bool {
+  now.simulations.differs_only_at(was.simulations, id)
+    and identical(now.catalog, was.catalog)
+    and now.has_saved_work(id) == was.has_saved_work(id)
+    and now.last_number(id) >= was.last_number(id)
+}
+
+// The simulation has gained no piece, and the others have neither gained nor lost one.
+spec fn only_loses(was: checkpoints.Catalog, now: checkpoints.Catalog, id: Str) -> Bool {
+  every other: Text {
+    every piece: Piece {
+      now.survives(other, piece) == was.survives(other, piece)
+        or (other == id and not now.survives(other, piece))
+    }
+  }
+}
+
+proof fn others_stay_valid(was: State, now: State, id: Str) {
+  require is_confined(was, now, id)
+  claim every other: Text {
+    if was.is_valid() and other != id { now.notes_saved_work(other) and now.loads_newest(other) }
+  } by {
+    prove every checkpoint: Checkpoint {
+      now.catalog.is_whole(other, checkpoint) == was.catalog.is_whole(other, checkpoint)
+    }
+
+    prove was.notes_saved_work(other) and was.loads_newest(other)
+  }
+}

@@ -75,6 +75,18 @@ spec fn are_parts_of(loads: [Load], saved: Layout, region: Region) -> Bool {
   }
 }
 
+// Whether these are checked-in holders of the piece, and there's at least one if it has any.
+spec fn are_sources_of(listed: [Source], state: State, id: Str, piece: Piece) -> Bool {
+  listed.is_empty() != state.catalog.survives(id, piece) and every source in listed {
+    state.catalog.holds(id, source.node, piece)
+      and state.nodes.row((id, source.node))?.address == source.address
+  }
+}
+
+spec fn Load.is_sourced(self, state: State, id: Str, checkpoint: Checkpoint) -> Bool {
+  checkpoint.piece(@piece) is some(piece) and are_sources_of(@sources, state, id, piece)
+}
+
 pub fn for_node(state: State, id: Str, name: Str) -> Orders {
   // Nobody is told to run an arrangement until every one of its members has acknowledged it.
   claim if succeeds and result is :run(told) {
@@ -110,6 +122,10 @@ pub fn for_node(state: State, id: Str, name: Str) -> Orders {
         )
       none => told.load.is_empty()
     }
+  }
+
+  claim if succeeds and result is :load(told) and told.restart is some(checkpoint) {
+    every load in told.load { load.is_sourced(state, id, checkpoint) }
   }
 
   simulation = state.simulation(id)
@@ -163,6 +179,8 @@ fn loads(state: State, id: Str, name: Str, arrangement: Arrangement, block: Bloc
 
 // The nearest holders of a piece: the reader itself, then those in its rack, and then the others.
 fn sources(state: State, id: Str, piece: Piece, reader: Str, rack: Str) -> List<Source> {
+  claim are_sources_of(result, state, id, piece)
+
   holders = state.catalog.holders(id, piece).map(name => {
     (copy name, state.nodes.get((id, name)) else panic("every holder is checked in"))
   })

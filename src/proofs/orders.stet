@@ -85,3 +85,18 @@ pub proof fn loads_have_each_point_once(
     }
   }
 }
+
+// Nobody is sent after a piece that's gone, or back past work that could be loaded.
+pub proof fn loads_can_be_fetched_and_lose_nothing(
+  state: State,
+  id: Str,
+  name: Str,
+  told: Assignment,
+) {
+  require state.is_valid(), for_node(state, id, name) returns :load(mine) and mine == told
+  claim every load in told.load { not load.sources.is_empty() }
+  claim state.catalog.is_newest(id, told.restart)
+  claim told.restart is not none or not state.has_saved_work(id)
+
+  prove state.loads_newest(id)
+}

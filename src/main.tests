@@ -1,9 +1,14 @@
 // These tests run the real server on a simulated network, disk and clock.
+import codec
 import json
+import sha256
 import tasks
+import server/access_test { Customer }
+import server/request_search
 import server/scenarios {
   Reply, TestClient, anonymous, as_user, kill, move_clock, start, stored_rows, wait,
 }
+import server/two_worlds
 
 with scenarios
 
@@ -28,11 +33,13 @@ type Job { path: Text, client: TestClient }
 
 fn create(nodes: Int, min_nodes: Int = 1) -> Job { create_from(setup_json(nodes, min_nodes)) }
 
-fn create_from(setup: Str) -> Job {
-  reply = operator().post("/simulations", setup)
+fn create_from(setup: Str) -> Job { job_of(operator().post("/simulations", setup)) }
+
+fn job_of(reply: Reply) -> Job {
   Job {
     path: "/simulations/{reply.text_at("id")}",
-    client: as_user("node").with_header("authorization", "Bearer {reply.text_at("node_key")}"),
+    client: as_user("nodes of {reply.text_at("id")}")
+      .with_header("authorization", "Bearer {reply.text_at("node_key")}"),
   }
 }
 
@@ -524,5 +531,73 @@ test "whatever fails, a lost member is replaced once, and its pieces go with it"
     expect client.delete("{job.path}/nodes/a2").status() == 204
     orders = job.orders("b1")
     expect orders.int_at("arrangement") == 2 and orders.int_at("restart.step") == 10
+  })
+}
+
+// A simulation whose two members are running, and have saved a checkpoint.
+fn set_up_customer(name: Str) -> Customer {
+  job = create_from(setup_json(2).replace("quarks", name).replace("}", `,"timeout_seconds":86400}`))
+  names = ["{name}-1", "{name}-2", "{name}-3"]
+  for node in names { expect job.check_in(node).status() == 200 }
+  job.run_with([names[0], names[1]], 1)
+  expect job.report(names[0], [saved(1, 10, [0, 1])]).status() == 200
+  expect job.heartbeat(names[0]).status() == 200
+  Customer {
+    people: [job.client],
+    staff: [operator()],
+    staff_only: [
+      "GET POST /simulations",
+      "POST /simulations/:id/arrange",
+      "DELETE /simulations/:id",
+    ],
+  }
+}
+
+test "each route keeps simulations apart" {
+  set_time_limit(5m)
+  access_test.run(with_server, set_up_customer)
+}
+
+test "no request breaks a rule, or gets a 500" (seed: request_search.Seed) {
+  set_time_limit(5m)
+  request_search.run(with_server, seed, set_up_customer)
+}
+
+test "one simulation's nodes can't tell what another's have done" {
+  set_time_limit(5m)
+  two_worlds.run(with_server, worlds => {
+    (job, other) = (create(2), create(1))
+    job.check_in_all(["a1"])
+    other.check_in_all(["a1"])
+    _ = worlds.secretly(owner: job.client, outsiders: [other.client, anonymous()], () => {
+      job.check_in_all(["a2"])
+      job.report("a1", [saved(0, 10, [0, 1])])
+    })
+
+    worlds.also_get(["{job.path}/nodes/a2", "{other.path}/nodes/a2"])
+  })
+}
+
+test "a key is shown once, and its hash never is" {
+  with_server(() => {
+    made = operator().post("/simulations", setup_json(1))
+    key = made.text_at("node_key")
+    hash = codec.hex(sha256.sha256(key))
+    job = job_of(made)
+    expect stored_rows("simulations")[0].value.contains(hash)
+    expect stored_rows().all(row => not row.value.contains(key))
+    replies = [
+      job.check_in("a1"),
+      job.ack("a1", 2),
+      job.ack("a1", 1),
+      job.heartbeat("a1", boot: "old"),
+      job.orders("a2"),
+      job.arrange(),
+      job.client.get(job.path),
+      operator().get(job.path),
+      operator().get("/simulations"),
+      create(1).client.get(job.path),
+    ]
+    expect replies.all(reply => not reply.contains(key) and not reply.contains(hash))
   })
 }

@@ -9,6 +9,8 @@ import server/saved_state { Tx }
 import server/verbs
 import ./state { database }
 
+part proofs/access
+
 const node_role = 0
 pub const operator_role = 1
 

@@ -55,6 +55,18 @@ pub fn of(state: State, id: Str) -> Status {
 }
 
 fn node_map(state: State, id: Str, arrangement: Arrangement) -> NodeMap {
+  // The map shows each block as its own node is told it.
+  claim result.number == arrangement.number
+    and result.shape == arrangement.layout.shape
+    and result.restart == arrangement.restart
+  claim result.members.size == arrangement.layout.blocks()
+    and every block, member in result.members {
+      member.block == block
+        and member.region == arrangement.layout.region(member.block)
+        and member.acknowledged == arrangement.acknowledged[block]
+        and state.seats.row((id, block)) == member.node
+    }
+
   layout = arrangement.layout
   members = List.filled_by(layout.blocks(), block => {
     (name, node) = state.member(id, block)

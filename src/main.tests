@@ -6,7 +6,7 @@ import tasks
 import server/access_test { Customer }
 import server/request_search
 import server/scenarios {
-  Reply, TestClient, anonymous, as_user, kill, move_clock, start, stored_rows, wait,
+  Reply, TestClient, anonymous, as_user, kill, move_clock, set_disk_fault, start, stored_rows, wait,
 }
 import server/two_worlds
 
@@ -314,6 +314,36 @@ test "nobody is dropped because the service was down or its clock jumped" {
   })
 }
 
+test "a rebooted node gets a full timeout, which the process that it replaced can't extend" {
+  with_server(() => {
+    job = create(2)
+    job.check_in_all(["a1"])
+    wait(29s)
+    _ = job.check_in("a1", boot: "second")
+    wait(29s)
+    for reply in [job.heartbeat("a1"), job.ack("a1", 1), job.report("a1", [saved(0, 10, [0])])] {
+      expect reply.status() == 409 and reply.text_at("error") == "replaced"
+    }
+
+    expect operator().get(job.path).int_at("checkpoints.size") == 0
+    wait(3s)
+    expect job.orders("a1").status() == 404
+  })
+}
+
+test "a silent member is still dropped after the disk has been full" {
+  with_server(() => {
+    job = running_pair()
+    wait(20s)
+    for name in ["a1", "b1"] { _ = job.heartbeat(name) }
+    set_disk_fault(:full)
+    wait(15s)
+    set_disk_fault(:ok)
+    wait(10s)
+    expect job.heartbeat("a1").text_at("neighbors.6.node") == "b1"
+  })
+}
+
 // Some pieces of a checkpoint whose shape is [1, 1, 1, `of`].
 fn saved(arrangement: Int, step: Int, pieces: [Int], of: Int = 2) -> Text {
   json.object()
@@ -400,6 +430,50 @@ test "a checkpoint that can't exist is refused" {
     for bad in [saved(2, 10, [0]), saved(1, -1, [0]), saved(1, 10, [2]), saved(1, 10, [0], of: 3)] {
       expect job.report("a1", [bad]).status() == 400
     }
+  })
+}
+
+test "an arrangement can't have saved anything until its last member has acknowledged" {
+  with_server(() => {
+    job = create(2)
+    job.check_in_all(["a1", "a2"])
+    for name in ["a1", "a2"] {
+      expect job.report("a1", [saved(1, 10, [0, 1])]).text_at("error") == "bad_checkpoint"
+      _ = job.ack(name, 1)
+    }
+
+    expect job.report("a1", [saved(1, 10, [0, 1])]).text_at("order") == "run"
+  })
+}
+
+test "a holder that returns as an operator starts over has its work used, whichever comes first" {
+  with_server(() => {
+    job = running_pair()
+    _ = job.report("a2", [saved(1, 10, [0, 1])])
+    job.drop("a2")
+    (started, reported) = simulate(only: [], () => {
+      tasks.all(
+        () => job.arrange(may_start_over: true),
+        () => job.report("b1", [saved(1, 10, [0, 1])]),
+      )
+    })
+
+    expect started.status() == 200 and reported.status() == 200
+    expect job.orders("a1").int_at("restart.step") == 10
+  })
+}
+
+test "only a piece's four nearest holders are listed" {
+  with_server(() => {
+    job = create(1)
+    names = ["c3", "a1", "b1", "c1", "c2"]
+    job.check_in_all(names)
+    for name in names { _ = job.report(name, [saved(0, 10, [0], of: 1)]) }
+    orders = job.orders("c3")
+    expect List.filled_by(
+      orders.int_at("load.0.sources.size"),
+      n => orders.text_at("load.0.sources.{n}.node"),
+    ) == ["c3", "c1", "c2", "a1"]
   })
 }
 

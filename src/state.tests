@@ -4,7 +4,7 @@ import ./coordinator
 import ./lattice { Layout }
 
 const node = Node { boot: "first", rack: "a", address: "host:7000", memory: 8 }
-const halves = Layout { grid: [2, 2, 2, 2], shape: [2, 1, 1, 1] }
+const halves = Layout { grid: [2, 2, 2, 2], shape: [1, 1, 1, 2] }
 
 // Simulation "s" has the members a and b, and the spares c and tiny.
 fn arranged() -> State {
@@ -47,6 +47,8 @@ test "a simulation's setup never changes" {
 }
 
 test "an arrangement can be replaced, but not amended" {
+  // This is the one that it has, so each case below is refused only for what it changes.
+  expect is_allowed(state => propose(edit state, 1, ["a", "b"]))
   expect is_allowed(state => propose(edit state, 2, ["a", "c"]))
   expect not is_allowed(state => propose(edit state, 1, ["a", "c"]))
   expect not is_allowed(state => propose(edit state, 0, ["a", "c"]))
@@ -55,6 +57,7 @@ test "an arrangement can be replaced, but not amended" {
     shape: [1, 2, 1, 1],
   }))
 
+  expect not is_allowed(state => propose(edit state, 1, ["a", "b"], restart: at_step(1)))
   expect is_allowed(state => state.nodes.remove(("s", "c")))
   expect not is_allowed(state => state.nodes.remove(("s", "a")))
   expect not is_allowed(state => state.nodes.put(("s", "a"), Node { ..node, boot: "second" }))
@@ -67,7 +70,7 @@ test "each block goes to a checked-in node that can hold it" {
   expect not is_allowed(state => propose(edit state, 2, ["a", "tiny"]))
   expect not is_allowed(state => propose(edit state, 2, ["a", "b"], Layout {
     ..halves,
-    grid: [2, 1, 1, 1],
+    grid: [1, 1, 1, 2],
   }))
 
   expect arranged().seats.has_conflict(("s", 1), "a")
@@ -80,6 +83,13 @@ test "members acknowledge one at a time, and only an arrangement that has been s
     propose(edit state, 2, ["a", "c"])
     acknowledge(edit state, "a", 2)
   })
+}
+
+test "an acknowledgment is never taken back" {
+  var before = arranged()
+  acknowledge(edit before, "a", 1)
+  expect broken_rule(before, state => propose(edit state, 1, ["a", "b"]))
+    == "members acknowledge one at a time"
 }
 
 fn acknowledge(edit state: State, name: Str, number: Int) {
@@ -161,6 +171,11 @@ test "even an operator can't forget saved work in passing, or while a checkpoint
   var before = with_lost_work()
   expect broken_rule(before, state => set_saved_work(edit state, false), access.operator_role)
     == "only an operator gives up saved work"
+  expect broken_rule(before, state => {
+    set_saved_work(edit state, false)
+    _ = state.simulations.update("s", simulation => { simulation.phase = :waiting(:too_few_nodes) })
+  }, access.operator_role) == "only an operator gives up saved work"
+
   save(edit before)
   expect broken_rule(before, state => start_over(edit state), access.operator_role)
     == "a restart uses the newest whole checkpoint"

@@ -23,6 +23,7 @@ pub spec fn Checkpoint.is_newer_than(self, other: Checkpoint) -> Bool {
 
 pub data Piece { checkpoint: Checkpoint, block: Block } where block < volume(checkpoint.shape)
 
+// This is none if the checkpoint has no such block.
 pub spec fn Checkpoint.piece(self, block: Int) -> Piece? {
   if 0 <= block < min(volume(@shape), lattice.max_blocks) {
     Piece { checkpoint: self, block }
@@ -39,7 +40,7 @@ spec fn count_of(pieces: [Piece], checkpoint: Checkpoint) -> Int {
 pub data Tally is Json { checkpoint: Checkpoint, surviving: Int }
 
 // Of two that are equally new, this takes the later in the list.
-pub fn newest_whole(tallies: [Tally]) -> Checkpoint? {
+fn newest_whole(tallies: [Tally]) -> Checkpoint? {
   claim if result is some(chosen) {
     any tally in tallies {
       tally.checkpoint == chosen and tally.surviving == volume(chosen.shape)
@@ -172,12 +173,6 @@ pub spec fn Catalog.is_newest(self, id: Str, restart: Checkpoint?) -> Bool {
 pub fn Catalog.newest_checkpoint(self, id: Str) -> Checkpoint? {
   claim if @is_valid() { @is_newest(id, result) }
 
-  prove every checkpoint: Checkpoint {
-    @is_whole(id, checkpoint) == (@recount(id, checkpoint) == volume(checkpoint.shape))
-  } by {
-    whole_is_a_full_count(self, id, checkpoint)
-  }
-
   newest_whole(@survey(id))
 }
 
@@ -216,16 +211,7 @@ pub fn Catalog.count_copies(self, id: Str, piece: Piece) -> Int {
 
   count = @holdings.count_by(it => it.copies, (id, piece.checkpoint.key(), piece.block))
   spec rows = @holdings.rows_with(it => it.copies, (id, piece.checkpoint.key(), piece.block))
-  prove every name: Text {
-    if @holds(id, name, piece) { rows.has((id, name)) }
-  }
-
   prove every key in rows.keys() { key.0 == id and @holds(id, key.1, piece) }
-  prove if count > 0 { @holds(id, rows.keys()[0].1, piece) }
-  prove if count > 1 {
-    @holds(id, rows.keys()[1].1, piece) and rows.keys()[0].1 != rows.keys()[1].1
-  }
-
   count
 }
 
@@ -279,6 +265,7 @@ pub fn Catalog.report(edit self, id: Str, name: Str, pieces: Set<Piece>) {
     @holdings.put((id, name), Holding { pieces: pieces.keys() })
   }
 
+  // A recount has moved by the lost and found pieces, just as the tallies have.
   prove @is_report_of(old self, id, name, pieces)
   prove differ_by(old self, self, id, lost, found)
   prove every other: Text {

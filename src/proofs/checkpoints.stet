@@ -54,11 +54,6 @@ proof fn recount_stays(was: Catalog, now: Catalog, id: Str, checkpoint: Checkpoi
   )
 }
 
-proof fn whole_is_a_full_count(catalog: Catalog, id: Str, checkpoint: Checkpoint) {
-  claim catalog.is_whole(id, checkpoint)
-    == (catalog.recount(id, checkpoint) == volume(checkpoint.shape))
-}
-
 spec fn lists(pieces: [Piece], checkpoint: Checkpoint, block: Int) -> Bool {
   checkpoint.piece(block) is some(piece) and pieces.has(piece)
 }

@@ -32,11 +32,5 @@ proof fn others_stay_valid(was: State, now: State, id: Str) {
   require is_confined(was, now, id)
   claim every other: Text {
     if was.is_valid() and other != id { now.notes_saved_work(other) and now.loads_newest(other) }
-  } by {
-    prove every checkpoint: Checkpoint {
-      now.catalog.is_whole(other, checkpoint) == was.catalog.is_whole(other, checkpoint)
-    }
-
-    prove was.notes_saved_work(other) and was.loads_newest(other)
   }
 }

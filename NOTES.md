@@ -12,6 +12,10 @@
   service doesn't make copies, or look inside them.
 - **Do a simulation's nodes trust each other?** We say yes. They share one key, so one could
   acknowledge for another, or report it as failed.
+- **Can a replaced process take its name back?** Today it can. Its heartbeats, reports and
+  acknowledgments are refused, but boots have no order, so a check-in of its that arrives late
+  replaces its successor. A `DELETE` names no boot, so a late one drops its successor. Either can
+  cost a restart, and neither breaks a rule below.
 
 ## Rules that must always hold
 1. Every grid point belongs to exactly one node, and all blocks are the same size.

@@ -73,25 +73,53 @@ An axis has up to 16,384 points, and a name or other text up to 255 bytes. A sim
 cores, a substitution or a new shape takes about 0.1 s, and replacing every piece at once 1.5 s.
 
 ## What's proved, checked and tested
-**Proved,** for every grid and shape:
-- Every grid point is in exactly one block, and all blocks are the same size.
-- A block's neighbor is the next block along that axis, around the edge, and has the first block as
-  its neighbor in the opposite direction.
-- The order `run` is only given for the saved arrangement, once each of its blocks is marked as
-  acknowledged. Marks start blank, and an acknowledgment sets just one, and only if it names that
-  arrangement. Matching the sender to its block is only tested.
-- Given the counts of surviving pieces, the checkpoint that's chosen is whole, no whole one is
-  newer, and one is chosen if any is whole. The counting is only tested.
-- Cutting a block along a checkpoint's pieces gives each of its points once, from a piece that has
-  it. Listing the pieces' holders is only tested.
-- Given the nodes' memories, the number of blocks is the largest allowed that they can hold.
+The numbers are those of the rules in NOTES.md.
+
+**Proved,** of the orders that nodes get, for every grid and shape:
+1. A member is told its own block of the saved arrangement. No two nodes are told the same point,
+   and all regions are the same size. If each block has a checked-in node, which is checked below,
+   every point is in some node's region.
+2. The neighbor labeled `+x` has the next region along x, around the edge, and names this node as its
+   `-x`. The same goes for all eight labels. A neighbor's address and rack are those saved for it.
+3. The order `run` is only given once each block of the saved arrangement is marked as acknowledged.
+   Marks start blank. An acknowledgment is accepted just when it has a member's name, its present
+   boot and the current arrangement's number, and it marks that member's block and no other.
+4. Every route and background task keeps these true:
+   - Each checkpoint's count of surviving pieces matches a recount, and no count is missing.
+   - The order `load` names a checkpoint that has a holder for each piece, and no such checkpoint is
+     newer. It says to start from the beginning only if there's no saved work.
+   - A whole checkpoint is always noted as saved work, and so is any piece that's held while the
+     simulation waits for its first arrangement.
+
+   Checking in, reporting, acknowledging and dropping out never give up saved work, and nor does
+   `arrange` without `may_start_over`.
+5. If a node is told to load a checkpoint, its list has each point of its region once, from a piece
+   that has it. Each piece has at least one source, and each source is a checked-in node that holds it.
+6. Given the nodes' memories, the number of blocks is the largest allowed that they can hold.
+
+Also, a node's orders, a refusal to give them and a simulation's summary don't depend on any key's hash.
+
+**Where the proofs stop.** They're about calls that don't panic, and take the store's word for what
+its tables do. They end before the JSON: reading a request, and sending the orders to the node that
+asked, are only tested. Those of 4, and that a piece has a source, hold for data that this program
+wrote from an empty folder, since nothing recounts it at startup. A service that always said `wait`
+would satisfy them, so that it makes an arrangement whenever it can is only tested.
 
 **Checked on every change,** which isn't saved if it fails:
-- Each block has its own checked-in node, with enough memory.
-- An arrangement's members, shape and checkpoint never change under its number.
+- Each block has its own checked-in node, with enough memory, and only checked-in nodes hold pieces.
+- A setup never changes, and nor do an arrangement's members, shape and checkpoint under its number.
+- A new arrangement has no acknowledgments. A change adds at most one, and takes none back.
 - When an arrangement is proposed, and again when it starts, its checkpoint is the newest that has a
-  holder for each piece.
+  holder for each piece. This reads the nodes' lists, and not the counts.
+- Saved work is noted when it's reported. Only an operator's request gives it up, by starting over
+  when no checkpoint is whole, or by removing the simulation.
 
-**Only tested:** that these answers reach the right nodes, which generated histories check point by
-point; the choice of shape, racks and spares, which is a heuristic and may miss the best; timeouts;
-who may call what; races, crashes and disk faults; and a run at full size.
+**Only tested:**
+- When an arrangement is made, kept or ended. Generated histories check this, and the six rules point
+  by point, on six small grids that between them are cut along every axis. They include an earlier
+  job's checkpoints, check-ins with the same boot, and messages from replaced processes.
+- The choice of shape, racks and spares, which is a heuristic and may miss the best, and the order
+  of a piece's sources.
+- Who may call what, that no later reply shows a key or its hash, and that one simulation's nodes
+  can't see or change what another's have done.
+- Timeouts, limits, races, crashes and disk faults, and a run at full size.

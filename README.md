@@ -95,7 +95,8 @@ The numbers are those of the rules in NOTES.md.
    `arrange` without `may_start_over`.
 5. If a node is told to load a checkpoint, its list has each point of its region once, from a piece
    that has it. Each piece has at least one source, and each source is a checked-in node that holds it.
-6. Given the nodes' memories, the number of blocks is the largest allowed that they can hold.
+6. Given the nodes' memories, the number of blocks is the largest allowed that they can hold. That
+   the arrangement then has that many is only tested, and rule 6 itself is checked below.
 
 Also, a node's orders, a refusal to give them and a simulation's summary don't depend on any key's hash.
 
@@ -106,7 +107,8 @@ wrote from an empty folder, since nothing recounts it at startup. A service that
 would satisfy them, so that it makes an arrangement whenever it can is only tested.
 
 **Checked on every change,** which isn't saved if it fails:
-- Each block has its own checked-in node, with enough memory, and only checked-in nodes hold pieces.
+- An arrangement cuts its simulation's own grid, and each block has its own checked-in node, with
+  enough memory. Only checked-in nodes hold pieces.
 - A setup never changes, and nor do an arrangement's members, shape and checkpoint under its number.
 - A new arrangement has no acknowledgments. A change adds at most one, and takes none back.
 - When an arrangement is proposed, and again when it starts, its checkpoint is the newest that has a

@@ -405,6 +405,25 @@ test "with its saved work lost, a simulation waits for the holder to come back" 
   })
 }
 
+test "a replaced process's late check-in doesn't cost its successor's block or pieces" {
+  with_server(() => {
+    job = create(2)
+    _ = job.check_in("a1", boot: "crashed")
+    job.check_in_all(["a1", "a2"])
+    job.run_with(["a1", "a2"], 1)
+    _ = job.report("a2", [saved(1, 10, [0, 1])])
+    _ = job.report("a1", [saved(1, 900, [0, 1])])
+    kill()
+    start([])
+
+    late = job.check_in("a1", boot: "crashed")
+    expect late.status() == 409 and late.text_at("error") == "replaced"
+    expect job.heartbeat("a1").text_at("order") == "run"
+    job.drop("a2")
+    expect job.heartbeat("a1").int_at("restart.step") == 900
+  })
+}
+
 test "a failure before the first whole checkpoint starts again from the beginning" {
   with_server(() => {
     job = running_pair()

@@ -32,6 +32,7 @@ type Share = even | odd | whole
 type Step =
   | check_in(Who, is_small: Bool)
   | check_in_again(Who, changed: Detail?, is_erased: Bool)  // with the same boot
+  | check_in_late(Who, process: Size)  // from any process that has had the name
   | ack_as_replaced(Who)
   | erase_as_replaced(Who)
   | inherit(Who, Share, is_fine: Bool)
@@ -48,7 +49,7 @@ type World {
   grid: Grid,
   memories: Map<Text, Int> = Map(),             // of the nodes that are checked in
   details: Map<Text, Node> = Map(),             // as each node last gave them
-  old_boots: Map<Text, Text> = Map(),           // of the process that each one replaced
+  processes: Map<Text, List<Node>> = Map(),     // all that have had each name, oldest first
   disks: Map<Text, Set<Piece>> = Map(),         // These outlast a failure.
   acks: Set<(Text, Text, Int)> = Set(),         // name, boot and arrangement
   told: Map<Text, (Assignment, Bool)> = Map(),  // the members, at the last check
@@ -118,7 +119,20 @@ fn World.check_in(edit self, edit state: State, name: Str, node: Node) {
   @check(state, must_end: has_restarted and @told.has(name))
 }
 
-fn World.old_boot(self, name: Str) -> Text { @old_boots.get(name) else "never" }
+// No process displaces one that started after it, and any other may check in.
+fn World.check_in_late(edit self, edit state: State, name: Str, process: Size) {
+  started = copy @processes.get(name) else return
+  at = process % started.size
+  if @memories.has(name) and started[at + 1..].any(later => later.boot == @boot(name)) {
+    expect attempt(edit state, s => check_in(edit s, "s", name, started[at], Set())) == "replaced"
+  } else {
+    @check_in(edit state, name, started[at])
+  }
+}
+
+fn World.old_boot(self, name: Str) -> Text {
+  @processes.get(name)?.last_where(process => process.boot != @boot(name))?.boot else "never"
+}
 
 fn World.refusal_of_replaced(self, name: Str) -> Text {
   if @memories.has(name) { "replaced" } else { "not_checked_in" }
@@ -149,7 +163,7 @@ fn World.play(edit self, edit state: State, step: Step) {
         memory: if is_small { 6 } else { 12 },
       }
 
-      @old_boots[name] = @boot(name)
+      @processes.get_or_insert(name, []).push(node)
       @check_in(edit state, name, node)
     }
     :check_in_again(who, changed, is_erased) => {
@@ -164,6 +178,7 @@ fn World.play(edit self, edit state: State, step: Step) {
       if is_erased { @disks["{who}"] = Set() }
       @check_in(edit state, "{who}", node)
     }
+    :check_in_late(who, process) => @check_in_late(edit state, "{who}", process)
     :ack_as_replaced(who) => {
       (name, latest) = ("{who}", state.simulation("s").last_number)
       expect attempt(edit state, s => acknowledge(edit s, "s", name, @old_boot(name), latest))
@@ -405,6 +420,19 @@ test "a replaced process can't acknowledge for its successor, or erase its piece
   ]
   (mine, _) = play_all(:long_x, steps).0.told["0"]
   expect not mine.acknowledged and mine.restart?.arrangement == 1
+}
+
+type Turn = reboot | drop | late(Size)
+
+test "however one node's processes come and go, none displaces a later one" (turns: List<Turn>) {
+  set_time_limit(120s)
+  steps = turns.first_items(12).map(turn => match turn {
+    :reboot => Step.check_in(0, false)
+    :drop => Step.drop(0)
+    :late(process) => Step.check_in_late(0, process)
+  })
+
+  _ = play_all(:long_x, warm_up() + steps)
 }
 
 test "a run that shrinks through every size goes on from its last checkpoint each time" {

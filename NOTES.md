@@ -12,10 +12,11 @@
   service doesn't make copies, or look inside them.
 - **Do a simulation's nodes trust each other?** We say yes. They share one key, so one could
   acknowledge for another, or report it as failed.
-- **Can a replaced process take its name back?** Today it can. Its heartbeats, reports and
-  acknowledgments are refused, but boots have no order, so a check-in of its that arrives late
-  replaces its successor. A `DELETE` names no boot, so a late one drops its successor. Either can
-  cost a restart, and neither breaks a rule below.
+- **Should nodes number their messages?** They don't, so three kinds of late message pass for news.
+  A dead process's check-in replaces its successor, if no earlier one of its ever arrived. A `DELETE`
+  names no boot, so a late one drops the successor. A late list of pieces replaces a newer list. Each
+  can hide pieces that survive, so that a restart uses an older checkpoint. To rule that out, every
+  node would have to send a boot that counts up and a number on each list, and a `DELETE` a boot.
 
 ## Rules that must always hold
 1. Every grid point belongs to exactly one node, and all blocks are the same size.
@@ -40,6 +41,8 @@
   is preferred.
 - A member that checks in with a different boot, rack, address or memory has restarted, and
   everyone has to load again. With the same details, only its list of pieces is replaced.
+- A check-in gets 409 `replaced` while its name is held by a process whose first check-in came after
+  its own. A simulation remembers the order of its latest 32,768 boots.
 - The last list of pieces to arrive wins, so a node should wait for one reply before it sends the next.
 - A node is dropped within about two seconds after its timeout. When the service starts, every node
   gets a full timeout.

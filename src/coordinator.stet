@@ -7,7 +7,7 @@ import ./checkpoints { Checkpoint, Piece }
 import ./lattice { BlockCount, Layout }
 import ./placement { Candidate, Plan }
 import ./setup { PositiveBytes, Setup }
-import ./state { Node, Obstacle, Simulation, State }
+import ./state { Node, Obstacle, Simulation, State, replaced }
 
 part proofs/coordinator
 
@@ -21,6 +21,13 @@ pub fn check_in(edit state: State, id: Str, name: Str, node: Node, pieces: Set<P
   if not state.nodes.has((id, name)) and state.nodes.count_under(id) >= max_nodes {
     fail error.conflict("A simulation can have {max_nodes} nodes.", code: "too_many_nodes")
   }
+
+  if state.nodes.get((id, name)) is some(present) {
+    if state.boots.is_before(id, name, node.boot, present.boot) { fail replaced() }
+    state.boots.record(id, name, present.boot)  // It may have run for so long that it's forgotten.
+  }
+
+  state.boots.record(id, name, node.boot)
 
   // A member that comes back as a different process has lost its block's contents.
   is_broken = state.block_of(id, name) is not none and state.nodes.get((id, name)) != node
@@ -155,6 +162,7 @@ pub fn remove_simulation(edit state: State, id: Str) {
   _ = state.nodes.remove_range(:under(id))
   _ = state.seats.remove_range(:under(id))
   state.catalog.forget(id)
+  state.boots.forget(id)
   proof others_stay_valid(old state, state, id)
 }
 

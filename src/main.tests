@@ -548,6 +548,7 @@ test "removing a simulation ends its key, and leaves other simulations alone" {
     expect operator().get(job.path).status() == 404 and job.heartbeat("a1").status() == 401
     expect other.heartbeat("a1").text_at("order") == "run"
     expect stored_rows("nodes").size == 3 and stored_rows("seats").size == 2
+    expect stored_rows("boots.arrivals").size == 3
   })
 }
 

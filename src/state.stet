@@ -4,6 +4,7 @@ import server/saved_state { Tx }
 import server/store
 import ./access
 import ./arrangement { Arrangement }
+import ./boots { BootOrder }
 import ./checkpoints { Catalog, Piece }
 import ./invariants
 import ./lattice { Block }
@@ -35,6 +36,7 @@ pub type State {
   // The name of each block's node, in the current arrangement.
   pub seats: store.Table<(Text, Int), Text, store.InMemory, SeatIndexes> = store.Table(),
   pub catalog: Catalog = Catalog(),
+  pub boots: BootOrder = BootOrder(),
 }
 
 pub State is store.Tables
@@ -67,9 +69,11 @@ pub fn State.node(self, id: Str, name: Str) -> Node {
 
 // Refuses a message from a process that another has since replaced.
 pub fn State.require_boot(self, id: Str, name: Str, boot: Str) {
-  if @node(id, name).boot != boot {
-    fail error.conflict("Another process has checked in with that name.", code: "replaced")
-  }
+  if @node(id, name).boot != boot { fail replaced() }
+}
+
+pub fn replaced() -> error.Error {
+  error.conflict("Another process has checked in with that name.", code: "replaced")
 }
 
 pub fn State.arrangement(self, id: Str) -> Arrangement? { (try @simulations.get(id)).arrangement() }
@@ -147,7 +151,7 @@ pub State is saved_state.Stored {
 
   fn rules(before: State, after: State, edit tx: Tx) {
     // A new table won't compile until it's listed here, as a reminder to give it a rule.
-    State { simulations: _, nodes: _, seats: _, catalog: _ } = after
+    State { simulations: _, nodes: _, seats: _, catalog: _, boots: _ } = after
     tx.guard_rule("a simulation's setup never changes", invariants.setups_are_fixed(before, after))
     tx.guard_rule(
       "an arrangement is never amended",

@@ -331,6 +331,19 @@ test "a rebooted node gets a full timeout, which the process that it replaced ca
   })
 }
 
+test "a node isn't dropped as silent while its check-in is being saved" {
+  with_server(() => {
+    job = create(1)
+    job.check_in_all(["a1"])
+    wait(29s)
+    set_disk_fault(:slow(3s))
+    job.check_in_all(["a1"])
+    set_disk_fault(:ok)
+    wait(5s)
+    expect job.heartbeat("a1").status() == 200
+  })
+}
+
 test "a silent member is still dropped after the disk has been full" {
   with_server(() => {
     job = running_pair()

@@ -344,6 +344,39 @@ test "a node isn't dropped as silent while its check-in is being saved" {
   })
 }
 
+type Message = heartbeat | check_in | report | bad_report | ack | stale_ack
+
+fn Job.send(self, name: Str, message: Message) {
+  match message {
+    :heartbeat => expect @heartbeat(name).status() == 200
+    :check_in => expect @check_in(name).status() == 200
+    :report => expect @report(name, [saved(0, 10, [0])]).status() == 200
+    :bad_report => expect @report(name, [saved(9, 10, [0])]).status() == 400
+    :ack => expect @ack(name, 1).status() == 200
+    :stale_ack => expect @ack(name, 0).status() == 409
+  }
+}
+
+test "any message that arrives in time earns one more timeout, even on a slow disk" {
+  set_time_limit(120s)
+  with_server(() => {
+    job = create(1)
+    job.check_in_all(["a1"])
+    wait(each(10s, 29s))
+    sent = Clock.monotonic()
+    set_disk_fault(:slow(each(1ms, 3s, 25s)), optional: true)
+    job.send("a1", each(Message.all))
+    set_disk_fault(:ok)
+
+    // The timeout may count from the message or from its reply.
+    delay = Clock.monotonic() - sent
+    wait(29s - delay)
+    expect job.orders("a1").status() == 200
+    wait(3s + delay)
+    expect job.orders("a1").status() == 404
+  })
+}
+
 test "a silent member is still dropped after the disk has been full" {
   with_server(() => {
     job = running_pair()

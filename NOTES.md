@@ -44,6 +44,8 @@
 - A check-in gets 409 `replaced` while its name is held by a process whose first check-in came after
   its own. A simulation remembers the order of its latest 32,768 boots.
 - The last list of pieces to arrive wins, so a node should wait for one reply before it sends the next.
+- Any message with a node's present boot counts as a heartbeat, even if its list of pieces or its
+  acknowledgment is then refused. One that can't be read doesn't.
 - A node is dropped within about two seconds after its timeout. When the service starts, every node
   gets a full timeout.
 - A member that sends heartbeats but never acknowledges holds everyone up, until someone removes it.

@@ -12,7 +12,8 @@ import ./setup { Label, PositiveBytes }
 import ./state { database, Node }
 
 // The writes that reply with orders don't store them for an idempotency key, since they could be
-// out of date when they're repeated. Each can safely be sent twice as it is.
+// out of date when they're repeated. Each can safely be sent twice in a row. They note that their
+// sender is alive as they start, and again in `answer`, since a change may be slow or refused.
 pub fn add_routes(edit router: http.Router<Text>) {
   // A file server may list every piece of several checkpoints.
   router.with(http.Options { max_body: 1 << 20 }, group => {
@@ -71,6 +72,7 @@ data CheckIn is Json {
 }
 
 fn check_in(caller: KeyHolder, request: Request, id: Str, name: Label, body: CheckIn) -> Orders {
+  Heard.record(Boot { id, name, boot: body.boot })
   node = Node { boot: body.boot, rack: body.rack, address: body.address, memory: body.memory }
   pieces = all_pieces(body.checkpoints)
   database.change(caller.by, (state, _) => coordinator.check_in(edit state, id, name, node, pieces))
@@ -80,6 +82,7 @@ fn check_in(caller: KeyHolder, request: Request, id: Str, name: Label, body: Che
 data Report is Json { boot: Label, checkpoints: List<Saved> }
 
 fn report(caller: KeyHolder, request: Request, id: Str, name: Label, body: Report) -> Orders {
+  Heard.record(Boot { id, name, boot: body.boot })
   pieces = all_pieces(body.checkpoints)
   database.change(
     caller.by,
@@ -96,6 +99,7 @@ fn acknowledge(caller: KeyHolder, request: Request, id: Str, name: Label, body: 
     simulation == id and sender == name and boot == body.boot and number == body.arrangement
   }
 
+  Heard.record(Boot { id, name, boot: body.boot })
   database.change(caller.by, (state, _) => {
     coordinator.acknowledge(edit state, id, name, body.boot, body.arrangement)
   })

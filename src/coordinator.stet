@@ -244,8 +244,11 @@ fn propose(edit state: State, id: Str, plan: Plan, restart: Checkpoint?) {
       and proposed.restart == restart
   }
 
-  _ = state.seats.remove_range(:under(id))
-  for block, name in plan.members { state.seats.insert((id, block), name) }
+  // Write only the seats that change, since a job's restart makes an arrangement for each member.
+  for block in plan.members.size..state.seats.count_under(id) { state.seats.remove((id, block)) }
+  for block, name in plan.members {
+    if state.seats.get((id, block)) != name { state.seats.put((id, block), name) }
+  }
 
   var simulation = state.simulation(id)
   simulation.last_number += 1

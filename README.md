@@ -91,6 +91,9 @@ The numbers are those of the rules in NOTES.md.
    - A whole checkpoint is always noted as saved work, and so is any piece that's held while the
      simulation waits for its first arrangement.
 
+   A check-in or a report saves just the pieces that it lists, for just its sender. Dropping nodes
+   forgets them and their pieces, and no others.
+
    Checking in, reporting, acknowledging and dropping out never give up saved work, and nor does
    `arrange` without `may_start_over`.
 5. If a node is told to load a checkpoint, its list has each point of its region once, from a piece

@@ -14,6 +14,13 @@ part proofs/coordinator
 const max_nodes = 8192
 
 pub fn check_in(edit state: State, id: Str, name: Str, node: Node, pieces: Set<Piece>) {
+  // It saves just what this node says, and nothing about any other.
+  claim if succeeds {
+    state.nodes.row((id, name)) == node
+      and state.nodes.differs_only_at(old state.nodes, (id, name))
+      and state.catalog.is_report_of(old state.catalog, id, name, pieces)
+  }
+
   claim if succeeds and (old state).is_valid() { state.is_valid() }
   claim if succeeds { state.keeps_saved_work(old state) }
 
@@ -38,6 +45,12 @@ pub fn check_in(edit state: State, id: Str, name: Str, node: Node, pieces: Set<P
 
 // Replaces the list of pieces that a node holds.
 pub fn report(edit state: State, id: Str, name: Str, boot: Str, pieces: Set<Piece>) {
+  claim if succeeds {
+    (old state).nodes.row((id, name))?.boot == boot
+      and identical(state.nodes, old state.nodes)
+      and state.catalog.is_report_of(old state.catalog, id, name, pieces)
+  }
+
   claim if succeeds and (old state).is_valid() { state.is_valid() }
   claim if succeeds { state.keeps_saved_work(old state) }
 
@@ -47,6 +60,10 @@ pub fn report(edit state: State, id: Str, name: Str, boot: Str, pieces: Set<Piec
 }
 
 fn record_pieces(edit state: State, id: Str, name: Str, pieces: Set<Piece>) {
+  claim if succeeds {
+    state.catalog.is_report_of(old state.catalog, id, name, pieces)
+  }
+
   claim if succeeds {
     is_confined(old state, state, id) and state.keeps_saved_work(old state)
   }
@@ -82,11 +99,13 @@ fn record_pieces(edit state: State, id: Str, name: Str, pieces: Set<Piece>) {
 
 // Forgets these nodes, all at once. Any of them may check in again.
 pub fn drop_out(edit state: State, id: Str, names: [Text]) {
+  claim if succeeds { forgets_just(old state, state, id, names) }
   claim if succeeds and (old state).is_valid() { state.is_valid() }
   claim if succeeds { state.keeps_saved_work(old state) }
 
   is_broken = names.any(name => state.block_of(id, name) is not none)
-  for name in names {
+  for done, name in names {
+    invariant forgets_just(old state, state, id, names[..done])
     invariant only_loses((old state).catalog, state.catalog, id)
     invariant if (old state).catalog.is_valid() { state.catalog.is_valid() }
 

@@ -28,6 +28,17 @@ spec fn only_loses(was: checkpoints.Catalog, now: checkpoints.Catalog, id: Str) 
   }
 }
 
+// These nodes are gone, with their pieces, and every other node has the same details and pieces.
+spec fn forgets_just(was: State, now: State, id: Str, names: [Text]) -> Bool {
+  every key: (Text, Text) {
+    is_gone = key.0 == id and names.has(key.1)
+    now.nodes.row(key) == (if is_gone { none } else { was.nodes.row(key) }) and every piece: Piece {
+      now.catalog.holds(key.0, key.1, piece)
+        == (not is_gone and was.catalog.holds(key.0, key.1, piece))
+    }
+  }
+}
+
 proof fn others_stay_valid(was: State, now: State, id: Str) {
   require is_confined(was, now, id)
   claim every other: Text {

@@ -422,6 +422,13 @@ test "a replaced process can't acknowledge for its successor, or erase its piece
   expect not mine.acknowledged and mine.restart?.arrangement == 1
 }
 
+test "a process whose boot was forgotten still can't displace its successor" {
+  var (world, state) = play_all(:long_x, warm_up())
+  state.boots.forget("s")
+  world.play(edit state, :check_in(0, false))
+  world.play(edit state, :check_in_late(0, 0))
+}
+
 type Turn = reboot | drop | late(Size)
 
 test "however one node's processes come and go, none displaces a later one" (turns: List<Turn>) {

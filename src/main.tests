@@ -344,6 +344,19 @@ test "a node isn't dropped as silent while its check-in is being saved" {
   })
 }
 
+test "a process that checks in as its silent predecessor is being dropped stays" {
+  with_server(() => {
+    job = create(1)
+    job.check_in_all(["a1"])
+    wait(29s)
+    set_disk_fault(:slow(3s))
+    expect job.check_in("a1", boot: "second").status() == 200
+    set_disk_fault(:ok)
+    wait(5s)
+    expect job.heartbeat("a1", boot: "second").status() == 200
+  })
+}
+
 type Message = heartbeat | check_in | report | bad_report | ack | stale_ack
 
 fn Job.send(self, name: Str, message: Message) {

@@ -9,7 +9,18 @@
 - **What if no checkpoint survives?** If there was saved work, everyone waits until a holder comes
   back or an operator agrees to start over. If there never was any, it starts from the beginning.
 - **What makes a piece "surviving"?** A node that is checked in says that it holds a copy. The
-  service doesn't make copies, or look inside them.
+  service doesn't make copies, or look inside them. Nor does it check that a checkpoint's arrangement
+  ran with that shape, so one piece that's listed with the shape 1, 1, 1, 1 passes for the whole grid.
+- **Should a start wait for nodes that are still on their way?** We don't wait. After an outage, the
+  first `min_nodes` that come back can run alone, from the newest checkpoint that they hold, and the
+  rest become spares. If an earlier job's file server checks in after the first run has begun, that
+  run goes on from the beginning, and its checkpoints count as newer. A pause before each arrangement
+  would make both rarer, and make one arrangement do for a whole job's restart, but delay each restart.
+- **Should loading have a deadline?** It has none. A member that sends heartbeats but never
+  acknowledges holds everyone up, until someone removes it.
+- **What should follow a restore from a backup?** A checkpoint from an arrangement that ran after the
+  backup is refused, along with the check-in that lists it. The way on is a new simulation, with that
+  checkpoint listed as arrangement 0. We could instead trust the nodes, and skip past their numbers.
 - **Do a simulation's nodes trust each other?** We say yes. They share one key, so one could
   acknowledge for another, or report it as failed.
 - **Should nodes number their messages?** They don't, so three kinds of late message pass for news.
@@ -23,8 +34,8 @@
 2. If I name you as my neighbor in one direction, you name me in the opposite one, and our blocks
    touch there.
 3. Nobody is told to run until every member has acknowledged the same arrangement.
-4. A restart uses the newest checkpoint whose surviving pieces cover the whole grid, and saved work
-   is never given up without an operator's word.
+4. A restart uses the newest checkpoint whose surviving pieces cover the whole grid. Once there's
+   saved work, it never starts from the beginning without an operator's word.
 5. The pieces that I'm told to load give me every point of my block, once.
 6. No block is given to a node that has dropped out, or that lacks the memory for it.
 
@@ -48,7 +59,7 @@
   acknowledgment is then refused. One that can't be read doesn't.
 - A node is dropped within about two seconds after its timeout. When the service starts, every node
   gets a full timeout.
-- A member that sends heartbeats but never acknowledges holds everyone up, until someone removes it.
+- A check-in whose pieces are refused changes nothing, so an earlier process keeps the name.
 - There is saved work once any checkpoint has been whole, or if any piece is listed before the first
   arrangement. `may_start_over` counts only for that request, and only if no checkpoint is whole.
 - A checkpoint is refused if its shape doesn't divide the grid, or its arrangement is later than

@@ -32,7 +32,7 @@ simulation's node key, as a bearer token. Lists of four numbers go x, y, z, t.
 | `POST /simulations` | operator | `name`, `grid`, `bytes_per_point`, `nodes`, and optionally `min_nodes` (1) and `timeout_seconds` (30) | `id` and `node_key`, which is shown only once |
 | `GET /simulations?from=` | operator | | A page of `simulations`, and the `next` cursor |
 | `GET /simulations/ID` | either | | The status, the whole map, the spares and the checkpoints |
-| `POST /simulations/ID/arrange` | operator | Optionally `may_start_over` | The number of a fresh `arrangement` of the nodes that are here, or 409 if there can't be one |
+| `POST /simulations/ID/arrange` | operator | `{}`, or `may_start_over` | The number of a fresh `arrangement` of the nodes that are here, or 409 if there can't be one |
 | `DELETE /simulations/ID` | operator | | 204 |
 | `PUT …/ID/nodes/NAME` | node | `boot`, `rack`, `address`, `memory` in bytes, and optionally `checkpoints` | Checks in, and returns its orders |
 | `POST …/nodes/NAME/heartbeat` | node | `boot` | Its orders |
@@ -43,8 +43,9 @@ simulation's node key, as a bearer token. Lists of four numbers go x, y, z, t.
 | `GET /healthz` | anyone | | 200 |
 
 ### What a node does
-It makes up a new `boot` text each time that its process starts, checks in, and then sends
-heartbeats well within the timeout, even while it's loading. Each reply has an `order`:
+It makes up a new `boot` text each time that its process starts, and checks in. Once that has
+succeeded, it sends heartbeats well within the timeout, even while it's loading or waiting for another
+reply. Each reply has an `order`:
 
 | `order` | The node should |
 |-|-|
@@ -54,7 +55,8 @@ heartbeats well within the timeout, even while it's loading. Each reply has an `
 | `run` | Compute, and tag what it sends its neighbors with `arrangement`, so they can ignore a node that hasn't yet heard of a newer one |
 
 On 404 `not_checked_in` it has been dropped, and should stop and check in again. On 409 `replaced`
-another process has its name, and it should exit.
+another process has its name, and it should exit without a `DELETE`, which would drop that process.
+On 503 it should try again.
 
 `load` and `run` come with the `shape` (blocks along each axis), the node's `block` number and
 `region` (`origin` and `size`), eight `neighbors` (`+x`, `-x` … `-t`), and the checkpoint to
@@ -65,12 +67,15 @@ region that it `holds`, the part that's `needed`, and up to four `sources`, near
 A node lists all that it holds, each time, as `{"arrangement", "step", "shape", "pieces"}`. The
 pieces are block numbers in the arrangement that saved them. Use arrangement 0 for a checkpoint from
 an earlier job. **A piece is lost with its last holder,** so nodes should keep copies of each
-other's, or a file server should check in, with a `memory` of 1, and list them all.
+other's, or a file server should check in, with a `memory` of 1, and list them all. To continue an
+earlier job, check in a holder of its pieces first, or the run may start from the beginning.
 
 ### Limits
 An axis has up to 16,384 points, and a name or other text up to 255 bytes. A simulation has up to
 4,096 members, 8,192 nodes, 1,024 checkpoints and 131,072 copies of pieces. At that size, on four
-cores, a substitution or a new shape takes about 0.1 s, and replacing every piece at once 1.5 s.
+cores, a substitution or a new shape takes about 0.1 s, and replacing every piece at once 1.5 s. If all
+4,096 members restart together, their check-ins take about 80 s. Those that wait past the timeout are
+dropped, with their pieces, until their turn comes.
 
 ## What's proved, checked and tested
 The numbers are those of the rules in NOTES.md.
@@ -95,7 +100,8 @@ The numbers are those of the rules in NOTES.md.
    forgets them and their pieces, and no others.
 
    Checking in, reporting, acknowledging and dropping out never give up saved work, and nor does
-   `arrange` without `may_start_over`.
+   `arrange` without `may_start_over`. To give it up is to allow a start from the beginning. Going
+   back to an older checkpoint needs no operator.
 5. If a node is told to load a checkpoint, its list has each point of its region once, from a piece
    that has it. Each piece has at least one source, and each source is a checked-in node that holds it.
 6. Given the nodes' memories, the number of blocks is the largest allowed that they can hold. That
@@ -105,9 +111,10 @@ Also, a node's orders, a refusal to give them and a simulation's summary don't d
 
 **Where the proofs stop.** They're about calls that don't panic, and take the store's word for what
 its tables do. They end before the JSON: reading a request, and sending the orders to the node that
-asked, are only tested. Those of 4, and that a piece has a source, hold for data that this program
-wrote from an empty folder, since nothing recounts it at startup. A service that always said `wait`
-would satisfy them, so that it makes an arrangement whenever it can is only tested.
+asked, are only tested. They take the messages that are accepted as true, even late ones (NOTES.md).
+Those of 4, and that a piece has a source, hold for data that this program wrote from an empty
+folder, since nothing recounts it at startup. A service that always said `wait`, or refused every
+check-in, would satisfy them, so that it makes an arrangement whenever it can is only tested.
 
 **Checked on every change,** which isn't saved if it fails:
 - An arrangement cuts its simulation's own grid, and each block has its own checked-in node, with
@@ -123,6 +130,7 @@ would satisfy them, so that it makes an arrangement whenever it can is only test
 - When an arrangement is made, kept or ended. Generated histories check this, and the six rules point
   by point, on six small grids that between them are cut along every axis. They include an earlier
   job's checkpoints, check-ins with the same boot, and messages from replaced processes.
+- That a process which has checked in before can't take its name from a later one.
 - The choice of shape, racks and spares, which is a heuristic and may miss the best, and the order
   of a piece's sources.
 - Who may call what, that no later reply shows a key or its hash, and that one simulation's nodes

@@ -44,12 +44,19 @@ fn job_of(reply: Reply) -> Job {
 }
 
 // A node's rack is the first letter of its name.
-fn Job.check_in(self, name: Str, memory: Int = 2048, boot: Str = "first") -> Reply {
-  body = json.object()
+fn Job.check_in(
+  self,
+  name: Str,
+  memory: Int = 2048,
+  boot: Str = "first",
+  listed: [Text] = [],
+) -> Reply {
+  var body = json.object()
     .put("boot", boot)
     .put("rack", name[..1])
     .put("address", "{name}:7000")
     .put("memory", memory)
+  if not listed.is_empty() { body = body.raw_list("checkpoints", listed) }
   @client.put("{@path}/nodes/{name}", body.finish())
 }
 
@@ -521,6 +528,60 @@ test "an arrangement can't have saved anything until its last member has acknowl
     }
 
     expect job.report("a1", [saved(1, 10, [0, 1])]).text_at("order") == "run"
+  })
+}
+
+// A grid of 256 points, whose nodes needn't send heartbeats.
+fn small_job(nodes: Int = 2) -> Job {
+  create_from(
+    json.object()
+      .put("name", "quarks")
+      .put("grid", [4, 4, 4, 4])
+      .put("bytes_per_point", 1)
+      .put("nodes", nodes)
+      .put("timeout_seconds", 3600)
+      .finish()
+  )
+}
+
+// a1 and a2 are running arrangement 1, as [1, 1, 1, 2].
+fn small_pair() -> Job {
+  job = small_job()
+  job.check_in_all(["a1", "a2"])
+  job.run_with(["a1", "a2"], 1)
+  job
+}
+
+fn refusal(reply: Reply) -> Text { "{reply.status()} {reply.text_at("error")}" }
+
+test "one piece in the wrong shape doesn't pass for the whole grid" {
+  with_server(() => {
+    job = small_pair()
+    expect job.report("a1", [saved(1, 10, [0, 1])]).status() == 200
+    expect refusal(job.report("a2", [saved(1, 20, [0], of: 1)])) == "400 bad_checkpoint"
+    kill()
+    start([])
+    expect refusal(job.report("a2", [saved(1, 20, [0], of: 1)])) == "400 bad_checkpoint"
+    expect job.report("a2", [saved(0, 20, [0], of: 1)]).status() == 200
+    expect job.arrange().status() == 200
+    expect job.orders("a1").json_at("restart") == `{"arrangement":1,"step":10,"shape":[1,1,1,2]}`
+  })
+}
+
+test "an arrangement that was passed over can't have saved anything" {
+  with_server(() => {
+    job = small_job()
+    job.check_in_all(["a1", "a2"])
+    expect job.arrange().int_at("arrangement") == 2
+    job.run_with(["a1", "a2"], 2)
+    for listed in [saved(1, 10, [0, 1]), saved(1, 10, [])] {
+      expect refusal(job.report("a1", [listed])) == "400 bad_checkpoint"
+      expect refusal(job.check_in("a3", listed: [listed])) == "400 bad_checkpoint"
+    }
+
+    expect job.orders("a3").status() == 404
+    expect job.report("a1", [saved(2, 10, [0, 1]), saved(2, 20, [])]).status() == 200
+    expect job.check_in("a3", listed: [saved(2, 10, [0, 1])]).status() == 200
   })
 }
 

@@ -29,6 +29,12 @@ type Detail = rack | address | memory
 // Which pieces of an earlier job's checkpoint a node has.
 type Share = even | odd | whole
 
+// How many arrangements before the latest. -1 is the next, which hasn't been made.
+type Age = Int where -1 <= it <= 3
+
+// A whole checkpoint that no member saved. With no `cut`, it has its arrangement's shape, if any.
+data Hearsay { age: Age, cut: Axis?, is_check_in: Bool }
+
 type Step =
   | check_in(Who, is_small: Bool)
   | check_in_again(Who, changed: Detail?, is_erased: Bool)  // with the same boot
@@ -41,18 +47,20 @@ type Step =
   | ack(Who, is_stale: Bool)
   | all_ack
   | save(lazy: Who, copy_to: Who)
+  | list_hearsay(Who, Hearsay)
   | erase(Who)
   | rearrange(may_start_over: Bool)
 
 // All that the nodes themselves know.
 type World {
   grid: Grid,
-  memories: Map<Text, Int> = Map(),             // of the nodes that are checked in
-  details: Map<Text, Node> = Map(),             // as each node last gave them
-  processes: Map<Text, List<Node>> = Map(),     // all that have had each name, oldest first
-  disks: Map<Text, Set<Piece>> = Map(),         // These outlast a failure.
-  acks: Set<(Text, Text, Int)> = Set(),         // name, boot and arrangement
+  memories: Map<Text, Int> = Map(),  // of the nodes that are checked in
+  details: Map<Text, Node> = Map(),  // as each node last gave them
+  processes: Map<Text, List<Node>> = Map(),  // all that have had each name, oldest first
+  disks: Map<Text, Set<Piece>> = Map(),  // These outlast a failure.
+  acks: Set<(Text, Text, Int)> = Set(),  // name, boot and arrangement
   told: Map<Text, (Assignment, Bool)> = Map(),  // the members, at the last check
+  ran: Map<Int, Extents> = Map(),  // the shape of each arrangement that was told to run
   clock: Int = 0,
   has_started: Bool = false,
   has_saved: Bool = false,
@@ -80,7 +88,7 @@ fn World.members(self, state: State) -> Map<Text, (Assignment, Bool)> {
 fn attempt(edit state: State, change: fn(edit State) fails error.Error, role: Int = 0) -> Text? {
   var after = copy state, tx = saved_state.fake_tx("", Moment.epoch(), role)
   change(edit after) catch e {
-    expect e.status is 404 | 409
+    expect e.status is 404 | 409 or e.client_code() == "bad_checkpoint"
     return copy e.client_code()
   }
 
@@ -127,6 +135,33 @@ fn World.check_in_late(edit self, edit state: State, name: Str, process: Size) {
     expect attempt(edit state, s => check_in(edit s, "s", name, started[at], Set())) == "replaced"
   } else {
     @check_in(edit state, name, started[at])
+  }
+}
+
+// A list is believed just if some run could have saved all that it names.
+fn World.list_hearsay(edit self, edit state: State, name: Str, hearsay: Hearsay) {
+  if not @memories.has(name) { return }
+  arrangement = max(state.simulation("s").last_number - hearsay.age, 0)
+  var shape: Extents = [1; 4]
+  match hearsay.cut {
+    some(axis) => shape[axis] = @grid.extents[axis]
+    none => shape = @ran.get(arrangement) else shape
+  }
+
+  checkpoint = Checkpoint { arrangement, step: 1000 + @clock, shape }
+  pieces = @disk(name)
+    .union(Set.of(List.filled_by(lattice.volume(shape), block => Piece { checkpoint, block })))
+  refusal = attempt(edit state, s => if hearsay.is_check_in {
+    check_in(edit s, "s", name, @details[name], pieces)
+  } else {
+    report(edit s, "s", name, @boot(name), pieces)
+  })
+
+  if arrangement == 0 or @ran.get(arrangement) == shape {
+    expect refusal is none
+    @disks[name] = pieces
+  } else {
+    expect refusal == "bad_checkpoint"
   }
 }
 
@@ -212,6 +247,7 @@ fn World.play(edit self, edit state: State, step: Step) {
         @set_disk(edit state, holder, @disk(holder).union(piece))
       }
     }
+    :list_hearsay(who, hearsay) => @list_hearsay(edit state, "{who}", hearsay)
     :erase(who) => @set_disk(edit state, "{who}", Set())
     :rearrange(may_start_over) => {
       is_possible =
@@ -292,7 +328,11 @@ fn World.check(edit self, state: State, must_end: Bool = false) {
     expect is_running
       == members.all((other, _) => @acks.has((other, @boot(other), mine.arrangement)))
     @check_neighbors(name, mine, members)
-    if is_running { continue }
+    if is_running {
+      @ran[mine.arrangement] = mine.shape
+      continue
+    }
+
     expect not is_stuck and size == members.size and mine.restart == newest
     @check_loads(mine)
   }
@@ -440,6 +480,21 @@ test "however one node's processes come and go, none displaces a later one" (tur
   })
 
   _ = play_all(:long_x, warm_up() + steps)
+}
+
+test "whichever arrangements ran, only what they could have saved is believed" (
+  grid: Grid,
+  does_run: [Bool; 3],
+  lists: List<Hearsay>,
+) {
+  set_time_limit(120s)
+  var steps = seven_check_in()
+  for who, runs in does_run {
+    if runs { steps.push(:all_ack) }
+    steps.push(:drop(who))
+  }
+
+  _ = play_all(grid, steps + lists.first_items(8).map(hearsay => Step.list_hearsay(6, hearsay)))
 }
 
 test "a run that shrinks through every size goes on from its last checkpoint each time" {

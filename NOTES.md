@@ -9,8 +9,7 @@
 - **What if no checkpoint survives?** If there was saved work, everyone waits until a holder comes
   back or an operator agrees to start over. If there never was any, it starts from the beginning.
 - **What makes a piece "surviving"?** A node that is checked in says that it holds a copy. The
-  service doesn't make copies, or look inside them. Nor does it check that a checkpoint's arrangement
-  ran with that shape, so one piece that's listed with the shape 1, 1, 1, 1 passes for the whole grid.
+  service doesn't make copies, or look inside them.
 - **Should a start wait for nodes that are still on their way?** We don't wait. After an outage, the
   first `min_nodes` that come back can run alone, from the newest checkpoint that they hold, and the
   rest become spares. If an earlier job's file server checks in after the first run has begun, that
@@ -62,6 +61,7 @@
 - A check-in whose pieces are refused changes nothing, so an earlier process keeps the name.
 - There is saved work once any checkpoint has been whole, or if any piece is listed before the first
   arrangement. `may_start_over` counts only for that request, and only if no checkpoint is whole.
-- A checkpoint is refused if its shape doesn't divide the grid, or its arrangement is later than
-  the last one that ran.
+- An entry with no `pieces` is refused too, if its arrangement never ran with its shape.
+- In data from before shapes were recorded, every arrangement up to the last that had run is treated
+  like arrangement 0.
 - Along an axis with one block, a node is its own neighbor. With two, both neighbors are the same node.

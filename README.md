@@ -66,7 +66,10 @@ region that it `holds`, the part that's `needed`, and up to four `sources`, near
 ### Checkpoints
 A node lists all that it holds, each time, as `{"arrangement", "step", "shape", "pieces"}`. The
 pieces are block numbers in the arrangement that saved them. Use arrangement 0 for a checkpoint from
-an earlier job. **A piece is lost with its last holder,** so nodes should keep copies of each
+an earlier job, in any shape that divides the grid. Any other arrangement has to have run, with just
+that shape, or the list or check-in gets 400 `bad_checkpoint`.
+
+**A piece is lost with its last holder,** so nodes should keep copies of each
 other's, or a file server should check in, with a `memory` of 1, and list them all. To continue an
 earlier job, check in a holder of its pieces first, or the run may start from the beginning.
 

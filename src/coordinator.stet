@@ -13,12 +13,15 @@ part proofs/coordinator
 
 const max_nodes = 8192
 
-pub fn check_in(edit state: State, id: Str, name: Str, node: Node, pieces: Set<Piece>) {
+// What a node says that it holds. `empty` has the checkpoints that it names without any pieces.
+pub data Inventory { pieces: Set<Piece> = Set(), empty: List<Checkpoint> = [] }
+
+pub fn check_in(edit state: State, id: Str, name: Str, node: Node, held: Inventory) {
   // It saves just what this node says, and nothing about any other.
   claim if succeeds {
     state.nodes.row((id, name)) == node
       and state.nodes.differs_only_at(old state.nodes, (id, name))
-      and state.catalog.is_report_of(old state.catalog, id, name, pieces)
+      and state.catalog.is_report_of(old state.catalog, id, name, held.pieces)
   }
 
   claim if succeeds and (old state).is_valid() { state.is_valid() }
@@ -39,29 +42,29 @@ pub fn check_in(edit state: State, id: Str, name: Str, node: Node, pieces: Set<P
   // A member that comes back as a different process has lost its block's contents.
   is_broken = state.block_of(id, name) is not none and state.nodes.get((id, name)) != node
   state.nodes.put((id, name), node)
-  record_pieces(edit state, id, name, pieces)
+  record_pieces(edit state, id, name, held)
   settle(edit state, id, is_broken)
 }
 
 // Replaces the list of pieces that a node holds.
-pub fn report(edit state: State, id: Str, name: Str, boot: Str, pieces: Set<Piece>) {
+pub fn report(edit state: State, id: Str, name: Str, boot: Str, held: Inventory) {
   claim if succeeds {
     (old state).nodes.row((id, name))?.boot == boot
       and identical(state.nodes, old state.nodes)
-      and state.catalog.is_report_of(old state.catalog, id, name, pieces)
+      and state.catalog.is_report_of(old state.catalog, id, name, held.pieces)
   }
 
   claim if succeeds and (old state).is_valid() { state.is_valid() }
   claim if succeeds { state.keeps_saved_work(old state) }
 
   state.require_boot(id, name, boot)
-  record_pieces(edit state, id, name, pieces)
+  record_pieces(edit state, id, name, held)
   settle(edit state, id, is_broken: false)
 }
 
-fn record_pieces(edit state: State, id: Str, name: Str, pieces: Set<Piece>) {
+fn record_pieces(edit state: State, id: Str, name: Str, held: Inventory) {
   claim if succeeds {
-    state.catalog.is_report_of(old state.catalog, id, name, pieces)
+    state.catalog.is_report_of(old state.catalog, id, name, held.pieces)
   }
 
   claim if succeeds {
@@ -73,28 +76,39 @@ fn record_pieces(edit state: State, id: Str, name: Str, pieces: Set<Piece>) {
   }
 
   simulation = state.simulation(id)
-  for piece in pieces {
+  for piece in held.pieces {
     if not lattice.can_cut(simulation.setup.grid, piece.checkpoint.shape) {
-      fail error.bad_request(
-        "A checkpoint's shape doesn't divide the grid.",
-        code: "bad_checkpoint",
-      )
+      fail bad_checkpoint("A checkpoint's shape doesn't divide the grid.")
     }
 
-    // It would count as newer than every real one.
-    if piece.checkpoint.arrangement > simulation.last_run {
-      fail error.bad_request("A checkpoint's arrangement hasn't run yet.", code: "bad_checkpoint")
-    }
+    require_run(state, id, simulation, piece.checkpoint)
   }
 
-  state.catalog.report(id, name, pieces)
+  for checkpoint in held.empty { require_run(state, id, simulation, checkpoint) }
+
+  state.catalog.report(id, name, held.pieces)
   if simulation.has_saved_work { return }
 
   // Before the first arrangement, even one piece shows that there's earlier work to continue.
-  is_continued = simulation.last_number == 0 and not pieces.is_empty()
+  is_continued = simulation.last_number == 0 and not held.pieces.is_empty()
   if is_continued or state.catalog.newest_checkpoint(id) is not none {
     state.simulations.put(id, Simulation { ..simulation, has_saved_work: true })
   }
+}
+
+// Refuses a checkpoint that no run can have saved, which could otherwise pass for the newest whole
+// one. Nothing is known of the shapes of an earlier job, or of runs that weren't recorded.
+fn require_run(state: State, id: Str, simulation: Simulation, checkpoint: Checkpoint) {
+  if checkpoint.arrangement <= simulation.last_unrecorded { return }
+  shape = state.runs.get((id, checkpoint.arrangement))
+    else fail bad_checkpoint("A checkpoint's arrangement hasn't run.")
+  if shape != checkpoint.shape {
+    fail bad_checkpoint("A checkpoint's arrangement ran with another shape.")
+  }
+}
+
+fn bad_checkpoint(why: error.Sentence) -> error.Error {
+  error.bad_request(why, code: "bad_checkpoint")
 }
 
 // Forgets these nodes, all at once. Any of them may check in again.
@@ -134,7 +148,7 @@ pub fn acknowledge(edit state: State, id: Str, name: Str, boot: Str, number: Int
   }
 
   claim state.simulations.differs_only_at(old state.simulations, id)
-  claim identical(state, State { ..old state, simulations: state.simulations })
+  claim identical(state, State { ..old state, simulations: state.simulations, runs: state.runs })
   claim if succeeds and (old state).is_valid() { state.is_valid() }
   claim if succeeds { state.keeps_saved_work(old state) }
 
@@ -143,7 +157,7 @@ pub fn acknowledge(edit state: State, id: Str, name: Str, boot: Str, number: Int
   var arrangement = simulation.arrangement() else fail not_current()
   block = state.block_of(id, name) else fail not_current()
   if not arrangement.acknowledge(block, number) { fail not_current() }
-  if arrangement.is_running() { simulation.last_run = number }
+  if arrangement.is_running() { state.runs.put((id, number), arrangement.layout.shape) }
   simulation.phase = :arranged(arrangement)
   state.simulations.put(id, simulation)
 }
@@ -180,6 +194,7 @@ pub fn remove_simulation(edit state: State, id: Str) {
   state.simulations.remove(id)
   _ = state.nodes.remove_range(:under(id))
   _ = state.seats.remove_range(:under(id))
+  _ = state.runs.remove_range(:under(id))
   state.catalog.forget(id)
   state.boots.forget(id)
   proof others_stay_valid(old state, state, id)

@@ -108,7 +108,7 @@ fn World.ack(edit self, edit state: State, name: Str, number: Int) {
 
 fn World.set_disk(edit self, edit state: State, name: Str, pieces: Set<Piece>) {
   @disks[name] = pieces
-  refusal = attempt(edit state, s => report(edit s, "s", name, @boot(name), pieces))
+  refusal = attempt(edit state, s => report(edit s, "s", name, @boot(name), Inventory { pieces }))
   expect (refusal is none) == @memories.has(name)
   @check(state)
 }
@@ -123,7 +123,10 @@ fn World.check_in(edit self, edit state: State, name: Str, node: Node) {
   has_restarted = @details.get(name) != node
   @details[name] = node
   @memories[name] = node.memory
-  expect attempt(edit state, s => check_in(edit s, "s", name, node, @disk(name))) is none
+  expect attempt(edit state, s => check_in(edit s, "s", name, node, Inventory {
+    pieces: @disk(name),
+  })) is none
+
   @check(state, must_end: has_restarted and @told.has(name))
 }
 
@@ -132,7 +135,8 @@ fn World.check_in_late(edit self, edit state: State, name: Str, process: Size) {
   started = copy @processes.get(name) else return
   at = process % started.size
   if @memories.has(name) and started[at + 1..].any(later => later.boot == @boot(name)) {
-    expect attempt(edit state, s => check_in(edit s, "s", name, started[at], Set())) == "replaced"
+    expect attempt(edit state, s => check_in(edit s, "s", name, started[at], Inventory {}))
+      == "replaced"
   } else {
     @check_in(edit state, name, started[at])
   }
@@ -152,9 +156,9 @@ fn World.list_hearsay(edit self, edit state: State, name: Str, hearsay: Hearsay)
   pieces = @disk(name)
     .union(Set.of(List.filled_by(lattice.volume(shape), block => Piece { checkpoint, block })))
   refusal = attempt(edit state, s => if hearsay.is_check_in {
-    check_in(edit s, "s", name, @details[name], pieces)
+    check_in(edit s, "s", name, @details[name], Inventory { pieces })
   } else {
-    report(edit s, "s", name, @boot(name), pieces)
+    report(edit s, "s", name, @boot(name), Inventory { pieces })
   })
 
   if arrangement == 0 or @ran.get(arrangement) == shape {
@@ -221,7 +225,7 @@ fn World.play(edit self, edit state: State, step: Step) {
     }
     :erase_as_replaced(who) => {
       name = "{who}"
-      expect attempt(edit state, s => report(edit s, "s", name, @old_boot(name), Set()))
+      expect attempt(edit state, s => report(edit s, "s", name, @old_boot(name), Inventory {}))
         == @refusal_of_replaced(name)
     }
     :inherit(who, share, is_fine) => {

@@ -79,6 +79,21 @@ pub fn acknowledgments_are_single(before: State, after: State) -> Bool {
   })
 }
 
+// An arrangement's shape is recorded when it starts to run, and stays until its simulation goes.
+pub fn runs_are_recorded(before: State, after: State) -> Bool {
+  none_missed = after.simulations.all_changes(before.simulations, (id, was, now) => {
+    arrangement = now?.arrangement() else return true
+    starts = arrangement.is_running() and was?.arrangement()?.is_running() != true
+    not starts or after.runs.has((id, arrangement.number))
+  })
+
+  none_missed and after.runs.all_changes(before.runs, ((id, number), _, now) => {
+    shape = now else return not after.simulations.has(id)
+    arrangement = after.arrangement(id) else return false
+    arrangement.is_running() and arrangement.number == number and arrangement.layout.shape == shape
+  })
+}
+
 // This is checked when an arrangement is proposed, and again when it's told to run. It looks for
 // each piece, and doesn't rely on the catalog's tallies or their order.
 pub fn restarts_are_newest(before: State, after: State) -> Bool {

@@ -35,11 +35,12 @@ fn create(nodes: Int, min_nodes: Int = 1) -> Job { create_from(setup_json(nodes,
 
 fn create_from(setup: Str) -> Job { job_of(operator().post("/simulations", setup)) }
 
-fn job_of(reply: Reply) -> Job {
+fn job_of(reply: Reply) -> Job { job_with(reply.text_at("id"), reply.text_at("node_key")) }
+
+fn job_with(id: Str, key: Str) -> Job {
   Job {
-    path: "/simulations/{reply.text_at("id")}",
-    client: as_user("nodes of {reply.text_at("id")}")
-      .with_header("authorization", "Bearer {reply.text_at("node_key")}"),
+    path: "/simulations/{id}",
+    client: as_user("nodes of {id}").with_header("authorization", "Bearer {key}"),
   }
 }
 
@@ -585,6 +586,54 @@ test "an arrangement that was passed over can't have saved anything" {
   })
 }
 
+// The program wrote this folder before it recorded shapes. It has two simulations like
+// `small_pair`. In `running`, arrangement 1 is running. In `loading`, 1 never ran, 2 did, and 3 is
+// loading.
+const old_data: [(Str, [u8])] = embed "../test/old_data/"
+
+type OldJobs { running: Job, loading: Job }
+
+fn with_old_data(scene: fn(OldJobs)) {
+  paths = old_data.map(((name, _)) => "data/{name}")
+  files = List.filled_by(paths.size, n => (paths[n][..], old_data[n].1))
+  scenarios.run(main, settings: ["OPERATOR_TOKENS=olga:{operator_token}"], files: files, () => {
+    scene(OldJobs {
+      running: job_with("066489103dca303b19903a0f408ffb08", "e328473d4b892aa557b6cb47f9edc817"),
+      loading: job_with("066489103e916866270755f3db536f94", "f5308d66e8d0bc3251e601e6e71ec2b5"),
+    })
+  })
+}
+
+test "old data goes on running, and its next arrangement's shape is checked" {
+  with_old_data(jobs => {
+    job = jobs.running
+    expect job.orders("a1").text_at("order") == "run"
+    expect job.report("a1", [saved(1, 10, [0, 1])]).status() == 200
+    job.drop("a2")
+    expect job.orders("a1").int_at("arrangement") == 2
+    expect job.ack("a1", 2).json_at("shape") == "[1,1,1,1]"
+    expect refusal(job.report("a1", [saved(2, 20, [0, 1])])) == "400 bad_checkpoint"
+    expect job.report("a1", [saved(1, 10, [0, 1]), saved(2, 20, [0], of: 1)]).status() == 200
+  })
+}
+
+test "in old data, just the arrangements up to the last that ran take any shape" {
+  with_old_data(jobs => {
+    job = jobs.loading
+    expect refusal(job.report("a1", [saved(3, 10, [0])])) == "400 bad_checkpoint"
+    job.run_with(["a1", "a2"], 3)
+    kill()
+    start([])
+    for number in 0..=4 {
+      for blocks in 1..=4 {
+        is_taken = if number <= 2 { blocks != 3 } else { (number, blocks) == (3, 2) }
+        expect job.report("a1", [saved(number, 10, [0], of: blocks)]).status()
+          == if is_taken { 200 } else { 400 }
+      }
+    }
+  })
+}
+
 test "a holder that returns as an operator starts over has its work used, whichever comes first" {
   with_server(() => {
     job = running_pair()
@@ -668,7 +717,7 @@ test "removing a simulation ends its key, and leaves other simulations alone" {
     expect operator().get(job.path).status() == 404 and job.heartbeat("a1").status() == 401
     expect other.heartbeat("a1").text_at("order") == "run"
     expect stored_rows("nodes").size == 3 and stored_rows("seats").size == 2
-    expect stored_rows("boots.arrivals").size == 3
+    expect stored_rows("boots.arrivals").size == 3 and stored_rows("runs").size == 1
   })
 }
 

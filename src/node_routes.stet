@@ -4,7 +4,7 @@ import server/http { Request, Response }
 import server/verbs { Verbs }
 import ./access { KeyHolder, Participant }
 import ./checkpoints { Checkpoint, Counter, Piece }
-import ./coordinator
+import ./coordinator { Inventory }
 import ./heartbeats { Boot, Heard }
 import ./lattice { Block, Extents }
 import ./orders { Orders }
@@ -53,14 +53,15 @@ data Saved { arrangement: Counter, step: Counter, shape: Extents, pieces: List<B
   where pieces.all(block => block < lattice.volume(shape)),
     "lists a piece that its shape doesn't have"
 
-fn all_pieces(listed: [Saved]) -> Set<Piece> {
-  var pieces = Set<Piece>()
+fn inventory(listed: [Saved]) -> Inventory {
+  var held = Inventory {}
   for saved in listed {
     checkpoint = Checkpoint { arrangement: saved.arrangement, step: saved.step, shape: saved.shape }
-    for block in saved.pieces { pieces.add(Piece { checkpoint, block }) }
+    if saved.pieces.is_empty() { held.empty.push(checkpoint) }
+    for block in saved.pieces { held.pieces.add(Piece { checkpoint, block }) }
   }
 
-  pieces
+  held
 }
 
 data CheckIn is Json {
@@ -74,8 +75,8 @@ data CheckIn is Json {
 fn check_in(caller: KeyHolder, request: Request, id: Str, name: Label, body: CheckIn) -> Orders {
   Heard.record(Boot { id, name, boot: body.boot })
   node = Node { boot: body.boot, rack: body.rack, address: body.address, memory: body.memory }
-  pieces = all_pieces(body.checkpoints)
-  database.change(caller.by, (state, _) => coordinator.check_in(edit state, id, name, node, pieces))
+  held = inventory(body.checkpoints)
+  database.change(caller.by, (state, _) => coordinator.check_in(edit state, id, name, node, held))
   answer(request, id, name, body.boot)
 }
 
@@ -83,10 +84,10 @@ data Report is Json { boot: Label, checkpoints: List<Saved> }
 
 fn report(caller: KeyHolder, request: Request, id: Str, name: Label, body: Report) -> Orders {
   Heard.record(Boot { id, name, boot: body.boot })
-  pieces = all_pieces(body.checkpoints)
+  held = inventory(body.checkpoints)
   database.change(
     caller.by,
-    (state, _) => coordinator.report(edit state, id, name, body.boot, pieces),
+    (state, _) => coordinator.report(edit state, id, name, body.boot, held),
   )
   answer(request, id, name, body.boot)
 }

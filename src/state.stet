@@ -7,7 +7,7 @@ import ./arrangement { Arrangement }
 import ./boots { BootOrder }
 import ./checkpoints { Catalog, Piece }
 import ./invariants
-import ./lattice { Block }
+import ./lattice { Block, Extents }
 import ./setup { Label, PositiveBytes, Setup }
 
 pub type Obstacle = too_few_nodes | no_checkpoint
@@ -18,9 +18,12 @@ pub data Simulation {
   key_hash: Text,  // of the key that its nodes sign in with
   phase: Phase = :waiting(:too_few_nodes),
   last_number: Int = 0,          // Its arrangements are numbered from 1.
-  last_run: Int = 0,             // the number of the latest one that was told to run
   has_saved_work: Bool = false,  // so starting from the beginning would lose something
+  // The latest arrangement that ran before `State.runs` was kept. It's 0 in a newer simulation.
+  last_unrecorded: Int = 0,
 }
+
+pub Simulation is store.Row { last_unrecorded as "last_run" }
 
 pub fn Simulation.arrangement(self) -> Arrangement? {
   if @phase is :arranged(arrangement) { arrangement } else { none }
@@ -35,6 +38,8 @@ pub type State {
   pub nodes: store.Table<(Text, Text), Node> = store.Table(),  // by name
   // The name of each block's node, in the current arrangement.
   pub seats: store.Table<(Text, Int), Text, store.InMemory, SeatIndexes> = store.Table(),
+  // The shape of each arrangement that was told to run, by its number.
+  pub runs: store.Table<(Text, Int), Extents> = store.Table(),
   pub catalog: Catalog = Catalog(),
   pub boots: BootOrder = BootOrder(),
 }
@@ -151,7 +156,7 @@ pub State is saved_state.Stored {
 
   fn rules(before: State, after: State, edit tx: Tx) {
     // A new table won't compile until it's listed here, as a reminder to give it a rule.
-    State { simulations: _, nodes: _, seats: _, catalog: _, boots: _ } = after
+    State { simulations: _, nodes: _, seats: _, runs: _, catalog: _, boots: _ } = after
     tx.guard_rule("a simulation's setup never changes", invariants.setups_are_fixed(before, after))
     tx.guard_rule(
       "an arrangement is never amended",
@@ -169,6 +174,7 @@ pub State is saved_state.Stored {
       "a restart uses the newest whole checkpoint",
       invariants.restarts_are_newest(before, after),
     )
+    tx.guard_rule("each run's shape is recorded", invariants.runs_are_recorded(before, after))
     tx.guard_rule("saved work is noted", invariants.saved_work_is_noted(before, after))
     tx.guard_rule(
       "only an operator gives up saved work",

@@ -1,6 +1,6 @@
 // These tests break each rule in `State.rules` on purpose, which the routes never do.
 import ./checkpoints { Checkpoint, Piece }
-import ./coordinator
+import ./coordinator { Inventory }
 import ./lattice { Layout }
 
 const node = Node { boot: "first", rack: "a", address: "host:7000", memory: 8 }
@@ -11,8 +11,11 @@ fn arranged() -> State {
   var state = State {}
   setup = Setup { name: "quarks", grid: [2, 2, 2, 2], bytes_per_point: 1, nodes: 2 }
   state.simulations.insert("s", Simulation { setup, key_hash: "hash" })
-  for name in ["a", "b", "c"] { coordinator.check_in(edit state, "s", name, node, Set()) }
-  coordinator.check_in(edit state, "s", "tiny", Node { ..node, memory: 7 }, Set())
+  for name in ["a", "b", "c"] {
+    coordinator.check_in(edit state, "s", name, node, Inventory {})
+  }
+
+  coordinator.check_in(edit state, "s", "tiny", Node { ..node, memory: 7 }, Inventory {})
   state
 }
 
@@ -90,6 +93,25 @@ test "an acknowledgment is never taken back" {
   acknowledge(edit before, "a", 1)
   expect broken_rule(before, state => propose(edit state, 1, ["a", "b"]))
     == "members acknowledge one at a time"
+}
+
+test "a run's shape is recorded as it starts, and never changed or lost" {
+  var loading = arranged()
+  acknowledge(edit loading, "a", 1)
+  var running = copy loading
+  acknowledge(edit running, "b", 1)
+  for broken in [
+    broken_rule(loading, state => state.runs.put(("s", 1), [1, 1, 1, 2])),
+    broken_rule(loading, state => {
+      acknowledge(edit state, "b", 1)
+      state.runs.remove(("s", 1))
+    }),
+    broken_rule(running, state => state.runs.put(("s", 1), [1, 1, 1, 1])),
+    broken_rule(running, state => state.runs.put(("s", 2), [1, 1, 1, 2])),
+    broken_rule(running, state => state.runs.remove(("s", 1))),
+  ] {
+    expect broken == "each run's shape is recorded"
+  }
 }
 
 fn acknowledge(edit state: State, name: Str, number: Int) {

@@ -1,0 +1,2 @@
+
+460450801 5719 17 2 2408

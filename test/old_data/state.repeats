@@ -1,0 +1,1 @@
+ÚMP†+âfd+MSøÅñ2N˜QÆ{*;¡ùß(è˜Ò}¥;w ]

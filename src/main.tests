@@ -491,6 +491,34 @@ test "a replaced process's late check-in doesn't cost its successor's block or p
   })
 }
 
+fn Job.drop_process(self, name: Str, boot: Str) -> Reply {
+  @client.delete("{@path}/nodes/{name}?boot={boot.percent_encode()}")
+}
+
+test "a late report of a failure doesn't drop the process that came after" {
+  with_server(() => {
+    job = small_pair()
+    _ = job.report("a1", [saved(1, 10, [0, 1]), saved(1, 900, [0])])
+    _ = job.check_in("a2", boot: "second", listed: [saved(1, 900, [1])])
+    orders = job.orders("a1")
+    expect orders.int_at("arrangement") == 2 and orders.int_at("restart.step") == 900
+
+    late = job.drop_process("a2", "first")
+    expect job.orders("a1").body == orders.body
+    expect refusal(late) == "409 replaced"
+    expect orders.text_at("neighbors.6.boot") == "second"
+    shown = operator().get(job.path)
+    expect shown.text_at("arrangement.members.0.boot") == "first"
+    expect shown.text_at("arrangement.members.1.boot") == "second"
+
+    expect job.drop_process("a2", "second").status() == 204
+    alone = job.orders("a1")
+    expect alone.int_at("arrangement") == 3 and alone.json_at("shape") == "[1,1,1,1]"
+    expect alone.int_at("restart.step") == 10
+    expect refusal(job.drop_process("a2", "second")) == "404 not_checked_in"
+  })
+}
+
 test "a failure before the first whole checkpoint starts again from the beginning" {
   with_server(() => {
     job = running_pair()

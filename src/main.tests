@@ -519,6 +519,48 @@ test "a late report of a failure doesn't drop the process that came after" {
   })
 }
 
+// A boot is any text, so these have what a query has to escape.
+const odd_boots = ["1", "01", "a b", "a+b", "a%20b", "a&boot=1", "é/?#"]
+
+type Process = Int where 0 <= it < 7
+type Failure = reboot | of_latest | of(Process) | of_whoever
+
+test "a report of a failure drops the process that it names, and no other" (events: List<Failure>) {
+  set_time_limit(120s)
+  with_server(() => {
+    job = small_pair()
+    var started = 0, present: Text? = "first", latest = "first"
+    for event in events.first_items(7) {
+      if event is :reboot {
+        latest = odd_boots[started]
+        expect job.check_in("a2", boot: latest, listed: [saved(1, started, [0, 1])]).status() == 200
+        (started, present) = (started + 1, latest)
+        continue
+      }
+
+      named: Text? = match event {
+        :of(process) => odd_boots[process]
+        :of_latest => latest
+        else => none
+      }
+
+      before = operator().get(job.path).body
+      reply = match named {
+        some(boot) => job.drop_process("a2", boot)
+        none => job.client.delete("{job.path}/nodes/a2")
+      }
+
+      if present is not none and (named is none or named == present) {
+        expect reply.status() == 204 and job.orders("a2").status() == 404
+        present = none
+      } else {
+        expect operator().get(job.path).body == before
+        expect refusal(reply) == if present is none { "404 not_checked_in" } else { "409 replaced" }
+      }
+    }
+  })
+}
+
 test "a failure before the first whole checkpoint starts again from the beginning" {
   with_server(() => {
     job = running_pair()

@@ -39,7 +39,7 @@ simulation's node key, as a bearer token. Lists of four numbers go x, y, z, t.
 | `POST …/nodes/NAME/ack` | node | `boot`, `arrangement` | Its orders, or 409 `not_current` |
 | `PUT …/nodes/NAME/checkpoints` | node | `boot`, `checkpoints` | Its orders |
 | `GET …/nodes/NAME` | either | | Its orders. This doesn't count as a heartbeat |
-| `DELETE …/nodes/NAME` | either | | 204. The node has left or failed |
+| `DELETE …/nodes/NAME?boot=B` | either | | 204. The node has left or failed. `boot` is optional, and if another has the name, it's 409 `replaced` |
 | `GET /healthz` | anyone | | 200 |
 
 ### What a node does
@@ -55,8 +55,11 @@ reply. Each reply has an `order`:
 | `run` | Compute, and tag what it sends its neighbors with `arrangement`, so they can ignore a node that hasn't yet heard of a newer one |
 
 On 404 `not_checked_in` it has been dropped, and should stop and check in again. On 409 `replaced`
-another process has its name, and it should exit without a `DELETE`, which would drop that process.
-On 503 it should try again.
+another process has its name, and it should exit. On 503 it should try again.
+
+**Put a `boot` on every `DELETE`,** percent-encoded. Each neighbor in a node's orders shows its `boot`,
+as does each member in the status. Name the one that failed, from the orders that you were following.
+Without it, a late `DELETE` drops whichever process has the name by then, with its pieces.
 
 `load` and `run` come with the `shape` (blocks along each axis), the node's `block` number and
 `region` (`origin` and `size`), eight `neighbors` (`+x`, `-x` … `-t`), and the checkpoint to

@@ -111,6 +111,18 @@ fn bad_checkpoint(why: error.Sentence) -> error.Error {
   error.bad_request(why, code: "bad_checkpoint")
 }
 
+// Drops a node that has left or failed. With a `boot`, it only drops that process.
+pub fn dismiss(edit state: State, id: Str, name: Str, boot: Text?) {
+  claim if succeeds and boot is not none { (old state).nodes.row((id, name))?.boot == boot }
+  claim if succeeds { forgets_just(old state, state, id, [name]) }
+  claim if succeeds and (old state).is_valid() { state.is_valid() }
+  claim if succeeds { state.keeps_saved_work(old state) }
+
+  node = state.node(id, name)
+  if boot is some(named) and named != node.boot { fail replaced() }
+  drop_out(edit state, id, [name])
+}
+
 // Forgets these nodes, all at once. Any of them may check in again.
 pub fn drop_out(edit state: State, id: Str, names: [Text]) {
   claim if succeeds { forgets_just(old state, state, id, names) }

@@ -371,7 +371,7 @@ fn World.check_neighbors(
     (theirs, _) = members.get(neighbor.node) else panic("a neighbor isn't a member")
     expect theirs.neighbors[way ^ 1].node == name and neighbor.block == theirs.block
     node = @details[neighbor.node]
-    expect neighbor.address == node.address and neighbor.rack == node.rack
+    expect (neighbor.boot, neighbor.address, neighbor.rack) == (node.boot, node.address, node.rack)
     axis = way / 2
     var beyond = copy mine.region.origin
     beyond[axis] += if way % 2 == 0 { mine.region.size[axis] } else { -1 }

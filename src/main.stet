@@ -18,6 +18,9 @@ import ./state { database }
 claim never uses Arrangement.acknowledge except [coordinator.acknowledge]
 claim never uses coordinator.acknowledge except [node_routes.acknowledge]
 
+// A request can only drop a node by way of the check on its boot.
+claim never uses coordinator.drop_out except [coordinator.dismiss, heartbeats.watch]
+
 // These are the two changes that can give up saved work, and only operators' routes make them.
 claim never uses coordinator.rearrange except [operator_routes.arrange]
 claim never uses coordinator.remove_simulation except [operator_routes.remove]

@@ -128,7 +128,7 @@ test "once enough nodes with enough memory are in, each learns its block and nei
     expect orders.json_at("region") == `{"origin":[0,0,0,0],"size":[4,4,4,8]}`
     expect orders.int_at("neighbors.size") == 8 and orders.text_at("neighbors.0.node") == "a1"
     expect orders.json_at("neighbors.6")
-      == `{"direction":"+t","block":1,"node":"a2","address":"a2:7000","rack":"a"}`
+      == `{"direction":"+t","block":1,"node":"a2","boot":"first","address":"a2:7000","rack":"a"}`
     expect orders.text_at("neighbors.7.node") == "b2"
   })
 }
@@ -516,6 +516,28 @@ test "a late report of a failure doesn't drop the process that came after" {
     expect alone.int_at("arrangement") == 3 and alone.json_at("shape") == "[1,1,1,1]"
     expect alone.int_at("restart.step") == 10
     expect refusal(job.drop_process("a2", "second")) == "404 not_checked_in"
+  })
+}
+
+test "a boot that's empty, too long or given twice drops nobody" {
+  with_server(() => {
+    job = small_pair()
+    for query in ["boot=", "boot", "boot={"x".repeat(256)}", "boot=other&boot=first"] {
+      expect job.client.delete("{job.path}/nodes/a2?{query}").status() == 400
+    }
+
+    expect job.orders("a2").text_at("order") == "run"
+  })
+}
+
+test "a node that reboots as its failure is reported stays, whichever comes first" {
+  with_server(() => {
+    job = small_pair()
+    _ = simulate(only: [], () => {
+      tasks.all(() => job.drop_process("a2", "first"), () => job.check_in("a2", boot: "second"))
+    })
+
+    expect job.orders("a1").text_at("neighbors.6.boot") == "second"
   })
 }
 

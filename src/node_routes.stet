@@ -108,11 +108,25 @@ fn acknowledge(caller: KeyHolder, request: Request, id: Str, name: Label, body: 
   answer(request, id, name, body.boot)
 }
 
+// An empty boot is refused, since reading it as none would drop whichever process has the name.
+data Departure { boot: Label? }
+Departure is http.Query { null_is_none = false }
+
 // A node leaves, or a neighbor or an operator reports that it has failed.
-fn drop_out(caller: Participant, request: Request, id: Str, name: Label) -> Response {
+fn drop_out(
+  caller: Participant,
+  request: Request,
+  id: Str,
+  name: Label,
+  query: Departure,
+) -> Response {
+  // The node and the process are the ones that the request names.
+  claim before coordinator.dismiss(_, simulation, node, boot) {
+    simulation == id and node == name and boot == query.boot
+  }
+
   database.write(request, caller.by, (state, _) => {
-    _ = state.node(id, name)
-    coordinator.drop_out(edit state, id, [name])
+    coordinator.dismiss(edit state, id, name, query.boot)
     http.empty(204)
   })
 }

@@ -27,7 +27,14 @@ pub data Assignment {
 
 Assignment is Json { writes_null = true }
 
-pub data Neighbor { direction: Text, block: Block, node: Text, address: Text, rack: Text }
+pub data Neighbor {
+  direction: Text,
+  block: Block,
+  node: Text,
+  boot: Text,
+  address: Text,
+  rack: Text,
+}
 
 // Piece number `piece` has the points in `holds`, of which the node needs those in `needed`.
 pub data Load { piece: Block, holds: Region, needed: Region, sources: List<Source> }
@@ -61,6 +68,7 @@ spec fn Assignment.is_of(self, state: State, id: Str, arrangement: Arrangement) 
 spec fn Neighbor.is_seated(self, state: State, id: Str) -> Bool {
   state.seats.row((id, @block)) == @node
     and state.nodes.row((id, @node)) is some(node)
+    and @boot == node.boot
     and @address == node.address
     and @rack == node.rack
 }
@@ -156,6 +164,7 @@ fn assignment(state: State, id: Str, arrangement: Arrangement, block: Block) -> 
         direction: direction.label,
         block: other,
         node: name,
+        boot: node.boot,
         address: node.address,
         rack: node.rack,
       }

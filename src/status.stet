@@ -23,6 +23,7 @@ pub data Member {
   block: Block,
   region: Region,
   node: Text,
+  boot: Text,
   address: Text,
   rack: Text,
   acknowledged: Bool,
@@ -65,6 +66,7 @@ fn node_map(state: State, id: Str, arrangement: Arrangement) -> NodeMap {
         and member.region == arrangement.layout.region(member.block)
         and member.acknowledged == arrangement.acknowledged[block]
         and state.seats.row((id, block)) == member.node
+        and state.nodes.row((id, member.node))?.boot == member.boot
     }
 
   layout = arrangement.layout
@@ -74,6 +76,7 @@ fn node_map(state: State, id: Str, arrangement: Arrangement) -> NodeMap {
       block,
       region: layout.region(block),
       node: name,
+      boot: node.boot,
       address: node.address,
       rack: node.rack,
       acknowledged: arrangement.acknowledged[block],

@@ -51,6 +51,7 @@ fn Job.check_in(
   memory: Int = 2048,
   boot: Str = "first",
   listed: [Text] = [],
+  sequence: Int? = none,
 ) -> Reply {
   var body = json.object()
     .put("boot", boot)
@@ -58,6 +59,7 @@ fn Job.check_in(
     .put("address", "{name}:7000")
     .put("memory", memory)
   if not listed.is_empty() { body = body.raw_list("checkpoints", listed) }
+  if sequence is some(number) { body = body.put("sequence", number) }
   @client.put("{@path}/nodes/{name}", body.finish())
 }
 
@@ -421,11 +423,16 @@ fn saved(arrangement: Int, step: Int, pieces: [Int], of: Int = 2) -> Text {
     .finish()
 }
 
-fn Job.report(self, name: Str, listed: [Text]) -> Reply {
-  @client.put(
-    "{@path}/nodes/{name}/checkpoints",
-    "\{\"boot\":\"first\",\"checkpoints\":[{listed.join(",")}]}",
-  )
+fn Job.report(
+  self,
+  name: Str,
+  listed: [Text],
+  boot: Str = "first",
+  sequence: Int? = none,
+) -> Reply {
+  var body = json.object().put("boot", boot).raw_list("checkpoints", listed)
+  if sequence is some(number) { body = body.put("sequence", number) }
+  @client.put("{@path}/nodes/{name}/checkpoints", body.finish())
 }
 
 // a1 and a2 are running, and b1 is a spare.
@@ -580,6 +587,24 @@ test "a report of a failure drops the process that it names, and no other" (even
         expect refusal(reply) == if present is none { "404 not_checked_in" } else { "409 replaced" }
       }
     }
+  })
+}
+
+test "a late list doesn't hide a newer one" {
+  with_server(() => {
+    job = small_pair()
+    (older, newer) = ([saved(1, 10, [0, 1])], [saved(1, 900, [0, 1])])
+    expect job.report("a1", newer, sequence: 5).status() == 200
+    expect refusal(job.report("a1", older, sequence: 4)) == "409 stale"
+    expect refusal(job.check_in("a1", listed: older, sequence: 4)) == "409 stale"
+    kill()
+    start([])
+    expect refusal(job.check_in("a1", listed: older, sequence: 4)) == "409 stale"
+    expect operator().get(job.path).int_at("checkpoints.0.checkpoint.step") == 900
+    expect job.report("a1", newer, sequence: 5).status() == 200
+    job.drop("a2")
+    expect job.orders("a1").int_at("restart.step") == 900
+    expect job.check_in("a1", boot: "second", sequence: 0).status() == 200
   })
 }
 

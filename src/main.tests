@@ -608,6 +608,46 @@ test "a late list doesn't hide a newer one" {
   })
 }
 
+type Sequence = Int where 0 <= it < 4
+
+// How a list is sent. One that `moves` has the same boot and a new memory, and one that's `wrong`
+// has a shape that never ran.
+type Carrier = list | check_in | moves | wrong | reboot | after_a_drop
+
+test "in whatever order a process's lists arrive, none replaces one with a higher number" (
+  messages: List<(Carrier, Sequence?)>,
+) {
+  set_time_limit(120s)
+  with_server(() => {
+    job = small_pair()
+    _ = job.report("a2", [], sequence: 9)  // Another node's numbers make no difference.
+    var boot = "first", accepted = List<Int>()
+    for step, (carrier, sequence) in messages.first_items(10) {
+      if carrier is :reboot { boot = "boot {step}" }
+      if carrier is :after_a_drop { job.drop("a1") }
+      if carrier is :reboot | :after_a_drop { accepted = [] }
+
+      before = operator().get(job.path).body
+      listed = [saved(1, step, [0], of: if carrier is :wrong { 1 } else { 2 })]
+      reply = match carrier {
+        :list | :wrong => job.report("a1", listed, boot, sequence)
+        :moves => job.check_in("a1", 4096 + step, boot, listed, sequence)
+        else => job.check_in("a1", 2048, boot, listed, sequence)
+      }
+
+      shown = operator().get(job.path)
+      is_late = sequence is some(number) and accepted.any(earlier => earlier > number)
+      if is_late or carrier is :wrong {
+        expect refusal(reply) == if is_late { "409 stale" } else { "400 bad_checkpoint" }
+        expect shown.body == before
+      } else {
+        expect reply.status() == 200 and shown.int_at("checkpoints.0.checkpoint.step") == step
+        if sequence is some(number) { accepted.push(number) }
+      }
+    }
+  })
+}
+
 test "a failure before the first whole checkpoint starts again from the beginning" {
   with_server(() => {
     job = running_pair()

@@ -22,11 +22,8 @@
   checkpoint listed as arrangement 0. We could instead trust the nodes, and skip past their numbers.
 - **Do a simulation's nodes trust each other?** We say yes. They share one key, so one could
   acknowledge for another, or report it as failed.
-- **Should nodes number their messages?** They don't, so two kinds of late message pass for news.
-  A dead process's check-in replaces its successor, if no earlier one of its ever arrived.
-  A late list of pieces replaces a newer list. Each
-  can hide pieces that survive, so that a restart uses an older checkpoint. To rule that out, every
-  node would have to send a boot that counts up and a number on each list.
+- **Should boots count up?** They're any text, so a dead process's check-in replaces its successor,
+  if no earlier one of its ever arrived.
 
 ## Rules that must always hold
 1. Every grid point belongs to exactly one node, and all blocks are the same size.
@@ -38,6 +35,7 @@
 5. The pieces that I'm told to load give me every point of my block, once.
 6. No block is given to a node that has dropped out, or that lacks the memory for it.
 7. A `DELETE` that names a boot drops no other process.
+8. A numbered list never replaces one with a higher number from the same process.
 
 ## Other rules
 - The first arrangement is made as soon as `nodes` nodes with enough memory are in. An operator can
@@ -55,7 +53,10 @@
 - A check-in gets 409 `replaced` while its name is held by a process whose first check-in came after
   its own. A simulation remembers the order of its latest 32,768 boots.
 - A `DELETE` with an empty `boot` gets 400.
-- The last list of pieces to arrive wins, so a node should wait for one reply before it sends the next.
+- A process's highest `sequence` is forgotten only when it's dropped or replaced. A message without
+  one leaves it as it is, and so do a new rack, address or memory under the same boot.
+- A message that could be refused in several ways gets `replaced` first, then `stale`, and then
+  `bad_checkpoint`. One that's refused doesn't raise the highest `sequence`.
 - Any message with a node's present boot counts as a heartbeat, even if its list of pieces or its
   acknowledgment is then refused. One that can't be read doesn't.
 - A node is dropped within about two seconds after its timeout. When the service starts, every node

@@ -34,10 +34,10 @@ simulation's node key, as a bearer token. Lists of four numbers go x, y, z, t.
 | `GET /simulations/ID` | either | | The status, the whole map, the spares and the checkpoints |
 | `POST /simulations/ID/arrange` | operator | `{}`, or `may_start_over` | The number of a fresh `arrangement` of the nodes that are here, or 409 if there can't be one |
 | `DELETE /simulations/ID` | operator | | 204 |
-| `PUT …/ID/nodes/NAME` | node | `boot`, `rack`, `address`, `memory` in bytes, and optionally `checkpoints` | Checks in, and returns its orders |
+| `PUT …/ID/nodes/NAME` | node | `boot`, `rack`, `address`, `memory` in bytes, and optionally `checkpoints` and `sequence` | Checks in, and returns its orders |
 | `POST …/nodes/NAME/heartbeat` | node | `boot` | Its orders |
 | `POST …/nodes/NAME/ack` | node | `boot`, `arrangement` | Its orders, or 409 `not_current` |
-| `PUT …/nodes/NAME/checkpoints` | node | `boot`, `checkpoints` | Its orders |
+| `PUT …/nodes/NAME/checkpoints` | node | `boot`, `checkpoints`, and optionally `sequence` | Its orders |
 | `GET …/nodes/NAME` | either | | Its orders. This doesn't count as a heartbeat |
 | `DELETE …/nodes/NAME?boot=B` | either | | 204. The node has left or failed. `boot` is optional, and if another has the name, it's 409 `replaced` |
 | `GET /healthz` | anyone | | 200 |
@@ -71,6 +71,11 @@ A node lists all that it holds, each time, as `{"arrangement", "step", "shape", 
 pieces are block numbers in the arrangement that saved them. Use arrangement 0 for a checkpoint from
 an earlier job, in any shape that divides the grid. Any other arrangement has to have run, with just
 that shape, or the list or check-in gets 400 `bad_checkpoint`.
+
+**Put a `sequence` on every check-in and list.** It's a whole number from 0, which a process raises
+each time that its list changes. One that's below the highest accepted from that boot gets 409 `stale`,
+which needs no action, since a newer list is in. It changes nothing, but counts as a heartbeat. An equal
+one is accepted, so a retry is safe. A message without one always replaces the list, even if it's late.
 
 **A piece is lost with its last holder,** so nodes should keep copies of each
 other's, or a file server should check in, with a `memory` of 1, and list them all. To continue an

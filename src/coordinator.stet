@@ -3,7 +3,7 @@
 // `State.is_valid`, which is rule 4 of NOTES.md.
 import error
 import ./arrangement { Arrangement }
-import ./checkpoints { Checkpoint, Piece }
+import ./checkpoints { Checkpoint, Counter, Piece }
 import ./lattice { BlockCount, Layout }
 import ./placement { Candidate, Plan }
 import ./setup { PositiveBytes, Setup }
@@ -13,8 +13,12 @@ part proofs/coordinator
 
 const max_nodes = 8192
 
-// What a node says that it holds. `empty` has the checkpoints that it names without any pieces.
-pub data Inventory { pieces: Set<Piece> = Set(), empty: List<Checkpoint> = [] }
+// What a node says that it holds.
+pub data Inventory {
+  pieces: Set<Piece> = Set(),
+  empty: List<Checkpoint> = [],  // These are named without any pieces.
+  sequence: Counter? = none,     // A process gives its later lists higher numbers.
+}
 
 pub fn check_in(edit state: State, id: Str, name: Str, node: Node, held: Inventory) {
   // It saves just what this node says, and nothing about any other.
@@ -35,6 +39,7 @@ pub fn check_in(edit state: State, id: Str, name: Str, node: Node, held: Invento
   if state.nodes.get((id, name)) is some(present) {
     if state.boots.is_before(id, name, node.boot, present.boot) { fail replaced() }
     state.boots.record(id, name, present.boot)  // It may have run for so long that it's forgotten.
+    if present.boot != node.boot { state.sequences.remove((id, name)) }
   }
 
   state.boots.record(id, name, node.boot)
@@ -73,6 +78,14 @@ fn record_pieces(edit state: State, id: Str, name: Str, held: Inventory) {
 
   claim if succeeds and (old state).catalog.is_valid() and (old state).notes_saved_work(id) {
     state.catalog.is_valid() and state.notes_saved_work(id)
+  }
+
+  if held.sequence is some(sequence) {
+    if state.sequences.get((id, name)) is some(highest) and sequence < highest {
+      fail error.conflict("A list with a higher sequence has been accepted.", code: "stale")
+    }
+
+    state.sequences.put((id, name), sequence)
   }
 
   simulation = state.simulation(id)
@@ -136,6 +149,7 @@ pub fn drop_out(edit state: State, id: Str, names: [Text]) {
     invariant if (old state).catalog.is_valid() { state.catalog.is_valid() }
 
     state.nodes.remove((id, name))
+    state.sequences.remove((id, name))
     state.catalog.report(id, name, Set())
   }
 
@@ -205,6 +219,7 @@ pub fn remove_simulation(edit state: State, id: Str) {
   _ = state.simulation(id)
   state.simulations.remove(id)
   _ = state.nodes.remove_range(:under(id))
+  _ = state.sequences.remove_range(:under(id))
   _ = state.seats.remove_range(:under(id))
   _ = state.runs.remove_range(:under(id))
   state.catalog.forget(id)

@@ -152,3 +152,16 @@ pub fn holders_are_checked_in(before: State, after: State) -> Bool {
   none_left
     and after.catalog.all_reporters(before.catalog, (id, name) => after.nodes.has((id, name)))
 }
+
+// A process keeps its highest sequence for as long as it has its name, and no longer.
+pub fn sequences_only_rise(before: State, after: State) -> Bool {
+  none_left = after.nodes.all_changes(before.nodes, (key, _, now) => {
+    now is not none or not after.sequences.has(key)
+  })
+
+  none_left and after.sequences.all_changes(before.sequences, (key, was, now) => {
+    node = after.nodes.get(key) else return now is none
+    earlier = was else return true
+    before.nodes.get(key)?.boot != node.boot or (now is some(later) and later >= earlier)
+  })
+}

@@ -367,7 +367,15 @@ test "a process that checks in as its silent predecessor is being dropped stays"
   })
 }
 
-type Message = heartbeat | check_in | report | bad_report | ack | stale_ack
+type Message =
+  | heartbeat
+  | check_in
+  | stale_check_in
+  | report
+  | stale_report
+  | bad_report
+  | ack
+  | stale_ack
 
 fn Job.send(self, name: Str, message: Message) {
   match message {
@@ -375,6 +383,8 @@ fn Job.send(self, name: Str, message: Message) {
     :check_in => expect @check_in(name).status() == 200
     :report => expect @report(name, [saved(0, 10, [0])]).status() == 200
     :bad_report => expect @report(name, [saved(9, 10, [0])]).status() == 400
+    :stale_check_in => expect refusal(@check_in(name, sequence: 0)) == "409 stale"
+    :stale_report => expect refusal(@report(name, [], sequence: 0)) == "409 stale"
     :ack => expect @ack(name, 1).status() == 200
     :stale_ack => expect @ack(name, 0).status() == 409
   }
@@ -384,7 +394,7 @@ test "any message that arrives in time earns one more timeout, even on a slow di
   set_time_limit(120s)
   with_server(() => {
     job = create(1)
-    job.check_in_all(["a1"])
+    expect job.check_in("a1", sequence: 1).status() == 200
     wait(each(10s, 29s))
     sent = Clock.monotonic()
     set_disk_fault(:slow(each(1ms, 3s, 25s)), optional: true)
@@ -605,6 +615,46 @@ test "a late list doesn't hide a newer one" {
     job.drop("a2")
     expect job.orders("a1").int_at("restart.step") == 900
     expect job.check_in("a1", boot: "second", sequence: 0).status() == 200
+  })
+}
+
+test "a sequence is a whole number from 0, and counts even if the pieces are the same" {
+  with_server(() => {
+    job = small_pair()
+    expect job.report("a1", [], sequence: -1).status() == 400
+    expect job.check_in("a1", sequence: -1).status() == 400
+    for sequence in [0, Int.max_value()] {
+      expect job.report("a1", [], sequence: sequence).status() == 200
+    }
+
+    expect refusal(job.report("a1", [], sequence: Int.max_value() - 1)) == "409 stale"
+  })
+}
+
+test "a replaced process's numbers don't count against its successor, nor a timed-out one's" {
+  with_server(() => {
+    job = create(2)
+    _ = job.check_in("a1", sequence: 5)
+    _ = job.check_in("a1", boot: "second", sequence: 3)
+    for sequence in [1, 9] {
+      expect refusal(job.check_in("a1", sequence: sequence)) == "409 replaced"
+      expect refusal(job.report("a1", [], sequence: sequence)) == "409 replaced"
+    }
+
+    expect job.report("a1", [], "second", sequence: 3).status() == 200
+    wait(33s)
+    expect job.check_in("a1", boot: "second", sequence: 0).status() == 200
+  })
+}
+
+test "of lists that are sent together, the one with the highest number stands" {
+  with_server(() => {
+    job = small_pair()
+    _ = simulate(only: [], () => {
+      tasks.map_index(4, n => job.report("a1", [saved(1, n, [0, 1])], sequence: n))
+    })
+
+    expect operator().get(job.path).int_at("checkpoints.0.checkpoint.step") == 3
   })
 }
 
@@ -868,13 +918,14 @@ test "an operator sees the whole map" {
 test "removing a simulation ends its key, and leaves other simulations alone" {
   with_server(() => {
     (job, other) = (running_pair(), running_pair())
-    _ = job.report("a1", [saved(1, 10, [0, 1])])
+    _ = job.report("a1", [saved(1, 10, [0, 1])], sequence: 1)
     expect job.client.delete(job.path).status() == 403
     expect operator().delete(job.path).status() == 204
     expect operator().get(job.path).status() == 404 and job.heartbeat("a1").status() == 401
     expect other.heartbeat("a1").text_at("order") == "run"
     expect stored_rows("nodes").size == 3 and stored_rows("seats").size == 2
     expect stored_rows("boots.arrivals").size == 3 and stored_rows("runs").size == 1
+    expect stored_rows("sequences").is_empty()
   })
 }
 

@@ -53,8 +53,8 @@ data Saved { arrangement: Counter, step: Counter, shape: Extents, pieces: List<B
   where pieces.all(block => block < lattice.volume(shape)),
     "lists a piece that its shape doesn't have"
 
-fn inventory(listed: [Saved]) -> Inventory {
-  var held = Inventory {}
+fn inventory(listed: [Saved], sequence: Counter?) -> Inventory {
+  var held = Inventory { sequence }
   for saved in listed {
     checkpoint = Checkpoint { arrangement: saved.arrangement, step: saved.step, shape: saved.shape }
     if saved.pieces.is_empty() { held.empty.push(checkpoint) }
@@ -70,21 +70,22 @@ data CheckIn is Json {
   address: Label,
   memory: PositiveBytes,
   checkpoints: List<Saved> = [],
+  sequence: Counter?,
 }
 
 fn check_in(caller: KeyHolder, request: Request, id: Str, name: Label, body: CheckIn) -> Orders {
   Heard.record(Boot { id, name, boot: body.boot })
   node = Node { boot: body.boot, rack: body.rack, address: body.address, memory: body.memory }
-  held = inventory(body.checkpoints)
+  held = inventory(body.checkpoints, body.sequence)
   database.change(caller.by, (state, _) => coordinator.check_in(edit state, id, name, node, held))
   answer(request, id, name, body.boot)
 }
 
-data Report is Json { boot: Label, checkpoints: List<Saved> }
+data Report is Json { boot: Label, checkpoints: List<Saved>, sequence: Counter? }
 
 fn report(caller: KeyHolder, request: Request, id: Str, name: Label, body: Report) -> Orders {
   Heard.record(Boot { id, name, boot: body.boot })
-  held = inventory(body.checkpoints)
+  held = inventory(body.checkpoints, body.sequence)
   database.change(
     caller.by,
     (state, _) => coordinator.report(edit state, id, name, body.boot, held),

@@ -5,7 +5,7 @@ import server/store
 import ./access
 import ./arrangement { Arrangement }
 import ./boots { BootOrder }
-import ./checkpoints { Catalog, Piece }
+import ./checkpoints { Catalog, Counter, Piece }
 import ./invariants
 import ./lattice { Block, Extents }
 import ./setup { Label, PositiveBytes, Setup }
@@ -36,6 +36,9 @@ pub data Node { boot: Label, rack: Label, address: Label, memory: PositiveBytes 
 pub type State {
   pub simulations: store.Table<Text, Simulation, store.InMemory, SimulationIndexes> = store.Table(),
   pub nodes: store.Table<(Text, Text), Node> = store.Table(),  // by name
+  // The highest number on a list that was accepted from each node's present process, if any had
+  // one.
+  pub sequences: store.Table<(Text, Text), Counter> = store.Table(),
   // The name of each block's node, in the current arrangement.
   pub seats: store.Table<(Text, Int), Text, store.InMemory, SeatIndexes> = store.Table(),
   // The shape of each arrangement that was told to run, by its number.
@@ -156,7 +159,8 @@ pub State is saved_state.Stored {
 
   fn rules(before: State, after: State, edit tx: Tx) {
     // A new table won't compile until it's listed here, as a reminder to give it a rule.
-    State { simulations: _, nodes: _, seats: _, runs: _, catalog: _, boots: _ } = after
+    State { simulations: _, nodes: _, sequences: _, seats: _, runs: _, catalog: _, boots: _ } =
+      after
     tx.guard_rule("a simulation's setup never changes", invariants.setups_are_fixed(before, after))
     tx.guard_rule(
       "an arrangement is never amended",
@@ -184,6 +188,7 @@ pub State is saved_state.Stored {
       "a lost node takes its pieces with it",
       invariants.holders_are_checked_in(before, after),
     )
+    tx.guard_rule("a process's sequence never falls", invariants.sequences_only_rise(before, after))
 
     // This is proved of every route and background task, and never runs.
     if not tx.skips_proof {

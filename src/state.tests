@@ -203,6 +203,20 @@ test "even an operator can't forget saved work in passing, or while a checkpoint
     == "a restart uses the newest whole checkpoint"
 }
 
+test "a process's sequence never falls, and goes when the process does" {
+  var before = arranged()
+  before.sequences.put(("s", "c"), 5)
+  expect broken_rule(before, state => state.sequences.put(("s", "c"), 6)) is none
+  for broken in [
+    broken_rule(before, state => state.sequences.put(("s", "c"), 4)),
+    broken_rule(before, state => state.sequences.remove(("s", "c"))),
+    broken_rule(before, state => state.sequences.put(("s", "gone"), 0)),
+    broken_rule(before, state => state.nodes.remove(("s", "c"))),
+  ] {
+    expect broken == "a process's sequence never falls"
+  }
+}
+
 test "a lost node takes its pieces with it" {
   expect not is_allowed(state => {
     save(edit state)

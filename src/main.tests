@@ -740,17 +740,16 @@ test "an arrangement can't have saved anything until its last member has acknowl
 }
 
 // A grid of 256 points, whose nodes needn't send heartbeats.
-fn small_job(nodes: Int = 2) -> Job {
-  create_from(
-    json.object()
-      .put("name", "quarks")
-      .put("grid", [4, 4, 4, 4])
-      .put("bytes_per_point", 1)
-      .put("nodes", nodes)
-      .put("timeout_seconds", 3600)
-      .finish()
-  )
+fn small_setup(nodes: Int = 2) -> json.Writer {
+  json.object()
+    .put("name", "quarks")
+    .put("grid", [4, 4, 4, 4])
+    .put("bytes_per_point", 1)
+    .put("nodes", nodes)
+    .put("timeout_seconds", 3600)
 }
+
+fn small_job() -> Job { create_from(small_setup().finish()) }
 
 // a1 and a2 are running arrangement 1, as [1, 1, 1, 2].
 fn small_pair() -> Job {
@@ -966,6 +965,93 @@ test "only an operator's word gives up lost work" {
     expect job.arrange(may_start_over: true).int_at("arrangement") == 2
     expect job.orders("a1").json_at("restart") == "null"
     job.run_with(["a1"], 2)
+  })
+}
+
+fn gathering_job(nodes: Int, seconds: Int) -> Job {
+  create_from(small_setup(nodes).put("gather_seconds", seconds).finish())
+}
+
+// Why the status says that it's waiting, or else that it's loading or running.
+fn Job.stage(self) -> Text {
+  shown = operator().get(@path)
+  status = shown.text_at("simulation.status")
+  if status == "waiting" { shown.text_at("simulation.reason") } else { status }
+}
+
+const eight = ["n0", "n1", "n2", "n3", "n4", "n5", "n6", "n7"]
+
+// Eight members are running arrangement 1. Each holds its own piece of step 900, and n0 has all of
+// step 10 too. This also returns each one's list.
+fn running_eight(gather_seconds: Int) -> (Job, List<List<Text>>) {
+  job = gathering_job(8, gather_seconds)
+  job.check_in_all(eight)
+  _ = job.arrange()
+  job.run_with(eight, 1)
+  var lists = List<List<Text>>()
+  for name in eight {
+    orders = job.orders(name)
+    var steps: List<(Int, List<Int>)> = [(900, [orders.int_at("block")])]
+    if name == "n0" { steps.push((10, List.filled_by(8, block => block))) }
+    listed = steps.map(((step, pieces)) => {
+      json.object()
+        .put("arrangement", 1)
+        .put("step", step)
+        .raw("shape", orders.json_at("shape"))
+        .put("pieces", pieces)
+        .finish()
+    })
+
+    expect job.report(name, listed).status() == 200
+    lists.push(listed)
+  }
+
+  (job, lists)
+}
+
+test "after an outage, the first node back waits for the rest" {
+  with_server(() => {
+    (job, lists) = running_eight(5)
+
+    // If n0 goes first, no checkpoint is whole for the others.
+    first = each(0, 1)
+    for n in 0..8 { job.drop(eight[(first + n) % 8]) }
+    expect job.stage() == "gathering"
+    wait(7s)
+    expect job.stage() == "too_few_nodes"
+
+    told = job.check_in("n0", boot: "second", listed: lists[0])
+    expect told.body == `{"order":"wait","reason":"gathering"}`
+    wait(3s)
+    for n in 1..8 { _ = job.check_in(eight[n], boot: "second", listed: lists[n]) }
+    wait(1900ms)
+    expect job.stage() == "gathering"
+    wait(2100ms)
+    shown = operator().get(job.path)
+    expect shown.int_at("arrangement.number") == 2 and shown.int_at("arrangement.members.size") == 8
+    expect eight.all(name => job.orders(name).int_at("restart.step") == 900)
+  })
+}
+
+test "the first arrangement pauses too, until an operator asks for it" {
+  with_server(() => {
+    job = gathering_job(2, 60)
+    names = ["a1", "a2"]
+    job.check_in_all(names)
+    expect names.all(name => job.orders(name).text_at("reason") == "gathering")
+    expect operator().post("{job.path}/arrange", "\{}").int_at("arrangement") == 1
+    expect names.all(name => job.orders(name).text_at("order") == "load")
+    wait(70s)
+    expect job.orders("a1").int_at("arrangement") == 1
+  })
+}
+
+test "a pause is from 0 to 3,600 seconds" {
+  with_server(() => {
+    for (seconds, status) in [(-1, 400), (0, 201), (3600, 201), (3601, 400)] {
+      setup = small_setup().put("gather_seconds", seconds).finish()
+      expect operator().post("/simulations", setup).status() == status
+    }
   })
 }
 

@@ -1033,6 +1033,49 @@ test "after an outage, the first node back waits for the rest" {
   })
 }
 
+type Seconds = Int where 1 <= it <= 5
+type Percent = Int where 0 <= it < 100
+type OneOfEight = Int where 0 <= it < 8
+type Happening = reboots | reboots_twice | leaves_and_returns | erases_and_lists
+
+test "whenever members come back within a pause, one arrangement has them all, in their blocks" (
+  seconds: Seconds,
+  offset: Percent,  // of a second, since the service looks once a second
+  first: OneOfEight,
+  others: List<(Percent, OneOfEight, Happening)>,
+) {
+  set_time_limit(120s)
+  with_server(() => {
+    (job, lists) = running_eight(seconds)
+    blocks = eight.map(name => job.orders(name).int_at("block"))
+    pause = Duration.from_seconds(seconds)
+    wait(10ms * offset)
+    began = Clock.monotonic()
+    _ = job.check_in(eight[first], boot: "second", listed: lists[first])
+    for turn, (percent, n, happening) in others.first_items(6).sorted_by(other => other.0) {
+      wait(began + pause * percent / 101 - Clock.monotonic())
+      (name, boot) = (eight[n], "boot {turn}")
+      match happening {
+        :reboots => {}
+        :reboots_twice => _ = job.check_in(name, boot: "brief {turn}")
+        :leaves_and_returns => job.drop(name)
+        :erases_and_lists => _ = job.check_in(name, boot: boot)
+      }
+
+      expect job.check_in(name, boot: boot, listed: lists[n]).text_at("reason") == "gathering"
+    }
+
+    wait(began + pause - 1ms - Clock.monotonic())
+    expect job.stage() == "gathering"
+    wait(2100ms)
+    for n, name in eight {
+      orders = job.orders(name)
+      expect orders.int_at("arrangement") == 2 and orders.int_at("restart.step") == 900
+      expect orders.int_at("block") == blocks[n]
+    }
+  })
+}
+
 test "the first arrangement pauses too, until an operator asks for it" {
   with_server(() => {
     job = gathering_job(2, 60)

@@ -1,6 +1,11 @@
 # Notes
 
 ## Open questions about the spec
+- **Does losing a member begin a pause, if no arrangement is possible just then?** The ticket has a
+  pause only where one would be made, but its case 5 expects `gathering` after eight `DELETE`s, and if
+  n0's comes first, no checkpoint is whole from then on. So we pause whenever enough nodes are left,
+  and `no_checkpoint` shows only when that pause ends. With too few left, as when all time out
+  together, it's `too_few_nodes` at once, so that the first to return gets a full pause.
 - **Which checkpoint is the "newest"?** After a restart from step 50, an abandoned step 100 may still
   be on disk beside a fresh step 60. We take the one written last: the later arrangement, and then
   the later step. So that is step 60.
@@ -10,11 +15,6 @@
   back or an operator agrees to start over. If there never was any, it starts from the beginning.
 - **What makes a piece "surviving"?** A node that is checked in says that it holds a copy. The
   service doesn't make copies, or look inside them.
-- **Should a start wait for nodes that are still on their way?** We don't wait. After an outage, the
-  first `min_nodes` that come back can run alone, from the newest checkpoint that they hold, and the
-  rest become spares. If an earlier job's file server checks in after the first run has begun, that
-  run goes on from the beginning, and its checkpoints count as newer. A pause before each arrangement
-  would make both rarer, and make one arrangement do for a whole job's restart, but delay each restart.
 - **Should loading have a deadline?** It has none. A member that sends heartbeats but never
   acknowledges holds everyone up, until someone removes it.
 - **What should follow a restore from a backup?** A checkpoint from an arrangement that ran after the
@@ -36,10 +36,11 @@
 6. No block is given to a node that has dropped out, or that lacks the memory for it.
 7. A `DELETE` that names a boot drops no other process.
 8. A numbered list never replaces one with a higher number from the same process.
+9. Nobody is told to load or run during a pause.
 
 ## Other rules
-- The first arrangement is made as soon as `nodes` nodes with enough memory are in. An operator can
-  start it sooner, with at least `min_nodes`.
+- The first arrangement, or its pause, comes as soon as `nodes` nodes with enough memory are in. An
+  operator can start it sooner, with at least `min_nodes`.
 - A block needs its points times `bytes_per_point`, so that figure has to allow for halos and buffers.
 - The most blocks come first, then the least traffic between racks, and then the least between nodes.
 - A running arrangement ends only when it loses a member or an operator asks. So it doesn't grow by
@@ -47,7 +48,9 @@
 - An arrangement that hasn't started is replaced if a larger one becomes possible, or if the newest
   whole checkpoint changes. A restart also takes the largest size, up to `nodes`.
 - If the size stays the same, surviving members keep their blocks, and a spare in a neighbor's rack
-  is preferred.
+  is preferred. That goes for the arrangement that a pause ended too, even for a member that left and
+  came back within it. An operator's `arrange` places everyone afresh, and so does a later pause.
+- While a simulation waits or pauses, its status has no arrangement, and lists every node as a spare.
 - A member that checks in with a different boot, rack, address or memory has restarted, and
   everyone has to load again. With the same details, only its list of pieces is replaced.
 - A check-in gets 409 `replaced` while its name is held by a process whose first check-in came after

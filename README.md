@@ -29,7 +29,7 @@ simulation's node key, as a bearer token. Lists of four numbers go x, y, z, t.
 
 | Route | Who | Body | Reply |
 |-|-|-|-|
-| `POST /simulations` | operator | `name`, `grid`, `bytes_per_point`, `nodes`, and optionally `min_nodes` (1) and `timeout_seconds` (30) | `id` and `node_key`, which is shown only once |
+| `POST /simulations` | operator | `name`, `grid`, `bytes_per_point`, `nodes`, and optionally `min_nodes` (1), `timeout_seconds` (30) and `gather_seconds` (0) | `id` and `node_key`, which is shown only once |
 | `GET /simulations?from=` | operator | | A page of `simulations`, and the `next` cursor |
 | `GET /simulations/ID` | either | | The status, the whole map, the spares and the checkpoints |
 | `POST /simulations/ID/arrange` | operator | `{}`, or `may_start_over` | The number of a fresh `arrangement` of the nodes that are here, or 409 if there can't be one |
@@ -49,7 +49,7 @@ reply. Each reply has an `order`:
 
 | `order` | The node should |
 |-|-|
-| `wait` | Stop computing. The `reason` is `too_few_nodes` or `no_checkpoint` |
+| `wait` | Stop computing. The `reason` is `too_few_nodes`, `no_checkpoint` or `gathering` |
 | `spare` | Stop computing, and keep serving its pieces |
 | `load` | Stop computing, load its block, and then acknowledge `arrangement`. Until all have, the order stays `load`, with `acknowledged` true |
 | `run` | Compute, and tag what it sends its neighbors with `arrangement`, so they can ignore a node that hasn't yet heard of a newer one |
@@ -80,6 +80,19 @@ one is accepted, so a retry is safe. A message without one always replaces the l
 **A piece is lost with its last holder,** so nodes should keep copies of each
 other's, or a file server should check in, with a `memory` of 1, and list them all. To continue an
 earlier job, check in a holder of its pieces first, or the run may start from the beginning.
+
+### Waiting for stragglers
+With `gather_seconds` at 0, the service arranges at once. So after an outage, the first node back may
+run alone from an old checkpoint, and the rest become spares. **Set it, up to 3,600, to a little more
+than the time between the first node's return and the last's.** Every restart then takes that much
+longer, even for a single failure.
+
+Wherever the service would make an arrangement by itself, including the first, it then pauses. Any
+present arrangement ends, and the nodes and the status say `gathering`. Check-ins, lists, drops and
+timeouts go on, and don't move the pause's end. After `gather_seconds`, and within about two seconds
+more, it decides once, from the nodes and pieces that are there. If no arrangement is possible, it
+waits with the usual reason, and the next chance begins a new pause. An operator's `arrange` acts at
+once, and ends the pause unless it's refused. If the service restarts, a pause begins afresh.
 
 ### Limits
 An axis has up to 16,384 points, and a name or other text up to 255 bytes. A simulation has up to

@@ -7,7 +7,7 @@ import ./checkpoints { Checkpoint, Counter, Piece }
 import ./lattice { BlockCount, Layout }
 import ./placement { Candidate, Plan }
 import ./setup { PositiveBytes, Setup }
-import ./state { Node, Obstacle, Simulation, State, replaced }
+import ./state { Node, Obstacle, Pause, Simulation, State, replaced }
 
 part proofs/coordinator
 
@@ -231,39 +231,89 @@ fn not_current() -> error.Error {
   error.conflict("That isn't this node's current arrangement.", code: "not_current")
 }
 
-// Makes the simulation's arrangement the one that its nodes and pieces now call for. One that's
-// running is left alone unless `is_broken` says that it has lost a member. One that hasn't started
-// also gives way to a larger size or a different newest checkpoint.
+// Makes the simulation's arrangement the one that its nodes and pieces now call for, or begins the
+// pause that comes first. One that's running is left alone unless `is_broken` says that it has lost
+// a member. One that hasn't started also gives way to a larger size or a different newest
+// checkpoint.
 fn settle(edit state: State, id: Str, is_broken: Bool) {
   claim if succeeds { only_arranges(old state, state, id) }
   claim if succeeds and state.catalog.is_valid() { state.loads_newest(id) }
 
   simulation = state.simulation(id)
-  setup = simulation.setup
   current = simulation.arrangement()
+  if simulation.pause() is not none { return }
   if not is_broken and current?.is_running() == true { return }
+
+  gathers = simulation.setup.gather_seconds > 0
+  match outlook(state, id, simulation) {
+    // When several members fail together, it mustn't matter whose failure is reported first.
+    :blocked(:no_checkpoint) if gathers and is_broken => begin_pause(edit state, id)
+    :blocked(reason) => halt(edit state, id, reason)
+    :possible(blocks, restart) => {
+      if not is_broken
+          and current is some(proposed)
+          and proposed.layout.blocks() == blocks
+          and proposed.restart == restart {
+        return
+      }
+
+      if gathers { return begin_pause(edit state, id) }
+      propose(edit state, id, next_plan(state, id, current?.layout, blocks), restart)
+    }
+  }
+}
+
+fn begin_pause(edit state: State, id: Str) {
+  _ = state.simulations.update(id, simulation => {
+    simulation.last_pause = Pause {
+      number: simulation.last_pause.number + 1,
+      ended: simulation.arrangement()?.layout,
+    }
+
+    simulation.phase = :waiting(:gathering)
+  })
+}
+
+// Decides from the nodes and pieces that are here now, unless that pause is already over.
+pub fn end_pause(edit state: State, id: Str, number: Int) {
+  claim if succeeds and (old state).is_valid() { state.is_valid() }
+  claim if succeeds { state.keeps_saved_work(old state) }
+
+  pause = state.pause(id) else return
+  if pause.number != number { return }
+  match outlook(state, id, state.simulation(id)) {
+    :blocked(reason) => halt(edit state, id, reason)
+    :possible(blocks, restart) => {
+      propose(edit state, id, next_plan(state, id, pause.ended, blocks), restart)
+    }
+  }
+
+  proof others_stay_valid(old state, state, id)
+}
+
+// The arrangement that the service could make by itself, from the nodes and pieces that it has.
+type Outlook = possible(BlockCount, restart: Checkpoint?) | blocked(Obstacle)
+
+fn outlook(state: State, id: Str, simulation: Simulation) -> Outlook {
+  setup = simulation.setup
 
   // The first arrangement waits for a full set of nodes.
   fewest = if simulation.last_number == 0 { setup.nodes } else { setup.min_nodes }
-  blocks =
-    setup.largest_size(fewest, memories(state, id)) else return halt(edit state, id, :too_few_nodes)
+  blocks = setup.largest_size(fewest, memories(state, id)) else return :blocked(:too_few_nodes)
   restart = state.catalog.newest_checkpoint(id)
-  if restart is none and simulation.has_saved_work { return halt(edit state, id, :no_checkpoint) }
+  if restart is none and simulation.has_saved_work { return :blocked(:no_checkpoint) }
+  :possible(blocks, restart)
+}
 
-  if not is_broken
-      and current is some(proposed)
-      and proposed.layout.blocks() == blocks
-      and proposed.restart == restart {
-    return
-  }
-
+// `seated` is the layout that the seats are for. Its members keep their blocks if the size is the
+// same.
+fn next_plan(state: State, id: Str, seated: Layout?, blocks: BlockCount) -> Plan {
+  setup = state.simulation(id).setup
   able = candidates(state, id, setup, blocks)
-  plan = match current?.layout {
+  match seated {
     some(same) if same.blocks() == blocks => repair(state, id, same, able)
     else => placement.place(setup.grid, blocks, able)
   }
-
-  propose(edit state, id, plan, restart)
 }
 
 fn memories(state: State, id: Str) -> List<PositiveBytes> {

@@ -12,6 +12,7 @@ import ./coordinator
 import ./heartbeats { Heard, Inbox }
 import ./node_routes
 import ./operator_routes
+import ./pauses
 import ./state { database }
 
 // A block is only ever marked as acknowledged by a node's request to acknowledge.
@@ -21,6 +22,9 @@ claim never uses coordinator.acknowledge except [node_routes.acknowledge]
 // A request can only drop a node by way of the check on its boot.
 claim never uses coordinator.drop_out except [coordinator.dismiss, heartbeats.watch]
 
+// No request ends a pause by passing for its timer.
+claim never uses coordinator.end_pause except [pauses.watch]
+
 // These are the two changes that can give up saved work, and only operators' routes make them.
 claim never uses coordinator.rearrange except [operator_routes.arrange]
 claim never uses coordinator.remove_simulation except [operator_routes.remove]
@@ -29,6 +33,7 @@ fn add_routes(edit router: http.Router<Text>) {
   operator_routes.add_routes(edit router)
   node_routes.add_routes(edit router)
   router.background(heartbeats.watch)
+  router.background(pauses.watch)
   router.health("/healthz", () => true)
 }
 

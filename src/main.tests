@@ -6,7 +6,8 @@ import tasks
 import server/access_test { Customer }
 import server/request_search
 import server/scenarios {
-  Reply, TestClient, anonymous, as_user, kill, move_clock, set_disk_fault, start, stored_rows, wait,
+  Reply, TestClient, anonymous, as_user, becomes_true, checkpoint, kill, move_clock, set_disk_fault,
+  start, stored_rows, wait,
 }
 import server/two_worlds
 
@@ -814,6 +815,7 @@ test "old data goes on running, and its next arrangement's shape is checked" {
   with_old_data(jobs => {
     job = jobs.running
     expect job.orders("a1").text_at("order") == "run"
+    expect operator().get(job.path).int_at("simulation.setup.gather_seconds") == 0
     expect job.report("a1", [saved(1, 10, [0, 1])]).status() == 200
     job.drop("a2")
     expect job.orders("a1").int_at("arrangement") == 2
@@ -1086,6 +1088,97 @@ test "the first arrangement pauses too, until an operator asks for it" {
     expect names.all(name => job.orders(name).text_at("order") == "load")
     wait(70s)
     expect job.orders("a1").int_at("arrangement") == 1
+  })
+}
+
+test "during a pause, the status has no arrangement, and no acknowledgment counts" {
+  with_server(() => {
+    (job, lists) = running_eight(5)
+    _ = job.check_in("n1", boot: "second", listed: lists[1])
+    expect eight.all(name => job.orders(name).body == `{"order":"wait","reason":"gathering"}`)
+    for number in [1, 2] { expect refusal(job.ack("n0", number)) == "409 not_current" }
+    shown = operator().get(job.path)
+    expect not shown.contains("members") and shown.json_at("spares") == json.encode(eight)
+    expect shown.int_at("simulation.setup.gather_seconds") == 5
+    expect operator().get("/simulations").text_at("simulations.0.reason") == "gathering"
+  })
+}
+
+test "neither a refused arrange, a timeout nor a new date moves the end of a pause" {
+  with_server(() => {
+    job = create_from(setup_json(2).replace("}", `,"gather_seconds":40}`))
+    job.check_in_all(["a1", "a2"])
+    wait(35s)
+    expect job.orders("a1").status() == 404
+    expect refusal(job.arrange()) == "409 too_few_nodes"
+    move_clock(each(2h, -2h))
+    job.check_in_all(["b1", "b2"])
+    wait(4900ms)
+    expect job.stage() == "gathering"
+    wait(2100ms)
+    expect job.orders("b1").int_at("arrangement") == 1
+  })
+}
+
+test "a pause gets its full time, even just after an operator has ended another" {
+  with_server(() => {
+    job = gathering_job(2, 10)
+    job.check_in_all(["a1", "a2"])
+    wait(8s)
+    _ = job.arrange()
+    _ = job.check_in("a1", boot: "second")
+    wait(9900ms)
+    expect job.stage() == "gathering"
+    wait(2100ms)
+    expect job.orders("a1").int_at("arrangement") == 2
+  })
+}
+
+test "a pause begins afresh when the service restarts, and still keeps the members' blocks" {
+  with_server(() => {
+    job = gathering_job(2, 10)
+    job.check_in_all(["a1", "a2"])
+    _ = job.arrange()
+    job.check_in_all(["a3"])
+    job.drop("a1")
+    wait(8s)
+    kill()
+    wait(1m)
+    start([])
+    wait(9900ms)
+    expect job.stage() == "gathering"
+    wait(2100ms)
+    expect job.orders("a2").int_at("block") == 1 and job.orders("a3").int_at("block") == 0
+  })
+}
+
+test "a pause that can't be ended on a full disk ends once there's room" {
+  with_server(() => {
+    job = gathering_job(2, 5)
+    job.check_in_all(["a1", "a2"])
+    set_disk_fault(:full)
+    wait(10s)
+    set_disk_fault(:ok)
+    expect becomes_true(4s, () => job.stage() == "loading")
+  })
+}
+
+test "an arrange or a removal that races the end of a pause has the last word" {
+  with_server(() => {
+    job = gathering_job(2, 2)
+    job.check_in_all(["a1", "a2"])
+    wait(1500ms)
+    set_disk_fault(:slow(3s))
+    if each(true, false) {
+      expect job.arrange().int_at("arrangement") == 1
+      wait(10s)
+      expect job.orders("a1").int_at("arrangement") == 1
+    } else {
+      expect operator().delete(job.path).status() == 204
+      since = checkpoint()
+      wait(10s)
+      expect stored_rows("seats").is_empty() and not since.was_logged("couldn't end")
+    }
   })
 }
 

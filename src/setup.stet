@@ -5,6 +5,7 @@ import ./lattice { BlockCount, Extents }
 pub type Label = Text where 1 <= it.size <= 255
 pub type PositiveBytes = Int where it >= 1
 pub type Timeout = Int where 1 <= it <= 86_400
+pub type GatherTime = Int where 0 <= it <= 3600
 
 // `nodes` is how many members it should have, and `min_nodes` is the fewest that it may shrink to.
 pub data Setup is Json {
@@ -13,7 +14,8 @@ pub data Setup is Json {
   bytes_per_point: PositiveBytes,
   nodes: BlockCount,
   min_nodes: BlockCount = 1,
-  timeout_seconds: Timeout = 30,  // how long a node may be silent
+  timeout_seconds: Timeout = 30,   // how long a node may be silent
+  gather_seconds: GatherTime = 0,  // how long to pause before each arrangement
 }
   where min_nodes <= nodes, "min_nodes can't be more than nodes",
     lattice.volume(grid) % nodes == 0, "the grid can't be cut into that many equal blocks"

@@ -7,11 +7,15 @@ import ./arrangement { Arrangement }
 import ./boots { BootOrder }
 import ./checkpoints { Catalog, Counter, Piece }
 import ./invariants
-import ./lattice { Block, Extents }
+import ./lattice { Block, Extents, Layout }
 import ./setup { Label, PositiveBytes, Setup }
 
-pub type Obstacle = too_few_nodes | no_checkpoint
+pub type Obstacle = too_few_nodes | no_checkpoint | gathering
 pub type Phase = waiting(Obstacle) | arranged(Arrangement)
+
+// A wait for nodes that may still be on their way. A simulation's pauses are numbered from 1, and
+// `ended` is the layout of the arrangement that this one ended, if any.
+pub data Pause { number: Int = 0, ended: Layout? = none }
 
 pub data Simulation {
   setup: Setup,
@@ -19,6 +23,7 @@ pub data Simulation {
   phase: Phase = :waiting(:too_few_nodes),
   last_number: Int = 0,          // Its arrangements are numbered from 1.
   has_saved_work: Bool = false,  // so starting from the beginning would lose something
+  last_pause: Pause = Pause {},
   // The latest arrangement that ran before `State.runs` was kept. It's 0 in a newer simulation.
   last_unrecorded: Int = 0,
 }
@@ -27,6 +32,11 @@ pub Simulation is store.Row { last_unrecorded as "last_run" }
 
 pub fn Simulation.arrangement(self) -> Arrangement? {
   if @phase is :arranged(arrangement) { arrangement } else { none }
+}
+
+// The pause that's in progress.
+pub fn Simulation.pause(self) -> Pause? {
+  if @phase is :waiting(:gathering) { @last_pause } else { none }
 }
 
 // A node that's checked in. `boot` tells one run of its process from the next.
@@ -39,7 +49,8 @@ pub type State {
   // The highest number on a list that was accepted from each node's present process, if any had
   // one.
   pub sequences: store.Table<(Text, Text), Counter> = store.Table(),
-  // The name of each block's node, in the current arrangement.
+  // The name of each block's node, in the current arrangement. A pause keeps those of the one that
+  // it ended, though they may drop out.
   pub seats: store.Table<(Text, Int), Text, store.InMemory, SeatIndexes> = store.Table(),
   // The shape of each arrangement that was told to run, by its number.
   pub runs: store.Table<(Text, Int), Extents> = store.Table(),
@@ -86,7 +97,9 @@ pub fn replaced() -> error.Error {
 
 pub fn State.arrangement(self, id: Str) -> Arrangement? { (try @simulations.get(id)).arrangement() }
 
-// Returns none for a spare.
+pub fn State.pause(self, id: Str) -> Pause? { (try @simulations.get(id)).pause() }
+
+// Returns none for a spare. During a pause, this is the block that the node had before it.
 pub fn State.block_of(self, id: Str, name: Str) -> Block? {
   claim if result is some(block) { @seats.row((id, block)) == name }
   claim every block: Int {

@@ -50,7 +50,9 @@ pub fn of(state: State, id: Str) -> Status {
   Status {
     simulation: summary(id, simulation),
     arrangement: simulation.arrangement().map(arrangement => node_map(state, id, arrangement)),
-    spares: names.filter(name => state.block_of(id, name) is none),
+    spares: names.filter(
+      name => simulation.phase is :waiting(_) or state.block_of(id, name) is none
+    ),
     checkpoints: state.catalog.survey(id).reversed(),
   }
 }

@@ -50,10 +50,14 @@ type Step =
   | list_hearsay(Who, Hearsay)
   | erase(Who)
   | rearrange(may_start_over: Bool)
+  | time_is_up      // for the latest pause, which may be over
+  | old_time_is_up  // for the one before
 
 // All that the nodes themselves know.
 type World {
   grid: Grid,
+  gathers: Bool,
+  paused: Map<Text, (Assignment, Bool)>? = none,  // During a pause, these are the last members.
   memories: Map<Text, Int> = Map(),  // of the nodes that are checked in
   details: Map<Text, Node> = Map(),  // as each node last gave them
   processes: Map<Text, List<Node>> = Map(),  // all that have had each name, oldest first
@@ -169,6 +173,19 @@ fn World.list_hearsay(edit self, edit state: State, name: Str, hearsay: Hearsay)
   }
 }
 
+fn World.end_pause(edit self, edit state: State) {
+  latest = state.simulation("s")
+  expect attempt(edit state, s => end_pause(edit s, "s", latest.last_pause.number)) is none
+  earlier = @paused.take() else return
+  @check(state, may_pause: false)
+  for name, (mine, _) in @told {
+    expect mine.arrangement == latest.last_number + 1
+    if @told.size == earlier.size and earlier.get(name) is some((was, _)) {
+      expect mine.region == was.region
+    }
+  }
+}
+
 fn World.old_boot(self, name: Str) -> Text {
   @processes.get(name)?.last_where(process => process.boot != @boot(name))?.boot else "never"
 }
@@ -259,8 +276,13 @@ fn World.play(edit self, edit state: State, step: Step) {
       refusal =
         attempt(edit state, s => rearrange(edit s, "s", may_start_over), access.operator_role)
       expect (refusal is none) == is_possible
-      if is_possible { (@has_started, @has_saved) = (true, false) }
-      @check(state, must_end: is_possible)
+      if is_possible { (@has_started, @has_saved, @paused) = (true, false, none) }
+      @check(state, must_end: is_possible, may_pause: not is_possible)
+    }
+    :time_is_up => @end_pause(edit state)
+    :old_time_is_up => {
+      number = state.simulation("s").last_pause.number - 1
+      expect attempt(edit state, s => end_pause(edit s, "s", number)) is none
     }
   }
 
@@ -300,19 +322,32 @@ fn World.best_size(self, fewest: Int) -> Int? {
 }
 
 // `must_end` says that the change lost a member, or was an operator's request for a new
-// arrangement.
-fn World.check(edit self, state: State, must_end: Bool = false) {
+// arrangement. `may_pause` is false if it was that request, or the end of a pause.
+fn World.check(edit self, state: State, must_end: Bool = false, may_pause: Bool = true) {
   (members, newest) = (@members(state), @newest())
   @check_succession(members, must_end)
-  @told = members
+  earlier = replace(edit @told, members)
   is_continued = not @has_started and @memories.any((name, _) => not @disk(name).is_empty())
   if is_continued or newest is not none { @has_saved = true }
   if not members.is_empty() { @has_started = true }
   size = @best_size(if @has_started { 2 } else { 6 })
   is_stuck = size is none or (newest is none and @has_saved)
-  if members.is_empty() {
-    expect is_stuck
-    reason: Obstacle = if size is none { :too_few_nodes } else { :no_checkpoint }
+  is_outdone = earlier.all((_, (was, is_running)) => {
+    not is_running and (size != earlier.size or was.restart != newest)
+  })
+
+  would_arrange = if must_end { size is not none } else { is_outdone and not is_stuck }
+  if @gathers and may_pause and would_arrange and @paused is none { @paused = earlier }
+  if members.is_empty() or @paused is not none {
+    expect is_stuck or @paused is not none
+    reason: Obstacle = if @paused is not none {
+      :gathering
+    } else if size is none {
+      :too_few_nodes
+    } else {
+      :no_checkpoint
+    }
+
     for name, _ in @memories {
       expect orders.for_node(state, "s", name) is :wait(told) and told.reason == reason
     }
@@ -401,9 +436,17 @@ fn World.check_loads(self, mine: Assignment) {
   }
 }
 
-fn play_all(grid: Grid, steps: [Step]) -> (World, State) {
-  var state = State {}, world = World { grid }
-  setup = Setup { name: "quarks", grid: grid.extents, bytes_per_point: 1, nodes: 6, min_nodes: 2 }
+fn play_all(grid: Grid, steps: [Step], gathers: Bool = false) -> (World, State) {
+  var state = State {}, world = World { grid, gathers }
+  setup = Setup {
+    name: "quarks",
+    grid: grid.extents,
+    bytes_per_point: 1,
+    nodes: 6,
+    min_nodes: 2,
+    gather_seconds: Int(gathers),
+  }
+
   state.simulations.insert("s", Simulation { setup, key_hash: "hash" })
   for step in steps { world.play(edit state, step) }
   (world, state)
@@ -421,6 +464,19 @@ fn warm_up() -> List<Step> { seven_check_in() + [:all_ack, :save(7, 6)] }
 test "no history of a running simulation breaks a rule" (grid: Grid, steps: List<Step>) {
   set_time_limit(120s)
   _ = play_all(grid, warm_up() + steps.first_items(40))
+}
+
+// The Bool beside each step says whether any pause's time is up after it.
+test "no history with pauses breaks a rule" (grid: Grid, is_warm: Bool, steps: List<(Step, Bool)>) {
+  set_time_limit(120s)
+  var history = seven_check_in()
+  if is_warm { history += [:time_is_up, :all_ack, :save(7, 6)] }
+  for (step, is_up) in steps.first_items(30) {
+    history.push(step)
+    if is_up { history.push(:time_is_up) }
+  }
+
+  _ = play_all(grid, history + [:time_is_up], gathers: true)
 }
 
 test "no history that continues an earlier job breaks a rule" (

@@ -28,6 +28,12 @@ pub fn check_in(edit state: State, id: Str, name: Str, node: Node, held: Invento
       and state.catalog.is_report_of(old state.catalog, id, name, held.pieces)
   }
 
+  claim if succeeds { could_be_saved(old state, id, held) }
+  claim if succeeds {
+    keeps_order(old state, state, id, name, node.boot, held.sequence)
+  }
+
+  claim if succeeds { respects_pauses(old state, state, id) }
   claim if succeeds and (old state).is_valid() { state.is_valid() }
   claim if succeeds { state.keeps_saved_work(old state) }
 
@@ -59,6 +65,9 @@ pub fn report(edit state: State, id: Str, name: Str, boot: Str, held: Inventory)
       and state.catalog.is_report_of(old state.catalog, id, name, held.pieces)
   }
 
+  claim if succeeds { could_be_saved(old state, id, held) }
+  claim if succeeds { keeps_order(old state, state, id, name, boot, held.sequence) }
+  claim if succeeds { respects_pauses(old state, state, id) }
   claim if succeeds and (old state).is_valid() { state.is_valid() }
   claim if succeeds { state.keeps_saved_work(old state) }
 
@@ -74,6 +83,12 @@ fn record_pieces(edit state: State, id: Str, name: Str, held: Inventory) {
 
   claim if succeeds {
     is_confined(old state, state, id) and state.keeps_saved_work(old state)
+  }
+
+  claim if succeeds { could_be_saved(old state, id, held) }
+  claim if succeeds and (old state).simulations.row(id) is some(was) {
+    state.simulations.row(id) is some(now)
+      and identical(now, Simulation { ..was, has_saved_work: now.has_saved_work })
   }
 
   claim if succeeds and (old state).catalog.is_valid() and (old state).notes_saved_work(id) {
@@ -128,6 +143,7 @@ fn bad_checkpoint(why: error.Sentence) -> error.Error {
 pub fn dismiss(edit state: State, id: Str, name: Str, boot: Text?) {
   claim if succeeds and boot is not none { (old state).nodes.row((id, name))?.boot == boot }
   claim if succeeds { forgets_just(old state, state, id, [name]) }
+  claim if succeeds { respects_pauses(old state, state, id) }
   claim if succeeds and (old state).is_valid() { state.is_valid() }
   claim if succeeds { state.keeps_saved_work(old state) }
 
@@ -139,6 +155,7 @@ pub fn dismiss(edit state: State, id: Str, name: Str, boot: Text?) {
 // Forgets these nodes, all at once. Any of them may check in again.
 pub fn drop_out(edit state: State, id: Str, names: [Text]) {
   claim if succeeds { forgets_just(old state, state, id, names) }
+  claim if succeeds { respects_pauses(old state, state, id) }
   claim if succeeds and (old state).is_valid() { state.is_valid() }
   claim if succeeds { state.keeps_saved_work(old state) }
 
@@ -191,6 +208,7 @@ pub fn acknowledge(edit state: State, id: Str, name: Str, boot: Str, number: Int
 // Makes a fresh arrangement of the nodes that are here now, at an operator's request. If that can't
 // be done, it fails, and so a run is never stopped for nothing.
 pub fn rearrange(edit state: State, id: Str, may_start_over: Bool) {
+  claim if succeeds { state.pause(id) is none }
   claim if succeeds and (old state).is_valid() { state.is_valid() }
   claim if succeeds and not may_start_over { state.keeps_saved_work(old state) }
 
@@ -237,6 +255,7 @@ fn not_current() -> error.Error {
 // checkpoint.
 fn settle(edit state: State, id: Str, is_broken: Bool) {
   claim if succeeds { only_arranges(old state, state, id) }
+  claim if succeeds { respects_pauses(old state, state, id) }
   claim if succeeds and state.catalog.is_valid() { state.loads_newest(id) }
 
   simulation = state.simulation(id)
@@ -276,6 +295,8 @@ fn begin_pause(edit state: State, id: Str) {
 
 // Decides from the nodes and pieces that are here now, unless that pause is already over.
 pub fn end_pause(edit state: State, id: Str, number: Int) {
+  claim if (old state).pause(id)?.number != number { identical(state, old state) }
+  claim if succeeds { state.pause(id)?.number != number }
   claim if succeeds and (old state).is_valid() { state.is_valid() }
   claim if succeeds { state.keeps_saved_work(old state) }
 

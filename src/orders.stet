@@ -104,6 +104,11 @@ pub fn for_node(state: State, id: Str, name: Str) -> Orders {
       and every block in 0..agreed.layout.blocks() { agreed.acknowledged[block] }
   }
 
+  // Nobody is told to load or run during a pause.
+  claim if succeeds and state.pause(id) is not none {
+    result is :wait(told) and told.reason == :gathering
+  }
+
   // Every node that's checked in gets orders, and every member gets an assignment.
   claim succeeds == (state.simulations.has(id) and state.nodes.has((id, name)))
   claim if succeeds and state.arrangement(id) is not none {

@@ -39,6 +39,45 @@ spec fn forgets_just(was: State, now: State, id: Str, names: [Text]) -> Bool {
   }
 }
 
+// Each piece is from an earlier job or an unrecorded run, or has the shape that its arrangement ran
+// with.
+spec fn could_be_saved(state: State, id: Str, held: Inventory) -> Bool {
+  state.simulations.row(id) is some(simulation) and every piece in held.pieces {
+    piece.checkpoint.arrangement <= simulation.last_unrecorded
+      or state.runs.row((id, piece.checkpoint.arrangement)) == piece.checkpoint.shape
+  }
+}
+
+// A numbered list is no lower than its process's highest, and becomes the highest. One without a
+// number leaves that alone. A process that has just replaced another has no highest.
+spec fn keeps_order(
+  was: State,
+  now: State,
+  id: Str,
+  name: Str,
+  boot: Str,
+  sequence: Counter?,
+) -> Bool {
+  is_replacement = was.nodes.row((id, name)) is some(present) and present.boot != boot
+  highest = if is_replacement { none } else { was.sequences.row((id, name)) }
+  now.sequences.differs_only_at(was.sequences, (id, name)) and match sequence {
+    some(number) => number >= (highest else 0) and now.sequences.row((id, name)) == number
+    none => now.sequences.row((id, name)) == highest
+  }
+}
+
+// A pause that was in progress still is. A simulation that gathers has no arrangement that it
+// didn't have before, and one that doesn't gather begins no pause.
+spec fn respects_pauses(was: State, now: State, id: Str) -> Bool {
+  if was.pause(id) is not none {
+    now.pause(id) == was.pause(id)
+  } else if was.simulations.row(id)?.setup.gather_seconds == 0 {
+    now.pause(id) is none
+  } else {
+    now.arrangement(id) is none or now.arrangement(id) == was.arrangement(id)
+  }
+}
+
 proof fn others_stay_valid(was: State, now: State, id: Str) {
   require is_confined(was, now, id)
   claim every other: Text {

@@ -1152,6 +1152,16 @@ test "a pause begins afresh when the service restarts, and still keeps the membe
   })
 }
 
+test "pauses that are due together don't wait in line for the disk" {
+  with_server(() => {
+    jobs = List.filled_by(20, _ => gathering_job(1, 5))
+    for job in jobs { job.check_in_all(["a1"]) }
+    set_disk_fault(:slow(200ms))
+    wait(7s)
+    expect jobs.all(job => job.stage() == "loading")
+  })
+}
+
 test "a pause that can't be ended on a full disk ends once there's room" {
   with_server(() => {
     job = gathering_job(2, 5)

@@ -15,12 +15,13 @@ pub fn watch() {
     state = database.state()
     now = Clock.monotonic()
     deadlines = updated(deadlines, state, now)
-    for (id, number), deadline in deadlines {
-      if now < deadline { continue }
 
+    // One outage can pause every simulation, so their changes share their waits for the disk.
+    due = deadlines.keys().filter(key => deadlines[key] <= now)
+    _ = tasks.map(due, max_tasks: 256, ((id, number)) => {
       // If this fails, the pause is still due a second later.
       end(id, number) catch e { Log.line("couldn't end the pause of {id}: {e}") }
-    }
+    })
   }
 }
 

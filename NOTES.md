@@ -6,24 +6,6 @@
   n0's comes first, no checkpoint is whole from then on. So we pause whenever enough nodes are left,
   and `no_checkpoint` shows only when that pause ends. With too few left, as when all time out
   together, it's `too_few_nodes` at once, so that the first to return gets a full pause.
-- **Which checkpoint is the "newest"?** After a restart from step 50, an abandoned step 100 may still
-  be on disk beside a fresh step 60. We take the one written last: the later arrangement, and then
-  the later step. So that is step 60.
-- **May pieces of one step from two arrangements be mixed?** We say no. They come from different
-  histories of the simulation, which needn't agree.
-- **What if no checkpoint survives?** If there was saved work, everyone waits until a holder comes
-  back or an operator agrees to start over. If there never was any, it starts from the beginning.
-- **What makes a piece "surviving"?** A node that is checked in says that it holds a copy. The
-  service doesn't make copies, or look inside them.
-- **Should loading have a deadline?** It has none. A member that sends heartbeats but never
-  acknowledges holds everyone up, until someone removes it.
-- **What should follow a restore from a backup?** A checkpoint from an arrangement that ran after the
-  backup is refused, along with the check-in that lists it. The way on is a new simulation, with that
-  checkpoint listed as arrangement 0. We could instead trust the nodes, and skip past their numbers.
-- **Do a simulation's nodes trust each other?** We say yes. They share one key, so one could
-  acknowledge for another, or report it as failed.
-- **Should boots count up?** They're any text, so a dead process's check-in replaces its successor,
-  if no earlier one of its ever arrived.
 
 ## Rules that must always hold
 1. Every grid point belongs to exactly one node, and all blocks are the same size.
@@ -39,6 +21,20 @@
 9. Nobody is told to load or run during a pause.
 
 ## Other rules
+- The newest checkpoint is the one written last: the later arrangement, and then the later step. So
+  after a restart from step 50, a fresh step 60 is newer than an abandoned step 100.
+- Pieces from two arrangements are never mixed, even of one step, since their histories needn't agree.
+- A piece survives while a node that's checked in says that it holds a copy. The service doesn't make
+  copies, or look inside them.
+- If no checkpoint survives and there was saved work, everyone waits until a holder comes back or an
+  operator agrees to start over. If there never was any, it starts from the beginning.
+- After a restore from a backup, a checkpoint from an arrangement that ran after the backup is
+  refused, along with the check-in that lists it. The way on is a new simulation, with that checkpoint
+  listed as arrangement 0.
+- A simulation's nodes trust each other. They share one key, so one could acknowledge for another, or
+  report it as failed.
+- Loading has no deadline, and a boot is any text, so a dead process's first-ever check-in can pass
+  for news. README.md says what follows from each.
 - The first arrangement, or its pause, comes as soon as `nodes` nodes with enough memory are in. An
   operator can start it sooner, with at least `min_nodes`.
 - A block needs its points times `bytes_per_point`, so that figure has to allow for halos and buffers.
@@ -67,7 +63,7 @@
 - A check-in whose pieces are refused changes nothing, so an earlier process keeps the name.
 - There is saved work once any checkpoint has been whole, or if any piece is listed before the first
   arrangement. `may_start_over` counts only for that request, and only if no checkpoint is whole.
-- An entry with no `pieces` is refused too, if its arrangement never ran with its shape.
+- A checkpoint whose arrangement never ran with its shape is refused even if it has no `pieces`.
 - In data from before shapes were recorded, every arrangement up to the last that had run is treated
   like arrangement 0.
 - Along an axis with one block, a node is its own neighbor. With two, both neighbors are the same node.

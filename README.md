@@ -85,7 +85,8 @@ earlier job, check in a holder of its pieces first, or the run may start from th
 With `gather_seconds` at 0, the service arranges at once. So after an outage, the first node back may
 run alone from an old checkpoint, and the rest become spares. **Set it, up to 3,600, to a little more
 than the time between the first node's return and the last's.** Every restart then takes that much
-longer, even for a single failure.
+longer, even for a single failure. A dead node counts as present until it's dropped, so unless
+failures are reported by `DELETE`, make the pause longer than `timeout_seconds` too.
 
 Wherever the service would make an arrangement by itself, including the first, it then pauses. Any
 present arrangement ends, and the nodes and the status say `gathering`. Check-ins, lists, drops and
@@ -98,8 +99,16 @@ once, and ends the pause unless it's refused. If the service restarts, a pause b
 An axis has up to 16,384 points, and a name or other text up to 255 bytes. A simulation has up to
 4,096 members, 8,192 nodes, 1,024 checkpoints and 131,072 copies of pieces. At that size, on four
 cores, a substitution or a new shape takes about 0.1 s, and replacing every piece at once 1.5 s. If all
-4,096 members restart together, their check-ins take about 80 s. Those that wait past the timeout are
-dropped, with their pieces, until their turn comes.
+4,096 members restart together within a pause, their check-ins take about 2 s. With no pause, each
+makes an arrangement, which takes 60 to 80 s in all, and those that wait past the timeout are dropped,
+with their pieces, until their turn comes.
+
+- **Loading has no deadline.** A member that sends heartbeats but never acknowledges holds everyone
+  up, until someone removes it.
+- **A dead process's first-ever check-in can pass for news.** If it arrives after its successor's, it
+  takes the name. The live process gets `replaced`, and its pieces no longer count, so a restart may
+  use an older checkpoint. Neither `sequence` nor `boot` on a `DELETE` prevents that.
+- **An earlier job's shape is taken on trust,** so a wrong one under arrangement 0 can pass as whole.
 
 ## What's proved, checked and tested
 The numbers are those of the rules in NOTES.md.
@@ -109,7 +118,7 @@ The numbers are those of the rules in NOTES.md.
    and all regions are the same size. If each block has a checked-in node, which is checked below,
    every point is in some node's region.
 2. The neighbor labeled `+x` has the next region along x, around the edge, and names this node as its
-   `-x`. The same goes for all eight labels. A neighbor's address and rack are those saved for it.
+   `-x`. The same goes for all eight labels. A neighbor's boot, address and rack are those saved for it.
 3. The order `run` is only given once each block of the saved arrangement is marked as acknowledged.
    Marks start blank. An acknowledgment is accepted just when it has a member's name, its present
    boot and the current arrangement's number, and it marks that member's block and no other.
@@ -121,7 +130,9 @@ The numbers are those of the rules in NOTES.md.
      simulation waits for its first arrangement.
 
    A check-in or a report saves just the pieces that it lists, for just its sender. Dropping nodes
-   forgets them and their pieces, and no others.
+   forgets them and their pieces, and no others. Each piece that's accepted has the shape that's
+   recorded for its arrangement, unless that's arrangement 0, or in old data, one from before shapes
+   were recorded. That the record is true is checked below.
 
    Checking in, reporting, acknowledging and dropping out never give up saved work, and nor does
    `arrange` without `may_start_over`. To give it up is to allow a start from the beginning. Going
@@ -130,12 +141,20 @@ The numbers are those of the rules in NOTES.md.
    that has it. Each piece has at least one source, and each source is a checked-in node that holds it.
 6. Given the nodes' memories, the number of blocks is the largest allowed that they can hold. That
    the arrangement then has that many is only tested, and rule 6 itself is checked below.
+7. A `DELETE` that names a boot is only accepted if that boot has the name, and drops just that node.
+8. A numbered check-in or list is only accepted if its number is no lower than the highest that's saved
+   for its process, and it then becomes the highest. One without a number leaves that alone. That
+   nothing else lowers or forgets it is checked below.
+9. During a pause, every node's order is `wait`, with the reason `gathering`. No check-in, list or drop
+   ends a pause or begins it again. With `gather_seconds` above 0, none of those makes an arrangement,
+   and with 0, none begins a pause. An `arrange` that's accepted leaves no pause in progress.
 
 Also, a node's orders, a refusal to give them and a simulation's summary don't depend on any key's hash.
 
 **Where the proofs stop.** They're about calls that don't panic, and take the store's word for what
 its tables do. They end before the JSON: reading a request, and sending the orders to the node that
-asked, are only tested. They take the messages that are accepted as true, even late ones (NOTES.md).
+asked, are only tested. They take the messages that are accepted as true, even late ones that have no
+`boot` or `sequence` to give them away.
 Those of 4, and that a piece has a source, hold for data that this program wrote from an empty
 folder, since nothing recounts it at startup. A service that always said `wait`, or refused every
 check-in, would satisfy them, so that it makes an arrangement whenever it can is only tested.
@@ -147,13 +166,20 @@ check-in, would satisfy them, so that it makes an arrangement whenever it can is
 - A new arrangement has no acknowledgments. A change adds at most one, and takes none back.
 - When an arrangement is proposed, and again when it starts, its checkpoint is the newest that has a
   holder for each piece. This reads the nodes' lists, and not the counts.
+- An arrangement's shape is recorded as it starts to run, and kept until its simulation is removed.
+  No other is recorded.
+- A process's highest `sequence` never falls, and is kept until the process is dropped or replaced.
 - Saved work is noted when it's reported. Only an operator's request gives it up, by starting over
   when no checkpoint is whole, or by removing the simulation.
 
 **Only tested:**
-- When an arrangement is made, kept or ended. Generated histories check this, and the six rules point
+- When an arrangement is made, kept or ended. Generated histories check this, and rules 1 to 6 point
   by point, on six small grids that between them are cut along every axis. They include an earlier
-  job's checkpoints, check-ins with the same boot, and messages from replaced processes.
+  job's checkpoints, check-ins with the same boot, messages from replaced processes, checkpoints that
+  nobody saved, and pauses.
+- When a pause begins, how long it lasts, and that members keep their blocks through it.
+- That good lists and `DELETE`s are accepted, and which error a bad one gets.
+- That data from before shapes were recorded still opens. test/old_data is such a folder.
 - That a process which has checked in before can't take its name from a later one.
 - The choice of shape, racks and spares, which is a heuristic and may miss the best, and the order
   of a piece's sources.

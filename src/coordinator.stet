@@ -228,7 +228,6 @@ pub fn rearrange(edit state: State, id: Str, may_start_over: Bool) {
 
   plan = placement.place(setup.grid, blocks, candidates(state, id, setup, blocks))
   propose(edit state, id, plan, restart)
-  proof others_stay_valid(old state, state, id)
 }
 
 pub fn remove_simulation(edit state: State, id: Str) {

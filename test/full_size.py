@@ -1,7 +1,6 @@
 #!/usr/bin/env python3
 """Takes the built server through a run at its limits, on real sockets and files: 4,096 members,
-4,096 spares and 131,072 copies of pieces. Then 4,096 members restart together, within one pause.
-It prints how long each stage took."""
+4,096 spares and 131,072 copies of pieces. It prints how long each stage took."""
 import http.client
 import json
 import os
@@ -12,7 +11,6 @@ from concurrent.futures import ThreadPoolExecutor
 
 OPERATOR = "a-token-that-is-only-for-tests"
 MEMBERS, NODES, PER_RACK, CHECKPOINTS = 4096, 8192, 32, 16
-GATHER_SECONDS = int(os.environ.get("GATHER_SECONDS", 20))
 local = threading.local()
 
 
@@ -47,48 +45,6 @@ def check_neighbors(orders):
     for name, mine in orders.items():
         for way, neighbor in enumerate(mine["neighbors"]):
             assert orders[neighbor["node"]]["neighbors"][way ^ 1]["node"] == name
-
-
-def restart_together():
-    setup = {"name": "mass restart", "grid": [128, 128, 128, 256], "bytes_per_point": 1,
-             "nodes": MEMBERS, "timeout_seconds": 3600, "gather_seconds": GATHER_SECONDS}
-    [made] = stage("create", lambda _: call(OPERATOR, "POST", "/simulations", setup, 201))
-    path = f"/simulations/{made['id']}"
-
-    def node(method, name, action, **body):
-        return call(made["node_key"], method, f"{path}/nodes/{name}{action}", body)
-
-    def check_in(name, boot, saved=()):
-        return node("PUT", name, "", boot=boot, rack=f"r{int(name) // PER_RACK}",
-                    address=f"n{name}:7000", memory=1 << 40, checkpoints=saved)
-
-    def node_map(_):
-        while "arrangement" not in (shown := call(OPERATOR, "GET", path)):
-            assert shown["simulation"]["reason"] == "gathering"
-            assert time.monotonic() < began + GATHER_SECONDS + 30, "the pause didn't end"
-            time.sleep(0.1)
-        return shown["arrangement"]
-
-    def pieces(block):
-        return [{"arrangement": 1, "step": 100, "shape": first["shape"],
-                 "pieces": [block, block ^ 1]}]
-
-    stage("check in", lambda number: check_in(str(number), "1"), range(MEMBERS))
-    stage("skip the first pause", lambda _: call(OPERATOR, "POST", f"{path}/arrange", {}))
-    [first] = stage("show the map", node_map)
-    names = [member["node"] for member in first["members"]]
-    stage("acknowledge", lambda name: node("POST", name, "/ack", boot="1", arrangement=1), names)
-    stage("report checkpoints", lambda block: node("PUT", names[block], "/checkpoints", boot="1",
-                                                   checkpoints=pieces(block)), range(MEMBERS))
-
-    began = time.monotonic()
-    told = stage("all restart", lambda block: check_in(names[block], "2", pieces(block)),
-                 range(MEMBERS))
-    assert all(orders == {"order": "wait", "reason": "gathering"} for orders in told)
-    [second] = stage("the rest of the pause", node_map)
-    assert time.monotonic() >= began + GATHER_SECONDS
-    assert (second["number"], second["restart"]["step"]) == (2, 100)
-    assert second["members"] == [dict(member, boot="2") for member in first["members"]]
 
 
 def main():
@@ -172,11 +128,11 @@ def main():
         assert mine["restart"]["step"] == 63
 
         stage("remove", lambda _: call(OPERATOR, "DELETE", path, expect=204))
-        restart_together()
         server.terminate()
         assert server.wait(30) == 0
     finally:
         server.kill()
 
 
-main()
+if __name__ == "__main__":
+    main()

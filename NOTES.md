@@ -1,11 +1,10 @@
 # Notes
 
 ## Open questions about the spec
-- **Does losing a member begin a pause, if no arrangement is possible just then?** The ticket has a
-  pause only where one would be made, but its case 5 expects `gathering` after eight `DELETE`s, and if
-  n0's comes first, no checkpoint is whole from then on. So we pause whenever enough nodes are left,
-  and `no_checkpoint` shows only when that pause ends. With too few left, as when all time out
-  together, it's `too_few_nodes` at once, so that the first to return gets a full pause.
+- **Should a fetch be held back when listing it would pass the limit of 131,072 copies?** The ticket
+  makes no exception, so it isn't, and that list gets 409 `too_many_pieces`. At 4,096 members and 3
+  copies, ten checkpoints fit. If about that many go by with none becoming safe, nothing may be
+  discarded either, and the nodes have to make room by themselves.
 
 ## Rules that must always hold
 1. Every grid point belongs to exactly one node, and all blocks are the same size.
@@ -19,13 +18,24 @@
 7. A `DELETE` that names a boot drops no other process.
 8. A numbered list never replaces one with a higher number from the same process.
 9. Nobody is told to load or run during a pause.
+10. With at least `copies` nodes checked in, if all list what they're told to fetch and nothing else
+    changes, the newest whole checkpoint is safe.
+11. Nobody is told to discard a checkpoint unless a newer one is safe.
+12. A checkpoint that's shown as safe survives losing any `copies` − 1 nodes, or that many racks if at
+    least `copies` are present.
 
 ## Other rules
 - The newest checkpoint is the one written last: the later arrangement, and then the later step. So
   after a restart from step 50, a fresh step 60 is newer than an abandoned step 100.
 - Pieces from two arrangements are never mixed, even of one step, since their histories needn't agree.
-- A piece survives while a node that's checked in says that it holds a copy. The service doesn't make
-  copies, or look inside them.
+- A piece survives while a node that's checked in says that it holds a copy. The service only tells
+  nodes to make or delete copies, and never looks inside one.
+- A new fetch goes to the node with the fewest to fetch, of those that would bring its piece nearer
+  to safe. What a node already holds isn't counted as work.
+- A node that's new, or in a new rack, takes over fetches from those that have more than `copies`. If
+  a check-in or a drop leaves the racks equal in size, with a node for each piece, and someone still
+  has more than `copies`, all fetches are given out afresh. No other fetch moves while it's still
+  useful, even if its node comes back with a new boot.
 - If no checkpoint survives and there was saved work, everyone waits until a holder comes back or an
   operator agrees to start over. If there never was any, it starts from the beginning.
 - After a restore from a backup, a checkpoint from an arrangement that ran after the backup is
@@ -46,6 +56,9 @@
 - If the size stays the same, surviving members keep their blocks, and a spare in a neighbor's rack
   is preferred. That goes for the arrangement that a pause ended too, even for a member that left and
   came back within it. An operator's `arrange` places everyone afresh, and so does a later pause.
+- With `gather_seconds` above 0, losing a member begins a pause whenever enough nodes are left, even if
+  no checkpoint is whole, and `no_checkpoint` shows only when that pause ends. With too few left, it's
+  `too_few_nodes` at once, so that the first to return gets a full pause.
 - While a simulation waits or pauses, its status has no arrangement, and lists every node as a spare.
 - A member that checks in with a different boot, rack, address or memory has restarted, and
   everyone has to load again. With the same details, only its list of pieces is replaced.

@@ -800,10 +800,14 @@ const old_data: [(Str, [u8])] = embed "../test/old_data/"
 
 type OldJobs { running: Job, loading: Job }
 
+fn with_data(folder: [(Str, [u8])], scene: fn()) {
+  paths = folder.map(((name, _)) => "data/{name}")
+  files = List.filled_by(paths.size, n => (paths[n][..], folder[n].1))
+  scenarios.run(main, settings: ["OPERATOR_TOKENS=olga:{operator_token}"], files: files, scene)
+}
+
 fn with_old_data(scene: fn(OldJobs)) {
-  paths = old_data.map(((name, _)) => "data/{name}")
-  files = List.filled_by(paths.size, n => (paths[n][..], old_data[n].1))
-  scenarios.run(main, settings: ["OPERATOR_TOKENS=olga:{operator_token}"], files: files, () => {
+  with_data(old_data, () => {
     scene(OldJobs {
       running: job_with("066489103dca303b19903a0f408ffb08", "e328473d4b892aa557b6cb47f9edc817"),
       loading: job_with("066489103e916866270755f3db536f94", "f5308d66e8d0bc3251e601e6e71ec2b5"),
@@ -1302,5 +1306,46 @@ test "a key is shown once, and its hash never is" {
       create(1).client.get(job.path),
     ]
     expect replies.all(reply => not reply.contains(key) and not reply.contains(hash))
+  })
+}
+
+// ## Copies
+
+fn copying_setup(copies: Int, keep: Int = 1, nodes: Int = 2) -> json.Writer {
+  small_setup(nodes).put("copies", copies).put("keep", keep)
+}
+
+test "copies is from 0 to 3, and keep is from 1 to 8" {
+  with_server(() => {
+    for (copies, keep) in [(-1, 1), (4, 1), (2, 0), (2, 9)] {
+      expect operator().post("/simulations", copying_setup(copies, keep).finish()).status() == 400
+    }
+
+    for (copies, keep) in [(0, 1), (3, 8)] {
+      expect create_from(copying_setup(copies, keep).finish()).copies_and_keep() == (copies, keep)
+    }
+
+    expect small_job().copies_and_keep() == (0, 2)
+  })
+}
+
+fn Job.copies_and_keep(self) -> (Int, Int) {
+  shown = operator().get(@path)
+  (shown.int_at("simulation.setup.copies"), shown.int_at("simulation.setup.keep"))
+}
+
+// The program wrote this folder before it had `copies`. Nodes a and b, in racks r1 and r2, are
+// running arrangement 1, and each lists all of steps 10, 20 and 30.
+const data_before_copies: [(Str, [u8])] = embed "../test/data_before_copies/"
+
+test "data from before copies goes on running, with nothing to fetch or discard" {
+  with_data(data_before_copies, () => {
+    job = job_with("066489a45a9568d43f95bcc1e24e4d8b", "53214708c39daac6528e436b2b66ec9f")
+    expect job.copies_and_keep() == (0, 2)
+    for name in ["a", "b"] {
+      orders = job.heartbeat(name)
+      expect orders.text_at("order") == "run" and orders.int_at("arrangement") == 1
+      expect not orders.contains("fetch") and not orders.contains("discard")
+    }
   })
 }

@@ -6,6 +6,8 @@ pub type Label = Text where 1 <= it.size <= 255
 pub type PositiveBytes = Int where it >= 1
 pub type Timeout = Int where 1 <= it <= 86_400
 pub type GatherTime = Int where 0 <= it <= 3600
+pub type Copies = Int where 0 <= it <= 3
+pub type Keep = Int where 1 <= it <= 8
 
 // `nodes` is how many members it should have, and `min_nodes` is the fewest that it may shrink to.
 pub data Setup is Json {
@@ -14,8 +16,10 @@ pub data Setup is Json {
   bytes_per_point: PositiveBytes,
   nodes: BlockCount,
   min_nodes: BlockCount = 1,
-  timeout_seconds: Timeout = 30,   // how long a node may be silent
+  timeout_seconds: Timeout = 30,  // how long a node may be silent
   gather_seconds: GatherTime = 0,  // how long to pause before each arrangement
+  copies: Copies = 0,  // how many holders make a piece safe, or 0 to leave copying to the nodes
+  keep: Keep = 2,  // how many newer whole checkpoints it takes to discard one
 }
   where min_nodes <= nodes, "min_nodes can't be more than nodes",
     lattice.volume(grid) % nodes == 0, "the grid can't be cut into that many equal blocks"

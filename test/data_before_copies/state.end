@@ -1,0 +1,2 @@
+
+1567049294 5111 11 2 2772

@@ -1,0 +1,1 @@
++QÑ·G™7Þ°´SPõð¯d1L°ü†Öæ¢#À€xäh>

@@ -1347,5 +1347,86 @@ test "data from before copies goes on running, with nothing to fetch or discard"
       expect orders.text_at("order") == "run" and orders.int_at("arrangement") == 1
       expect not orders.contains("fetch") and not orders.contains("discard")
     }
+
+    shown = operator().get(job.path)
+    for at, step in [30, 20, 10] {
+      expect shown.json_at("checkpoints.{at}")
+        == "\{\"checkpoint\":{step_json(step)},\"surviving\":2,\"holders\":2,\"racks\":2}"
+    }
+
+    expect not shown.contains("fetching")
+  })
+}
+
+fn step_json(step: Int, arrangement: Int = 1) -> Text {
+  json.object()
+    .put("arrangement", arrangement)
+    .put("step", step)
+    .put("shape", [1, 1, 1, 2])
+    .finish()
+}
+
+fn Job.join(self, name: Str, rack: Str, memory: Int = 2048, listed: [Text] = []) {
+  body = json.object()
+    .put("boot", "first")
+    .put("rack", rack)
+    .put("address", "{name}:1")
+    .put("memory", memory)
+    .raw_list("checkpoints", listed)
+  expect @client.put("{@path}/nodes/{name}", body.finish()).status() == 200
+}
+
+// Node a, in rack r1, has block 0 and b has block 1. They're running arrangement 1.
+fn copying_pair(
+  rack_of_b: Str = "r2",
+  copies: Int = 2,
+  keep: Int = 1,
+  gather_seconds: Int = 0,
+) -> Job {
+  job = create_from(copying_setup(copies, keep).put("gather_seconds", gather_seconds).finish())
+  job.join("a", "r1")
+  job.join("b", rack_of_b)
+  if gather_seconds > 0 { _ = job.arrange() }
+  job.run_with(["a", "b"], 1)
+  job
+}
+
+// Each of these nodes sends the same list.
+fn Job.list(self, names: [Str], listed: [Text]) {
+  for name in names { expect @report(name, listed).status() == 200 }
+}
+
+// The newest checkpoint's `holders`, `racks` and `safe`.
+fn Job.coverage(self) -> Text {
+  shown = operator().get(@path)
+  ["holders", "racks", "safe"].map(field => shown.json_at("checkpoints.0.{field}")).join(" ")
+}
+
+test "a checkpoint is safe in one rack, for just as long as there's no other" {
+  with_server(() => {
+    job = copying_pair("r1")
+    job.list(["a", "b"], [saved(1, 10, [0])])
+    expect job.coverage() == "0 0 false"
+    job.list(["a"], [saved(1, 10, [0, 1])])
+    expect job.coverage() == "1 1 false"
+    job.list(["b"], [saved(1, 10, [0, 1])])
+    _ = copying_pair("r3")  // Another simulation's racks make no difference.
+    expect job.coverage() == "2 1 true"
+    job.join("c", "r2", memory: 1)
+    expect job.coverage() == "2 1 false"
+    job.drop("c")
+    expect job.coverage() == "2 1 true"
+  })
+}
+
+test "the fewest holders and the fewest racks may be those of different pieces" {
+  with_server(() => {
+    job = copying_pair()
+    job.list(["a"], [saved(1, 10, [0, 1])])
+    job.list(["b"], [saved(1, 10, [1])])
+    for name in ["c", "d"] { job.join(name, "r1", listed: [saved(1, 10, [0])]) }
+    expect job.coverage() == "2 1 false"
+    job.join("d", "r3", listed: [saved(1, 10, [0])])
+    expect job.coverage() == "2 2 true"
   })
 }

@@ -8,7 +8,7 @@ import ./boots { BootOrder }
 import ./checkpoints { Catalog, Counter, Piece }
 import ./invariants
 import ./lattice { Block, Extents, Layout }
-import ./setup { Label, PositiveBytes, Setup }
+import ./setup { Copies, Label, PositiveBytes, Setup }
 
 pub type Obstacle = too_few_nodes | no_checkpoint | gathering
 pub type Phase = waiting(Obstacle) | arranged(Arrangement)
@@ -45,7 +45,8 @@ pub data Node { boot: Label, rack: Label, address: Label, memory: PositiveBytes 
 // Every key begins with a simulation's id.
 pub type State {
   pub simulations: store.Table<Text, Simulation, store.InMemory, SimulationIndexes> = store.Table(),
-  pub nodes: store.Table<(Text, Text), Node> = store.Table(),  // by name
+  // by name
+  pub nodes: store.Table<(Text, Text), Node, store.InMemory, NodeIndexes> = store.Table(),
   // The highest number on a list that was accepted from each node's present process, if any had
   // one.
   pub sequences: store.Table<(Text, Text), Counter> = store.Table(),
@@ -68,6 +69,12 @@ SimulationIndexes is store.Indexes<Text, Simulation> {
   fn add_keys(edit self, _id: Text, simulation: Simulation) {
     @key_hash.add_unique(simulation.key_hash)
   }
+}
+
+pub data NodeIndexes { rack: store.Index<(Text, Text)> }
+
+NodeIndexes is store.Indexes<(Text, Text), Node> {
+  fn add_keys(edit self, key: (Text, Text), node: Node) { @rack.add((key.0, node.rack)) }
 }
 
 pub data SeatIndexes { node: store.Index<(Text, Text)> }
@@ -98,6 +105,24 @@ pub fn replaced() -> error.Error {
 pub fn State.arrangement(self, id: Str) -> Arrangement? { (try @simulations.get(id)).arrangement() }
 
 pub fn State.pause(self, id: Str) -> Pause? { (try @simulations.get(id)).pause() }
+
+// This is 0 if there's no such simulation.
+pub fn State.copies(self, id: Str) -> Copies {
+  @simulations.read(id, simulation => simulation.setup.copies) else 0
+}
+
+// The racks that have a checked-in node, or the first `up_to` of them if there are more.
+pub fn State.racks(self, id: Str, up_to: Int) -> List<Text> {
+  var racks = List<Text>(), last = ""
+  while racks.size < up_to {
+    later = @nodes.all_by(it => it.rack).under(id).after((id, last)).limit(1).values()
+    [node] = later else break
+    last = node.rack
+    racks.push(node.rack)
+  }
+
+  racks
+}
 
 // Returns none for a spare. During a pause, this is the block that the node had before it.
 pub fn State.block_of(self, id: Str, name: Str) -> Block? {

@@ -3,6 +3,7 @@ import json { Json }
 import ./arrangement { Arrangement }
 import ./checkpoints { Checkpoint, Tally }
 import ./lattice { Block, Extents, Region }
+import ./safety
 import ./setup { Setup }
 import ./state { Obstacle, Simulation, State }
 
@@ -14,8 +15,11 @@ pub data Status is Json {
   simulation: Summary,
   arrangement: NodeMap?,
   spares: List<Text>,
-  checkpoints: List<Tally>,
+  checkpoints: List<Coverage>,
 }
+
+// `holders` and `racks` are the fewest that any one piece has. `safe` is left out if `copies` is 0.
+pub data Coverage { checkpoint: Checkpoint, surviving: Int, holders: Int, racks: Int, safe: Bool? }
 
 pub data NodeMap { number: Int, shape: Extents, restart: Checkpoint?, members: List<Member> }
 
@@ -53,7 +57,18 @@ pub fn of(state: State, id: Str) -> Status {
     spares: names.filter(
       name => simulation.phase is :waiting(_) or state.block_of(id, name) is none
     ),
-    checkpoints: state.catalog.survey(id).reversed(),
+    checkpoints: state.catalog.survey(id).reversed().map(tally => coverage(state, id, tally)),
+  }
+}
+
+fn coverage(state: State, id: Str, tally: Tally) -> Coverage {
+  least = safety.least_spread(state, id, tally.checkpoint)
+  Coverage {
+    checkpoint: tally.checkpoint,
+    surviving: tally.surviving,
+    holders: least.holders,
+    racks: least.racks,
+    safe: if state.copies(id) > 0 { least.reaches(safety.goal(state, id)) } else { none },
   }
 }
 

@@ -21,6 +21,9 @@ pub spec fn Checkpoint.is_newer_than(self, other: Checkpoint) -> Bool {
   @arrangement > other.arrangement or (@arrangement == other.arrangement and @step > other.step)
 }
 
+// This is greater for a newer checkpoint. Two shapes of one step are equally new.
+pub fn Checkpoint.written(self) -> (Int, Int) { (@arrangement, @step) }
+
 pub data Piece { checkpoint: Checkpoint, block: Block } where block < volume(checkpoint.shape)
 
 // This is none if the checkpoint has no such block.
@@ -59,10 +62,10 @@ fn newest_whole(tallies: [Tally]) -> Checkpoint? {
 }
 
 // A key can't hold an array of numbers, so this spells a checkpoint out.
-data CheckpointKey { arrangement: Int, step: Int, x: Int, y: Int, z: Int, t: Int }
-CheckpointKey is Ordered
+pub data CheckpointKey { arrangement: Int, step: Int, x: Int, y: Int, z: Int, t: Int }
+pub CheckpointKey is Ordered
 
-fn Checkpoint.key(self) -> CheckpointKey {
+pub fn Checkpoint.key(self) -> CheckpointKey {
   [x, y, z, t] = @shape
   CheckpointKey { arrangement: @arrangement, step: @step, x, y, z, t }
 }
@@ -184,6 +187,10 @@ pub fn Catalog.holders(self, id: Str, piece: Piece) -> List<Text> {
   @holdings.all_with_key(it => it.copies, key).keys().map(((_, name)) => copy name)
 }
 
+pub fn Catalog.pieces_of(self, id: Str, name: Str) -> List<Piece> {
+  @holdings.get((id, name))?.pieces else []
+}
+
 // The checkpoints of which some node holds a piece. This reads every holding, and no tally.
 pub fn Catalog.held_checkpoints(self, id: Str) -> List<Checkpoint> {
   var found = Set<Checkpoint>()
@@ -232,7 +239,7 @@ pub fn Catalog.report(edit self, id: Str, name: Str, pieces: Set<Piece>) {
   claim if succeeds { @is_report_of(old self, id, name, pieces) }
   claim if succeeds and (old self).is_valid() { @is_valid() }
 
-  held = Set.of(@holdings.get((id, name))?.pieces else [])
+  held = Set.of(@pieces_of(id, name))
   prove every piece: Piece { held.has(piece) == @holds(id, name, piece) }
   if held == pieces { return }
 

@@ -4,6 +4,7 @@
 import error
 import ./arrangement { Arrangement }
 import ./checkpoints { Checkpoint, Counter, Piece }
+import ./copying
 import ./lattice { BlockCount, Layout }
 import ./placement { Candidate, Plan }
 import ./setup { PositiveBytes, Setup }
@@ -42,6 +43,7 @@ pub fn check_in(edit state: State, id: Str, name: Str, node: Node, held: Invento
     fail error.conflict("A simulation can have {max_nodes} nodes.", code: "too_many_nodes")
   }
 
+  was = copy state
   if state.nodes.get((id, name)) is some(present) {
     if state.boots.is_before(id, name, node.boot, present.boot) { fail replaced() }
     state.boots.record(id, name, present.boot)  // It may have run for so long that it's forgotten.
@@ -54,6 +56,7 @@ pub fn check_in(edit state: State, id: Str, name: Str, node: Node, held: Invento
   is_broken = state.block_of(id, name) is not none and state.nodes.get((id, name)) != node
   state.nodes.put((id, name), node)
   record_pieces(edit state, id, name, held)
+  copying.follow(edit state, was, id, [name])
   settle(edit state, id, is_broken)
 }
 
@@ -72,7 +75,9 @@ pub fn report(edit state: State, id: Str, name: Str, boot: Str, held: Inventory)
   claim if succeeds { state.keeps_saved_work(old state) }
 
   state.require_boot(id, name, boot)
+  was = copy state
   record_pieces(edit state, id, name, held)
+  copying.follow(edit state, was, id, [name])
   settle(edit state, id, is_broken: false)
 }
 
@@ -160,6 +165,7 @@ pub fn drop_out(edit state: State, id: Str, names: [Text]) {
   claim if succeeds { state.keeps_saved_work(old state) }
 
   is_broken = names.any(name => state.block_of(id, name) is not none)
+  was = copy state
   for done, name in names {
     invariant forgets_just(old state, state, id, names[..done])
     invariant only_loses((old state).catalog, state.catalog, id)
@@ -170,6 +176,7 @@ pub fn drop_out(edit state: State, id: Str, names: [Text]) {
     state.catalog.report(id, name, Set())
   }
 
+  copying.follow(edit state, was, id, names)
   settle(edit state, id, is_broken)
   proof others_stay_valid(old state, state, id)
 }
@@ -239,6 +246,7 @@ pub fn remove_simulation(edit state: State, id: Str) {
   _ = state.sequences.remove_range(:under(id))
   _ = state.seats.remove_range(:under(id))
   _ = state.runs.remove_range(:under(id))
+  _ = state.copied.remove_range(:under(id))
   state.catalog.forget(id)
   state.boots.forget(id)
   proof others_stay_valid(old state, state, id)

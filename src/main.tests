@@ -1430,3 +1430,83 @@ test "the fewest holders and the fewest racks may be those of different pieces" 
     expect job.coverage() == "2 2 true"
   })
 }
+
+// The steps that a node is told to discard.
+fn Job.discards(self, name: Str) -> List<Int> {
+  orders = @orders(name)
+  List.filled_by(orders.int_at("discard.size"), n => orders.int_at("discard.{n}.step"))
+}
+
+test "a checkpoint is discarded once a newer one is safe, even if it isn't whole" {
+  with_server(() => {
+    job = copying_pair()
+    (five, ten, twenty) = (saved(0, 5, [0]), saved(1, 10, [0, 1]), saved(1, 20, [0, 1]))
+    job.list(["b"], [ten, saved(1, 20, [1])])
+    job.list(["a"], [ten, five, saved(1, 20, [0])])
+    job.list(["a"], [ten, five, twenty])
+    expect job.discards("a") == [5] and job.discards("b").is_empty()
+    expect job.report("b", [ten, twenty]).json_at("discard") == "[{step_json(10)}]"
+    kill()
+    start([])
+    expect job.heartbeat("a").json_at("discard") == "[{step_json(5, 0)},{step_json(10)}]"
+
+    // A piece counts until it's no longer listed.
+    expect operator().get(job.path).int_at("checkpoints.1.holders") == 2
+    job.list(["b"], [ten, saved(1, 20, [1])])
+    expect job.discards("a") == [5] and job.discards("b").is_empty()
+  })
+}
+
+test "it takes keep newer whole checkpoints, of which any one may be the safe one" {
+  with_server(() => {
+    job = copying_pair(keep: 2)
+    (five, ten, twenty) = (saved(0, 5, [0]), saved(1, 10, [0, 1]), saved(1, 20, [0, 1]))
+    job.list(["b"], [ten])
+    job.list(["a"], [five, ten, saved(1, 20, [0])])
+    expect job.discards("a").is_empty()
+    job.list(["b"], [ten, saved(1, 20, [1])])
+    expect job.discards("a") == [5]
+    job.list(["b"], [ten, twenty])
+    job.list(["a"], [five, ten, twenty, saved(1, 30, [0])])
+    expect job.discards("a") == [5] and job.discards("b").is_empty()
+    job.list(["b"], [ten, twenty, saved(1, 30, [1])])
+    expect job.discards("a") == [5, 10] and job.discards("b") == [10]
+  })
+}
+
+test "two shapes of one step count as one, and neither is discarded for the other" {
+  with_server(() => {
+    keep = each(1, 2)
+    job = copying_pair(keep: keep)
+    (halves, single) = (saved(0, 10, [0, 1]), saved(0, 10, [0], of: 1))
+    job.list(["a"], [saved(0, 5, [0, 1]), halves, single])
+    job.list(["b"], [each(halves, single)])
+    expect job.orders("a").json_at("discard")
+      == if keep == 1 { "[{step_json(5, 0)}]" } else { "[]" }
+  })
+}
+
+test "nothing is discarded from a failure until the restart runs" {
+  with_server(() => {
+    gather_seconds = each(0, 60)
+    job = copying_pair(gather_seconds: gather_seconds)
+    job.join("c", "r2")
+    job.list(["a", "b"], [saved(1, 10, [0, 1]), saved(1, 20, [0, 1])])
+    expect job.discards("a") == [10] and job.discards("b") == [10]
+    job.drop("b")
+    expect job.discards("a").is_empty()
+    job.list(["c"], [saved(1, 20, [0, 1])])
+    expect job.coverage() == "2 2 true"
+    if gather_seconds > 0 {
+      expect job.orders("c").text_at("reason") == "gathering" and job.discards("a").is_empty()
+      wait(62s)
+    }
+
+    for name in ["a", "c"] {
+      expect job.orders(name).int_at("restart.step") == 20 and job.discards("a").is_empty()
+      expect job.ack(name, 2).status() == 200
+    }
+
+    expect job.discards("a") == [10] and job.discards("c").is_empty()
+  })
+}

@@ -5,9 +5,9 @@ import server/verbs { Verbs }
 import ./access { KeyHolder, Participant }
 import ./checkpoints { Checkpoint, Counter, Piece }
 import ./coordinator { Inventory }
+import ./copying { Instructions }
 import ./heartbeats { Boot, Heard }
 import ./lattice { Block, Extents }
-import ./orders { Orders }
 import ./setup { Label, PositiveBytes }
 import ./state { database, Node }
 
@@ -27,15 +27,15 @@ pub fn add_routes(edit router: http.Router<Text>) {
   router.read("GET /simulations/:id/nodes/:name", show)
 }
 
-fn show(_: Participant, request: Request, id: Str, name: Label) -> Orders {
-  database.read(request, state => orders.for_node(state, id, name))
+fn show(_: Participant, request: Request, id: Str, name: Label) -> Instructions {
+  database.read(request, state => copying.instructions(state, id, name))
 }
 
 // Returns the orders for a process that has just called, and notes that it's alive.
-fn answer(request: Request, id: Str, name: Str, boot: Str) -> Orders {
+fn answer(request: Request, id: Str, name: Str, boot: Str) -> Instructions {
   told = database.read(request, state => {
     state.require_boot(id, name, boot)
-    orders.for_node(state, id, name)
+    copying.instructions(state, id, name)
   })
 
   Heard.record(Boot { id, name, boot })
@@ -44,7 +44,13 @@ fn answer(request: Request, id: Str, name: Str, boot: Str) -> Orders {
 
 data Heartbeat is Json { boot: Label }
 
-fn heartbeat(_: KeyHolder, request: Request, id: Str, name: Label, body: Heartbeat) -> Orders {
+fn heartbeat(
+  _: KeyHolder,
+  request: Request,
+  id: Str,
+  name: Label,
+  body: Heartbeat,
+) -> Instructions {
   answer(request, id, name, body.boot)
 }
 
@@ -73,7 +79,13 @@ data CheckIn is Json {
   sequence: Counter?,
 }
 
-fn check_in(caller: KeyHolder, request: Request, id: Str, name: Label, body: CheckIn) -> Orders {
+fn check_in(
+  caller: KeyHolder,
+  request: Request,
+  id: Str,
+  name: Label,
+  body: CheckIn,
+) -> Instructions {
   Heard.record(Boot { id, name, boot: body.boot })
   node = Node { boot: body.boot, rack: body.rack, address: body.address, memory: body.memory }
   held = inventory(body.checkpoints, body.sequence)
@@ -83,7 +95,7 @@ fn check_in(caller: KeyHolder, request: Request, id: Str, name: Label, body: Che
 
 data Report is Json { boot: Label, checkpoints: List<Saved>, sequence: Counter? }
 
-fn report(caller: KeyHolder, request: Request, id: Str, name: Label, body: Report) -> Orders {
+fn report(caller: KeyHolder, request: Request, id: Str, name: Label, body: Report) -> Instructions {
   Heard.record(Boot { id, name, boot: body.boot })
   held = inventory(body.checkpoints, body.sequence)
   database.change(
@@ -95,7 +107,13 @@ fn report(caller: KeyHolder, request: Request, id: Str, name: Label, body: Repor
 
 data Ack is Json { boot: Label, arrangement: Int }
 
-fn acknowledge(caller: KeyHolder, request: Request, id: Str, name: Label, body: Ack) -> Orders {
+fn acknowledge(
+  caller: KeyHolder,
+  request: Request,
+  id: Str,
+  name: Label,
+  body: Ack,
+) -> Instructions {
   // The node, the process and the arrangement are the ones that the request names.
   claim before coordinator.acknowledge(_, simulation, sender, boot, number) {
     simulation == id and sender == name and boot == body.boot and number == body.arrangement

@@ -39,3 +39,23 @@ pub fn least_spread(state: State, id: Str, checkpoint: Checkpoint) -> Spread {
 
   least
 }
+
+// This reads `State.copied`, and not the nodes' lists. No count there is above the goal's.
+pub fn is_safe(state: State, id: Str, checkpoint: Checkpoint) -> Bool {
+  key = (id, checkpoint.key(), goal(state, id).racks)
+  state.copied.count_by(it => it.racks, key) == volume(checkpoint.shape)
+}
+
+// Brings `State.copied` up to date for these pieces.
+pub fn recount(edit state: State, id: Str, pieces: Set<Piece>) {
+  copies = state.copies(id)
+  for piece in pieces {
+    key = (copy id, piece.checkpoint.key(), Int(piece.block))
+    holders = state.catalog.holders(id, piece)
+    if holders.size < copies {
+      state.copied.remove(key)
+    } else {
+      state.copied.put(key, racks_of(state, id, holders, up_to: copies).size)
+    }
+  }
+}

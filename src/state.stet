@@ -5,7 +5,7 @@ import server/store
 import ./access
 import ./arrangement { Arrangement }
 import ./boots { BootOrder }
-import ./checkpoints { Catalog, Counter, Piece }
+import ./checkpoints { Catalog, CheckpointKey, Counter, Piece }
 import ./invariants
 import ./lattice { Block, Extents, Layout }
 import ./setup { Copies, Label, PositiveBytes, Setup }
@@ -57,6 +57,11 @@ pub type State {
   pub runs: store.Table<(Text, Int), Extents> = store.Table(),
   pub catalog: Catalog = Catalog(),
   pub boots: BootOrder = BootOrder(),
+  // The number of racks, up to `copies`, of each piece that has at least `copies` holders. This
+  // follows from the catalog and the nodes, and is kept so that a heartbeat doesn't have to look at
+  // every piece. It has no rows if `copies` is 0.
+  pub copied: store.Table<(Text, CheckpointKey, Int), Int, store.InMemory, CopiedIndexes> =
+    store.Table(),
 }
 
 pub State is store.Tables
@@ -81,6 +86,14 @@ pub data SeatIndexes { node: store.Index<(Text, Text)> }
 
 SeatIndexes is store.Indexes<(Text, Int), Text> {
   fn add_keys(edit self, key: (Text, Int), name: Text) { @node.add_unique((key.0, name)) }
+}
+
+pub data CopiedIndexes { racks: store.Index<(Text, CheckpointKey, Int)> }
+
+CopiedIndexes is store.Indexes<(Text, CheckpointKey, Int), Int> {
+  fn add_keys(edit self, key: (Text, CheckpointKey, Int), racks: Int) {
+    @racks.add((key.0, key.1, racks))
+  }
 }
 
 pub fn State.simulation(self, id: Str) -> Simulation {
@@ -197,8 +210,17 @@ pub State is saved_state.Stored {
 
   fn rules(before: State, after: State, edit tx: Tx) {
     // A new table won't compile until it's listed here, as a reminder to give it a rule.
-    State { simulations: _, nodes: _, sequences: _, seats: _, runs: _, catalog: _, boots: _ } =
-      after
+    State {
+      simulations: _,
+      nodes: _,
+      sequences: _,
+      seats: _,
+      runs: _,
+      catalog: _,
+      boots: _,
+      copied: _,
+    } = after
+
     tx.guard_rule("a simulation's setup never changes", invariants.setups_are_fixed(before, after))
     tx.guard_rule(
       "an arrangement is never amended",

@@ -1,0 +1,66 @@
+// What a node is told to copy and to delete, beside its orders.
+import format { Flat }
+import json { Json }
+import ./checkpoints { Checkpoint, Piece }
+import ./lattice { volume }
+import ./orders { Orders }
+import ./safety
+import ./state { State }
+
+// If `copies` is 0, this is just the orders.
+pub data Instructions is Json { orders: Flat<Orders>, discard: List<Checkpoint>? = none }
+
+pub fn instructions(state: State, id: Str, name: Str) -> Instructions {
+  told = Flat(orders.for_node(state, id, name))
+  if state.copies(id) == 0 { return Instructions { orders: told } }
+  Instructions { orders: told, discard: discards(state, id, name) }
+}
+
+// Oldest first.
+fn discards(state: State, id: Str, name: Str) -> List<Checkpoint> {
+  // Until it runs, a restart's checkpoint may yet prove unreadable.
+  simulation = state.simulation(id)
+  if simulation.arrangement()?.is_running() != true { return [] }
+
+  kept = oldest_kept(state, id, simulation.setup.keep) else return []
+  held = Set.of(state.catalog.pieces_of(id, name).map(piece => piece.checkpoint))
+  held.keys()
+    .filter(checkpoint => checkpoint.written() < kept.written())
+    .sorted_by(checkpoint => checkpoint.key())
+}
+
+// Counts whole checkpoints back from the newest, until it has `keep` of them and one is safe.
+fn oldest_kept(state: State, id: Str, keep: Int) -> Checkpoint? {
+  var counted = Set<(Int, Int)>(), has_safe = false
+  for tally in state.catalog.survey(id).reversed() {
+    checkpoint = tally.checkpoint
+    if tally.surviving != volume(checkpoint.shape) { continue }
+    counted.add(checkpoint.written())
+    has_safe = has_safe or safety.is_safe(state, id, checkpoint)
+    if has_safe and counted.size >= keep { return checkpoint }
+  }
+
+  none
+}
+
+// Every change to a simulation's nodes or their lists has to call this. `was` is the state before
+// it, and `names` are the nodes that it touched.
+pub fn follow(edit state: State, was: State, id: Str, names: [Text]) {
+  if state.copies(id) == 0 { return }
+  safety.recount(edit state, id, changed_pieces(was, state, id, names))
+}
+
+// The pieces that one of these nodes has gained, lost or taken to another rack.
+fn changed_pieces(was: State, now: State, id: Str, names: [Text]) -> Set<Piece> {
+  var changed = Set<Piece>()
+  for name in names {
+    before = Set.of(was.catalog.pieces_of(id, name))
+    after = Set.of(now.catalog.pieces_of(id, name))
+    has_moved = was.nodes.get((id, name))?.rack != now.nodes.get((id, name))?.rack
+    var pieces = before.union(after)
+    pieces.retain(piece => has_moved or before.has(piece) != after.has(piece))
+    changed.add_all(pieces)
+  }
+
+  changed
+}

@@ -247,6 +247,7 @@ pub fn remove_simulation(edit state: State, id: Str) {
   _ = state.seats.remove_range(:under(id))
   _ = state.runs.remove_range(:under(id))
   _ = state.copied.remove_range(:under(id))
+  _ = state.fetches.remove_range(:under(id))
   state.catalog.forget(id)
   state.boots.forget(id)
   proof others_stay_valid(old state, state, id)

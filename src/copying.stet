@@ -2,22 +2,44 @@
 import format { Flat }
 import json { Json }
 import ./checkpoints { Checkpoint, Piece }
-import ./lattice { volume }
-import ./orders { Orders }
+import ./fetches
+import ./lattice { Block, volume }
+import ./orders { Orders, Source }
 import ./safety
 import ./state { State }
 
 // If `copies` is 0, this is just the orders.
-pub data Instructions is Json { orders: Flat<Orders>, discard: List<Checkpoint>? = none }
+pub data Instructions is Json {
+  orders: Flat<Orders>,
+  fetch: List<Fetch>? = none,
+  discard: List<Checkpoint>? = none,
+}
+
+pub data Fetch { checkpoint: Checkpoint, piece: Block, sources: List<Source> }
 
 pub fn instructions(state: State, id: Str, name: Str) -> Instructions {
   told = Flat(orders.for_node(state, id, name))
   if state.copies(id) == 0 { return Instructions { orders: told } }
-  Instructions { orders: told, discard: discards(state, id, name) }
+  Instructions {
+    orders: told,
+    fetch: fetch_list(state, id, name),
+    discard: discard_list(state, id, name),
+  }
+}
+
+fn fetch_list(state: State, id: Str, name: Str) -> List<Fetch> {
+  blocks = state.fetches.get((id, name)) else return []
+  checkpoint = state.catalog.newest_checkpoint(id) else panic("only a whole checkpoint is fetched")
+  rack = state.node(id, name).rack
+  blocks.map(block => Fetch {
+    checkpoint,
+    piece: block,
+    sources: orders.sources(state, id, Piece { checkpoint, block }, name, rack),
+  })
 }
 
 // Oldest first.
-fn discards(state: State, id: Str, name: Str) -> List<Checkpoint> {
+fn discard_list(state: State, id: Str, name: Str) -> List<Checkpoint> {
   // Until it runs, a restart's checkpoint may yet prove unreadable.
   simulation = state.simulation(id)
   if simulation.arrangement()?.is_running() != true { return [] }
@@ -47,7 +69,9 @@ fn oldest_kept(state: State, id: Str, keep: Int) -> Checkpoint? {
 // it, and `names` are the nodes that it touched.
 pub fn follow(edit state: State, was: State, id: Str, names: [Text]) {
   if state.copies(id) == 0 { return }
-  safety.recount(edit state, id, changed_pieces(was, state, id, names))
+  changed = changed_pieces(was, state, id, names)
+  safety.recount(edit state, id, changed)
+  fetches.revise(edit state, was, id, names, changed)
 }
 
 // The pieces that one of these nodes has gained, lost or taken to another rack.

@@ -1486,7 +1486,7 @@ test "two shapes of one step count as one, and neither is discarded for the othe
   })
 }
 
-test "nothing is discarded from a failure until the restart runs" {
+test "from a failure until the restart runs, lost copies are replaced and nothing is discarded" {
   with_server(() => {
     gather_seconds = each(0, 60)
     job = copying_pair(gather_seconds: gather_seconds)
@@ -1494,7 +1494,8 @@ test "nothing is discarded from a failure until the restart runs" {
     job.list(["a", "b"], [saved(1, 10, [0, 1]), saved(1, 20, [0, 1])])
     expect job.discards("a") == [10] and job.discards("b") == [10]
     job.drop("b")
-    expect job.discards("a").is_empty()
+    expect job.discards("a").is_empty() and job.fetches("c") == ["20/0 from a", "20/1 from a"]
+    expect job.orders("c").text_at("order") == if gather_seconds > 0 { "wait" } else { "load" }
     job.list(["c"], [saved(1, 20, [0, 1])])
     expect job.coverage() == "2 2 true"
     if gather_seconds > 0 {
@@ -1508,5 +1509,130 @@ test "nothing is discarded from a failure until the restart runs" {
     }
 
     expect job.discards("a") == [10] and job.discards("c").is_empty()
+  })
+}
+
+// The step, the piece and the sources of each fetch.
+fn Job.fetches(self, name: Str) -> List<Text> {
+  orders = @orders(name)
+  List.filled_by(orders.int_at("fetch.size"), n => {
+    (step, piece) = (orders.int_at("fetch.{n}.checkpoint.step"), orders.int_at("fetch.{n}.piece"))
+    path = "fetch.{n}.sources"
+    sources = List.filled_by(orders.int_at("{path}.size"), at => orders.text_at("{path}.{at}.node"))
+    "{step}/{piece} from {sources.join(" ")}"
+  })
+}
+
+fn Job.fetching(self) -> Text { operator().get(@path).json_at("fetching") }
+
+test "once a checkpoint is whole, each node fetches the other's piece, which counts when it's listed" {
+  with_server(() => {
+    job = copying_pair()
+    job.list(["a"], [saved(1, 10, [0])])
+    expect job.fetching() == "[]" and job.coverage() == "0 0 false"
+    told = job.report("b", [saved(1, 10, [1])])
+    expect told.text_at("order") == "run" and told.json_at("discard") == "[]"
+    expect told.json_at("fetch")
+      == `[{"checkpoint":` + step_json(10) + `,"piece":0,"sources":[{"node":"a","address":"a:1"}]}]`
+    expect job.fetches("a") == ["10/1 from b"]
+    expect job.fetching() == `["a","b"]` and job.coverage() == "1 1 false"
+    if each(true, false) {
+      job.drop("b")
+      expect job.orders("a").body
+        == `{"order":"wait","fetch":[],"discard":[],"reason":"no_checkpoint"}`
+      return
+    }
+
+    job.list(["a", "b"], [saved(1, 10, [0, 1])])
+    expect job.fetching() == "[]" and job.coverage() == "2 2 true"
+    job.drop("b")
+    alone = job.orders("a")
+    expect alone.int_at("arrangement") == 2 and alone.json_at("shape") == "[1,1,1,1]"
+    expect alone.int_at("restart.step") == 10 and alone.json_at("fetch") == "[]"
+    expect job.coverage() == "1 1 false"
+  })
+}
+
+test "a node in a new rack fetches every piece, whatever its memory, even after a crash" {
+  with_server(() => {
+    job = copying_pair("r1")
+    job.list(["a", "b"], [saved(1, 10, [0, 1])])
+    job.join("c", "r2", memory: 1)
+    expect job.orders("c").text_at("order") == "spare"
+    expect job.fetches("c") == ["10/0 from a b", "10/1 from a b"]
+    kill()
+    start([])
+    expect job.fetches("c") == ["10/0 from a b", "10/1 from a b"]
+    expect job.report("c", [saved(1, 10, [0, 1])]).body
+      == `{"order":"spare","fetch":[],"discard":[]}`
+    expect job.coverage() == "3 2 true"
+    for name in ["a", "b"] {
+      expect job.fetches(name).is_empty() and job.discards(name).is_empty()
+    }
+  })
+}
+
+test "each piece goes to one node in each rack that it needs, and stays there" {
+  with_server(() => {
+    job = copying_pair("r1", copies: 3)
+    for (name, rack) in [("c", "r2"), ("d", "r2"), ("e", "r3")] { job.join(name, rack) }
+    job.list(["a", "b"], [saved(1, 10, [0, 1])])
+    expect job.fetches("e") == ["10/0 from a b", "10/1 from a b"]
+    expect job.fetches("c") == ["10/0 from a b"] and job.fetches("d") == ["10/1 from a b"]
+    job.list(["e"], [saved(1, 10, [0, 1])])
+    expect job.fetches("c") == ["10/0 from a b e"] and job.fetches("d") == ["10/1 from a b e"]
+    job.list(["c"], [saved(1, 10, [0])])
+    job.list(["d"], [saved(1, 10, [1])])
+    expect job.coverage() == "4 3 true"
+  })
+}
+
+test "a fetch goes to another node when its own falls silent" {
+  with_server(() => {
+    job = create_from(setup_json(1).replace("}", `,"copies":2}`))
+    _ = job.check_in("a1", listed: [saved(0, 10, [0], of: 1)])
+    job.check_in_all(["b1", "b2"])
+    wait(29s)
+    for name in ["a1", "b2"] { _ = job.heartbeat(name) }
+    expect job.fetching() == `["b1"]`
+    wait(3s)
+    expect job.fetching() == `["b2"]`
+  })
+}
+
+test "when lists race a failure, the lost copies are replaced whichever comes first" {
+  with_server(() => {
+    job = copying_pair()
+    job.join("c", "r2")
+    both = [saved(1, 10, [0, 1])]
+    _ = simulate(only: [], () => {
+      tasks.all(() => tasks.map(["a", "b"], name => job.report(name, both)), () => job.drop("b"))
+    })
+
+    expect job.fetching() == `["c"]` and job.fetches("c") == ["10/0 from a", "10/1 from a"]
+  })
+}
+
+test "whatever fails, a list and the fetches that it leads to are saved together" {
+  with_server(() => {
+    job = create_from(setup_json(2).replace("}", `,"timeout_seconds":86400,"copies":2}`))
+    job.check_in_all(["a1", "b1"])
+    _ = simulate(() => job.report("a1", [saved(0, 10, [0, 1])]))
+    is_listed = operator().get(job.path).int_at("checkpoints.size") == 1
+    expect job.fetches("b1").size == if is_listed { 2 } else { 0 }
+  })
+}
+
+test "removing a simulation removes its fetches and counts, and no other's" {
+  with_server(() => {
+    (job, other) = (copying_pair(), copying_pair())
+    for pair in [job, other] {
+      pair.list(["a"], [saved(1, 10, [0, 1])])
+      pair.list(["b"], [saved(1, 10, [1])])
+    }
+
+    expect operator().delete(job.path).status() == 204
+    expect stored_rows("fetches").size == 1 and stored_rows("copied").size == 1
+    expect other.fetches("b") == ["10/0 from a"]
   })
 }

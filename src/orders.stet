@@ -84,7 +84,7 @@ spec fn are_parts_of(loads: [Load], saved: Layout, region: Region) -> Bool {
 }
 
 // Whether these are checked-in holders of the piece, and there's at least one if it has any.
-spec fn are_sources_of(listed: [Source], state: State, id: Str, piece: Piece) -> Bool {
+pub spec fn are_sources_of(listed: [Source], state: State, id: Str, piece: Piece) -> Bool {
   listed.is_empty() != state.catalog.survives(id, piece) and every source in listed {
     state.catalog.holds(id, source.node, piece)
       and state.nodes.row((id, source.node))?.address == source.address
@@ -192,7 +192,7 @@ fn loads(state: State, id: Str, name: Str, arrangement: Arrangement, block: Bloc
 }
 
 // The nearest holders of a piece: the reader itself, then those in its rack, and then the others.
-fn sources(state: State, id: Str, piece: Piece, reader: Str, rack: Str) -> List<Source> {
+pub fn sources(state: State, id: Str, piece: Piece, reader: Str, rack: Str) -> List<Source> {
   claim are_sources_of(result, state, id, piece)
 
   holders = state.catalog.holders(id, piece).map(name => {

@@ -62,6 +62,8 @@ pub type State {
   // every piece. It has no rows if `copies` is 0.
   pub copied: store.Table<(Text, CheckpointKey, Int), Int, store.InMemory, CopiedIndexes> =
     store.Table(),
+  // The pieces of the newest whole checkpoint that each node is to fetch, in order, if it has any.
+  pub fetches: store.Table<(Text, Text), List<Block>, store.InMemory, FetchIndexes> = store.Table(),
 }
 
 pub State is store.Tables
@@ -93,6 +95,14 @@ pub data CopiedIndexes { racks: store.Index<(Text, CheckpointKey, Int)> }
 CopiedIndexes is store.Indexes<(Text, CheckpointKey, Int), Int> {
   fn add_keys(edit self, key: (Text, CheckpointKey, Int), racks: Int) {
     @racks.add((key.0, key.1, racks))
+  }
+}
+
+pub data FetchIndexes { piece: store.Index<(Text, Int)> }
+
+FetchIndexes is store.Indexes<(Text, Text), List<Block>> {
+  fn add_keys(edit self, key: (Text, Text), blocks: List<Block>) {
+    for block in blocks { @piece.add((key.0, block)) }
   }
 }
 
@@ -135,6 +145,13 @@ pub fn State.racks(self, id: Str, up_to: Int) -> List<Text> {
   }
 
   racks
+}
+
+pub fn State.to_fetch(self, id: Str, name: Str) -> List<Block> { @fetches.get((id, name)) else [] }
+
+// The names of the nodes that are to fetch a piece.
+pub fn State.fetchers(self, id: Str, block: Block) -> List<Text> {
+  @fetches.all_with_key(it => it.piece, (id, block)).keys().map(((_, name)) => copy name)
 }
 
 // Returns none for a spare. During a pause, this is the block that the node had before it.
@@ -219,6 +236,7 @@ pub State is saved_state.Stored {
       catalog: _,
       boots: _,
       copied: _,
+      fetches: _,
     } = after
 
     tx.guard_rule("a simulation's setup never changes", invariants.setups_are_fixed(before, after))

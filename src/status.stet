@@ -16,6 +16,7 @@ pub data Status is Json {
   arrangement: NodeMap?,
   spares: List<Text>,
   checkpoints: List<Coverage>,
+  fetching: List<Text>?,  // This is left out if `copies` is 0.
 }
 
 // `holders` and `racks` are the fewest that any one piece has. `safe` is left out if `copies` is 0.
@@ -58,6 +59,11 @@ pub fn of(state: State, id: Str) -> Status {
       name => simulation.phase is :waiting(_) or state.block_of(id, name) is none
     ),
     checkpoints: state.catalog.survey(id).reversed().map(tally => coverage(state, id, tally)),
+    fetching: if state.copies(id) > 0 {
+      state.fetches.all().under(id).map(row => copy row.key().1)
+    } else {
+      none
+    },
   }
 }
 

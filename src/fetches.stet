@@ -1,0 +1,145 @@
+// Chooses which nodes fetch each piece of the newest whole checkpoint. The choice is saved, so that
+// it stands while a copy is being made, and a change only looks again at the pieces that it
+// affects.
+import sorted { SortedSet }
+import ./checkpoints { Checkpoint, Piece }
+import ./lattice { Block, volume }
+import ./safety { Spread }
+import ./state { State }
+
+// `was` is the state before a change to the nodes in `names`, which affected the holders of
+// `changed`.
+pub fn revise(edit state: State, was: State, id: Str, names: [Text], changed: Set<Piece>) {
+  newest = state.catalog.newest_checkpoint(id)
+  is_new = newest != was.catalog.newest_checkpoint(id)
+  if is_new { _ = state.fetches.remove_range(:under(id)) }
+  checkpoint = newest else return
+
+  target = Target { id, checkpoint, goal: reachable_goal(state, id) }
+  if is_new or target.goal != reachable_goal(was, id) {
+    target.fill(edit state, target.all_blocks())
+  } else {
+    held = changed.filter(piece => piece.checkpoint == checkpoint).map(piece => piece.block)
+    fetched = names.flat_map(name => state.to_fetch(id, name))
+    target.fill(edit state, Set.of(held + fetched).keys())
+  }
+}
+
+// With fewer than `copies` nodes, the best that can be done is for all to hold each piece.
+fn reachable_goal(state: State, id: Str) -> Spread {
+  goal = safety.goal(state, id)
+  Spread { ..goal, holders: min(goal.holders, state.nodes.count_under(id)) }
+}
+
+// A simulation's checkpoint to copy, and how widely.
+type Target { id: Text, checkpoint: Checkpoint, goal: Spread }
+
+fn Target.all_blocks(self) -> List<Block> {
+  List<Block>.filled_by(volume(@checkpoint.shape), block => block)
+}
+
+// Leaves each of these pieces with just the fetches that it needs, keeping those that it can.
+fn Target.fill(self, edit state: State, blocks: [Block]) {
+  var lapsed = Map<Text, Set<Block>>(), short = List<(Block, Team)>()
+  for block in blocks {
+    var team = @holders(state, block)
+    for name in state.fetchers(@id, block) {
+      if state.nodes.get((@id, name)) is some(node) and team.needs(name, node.rack) {
+        team.add(name, node.rack)
+      } else {
+        lapsed.get_or_insert(name, Set()).add(block)
+      }
+    }
+
+    if team.is_short() { short.push((block, team)) }
+  }
+
+  for name, lost in lapsed { withdraw(edit state, @id, name, lost) }
+  if short.is_empty() { return }  // This is the usual case, and a Queue has to read every node.
+
+  var queue = Queue(state, @id), given = Map<Text, List<Block>>()
+  for edit (block, team) in short {
+    while team.is_short() {
+      given.get_or_insert(queue.recruit(edit team), []).push(block)
+    }
+  }
+
+  for name, added in given { give(edit state, @id, name, added) }
+}
+
+fn give(edit state: State, id: Str, name: Str, blocks: [Block]) {
+  state.fetches.put((id, name), (state.to_fetch(id, name) + blocks).sorted())
+}
+
+fn withdraw(edit state: State, id: Str, name: Str, blocks: Set<Block>) {
+  left = state.to_fetch(id, name).filter(block => not blocks.has(block))
+  if left.is_empty() {
+    state.fetches.remove((id, name))
+  } else {
+    state.fetches.put((id, name), left)
+  }
+}
+
+// The nodes that hold one piece or are to fetch it. `racks` may leave out any beyond the goal.
+type Team { goal: Spread, names: List<Text>, racks: Set<Text> }
+
+fn Target.holders(self, state: State, block: Block) -> Team {
+  names = state.catalog.holders(@id, Piece { checkpoint: @checkpoint, block })
+  racks = safety.racks_of(state, @id, names, up_to: @goal.racks)
+  Team { goal: @goal, names, racks }
+}
+
+fn Team.is_short(self) -> Bool { @names.size < @goal.holders or @racks.size < @goal.racks }
+
+// Whether one more node from this rack would leave one fewer to find.
+fn Team.needs_rack(self, rack: Str) -> Bool {
+  racks_short = max(@goal.racks - @racks.size, 0)
+  @goal.holders - @names.size > racks_short or (racks_short > 0 and not @racks.has(rack))
+}
+
+fn Team.needs(self, name: Str, rack: Str) -> Bool { @needs_rack(rack) and not @names.has(name) }
+
+fn Team.add(edit self, name: Str, rack: Str) {
+  @names.push(name)
+  @racks.add(rack)
+}
+
+// Every node, from the one with the least to fetch. An entry in `line` is that number, and the
+// node's positions in `racks` and in its rack, so that a search can pass over a whole rack at once.
+type Queue { racks: List<Rack>, line: SortedSet<(Int, Int, Int)> }
+type Rack { label: Text, names: List<Text> }
+
+fn Queue.new(state: State, id: Str) -> Queue {
+  var by_rack = Map<Text, List<Text>>()
+  for row in state.nodes.all().under(id) {
+    by_rack.get_or_insert(row.value().rack, []).push(row.key().1)
+  }
+
+  racks = by_rack.map((label, names) => Rack { label, names })
+  var line = SortedSet<(Int, Int, Int)>()
+  for number, rack in racks {
+    for at, name in rack.names {
+      _ = line.add((state.fetches.read((id, name), blocks => blocks.size) else 0, number, at))
+    }
+  }
+
+  Queue { racks, line }
+}
+
+// Adds the first node in line that the team needs, and returns its name.
+fn Queue.recruit(edit self, edit team: Team) -> Text {
+  var from = (0, 0, 0)
+  loop {
+    (load, number, at) =
+      copy @line.iter().at_least(from).first() else panic("the goal is reachable")
+    (rack, name) = (@racks[number].label, @racks[number].names[at])
+    if team.needs(name, rack) {
+      team.add(name, rack)
+      _ = @line.remove((load, number, at))
+      _ = @line.add((load + 1, number, at))
+      return name
+    }
+
+    from = if team.needs_rack(rack) { (load, number, at + 1) } else { (load, number + 1, 0) }
+  }
+}

@@ -80,7 +80,7 @@ fn changed_pieces(was: State, now: State, id: Str, names: [Text]) -> Set<Piece> 
   for name in names {
     before = Set.of(was.catalog.pieces_of(id, name))
     after = Set.of(now.catalog.pieces_of(id, name))
-    has_moved = was.nodes.get((id, name))?.rack != now.nodes.get((id, name))?.rack
+    has_moved = was.rack_of(id, name) != now.rack_of(id, name)
     var pieces = before.union(after)
     pieces.retain(piece => has_moved or before.has(piece) != after.has(piece))
     changed.add_all(pieces)

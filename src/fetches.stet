@@ -23,6 +23,10 @@ pub fn revise(edit state: State, was: State, id: Str, names: [Text], changed: Se
     fetched = names.flat_map(name => state.to_fetch(id, name))
     target.fill(edit state, Set.of(held + fetched).keys())
   }
+
+  // A fetch that's still needed can only move when a node comes, goes or changes racks.
+  moved = names.filter(name => was.rack_of(id, name) != state.rack_of(id, name))
+  if not is_new and not moved.is_empty() { target.share_out(edit state, moved) }
 }
 
 // With fewer than `copies` nodes, the best that can be done is for all to hold each piece.
@@ -44,8 +48,8 @@ fn Target.fill(self, edit state: State, blocks: [Block]) {
   for block in blocks {
     var team = @holders(state, block)
     for name in state.fetchers(@id, block) {
-      if state.nodes.get((@id, name)) is some(node) and team.needs(name, node.rack) {
-        team.add(name, node.rack)
+      if state.rack_of(@id, name) is some(rack) and team.needs(name, rack) {
+        team.add(name, rack)
       } else {
         lapsed.get_or_insert(name, Set()).add(block)
       }
@@ -65,6 +69,54 @@ fn Target.fill(self, edit state: State, blocks: [Block]) {
   }
 
   for name, added in given { give(edit state, @id, name, added) }
+}
+
+// Relieves the nodes that have more than `copies` to fetch, such as the first to arrive from a
+// rack.
+fn Target.share_out(self, edit state: State, moved: [Text]) {
+  for name in moved {
+    if state.rack_of(@id, name) is some(rack) { @hand_over(edit state, name, rack) }
+  }
+
+  // With equal racks and a node for each piece, a fresh start gives nobody more than `copies`,
+  // however uneven the past has left them. It interrupts copies in progress, so it's a last resort.
+  if volume(@checkpoint.shape) <= state.nodes.count_under(@id)
+      and not overloaded(state, @id).is_empty()
+      and has_equal_racks(state, @id) {
+    _ = state.fetches.remove_range(:under(@id))
+    @fill(edit state, @all_blocks())
+  }
+}
+
+// The nodes with more than `copies` to fetch, and their pieces, busiest first.
+fn overloaded(state: State, id: Str) -> List<(Text, List<Block>)> {
+  rows = state.fetches.all_by(it => it.load).under(id).after((id, state.copies(id))).reversed()
+  rows.to_list().map(((key, blocks)) => (copy key.1, copy blocks))
+}
+
+fn has_equal_racks(state: State, id: Str) -> Bool {
+  racks = all_racks(state, id)
+  racks.all(rack => rack.names.size == racks[0].names.size)
+}
+
+// Gives a newcomer the ends of the longest lists, until its own is as long.
+fn Target.hand_over(self, edit state: State, newcomer: Str, rack: Str) {
+  busy = overloaded(state, @id)
+  (_, longest) = busy.first() else return
+  var mine = Set.of(state.to_fetch(@id, newcomer)), taken = Map<Text, Set<Block>>()
+  for at in reverse state.copies(@id)..longest.size {
+    for (name, blocks) in busy {
+      if blocks.size <= at or mine.size >= at { break }
+      block = blocks[at]
+      if not mine.has(block) and @team_without(state, block, name).needs(newcomer, rack) {
+        mine.add(block)
+        taken.get_or_insert(name, Set()).add(block)
+      }
+    }
+  }
+
+  for name, blocks in taken { withdraw(edit state, @id, name, blocks) }
+  if not taken.is_empty() { state.fetches.put((@id, newcomer), mine.keys().sorted()) }
 }
 
 fn give(edit state: State, id: Str, name: Str, blocks: [Block]) {
@@ -89,6 +141,16 @@ fn Target.holders(self, state: State, block: Block) -> Team {
   Team { goal: @goal, names, racks }
 }
 
+fn Target.team_without(self, state: State, block: Block, fetcher: Str) -> Team {
+  var team = @holders(state, block)
+  for name in state.fetchers(@id, block) {
+    if name == fetcher { continue }
+    team.add(name, state.rack_of(@id, name) else panic("every fetcher is checked in"))
+  }
+
+  team
+}
+
 fn Team.is_short(self) -> Bool { @names.size < @goal.holders or @racks.size < @goal.racks }
 
 // Whether one more node from this rack would leave one fewer to find.
@@ -104,18 +166,23 @@ fn Team.add(edit self, name: Str, rack: Str) {
   @racks.add(rack)
 }
 
-// Every node, from the one with the least to fetch. An entry in `line` is that number, and the
-// node's positions in `racks` and in its rack, so that a search can pass over a whole rack at once.
-type Queue { racks: List<Rack>, line: SortedSet<(Int, Int, Int)> }
 type Rack { label: Text, names: List<Text> }
 
-fn Queue.new(state: State, id: Str) -> Queue {
+fn all_racks(state: State, id: Str) -> List<Rack> {
   var by_rack = Map<Text, List<Text>>()
   for row in state.nodes.all().under(id) {
     by_rack.get_or_insert(row.value().rack, []).push(row.key().1)
   }
 
-  racks = by_rack.map((label, names) => Rack { label, names })
+  by_rack.map((label, names) => Rack { label, names })
+}
+
+// Every node, from the one with the least to fetch. An entry in `line` is that number, and the
+// node's positions in `racks` and in its rack, so that a search can pass over a whole rack at once.
+type Queue { racks: List<Rack>, line: SortedSet<(Int, Int, Int)> }
+
+fn Queue.new(state: State, id: Str) -> Queue {
+  racks = all_racks(state, id)
   var line = SortedSet<(Int, Int, Int)>()
   for number, rack in racks {
     for at, name in rack.names {

@@ -21,8 +21,7 @@ pub fn racks_of(state: State, id: Str, holders: [Text], up_to: Int) -> Set<Text>
   var racks = Set<Text>()
   for name in holders {
     if racks.size >= up_to { break }
-    node = state.nodes.get((id, name)) else panic("every holder is checked in")
-    racks.add(node.rack)
+    racks.add(state.rack_of(id, name) else panic("every holder is checked in"))
   }
 
   racks

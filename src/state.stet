@@ -98,11 +98,12 @@ CopiedIndexes is store.Indexes<(Text, CheckpointKey, Int), Int> {
   }
 }
 
-pub data FetchIndexes { piece: store.Index<(Text, Int)> }
+pub data FetchIndexes { piece: store.Index<(Text, Int)>, load: store.Index<(Text, Int)> }
 
 FetchIndexes is store.Indexes<(Text, Text), List<Block>> {
   fn add_keys(edit self, key: (Text, Text), blocks: List<Block>) {
     for block in blocks { @piece.add((key.0, block)) }
+    @load.add((key.0, blocks.size))
   }
 }
 
@@ -133,6 +134,8 @@ pub fn State.pause(self, id: Str) -> Pause? { (try @simulations.get(id)).pause()
 pub fn State.copies(self, id: Str) -> Copies {
   @simulations.read(id, simulation => simulation.setup.copies) else 0
 }
+
+pub fn State.rack_of(self, id: Str, name: Str) -> Text? { (try @nodes.get((id, name))).rack }
 
 // The racks that have a checked-in node, or the first `up_to` of them if there are more.
 pub fn State.racks(self, id: Str, up_to: Int) -> List<Text> {

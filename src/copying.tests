@@ -1,0 +1,210 @@
+// Plays histories, and after each step checks what the nodes are told against a plain model of the
+// rules on copies. The model uses only what the nodes have said, and none of the program's counts.
+import error
+import server/saved_state
+import ./coordinator { Inventory }
+import ./setup { Keep, Setup }
+import ./state { Node, Simulation }
+import ./status
+
+type SomeCopies = Int where 1 <= it <= 3
+
+type Cluster {
+  state: State,
+  copies: Int,
+  keep: Int,
+  racks: Map<Text, Int> = Map(),         // of the nodes that are checked in
+  disks: Map<Text, Set<Piece>> = Map(),  // These outlast a failure.
+  told: Map<Text, List<Piece>> = Map(),  // each node's fetches, at the last check
+}
+
+fn Cluster.new(copies: SomeCopies, keep: Keep = 1) -> Cluster {
+  var state = State {}
+  setup = Setup { name: "quarks", grid: [1, 1, 1, 720], bytes_per_point: 1, nodes: 1, copies, keep }
+  state.simulations.insert("s", Simulation { setup, key_hash: "hash" })
+  Cluster { state, copies, keep }
+}
+
+fn slabs(step: Size, count: Int) -> Checkpoint {
+  Checkpoint { arrangement: 0, step, shape: [1, 1, 1, count] }
+}
+
+fn all_of(checkpoint: Checkpoint) -> List<Piece> {
+  List.filled_by(checkpoint.shape[3], block => Piece { checkpoint, block })
+}
+
+// ## What nodes do
+
+// `may_move` says which pieces' fetches may move or lapse, if the checkpoint to copy is the same.
+fn Cluster.change(
+  edit self,
+  may_move: fn(Piece) -> Bool,
+  make_edit: fn(edit State) fails error.Error,
+) {
+  var after = copy @state, tx = saved_state.fake_tx("", Moment.epoch(), 0)
+  make_edit(edit after)
+  saved_state.run_rules(@state, after, edit tx)
+  expect tx.broken_rule is none
+  @state = after
+
+  earlier = copy @told
+  @check_fetches()
+  newest = @whole().last()
+  for name, pieces in earlier {
+    for piece in pieces {
+      if may_move(piece) or piece.checkpoint != newest or @disk(name).has(piece) { continue }
+      expect @told[name].has(piece)
+    }
+  }
+}
+
+fn Cluster.join(edit self, name: Str, rack: Int) {
+  @racks[name] = rack
+  node = Node { boot: "first", rack: "r{rack}", address: "{name}:1", memory: 720 }
+  held = Inventory { pieces: @disk(name) }
+  @change(_ => true, state => coordinator.check_in(edit state, "s", name, node, held))
+}
+
+fn Cluster.drop(edit self, names: [Text]) {
+  for name in names { @racks.swap_remove(name) }
+  @change(_ => true, state => coordinator.drop_out(edit state, "s", names))
+}
+
+fn Cluster.list(edit self, name: Str, pieces: Set<Piece>) {
+  before = @disk(name)
+  @disks[name] = pieces
+  told = copy @told.get(name) else return
+  @change(
+    piece => before.has(piece) != pieces.has(piece) and not told.has(piece),
+    state => coordinator.report(edit state, "s", name, "first", Inventory { pieces }),
+  )
+}
+
+fn Cluster.gain(edit self, name: Str, pieces: [Piece]) {
+  @list(name, @disk(name).union(Set.of(pieces)))
+}
+
+// ## The model
+
+fn Cluster.disk(self, name: Str) -> Set<Piece> { @disks.get(name) else Set() }
+
+fn Cluster.holders(self, piece: Piece) -> List<Text> {
+  @racks.keys().filter(name => @disks.get(name)?.has(piece) == true)
+}
+
+fn Cluster.count_racks(self, names: [Text]) -> Int { Set.of(names.map(name => @racks[name])).size }
+
+fn Cluster.are_enough(self, names: [Text]) -> Bool {
+  racks = @count_racks(names)
+  names.size >= @copies and (racks >= @copies or racks == @count_racks(@racks.keys()))
+}
+
+// The checkpoints of which these nodes have a piece, oldest first.
+fn Cluster.listed_by(self, names: [Text]) -> List<Checkpoint> {
+  Set.of(names.flat_map(name => @disk(name).map(piece => piece.checkpoint)))
+    .keys()
+    .sorted_by(saved => (saved.arrangement, saved.step, saved.shape))
+}
+
+fn Cluster.whole(self) -> List<Checkpoint> {
+  @listed_by(@racks.keys())
+    .filter(saved => all_of(saved).all(piece => not @holders(piece).is_empty()))
+}
+
+// Tries every way of adding up to `more` nodes.
+fn Cluster.could_be_enough(self, names: List<Text>, more: Int) -> Bool {
+  @are_enough(names)
+    or (more > 0
+      and @racks.any(
+        (name, _) => not names.has(name) and @could_be_enough(names + [name], more - 1)
+      ))
+}
+
+fn Cluster.check_fetches(edit self) {
+  newest = @whole().last()
+  @told = Map()
+  for name, rack in @racks {
+    entries = instructions(@state, "s", name).fetch else panic("all orders have a list")
+    expect entries.map(entry => entry.piece).is_sorted()
+    for entry in entries {
+      holders = @holders(Piece { checkpoint: entry.checkpoint, block: entry.piece })
+      expect entry.checkpoint == newest and not holders.has(name)
+      nearest = holders.sorted().sorted_by(holder => @racks[holder] != rack)
+      expect entry.sources
+        == nearest.first_items(4).map(node => Source { node, address: "{node}:1" })
+    }
+
+    @told[name] = entries.map(entry => Piece { checkpoint: entry.checkpoint, block: entry.piece })
+    expect Set.of(@told[name]).size == entries.size
+  }
+
+  expect status.of(@state, "s").fetching
+    == @told.keys().filter(name => not @told[name].is_empty()).sorted()
+  for piece in all_of(newest else return) {
+    holders = @holders(piece)
+    fetchers = @told.keys().filter(name => @told[name].has(piece))
+    if @racks.size < @copies {
+      expect holders.size + fetchers.size == @racks.size
+    } else {
+      expect @are_enough(holders + fetchers)
+      expect fetchers.is_empty() or not @could_be_enough(holders, fetchers.size - 1)
+    }
+  }
+}
+
+// ## Sharing the work
+
+fn Cluster.loads(self) -> List<Int> { @told.map((_, pieces) => Int(pieces.size)).sorted() }
+
+test "the first node from a rack is relieved as the others arrive, and only they gain fetches" {
+  var cluster = Cluster(2)
+  cluster.gain("server", all_of(slabs(10, 12)))
+  cluster.join("server", 0)
+  for n, most in [12, 6, 4, 3, 3, 2, 2] {
+    earlier = copy cluster.told
+    cluster.join("{n}", 1)
+    expect cluster.loads().last() == most
+    expect earlier.all((name, pieces) => cluster.told[name].all(piece => pieces.has(piece)))
+  }
+
+  expect cluster.told["6"].is_empty()
+}
+
+test "a list that loses copies has them replaced by the nodes with least to do" {
+  var cluster = Cluster(2)
+  for n in 0..5 { cluster.join("{n}", n) }
+  pieces = all_of(slabs(10, 4))
+  for name in ["0", "1"] { cluster.gain(name, pieces) }
+  for left in reverse 0..4 { cluster.list("1", Set.of(pieces[..left])) }
+  expect cluster.loads() == [0, 1, 1, 1, 1]
+}
+
+type RackCount = Int where 1 <= it <= 6
+type RackSize = Int where 1 <= it <= 4
+
+// `order` shuffles the nodes. With a server, the checkpoint is whole while they're still arriving.
+test "in whatever order equal racks fill, nobody fetches more than copies" (
+  copies: SomeCopies,
+  racks: RackCount,
+  size: RackSize,
+  spares: u8,
+  server_rack: RackCount?,
+  order: [u8; 24],
+) {
+  set_time_limit(120s)
+  var cluster = Cluster(copies), members = racks * size - Int(spares) % (racks * size)
+  while 720 % members != 0 { members += 1 }
+  pieces = all_of(slabs(10, members))
+  for n, piece in pieces { cluster.gain("{n}", [piece]) }
+  if server_rack is some(rack) {
+    cluster.gain("server", pieces)
+    cluster.join("server", rack)
+  }
+
+  for n in List.filled_by(racks * size, n => n).sorted_by(n => order[n]) {
+    cluster.join("{n}", n / size)
+  }
+
+  if server_rack is not none { cluster.drop(["server"]) }
+  expect cluster.loads().all(load => load <= copies)
+}

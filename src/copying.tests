@@ -49,6 +49,8 @@ fn Cluster.change(
 
   earlier = copy @told
   @check_fetches()
+  @check_discards()
+  @check_coverage()
   newest = @whole().last()
   for name, pieces in earlier {
     for piece in pieces {
@@ -149,6 +151,137 @@ fn Cluster.check_fetches(edit self) {
       expect @are_enough(holders + fetchers)
       expect fetchers.is_empty() or not @could_be_enough(holders, fetchers.size - 1)
     }
+  }
+}
+
+fn Cluster.is_safe(self, checkpoint: Checkpoint) -> Bool {
+  all_of(checkpoint).all(piece => @are_enough(@holders(piece)))
+}
+
+fn Cluster.check_discards(self) {
+  is_running = @racks.any((name, _) => orders.for_node(@state, "s", name) is :run(_))
+  whole = @whole()
+  for name, _ in @racks {
+    expected = @listed_by([name]).filter(held => {
+      newer = whole.filter(saved => (saved.arrangement, saved.step) > (held.arrangement, held.step))
+      is_running
+        and Set.of(newer.map(saved => (saved.arrangement, saved.step))).size >= @keep
+        and newer.any(saved => @is_safe(saved))
+    })
+
+    expect instructions(@state, "s", name).discard == expected
+  }
+}
+
+fn Cluster.check_coverage(self) {
+  for shown in status.of(@state, "s").checkpoints {
+    holders = all_of(shown.checkpoint).map(piece => @holders(piece))
+    expect shown.holders == holders.map(names => Int(names.size)).min()
+    expect shown.racks == holders.map(names => @count_racks(names)).min()
+    expect shown.safe == @is_safe(shown.checkpoint)
+  }
+}
+
+// ## Histories
+
+type Who = Int where 0 <= it < 6
+type Rack = Int where 0 <= it < 4
+type Which = Int where 0 <= it < 5
+
+// Two of these are equally new.
+const choices = [slabs(10, 2), slabs(20, 1), slabs(20, 3), slabs(30, 2), slabs(40, 6)]
+
+// The bits of a `u8` choose some of a list of pieces.
+type Step =
+  | join(Who, Rack)
+  | join_empty(Who, Rack)
+  | drop(Who)
+  | drop_rack(Rack)
+  | gain(Who, Which, u8)
+  | gain_all(Who, Which)
+  | lose(Who, Which, u8)
+  | fetch(Who, u8)
+  | all_fetch
+  | all_discard
+  | acknowledge
+  | save  // The member saves a checkpoint of its own arrangement, with a low step.
+
+fn some_of(pieces: [Piece], bits: u8) -> List<Piece> {
+  pieces.filter(piece => (Int(bits) >> piece.block) % 2 == 1)
+}
+
+fn Cluster.play(edit self, step: Step) {
+  match step {
+    :join(who, rack) => @join("{who}", rack)
+    :join_empty(who, rack) => {
+      @disks["{who}"] = Set()
+      @join("{who}", rack)
+    }
+    :drop(who) => @drop(["{who}"])
+    :drop_rack(rack) => @drop(@racks.keys().filter(name => @racks[name] == rack))
+    :gain(who, which, bits) => @gain("{who}", some_of(all_of(choices[which]), bits))
+    :gain_all(who, which) => @gain("{who}", all_of(choices[which]))
+    :lose(who, which, bits) => {
+      @list("{who}", @disk("{who}").difference(Set.of(some_of(all_of(choices[which]), bits))))
+    }
+    :fetch(who, bits) => @gain("{who}", some_of(@told.get("{who}") else return, bits))
+    :all_fetch => {
+      for name, pieces in copy @told { @gain(name, pieces) }
+      expect @told.all((_, pieces) => pieces.is_empty())
+      if @whole().last() is some(newest) { expect @is_safe(newest) == (@racks.size >= @copies) }
+    }
+    :all_discard => {
+      newest_safe = copy @whole().last_where(saved => @is_safe(saved))
+      for name in @racks.keys() {
+        unwanted = instructions(@state, "s", name).discard else panic("all orders have a list")
+        @list(name, Set.of(@disk(name).keys().filter(piece => not unwanted.has(piece.checkpoint))))
+      }
+
+      if newest_safe is some(saved) { expect @is_safe(saved) }
+    }
+    :acknowledge => {
+      number = @state.arrangement("s")?.number else return
+      (name, _) = @state.member("s", 0)
+      @change(_ => false, state => coordinator.acknowledge(edit state, "s", name, "first", number))
+    }
+    :save => if @state.arrangement("s") is some(current) and current.is_running() {
+      @gain(@state.member("s", 0).0, all_of(Checkpoint {
+        ..slabs(5, 1),
+        arrangement: current.number,
+      }))
+    }
+  }
+}
+
+test "no history breaks a rule on copies" (
+  copies: SomeCopies,
+  racks: List<Rack>,
+  steps: List<Step>,
+) {
+  set_time_limit(120s)
+  var cluster = Cluster(copies)
+  for who, rack in racks.first_items(6) { cluster.join("{who}", rack) }
+  for step in steps.first_items(40) + [:all_fetch] { cluster.play(step) }
+}
+
+test "no history of a run with several checkpoints breaks a rule on copies" (
+  copies: SomeCopies,
+  keep: SomeCopies,
+  racks: [Rack; 5],
+  saves: [(Who, Bool); 5],  // who has each checkpoint, and whether it's copied
+  steps: List<Step>,
+) {
+  set_time_limit(120s)
+  var cluster = Cluster(copies, keep)
+  for who, rack in racks { cluster.join("{who}", rack) }
+  cluster.play(:acknowledge)
+  for which, (who, is_copied) in saves {
+    cluster.play(:gain_all(who, which))
+    if is_copied { cluster.play(:all_fetch) }
+  }
+
+  for step in steps.first_items(20) + [:acknowledge, :all_discard, :all_fetch] {
+    cluster.play(step)
   }
 }
 

@@ -206,6 +206,17 @@ pub fn Catalog.all_reporters(self, before: Catalog, rule: fn(Str, Str) -> Bool) 
   @holdings.all_changes(before.holdings, ((id, name), _, now) => now is none or rule(id, name))
 }
 
+// The simulation's id and the name of each node whose list has changed since `before`.
+pub fn Catalog.changed_lists(self, before: Catalog) -> Set<(Text, Text)> {
+  var keys = Set<(Text, Text)>()
+  _ = @holdings.all_changes(before.holdings, (key, _, _) => {
+    keys.add(key)
+    true
+  })
+
+  keys
+}
+
 pub fn Catalog.holds_any(self, id: Str, name: Str) -> Bool { @holdings.has((id, name)) }
 
 pub fn Catalog.count_copies(self, id: Str, piece: Piece) -> Int {

@@ -1,7 +1,8 @@
 // The checks behind `State.rules`. Each compares the state before a change with the state after it,
 // and shares no decisions with the coordinator.
 import ./checkpoints { Checkpoint, Piece }
-import ./lattice
+import ./lattice { Block }
+import ./safety { Spread }
 import ./state { State }
 
 pub fn setups_are_fixed(before: State, after: State) -> Bool {
@@ -164,4 +165,53 @@ pub fn sequences_only_rise(before: State, after: State) -> Bool {
     earlier = was else return true
     before.nodes.get(key)?.boot != node.boot or (now is some(later) and later >= earlier)
   })
+}
+
+// Each piece of the newest whole checkpoint would be safe if its fetches were listed. This looks at
+// all that a changed node held or was to fetch, and at every piece if the checkpoint or the goal is
+// new.
+pub fn fetches_suffice(before: State, after: State) -> Bool {
+  var keys = after.catalog.changed_lists(before.catalog)
+  _ = after.nodes.all_changes(before.nodes, (key, _, _) => {
+    keys.add(key)
+    true
+  })
+
+  _ = after.fetches.all_changes(before.fetches, (key, _, _) => {
+    keys.add(key)
+    true
+  })
+
+  keys.keys().group_by(key => copy key.0).all((id, changed) => {
+    (checkpoint, goal) = to_make_safe(after, id) else return true
+    var blocks = Set<Block>()
+    if to_make_safe(before, id) != (checkpoint, goal) {
+      for block in 0..lattice.volume(checkpoint.shape) { blocks.add(block) }
+    } else {
+      for (_, name) in changed {
+        blocks.extend(before.to_fetch(id, name))
+        for piece in before.catalog.pieces_of(id, name) {
+          if piece.checkpoint == checkpoint { blocks.add(piece.block) }
+        }
+      }
+    }
+
+    blocks.all(block => will_reach(after, id, Piece { checkpoint, block }, goal))
+  })
+}
+
+fn to_make_safe(state: State, id: Str) -> (Checkpoint, Spread)? {
+  if not 0 < state.copies(id) <= state.nodes.count_under(id) { return none }
+  (try state.catalog.newest_checkpoint(id), safety.goal(state, id))
+}
+
+fn will_reach(state: State, id: Str, piece: Piece, goal: Spread) -> Bool {
+  var names = Set<Text>(), racks = Set<Text>()
+  for name in state.catalog.holders(id, piece) + state.fetchers(id, piece.block) {
+    racks.add(state.rack_of(id, name) else continue)
+    names.add(name)
+    if names.size >= goal.holders and racks.size >= goal.racks { return true }
+  }
+
+  false
 }

@@ -270,6 +270,7 @@ pub State is saved_state.Stored {
       invariants.holders_are_checked_in(before, after),
     )
     tx.guard_rule("a process's sequence never falls", invariants.sequences_only_rise(before, after))
+    tx.guard_rule("fetches would make each piece safe", invariants.fetches_suffice(before, after))
 
     // This is proved of every route and background task, and never runs.
     if not tx.skips_proof {

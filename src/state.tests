@@ -229,3 +229,34 @@ test "a node that isn't checked in can't hold a piece" {
   piece = Piece { checkpoint: at_step(1), block: 0 }
   expect is_allowed(state => hold(edit state, holder, [piece])) == (holder == "c")
 }
+
+// Simulation "s" wants two copies. Of the nodes in rack "a", a has both pieces of step 1, and b has
+// piece 0. c is in rack "b", and is to fetch both.
+fn copying() -> State {
+  var state = State {}
+  setup = Setup { name: "quarks", grid: [2, 2, 2, 2], bytes_per_point: 1, nodes: 8, copies: 2 }
+  state.simulations.insert("s", Simulation { setup, key_hash: "hash" })
+  for (name, rack, count) in [("a", "a", 2), ("b", "a", 1), ("c", "b", 0)] {
+    pieces = Set.of(List.filled_by(count, block => Piece { checkpoint: at_step(1), block }))
+    coordinator.check_in(edit state, "s", name, Node { ..node, rack }, Inventory { pieces })
+  }
+
+  state
+}
+
+test "no change leaves a piece with too few fetches" {
+  var one_rack = copying()
+  coordinator.drop_out(edit one_rack, "s", ["c"])
+  newer = List.filled_by(2, block => Piece { checkpoint: at_step(2), block })
+  for broken in [
+    broken_rule(copying(), state => state.fetches.put(("s", "c"), [1])),
+    broken_rule(copying(), state => state.nodes.remove(("s", "c"))),
+    broken_rule(copying(), state => hold(edit state, "c", newer)),
+    broken_rule(one_rack, state => hold(edit state, "b", [])),
+    broken_rule(one_rack, state => state.nodes.put(("s", "d"), Node { ..node, rack: "d" })),
+  ] {
+    expect broken == "fetches would make each piece safe"
+  }
+
+  expect broken_rule(copying(), state => hold(edit state, "b", [])) is none
+}

@@ -187,6 +187,13 @@ pub fn Catalog.holders(self, id: Str, piece: Piece) -> List<Text> {
   @holdings.all_with_key(it => it.copies, key).keys().map(((_, name)) => copy name)
 }
 
+// Visits the holders of a piece, of which there may be thousands, until `is_done` returns true.
+pub fn Catalog.visit_holders(self, id: Str, piece: Piece, is_done: fn(Str) -> Bool) {
+  for row in @holdings.all_with_key(it => it.copies, (id, piece.checkpoint.key(), piece.block)) {
+    if is_done(row.key().1) { return }
+  }
+}
+
 pub fn Catalog.pieces_of(self, id: Str, name: Str) -> List<Piece> {
   @holdings.get((id, name))?.pieces else []
 }

@@ -4,7 +4,7 @@
 import sorted { SortedSet }
 import ./checkpoints { Checkpoint, Piece }
 import ./lattice { Block, volume }
-import ./safety { Spread }
+import ./safety { Group, Spread }
 import ./state { State }
 
 // `was` is the state before a change to the nodes in `names`, which affected the holders of
@@ -49,7 +49,7 @@ fn Target.fill(self, edit state: State, blocks: [Block]) {
     var team = @holders(state, block)
     for name in state.fetchers(@id, block) {
       if state.rack_of(@id, name) is some(rack) and team.needs(name, rack) {
-        team.add(name, rack)
+        team.group.add(name, rack)
       } else {
         lapsed.get_or_insert(name, Set()).add(block)
       }
@@ -132,38 +132,35 @@ fn withdraw(edit state: State, id: Str, name: Str, blocks: Set<Block>) {
   }
 }
 
-// The nodes that hold one piece or are to fetch it. `racks` may leave out any beyond the goal.
-type Team { goal: Spread, names: List<Text>, racks: Set<Text> }
+// The nodes that hold one piece or are to fetch it. It may leave out holders beyond the goal.
+type Team { goal: Spread, group: Group }
 
 fn Target.holders(self, state: State, block: Block) -> Team {
-  names = state.catalog.holders(@id, Piece { checkpoint: @checkpoint, block })
-  racks = safety.racks_of(state, @id, names, up_to: @goal.racks)
-  Team { goal: @goal, names, racks }
+  piece = Piece { checkpoint: @checkpoint, block }
+  Team { goal: @goal, group: safety.holders(state, @id, piece, enough: @goal) }
 }
 
 fn Target.team_without(self, state: State, block: Block, fetcher: Str) -> Team {
   var team = @holders(state, block)
   for name in state.fetchers(@id, block) {
     if name == fetcher { continue }
-    team.add(name, state.rack_of(@id, name) else panic("every fetcher is checked in"))
+    team.group.add(name, state.rack_of(@id, name) else panic("every fetcher is checked in"))
   }
 
   team
 }
 
-fn Team.is_short(self) -> Bool { @names.size < @goal.holders or @racks.size < @goal.racks }
+fn Team.is_short(self) -> Bool { not @group.spread().reaches(@goal) }
 
 // Whether one more node from this rack would leave one fewer to find.
 fn Team.needs_rack(self, rack: Str) -> Bool {
-  racks_short = max(@goal.racks - @racks.size, 0)
-  @goal.holders - @names.size > racks_short or (racks_short > 0 and not @racks.has(rack))
+  nodes_short = @goal.holders - @group.names.size
+  racks_short = max(@goal.racks - @group.racks.size, 0)
+  nodes_short > racks_short or (racks_short > 0 and not @group.racks.has(rack))
 }
 
-fn Team.needs(self, name: Str, rack: Str) -> Bool { @needs_rack(rack) and not @names.has(name) }
-
-fn Team.add(edit self, name: Str, rack: Str) {
-  @names.push(name)
-  @racks.add(rack)
+fn Team.needs(self, name: Str, rack: Str) -> Bool {
+  @needs_rack(rack) and not @group.names.has(name)
 }
 
 type Rack { label: Text, names: List<Text> }
@@ -183,11 +180,12 @@ type Queue { racks: List<Rack>, line: SortedSet<(Int, Int, Int)> }
 
 fn Queue.new(state: State, id: Str) -> Queue {
   racks = all_racks(state, id)
+  var loads = Map<Text, Int>()
+  for row in state.fetches.all().under(id) { loads[row.key().1] = row.value().size }
+
   var line = SortedSet<(Int, Int, Int)>()
   for number, rack in racks {
-    for at, name in rack.names {
-      _ = line.add((state.fetches.read((id, name), blocks => blocks.size) else 0, number, at))
-    }
+    for at, name in rack.names { _ = line.add((loads.get(name) else 0, number, at)) }
   }
 
   Queue { racks, line }
@@ -201,7 +199,7 @@ fn Queue.recruit(edit self, edit team: Team) -> Text {
       copy @line.iter().at_least(from).first() else panic("the goal is reachable")
     (rack, name) = (@racks[number].label, @racks[number].names[at])
     if team.needs(name, rack) {
-      team.add(name, rack)
+      team.group.add(name, rack)
       _ = @line.remove((load, number, at))
       _ = @line.add((load + 1, number, at))
       return name

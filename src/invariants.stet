@@ -206,12 +206,10 @@ fn to_make_safe(state: State, id: Str) -> (Checkpoint, Spread)? {
 }
 
 fn will_reach(state: State, id: Str, piece: Piece, goal: Spread) -> Bool {
-  var names = Set<Text>(), racks = Set<Text>()
-  for name in state.catalog.holders(id, piece) + state.fetchers(id, piece.block) {
-    racks.add(state.rack_of(id, name) else continue)
-    names.add(name)
-    if names.size >= goal.holders and racks.size >= goal.racks { return true }
+  var group = safety.holders(state, id, piece, enough: goal)
+  for name in state.fetchers(id, piece.block) {
+    group.add(name, state.rack_of(id, name) else continue)
   }
 
-  false
+  group.spread().reaches(goal)
 }

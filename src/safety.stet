@@ -16,24 +16,36 @@ pub fn goal(state: State, id: Str) -> Spread {
   Spread { holders: copies, racks: state.racks(id, up_to: copies).size }
 }
 
-// The racks that these holders are in, or any `up_to` of them if there are more.
-pub fn racks_of(state: State, id: Str, holders: [Text], up_to: Int) -> Set<Text> {
-  var racks = Set<Text>()
-  for name in holders {
-    if racks.size >= up_to { break }
-    racks.add(state.rack_of(id, name) else panic("every holder is checked in"))
-  }
+// Some nodes, and the racks that they're in.
+pub data Group { names: Set<Text> = Set(), racks: Set<Text> = Set() }
 
-  racks
+pub fn Group.add(edit self, name: Str, rack: Str) {
+  @names.add(name)
+  @racks.add(rack)
+}
+
+pub fn Group.spread(self) -> Spread { Spread { holders: @names.size, racks: @racks.size } }
+
+// A piece's holders, or just some of them if those reach `enough`.
+pub fn holders(state: State, id: Str, piece: Piece, enough: Spread) -> Group {
+  var group = Group {}
+  state.catalog.visit_holders(id, piece, name => {
+    group.add(name, state.rack_of(id, name) else panic("every holder is checked in"))
+    group.spread().reaches(enough)
+  })
+
+  group
 }
 
 // The fewest nodes, and the fewest racks, that hold any one of a checkpoint's pieces.
 pub fn least_spread(state: State, id: Str, checkpoint: Checkpoint) -> Spread {
   var least = Spread { holders: Int.max_value(), racks: Int.max_value() }
   for block in 0..volume(checkpoint.shape) {
-    holders = state.catalog.holders(id, Piece { checkpoint, block })
-    least.holders = min(least.holders, holders.size)
-    least.racks = racks_of(state, id, holders, up_to: least.racks).size
+    found = holders(state, id, Piece { checkpoint, block }, enough: least).spread()
+    least = Spread {
+      holders: min(least.holders, found.holders),
+      racks: min(least.racks, found.racks),
+    }
   }
 
   least
@@ -47,14 +59,14 @@ pub fn is_safe(state: State, id: Str, checkpoint: Checkpoint) -> Bool {
 
 // Brings `State.copied` up to date for these pieces.
 pub fn recount(edit state: State, id: Str, pieces: Set<Piece>) {
-  copies = state.copies(id)
+  enough = goal(state, id)
   for piece in pieces {
     key = (copy id, piece.checkpoint.key(), Int(piece.block))
-    holders = state.catalog.holders(id, piece)
-    if holders.size < copies {
+    found = holders(state, id, piece, enough).spread()
+    if found.holders < enough.holders {
       state.copied.remove(key)
     } else {
-      state.copied.put(key, racks_of(state, id, holders, up_to: copies).size)
+      state.copied.put(key, found.racks)
     }
   }
 }

@@ -53,12 +53,13 @@ fn discard_list(state: State, id: Str, name: Str) -> List<Checkpoint> {
 
 // Counts whole checkpoints back from the newest, until it has `keep` of them and one is safe.
 fn oldest_kept(state: State, id: Str, keep: Int) -> Checkpoint? {
+  goal = safety.goal(state, id)
   var counted = Set<(Int, Int)>(), has_safe = false
   for tally in state.catalog.survey(id).reversed() {
     checkpoint = tally.checkpoint
     if tally.surviving != volume(checkpoint.shape) { continue }
     counted.add(checkpoint.written())
-    has_safe = has_safe or safety.is_safe(state, id, checkpoint)
+    has_safe = has_safe or safety.is_copied(state, id, checkpoint, goal)
     if has_safe and counted.size >= keep { return checkpoint }
   }
 
@@ -68,7 +69,7 @@ fn oldest_kept(state: State, id: Str, keep: Int) -> Checkpoint? {
 // Every change to a simulation's nodes or their lists has to call this. `was` is the state before
 // it, and `names` are the nodes that it touched.
 pub fn follow(edit state: State, was: State, id: Str, names: [Text]) {
-  if state.copies(id) == 0 { return }
+  if state.copies(id) <= 1 { return }  // With 1, a checkpoint is safe as soon as it's whole.
   changed = changed_pieces(was, state, id, names)
   safety.recount(edit state, id, changed)
   fetches.revise(edit state, was, id, names, changed)

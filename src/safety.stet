@@ -51,10 +51,11 @@ pub fn least_spread(state: State, id: Str, checkpoint: Checkpoint) -> Spread {
   least
 }
 
-// This reads `State.copied`, and not the nodes' lists. No count there is above the goal's.
-pub fn is_safe(state: State, id: Str, checkpoint: Checkpoint) -> Bool {
-  key = (id, checkpoint.key(), goal(state, id).racks)
-  state.copied.count_by(it => it.racks, key) == volume(checkpoint.shape)
+// Whether each piece of a whole checkpoint reaches the simulation's goal. This reads
+// `State.copied`, in which no count is above the goal's, and not the nodes' lists.
+pub fn is_copied(state: State, id: Str, whole: Checkpoint, wanted: Spread) -> Bool {
+  wanted.holders == 1
+    or state.copied.count_by(it => it.racks, (id, whole.key(), wanted.racks)) == volume(whole.shape)
 }
 
 // Brings `State.copied` up to date for these pieces.

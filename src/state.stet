@@ -59,7 +59,7 @@ pub type State {
   pub boots: BootOrder = BootOrder(),
   // The number of racks, up to `copies`, of each piece that has at least `copies` holders. This
   // follows from the catalog and the nodes, and is kept so that a heartbeat doesn't have to look at
-  // every piece. It has no rows if `copies` is 0.
+  // every piece. It has no rows if `copies` is 0 or 1.
   pub copied: store.Table<(Text, CheckpointKey, Int), Int, store.InMemory, CopiedIndexes> =
     store.Table(),
   // The pieces of the newest whole checkpoint that each node is to fetch, in order, if it has any.

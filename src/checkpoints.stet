@@ -179,6 +179,17 @@ pub fn Catalog.newest_checkpoint(self, id: Str) -> Checkpoint? {
   newest_whole(@survey(id))
 }
 
+// Oldest first.
+pub fn Catalog.whole_checkpoints(self, id: Str) -> List<Checkpoint> {
+  claim if @is_valid() {
+    every checkpoint in result { @is_whole(id, checkpoint) }
+  }
+
+  @survey(id)
+    .filter(tally => tally.surviving == volume(tally.checkpoint.shape))
+    .map(tally => tally.checkpoint)
+}
+
 // The names of the nodes that hold a piece.
 pub fn Catalog.holders(self, id: Str, piece: Piece) -> List<Text> {
   claim every name: Text { result.has(name) == @holds(id, name, piece) }
@@ -195,6 +206,8 @@ pub fn Catalog.visit_holders(self, id: Str, piece: Piece, is_done: fn(Str) -> Bo
 }
 
 pub fn Catalog.pieces_of(self, id: Str, name: Str) -> List<Piece> {
+  claim every piece: Piece { result.has(piece) == @holds(id, name, piece) }
+
   @holdings.get((id, name))?.pieces else []
 }
 
@@ -361,6 +374,10 @@ pub fn Catalog.forget(edit self, id: Str) {
     every piece: Piece {
       @survives(other, piece) == (other != id and (old self).survives(other, piece))
     }
+  }
+
+  claim every key: (Text, Text) {
+    key.0 == id or @holdings.row(key) == (old @holdings).row(key)
   }
 
   claim if (old self).is_valid() { @is_valid() }

@@ -1,12 +1,13 @@
 // Every change to a simulation's nodes and arrangement. These functions use no ports, and each runs
 // inside one change to the store, which saves nothing if it fails. Each claims to keep
-// `State.is_valid`, which is rule 4 of NOTES.md.
+// `State.is_valid`, which is rule 4 of NOTES.md, and `counts_are_sound`, which rule 11 rests on.
 import error
 import ./arrangement { Arrangement }
 import ./checkpoints { Checkpoint, Counter, Piece }
 import ./copying
 import ./lattice { BlockCount, Layout }
 import ./placement { Candidate, Plan }
+import ./safety { counts_are_sound }
 import ./setup { PositiveBytes, Setup }
 import ./state { Node, Obstacle, Pause, Simulation, State, replaced }
 
@@ -36,6 +37,7 @@ pub fn check_in(edit state: State, id: Str, name: Str, node: Node, held: Invento
 
   claim if succeeds { respects_pauses(old state, state, id) }
   claim if succeeds and (old state).is_valid() { state.is_valid() }
+  claim if succeeds and counts_are_sound(old state) { counts_are_sound(state) }
   claim if succeeds { state.keeps_saved_work(old state) }
 
   _ = state.simulation(id)
@@ -72,6 +74,7 @@ pub fn report(edit state: State, id: Str, name: Str, boot: Str, held: Inventory)
   claim if succeeds { keeps_order(old state, state, id, name, boot, held.sequence) }
   claim if succeeds { respects_pauses(old state, state, id) }
   claim if succeeds and (old state).is_valid() { state.is_valid() }
+  claim if succeeds and counts_are_sound(old state) { counts_are_sound(state) }
   claim if succeeds { state.keeps_saved_work(old state) }
 
   state.require_boot(id, name, boot)
@@ -87,7 +90,9 @@ fn record_pieces(edit state: State, id: Str, name: Str, held: Inventory) {
   }
 
   claim if succeeds {
-    is_confined(old state, state, id) and state.keeps_saved_work(old state)
+    is_confined(old state, state, id)
+      and state.keeps_saved_work(old state)
+      and state.keeps_copies(old state)
   }
 
   claim if succeeds { could_be_saved(old state, id, held) }
@@ -150,6 +155,7 @@ pub fn dismiss(edit state: State, id: Str, name: Str, boot: Text?) {
   claim if succeeds { forgets_just(old state, state, id, [name]) }
   claim if succeeds { respects_pauses(old state, state, id) }
   claim if succeeds and (old state).is_valid() { state.is_valid() }
+  claim if succeeds and counts_are_sound(old state) { counts_are_sound(state) }
   claim if succeeds { state.keeps_saved_work(old state) }
 
   node = state.node(id, name)
@@ -162,6 +168,7 @@ pub fn drop_out(edit state: State, id: Str, names: [Text]) {
   claim if succeeds { forgets_just(old state, state, id, names) }
   claim if succeeds { respects_pauses(old state, state, id) }
   claim if succeeds and (old state).is_valid() { state.is_valid() }
+  claim if succeeds and counts_are_sound(old state) { counts_are_sound(state) }
   claim if succeeds { state.keeps_saved_work(old state) }
 
   is_broken = names.any(name => state.block_of(id, name) is not none)
@@ -200,6 +207,7 @@ pub fn acknowledge(edit state: State, id: Str, name: Str, boot: Str, number: Int
   claim state.simulations.differs_only_at(old state.simulations, id)
   claim identical(state, State { ..old state, simulations: state.simulations, runs: state.runs })
   claim if succeeds and (old state).is_valid() { state.is_valid() }
+  claim if succeeds and counts_are_sound(old state) { counts_are_sound(state) }
   claim if succeeds { state.keeps_saved_work(old state) }
 
   state.require_boot(id, name, boot)
@@ -217,6 +225,7 @@ pub fn acknowledge(edit state: State, id: Str, name: Str, boot: Str, number: Int
 pub fn rearrange(edit state: State, id: Str, may_start_over: Bool) {
   claim if succeeds { state.pause(id) is none }
   claim if succeeds and (old state).is_valid() { state.is_valid() }
+  claim if succeeds and counts_are_sound(old state) { counts_are_sound(state) }
   claim if succeeds and not may_start_over { state.keeps_saved_work(old state) }
 
   simulation = state.simulation(id)
@@ -239,6 +248,7 @@ pub fn rearrange(edit state: State, id: Str, may_start_over: Bool) {
 
 pub fn remove_simulation(edit state: State, id: Str) {
   claim if succeeds and (old state).is_valid() { state.is_valid() }
+  claim if succeeds and counts_are_sound(old state) { counts_are_sound(state) }
 
   _ = state.simulation(id)
   state.simulations.remove(id)
@@ -251,6 +261,13 @@ pub fn remove_simulation(edit state: State, id: Str) {
   state.catalog.forget(id)
   state.boots.forget(id)
   proof others_stay_valid(old state, state, id)
+  prove every other: Text {
+    every piece: Piece {
+      if other != id and counts_are_sound(old state) { safety.is_count_sound(state, other, piece) }
+    }
+  } by {
+    copying.count_stays_sound(old state, state, other, piece)
+  }
 }
 
 fn not_current() -> error.Error {
@@ -306,6 +323,7 @@ pub fn end_pause(edit state: State, id: Str, number: Int) {
   claim if (old state).pause(id)?.number != number { identical(state, old state) }
   claim if succeeds { state.pause(id)?.number != number }
   claim if succeeds and (old state).is_valid() { state.is_valid() }
+  claim if succeeds and counts_are_sound(old state) { counts_are_sound(state) }
   claim if succeeds { state.keeps_saved_work(old state) }
 
   pause = state.pause(id) else return

@@ -8,6 +8,8 @@ import ./orders { Orders, Source }
 import ./safety
 import ./state { State }
 
+part proofs/copying
+
 // If `copies` is 0, this is just the orders.
 pub data Instructions is Json {
   orders: Flat<Orders>,
@@ -18,6 +20,22 @@ pub data Instructions is Json {
 pub data Fetch { checkpoint: Checkpoint, piece: Block, sources: List<Source> }
 
 pub fn instructions(state: State, id: Str, name: Str) -> Instructions {
+  claim succeeds == (orders.for_node(state, id, name) returns _)
+  claim if succeeds { result.orders.value == orders.for_node(state, id, name) }
+
+  // Nobody is told to discard a checkpoint unless an arrangement is running and a newer one is
+  // safe.
+  claim if succeeds
+      and state.is_valid()
+      and safety.counts_are_sound(state)
+      and result.discard is some(unwanted) {
+    every checkpoint in unwanted { can_be_spared(state, id, checkpoint) }
+  }
+
+  claim if succeeds and state.is_valid() and result.fetch is some(wanted) {
+    every fetch in wanted { fetch.can_be_done(state, id) }
+  }
+
   told = Flat(orders.for_node(state, id, name))
   if state.copies(id) == 0 { return Instructions { orders: told } }
   Instructions {
@@ -28,8 +46,23 @@ pub fn instructions(state: State, id: Str, name: Str) -> Instructions {
 }
 
 fn fetch_list(state: State, id: Str, name: Str) -> List<Fetch> {
+  claim if state.nodes.has((id, name)) { succeeds }
+  claim if succeeds and state.is_valid() {
+    every fetch in result { fetch.can_be_done(state, id) }
+  }
+
   blocks = state.fetches.get((id, name)) else return []
   checkpoint = state.catalog.newest_checkpoint(id) else panic("only a whole checkpoint is fetched")
+  prove every block in 0..volume(checkpoint.shape) {
+    if state.is_valid() { state.catalog.has_block(id, checkpoint, block) }
+  }
+
+  prove every piece: Piece {
+    if state.is_valid() and piece.checkpoint == checkpoint { state.catalog.survives(id, piece) }
+  } by {
+    prove state.catalog.has_block(id, checkpoint, piece.block)
+  }
+
   rack = state.node(id, name).rack
   blocks.map(block => Fetch {
     checkpoint,
@@ -40,45 +73,70 @@ fn fetch_list(state: State, id: Str, name: Str) -> List<Fetch> {
 
 // Oldest first.
 fn discard_list(state: State, id: Str, name: Str) -> List<Checkpoint> {
+  require state.copies(id) > 0
+  claim succeeds == state.simulations.has(id)
+  claim if succeeds and state.is_valid() and safety.counts_are_sound(state) {
+    every checkpoint in result { can_be_spared(state, id, checkpoint) }
+  }
+
   // Until it runs, a restart's checkpoint may yet prove unreadable.
   simulation = state.simulation(id)
   if simulation.arrangement()?.is_running() != true { return [] }
 
-  kept = oldest_kept(state, id, simulation.setup.keep) else return []
+  whole = state.catalog.whole_checkpoints(id)
+  safe = safety.newest_safe(state, id, whole) else return []
+  var times = whole.map(checkpoint => checkpoint.written())
+  times.dedup()
+  oldest_kept = times.get(times.size - simulation.setup.keep) else return []
+
   held = Set.of(state.catalog.pieces_of(id, name).map(piece => piece.checkpoint))
   held.keys()
-    .filter(checkpoint => checkpoint.written() < kept.written())
+    .filter(
+      checkpoint => checkpoint.written() < safe.written() and checkpoint.written() < oldest_kept
+    )
     .sorted_by(checkpoint => checkpoint.key())
-}
-
-// Counts whole checkpoints back from the newest, until it has `keep` of them and one is safe.
-fn oldest_kept(state: State, id: Str, keep: Int) -> Checkpoint? {
-  goal = safety.goal(state, id)
-  var counted = Set<(Int, Int)>(), has_safe = false
-  for tally in state.catalog.survey(id).reversed() {
-    checkpoint = tally.checkpoint
-    if tally.surviving != volume(checkpoint.shape) { continue }
-    counted.add(checkpoint.written())
-    has_safe = has_safe or safety.is_copied(state, id, checkpoint, goal)
-    if has_safe and counted.size >= keep { return checkpoint }
-  }
-
-  none
 }
 
 // Every change to a simulation's nodes or their lists has to call this. `was` is the state before
 // it, and `names` are the nodes that it touched.
 pub fn follow(edit state: State, was: State, id: Str, names: [Text]) {
+  claim identical(state, State { ..old state, copied: state.copied, fetches: state.fetches })
+  claim if safety.counts_are_sound(was) and only_touches(was, old state, id, names) {
+    safety.counts_are_sound(state)
+  }
+
   if state.copies(id) <= 1 { return }  // With 1, a checkpoint is safe as soon as it's whole.
   changed = changed_pieces(was, state, id, names)
+  prove every other: Text {
+    every piece: Piece {
+      if safety.counts_are_sound(was)
+          and only_touches(was, state, id, names)
+          and not (other == id and changed.has(piece)) {
+        safety.is_count_sound(state, other, piece)
+      }
+    }
+  } by {
+    count_stays_sound(was, state, other, piece)
+  }
+
   safety.recount(edit state, id, changed)
   fetches.revise(edit state, was, id, names, changed)
 }
 
 // The pieces that one of these nodes has gained, lost or taken to another rack.
 fn changed_pieces(was: State, now: State, id: Str, names: [Text]) -> Set<Piece> {
+  claim every name in names {
+    every piece: Piece { result.has(piece) or stays_put(was, now, id, name, piece) }
+  }
+
   var changed = Set<Piece>()
-  for name in names {
+  for done, name in names {
+    invariant every earlier in names[..done] {
+      every piece: Piece {
+        changed.has(piece) or stays_put(was, now, id, earlier, piece)
+      }
+    }
+
     before = Set.of(was.catalog.pieces_of(id, name))
     after = Set.of(now.catalog.pieces_of(id, name))
     has_moved = was.rack_of(id, name) != now.rack_of(id, name)

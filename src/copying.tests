@@ -60,9 +60,10 @@ fn Cluster.change(
   }
 }
 
+// Each rack's label begins with the one before, as r10 does with r1.
 fn Cluster.join(edit self, name: Str, rack: Int) {
   @racks[name] = rack
-  node = Node { boot: "first", rack: "r{rack}", address: "{name}:1", memory: 720 }
+  node = Node { boot: "first", rack: "r".repeat(rack + 1), address: "{name}:1", memory: 720 }
   held = Inventory { pieces: @disk(name) }
   @change(_ => true, state => coordinator.check_in(edit state, "s", name, node, held))
 }

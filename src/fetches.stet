@@ -10,6 +10,8 @@ import ./state { State }
 // `was` is the state before a change to the nodes in `names`, which affected the holders of
 // `changed`.
 pub fn revise(edit state: State, was: State, id: Str, names: [Text], changed: Set<Piece>) {
+  claim identical(state, State { ..old state, fetches: state.fetches })
+
   newest = state.catalog.newest_checkpoint(id)
   is_new = newest != was.catalog.newest_checkpoint(id)
   if is_new { _ = state.fetches.remove_range(:under(id)) }

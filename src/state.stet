@@ -8,6 +8,7 @@ import ./boots { BootOrder }
 import ./checkpoints { Catalog, CheckpointKey, Counter, Piece }
 import ./invariants
 import ./lattice { Block, Extents, Layout }
+import ./safety
 import ./setup { Copies, Label, PositiveBytes, Setup }
 
 pub type Obstacle = too_few_nodes | no_checkpoint | gathering
@@ -135,19 +136,40 @@ pub fn State.copies(self, id: Str) -> Copies {
   @simulations.read(id, simulation => simulation.setup.copies) else 0
 }
 
+pub spec fn State.keeps_copies(self, was: State) -> Bool {
+  every id: Text { @copies(id) == was.copies(id) }
+}
+
 pub fn State.rack_of(self, id: Str, name: Str) -> Text? { (try @nodes.get((id, name))).rack }
 
-// The racks that have a checked-in node, or the first `up_to` of them if there are more.
-pub fn State.racks(self, id: Str, up_to: Int) -> List<Text> {
-  var racks = List<Text>(), last = ""
-  while racks.size < up_to {
-    later = @nodes.all_by(it => it.rack).under(id).after((id, last)).limit(1).values()
-    [node] = later else break
-    last = node.rack
-    racks.push(node.rack)
+// The racks that have a checked-in node, or any `up_to` of them if there are more. It finds one,
+// and then looks on each side of it, so it reads just one node in each.
+pub fn State.racks(
+  self,
+  id: Str,
+  up_to: Int,
+  above: Text? = none,
+  below: Text? = none,
+) -> List<Text> {
+  claim terminates
+  claim result.size >= up_to or every name: Text {
+    if @nodes.row((id, name)) is some(node)
+        and not (above is some(low) and node.rack <= low)
+        and not (below is some(high) and node.rack >= high) {
+      result.has(node.rack)
+    }
   }
 
-  racks
+  if up_to <= 0 { return [] }
+  var walk = @nodes.all_by(it => it.rack).under(id)
+  if above is some(low) { walk = walk.after((id, low)) }
+  if below is some(high) { walk = walk.before((id, high)) }
+  [node] = walk.limit(1).values() else return []
+
+  // allow(deep-input): Each call lowers `up_to`, which starts at `copies`.
+  var racks = @racks(id, up_to - 1, above, node.rack)
+  racks.push(node.rack)
+  racks + @racks(id, up_to - racks.size, node.rack, below)
 }
 
 pub fn State.to_fetch(self, id: Str, name: Str) -> List<Block> { @fetches.get((id, name)) else [] }
@@ -216,7 +238,9 @@ pub spec fn State.is_valid(self) -> Bool {
   @catalog.is_valid() and every id: Text { @notes_saved_work(id) and @loads_newest(id) }
 }
 
-pub proof fn new_state_is_valid() { claim State {}.is_valid() }
+pub proof fn new_state_is_valid() {
+  claim State {}.is_valid() and safety.counts_are_sound(State {})
+}
 
 // ## The rules
 
@@ -275,6 +299,7 @@ pub State is saved_state.Stored {
     // This is proved of every route and background task, and never runs.
     if not tx.skips_proof {
       proved require if before.is_valid() { after.is_valid() }
+      proved require if safety.counts_are_sound(before) { safety.counts_are_sound(after) }
     }
   }
 }

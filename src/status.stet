@@ -50,6 +50,13 @@ pub fn summary(id: Str, simulation: Simulation) -> Summary {
 }
 
 pub fn of(state: State, id: Str) -> Status {
+  // A checkpoint that's shown as safe survives losing any `copies` - 1 nodes or racks.
+  claim if succeeds {
+    every shown in result.checkpoints {
+      if shown.safe == true { safety.is_safe(state, id, shown.checkpoint) }
+    }
+  }
+
   simulation = state.simulation(id)
   names = state.nodes.all().under(id).map(row => copy row.key().1)
   Status {
@@ -68,6 +75,9 @@ pub fn of(state: State, id: Str) -> Status {
 }
 
 fn coverage(state: State, id: Str, tally: Tally) -> Coverage {
+  claim result.checkpoint == tally.checkpoint
+  claim if result.safe == true { safety.is_safe(state, id, result.checkpoint) }
+
   least = safety.least_spread(state, id, tally.checkpoint)
   Coverage {
     checkpoint: tally.checkpoint,

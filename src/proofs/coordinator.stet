@@ -14,6 +14,7 @@ spec fn is_confined(was: State, now: State, id: Str) -> Bool {
 spec fn only_arranges(was: State, now: State, id: Str) -> Bool {
   now.simulations.differs_only_at(was.simulations, id)
     and identical(now.catalog, was.catalog)
+    and now.keeps_copies(was)
     and now.has_saved_work(id) == was.has_saved_work(id)
     and now.last_number(id) >= was.last_number(id)
 }

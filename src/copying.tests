@@ -342,3 +342,23 @@ test "in whatever order equal racks fill, nobody fetches more than copies" (
   if server_rack is not none { cluster.drop(["server"]) }
   expect cluster.loads().all(load => load <= copies)
 }
+
+// Only lists change here, so no fetch can be moved to even things out.
+test "when the members of equal racks shed all but their own pieces, nobody fetches more than copies" (
+  copies: SomeCopies,
+  racks: RackCount,
+  size: RackSize,
+  is_copied: Bool,
+  order: [u8; 24],
+) {
+  set_time_limit(120s)
+  var cluster = Cluster(copies)
+  members = List.filled_by(racks * size, n => n).sorted_by(n => order[n])
+  for n in members { cluster.join("{n}", n / size) }
+  pieces = all_of(slabs(10, members.size))
+  cluster.gain("0", pieces)
+  if is_copied { cluster.play(:all_fetch) }
+  for n in members { cluster.gain("{n}", [pieces[n]]) }
+  for n in members { cluster.list("{n}", Set.of([pieces[n]])) }
+  expect cluster.loads().all(load => load <= copies)
+}

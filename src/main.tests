@@ -1287,7 +1287,7 @@ test "one simulation's nodes can't tell what another's have done" {
 
 test "a key is shown once, and its hash never is" {
   with_server(() => {
-    made = operator().post("/simulations", setup_json(1))
+    made = operator().post("/simulations", setup_json(1).replace("}", each("}", `,"copies":2}`)))
     key = made.text_at("node_key")
     hash = codec.hex(sha256.sha256(key))
     job = job_of(made)
@@ -1300,6 +1300,8 @@ test "a key is shown once, and its hash never is" {
       job.heartbeat("a1", boot: "old"),
       job.orders("a2"),
       job.arrange(),
+      job.check_in("b1", listed: [saved(0, 10, [0, 1])]),
+      job.heartbeat("a1"),
       job.client.get(job.path),
       operator().get(job.path),
       operator().get("/simulations"),

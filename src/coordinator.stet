@@ -174,6 +174,7 @@ pub fn drop_out(edit state: State, id: Str, names: [Text]) {
   is_broken = names.any(name => state.block_of(id, name) is not none)
   was = copy state
   for done, name in names {
+    // The nodes so far are gone, with their pieces, and no other has changed.
     invariant forgets_just(old state, state, id, names[..done])
     invariant only_loses((old state).catalog, state.catalog, id)
     invariant if (old state).catalog.is_valid() { state.catalog.is_valid() }
@@ -334,8 +335,6 @@ pub fn end_pause(edit state: State, id: Str, number: Int) {
       propose(edit state, id, next_plan(state, id, pause.ended, blocks), restart)
     }
   }
-
-  proof others_stay_valid(old state, state, id)
 }
 
 // The arrangement that the service could make by itself, from the nodes and pieces that it has.

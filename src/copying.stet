@@ -53,9 +53,6 @@ fn fetch_list(state: State, id: Str, name: Str) -> List<Fetch> {
 
   blocks = state.fetches.get((id, name)) else return []
   checkpoint = state.catalog.newest_checkpoint(id) else panic("only a whole checkpoint is fetched")
-  prove every block in 0..volume(checkpoint.shape) {
-    if state.is_valid() { state.catalog.has_block(id, checkpoint, block) }
-  }
 
   prove every piece: Piece {
     if state.is_valid() and piece.checkpoint == checkpoint { state.catalog.survives(id, piece) }

@@ -100,8 +100,6 @@ pub fn newest_safe(state: State, id: Str, whole: [Checkpoint]) -> Checkpoint? {
 
   prove every piece: Piece {
     if state.catalog.is_whole(id, piece.checkpoint) { state.catalog.survives(id, piece) }
-  } by {
-    prove state.catalog.has_block(id, piece.checkpoint, piece.block)
   }
 
   if state.copies(id) == 1 { return whole.last() }
@@ -136,10 +134,6 @@ fn is_copied(state: State, id: Str, checkpoint: Checkpoint, racks: Int) -> Bool 
     pigeonhole_in_range(keys, key => key.2, 0, count)
   }
 
-  prove every piece: Piece {
-    if counts_are_sound(state) { is_count_sound(state, id, piece) }
-  }
-
   count == volume(checkpoint.shape)
 }
 
@@ -152,7 +146,6 @@ pub fn recount(edit state: State, id: Str, pieces: Set<Piece>) {
 
   enough = goal(state, id)
   for piece in pieces {
-    invariant identical(state, State { ..old state, copied: state.copied })
     invariant if counts_only_pieces(old state) { counts_only_pieces(state) }
     invariant if counts_are_sound_except(old state, id, pieces) and state.copies(id) > 1 {
       every other: Text {

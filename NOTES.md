@@ -33,7 +33,7 @@
 - A new fetch goes to the node with the fewest to fetch, of those that would bring its piece nearer
   to safe. What a node already holds isn't counted as work.
 - A node that's new, or in a new rack, takes over fetches from those that have more than `copies`. If
-  a check-in or a drop leaves the racks equal in size, with a node for each piece, and someone still
+  its arrival, or a drop, leaves the racks equal in size, with a node for each piece, and someone still
   has more than `copies`, all fetches are given out afresh. No other fetch moves while it's still
   useful, even if its node comes back with a new boot.
 - If no checkpoint survives and there was saved work, everyone waits until a holder comes back or an

@@ -1,7 +1,8 @@
 # Lattice Node Neighbor Maps
 An HTTP service that gives compute nodes their block of a four-dimensional grid that wraps around,
 and their eight neighbors. When a member drops out, it substitutes a spare or chooses a smaller
-arrangement, and lists the saved pieces that each node has to load.
+arrangement, and lists the saved pieces that each node has to load. It can also tell nodes which pieces
+to copy, and which checkpoints to discard.
 
 ## Running it
 Build it with `stet build`, and start it with a token for each operator:
@@ -29,9 +30,9 @@ simulation's node key, as a bearer token. Lists of four numbers go x, y, z, t.
 
 | Route | Who | Body | Reply |
 |-|-|-|-|
-| `POST /simulations` | operator | `name`, `grid`, `bytes_per_point`, `nodes`, and optionally `min_nodes` (1), `timeout_seconds` (30) and `gather_seconds` (0) | `id` and `node_key`, which is shown only once |
+| `POST /simulations` | operator | `name`, `grid`, `bytes_per_point`, `nodes`, and optionally `min_nodes` (1), `timeout_seconds` (30), `gather_seconds` (0), `copies` (0) and `keep` (2) | `id` and `node_key`, which is shown only once |
 | `GET /simulations?from=` | operator | | A page of `simulations`, and the `next` cursor |
-| `GET /simulations/ID` | either | | The status, the whole map, the spares and the checkpoints |
+| `GET /simulations/ID` | either | | The status, the whole map, the spares, the checkpoints and who is `fetching` |
 | `POST /simulations/ID/arrange` | operator | `{}`, or `may_start_over` | The number of a fresh `arrangement` of the nodes that are here, or 409 if there can't be one |
 | `DELETE /simulations/ID` | operator | | 204 |
 | `PUT …/ID/nodes/NAME` | node | `boot`, `rack`, `address`, `memory` in bytes, and optionally `checkpoints` and `sequence` | Checks in, and returns its orders |
@@ -77,9 +78,33 @@ each time that its list changes. One that's below the highest accepted from that
 which needs no action, since a newer list is in. It changes nothing, but counts as a heartbeat. An equal
 one is accepted, so a retry is safe. A message without one always replaces the list, even if it's late.
 
-**A piece is lost with its last holder,** so nodes should keep copies of each
-other's, or a file server should check in, with a `memory` of 1, and list them all. To continue an
-earlier job, check in a holder of its pieces first, or the run may start from the beginning.
+**A piece is lost with its last holder,** so set `copies`, or have a file server check in, with a
+`memory` of 1, and list them all. To continue an earlier job, check in a holder of its pieces first, or
+the run may start from the beginning. In the status, each checkpoint has `holders` and `racks`: the
+fewest nodes, and the fewest racks, that hold any one of its pieces. Both are 0 unless it's whole.
+
+### Copying and discarding
+With `copies` from 1 to 3, a piece is *safe* when that many checked-in nodes list it, in that many racks,
+or in every rack that has a checked-in node, if that's fewer. A checkpoint is safe when all of its pieces
+are. The status then shows `safe` for each, and `fetching`, the sorted names of the nodes that have
+something to fetch. All orders, even `wait` and `spare`, have two more lists, whatever the node's memory:
+
+| List | Each entry | The node should |
+|-|-|-|
+| `fetch` | A `checkpoint`, a `piece` and its `sources`, as in `load`. They go by piece number | Copy the piece, and then list it |
+| `discard` | A checkpoint, in the form of `restart`. The oldest is first | Take it off its list, and then delete its pieces |
+
+Only the checkpoint that a restart would use now is copied, and each piece goes to the fewest further
+nodes that would make it safe. With fewer than `copies` nodes, it goes to all that lack it. Where racks
+are equal in size and each member holds just its own piece, nobody fetches more than `copies`. Lost
+copies are replaced at once, even while loading, waiting or pausing, and nobody's `run` waits for one.
+A fetch stays with its node until it's listed, even if the service restarts. It may move or lapse only
+when a node checks in or is dropped, the checkpoint to copy changes, or that piece's holders change
+other than as told.
+
+A node is told to discard a checkpoint, whole or not, once there are `keep` (1 to 8) newer whole ones,
+of which at least one is safe. Two shapes of one arrangement and step count as one. The list is empty
+unless an arrangement is running. Surplus copies of a checkpoint that's kept stay.
 
 ### Waiting for stragglers
 With `gather_seconds` at 0, the service arranges at once. So after an outage, the first node back may
@@ -103,6 +128,16 @@ cores, a substitution or a new shape takes about 0.1 s, and replacing every piec
 makes an arrangement, which takes 60 to 80 s in all, and those that wait past the timeout are dropped,
 with their pieces, until their turn comes.
 
+With `copies` at 3 and 4,096 members, the list that makes a checkpoint whole takes about 0.1 s. A
+heartbeat from each member, one after another, takes 1 to 2 s in all, and a list from each 3 to 6 s.
+Replacing a lost copy reads every node, which takes about 5 ms at 8,192, and replacing every piece at
+once takes about 3 s.
+
+- **Fetching has no deadline.** A node that sends heartbeats but never fetches keeps its checkpoint from
+  becoming safe, and so may keep older ones from being discarded. Look for it in `fetching`.
+- **Disk space isn't considered.** The only node in its rack may be told to fetch every piece.
+- **Fetches don't allow for the limit on copies.** A list that would pass it gets 409 `too_many_pieces`.
+  At 4,096 members and 3 copies, ten checkpoints fit.
 - **Loading has no deadline.** A member that sends heartbeats but never acknowledges holds everyone
   up, until someone removes it.
 - **A dead process's first-ever check-in can pass for news.** If it arrives after its successor's, it
@@ -148,16 +183,25 @@ The numbers are those of the rules in NOTES.md.
 9. During a pause, every node's order is `wait`, with the reason `gathering`. No check-in, list or drop
    ends a pause or begins it again. With `gather_seconds` above 0, none of those makes an arrangement,
    and with 0, none begins a pause. An `arrange` that's accepted leaves no pause in progress.
+10. Each fetch is for a piece of a whole checkpoint, and no whole one is newer. It has at least one
+    source, and each is a checked-in node that holds it. That there are enough fetches is checked below.
+11. A node is only told to discard a checkpoint while an arrangement is running, and a newer checkpoint
+    is whole and would survive the losses in 12. This rests on saved counts of copies, and no route or
+    background task can leave one of those too high.
+12. If the status shows a checkpoint as safe, each of its pieces still has a holder after losing any
+    `copies` − 1 nodes, or that many racks, unless those are all the racks that there are.
 
 Also, a node's orders, a refusal to give them and a simulation's summary don't depend on any key's hash.
+For the lists `fetch` and `discard`, that's only tested.
 
 **Where the proofs stop.** They're about calls that don't panic, and take the store's word for what
 its tables do. They end before the JSON: reading a request, and sending the orders to the node that
 asked, are only tested. They take the messages that are accepted as true, even late ones that have no
 `boot` or `sequence` to give them away.
-Those of 4, and that a piece has a source, hold for data that this program wrote from an empty
+Those of 4, 10 and 11, and that a piece has a source, hold for data that this program wrote from an empty
 folder, since nothing recounts it at startup. A service that always said `wait`, or refused every
-check-in, would satisfy them, so that it makes an arrangement whenever it can is only tested.
+check-in, would satisfy them, so that it makes an arrangement whenever it can is only tested. So is
+that it ever shows a checkpoint as safe, or has one discarded.
 
 **Checked on every change,** which isn't saved if it fails:
 - An arrangement cuts its simulation's own grid, and each block has its own checked-in node, with
@@ -171,6 +215,8 @@ check-in, would satisfy them, so that it makes an arrangement whenever it can is
 - A process's highest `sequence` never falls, and is kept until the process is dropped or replaced.
 - Saved work is noted when it's reported. Only an operator's request gives it up, by starting over
   when no checkpoint is whole, or by removing the simulation.
+- With at least `copies` nodes checked in, each piece of the newest whole checkpoint would be safe if its
+  saved fetches were listed. This looks at the pieces that the change could have affected.
 
 **Only tested:**
 - When an arrangement is made, kept or ended. Generated histories check this, and rules 1 to 6 point
@@ -179,7 +225,11 @@ check-in, would satisfy them, so that it makes an arrangement whenever it can is
   nobody saved, and pauses.
 - When a pause begins, how long it lasts, and that members keep their blocks through it.
 - That good lists and `DELETE`s are accepted, and which error a bad one gets.
-- That data from before shapes were recorded still opens. test/old_data is such a folder.
+- That nodes are told all of their fetches and discards, in order, that `keep` checkpoints are kept, that
+  fetches are as few as possible and stay with their nodes, and that `holders` and `racks` are exact.
+  Generated histories check these against a plain model, and others check how the work is shared.
+- That data from before shapes were recorded, or before `copies`, still opens. test/old_data and
+  test/data_before_copies are such folders.
 - That a process which has checked in before can't take its name from a later one.
 - The choice of shape, racks and spares, which is a heuristic and may miss the best, and the order
   of a piece's sources.

@@ -1,10 +1,11 @@
 # Notes
 
 ## Open questions about the spec
-- **Should a fetch be held back when listing it would pass the limit of 131,072 copies?** The ticket
-  makes no exception, so it isn't, and that list gets 409 `too_many_pieces`. At 4,096 members and 3
-  copies, ten checkpoints fit. If about that many go by with none becoming safe, nothing may be
-  discarded either, and the nodes have to make room by themselves.
+- **Should `max_checkpoints` have a node discard a checkpoint when no newer one is safe?** Read alone,
+  its ticket says so, but rule 11 forbids it and the ticket doesn't lift that. So rule 11 wins, and the
+  node stays over its limit until a newer one is safe. Otherwise members with a limit of 1 would each
+  delete step 10 on saving their piece of step 20, and one failure would then lose all saved work. The
+  cost is that a small disk can fill while nothing becomes safe, as with fewer than `copies` nodes.
 
 ## Rules that must always hold
 1. Every grid point belongs to exactly one node, and all blocks are the same size.
@@ -23,6 +24,9 @@
 11. Nobody is told to discard a checkpoint unless a newer one is safe.
 12. A checkpoint that's shown as safe survives losing any `copies` − 1 nodes, or that many racks if at
     least `copies` are present.
+13. A node's limit never has it discard one of its newest `max_checkpoints` checkpoints.
+14. Given the same lists, a node with no limit is told to discard just what `keep` calls for, whatever
+    limits the others have.
 
 ## Other rules
 - The newest checkpoint is the one written last: the later arrangement, and then the later step. So
@@ -36,6 +40,7 @@
   its arrival, or a drop, leaves the racks equal in size, with a node for each piece, and someone still
   has more than `copies`, all fetches are given out afresh. No other fetch moves while it's still
   useful, even if its node comes back with a new boot.
+- A fetch isn't held back for the limit of 131,072 copies, even if listing it would pass that.
 - If no checkpoint survives and there was saved work, everyone waits until a holder comes back or an
   operator agrees to start over. If there never was any, it starts from the beginning.
 - After a restore from a backup, a checkpoint from an arrangement that ran after the backup is
@@ -61,7 +66,8 @@
   `too_few_nodes` at once, so that the first to return gets a full pause.
 - While a simulation waits or pauses, its status has no arrangement, and lists every node as a spare.
 - A member that checks in with a different boot, rack, address or memory has restarted, and
-  everyone has to load again. With the same details, only its list of pieces is replaced.
+  everyone has to load again. With the same details, only its list of pieces and its `max_checkpoints`
+  are replaced.
 - A check-in gets 409 `replaced` while its name is held by a process whose first check-in came after
   its own. A simulation remembers the order of its latest 32,768 boots.
 - A `DELETE` with an empty `boot` gets 400.

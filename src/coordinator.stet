@@ -55,7 +55,8 @@ pub fn check_in(edit state: State, id: Str, name: Str, node: Node, held: Invento
   state.boots.record(id, name, node.boot)
 
   // A member that comes back as a different process has lost its block's contents.
-  is_broken = state.block_of(id, name) is not none and state.nodes.get((id, name)) != node
+  is_broken = state.block_of(id, name) is not none
+    and state.nodes.get((id, name))?.is_same_process(node) != true
   state.nodes.put((id, name), node)
   record_pieces(edit state, id, name, held)
   copying.follow(edit state, was, id, [name])

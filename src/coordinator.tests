@@ -24,7 +24,7 @@ fn Grid.points(self) -> List<Point> {
 
 type Who = Int where 0 <= it < 8
 
-type Detail = rack | address | memory
+type Detail = rack | address | memory | limit
 
 // Which pieces of an earlier job's checkpoint a node has.
 type Share = even | odd | whole
@@ -124,7 +124,9 @@ fn World.drop(edit self, edit state: State, names: [Text]) {
 }
 
 fn World.check_in(edit self, edit state: State, name: Str, node: Node) {
-  has_restarted = @details.get(name) != node
+  has_restarted = not (@details.get(name) is some(was)
+    and (was.boot, was.rack, was.address, was.memory)
+      == (node.boot, node.rack, node.address, node.memory))
   @details[name] = node
   @memories[name] = node.memory
   expect attempt(edit state, s => check_in(edit s, "s", name, node, Inventory {
@@ -228,6 +230,7 @@ fn World.play(edit self, edit state: State, step: Step) {
         some(:rack) => node.rack = "new rack {@clock}"
         some(:address) => node.address = "{who}:{@clock}"
         some(:memory) => node.memory = if node.memory == 6 { 12 } else { 6 }
+        some(:limit) => node.max_checkpoints = if node.max_checkpoints is none { 1 } else { none }
         none => {}
       }
 

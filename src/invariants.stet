@@ -3,7 +3,7 @@
 import ./checkpoints { Checkpoint, Piece }
 import ./lattice { Block }
 import ./safety { Spread }
-import ./state { State }
+import ./state { Node, State }
 
 pub fn setups_are_fixed(before: State, after: State) -> Bool {
   after.simulations.all_changes(before.simulations, (_, was, now) => {
@@ -17,7 +17,10 @@ fn keeps_arrangement(before: State, after: State, id: Str) -> Bool {
   after.arrangement(id)?.number == was.number
 }
 
-// While an arrangement stands, so do its shape, its checkpoint, its members and their details.
+fn fixed_details(node: Node) -> Node { Node { ..node, max_checkpoints: none } }
+
+// While an arrangement stands, so do its shape, its checkpoint, its members and their details,
+// apart from `max_checkpoints`.
 pub fn arrangements_are_fixed(before: State, after: State) -> Bool {
   same_plan = after.simulations.all_changes(before.simulations, (_, was, now) => {
     earlier = was?.arrangement() else return true
@@ -31,7 +34,9 @@ pub fn arrangements_are_fixed(before: State, after: State) -> Bool {
   })
 
   same_members = after.nodes.all_changes(before.nodes, ((id, name), was, now) => {
-    was == now or before.block_of(id, name) is none or not keeps_arrangement(before, after, id)
+    was.map(fixed_details) == now.map(fixed_details)
+      or before.block_of(id, name) is none
+      or not keeps_arrangement(before, after, id)
   })
 
   same_plan and same_seats and same_members

@@ -1368,13 +1368,25 @@ fn step_json(step: Int, arrangement: Int = 1) -> Text {
     .finish()
 }
 
-fn Job.join(self, name: Str, rack: Str, memory: Int = 2048, listed: [Text] = []) {
-  body = json.object()
+fn join_body(name: Str, rack: Str, memory: Int = 2048, listed: [Text] = []) -> json.Writer {
+  json.object()
     .put("boot", "first")
     .put("rack", rack)
     .put("address", "{name}:1")
     .put("memory", memory)
     .raw_list("checkpoints", listed)
+}
+
+fn Job.join(
+  self,
+  name: Str,
+  rack: Str,
+  memory: Int = 2048,
+  listed: [Text] = [],
+  limit: Int? = none,
+) {
+  var body = join_body(name, rack, memory, listed)
+  if limit is some(most) { body = body.put("max_checkpoints", most) }
   expect @client.put("{@path}/nodes/{name}", body.finish()).status() == 200
 }
 
@@ -1636,5 +1648,69 @@ test "removing a simulation removes its fetches and counts, and no other's" {
     expect operator().delete(job.path).status() == 204
     expect stored_rows("fetches").size == 1 and stored_rows("copied").size == 1
     expect other.fetches("b") == ["10/0 from a"]
+  })
+}
+
+// ## A node's limit on checkpoints
+
+// Like `copying_pair`, but `keep` is 3, and node a has a limit.
+fn limited_pair(limit: Int = 2, copies: Int = 2) -> Job {
+  job = create_from(copying_setup(copies, keep: 3).finish())
+  job.join("a", "r1", limit: limit)
+  job.join("b", "r2")
+  job.run_with(["a", "b"], 1)
+  job
+}
+
+fn whole_steps(steps: [Int]) -> List<Text> { steps.map(step => saved(1, step, [0, 1])) }
+
+// Node a checks in again, with the same details. `limit` is JSON.
+fn Job.set_limit(self, limit: Str?, listed: [Text] = []) -> Reply {
+  var body = join_body("a", "r1", listed: listed)
+  if limit is some(value) { body = body.raw("max_checkpoints", value) }
+  @client.put("{@path}/nodes/a", body.finish())
+}
+
+fn runs_first_arrangement(orders: Reply) -> Bool {
+  orders.text_at("order") == "run" and orders.int_at("arrangement") == 1
+}
+
+test "a member that changes only its limit hasn't restarted" {
+  with_server(() => {
+    job = limited_pair()
+    for limit in ["1", "1024"] { expect runs_first_arrangement(job.set_limit(limit)) }
+    expect runs_first_arrangement(job.set_limit(none)) and runs_first_arrangement(job.orders("b"))
+    job.join("a", "r1", memory: 4096, limit: 1)
+    expect job.orders("b").int_at("arrangement") == 2
+  })
+}
+
+test "a limit is a whole number from 1 to 1,024" {
+  with_server(() => {
+    job = limited_pair()
+    for limit in ["0", "1025", "1.5", `"2"`] { expect job.set_limit(limit).status() == 400 }
+  })
+}
+
+test "with copies at 0, a limit is accepted and has no effect" {
+  with_server(() => {
+    job = limited_pair(copies: 0)
+    job.list(["b", "a"], whole_steps([10, 20, 30]))
+    orders = job.orders("a")
+    expect runs_first_arrangement(orders)
+    expect not orders.contains("fetch") and not orders.contains("discard")
+  })
+}
+
+// The program wrote this folder before it had `max_checkpoints`. It has a `copying_pair` whose
+// `keep` is 3, and each node lists all of steps 10, 20, 30 and 40.
+const data_before_limits: [(Str, [u8])] = embed "../test/data_before_limits/"
+
+test "data from before limits goes on running, and no node has one" {
+  with_data(data_before_limits, () => {
+    job = job_with("06648c73d5c3608f8ce7044cb51c7fc7", "cea4228b071e5a9c7c6f9842726b43ba")
+    for name in ["a", "b"] {
+      expect runs_first_arrangement(job.heartbeat(name)) and job.discards(name) == [10]
+    }
   })
 }

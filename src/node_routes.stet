@@ -9,7 +9,7 @@ import ./copying { Instructions }
 import ./heartbeats { Boot, Heard }
 import ./lattice { Block, Extents }
 import ./setup { Label, PositiveBytes }
-import ./state { database, Node }
+import ./state { CheckpointLimit, database, Node }
 
 // The writes that reply with orders don't store them for an idempotency key, since they could be
 // out of date when they're repeated. Each can safely be sent twice in a row. They note that their
@@ -75,6 +75,7 @@ data CheckIn is Json {
   rack: Label,
   address: Label,
   memory: PositiveBytes,
+  max_checkpoints: CheckpointLimit?,
   checkpoints: List<Saved> = [],
   sequence: Counter?,
 }
@@ -87,7 +88,14 @@ fn check_in(
   body: CheckIn,
 ) -> Instructions {
   Heard.record(Boot { id, name, boot: body.boot })
-  node = Node { boot: body.boot, rack: body.rack, address: body.address, memory: body.memory }
+  node = Node {
+    boot: body.boot,
+    rack: body.rack,
+    address: body.address,
+    memory: body.memory,
+    max_checkpoints: body.max_checkpoints,
+  }
+
   held = inventory(body.checkpoints, body.sequence)
   database.change(caller.by, (state, _) => coordinator.check_in(edit state, id, name, node, held))
   answer(request, id, name, body.boot)

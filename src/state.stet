@@ -40,8 +40,21 @@ pub fn Simulation.pause(self) -> Pause? {
   if @phase is :waiting(:gathering) { @last_pause } else { none }
 }
 
+pub type CheckpointLimit = Int where 1 <= it <= 1024
+
 // A node that's checked in. `boot` tells one run of its process from the next.
-pub data Node { boot: Label, rack: Label, address: Label, memory: PositiveBytes }
+pub data Node {
+  boot: Label,
+  rack: Label,
+  address: Label,
+  memory: PositiveBytes,
+  max_checkpoints: CheckpointLimit? = none,
+}
+
+// A process can change its limit as it runs. Any other difference means that it has restarted.
+pub fn Node.is_same_process(self, other: Node) -> Bool {
+  self == Node { ..other, max_checkpoints: @max_checkpoints }
+}
 
 // Every key begins with a simulation's id.
 pub type State {

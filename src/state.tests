@@ -66,6 +66,19 @@ test "an arrangement can be replaced, but not amended" {
   expect not is_allowed(state => state.nodes.put(("s", "a"), Node { ..node, boot: "second" }))
 }
 
+test "within an arrangement, a member can change its limit and nothing else" {
+  limited = Node { ..node, max_checkpoints: 1 }
+  expect is_allowed(state => state.nodes.put(("s", "a"), limited))
+  for changed in [
+    Node { ..limited, boot: "second" },
+    Node { ..limited, rack: "b" },
+    Node { ..limited, address: "host:7001" },
+    Node { ..limited, memory: 9 },
+  ] {
+    expect not is_allowed(state => state.nodes.put(("s", "a"), changed))
+  }
+}
+
 test "each block goes to a checked-in node that can hold it" {
   expect not is_allowed(state => propose(edit state, 2, ["a"]))
   expect not is_allowed(state => propose(edit state, 2, ["a", "b", "c"]))

@@ -1,0 +1,2 @@
+
+4293807446 6089 11 2 3075

@@ -1,0 +1,1 @@
+„“ım[*Y\˜Î!ß-#EŸ7oÊÈ£ÂÃ'k×M×!

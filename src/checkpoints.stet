@@ -211,6 +211,11 @@ pub fn Catalog.pieces_of(self, id: Str, name: Str) -> List<Piece> {
   @holdings.get((id, name))?.pieces else []
 }
 
+// The checkpoints of which this node holds a piece.
+pub fn Catalog.checkpoints_of(self, id: Str, name: Str) -> List<Checkpoint> {
+  Set.of(@pieces_of(id, name).map(piece => piece.checkpoint)).keys()
+}
+
 // The checkpoints of which some node holds a piece. This reads every holding, and no tally.
 pub fn Catalog.held_checkpoints(self, id: Str) -> List<Checkpoint> {
   var found = Set<Checkpoint>()

@@ -82,16 +82,31 @@ fn discard_list(state: State, id: Str, name: Str) -> List<Checkpoint> {
 
   whole = state.catalog.whole_checkpoints(id)
   safe = safety.newest_safe(state, id, whole) else return []
-  var times = whole.map(checkpoint => checkpoint.written())
-  times.dedup()
-  oldest_kept = times.get(times.size - simulation.setup.keep) else return []
+  oldest_kept = nth_newest(whole, simulation.setup.keep)
+  limit = state.nodes.get((id, name))?.max_checkpoints
+  if oldest_kept is none and limit is none { return [] }  // A file server's list is slow to read.
 
-  held = Set.of(state.catalog.pieces_of(id, name).map(piece => piece.checkpoint))
-  held.keys()
-    .filter(
-      checkpoint => checkpoint.written() < safe.written() and checkpoint.written() < oldest_kept
-    )
+  held = state.catalog.checkpoints_of(id, name)
+  oldest_with_room = if limit is some(most) { nth_newest(held, most) } else { none }
+
+  // Even a node that's over its limit waits for a newer checkpoint to be safe.
+  held
+    .filter(checkpoint => {
+      is_before(checkpoint, safe.written())
+        and (is_before(checkpoint, oldest_kept) or is_before(checkpoint, oldest_with_room))
+    })
     .sorted_by(checkpoint => checkpoint.key())
+}
+
+// When the nth newest of these was written, if there are that many. Two shapes of one step count as
+// one.
+fn nth_newest(checkpoints: [Checkpoint], n: Int) -> (Int, Int)? {
+  times = Set.of(checkpoints.map(checkpoint => checkpoint.written())).keys().sorted()
+  times.get(times.size - n)
+}
+
+fn is_before(checkpoint: Checkpoint, cutoff: (Int, Int)?) -> Bool {
+  cutoff is some(written) and checkpoint.written() < written
 }
 
 // Every change to a simulation's nodes or their lists has to call this. `was` is the state before

@@ -1688,7 +1688,9 @@ test "a member that changes only its limit hasn't restarted" {
 test "a limit is a whole number from 1 to 1,024" {
   with_server(() => {
     job = limited_pair()
+    job.list(["b", "a"], whole_steps([10, 20, 30]))
     for limit in ["0", "1025", "1.5", `"2"`] { expect job.set_limit(limit).status() == 400 }
+    expect job.discards("a") == [10]
   })
 }
 
@@ -1712,5 +1714,145 @@ test "data from before limits goes on running, and no node has one" {
     for name in ["a", "b"] {
       expect runs_first_arrangement(job.heartbeat(name)) and job.discards(name) == [10]
     }
+  })
+}
+
+test "a node over its limit discards its oldest checkpoint, and the others keep theirs" {
+  with_server(() => {
+    job = limited_pair()
+    job.list(["b", "a"], whole_steps([10, 20]))
+    expect job.discards("a").is_empty() and job.discards("b").is_empty()
+    job.list(["b"], whole_steps([10, 20, 30]))
+    told = job.report("a", whole_steps([10, 20, 30]))
+    expect told.text_at("order") == "run" and told.json_at("discard") == "[{step_json(10)}]"
+    expect job.discards("b").is_empty()
+
+    job.list(["a"], whole_steps([20, 30]))
+    expect job.discards("a").is_empty() and job.fetches("a").is_empty()
+    expect operator().get(job.path).json_at("checkpoints.2")
+      == `{"checkpoint":` + step_json(10) + `,"surviving":2,"holders":1,"racks":1,"safe":false}`
+  })
+}
+
+test "a limit adds to what keep discards, and takes nothing from it" {
+  with_server(() => {
+    (small, large) = (limited_pair(1), limited_pair(8))
+    for job in [small, large] {
+      job.list(["b", "a"], whole_steps([10, 20, 30, 40]))
+      expect job.discards("b") == [10]
+    }
+
+    expect small.discards("a") == [10, 20, 30] and large.discards("a") == [10]
+  })
+}
+
+test "toward a limit, one piece counts, two shapes count as one, and no pieces don't count" {
+  with_server(() => {
+    limit = each(2, 3)
+    job = limited_pair(limit)
+    five = saved(0, 5, [0])
+    var listed = whole_steps([20, 30]) + [cut_along_x(five), five]
+    if each(false, true) { listed.push(saved(1, 40, [])) }
+    job.list(["b"], whole_steps([20, 30]))
+    expect job.report("a", listed).json_at("discard")
+      == if limit == 2 { "[{step_json(5, 0)},{cut_along_x(step_json(5, 0))}]" } else { "[]" }
+  })
+}
+
+fn cut_along_x(halves: Str) -> Text { halves.replace("[1,1,1,2]", "[2,1,1,1]") }
+
+test "each check-in sets the limit afresh, and it outlasts lists, heartbeats and a crash" {
+  with_server(() => {
+    job = limited_pair()
+    listed = whole_steps([10, 20, 30])
+    job.list(["b", "a"], listed)
+    lowered = job.set_limit("1", listed)
+    expect runs_first_arrangement(lowered)
+    expect lowered.json_at("discard") == "[{step_json(10)},{step_json(20)}]"
+    job.list(["a"], listed)
+    expect job.heartbeat("a").status() == 200 and job.discards("a") == [10, 20]
+    kill()
+    start([])
+    expect job.discards("a") == [10, 20]
+    removed = job.set_limit(none, listed)
+    expect runs_first_arrangement(removed) and removed.json_at("discard") == "[]"
+  })
+}
+
+test "a check-in that's refused leaves the limit alone" {
+  with_server(() => {
+    job = limited_pair()
+    for name in ["b", "a"] { _ = job.report(name, whole_steps([10, 20, 30]), sequence: 5) }
+    late = join_body("a", "r1").put("max_checkpoints", 1).put("sequence", 4)
+    expect refusal(job.client.put("{job.path}/nodes/a", late.finish())) == "409 stale"
+    expect refusal(job.set_limit(none, [saved(2, 10, [0])])) == "400 bad_checkpoint"
+    expect job.discards("a") == [10]
+  })
+}
+
+test "a spare has a limit too, and no limit applies until the restart runs" {
+  with_server(() => {
+    job = limited_pair()
+    job.join("c", "r2", limit: 1)
+    job.list(["b", "a", "c"], whole_steps([10, 20, 30]))
+    expect job.orders("c").text_at("order") == "spare" and job.discards("c") == [10, 20]
+    job.drop("b")
+    for name in ["a", "c"] {
+      expect job.discards("a").is_empty() and job.discards("c").is_empty()
+      expect job.ack(name, 2).int_at("restart.step") == 30
+    }
+
+    expect job.discards("a") == [10] and job.discards("c") == [10, 20]
+  })
+}
+
+test "nodes stay over their limits until a newer checkpoint is safe, so one failure loses no work" {
+  with_server(() => {
+    job = limited_pair(1)
+    job.join("b", "r2", limit: 1)
+    ten = saved(1, 10, [0, 1])
+    job.list(["b", "a"], [ten])
+
+    // Step 20 is begun, then whole, and then half copied.
+    for (name, twenty) in [
+      ("a", saved(1, 20, [0])),
+      ("b", saved(1, 20, [1])),
+      ("a", saved(1, 20, [0, 1])),
+    ] {
+      job.list([name], [ten, twenty])
+      expect job.discards("a").is_empty() and job.discards("b").is_empty()
+    }
+
+    if each(true, false) {
+      job.drop("a")
+      expect job.orders("b").int_at("restart.step") == 10
+    } else {
+      job.list(["b"], whole_steps([10, 20]))
+      expect job.discards("a") == [10] and job.discards("b") == [10]
+    }
+  })
+}
+
+test "a node at its limit still fetches, and isn't told to discard what it has just fetched" {
+  with_server(() => {
+    job = limited_pair(1)
+    thirty = saved(1, 30, [0])
+    job.list(["b"], whole_steps([10, 20]))
+    job.list(["a"], whole_steps([10]) + [thirty])
+    expect job.fetches("a") == ["20/0 from b", "20/1 from b"] and job.discards("a").is_empty()
+    job.list(["a"], whole_steps([10, 20]) + [thirty])
+    expect job.fetches("a").is_empty() and job.discards("a") == [10]
+  })
+}
+
+test "when a new limit races the list that makes a checkpoint safe, both count" {
+  with_server(() => {
+    job = limited_pair()
+    listed = whole_steps([10, 20, 30])
+    _ = simulate(only: [], () => {
+      tasks.all(() => job.set_limit("1", listed), () => job.report("b", listed))
+    })
+
+    expect runs_first_arrangement(job.orders("b")) and job.discards("a") == [10, 20]
   })
 }

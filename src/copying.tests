@@ -4,7 +4,7 @@ import error
 import server/saved_state
 import ./coordinator { Inventory }
 import ./setup { Keep, Setup }
-import ./state { Node, Simulation }
+import ./state { CheckpointLimit, Node, Simulation }
 import ./status
 
 type SomeCopies = Int where 1 <= it <= 3
@@ -14,6 +14,7 @@ type Cluster {
   copies: Int,
   keep: Int,
   racks: Map<Text, Int> = Map(),         // of the nodes that are checked in
+  limits: Map<Text, Int> = Map(),        // of those whose last check-in had one
   disks: Map<Text, Set<Piece>> = Map(),  // These outlast a failure.
   told: Map<Text, List<Piece>> = Map(),  // each node's fetches, at the last check
 }
@@ -61,11 +62,26 @@ fn Cluster.change(
 }
 
 // Each rack's label begins with the one before, as r10 does with r1.
-fn Cluster.join(edit self, name: Str, rack: Int) {
+fn Cluster.join(edit self, name: Str, rack: Int, limit: CheckpointLimit? = none) {
   @racks[name] = rack
-  node = Node { boot: "first", rack: "r".repeat(rack + 1), address: "{name}:1", memory: 720 }
+  if limit is some(most) { @limits[name] = most } else { @limits.swap_remove(name) }
+  node = Node {
+    boot: "first",
+    rack: "r".repeat(rack + 1),
+    address: "{name}:1",
+    memory: 720,
+    max_checkpoints: limit,
+  }
+
   held = Inventory { pieces: @disk(name) }
   @change(_ => true, state => coordinator.check_in(edit state, "s", name, node, held))
+}
+
+fn Cluster.set_limit(edit self, name: Str, limit: CheckpointLimit?) {
+  rack = @racks.get(name) else return
+  before = orders.for_node(@state, "s", name)
+  @join(name, rack, limit)
+  expect orders.for_node(@state, "s", name) == before
 }
 
 fn Cluster.drop(edit self, names: [Text]) {
@@ -159,14 +175,24 @@ fn Cluster.is_safe(self, checkpoint: Checkpoint) -> Bool {
   all_of(checkpoint).all(piece => @are_enough(@holders(piece)))
 }
 
+fn newer_than(held: Checkpoint, others: [Checkpoint]) -> List<Checkpoint> {
+  others.filter(saved => (saved.arrangement, saved.step) > (held.arrangement, held.step))
+}
+
+fn count_steps(checkpoints: [Checkpoint]) -> Int {
+  Set.of(checkpoints.map(saved => (saved.arrangement, saved.step))).size
+}
+
 fn Cluster.check_discards(self) {
   is_running = @racks.any((name, _) => orders.for_node(@state, "s", name) is :run(_))
   whole = @whole()
   for name, _ in @racks {
-    expected = @listed_by([name]).filter(held => {
-      newer = whole.filter(saved => (saved.arrangement, saved.step) > (held.arrangement, held.step))
+    mine = @listed_by([name])
+    expected = mine.filter(held => {
+      newer = newer_than(held, whole)
+      has_no_room = @limits.get(name) is some(most) and count_steps(newer_than(held, mine)) >= most
       is_running
-        and Set.of(newer.map(saved => (saved.arrangement, saved.step))).size >= @keep
+        and (count_steps(newer) >= @keep or has_no_room)
         and newer.any(saved => @is_safe(saved))
     })
 
@@ -188,6 +214,7 @@ fn Cluster.check_coverage(self) {
 type Who = Int where 0 <= it < 6
 type Rack = Int where 0 <= it < 4
 type Which = Int where 0 <= it < 5
+type SmallLimit = Int where 1 <= it <= 4
 
 // Two of these are equally new.
 const choices = [slabs(10, 2), slabs(20, 1), slabs(20, 3), slabs(30, 2), slabs(40, 6)]
@@ -196,6 +223,7 @@ const choices = [slabs(10, 2), slabs(20, 1), slabs(20, 3), slabs(30, 2), slabs(4
 type Step =
   | join(Who, Rack)
   | join_empty(Who, Rack)
+  | set_limit(Who, SmallLimit?)  // It checks in again, from the same rack.
   | drop(Who)
   | drop_rack(Rack)
   | gain(Who, Which, u8)
@@ -218,6 +246,7 @@ fn Cluster.play(edit self, step: Step) {
       @disks["{who}"] = Set()
       @join("{who}", rack)
     }
+    :set_limit(who, limit) => @set_limit("{who}", limit)
     :drop(who) => @drop(["{who}"])
     :drop_rack(rack) => @drop(@racks.keys().filter(name => @racks[name] == rack))
     :gain(who, which, bits) => @gain("{who}", some_of(all_of(choices[which]), bits))
@@ -284,6 +313,26 @@ test "no history of a run with several checkpoints breaks a rule on copies" (
   for step in steps.first_items(20) + [:acknowledge, :all_discard, :all_fetch] {
     cluster.play(step)
   }
+}
+
+test "nodes with limits that discard whenever they're told never lose the newest safe checkpoint" (
+  copies: SomeCopies,
+  keep: Keep,
+  nodes: [(Rack, SmallLimit?); 4],
+  saves: [([u8; 4], Bool); 5],  // each node's pieces of each checkpoint, and whether it's copied
+  steps: List<Step>,
+) {
+  set_time_limit(120s)
+  var cluster = Cluster(copies, keep)
+  for who, (rack, limit) in nodes { cluster.join("{who}", rack, limit) }
+  cluster.play(:acknowledge)
+  for which, (shares, is_copied) in saves {
+    for who, bits in shares { cluster.play(:gain(who, which, bits)) }
+    if is_copied { cluster.play(:all_fetch) }
+    cluster.play(:all_discard)
+  }
+
+  for step in steps.first_items(10) + [:acknowledge, :all_discard] { cluster.play(step) }
 }
 
 // ## Sharing the work

@@ -101,6 +101,10 @@ pub spec fn Catalog.holds(self, id: Str, name: Str, piece: Piece) -> Bool {
   @holdings.row((id, name)) is some(holding) and holding.pieces.has(piece)
 }
 
+pub spec fn Catalog.holds_part_of(self, id: Str, name: Str, checkpoint: Checkpoint) -> Bool {
+  any piece: Piece { piece.checkpoint == checkpoint and @holds(id, name, piece) }
+}
+
 pub spec fn Catalog.survives(self, id: Str, piece: Piece) -> Bool {
   any name: Text { @holds(id, name, piece) }
 }
@@ -213,6 +217,10 @@ pub fn Catalog.pieces_of(self, id: Str, name: Str) -> List<Piece> {
 
 // The checkpoints of which this node holds a piece.
 pub fn Catalog.checkpoints_of(self, id: Str, name: Str) -> List<Checkpoint> {
+  claim every checkpoint: Checkpoint {
+    result.has(checkpoint) == @holds_part_of(id, name, checkpoint)
+  }
+
   Set.of(@pieces_of(id, name).map(piece => piece.checkpoint)).keys()
 }
 

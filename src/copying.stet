@@ -32,6 +32,13 @@ pub fn instructions(state: State, id: Str, name: Str) -> Instructions {
     every checkpoint in unwanted { can_be_spared(state, id, checkpoint) }
   }
 
+  // Only `keep` has a node discard one of its newest `max_checkpoints`, or any if it has no limit.
+  claim if succeeds and state.is_valid() and result.discard is some(unwanted) {
+    every checkpoint in unwanted {
+      is_past_keep(state, id, checkpoint) or is_past_limit(state, id, name, checkpoint)
+    }
+  }
+
   claim if succeeds and state.is_valid() and result.fetch is some(wanted) {
     every fetch in wanted { fetch.can_be_done(state, id) }
   }
@@ -76,6 +83,12 @@ fn discard_list(state: State, id: Str, name: Str) -> List<Checkpoint> {
     every checkpoint in result { can_be_spared(state, id, checkpoint) }
   }
 
+  claim if succeeds and state.is_valid() {
+    every checkpoint in result {
+      is_past_keep(state, id, checkpoint) or is_past_limit(state, id, name, checkpoint)
+    }
+  }
+
   // Until it runs, a restart's checkpoint may yet prove unreadable.
   simulation = state.simulation(id)
   if simulation.arrangement()?.is_running() != true { return [] }
@@ -101,7 +114,25 @@ fn discard_list(state: State, id: Str, name: Str) -> List<Checkpoint> {
 // When the nth newest of these was written, if there are that many. Two shapes of one step count as
 // one.
 fn nth_newest(checkpoints: [Checkpoint], n: Int) -> (Int, Int)? {
+  claim every older: Checkpoint {
+    if is_before(older, result) { has_newer(older, n, each => checkpoints.has(each)) }
+  }
+
   times = Set.of(checkpoints.map(checkpoint => checkpoint.written())).keys().sorted()
+  prove every time in times {
+    any each in checkpoints { each.written() == time }
+  }
+
+  prove if times.get(times.size - n) is some(cutoff) {
+    every time in times[times.size - n..] { time >= cutoff and times.has(time) }
+  }
+
+  prove every older: Checkpoint {
+    if is_before(older, times.get(times.size - n)) {
+      are_newer(times[times.size - n..], older, each => checkpoints.has(each))
+    }
+  }
+
   times.get(times.size - n)
 }
 

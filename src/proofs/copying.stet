@@ -9,6 +9,31 @@ spec fn can_be_spared(state: State, id: Str, checkpoint: Checkpoint) -> Bool {
   }
 }
 
+spec fn is_past_keep(state: State, id: Str, checkpoint: Checkpoint) -> Bool {
+  state.simulations.row(id) is some(simulation)
+    and has_newer(checkpoint, simulation.setup.keep, newer => state.catalog.is_whole(id, newer))
+}
+
+spec fn is_past_limit(state: State, id: Str, name: Str, checkpoint: Checkpoint) -> Bool {
+  state.nodes.row((id, name))?.max_checkpoints is some(most)
+    and has_newer(checkpoint, most, newer => state.catalog.holds_part_of(id, name, newer))
+}
+
+// At least `count` checkpoints that pass the test are newer than `older`, and no two are equally
+// new.
+spec fn has_newer(older: Checkpoint, count: Int, passes: fn(Checkpoint) -> Bool) -> Bool {
+  any times: List<(Int, Int)> { times.size == count and are_newer(times, older, passes) }
+}
+
+// Each of these is the arrangement and step of a different one of those checkpoints.
+spec fn are_newer(times: [(Int, Int)], older: Checkpoint, passes: fn(Checkpoint) -> Bool) -> Bool {
+  times.all_distinct(time => time) and every time in times {
+    any newer: Checkpoint {
+      newer.written() == time and newer.is_newer_than(older) and passes(newer)
+    }
+  }
+}
+
 // It's a piece of the newest whole checkpoint, and its sources are checked-in nodes that hold it.
 spec fn Fetch.can_be_done(self, state: State, id: Str) -> Bool {
   state.catalog.is_newest(id, @checkpoint)

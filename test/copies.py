@@ -11,15 +11,14 @@ from full_size import OPERATOR, call, stage, start
 class Job:
     """A running simulation. Each stage's requests are sent one after another."""
 
-    def __init__(self, grid, members, per_rack, copies):
+    def __init__(self, grid, members, per_rack, copies, keep=1):
         setup = {"name": "copies", "grid": grid, "bytes_per_point": 1, "nodes": members,
-                 "timeout_seconds": 3600, "copies": copies, "keep": 1}
+                 "timeout_seconds": 3600, "copies": copies, "keep": keep}
         [made] = stage("create", lambda _: call(OPERATOR, "POST", "/simulations", setup, 201))
         self.path, self.key = f"/simulations/{made['id']}", made["node_key"]
         self.racks = {f"n{number:04}": f"r{number // per_rack}" for number in range(members)}
         self.disks = {name: {} for name in self.racks}
-        self.each(f"check in {members}", lambda name: self.node(
-            "PUT", name, "", rack=self.racks[name], address=f"{name}:1", memory=1 << 40))
+        self.each(f"check in {members}", self.check_in)
         told = self.each("acknowledge", lambda name: self.node("POST", name, "/ack", arrangement=1))
         self.shape = told["n0000"]["shape"]
         self.blocks = {name: orders["block"] for name, orders in told.items()}
@@ -30,10 +29,16 @@ class Job:
     def node(self, method, name, action, **body):
         return call(self.key, method, f"{self.path}/nodes/{name}{action}", dict(body, boot="1"))
 
+    def listed(self, name):
+        return [{"arrangement": 1, "step": step, "shape": self.shape, "pieces": pieces}
+                for step, pieces in self.disks[name].items()]
+
+    def check_in(self, name, **more):
+        return self.node("PUT", name, "", rack=self.racks[name], address=f"{name}:1",
+                         memory=1 << 40, checkpoints=self.listed(name), **more)
+
     def send_list(self, name):
-        return self.node("PUT", name, "/checkpoints", checkpoints=[
-            {"arrangement": 1, "step": step, "shape": self.shape, "pieces": pieces}
-            for step, pieces in self.disks[name].items()])
+        return self.node("PUT", name, "/checkpoints", checkpoints=self.listed(name))
 
     def gain(self, name, step, pieces):
         self.disks[name].setdefault(step, []).extend(pieces)
@@ -70,6 +75,10 @@ def pieces_to_fetch(orders):
     return [entry["piece"] for entry in orders["fetch"]]
 
 
+def steps_to_discard(orders):
+    return [entry["step"] for entry in orders["discard"]]
+
+
 def eight_racks(lost):
     job = Job([48, 48, 48, 96], members=128, per_rack=16, copies=2)
     job.save(100)
@@ -97,7 +106,7 @@ def full_size():
         assert job.coverage()[0] == (3, 3, True)
 
     for name, orders in job.heartbeats().items():
-        assert orders["fetch"] == [] and [each["step"] for each in orders["discard"]] == [100]
+        assert orders["fetch"] == [] and steps_to_discard(orders) == [100]
         del job.disks[name][100]
     job.each("discard", job.send_list)
     assert job.coverage() == [(3, 3, True)]

@@ -35,7 +35,7 @@ simulation's node key, as a bearer token. Lists of four numbers go x, y, z, t.
 | `GET /simulations/ID` | either | | The status, the whole map, the spares, the checkpoints and who is `fetching` |
 | `POST /simulations/ID/arrange` | operator | `{}`, or `may_start_over` | The number of a fresh `arrangement` of the nodes that are here, or 409 if there can't be one |
 | `DELETE /simulations/ID` | operator | | 204 |
-| `PUT …/ID/nodes/NAME` | node | `boot`, `rack`, `address`, `memory` in bytes, and optionally `checkpoints` and `sequence` | Checks in, and returns its orders |
+| `PUT …/ID/nodes/NAME` | node | `boot`, `rack`, `address`, `memory` in bytes, and optionally `checkpoints`, `sequence` and `max_checkpoints` | Checks in, and returns its orders |
 | `POST …/nodes/NAME/heartbeat` | node | `boot` | Its orders |
 | `POST …/nodes/NAME/ack` | node | `boot`, `arrangement` | Its orders, or 409 `not_current` |
 | `PUT …/nodes/NAME/checkpoints` | node | `boot`, `checkpoints`, and optionally `sequence` | Its orders |
@@ -106,6 +106,16 @@ A node is told to discard a checkpoint, whole or not, once there are `keep` (1 t
 of which at least one is safe. Two shapes of one arrangement and step count as one. The list is empty
 unless an arrangement is running. Surplus copies of a checkpoint that's kept stay.
 
+**A node with a small disk can check in with `max_checkpoints`,** from 1 to 1,024. If it lists more
+checkpoints than that, its `discard` also names the oldest, so that its newest `max_checkpoints` are left,
+whatever `keep` is. **Each is named only once a newer checkpoint is safe,** so the node may be over its
+limit until then. A checkpoint counts if the node lists any piece of it, and two shapes of one arrangement
+and step count as one, and go together. A limit never saves a checkpoint that `keep` discards.
+
+This goes for members and spares, and has no effect with `copies` at 0. Each accepted check-in sets the
+limit afresh, so one without the field removes it. A member that changes only its limit hasn't restarted,
+so nobody loads again, but that check-in has to list its `checkpoints` like any other.
+
 ### Waiting for stragglers
 With `gather_seconds` at 0, the service arranges at once. So after an outage, the first node back may
 run alone from an old checkpoint, and the rest become spares. **Set it, up to 3,600, to a little more
@@ -135,7 +145,12 @@ once takes about 3 s.
 
 - **Fetching has no deadline.** A node that sends heartbeats but never fetches keeps its checkpoint from
   becoming safe, and so may keep older ones from being discarded. Look for it in `fetching`.
-- **Disk space isn't considered.** The only node in its rack may be told to fetch every piece.
+- **Fetches don't consider disk space,** or `max_checkpoints`. The only node in its rack may be told to
+  fetch every piece.
+- **`max_checkpoints` isn't a hard cap.** A node keeps the newest safe checkpoint and all that are newer,
+  or everything if none is safe. So leave room for at least one more than the limit.
+- **One node's limit can cost everyone an older checkpoint.** What it discards isn't copied elsewhere
+  first, so fewer than `keep` may stay whole.
 - **Fetches don't allow for the limit on copies.** A list that would pass it gets 409 `too_many_pieces`.
   At 4,096 members and 3 copies, ten checkpoints fit.
 - **Loading has no deadline.** A member that sends heartbeats but never acknowledges holds everyone
@@ -190,6 +205,10 @@ The numbers are those of the rules in NOTES.md.
     background task can leave one of those too high.
 12. If the status shows a checkpoint as safe, each of its pieces still has a holder after losing any
     `copies` − 1 nodes, or that many racks, unless those are all the racks that there are.
+13. A node with a limit is only told to discard a checkpoint if it lists pieces of `max_checkpoints` newer
+    ones, or there are `keep` newer whole ones. Two shapes of one arrangement and step count as one.
+14. A node with no limit is only told to discard a checkpoint if there are `keep` newer whole ones. That
+    it's told of all those that 11 allows is only tested.
 
 Also, a node's orders, a refusal to give them and a simulation's summary don't depend on any key's hash.
 For the lists `fetch` and `discard`, that's only tested.
@@ -198,8 +217,8 @@ For the lists `fetch` and `discard`, that's only tested.
 its tables do. They end before the JSON: reading a request, and sending the orders to the node that
 asked, are only tested. They take the messages that are accepted as true, even late ones that have no
 `boot` or `sequence` to give them away.
-Those of 4, 10 and 11, and that a piece has a source, hold for data that this program wrote from an empty
-folder, since nothing recounts it at startup. A service that always said `wait`, or refused every
+Those of 4, 10, 11, 13 and 14, and that a piece has a source, hold for data that this program wrote from an
+empty folder, since nothing recounts it at startup. A service that always said `wait`, or refused every
 check-in, would satisfy them, so that it makes an arrangement whenever it can is only tested. So is
 that it ever shows a checkpoint as safe, or has one discarded.
 
@@ -225,11 +244,12 @@ that it ever shows a checkpoint as safe, or has one discarded.
   nobody saved, and pauses.
 - When a pause begins, how long it lasts, and that members keep their blocks through it.
 - That good lists and `DELETE`s are accepted, and which error a bad one gets.
-- That nodes are told all of their fetches and discards, in order, that `keep` checkpoints are kept, that
+- That nodes are told all of their fetches and discards, in order, with or without a limit, that
   fetches are as few as possible and stay with their nodes, and that `holders` and `racks` are exact.
   Generated histories check these against a plain model, and others check how the work is shared.
-- That data from before shapes were recorded, or before `copies`, still opens. test/old_data and
-  test/data_before_copies are such folders.
+- That a member can change its `max_checkpoints` without a new arrangement.
+- That data from before shapes were recorded, before `copies` or before `max_checkpoints` still opens.
+  test/old_data, test/data_before_copies and test/data_before_limits are such folders.
 - That a process which has checked in before can't take its name from a later one.
 - The choice of shape, racks and spares, which is a heuristic and may miss the best, and the order
   of a piece's sources.

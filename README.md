@@ -161,9 +161,11 @@ once takes about 3 s.
 - **An earlier job's shape is taken on trust,** so a wrong one under arrangement 0 can pass as whole.
 
 ## What's proved, checked and tested
-The numbers are those of the rules in NOTES.md.
+The numbers are those of the rules in NOTES.md. A *holder* is a checked-in node that lists a piece, and
+a checkpoint is *whole* when each of its pieces has one. *Newer* means from a later arrangement, or a
+later step of the same one. So a new run's step 10 is newer than an earlier job's step 1,000.
 
-**Proved,** of the orders that nodes get, for every grid and shape:
+**Proved,** for every grid and shape:
 1. A member is told its own block of the saved arrangement. No two nodes are told the same point,
    and all regions are the same size. If each block has a checked-in node, which is checked below,
    every point is in some node's region.
@@ -172,55 +174,57 @@ The numbers are those of the rules in NOTES.md.
 3. The order `run` is only given once each block of the saved arrangement is marked as acknowledged.
    Marks start blank. An acknowledgment is accepted just when it has a member's name, its present
    boot and the current arrangement's number, and it marks that member's block and no other.
-4. Every route and background task keeps these true:
-   - Each checkpoint's count of surviving pieces matches a recount, and no count is missing.
-   - The order `load` names a checkpoint that has a holder for each piece, and no such checkpoint is
-     newer. It says to start from the beginning only if there's no saved work.
-   - A whole checkpoint is always noted as saved work, and so is any piece that's held while the
-     simulation waits for its first arrangement.
-
-   A check-in or a report saves just the pieces that it lists, for just its sender. Dropping nodes
-   forgets them and their pieces, and no others. Each piece that's accepted has the shape that's
-   recorded for its arrangement, unless that's arrangement 0, or in old data, one from before shapes
-   were recorded. That the record is true is checked below.
-
-   Checking in, reporting, acknowledging and dropping out never give up saved work, and nor does
-   `arrange` without `may_start_over`. To give it up is to allow a start from the beginning. Going
-   back to an older checkpoint needs no operator.
+4. The order `load` names the newest whole checkpoint. It says to start from the beginning only if
+   there's no saved work.
+   - There's saved work once a checkpoint has been whole, or a piece has been listed before the first
+     arrangement. Checking in, listing, acknowledging and dropping out never give that up, and nor
+     does `arrange` without `may_start_over`. They may go back to an older checkpoint.
+   - A check-in or a list saves just the pieces that it names, for just its sender. Dropping nodes
+     forgets them and their pieces, and no others. Each checkpoint's count of surviving pieces is exact.
+   - A piece is only accepted in the shape that's recorded for its arrangement. Arrangement 0 has no
+     such record, and nor do those in data from before shapes were recorded. That the record is true
+     is checked below.
 5. If a node is told to load a checkpoint, its list has each point of its region once, from a piece
    that has it. Each piece has at least one source, and each source is a checked-in node that holds it.
-6. Given the nodes' memories, the number of blocks is the largest allowed that they can hold. That
-   the arrangement then has that many is only tested, and rule 6 itself is checked below.
+6. The service works out the largest allowed number of blocks that the nodes have the memory for.
+   That the arrangement then has that many is only tested. That each block goes to a checked-in node
+   with enough memory is checked below.
 7. A `DELETE` that names a boot is only accepted if that boot has the name, and drops just that node.
 8. A numbered check-in or list is only accepted if its number is no lower than the highest that's saved
    for its process, and it then becomes the highest. One without a number leaves that alone. That
-   nothing else lowers or forgets it is checked below.
+   the highest is kept until the process is dropped or replaced is checked below.
 9. During a pause, every node's order is `wait`, with the reason `gathering`. No check-in, list or drop
    ends a pause or begins it again. With `gather_seconds` above 0, none of those makes an arrangement,
    and with 0, none begins a pause. An `arrange` that's accepted leaves no pause in progress.
-10. Each fetch is for a piece of a whole checkpoint, and no whole one is newer. It has at least one
-    source, and each is a checked-in node that holds it. That there are enough fetches is checked below.
+10. Each fetch is for a piece of the newest whole checkpoint. It has at least one source, and each is
+    a checked-in node that holds it. That there are enough fetches is checked below.
 11. A node is only told to discard a checkpoint while an arrangement is running, and a newer checkpoint
-    is whole and would survive the losses in 12. This rests on saved counts of copies, and no route or
-    background task can leave one of those too high.
+    is whole and would survive the losses in 12. With `copies` at 1, it needn't survive any.
 12. If the status shows a checkpoint as safe, each of its pieces still has a holder after losing any
     `copies` − 1 nodes, or that many racks, unless those are all the racks that there are.
 13. A node with a limit is only told to discard a checkpoint if it lists pieces of `max_checkpoints` newer
     ones, or there are `keep` newer whole ones. Two shapes of one arrangement and step count as one.
-14. A node with no limit is only told to discard a checkpoint if there are `keep` newer whole ones. That
-    it's told of all those that 11 allows is only tested.
+14. A node with no limit is only told to discard a checkpoint if there are `keep` newer whole ones.
 
 Also, a node's orders, a refusal to give them and a simulation's summary don't depend on any key's hash.
 For the lists `fetch` and `discard`, that's only tested.
 
-**Where the proofs stop.** They're about calls that don't panic, and take the store's word for what
-its tables do. They end before the JSON: reading a request, and sending the orders to the node that
-asked, are only tested. They take the messages that are accepted as true, even late ones that have no
-`boot` or `sequence` to give them away.
-Those of 4, 10, 11, 13 and 14, and that a piece has a source, hold for data that this program wrote from an
-empty folder, since nothing recounts it at startup. A service that always said `wait`, or refused every
-check-in, would satisfy them, so that it makes an arrangement whenever it can is only tested. So is
-that it ever shows a checkpoint as safe, or has one discarded.
+**Where the proofs stop:**
+- **They believe what nodes say.** A dead node counts as a holder until it's dropped. A late message
+  is believed unless its `boot` or `sequence` gives it away, and once a process has been dropped,
+  neither stops its old check-in from being accepted.
+- **They don't cover a restore from a backup.** Arrangement numbers are then used again, so pieces from
+  two different runs can pass for one whole checkpoint. After a restore, make a new simulation, and list
+  the checkpoint to continue from as arrangement 0.
+- **They mostly rule out wrong orders.** That an arrangement is made whenever it can be,
+  that a safe checkpoint is shown as safe, and that nodes are told all that they should discard are
+  only tested.
+- **They end before the JSON.** Reading a request, and sending the orders to the node that asked, are
+  only tested.
+- **Some rest on saved counts,** which nothing recounts at startup. So 4, 10, 11, 13 and 14, and that a
+  piece has a source, are proved for data that this version wrote from an empty folder. Data from an
+  earlier version is only tested.
+- They're about calls that don't panic, and take the store's word for what its tables do.
 
 **Checked on every change,** which isn't saved if it fails:
 - An arrangement cuts its simulation's own grid, and each block has its own checked-in node, with

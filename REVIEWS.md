@@ -70,3 +70,70 @@ Each of these was seen. Those that can lose saved work come first.
    - A member that never acknowledges holds everyone up, and a node that never fetches holds up discards.
    - Any node can acknowledge for another, or drop it.
    - With no pause, 4,096 members that reboot together take about 40 s to check in.
+
+## 2027-01-08, a second review, of 508f0da
+The code is the same as above. Two more bugs were found. The first needs thousands of nodes that hold the
+same pieces, and the second is small.
+
+**What was tried,** on the built server, on four cores that it shared with its callers:
+- 4,096 nodes, each on its own connection, sending heartbeats through a long load, mass reboots and mass
+  `DELETE`s. Apart from bug 1, none that sent them on time was dropped, and a mass reboot didn't disturb
+  another simulation.
+- 258 data folders with a file cut short, zeroed, altered or missing. The service refused to start, or
+  lost nothing, except as in question 4. Also a linked folder, one replaced while in use, two servers on
+  one folder, and a full disk, imitated by a limit on file size.
+- Idempotency keys, paging past removed simulations, a flood of revoked keys, and the longest list with
+  the longest names. A mass restart with 131,072 copies took 73 s, as README.md says.
+- The sharing of fetches on 500 sets of equal racks, where nobody had more than `copies`, and 328
+  placements, for question 5.
+
+### Bugs
+**1. When every member holds the checkpoint, live members are dropped while loading, and the run doesn't
+start.** This is how an earlier job on a shared file system would be listed.
+1. Create a simulation with the grid [128,128,128,256], `nodes` 4,096, and the default timeout of 30.
+2. 4,096 nodes check in, 32 to a rack. Each lists all 16 pieces of step 100 of arrangement 0, in the shape
+   [16,1,1,1]. That's 65,536 copies, which is half the limit.
+3. Each sends a heartbeat every 5 s, tries again a second after a 503, and checks in again after a 404. It
+   acknowledges an arrangement 40 s after it's told to load it.
+
+Right answer: nobody is dropped, and arrangement 1 runs after about a minute, as it does when only four
+nodes list the pieces. NOTES.md says that any message with a node's present boot counts as a heartbeat.
+
+What it did: most heartbeats got 503, and those didn't count. One node sent nine in about 30 s, and was
+dropped as silent. The drops made new arrangements, so everyone had to begin loading again. After five
+minutes there had been 549 drops and 94 arrangements, and nobody had been told to run. A second try had
+722 drops, and with a heartbeat every 10 s, there were 26 and no run in three minutes.
+
+With the shape [1,1,1,1] or [2,2,2,4], it ran and nobody was dropped, but thousands of heartbeats got 503,
+and a fifth to a third of the acknowledgments got 504, though they were saved. With 1,024 nodes that each
+listed 128 pieces, nothing went wrong.
+
+**2. A node with `;` in its name can check in, but can't then send a heartbeat or acknowledge.** With
+`nodes` 2, check in `a`, and then `PUT …/nodes/b;1`, with the `;` as it stands.
+
+Right answer: the name works on every route, or its check-in is refused. README.md limits only its length.
+
+What it did: the check-in got 200 and a block. Its heartbeats, acknowledgments and lists got 400
+`odd_path`, so a was held at `load` until the timeout, and then ran alone. Written as `%3B`, it works.
+
+### For the owner to decide
+Each of these was seen.
+
+1. **Should a copy that's under way be finished when a newer checkpoint becomes whole?** With `copies` 2
+   and `keep` 1, a and b run in one rack. c, in another, copies one piece in the time that they take to save
+   a checkpoint of two. After 50 checkpoints none was safe, and nothing was to be discarded, though c had
+   copied 50 pieces. README.md only warns of a node that never fetches.
+2. **Is a node that's alone in its rack too costly at full size?** With `copies` 2 and 4,096 members in one
+   other rack, it's told to fetch every piece. If it lists each as it's copied, as README.md says, its lists
+   take 136 s for one checkpoint, with 103 s of the service's CPU time. While those fetches are open, 4,095
+   spares take 45 s to check in, one after another.
+3. **Should README.md give these limits and replies?** A name with `/`, such as `n1/gpu0`, gets 400 even when
+   it's encoded. A list over 1 MiB gets 413, which indented JSON reached within the limit on copies. A full
+   disk gives 507, and a busy service 504, but a node is only told to try again on 503.
+4. **Should the warning about a restore cover a data file that's cut short?** If the service was killed,
+   and state.1 then loses its end, it starts from the earlier state, with one line in its log. That took
+   it back to an earlier arrangement, so numbers would be used again, as in the first review's bug 1. After
+   a clean stop, it refuses to start on such a file.
+5. **Is the choice of shape good enough for racks of odd sizes?** README.md says that it may miss the best.
+   In 15 of 328 cases, just filling some shape's blocks rack by rack did better. At worst, 64 nodes, 11 to a
+   rack, on [32,32,32,64], got [1,1,2,32], with 25% more traffic between racks than [1,1,1,64].

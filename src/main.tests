@@ -6,8 +6,8 @@ import tasks
 import server/access_test { Customer }
 import server/request_search
 import server/scenarios {
-  Reply, TestClient, anonymous, as_user, becomes_true, checkpoint, kill, move_clock, set_disk_fault,
-  start, stored_rows, wait,
+  Reply, TestClient, anonymous, as_user, becomes_true, checkpoint, kill, move_clock,
+  read_file_bytes, remove_file, set_disk_fault, start, stored_rows, wait, write_file,
 }
 import server/two_worlds
 
@@ -1854,5 +1854,75 @@ test "when a new limit races the list that makes a checkpoint safe, both count" 
     })
 
     expect runs_first_arrangement(job.orders("b")) and job.discards("a") == [10, 20]
+  })
+}
+
+// ## The numbers in refused lists
+
+// Stops the service, and returns a copy of its data.
+fn back_up() -> Map<Text, List<u8>?> {
+  kill()
+  Map.of(["0", "1", "end", "repeats"], ending => {
+    ("data/state.{ending}", read_file_bytes("data/state.{ending}"))
+  })
+}
+
+// Stops the service, and starts it on the copy.
+fn restore(backup: Map<Text, List<u8>?>) {
+  kill()
+  for path, contents in backup {
+    if contents is some(bytes) { write_file(path, bytes) } else { remove_file(path) }
+  }
+
+  start([])
+}
+
+test "after a restore, a lost arrangement's piece stays refused, so a restart doesn't mix two runs" {
+  with_server(() => {
+    job = copying_pair(copies: 0, keep: 2)
+    job.join("c", "r2")
+    ten = saved(1, 10, [0, 1])
+    job.list(["a", "b"], [ten])
+    backup = back_up()
+    start([])
+    job.drop("b")
+    job.run_with(["a", "c"], 2)
+    lost = [saved(2, 100, [1])]
+    job.list(["c"], lost)
+
+    restore(backup)
+    expect refusal(job.report("c", lost)) == "400 bad_checkpoint"
+    expect runs_first_arrangement(job.orders("a"))
+    kill()
+    start([])
+    job.drop("b")
+    expect job.orders("a").int_at("arrangement") == 3
+    expect job.orders("a").json_at("restart") == step_json(10)
+    job.run_with(["a", "c"], 3)
+    expect refusal(job.report("c", lost)) == "400 bad_checkpoint"
+
+    told = job.check_in("a", boot: "second", listed: [ten, saved(3, 100, [0])])
+    expect told.int_at("arrangement") == 4 and told.json_at("restart") == step_json(10)
+  })
+}
+
+test "arrangements are numbered above a refused number, unless it's over 1,000,000 ahead" {
+  with_server(() => {
+    job = create_from(copying_setup(1, keep: 2).finish())
+    expect refusal(job.check_in("a", listed: [saved(7, 10, [0])])) == "400 bad_checkpoint"
+    expect operator().get(job.path).json_at("spares") == "[]"
+    told = job.check_in("a")
+    expect told.text_at("order") == "wait" and told.text_at("reason") == "too_few_nodes"
+    told_last = job.check_in("b")
+    expect told_last.int_at("arrangement") == 8 and told_last.json_at("restart") == "null"
+
+    job.run_with(["a", "b"], 8)
+    for number in [7, 1_000_009] {
+      expect refusal(job.report("a", [saved(number, 10, [0])])) == "400 bad_checkpoint"
+    }
+
+    expect job.arrange().int_at("arrangement") == 9
+    expect refusal(job.report("a", [saved(1_000_009, 10, [0])])) == "400 bad_checkpoint"
+    expect job.arrange().int_at("arrangement") == 1_000_010
   })
 }

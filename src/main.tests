@@ -1926,3 +1926,82 @@ test "arrangements are numbered above a refused number, unless it's over 1,000,0
     expect job.arrange().int_at("arrangement") == 1_000_010
   })
 }
+
+// How far a number is above the latest arrangement's.
+table Distance | above: Int {
+  earlier      | -1
+  latest       | 0
+  next         | 1
+  near         | 3
+  farthest     | 1_000_000
+  too_far      | 1_000_001
+  far_too_far  | 1 << 62
+}
+
+// An entry in a list. No arrangement has the shape of one that `is_misshapen`.
+data Mention { distance: Distance, has_pieces: Bool, is_misshapen: Bool }
+
+// How a list is sent. The last two are refused for something other than their checkpoints.
+type Sender = list | check_in | newcomer | reboot | replaced | stale
+
+type Incident = names(Sender, Mention, List<Mention>) | joins | leaves | all_ack | arrange | crash
+
+test "however an arrangement comes about, it takes the first number above all that were refused" (
+  gathers: Bool,
+  is_warm: Bool,
+  incidents: List<Incident>,
+) {
+  set_time_limit(120s)
+  with_server(() => {
+    job = gathering_job(2, Int(gathers))
+    _ = job.check_in("a1", sequence: 1)
+    var latest = 0, refused = List<Int>(), boot = "first"
+    warm_up: List<Incident> = if is_warm { [:joins, :all_ack] } else { [] }
+    for turn, incident in warm_up + incidents.first_items(8) + [:joins, :leaves] {
+      match incident {
+        :names(sender, first, others) => {
+          mentions = [first] + others.first_items(2)
+          numbers = mentions.map(mention => max(latest + mention.distance.above, 0))
+          listed = List.filled_by(mentions.size, n => {
+            pieces: List<Int> = if mentions[n].has_pieces { [0] } else { [] }
+            saved(numbers[n], 10, pieces, of: if mentions[n].is_misshapen { 3 } else { 2 })
+          })
+
+          before = operator().get(job.path).body
+          reply = match sender {
+            :list => job.report("a1", listed, boot)
+            :check_in => job.check_in("a1", 2048, boot, listed)
+            :newcomer => job.check_in("b{turn}", 1, listed: listed)
+            :reboot => job.check_in("a1", 2048, "boot {turn}", listed, sequence: 1)
+            :replaced => job.report("a1", listed, "never")
+            :stale => job.report("a1", listed, boot, sequence: 0)
+          }
+
+          if reply.status() == 200 {
+            if sender is :reboot { boot = "boot {turn}" }
+          } else {
+            expect operator().get(job.path).body == before
+            if refusal(reply) == "400 bad_checkpoint" {
+              refused += numbers.filter(number => number <= latest + 1_000_000)
+            }
+          }
+        }
+        :joins => _ = job.check_in("a2")
+        :leaves => _ = job.client.delete("{job.path}/nodes/a2")
+        :all_ack => _ = (job.ack("a1", latest, boot), job.ack("a2", latest))
+        :arrange => _ = job.arrange()
+        :crash => {
+          kill()
+          start([])
+        }
+      }
+
+      if gathers { wait(3s) }
+      if job.stage() is "loading" | "running" {
+        number = operator().get(job.path).int_at("arrangement.number")
+        expect number == latest or number == max(latest, refused.max() else 0) + 1
+        latest = number
+      }
+    }
+  })
+}

@@ -27,11 +27,14 @@
 13. A node's limit never has it discard one of its newest `max_checkpoints` checkpoints.
 14. Given the same lists, a node with no limit is told to discard just what `keep` calls for, whatever
     limits the others have.
+15. No later arrangement takes a number that a list or check-in named when it got `bad_checkpoint`, unless
+    that number was more than 1,000,000 above the latest arrangement's.
 
 ## Other rules
 - The newest checkpoint is the one written last: the later arrangement, and then the later step. So
   after a restart from step 50, a fresh step 60 is newer than an abandoned step 100.
-- Pieces from two arrangements are never mixed, even of one step, since their histories needn't agree.
+- Pieces with different arrangement numbers are never mixed, even of one step, since their histories
+  needn't agree. After a restore, two runs can still have one number, as README.md says.
 - A piece survives while a node that's checked in says that it holds a copy. The service only tells
   nodes to make or delete copies, and never looks inside one.
 - A new fetch goes to the node with the fewest to fetch, of those that would bring its piece nearer
@@ -43,9 +46,8 @@
 - A fetch isn't held back for the limit of 131,072 copies, even if listing it would pass that.
 - If no checkpoint survives and there was saved work, everyone waits until a holder comes back or an
   operator agrees to start over. If there never was any, it starts from the beginning.
-- After a restore from a backup, a checkpoint from an arrangement that ran after the backup is
-  refused, along with the check-in that lists it. The way on is a new simulation, with that checkpoint
-  listed as arrangement 0.
+- Rule 15 covers each entry of the refused list, even one that's valid or has no `pieces`, and the bound
+  is applied to each by itself. A message that gets any other error reserves no number.
 - A simulation's nodes trust each other. They share one key, so one could acknowledge for another, or
   report it as failed.
 - Loading has no deadline, and a boot is any text, so a dead process's first-ever check-in can pass
@@ -79,7 +81,8 @@
   acknowledgment is then refused. One that can't be read doesn't.
 - A node is dropped within about two seconds after its timeout. When the service starts, every node
   gets a full timeout.
-- A check-in whose pieces are refused changes nothing, so an earlier process keeps the name.
+- A check-in whose pieces are refused changes nothing but the numbering, so an earlier process keeps
+  the name.
 - There is saved work once any checkpoint has been whole, or if any piece is listed before the first
   arrangement. `may_start_over` counts only for that request, and only if no checkpoint is whole.
 - A checkpoint whose arrangement never ran with its shape is refused even if it has no `pieces`.

@@ -73,6 +73,14 @@ pieces are block numbers in the arrangement that saved them. Use arrangement 0 f
 an earlier job, in any shape that divides the grid. Any other arrangement has to have run, with just
 that shape, or the list or check-in gets 400 `bad_checkpoint`.
 
+Later arrangements are then numbered above every arrangement that it named, even if the service restarts,
+so numbers may be skipped. A number is ignored if it's more than 1,000,000 above the latest arrangement's,
+which counts as 0 before the first. The refusal changes nothing else.
+
+**After a restore from a backup, make a new simulation,** and list the checkpoint to continue from as
+arrangement 0. Skipping numbers misses a list that first arrives after its number is reused, and then
+pieces from two different runs can pass for one whole checkpoint.
+
 **Put a `sequence` on every check-in and list.** It's a whole number from 0, which a process raises
 each time that its list changes. One that's below the highest accepted from that boot gets 409 `stale`,
 which needs no action, since a newer list is in. It changes nothing, but counts as a heartbeat. An equal
@@ -213,9 +221,7 @@ For the lists `fetch` and `discard`, that's only tested.
 - **They believe what nodes say.** A dead node counts as a holder until it's dropped. A late message
   is believed unless its `boot` or `sequence` gives it away, and once a process has been dropped,
   neither stops its old check-in from being accepted.
-- **They don't cover a restore from a backup.** Arrangement numbers are then used again, so pieces from
-  two different runs can pass for one whole checkpoint. After a restore, make a new simulation, and list
-  the checkpoint to continue from as arrangement 0.
+- **They don't cover a restore from a backup,** after which an arrangement's number may be used again.
 - **They mostly rule out wrong orders.** That an arrangement is made whenever it can be,
   that a safe checkpoint is shown as safe, and that nodes are told all that they should discard are
   only tested.
@@ -230,6 +236,7 @@ For the lists `fetch` and `discard`, that's only tested.
 - An arrangement cuts its simulation's own grid, and each block has its own checked-in node, with
   enough memory. Only checked-in nodes hold pieces.
 - A setup never changes, and nor do an arrangement's members, shape and checkpoint under its number.
+- A new arrangement's number is above the highest that's saved as refused, which never falls.
 - A new arrangement has no acknowledgments. A change adds at most one, and takes none back.
 - When an arrangement is proposed, and again when it starts, its checkpoint is the newest that has a
   holder for each piece. This reads the nodes' lists, and not the counts.
@@ -248,6 +255,7 @@ For the lists `fetch` and `discard`, that's only tested.
   nobody saved, and pauses.
 - When a pause begins, how long it lasts, and that members keep their blocks through it.
 - That good lists and `DELETE`s are accepted, and which error a bad one gets.
+- That each `bad_checkpoint` saves the numbers that it named before it's sent, and saves nothing else.
 - That nodes are told all of their fetches and discards, in order, with or without a limit, that
   fetches are as few as possible and stay with their nodes, and that `holders` and `racks` are exact.
   Generated histories check these against a plain model, and others check how the work is shared.

@@ -15,6 +15,9 @@ part proofs/coordinator
 
 const max_nodes = 8192
 
+// How far a refused list can move the numbering on, so that no list can use up the numbers.
+const max_skip = 1_000_000
+
 // What a node says that it holds.
 pub data Inventory {
   pieces: Set<Piece> = Set(),
@@ -148,6 +151,38 @@ fn require_run(state: State, id: Str, simulation: Simulation, checkpoint: Checkp
 
 fn bad_checkpoint(why: error.Sentence) -> error.Error {
   error.bad_request(why, code: "bad_checkpoint")
+}
+
+// Keeps later arrangements from taking a number that a refused list named. After a restore, its
+// pieces may be from a run that was lost, and would pass for those of a new run with that number.
+pub fn reserve_numbers(edit state: State, id: Str, held: Inventory) {
+  claim if succeeds {
+    state.simulations.row(id) is some(now)
+      and (every piece in held.pieces { is_out_of_use(now, piece.checkpoint.arrangement) })
+      and every checkpoint in held.empty { is_out_of_use(now, checkpoint.arrangement) }
+  }
+
+  // Nothing else changes.
+  claim identical(state, State { ..old state, simulations: state.simulations })
+  claim state.simulations.differs_only_at(old state.simulations, id)
+  claim if (old state).simulations.row(id) is some(was) {
+    state.simulations.row(id) is some(now)
+      and identical(now, Simulation { ..was, highest_refused: now.highest_refused })
+  }
+
+  claim if succeeds and (old state).is_valid() { state.is_valid() }
+  claim if succeeds and counts_are_sound(old state) { counts_are_sound(state) }
+
+  simulation = state.simulation(id)
+  named = held.pieces.keys().map(piece => piece.checkpoint) + held.empty
+  highest = named
+      .map(checkpoint => checkpoint.arrangement)
+      .filter(number => number - simulation.last_number <= max_skip)
+      .max()
+    else return
+  if highest > max(simulation.last_number, simulation.highest_refused) {
+    state.simulations.put(id, Simulation { ..simulation, highest_refused: highest })
+  }
 }
 
 // Drops a node that has left or failed. With a `boot`, it only drops that process.
@@ -409,7 +444,7 @@ fn propose(edit state: State, id: Str, plan: Plan, restart: Checkpoint?) {
   }
 
   var simulation = state.simulation(id)
-  simulation.last_number += 1
+  simulation.last_number = max(simulation.last_number, simulation.highest_refused) + 1
   simulation.phase = :arranged(Arrangement(simulation.last_number, plan.layout, restart))
   state.simulations.put(id, simulation)
 }

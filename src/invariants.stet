@@ -65,6 +65,16 @@ pub fn new_arrangements_are_whole(before: State, after: State) -> Bool {
   })
 }
 
+// The highest number that was refused is never forgotten, and a new arrangement's is above it.
+pub fn refusals_are_heeded(before: State, after: State) -> Bool {
+  after.simulations.all_changes(before.simulations, (id, was, now) => {
+    simulation = now else return true
+    if simulation.highest_refused < (was?.highest_refused else 0) { return false }
+    arrangement = simulation.arrangement() else return true
+    keeps_arrangement(before, after, id) or arrangement.number > simulation.highest_refused
+  })
+}
+
 // A new arrangement has no acknowledgments. After that, a change adds at most one, and removes
 // none.
 pub fn acknowledgments_are_single(before: State, after: State) -> Bool {

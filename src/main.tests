@@ -2005,3 +2005,41 @@ test "however an arrangement comes about, it takes the first number above all th
     }
   })
 }
+
+test "a refused check-in saves nothing but the numbers that it named" {
+  with_server(() => {
+    job = small_pair()
+    _ = job.report("a1", [saved(1, 10, [0, 1])], sequence: 5)
+    before = stored_rows()
+    told = job.check_in(each("a1", "b1"), 4096, "second", [saved(each(1, 7), 10, [0], of: 1)], 9)
+    expect refusal(told) == "400 bad_checkpoint"
+    expect stored_rows().filter(row => row.table != "simulations")
+      == before.filter(row => row.table != "simulations")
+  })
+}
+
+test "whatever fails, no arrangement takes a number once a list has been refused for it" {
+  with_server(() => {
+    job = patient_pair()
+    names = ["a1", "a2"]
+    job.check_in_all(names)
+    replies = simulate(() => tasks.map(names, name => job.report(name, [saved(7, 10, [0])])))
+    number = job.arrange().int_at("arrangement")
+    expect number == 8 or (number == 2 and replies.all(reply => reply.end is not :status(400)))
+  })
+}
+
+test "when refused lists race a failure, the arrangement is numbered before them or above one" {
+  with_server(() => {
+    job = running_pair()
+    _ = simulate(only: [], () => {
+      tasks.all(
+        () => tasks.map([7, 5], number => job.report("a1", [saved(number, 10, [0])])),
+        () => job.drop("a2"),
+      )
+    })
+
+    first = job.orders("a1").int_at("arrangement")
+    expect first is 2 | 6 | 8 and job.arrange().int_at("arrangement") == max(first, 7) + 1
+  })
+}

@@ -1,4 +1,5 @@
 // The routes that nodes call.
+import error
 import json { Json }
 import server/http { Request, Response }
 import server/verbs { Verbs }
@@ -9,7 +10,7 @@ import ./copying { Instructions }
 import ./heartbeats { Boot, Heard }
 import ./lattice { Block, Extents }
 import ./setup { Label, PositiveBytes }
-import ./state { CheckpointLimit, database, Node }
+import ./state { CheckpointLimit, database, Node, State }
 
 // The writes that reply with orders don't store them for an idempotency key, since they could be
 // out of date when they're repeated. Each can safely be sent twice in a row. They note that their
@@ -70,6 +71,30 @@ fn inventory(listed: [Saved], sequence: Counter?) -> Inventory {
   held
 }
 
+// Saves what `accept` does with a list. If that fails with `bad_checkpoint`, this saves only the
+// numbers that the list named, and in the same change, so that no arrangement can take one first.
+inline fn save_list(
+  caller: KeyHolder,
+  id: Str,
+  held: Inventory,
+  accept: pure fn(edit State) fails error.Error,
+) {
+  refusal: error.Error? = database.change(caller.by, (state, tx) => {
+    was = copy state
+    accept(edit state) catch e {
+      if e.client_code() != "bad_checkpoint" { fail e }
+      state = was
+      tx.allow_when_full()
+      coordinator.reserve_numbers(edit state, id, held)
+      return some(e)
+    }
+
+    none
+  })
+
+  if refusal is some(e) { fail e }
+}
+
 data CheckIn is Json {
   boot: Label,
   rack: Label,
@@ -97,7 +122,7 @@ fn check_in(
   }
 
   held = inventory(body.checkpoints, body.sequence)
-  database.change(caller.by, (state, _) => coordinator.check_in(edit state, id, name, node, held))
+  save_list(caller, id, held, state => coordinator.check_in(edit state, id, name, node, held))
   answer(request, id, name, body.boot)
 }
 
@@ -106,10 +131,7 @@ data Report is Json { boot: Label, checkpoints: List<Saved>, sequence: Counter? 
 fn report(caller: KeyHolder, request: Request, id: Str, name: Label, body: Report) -> Instructions {
   Heard.record(Boot { id, name, boot: body.boot })
   held = inventory(body.checkpoints, body.sequence)
-  database.change(
-    caller.by,
-    (state, _) => coordinator.report(edit state, id, name, body.boot, held),
-  )
+  save_list(caller, id, held, state => coordinator.report(edit state, id, name, body.boot, held))
   answer(request, id, name, body.boot)
 }
 

@@ -22,11 +22,13 @@ pub data Simulation {
   setup: Setup,
   key_hash: Text,  // of the key that its nodes sign in with
   phase: Phase = :waiting(:too_few_nodes),
-  last_number: Int = 0,          // Its arrangements are numbered from 1.
+  last_number: Int = 0,          // its latest arrangement's, or 0 before the first
   has_saved_work: Bool = false,  // so starting from the beginning would lose something
   last_pause: Pause = Pause {},
   // The latest arrangement that ran before `State.runs` was kept. It's 0 in a newer simulation.
   last_unrecorded: Int = 0,
+  // The highest arrangement that a refused list has named. Later ones are numbered above it.
+  highest_refused: Int = 0,
 }
 
 pub Simulation is store.Row { last_unrecorded as "last_run" }
@@ -292,6 +294,7 @@ pub State is saved_state.Stored {
       "each block has one node that can hold it",
       invariants.new_arrangements_are_whole(before, after),
     )
+    tx.guard_rule("a refused number is never used", invariants.refusals_are_heeded(before, after))
     tx.guard_rule(
       "a restart uses the newest whole checkpoint",
       invariants.restarts_are_newest(before, after),

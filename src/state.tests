@@ -92,6 +92,23 @@ test "each block goes to a checked-in node that can hold it" {
   expect arranged().seats.has_conflict(("s", 1), "a")
 }
 
+test "a new arrangement is numbered above the highest that was refused, which is never forgotten" {
+  var before = arranged()
+  set_highest_refused(edit before, 5)
+  expect broken_rule(before, state => set_highest_refused(edit state, 6)) is none
+  expect broken_rule(before, state => propose(edit state, 6, ["a", "b"])) is none
+  for broken in [
+    broken_rule(before, state => propose(edit state, 5, ["a", "b"])),
+    broken_rule(before, state => set_highest_refused(edit state, 4)),
+  ] {
+    expect broken == "a refused number is never used"
+  }
+}
+
+fn set_highest_refused(edit state: State, number: Int) {
+  _ = state.simulations.update("s", simulation => { simulation.highest_refused = number })
+}
+
 test "members acknowledge one at a time, and only an arrangement that has been saved" {
   expect is_allowed(state => acknowledge(edit state, "a", 1))
   expect not is_allowed(state => for name in ["a", "b"] { acknowledge(edit state, name, 1) })

@@ -49,6 +49,13 @@ spec fn could_be_saved(state: State, id: Str, held: Inventory) -> Bool {
   }
 }
 
+// Later arrangements will be numbered above this, unless it's so far ahead that it's ignored.
+spec fn is_out_of_use(simulation: Simulation, number: Int) -> Bool {
+  number <= simulation.last_number
+    or number <= simulation.highest_refused
+    or number > simulation.last_number + 1_000_000
+}
+
 // A numbered list is no lower than its process's highest, and becomes the highest. One without a
 // number leaves that alone. A process that has just replaced another has no highest.
 spec fn keeps_order(

@@ -2043,3 +2043,33 @@ test "when refused lists race a failure, the arrangement is numbered before them
     expect first is 2 | 6 | 8 and job.arrange().int_at("arrangement") == max(first, 7) + 1
   })
 }
+
+// ## An earlier job's work
+
+test "an earlier job's checkpoint is kept until a safe one has a higher step" {
+  with_server(() => {
+    job = copying_pair(copies: 1, keep: 2)
+    earlier = each(saved(0, 1_000_000, [0, 1]), saved(0, 1_000_000, [0]))
+    job.join("f", "r3", memory: 1, listed: [earlier])
+    job.list(["a", "b"], whole_steps([10, 20]))
+    expect job.discards("f").is_empty()
+    job.list(["a", "b"], whole_steps([10, 20, 1_000_000]))
+    expect job.discards("f").is_empty()
+    job.list(["a", "b"], whole_steps([10, 20, 1_000_000, 1_000_010]))
+    expect job.orders("f").json_at("discard") == "[{step_json(1_000_000, 0)}]"
+  })
+}
+
+test "a node's limit doesn't have it discard an earlier job's checkpoint any sooner" {
+  with_server(() => {
+    job = copying_pair(copies: 1, keep: 2)
+    job.join("f", "r3", 1, [saved(0, 1_000_000, [0, 1]), saved(1, 20, [0, 1])], limit: 1)
+    job.list(["a", "b"], whole_steps([10, 20]))
+    expect job.discards("f").is_empty()
+    job.list(["a", "b"], whole_steps([10, 20, 1_000_000]))
+    job.list(["a"], whole_steps([10, 20, 1_000_000]) + [saved(1, 1_000_010, [0])])
+    expect job.discards("f").is_empty()
+    job.list(["b"], whole_steps([10, 20, 1_000_000]) + [saved(1, 1_000_010, [1])])
+    expect job.orders("f").json_at("discard") == "[{step_json(1_000_000, 0)},{step_json(20)}]"
+  })
+}

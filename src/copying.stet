@@ -32,6 +32,16 @@ pub fn instructions(state: State, id: Str, name: Str) -> Instructions {
     every checkpoint in unwanted { can_be_spared(state, id, checkpoint) }
   }
 
+  // Nobody is told to discard an earlier job's checkpoint unless a safe one has a higher step.
+  claim if succeeds
+      and state.is_valid()
+      and safety.counts_are_sound(state)
+      and result.discard is some(unwanted) {
+    every checkpoint in unwanted {
+      checkpoint.arrangement > 0 or is_overtaken(state, id, checkpoint)
+    }
+  }
+
   // Only `keep` has a node discard one of its newest `max_checkpoints`, or any if it has no limit.
   claim if succeeds and state.is_valid() and result.discard is some(unwanted) {
     every checkpoint in unwanted {
@@ -81,6 +91,12 @@ fn discard_list(state: State, id: Str, name: Str) -> List<Checkpoint> {
   claim succeeds == state.simulations.has(id)
   claim if succeeds and state.is_valid() and safety.counts_are_sound(state) {
     every checkpoint in result { can_be_spared(state, id, checkpoint) }
+  }
+
+  claim if succeeds and state.is_valid() and safety.counts_are_sound(state) {
+    every checkpoint in result {
+      checkpoint.arrangement > 0 or is_overtaken(state, id, checkpoint)
+    }
   }
 
   claim if succeeds and state.is_valid() {

@@ -186,12 +186,14 @@ fn count_steps(checkpoints: [Checkpoint]) -> Int {
 fn Cluster.check_discards(self) {
   is_running = @racks.any((name, _) => orders.for_node(@state, "s", name) is :run(_))
   whole = @whole()
+  newest_safe = whole.last_where(saved => @is_safe(saved))
   for name, _ in @racks {
     mine = @listed_by([name])
     expected = mine.filter(held => {
       newer = newer_than(held, whole)
       has_no_room = @limits.get(name) is some(most) and count_steps(newer_than(held, mine)) >= most
       is_running
+        and (held.arrangement != 0 or (newest_safe is some(saved) and saved.step > held.step))
         and (count_steps(newer) >= @keep or has_no_room)
         and newer.any(saved => @is_safe(saved))
     })
@@ -214,6 +216,7 @@ fn Cluster.check_coverage(self) {
 type Who = Int where 0 <= it < 6
 type Rack = Int where 0 <= it < 4
 type Which = Int where 0 <= it < 5
+type Tens = Int where 0 <= it <= 5  // a step below, among or above those of `choices`
 type SmallLimit = Int where 1 <= it <= 4
 
 // Two of these are equally new.
@@ -233,7 +236,7 @@ type Step =
   | all_fetch
   | all_discard
   | acknowledge
-  | save  // The member saves a checkpoint of its own arrangement, with a low step.
+  | save(Tens)  // The member saves a checkpoint of its own arrangement.
 
 fn some_of(pieces: [Piece], bits: u8) -> List<Piece> {
   pieces.filter(piece => (Int(bits) >> piece.block) % 2 == 1)
@@ -274,9 +277,9 @@ fn Cluster.play(edit self, step: Step) {
       (name, _) = @state.member("s", 0)
       @change(_ => false, state => coordinator.acknowledge(edit state, "s", name, "first", number))
     }
-    :save => if @state.arrangement("s") is some(current) and current.is_running() {
+    :save(tens) => if @state.arrangement("s") is some(current) and current.is_running() {
       @gain(@state.member("s", 0).0, all_of(Checkpoint {
-        ..slabs(5, 1),
+        ..slabs(10 * tens, 1),
         arrangement: current.number,
       }))
     }
@@ -333,6 +336,27 @@ test "nodes with limits that discard whenever they're told never lose the newest
   }
 
   for step in steps.first_items(10) + [:acknowledge, :all_discard] { cluster.play(step) }
+}
+
+test "whatever a new run saves, the furthest step that an earlier job reached isn't given up" (
+  copies: SomeCopies,
+  keep: SomeCopies,
+  nodes: [(Rack, SmallLimit?); 4],
+  earlier: [(Who, Which); 3],
+  saves: [Tens; 4],
+) {
+  set_time_limit(120s)
+  var cluster = Cluster(copies, keep)
+  for who, (rack, limit) in nodes { cluster.join("{who}", rack, limit) }
+  cluster.play(:acknowledge)
+  for (who, which) in earlier { cluster.play(:gain_all(who, which)) }
+  reached = cluster.whole().map(saved => saved.step).max()
+  for tens in saves {
+    for step in [Step.save(tens), :all_fetch, :all_discard] { cluster.play(step) }
+    if reached is some(step) and saves.all(other => 10 * other <= step) {
+      expect cluster.whole().any(saved => saved.arrangement == 0 and saved.step == step)
+    }
+  }
 }
 
 // ## Sharing the work

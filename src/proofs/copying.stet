@@ -9,6 +9,14 @@ spec fn can_be_spared(state: State, id: Str, checkpoint: Checkpoint) -> Bool {
   }
 }
 
+spec fn is_overtaken(state: State, id: Str, checkpoint: Checkpoint) -> Bool {
+  any further: Checkpoint {
+    further.step > checkpoint.step
+      and state.catalog.is_whole(id, further)
+      and safety.is_safe(state, id, further)
+  }
+}
+
 spec fn is_past_keep(state: State, id: Str, checkpoint: Checkpoint) -> Bool {
   state.simulations.row(id) is some(simulation)
     and has_newer(checkpoint, simulation.setup.keep, newer => state.catalog.is_whole(id, newer))

@@ -29,6 +29,7 @@
     limits the others have.
 15. No later arrangement takes a number that a list or check-in named when it got `bad_checkpoint`, unless
     that number was more than 1,000,000 above the latest arrangement's.
+16. Nobody is told to discard an earlier job's checkpoint unless a safe one has a higher step.
 
 ## Other rules
 - The newest checkpoint is the one written last: the later arrangement, and then the later step. So

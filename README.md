@@ -114,6 +114,9 @@ A node is told to discard a checkpoint, whole or not, once there are `keep` (1 t
 of which at least one is safe. Two shapes of one arrangement and step count as one. The list is empty
 unless an arrangement is running. Surplus copies of a checkpoint that's kept stay.
 
+**An earlier job's checkpoint (arrangement 0) is only discarded while the newest safe checkpoint has a
+higher step,** whatever `keep` and `max_checkpoints` say. A restart still prefers any of this run's.
+
 **A node with a small disk can check in with `max_checkpoints`,** from 1 to 1,024. If it lists more
 checkpoints than that, its `discard` also names the oldest, so that its newest `max_checkpoints` are left,
 whatever `keep` is. **Each is named only once a newer checkpoint is safe,** so the node may be over its
@@ -213,6 +216,8 @@ later step of the same one. So a new run's step 10 is newer than an earlier job'
 13. A node with a limit is only told to discard a checkpoint if it lists pieces of `max_checkpoints` newer
     ones, or there are `keep` newer whole ones. Two shapes of one arrangement and step count as one.
 14. A node with no limit is only told to discard a checkpoint if there are `keep` newer whole ones.
+16. A node is only told to discard a checkpoint of arrangement 0 if one with a higher step is whole, and
+    would survive the losses in 12.
 
 Also, a node's orders, a refusal to give them and a simulation's summary don't depend on any key's hash.
 For the lists `fetch` and `discard`, that's only tested.
@@ -227,9 +232,9 @@ For the lists `fetch` and `discard`, that's only tested.
   only tested.
 - **They end before the JSON.** Reading a request, and sending the orders to the node that asked, are
   only tested.
-- **Some rest on saved counts,** which nothing recounts at startup. So 4, 10, 11, 13 and 14, and that a
-  piece has a source, are proved for data that this version wrote from an empty folder. Data from an
-  earlier version is only tested.
+- **Some rest on saved counts,** which nothing recounts at startup. So 4, 10, 11, 13, 14 and 16, and
+  that a piece has a source, are proved for data that this version wrote from an empty folder. Data from
+  an earlier version is only tested.
 - They're about calls that don't panic, and take the store's word for what its tables do.
 
 **Checked on every change,** which isn't saved if it fails:

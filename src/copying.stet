@@ -121,10 +121,16 @@ fn discard_list(state: State, id: Str, name: Str) -> List<Checkpoint> {
   // Even a node that's over its limit waits for a newer checkpoint to be safe.
   held
     .filter(checkpoint => {
-      is_before(checkpoint, safe.written())
+      is_superseded(checkpoint, safe)
         and (is_before(checkpoint, oldest_kept) or is_before(checkpoint, oldest_with_room))
     })
     .sorted_by(checkpoint => checkpoint.key())
+}
+
+// A run that started from the beginning is newer than an earlier job, but may not have got as far.
+fn is_superseded(checkpoint: Checkpoint, safe: Checkpoint) -> Bool {
+  if checkpoint.arrangement == 0 { return checkpoint.step < safe.step }
+  checkpoint.written() < safe.written()
 }
 
 // When the nth newest of these was written, if there are that many. Two shapes of one step count as

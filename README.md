@@ -152,7 +152,10 @@ with their pieces, until their turn comes.
 With `copies` at 3 and 4,096 members, the list that makes a checkpoint whole takes about 0.1 s. A
 heartbeat from each member, one after another, takes 1 to 2 s in all, and a list from each 3 to 6 s.
 Replacing a lost copy reads every node, which takes about 5 ms at 8,192, and replacing every piece at
-once takes about 3 s.
+once takes 3 to 4 s.
+
+A heartbeat costs the same however many nodes hold its pieces, so all 4,096 members may list an earlier
+job's, as on a shared file system.
 
 - **Fetching has no deadline.** A node that sends heartbeats but never fetches keeps its checkpoint from
   becoming safe, and so may keep older ones from being discarded. Look for it in `fetching`.
@@ -239,7 +242,7 @@ For the lists `fetch` and `discard`, that's only tested.
 
 **Checked on every change,** which isn't saved if it fails:
 - An arrangement cuts its simulation's own grid, and each block has its own checked-in node, with
-  enough memory. Only checked-in nodes hold pieces.
+  enough memory. Only checked-in nodes hold pieces, and each list is saved with its node's rack.
 - A setup never changes, and nor do an arrangement's members, shape and checkpoint under its number.
 - A new arrangement's number is above the highest that's saved as refused, which never falls.
 - A new arrangement has no acknowledgments. A change adds at most one, and takes none back.
@@ -265,11 +268,12 @@ For the lists `fetch` and `discard`, that's only tested.
   fetches are as few as possible and stay with their nodes, and that `holders` and `racks` are exact.
   Generated histories check these against a plain model, and others check how the work is shared.
 - That a member can change its `max_checkpoints` without a new arrangement.
-- That data from before shapes were recorded, before `copies` or before `max_checkpoints` still opens.
-  test/old_data, test/data_before_copies and test/data_before_limits are such folders.
+- That data from earlier versions still opens. test/old_data and test/data_before_* are such folders.
 - That a process which has checked in before can't take its name from a later one.
 - The choice of shape, racks and spares, which is a heuristic and may miss the best, and the order
   of a piece's sources.
 - Who may call what, that no later reply shows a key or its hash, and that one simulation's nodes
   can't see or change what another's have done.
 - Timeouts, limits, races, crashes and disk faults, and a run at full size.
+- That thousands of holders of a piece don't slow the service. slow/shared_file_system.py starts such a
+  run in real time, and has to be run by hand.

@@ -1,6 +1,8 @@
 // Which nodes hold which saved pieces, and which checkpoint a restart should use.
+import arrays
 import error
 import json { Json }
+import sha256
 import server/store
 import ./lattice { Block, Extents, volume }
 
@@ -70,8 +72,23 @@ pub fn Checkpoint.key(self) -> CheckpointKey {
   CheckpointKey { arrangement: @arrangement, step: @step, x, y, z, t }
 }
 
-data Holding { pieces: List<Piece> }
-data HoldingIndexes { copies: store.Index<(Text, CheckpointKey, Int)> }
+// A digest of a rack's label. With a long label itself in each copy's key, replacing a long list
+// would pass the store's limit on the index keys that one change may edit.
+pub type RackKey = [u8; 16]
+
+pub fn rack_key(label: Str) -> RackKey {
+  digest = sha256.sha256(label)
+  arrays.filled_by(at => digest[at])
+}
+
+// `rack` repeats the node's, so that a piece's holders can be found by rack. Data from before it
+// was kept has "", until `coordinator.note_racks` fills it in.
+data Holding { pieces: List<Piece>, rack: Text = "" }
+
+data HoldingIndexes {
+  copies: store.Index<(Text, CheckpointKey, Int)>,
+  by_rack: store.Index<(Text, CheckpointKey, Int, RackKey)>,
+}
 
 HoldingIndexes is store.Indexes<(Text, Text), Holding> {
   fn add_keys(edit self, key: (Text, Text), holding: Holding) {
@@ -81,7 +98,18 @@ HoldingIndexes is store.Indexes<(Text, Text), Holding> {
           or any piece in holding.pieces { entry == (key.0, piece.checkpoint.key(), piece.block) })
     }
 
-    for piece in holding.pieces { @copies.add((key.0, piece.checkpoint.key(), piece.block)) }
+    claim every entry: (Text, CheckpointKey, Int, RackKey) {
+      @by_rack.has(entry)
+        == ((old @by_rack).has(entry) or any piece in holding.pieces {
+          entry == (key.0, piece.checkpoint.key(), piece.block, rack_key(holding.rack))
+        })
+    }
+
+    rack = rack_key(holding.rack)
+    for piece in holding.pieces {
+      @copies.add((key.0, piece.checkpoint.key(), piece.block))
+      @by_rack.add((key.0, piece.checkpoint.key(), piece.block, rack))
+    }
   }
 }
 
@@ -194,19 +222,52 @@ pub fn Catalog.whole_checkpoints(self, id: Str) -> List<Checkpoint> {
     .map(tally => tally.checkpoint)
 }
 
-// The names of the nodes that hold a piece.
-pub fn Catalog.holders(self, id: Str, piece: Piece) -> List<Text> {
-  claim every name: Text { result.has(name) == @holds(id, name, piece) }
+// The first `most` of a piece's holders, by name. On a shared file system, every node is one.
+pub fn Catalog.first_holders(self, id: Str, piece: Piece, most: Int) -> List<Text> {
+  claim every name in result { @holds(id, name, piece) }
+  claim if most > 0 { result.is_empty() != @survives(id, piece) }
 
   key = (id, piece.checkpoint.key(), piece.block)
-  @holdings.all_with_key(it => it.copies, key).keys().map(((_, name)) => copy name)
+  @holdings.all_with_key(it => it.copies, key).limit(most).keys().map(((_, name)) => copy name)
 }
 
-// Visits the holders of a piece, of which there may be thousands, until `is_done` returns true.
-pub fn Catalog.visit_holders(self, id: Str, piece: Piece, is_done: fn(Str) -> Bool) {
-  for row in @holdings.all_with_key(it => it.copies, (id, piece.checkpoint.key(), piece.block)) {
-    if is_done(row.key().1) { return }
+// The same, of those in one rack.
+pub fn Catalog.first_holders_in(
+  self,
+  id: Str,
+  piece: Piece,
+  rack: RackKey,
+  most: Int,
+) -> List<Text> {
+  claim every name in result { @holds(id, name, piece) }
+
+  key = (id, piece.checkpoint.key(), piece.block, rack)
+  @holdings.all_with_key(it => it.by_rack, key).limit(most).keys().map(((_, name)) => copy name)
+}
+
+// A holder of the piece from each rack that has one, or from any `most` of those racks.
+pub fn Catalog.holder_per_rack(self, id: Str, piece: Piece, most: Int) -> List<Text> {
+  claim every name in result { @holds(id, name, piece) }
+
+  (key, block) = (piece.checkpoint.key(), Int(piece.block))
+  var names = List<Text>(), last: RackKey? = none
+  while names.size < most {
+    var rows = @holdings.all_by(it => it.by_rack).under((id, key, block))
+    if last is some(seen) { rows = rows.after((id, key, block, seen)) }
+    [rack] = rows.limit(1).map(row => row.walk_key().3) else break
+    names += @first_holders_in(id, piece, rack, 1)
+    last = rack
   }
+
+  names
+}
+
+// This doesn't read the node's list, which may be long.
+pub fn Catalog.is_holder(self, id: Str, name: Str, piece: Piece) -> Bool {
+  claim if result { @holds(id, name, piece) }
+
+  rows = @holdings.all_with_key(it => it.copies, (id, piece.checkpoint.key(), piece.block))
+  rows.from((id, name)).limit(1).keys().any(((_, holder)) => holder == name)
 }
 
 pub fn Catalog.pieces_of(self, id: Str, name: Str) -> List<Piece> {
@@ -252,6 +313,21 @@ pub fn Catalog.changed_lists(self, before: Catalog) -> Set<(Text, Text)> {
 
 pub fn Catalog.holds_any(self, id: Str, name: Str) -> Bool { @holdings.has((id, name)) }
 
+// This is none if the node holds nothing.
+pub fn Catalog.rack_of(self, id: Str, name: Str) -> Text? {
+  @holdings.read((id, name), holding => copy holding.rack)
+}
+
+// The simulations that have a holding whose rack hasn't been filled in.
+pub fn Catalog.lacking_racks(self) -> Set<Text> {
+  var ids = Set<Text>()
+  for row in @holdings.all() {
+    if row.read(holding => holding.rack.is_empty()) { ids.add(row.key().0) }
+  }
+
+  ids
+}
+
 pub fn Catalog.count_copies(self, id: Str, piece: Piece) -> Int {
   claim result >= 0 and (result > 0) == @survives(id, piece)
   claim every name: Text {
@@ -278,14 +354,23 @@ pub spec fn Catalog.is_report_of(
     and every piece: Piece { @holds(id, name, piece) == pieces.has(piece) }
 }
 
-// Replaces all that a node holds. If this fails, the change that it's in has to fail too.
-pub fn Catalog.report(edit self, id: Str, name: Str, pieces: Set<Piece>) {
+pub spec fn Catalog.has_same_pieces(self, other: Catalog) -> Bool {
+  every key: (Text, Text) {
+    every piece: Piece {
+      @holds(key.0, key.1, piece) == other.holds(key.0, key.1, piece)
+    }
+  }
+}
+
+// Replaces all that a node holds, which needs its `rack` unless that's nothing. If this fails, the
+// change that it's in has to fail too.
+pub fn Catalog.report(edit self, id: Str, name: Str, pieces: Set<Piece>, rack: Str = "") {
   claim if succeeds { @is_report_of(old self, id, name, pieces) }
   claim if succeeds and (old self).is_valid() { @is_valid() }
 
   held = Set.of(@pieces_of(id, name))
   prove every piece: Piece { held.has(piece) == @holds(id, name, piece) }
-  if held == pieces { return }
+  if held == pieces and (pieces.is_empty() or @rack_of(id, name) == rack) { return }
 
   // Count before editing, since an index is much slower to count once it has many unsaved edits.
   added = pieces.size - held.size
@@ -305,6 +390,9 @@ pub fn Catalog.report(edit self, id: Str, name: Str, pieces: Set<Piece>) {
       == (held.has(piece)
         and not pieces.has(piece)
         and not any other: Text { other != name and @holds(id, other, piece) })
+  } by {
+    prove lost.has(piece)
+      == (held.has(piece) and not pieces.has(piece) and @count_copies(id, piece) == 1)
   }
 
   @add_to_tallies(id, net_changes(lost, found))
@@ -313,7 +401,7 @@ pub fn Catalog.report(edit self, id: Str, name: Str, pieces: Set<Piece>) {
   if pieces.is_empty() {
     @holdings.remove((id, name))
   } else {
-    @holdings.put((id, name), Holding { pieces: pieces.keys() })
+    @holdings.put((id, name), Holding { pieces: pieces.keys(), rack })
   }
 
   // A recount has moved by the lost and found pieces, just as the tallies have.

@@ -128,7 +128,7 @@ fn record_pieces(edit state: State, id: Str, name: Str, held: Inventory) {
 
   for checkpoint in held.empty { require_run(state, id, simulation, checkpoint) }
 
-  state.catalog.report(id, name, held.pieces)
+  state.catalog.report(id, name, held.pieces, state.node(id, name).rack)
   if simulation.has_saved_work { return }
 
   // Before the first arrangement, even one piece shows that there's earlier work to continue.
@@ -182,6 +182,19 @@ pub fn reserve_numbers(edit state: State, id: Str, held: Inventory) {
     else return
   if highest > max(simulation.last_number, simulation.highest_refused) {
     state.simulations.put(id, Simulation { ..simulation, highest_refused: highest })
+  }
+}
+
+// Gives the catalog each holder's rack, which data from an earlier version lacks.
+pub fn note_racks(edit state: State, id: Str) {
+  claim if succeeds and (old state).is_valid() { state.is_valid() }
+  claim if succeeds and counts_are_sound(old state) { counts_are_sound(state) }
+
+  for (key, node) in state.nodes.all().under(id).to_list() {
+    invariant state.catalog.has_same_pieces(old state.catalog)
+    invariant if (old state).catalog.is_valid() { state.catalog.is_valid() }
+
+    state.catalog.report(id, key.1, Set.of(state.catalog.pieces_of(id, key.1)), node.rack)
   }
 }
 

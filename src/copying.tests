@@ -359,6 +359,31 @@ test "whatever a new run saves, the furthest step that an earlier job reached is
   }
 }
 
+// There are more holders here than sources, or than `copies`, so some have to be passed over.
+test "however a crowd of holders is placed, and then moved, sources and counts are exact" (
+  copies: SomeCopies,
+  nodes: [(Rack, u8); 12],
+  moves: [Rack; 3],
+) {
+  set_time_limit(120s)
+  var cluster = Cluster(copies)
+  pieces = all_of(slabs(10, 2))
+  for n, (rack, bits) in nodes {
+    cluster.gain("{n}", some_of(pieces, ~(bits & (bits >> 2))))
+    cluster.join("{n}", rack)
+  }
+
+  for n, rack in moves { cluster.join("{n}", rack) }
+  for reader, rack in cluster.racks {
+    for piece in pieces {
+      nearest = cluster.holders(piece)
+        .sorted_by(name => (name != reader, cluster.racks[name] != rack, copy name))
+      told = orders.sources(cluster.state, "s", piece, reader, "r".repeat(rack + 1))
+      expect told.map(source => copy source.node) == nearest.first_items(4)
+    }
+  }
+}
+
 // ## Sharing the work
 
 fn Cluster.loads(self) -> List<Int> { @told.map((_, pieces) => Int(pieces.size)).sorted() }

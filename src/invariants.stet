@@ -169,6 +169,17 @@ pub fn holders_are_checked_in(before: State, after: State) -> Bool {
     and after.catalog.all_reporters(before.catalog, (id, name) => after.nodes.has((id, name)))
 }
 
+// The catalog's copy of each holder's rack is the same as the node's.
+pub fn holders_have_racks(before: State, after: State) -> Bool {
+  after.nodes.all_changes(before.nodes, ((id, name), _, _) => has_its_rack(after, id, name))
+    and after.catalog.all_reporters(before.catalog, (id, name) => has_its_rack(after, id, name))
+}
+
+fn has_its_rack(state: State, id: Str, name: Str) -> Bool {
+  rack = state.catalog.rack_of(id, name) else return true
+  state.rack_of(id, name) == rack
+}
+
 // A process keeps its highest sequence for as long as it has its name, and no longer.
 pub fn sequences_only_rise(before: State, after: State) -> Bool {
   none_left = after.nodes.all_changes(before.nodes, (key, _, now) => {

@@ -5,6 +5,7 @@ import settings
 import system
 import server/config
 import server/http
+import server/rules
 import server/saved_state
 import ./access
 import ./arrangement { Arrangement }
@@ -37,6 +38,16 @@ fn add_routes(edit router: http.Router<Text>) {
   router.health("/healthz", () => true)
 }
 
+// Adds what an earlier version didn't save. If it's cut short, the next start does the rest.
+fn upgrade_data() {
+  for id in database.state().catalog.lacking_racks() {
+    database.change(rules.no_caller(), (state, tx) => {
+      tx.allow_when_full()
+      coordinator.note_racks(edit state, id)
+    })
+  }
+}
+
 fn main() {
   system.private_file_modes()
   host = settings.host("HOST") else "127.0.0.1"
@@ -44,18 +55,20 @@ fn main() {
   operators = config.tokens_from_env("OPERATOR_TOKENS")
 
   // Losing a file server or every node at once can edit all of a simulation's pieces in one change,
-  // which takes a second or so at the limits. Stopping it would leave dead nodes in the
-  // arrangement.
+  // which takes a second or so at the limits, and hundreds of MB if names are long. Stopping it
+  // would leave dead nodes in the arrangement.
   http_config = http.Config {
     max_body: 65_536,
     staff_role: access.operator_role,
     cpu: 10s,
+    memory: 1 << 30,
     max_background_slice: 30s,
   }
 
   // Check the settings first, since opening the data may upgrade it, and that can't be undone.
   http_config.validate(host)
   with saved_state.Store = database.open(), Heard = Inbox {} {
+    upgrade_data()
     cores.each(config.core_count(port), _ => {
       http.serve(
         host,

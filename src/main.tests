@@ -2073,3 +2073,27 @@ test "a node's limit doesn't have it discard an earlier job's checkpoint any soo
     expect job.orders("f").json_at("discard") == "[{step_json(1_000_000, 0)},{step_json(20)}]"
   })
 }
+
+// ## Many holders
+
+// The program wrote this folder before it kept a rack with each list. `copies` is 2. The spares a1
+// to a4, and b1 and b2, which are loading arrangement 1, all list step 10 of an earlier job.
+const data_before_racks: [(Str, [u8])] = embed "../test/data_before_racks/"
+
+test "data from before lists had racks still has the nearest sources, and is still safe" {
+  with_data(data_before_racks, () => {
+    job = job_with("0664904f8262086df32d3227471d3147", "21da0c2892cd4722ea85d95db4df1335")
+    for _ in 0..2 {
+      orders = job.orders("b2")
+      expect orders.text_at("order") == "load" and orders.int_at("arrangement") == 1
+      expect List.filled_by(4, n => orders.text_at("load.0.sources.{n}.node"))
+        == ["b2", "b1", "a1", "a2"]
+      expect job.coverage() == "6 2 true"
+      kill()
+      start([])
+    }
+
+    job.drop("a1")
+    expect job.coverage() == "5 2 true" and job.fetching() == "[]"
+  })
+}

@@ -1,7 +1,7 @@
 // What a node is told. proofs/orders.stet proves that different nodes' orders fit together.
 import json { Json }
 import ./arrangement { Arrangement }
-import ./checkpoints { Checkpoint, Piece }
+import ./checkpoints { Catalog, Checkpoint, Piece, rack_key }
 import ./lattice { Block, Direction, Extents, Layout, Point, Region }
 import ./state { Node, Obstacle, State }
 
@@ -195,7 +195,7 @@ fn loads(state: State, id: Str, name: Str, arrangement: Arrangement, block: Bloc
 pub fn sources(state: State, id: Str, piece: Piece, reader: Str, rack: Str) -> List<Source> {
   claim are_sources_of(result, state, id, piece)
 
-  holders = state.catalog.holders(id, piece).map(name => {
+  holders = likely_sources(state.catalog, id, piece, reader, rack).map(name => {
     (copy name, state.nodes.get((id, name)) else panic("every holder is checked in"))
   })
 
@@ -203,4 +203,19 @@ pub fn sources(state: State, id: Str, piece: Piece, reader: Str, rack: Str) -> L
     .sorted_by(((name, node)) => (name != reader, node.rack != rack))
     .first_items(max_sources)
     .map(((name, node)) => Source { node: name, address: node.address })
+}
+
+// A few of a piece's holders, among which are the nearest. This is on the path of every heartbeat
+// while its node loads or fetches, so it mustn't read them all.
+fn likely_sources(catalog: Catalog, id: Str, piece: Piece, reader: Str, rack: Str) -> List<Text> {
+  claim every name in result { catalog.holds(id, name, piece) }
+  claim result.is_empty() != catalog.survives(id, piece)
+
+  first = catalog.first_holders(id, piece, max_sources)
+  if first.size < max_sources { return first }
+
+  var names = catalog.first_holders_in(id, piece, rack_key(rack), max_sources)
+  if catalog.is_holder(id, reader, piece) { names.push_unique(reader) }
+  for name in first { names.push_unique(name) }
+  names
 }

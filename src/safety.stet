@@ -40,22 +40,27 @@ pub fn Group.add(edit self, name: Str, rack: Str) {
 
 pub fn Group.spread(self) -> Spread { Spread { holders: @names.size, racks: @racks.size } }
 
-// A piece's holders, or just some of them if those reach `enough`.
+// A piece's holders, or just some of them, which fall short of `enough` only where all of them do.
+// It has no more racks than the larger of those two numbers.
 pub fn holders(state: State, id: Str, piece: Piece, enough: Spread) -> Group {
   claim is_spread(state, id, piece, result.names.size, result.racks.size)
 
   var group = Group {}
-  state.catalog.visit_holders(id, piece, name => {
-    invariant every each in group.names { state.catalog.holds(id, each, piece) }
-    invariant every rack in group.racks {
-      any each: Text {
-        state.catalog.holds(id, each, piece) and state.nodes.row((id, each))?.rack == rack
-      }
-    }
+  for name in state.catalog.first_holders(id, piece, enough.holders) {
+    invariant are_holders(group, state, id, piece)
 
     group.add(name, state.rack_of(id, name) else panic("every holder is checked in"))
-    group.spread().reaches(enough)
-  })
+  }
+
+  // There may be thousands more in the same racks.
+  if group.names.size == enough.holders and group.racks.size < enough.racks {
+    for name in state.catalog.holder_per_rack(id, piece, enough.racks) {
+      invariant are_holders(group, state, id, piece)
+
+      if group.racks.size == enough.racks { break }
+      group.add(name, state.rack_of(id, name) else panic("every holder is checked in"))
+    }
+  }
 
   proof some_are_left(group.names)
   proof some_are_left(group.racks)

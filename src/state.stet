@@ -309,6 +309,7 @@ pub State is saved_state.Stored {
       "a lost node takes its pieces with it",
       invariants.holders_are_checked_in(before, after),
     )
+    tx.guard_rule("pieces are in their node's rack", invariants.holders_have_racks(before, after))
     tx.guard_rule("a process's sequence never falls", invariants.sequences_only_rise(before, after))
     tx.guard_rule("fetches would make each piece safe", invariants.fetches_suffice(before, after))
 

@@ -158,7 +158,8 @@ fn save(edit state: State) {
 }
 
 fn hold(edit state: State, name: Str, pieces: [Piece]) {
-  state.catalog.report("s", name, Set.of(pieces)) catch e { panic("{e}") }
+  rack = state.rack_of("s", name) else "a"
+  state.catalog.report("s", name, Set.of(pieces), rack) catch e { panic("{e}") }
 }
 
 fn set_saved_work(edit state: State, has_saved_work: Bool) {
@@ -258,6 +259,19 @@ test "a node that isn't checked in can't hold a piece" {
   holder = each("c", "gone")
   piece = Piece { checkpoint: at_step(1), block: 0 }
   expect is_allowed(state => hold(edit state, holder, [piece])) == (holder == "c")
+}
+
+test "a node's pieces move with it to another rack" {
+  var before = arranged()
+  save(edit before)
+  moved = Node { ..node, rack: "b" }
+  pieces = before.catalog.pieces_of("s", "c")
+  expect broken_rule(before, state => state.nodes.put(("s", "c"), moved))
+    == "pieces are in their node's rack"
+  expect broken_rule(before, state => {
+    state.nodes.put(("s", "c"), moved)
+    hold(edit state, "c", pieces)
+  }) is none
 }
 
 // Simulation "s" wants two copies. Of the nodes in rack "a", a has both pieces of step 1, and b has

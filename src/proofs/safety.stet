@@ -27,6 +27,16 @@ pub spec fn is_spread(state: State, id: Str, piece: Piece, nodes: Int, racks: In
   }
 }
 
+// Each of the group's nodes holds the piece, and each of its racks has a node that does.
+spec fn are_holders(group: Group, state: State, id: Str, piece: Piece) -> Bool {
+  (every name in group.names { state.catalog.holds(id, name, piece) })
+    and every rack in group.racks {
+      any name: Text {
+        state.catalog.holds(id, name, piece) and state.nodes.row((id, name))?.rack == rack
+      }
+    }
+}
+
 // The piece survives losing any `copies` - 1 nodes, or that many racks unless they're all there
 // are.
 pub spec fn is_piece_safe(state: State, id: Str, piece: Piece) -> Bool {

@@ -1,0 +1,1 @@
+ŽÙAG¢Ôy—áa¶UÆÚÈ¼,ÌËàõÊÂžæ›VhSQrkK

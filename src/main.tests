@@ -2097,3 +2097,61 @@ test "data from before lists had racks still has the nearest sources, and is sti
     expect job.coverage() == "5 2 true" and job.fetching() == "[]"
   })
 }
+
+// ## Checkpoints that aren't whole
+
+// A node lists its own piece of each of these steps, and returns those that it's told to discard.
+fn Job.list_own(self, name: Str, steps: [Int]) -> List<Int> {
+  told = @report(name, steps.map(step => saved(1, step, [if name == "a" { 0 } else { 1 }])))
+  expect told.status() == 200
+  List.filled_by(told.int_at("discard.size"), n => told.int_at("discard.{n}.step"))
+}
+
+test "one small disk doesn't stop another node from discarding" {
+  set_time_limit(120s)
+  with_server(() => {
+    job = copying_pair(copies: 1, keep: 2)
+    job.join("a", "r1", limit: 1)
+    var on_a = List<Int>(), on_b = List<Int>()
+    for step in 1..=1100 {
+      on_b.push(step)
+      expect job.list_own("b", on_b).is_empty()
+      on_a.push(step)
+      for_a = job.list_own("a", on_a)
+      if step == 6 { expect for_a == [5] and job.discards("b") == [4] }
+      on_a.retain(held => not for_a.has(held))
+      expect job.list_own("a", on_a).is_empty()
+
+      // By the time that b asks, only the newest checkpoint is whole.
+      for_b = job.discards("b")
+      on_b.retain(held => not for_b.has(held))
+      expect job.list_own("b", on_b).is_empty()
+      if step >= 5 { expect on_a == [step] and on_b == [step - 1, step] }
+    }
+  })
+}
+
+test "a checkpoint that isn't whole goes once keep newer ones are listed, and one is safe" {
+  with_server(() => {
+    (copies, keep) = each((1, 2), (1, 3), (2, 2))
+    job = copying_pair(copies: copies, keep: keep)
+    job.list(["a"], whole_steps([10, 40]) + [saved(1, 20, [0]), saved(1, 30, [0])])
+    expect job.orders("a").json_at("discard")
+      == if (copies, keep) == (1, 2) { "[{step_json(20)}]" } else { "[]" }
+  })
+}
+
+// The program wrote this folder when only whole checkpoints counted toward `keep`. It has a
+// `copying_pair` whose `copies` is 1 and whose `keep` is 2. Node a has a limit of 1, and lists
+// piece 0 of step 5, and b lists piece 1 of steps 1 to 5.
+const data_before_partials: [(Str, [u8])] = embed "../test/data_before_partials/"
+
+test "data in which old pieces have piled up goes on running, and they're discarded" {
+  with_data(data_before_partials, () => {
+    job = job_with("0664904f6fa910d1296a82d344dd3617", "f74d641033b3f9e8364cadaf11e8b6cb")
+    for name in ["a", "b"] { expect runs_first_arrangement(job.heartbeat(name)) }
+    expect job.discards("b") == [1, 2, 3] and job.discards("a").is_empty()
+    expect job.arrange().int_at("arrangement") == 2
+    expect job.orders("a").json_at("restart") == step_json(5)
+  })
+}

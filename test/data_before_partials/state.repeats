@@ -1,0 +1,1 @@
+Ϊ"$ΡΤ0FΨ.8Ω―–‚Pϊ.hλ&ΌuZ_χικφ‰ώK

@@ -3,6 +3,7 @@
 import error
 import server/saved_state
 import ./coordinator { Inventory }
+import ./lattice { BlockCount }
 import ./setup { Keep, Setup }
 import ./state { CheckpointLimit, Node, Simulation }
 import ./status
@@ -19,9 +20,9 @@ type Cluster {
   told: Map<Text, List<Piece>> = Map(),  // each node's fetches, at the last check
 }
 
-fn Cluster.new(copies: SomeCopies, keep: Keep = 1) -> Cluster {
+fn Cluster.new(copies: SomeCopies, keep: Keep = 1, nodes: BlockCount = 1) -> Cluster {
   var state = State {}
-  setup = Setup { name: "quarks", grid: [1, 1, 1, 720], bytes_per_point: 1, nodes: 1, copies, keep }
+  setup = Setup { name: "quarks", grid: [1, 1, 1, 720], bytes_per_point: 1, nodes, copies, keep }
   state.simulations.insert("s", Simulation { setup, key_hash: "hash" })
   Cluster { state, copies, keep }
 }
@@ -101,6 +102,11 @@ fn Cluster.list(edit self, name: Str, pieces: Set<Piece>) {
 
 fn Cluster.gain(edit self, name: Str, pieces: [Piece]) {
   @list(name, @disk(name).union(Set.of(pieces)))
+}
+
+fn Cluster.discard(edit self, name: Str) {
+  unwanted = instructions(@state, "s", name).discard else panic("all orders have a list")
+  @list(name, Set.of(@disk(name).keys().filter(piece => not unwanted.has(piece.checkpoint))))
 }
 
 // ## The model
@@ -187,14 +193,17 @@ fn Cluster.check_discards(self) {
   is_running = @racks.any((name, _) => orders.for_node(@state, "s", name) is :run(_))
   whole = @whole()
   newest_safe = whole.last_where(saved => @is_safe(saved))
+  counted = @listed_by(@racks.keys())
+    .filter(saved => whole.any(other => newer_than(other, [saved]).is_empty()))
   for name, _ in @racks {
     mine = @listed_by([name])
     expected = mine.filter(held => {
       newer = newer_than(held, whole)
       has_no_room = @limits.get(name) is some(most) and count_steps(newer_than(held, mine)) >= most
+      is_left_behind = not whole.has(held) and count_steps(newer_than(held, counted)) >= @keep
       is_running
         and (held.arrangement != 0 or (newest_safe is some(saved) and saved.step > held.step))
-        and (count_steps(newer) >= @keep or has_no_room)
+        and (count_steps(newer) >= @keep or is_left_behind or has_no_room)
         and newer.any(saved => @is_safe(saved))
     })
 
@@ -265,11 +274,7 @@ fn Cluster.play(edit self, step: Step) {
     }
     :all_discard => {
       newest_safe = copy @whole().last_where(saved => @is_safe(saved))
-      for name in @racks.keys() {
-        unwanted = instructions(@state, "s", name).discard else panic("all orders have a list")
-        @list(name, Set.of(@disk(name).keys().filter(piece => not unwanted.has(piece.checkpoint))))
-      }
-
+      for name in @racks.keys() { @discard(name) }
       if newest_safe is some(saved) { expect @is_safe(saved) }
     }
     :acknowledge => {
@@ -355,6 +360,42 @@ test "whatever a new run saves, the furthest step that an earlier job reached is
     for step in [Step.save(tens), :all_fetch, :all_discard] { cluster.play(step) }
     if reached is some(step) and saves.all(other => 10 * other <= step) {
       expect cluster.whole().any(saved => saved.arrangement == 0 and saved.step == step)
+    }
+  }
+}
+
+type Member = Int where 0 <= it < 4
+type Round = Int where 0 <= it < 12
+
+// In each round, the members save a step, which some may miss, and take turns to discard, beginning
+// with any of them. There may be `keep` whole checkpoints, and as many that are no longer whole.
+test "while new checkpoints become safe, old ones don't pile up, whatever the nodes' limits" (
+  copies: SomeCopies,
+  keep: SomeCopies,
+  nodes: [(Rack, SmallLimit?); 4],
+  firsts: [Member; 12],
+  misses: [(Round, Member); 3],
+) {
+  set_time_limit(120s)
+  var cluster = Cluster(copies, keep, nodes: 4)
+  for who, (rack, limit) in nodes { cluster.join("{who}", rack, limit) }
+  for who in 0..4 {
+    cluster.change(
+      _ => false,
+      state => coordinator.acknowledge(edit state, "s", "{who}", "first", 1),
+    )
+  }
+
+  for step, first in firsts {
+    pieces = all_of(Checkpoint { ..slabs(step, 4), arrangement: 1 })
+    for who in 0..4 {
+      if not misses.has((step, who)) { cluster.gain("{who}", [pieces[who]]) }
+    }
+
+    cluster.play(:all_fetch)
+    for turn in 0..4 { cluster.discard("{(first + turn) % 4}") }
+    if misses.all(miss => miss.0 != step) {
+      expect cluster.listed_by(cluster.racks.keys()).size <= 2 * keep
     }
   }
 }

@@ -26,10 +26,13 @@
     least `copies` are present.
 13. A node's limit never has it discard one of its newest `max_checkpoints` checkpoints.
 14. Given the same lists, a node with no limit is told to discard just what `keep` calls for, whatever
-    limits the others have.
+    limits the others have. That's a checkpoint with `keep` newer whole ones, and also one that isn't whole
+    and has `keep` newer ones, whole or not, up to the newest whole one. Rules 11 and 16 come first.
 15. No later arrangement takes a number that a list or check-in named when it got `bad_checkpoint`, unless
     that number was more than 1,000,000 above the latest arrangement's.
 16. Nobody is told to discard an earlier job's checkpoint unless a safe one has a higher step.
+17. While new checkpoints become safe and nodes do as they're told, this run's old ones don't pile up,
+    whatever the nodes' limits.
 
 ## Other rules
 - The newest checkpoint is the one written last: the later arrangement, and then the later step. So
@@ -38,6 +41,8 @@
   needn't agree. After a restore, two runs can still have one number, as README.md says.
 - A piece survives while a node that's checked in says that it holds a copy. The service only tells
   nodes to make or delete copies, and never looks inside one.
+- Each shape of a step is whole or not by itself. So one with a piece missing may be discarded while a
+  whole one of the same step is kept.
 - A new fetch goes to the node with the fewest to fetch, of those that would bring its piece nearer
   to safe. What a node already holds isn't counted as work.
 - A node that's new, or in a new rack, takes over fetches from those that have more than `copies`. If

@@ -111,8 +111,10 @@ when a node checks in or is dropped, the checkpoint to copy changes, or that pie
 other than as told.
 
 A node is told to discard a checkpoint, whole or not, once there are `keep` (1 to 8) newer whole ones,
-of which at least one is safe. Two shapes of one arrangement and step count as one. The list is empty
-unless an arrangement is running. Surplus copies of a checkpoint that's kept stay.
+of which at least one is safe. One that isn't whole also goes once there are `keep` newer ones, whole or
+not, of which at least one is safe. That counts those that any node lists a piece of, up to and including
+the newest whole one. Two shapes of one arrangement and step count as one. The list is empty unless an
+arrangement is running. Surplus copies of a checkpoint that's kept stay.
 
 **An earlier job's checkpoint (arrangement 0) is only discarded while the newest safe checkpoint has a
 higher step,** whatever `keep` and `max_checkpoints` say. A restart still prefers any of this run's.
@@ -217,8 +219,10 @@ later step of the same one. So a new run's step 10 is newer than an earlier job'
 12. If the status shows a checkpoint as safe, each of its pieces still has a holder after losing any
     `copies` − 1 nodes, or that many racks, unless those are all the racks that there are.
 13. A node with a limit is only told to discard a checkpoint if it lists pieces of `max_checkpoints` newer
-    ones, or there are `keep` newer whole ones. Two shapes of one arrangement and step count as one.
-14. A node with no limit is only told to discard a checkpoint if there are `keep` newer whole ones.
+    ones, or as in 14. Two shapes of one arrangement and step count as one.
+14. A node with no limit is only told to discard a whole checkpoint if there are `keep` newer whole ones.
+    It's only told to discard any other if `keep` newer ones have a piece that's listed, and none of
+    those is newer than the newest whole one.
 16. A node is only told to discard a checkpoint of arrangement 0 if one with a higher step is whole, and
     would survive the losses in 12.
 
@@ -267,6 +271,7 @@ For the lists `fetch` and `discard`, that's only tested.
 - That nodes are told all of their fetches and discards, in order, with or without a limit, that
   fetches are as few as possible and stay with their nodes, and that `holders` and `racks` are exact.
   Generated histories check these against a plain model, and others check how the work is shared.
+- That this run's old checkpoints don't pile up, whatever the nodes' limits.
 - That a member can change its `max_checkpoints` without a new arrangement.
 - That data from earlier versions still opens. test/old_data and test/data_before_* are such folders.
 - That a process which has checked in before can't take its name from a later one.

@@ -166,7 +166,9 @@ pub spec fn Catalog.is_valid(self) -> Bool {
 // Oldest first.
 pub fn Catalog.survey(self, id: Str) -> List<Tally> {
   claim if @is_valid() {
-    every tally in result { tally.surviving == @recount(id, tally.checkpoint) }
+    every tally in result {
+      0 < tally.surviving and tally.surviving == @recount(id, tally.checkpoint)
+    }
   }
 
   claim every checkpoint: Checkpoint {
@@ -198,6 +200,10 @@ pub spec fn Catalog.is_whole(self, id: Str, checkpoint: Checkpoint) -> Bool {
   every block in 0..volume(checkpoint.shape) { @has_block(id, checkpoint, block) }
 }
 
+pub spec fn Catalog.has_some_of(self, id: Str, checkpoint: Checkpoint) -> Bool {
+  any block in 0..volume(checkpoint.shape) { @has_block(id, checkpoint, block) }
+}
+
 // Whether `restart` is whole and no whole checkpoint is newer, or it's none and none is whole.
 pub spec fn Catalog.is_newest(self, id: Str, restart: Checkpoint?) -> Bool {
   (if restart is some(chosen) { @is_whole(id, chosen) } else { true }) and every other: Checkpoint {
@@ -219,6 +225,19 @@ pub fn Catalog.whole_checkpoints(self, id: Str) -> List<Checkpoint> {
 
   @survey(id)
     .filter(tally => tally.surviving == volume(tally.checkpoint.shape))
+    .map(tally => tally.checkpoint)
+}
+
+// Those that have some of their pieces, but not all.
+pub fn Catalog.partial_checkpoints(self, id: Str) -> List<Checkpoint> {
+  claim if @is_valid() {
+    every checkpoint in result {
+      @has_some_of(id, checkpoint) and not @is_whole(id, checkpoint)
+    }
+  }
+
+  @survey(id)
+    .filter(tally => tally.surviving < volume(tally.checkpoint.shape))
     .map(tally => tally.checkpoint)
 }
 

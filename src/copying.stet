@@ -111,9 +111,9 @@ fn discard_list(state: State, id: Str, name: Str) -> List<Checkpoint> {
 
   whole = state.catalog.whole_checkpoints(id)
   safe = safety.newest_safe(state, id, whole) else return []
-  oldest_kept = nth_newest(whole, simulation.setup.keep)
+  outdated = past_keep(state, id, whole, simulation.setup.keep)
   limit = state.nodes.get((id, name))?.max_checkpoints
-  if oldest_kept is none and limit is none { return [] }  // A file server's list is slow to read.
+  if outdated.is_empty() and limit is none { return [] }  // A file server's list is slow to read.
 
   held = state.catalog.checkpoints_of(id, name)
   oldest_with_room = if limit is some(most) { nth_newest(held, most) } else { none }
@@ -122,9 +122,58 @@ fn discard_list(state: State, id: Str, name: Str) -> List<Checkpoint> {
   held
     .filter(checkpoint => {
       is_superseded(checkpoint, safe)
-        and (is_before(checkpoint, oldest_kept) or is_before(checkpoint, oldest_with_room))
+        and (outdated.has(checkpoint) or is_before(checkpoint, oldest_with_room))
     })
     .sorted_by(checkpoint => checkpoint.key())
+}
+
+// The checkpoints that have `keep` newer ones. For one that isn't whole, those needn't be whole
+// either, since a node's limit may never leave that many whole. `whole` is oldest first.
+fn past_keep(state: State, id: Str, whole: [Checkpoint], keep: Int) -> Set<Checkpoint> {
+  claim if state.is_valid() and every each in whole { state.catalog.is_whole(id, each) } {
+    every checkpoint in result { is_past(state, id, checkpoint, keep) }
+  }
+
+  // Those that are newer than every whole one may never be finished.
+  newest = whole.last() else return Set()
+  partial = state.catalog.partial_checkpoints(id).filter(each => each.written() <= newest.written())
+  counted = whole + partial
+  oldest_whole = nth_newest(whole, keep)
+  oldest_partial = nth_newest(counted, keep)
+
+  spec is_sound = state.is_valid() and every each in whole { state.catalog.is_whole(id, each) }
+  prove every each in whole {
+    if is_sound {
+      state.catalog.has_block(id, each, 0) and is_counted(state, id, each)
+    }
+  }
+
+  prove every each in partial {
+    if is_sound {
+      is_counted(state, id, each) and not state.catalog.is_whole(id, each)
+    }
+  }
+
+  prove every each in counted {
+    if is_sound { is_counted(state, id, each) }
+  }
+
+  prove every each in whole {
+    if is_sound and is_before(each, oldest_whole) {
+      has_newer(each, keep, newer => state.catalog.is_whole(id, newer))
+    }
+  }
+
+  prove every each in partial {
+    if is_sound and is_before(each, oldest_partial) {
+      has_newer(each, keep, newer => is_counted(state, id, newer))
+    }
+  }
+
+  Set.of(
+    whole.filter(each => is_before(each, oldest_whole))
+      + partial.filter(each => is_before(each, oldest_partial))
+  )
 }
 
 // A run that started from the beginning is newer than an earlier job, but may not have got as far.

@@ -2141,6 +2141,31 @@ test "a checkpoint that isn't whole goes once keep newer ones are listed, and on
   })
 }
 
+test "toward discarding one that isn't whole, any node's piece counts, up to the newest whole step" {
+  with_server(() => {
+    job = copying_pair(copies: 1, keep: 2)
+    thirty = saved(1, 30, [0, 1])
+    job.list(["a"], [saved(0, 30, [0]), saved(1, 10, [0]), thirty, saved(1, 40, [0])])
+    expect job.discards("a").is_empty()
+    job.list(["b"], [saved(1, 20, [])])
+    expect job.discards("a").is_empty()
+    job.list(["b"], [saved(1, 20, [1])])
+    expect job.discards("a") == [10] and job.discards("b").is_empty()
+  })
+}
+
+test "toward discarding one that isn't whole, two shapes of one step count as one" {
+  with_server(() => {
+    job = copying_pair(copies: 1, keep: 3)
+    twenty = saved(0, 20, [0])
+    thirty = [saved(0, 30, [0, 1]), cut_along_x(saved(0, 30, [0]))]
+    job.list(["a"], [saved(0, 10, [0]), twenty, cut_along_x(twenty)] + thirty)
+    expect job.discards("a").is_empty()
+    job.list(["b"], [saved(0, 25, [0])])
+    expect job.discards("a") == [10]
+  })
+}
+
 // The program wrote this folder when only whole checkpoints counted toward `keep`. It has a
 // `copying_pair` whose `copies` is 1 and whose `keep` is 2. Node a has a limit of 1, and lists
 // piece 0 of step 5, and b lists piece 1 of steps 1 to 5.

@@ -19,7 +19,20 @@ spec fn is_overtaken(state: State, id: Str, checkpoint: Checkpoint) -> Bool {
 
 spec fn is_past_keep(state: State, id: Str, checkpoint: Checkpoint) -> Bool {
   state.simulations.row(id) is some(simulation)
-    and has_newer(checkpoint, simulation.setup.keep, newer => state.catalog.is_whole(id, newer))
+    and is_past(state, id, checkpoint, simulation.setup.keep)
+}
+
+spec fn is_past(state: State, id: Str, checkpoint: Checkpoint, keep: Int) -> Bool {
+  has_newer(checkpoint, keep, newer => state.catalog.is_whole(id, newer))
+    or (not state.catalog.is_whole(id, checkpoint)
+      and has_newer(checkpoint, keep, newer => is_counted(state, id, newer)))
+}
+
+// Some node lists a piece of it, and it's no newer than some whole checkpoint.
+spec fn is_counted(state: State, id: Str, checkpoint: Checkpoint) -> Bool {
+  state.catalog.has_some_of(id, checkpoint) and any whole: Checkpoint {
+    state.catalog.is_whole(id, whole) and not checkpoint.is_newer_than(whole)
+  }
 }
 
 spec fn is_past_limit(state: State, id: Str, name: Str, checkpoint: Checkpoint) -> Bool {

@@ -2180,3 +2180,28 @@ test "data in which old pieces have piled up goes on running, and they're discar
     expect job.orders("a").json_at("restart") == step_json(5)
   })
 }
+
+// ## A boot in the wrong place
+
+test "a DELETE with its boot in the body, or with another parameter, drops nobody" {
+  with_server(() => {
+    job = create_from(copying_setup(1, keep: 2).finish())
+    _ = job.check_in("a", boot: "2")
+    _ = job.check_in("b")
+    _ = (job.ack("a", 1, boot: "2"), job.ack("b", 1))
+    path = "{job.path}/nodes/a"
+    for client in [job.client, operator()] {
+      for body in [`{"boot":"1"}`, `{"boot":"2"}`, `{}`] {
+        expect client.call("DELETE", path, body).status() == 400
+      }
+
+      for query in ["Boot=1", "boot=2&x=1"] {
+        expect client.delete("{path}?{query}").status() == 400
+      }
+    }
+
+    expect runs_first_arrangement(job.orders("a"))
+    expect refusal(job.drop_process("a", "1")) == "409 replaced"
+    expect job.client.delete(path + each("?boot=2", "")).status() == 204
+  })
+}

@@ -6,7 +6,7 @@ import tasks
 import server/access_test { Customer }
 import server/request_search
 import server/scenarios {
-  Reply, TestClient, anonymous, as_user, becomes_true, checkpoint, kill, move_clock,
+  BodyType, Reply, TestClient, anonymous, as_user, becomes_true, checkpoint, kill, move_clock,
   read_file_bytes, remove_file, set_disk_fault, start, stored_rows, wait, write_file,
 }
 import server/two_worlds
@@ -2203,5 +2203,53 @@ test "a DELETE with its boot in the body, or with another parameter, drops nobod
     expect runs_first_arrangement(job.orders("a"))
     expect refusal(job.drop_process("a", "1")) == "409 replaced"
     expect job.client.delete(path + each("?boot=2", "")).status() == 204
+  })
+}
+
+type ParameterName = boot | escaped_boot | capital | plural | indexed | spaced | nameless | other
+
+table ParameterName.spelling(self) -> Str {
+  :boot         => "boot"
+  :escaped_boot => "%62oot"
+  :capital      => "Boot"
+  :plural       => "boots"
+  :indexed      => "boot%5B%5D"
+  :spaced       => "+boot"
+  :nameless     => ""
+  :other        => "x"
+}
+
+type BodyText = Int where 0 <= it < 6
+
+const odd_bodies = [`{"boot":"old"}`, `{"boot":"first"}`, `{}`, "boot=old", "null", " "]
+
+// Each parameter's value is the live process's boot, or an older one.
+test "a DELETE is only obeyed if all that it says is understood" (
+  parameters: List<(ParameterName, Bool)>,
+  body: (BodyText, BodyType)?,
+  is_operator: Bool,
+) {
+  set_time_limit(120s)
+  with_server(() => {
+    job = small_pair()
+    sent = parameters.first_items(2)
+    query =
+      sent.map(((name, is_live)) => "{name.spelling()}={if is_live { "first" } else { "old" }}")
+    path = "{job.path}/nodes/a2?{query.join("&")}"
+    client = if is_operator { operator() } else { job.client }
+    reply = match body {
+      some((text, kind)) => client.call("DELETE", path, odd_bodies[text], kind)
+      none => client.delete(path)
+    }
+
+    expected = match sent {
+      _ if body is not none => 400
+      [] | [(:boot | :escaped_boot, true)] => 204
+      [(:boot | :escaped_boot, false)] => 409
+      else => 400
+    }
+
+    expect reply.status() == expected
+    expect job.orders("a2").status() == if expected == 204 { 404 } else { 200 }
   })
 }

@@ -40,7 +40,7 @@ simulation's node key, as a bearer token. Lists of four numbers go x, y, z, t.
 | `POST …/nodes/NAME/ack` | node | `boot`, `arrangement` | Its orders, or 409 `not_current` |
 | `PUT …/nodes/NAME/checkpoints` | node | `boot`, `checkpoints`, and optionally `sequence` | Its orders |
 | `GET …/nodes/NAME` | either | | Its orders. This doesn't count as a heartbeat |
-| `DELETE …/nodes/NAME?boot=B` | either | | 204. The node has left or failed. `boot` is optional, and if another has the name, it's 409 `replaced` |
+| `DELETE …/nodes/NAME?boot=B` | either | | 204. The node has left or failed. `boot` is optional, and if another has the name, it's 409 `replaced`. A body or any other parameter gets 400 |
 | `GET /healthz` | anyone | | 200 |
 
 ### What a node does
@@ -58,9 +58,9 @@ reply. Each reply has an `order`:
 On 404 `not_checked_in` it has been dropped, and should stop and check in again. On 409 `replaced`
 another process has its name, and it should exit. On 503 it should try again.
 
-**Put a `boot` on every `DELETE`,** percent-encoded. Each neighbor in a node's orders shows its `boot`,
-as does each member in the status. Name the one that failed, from the orders that you were following.
-Without it, a late `DELETE` drops whichever process has the name by then, with its pieces.
+**Put a `boot` in the query of every `DELETE`,** percent-encoded. Each neighbor in a node's orders shows
+its `boot`, as does each member in the status. Name the one that failed, from the orders that you were
+following. Without it, a late `DELETE` drops whichever process has the name by then, with its pieces.
 
 `load` and `run` come with the `shape` (blocks along each axis), the node's `block` number and
 `region` (`origin` and `size`), eight `neighbors` (`+x`, `-x` … `-t`), and the checkpoint to

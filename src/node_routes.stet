@@ -1,6 +1,7 @@
 // The routes that nodes call.
 import error
 import json { Json }
+import url
 import server/http { Request, Response }
 import server/verbs { Verbs }
 import ./access { KeyHolder, Participant }
@@ -172,6 +173,12 @@ fn drop_out(
   // The node and the process are the ones that the request names.
   claim before coordinator.dismiss(_, simulation, node, boot) {
     simulation == id and node == name and boot == query.boot
+  }
+
+  // Anything else may be a misplaced boot, and to ignore that would drop whoever has the name.
+  (_, sent) = request.target().cut('?')
+  if request.has_body() or url.parse_query(sent else "").any(each => each.name != "boot") {
+    fail error.bad_request("A node's DELETE takes no body, and no parameter but boot.")
   }
 
   database.write(request, caller.by, (state, _) => {

@@ -1,11 +1,7 @@
 # Notes
 
 ## Open questions about the spec
-- **Should `max_checkpoints` have a node discard a checkpoint when no newer one is safe?** Read alone,
-  its ticket says so, but rule 11 forbids it and the ticket doesn't lift that. So rule 11 wins, and the
-  node stays over its limit until a newer one is safe. Otherwise members with a limit of 1 would each
-  delete step 10 on saving their piece of step 20, and one failure would then lose all saved work. The
-  cost is that a small disk can fill while nothing becomes safe, as with fewer than `copies` nodes.
+None. The owner has accepted the limits that README.md lists.
 
 ## Rules that must always hold
 1. Every grid point belongs to exactly one node, and all blocks are the same size.
@@ -17,11 +13,13 @@
 5. The pieces that I'm told to load give me every point of my block, once.
 6. No block is given to a node that has dropped out, or that lacks the memory for it.
 7. A `DELETE` that names a boot drops no other process.
-8. A numbered list never replaces one with a higher number from the same process.
+8. A numbered list never replaces one with a higher number from the same process, unless that process
+   has been dropped in between.
 9. Nobody is told to load or run during a pause.
 10. With at least `copies` nodes checked in, if all list what they're told to fetch and nothing else
     changes, the newest whole checkpoint is safe.
-11. Nobody is told to discard a checkpoint unless a newer one is safe.
+11. Nobody is told to discard a checkpoint unless a newer one is safe. The owner has decided that this
+    wins over `max_checkpoints`, so a node stays over its limit until then.
 12. A checkpoint that's shown as safe survives losing any `copies` − 1 nodes, or that many racks if at
     least `copies` are present.
 13. A node's limit never has it discard one of its newest `max_checkpoints` checkpoints.
@@ -38,7 +36,7 @@
 - The newest checkpoint is the one written last: the later arrangement, and then the later step. So
   after a restart from step 50, a fresh step 60 is newer than an abandoned step 100.
 - Pieces with different arrangement numbers are never mixed, even of one step, since their histories
-  needn't agree. After a restore, two runs can still have one number, as README.md says.
+  needn't agree. After a restore, or a data file that's cut short, two runs can still have one number.
 - A piece survives while a node that's checked in says that it holds a copy. The service only tells
   nodes to make or delete copies, and never looks inside one.
 - Each shape of a step is whole or not by itself. So one with a piece missing may be discarded while a
@@ -61,14 +59,16 @@
 - The first arrangement, or its pause, comes as soon as `nodes` nodes with enough memory are in. An
   operator can start it sooner, with at least `min_nodes`.
 - A block needs its points times `bytes_per_point`, so that figure has to allow for halos and buffers.
-- The most blocks come first, then the least traffic between racks, and then the least between nodes.
+- The most blocks come first. Then it aims for the least traffic between racks, and then between nodes,
+  though it may miss the best.
 - A running arrangement ends only when it loses a member or an operator asks. So it doesn't grow by
   itself, and an operator's `arrange` gives up whatever was computed since the last checkpoint.
 - An arrangement that hasn't started is replaced if a larger one becomes possible, or if the newest
   whole checkpoint changes. A restart also takes the largest size, up to `nodes`.
 - If the size stays the same, surviving members keep their blocks, and a spare in a neighbor's rack
   is preferred. That goes for the arrangement that a pause ended too, even for a member that left and
-  came back within it. An operator's `arrange` places everyone afresh, and so does a later pause.
+  came back within it. An operator's `arrange` places everyone afresh, and so does a later pause, or a
+  wait for nodes or for a checkpoint.
 - With `gather_seconds` above 0, losing a member begins a pause whenever enough nodes are left, even if
   no checkpoint is whole, and `no_checkpoint` shows only when that pause ends. With too few left, it's
   `too_few_nodes` at once, so that the first to return gets a full pause.
@@ -85,9 +85,10 @@
 - A message that could be refused in several ways gets `replaced` first, then `stale`, and then
   `bad_checkpoint`. One that's refused doesn't raise the highest `sequence`.
 - Any message with a node's present boot counts as a heartbeat, even if its list of pieces or its
-  acknowledgment is then refused. One that can't be read doesn't.
-- A node is dropped within about two seconds after its timeout. When the service starts, every node
-  gets a full timeout.
+  acknowledgment is then refused. One that can't be read doesn't, and nor does a `DELETE`, or one that
+  a busy service turns away with 503.
+- A node is dropped about two seconds after its timeout at most, unless that's long and the service is
+  busy. When the service starts, every node gets a full timeout.
 - A check-in whose pieces are refused changes nothing but the numbering, so an earlier process keeps
   the name.
 - There is saved work once any checkpoint has been whole, or if any piece is listed before the first

@@ -56,7 +56,8 @@ reply. Each reply has an `order`:
 | `run` | Compute, and tag what it sends its neighbors with `arrangement`, so they can ignore a node that hasn't yet heard of a newer one |
 
 On 404 `not_checked_in` it has been dropped, and should stop and check in again. On 409 `replaced`
-another process has its name, and it should exit. On 503 it should try again.
+another process has its name, and it should exit. It should try again on 503 or 504, when the service is
+busy, and on 507, when the service's disk is full.
 
 **Put a `boot` in the query of every `DELETE`,** percent-encoded. Each neighbor in a node's orders shows
 its `boot`, as does each member in the status. Name the one that failed, from the orders that you were
@@ -169,12 +170,31 @@ job's, as on a shared file system.
   first, so fewer than `keep` may stay whole.
 - **Fetches don't allow for the limit on copies.** A list that would pass it gets 409 `too_many_pieces`.
   At 4,096 members and 3 copies, ten checkpoints fit.
+- **Reaching a limit on pieces doesn't lead to discards.** If `keep` leaves no room for another checkpoint,
+  or 1,024 pile up while none is safe, every list or check-in with a new one is refused.
+- **Copying has to keep up with saving.** A newer whole checkpoint cancels the fetches of the last, so if
+  copying is slower, none becomes safe and nothing is discarded.
+- **A node that's alone in its rack is costly at full size.** If it lists each of 4,096 pieces as it copies
+  it, that takes about 100 s of the service's CPU, and check-ins are slow meanwhile.
+- **With `copies` 1 and `keep` 1,** one failure just after a discard can leave no checkpoint.
+- **`sequence` doesn't protect `max_checkpoints`.** A check-in that gets `stale` doesn't change the limit,
+  and a late one with an equal `sequence` does.
+- **A dropped process's `sequence` is forgotten.** Its old check-in may then be accepted, with its old list,
+  so a restart may use an older checkpoint.
 - **Loading has no deadline.** A member that sends heartbeats but never acknowledges holds everyone
   up, until someone removes it.
 - **A dead process's first-ever check-in can pass for news.** If it arrives after its successor's, it
   takes the name. The live process gets `replaced`, and its pieces no longer count, so a restart may
   use an older checkpoint. Neither `sequence` nor `boot` on a `DELETE` prevents that.
 - **An earlier job's shape is taken on trust,** so a wrong one under arrangement 0 can pass as whole.
+- **Nodes trust each other.** Any of them can acknowledge for another, or drop it.
+- **Members may get other blocks after a wait** for nodes or for a checkpoint, even at the same size.
+- **The shape may not be the best.** With racks of odd sizes, 25% more traffic between racks has been seen.
+- **A long timeout runs late on a busy service,** by about 4 s in 900 with 8,192 nodes checked in.
+- **A node's name can't have `/`,** and a `;` has to be sent as `%3B`, or only its check-in works.
+- **A list or check-in over 1 MiB gets 413,** which indented JSON can reach.
+- **A data file that's cut short after a kill is like a restore.** The service starts from an earlier state,
+  and only says so in its log.
 
 ## What's proved, checked and tested
 The numbers are those of the rules in NOTES.md. A *holder* is a checked-in node that lists a piece, and

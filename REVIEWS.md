@@ -137,3 +137,7 @@ Each of these was seen.
 5. **Is the choice of shape good enough for racks of odd sizes?** README.md says that it may miss the best.
    In 15 of 328 cases, just filling some shape's blocks rack by rack did better. At worst, 64 nodes, 11 to a
    rack, on [32,32,32,64], got [1,1,2,32], with 25% more traffic between racks than [1,1,1,64].
+
+## What became of these
+Fixed: the first review's bug 1, as far as README.md says, and its questions 1 and 4, and the second
+review's bug 1. The owner accepted the other findings as they stand, and README.md lists them as limits.

@@ -1,5 +1,4 @@
 // Which nodes hold which saved pieces, and which checkpoint a restart should use.
-import arrays
 import error
 import json { Json }
 import sha256
@@ -74,11 +73,13 @@ pub fn Checkpoint.key(self) -> CheckpointKey {
 
 // A digest of a rack's label. With a long label itself in each copy's key, replacing a long list
 // would pass the store's limit on the index keys that one change may edit.
-pub type RackKey = [u8; 16]
+pub data RackKey { high: u64, low: u64 }
+pub RackKey is Ordered
 
 pub fn rack_key(label: Str) -> RackKey {
   digest = sha256.sha256(label)
-  arrays.filled_by(at => digest[at])
+  (some(high), some(low)) = (digest.be64(0), digest.be64(8)) else panic("a digest has 32 bytes")
+  RackKey { high, low }
 }
 
 // `rack` repeats the node's, so that a piece's holders can be found by rack. Data from before it

@@ -51,7 +51,8 @@ None. The owner has accepted the limits that README.md lists.
 - If no checkpoint survives and there was saved work, everyone waits until a holder comes back or an
   operator agrees to start over. If there never was any, it starts from the beginning.
 - Rule 15 covers each entry of the refused list, even one that's valid or has no `pieces`, and the bound
-  is applied to each by itself. A message that gets any other error reserves no number.
+  is applied to each by itself. A message that gets any other error reserves no number, and an
+  arrangement that's already loading keeps its own.
 - A simulation's nodes trust each other. They share one key, so one could acknowledge for another, or
   report it as failed.
 - Loading has no deadline, and a boot is any text, so a dead process's first-ever check-in can pass

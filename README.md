@@ -243,6 +243,8 @@ later step of the same one. So a new run's step 10 is newer than an earlier job'
 14. A node with no limit is only told to discard a whole checkpoint if there are `keep` newer whole ones.
     It's only told to discard any other if `keep` newer ones have a piece that's listed, and none of
     those is newer than the newest whole one.
+15. Saving a refused list's numbers covers each that's within the bound, and changes nothing else. That
+    later arrangements are numbered above them is checked below.
 16. A node is only told to discard a checkpoint of arrangement 0 if one with a higher step is whole, and
     would survive the losses in 12.
 
@@ -287,7 +289,7 @@ For the lists `fetch` and `discard`, that's only tested.
   nobody saved, and pauses.
 - When a pause begins, how long it lasts, and that members keep their blocks through it.
 - That good lists and `DELETE`s are accepted, and which error a bad one gets.
-- That each `bad_checkpoint` saves the numbers that it named before it's sent, and saves nothing else.
+- That a list's numbers are saved before it gets `bad_checkpoint`, and that the rest of it is undone.
 - That nodes are told all of their fetches and discards, in order, with or without a limit, that
   fetches are as few as possible and stay with their nodes, and that `holders` and `racks` are exact.
   Generated histories check these against a plain model, and others check how the work is shared.

@@ -80,7 +80,7 @@ None. The owner has accepted the limits that README.md lists.
 - A check-in gets 409 `replaced` while its name is held by a process whose first check-in came after
   its own. A simulation remembers the order of its latest 32,768 boots.
 - A `DELETE` with an empty `boot`, or with two, gets 400. So does one with a chunked body, even an
-  empty one, but `content-length: 0` counts as no body.
+  empty one, but `content-length: 0` counts as no body. A body over 64 KiB gets 413.
 - A process's highest `sequence` is forgotten only when it's dropped or replaced. A message without
   one leaves it as it is, and so do a new rack, address or memory under the same boot.
 - A message that could be refused in several ways gets `replaced` first, then `stale`, and then

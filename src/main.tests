@@ -23,18 +23,54 @@ fn operator() -> TestClient {
   as_user("olga").with_header("authorization", "Bearer {operator_token}")
 }
 
-// The grid has 2,048 points, of a byte each.
-fn setup_json(nodes: Int, min_nodes: Int = 1) -> Text {
-  `{"name":"quarks","grid":[4,4,4,32],"bytes_per_point":1,`
-    + "\"nodes\":{nodes},\"min_nodes\":{min_nodes}}"
+// What an operator asks for in a new simulation. A field that's none isn't sent, so the service's
+// own default applies. Each point takes a byte.
+data Options {
+  name: Text = "quarks",
+  grid: List<Int> = [4, 4, 4, 4],
+  nodes: Int = 2,
+  min_nodes: Int? = none,
+  timeout_seconds: Int? = 86_400,  // so that nodes needn't send heartbeats, even through a fault
+  gather_seconds: Int? = none,
+  copies: Int? = none,
+  keep: Int? = none,
+}
+
+// This has 2,048 points, and is best cut along t alone.
+const long_grid: List<Int> = [4, 4, 4, 32]
+
+fn Options.body(self) -> Text {
+  required = json.object()
+    .put("name", @name)
+    .put("grid", @grid)
+    .put("bytes_per_point", 1)
+    .put("nodes", @nodes)
+  finish_with(required, [
+    ("min_nodes", @min_nodes),
+    ("timeout_seconds", @timeout_seconds),
+    ("gather_seconds", @gather_seconds),
+    ("copies", @copies),
+    ("keep", @keep),
+  ])
+}
+
+// Ends a request's body with those of these fields that aren't none.
+fn finish_with(take body: json.Writer, optional: [(Str, Int?)]) -> Text {
+  for (name, value) in optional {
+    if value is some(number) { body = body.put(name, number) }
+  }
+
+  body.finish()
+}
+
+fn post_simulation(options: Options, client: TestClient = operator()) -> Reply {
+  client.post("/simulations", options.body())
 }
 
 // A simulation, as the nodes that have its key see it.
 type Job { path: Text, client: TestClient }
 
-fn create(nodes: Int, min_nodes: Int = 1) -> Job { create_from(setup_json(nodes, min_nodes)) }
-
-fn create_from(setup: Str) -> Job { job_of(operator().post("/simulations", setup)) }
+fn create(options: Options = Options {}) -> Job { job_of(post_simulation(options)) }
 
 fn job_of(reply: Reply) -> Job { job_with(reply.text_at("id"), reply.text_at("node_key")) }
 
@@ -68,28 +104,31 @@ fn Job.orders(self, name: Str) -> Reply { @client.get("{@path}/nodes/{name}") }
 
 test "only an operator can create a simulation" {
   with_server(() => {
-    expect anonymous().post("/simulations", setup_json(4)).status() == 401
-    expect operator().post("/simulations", setup_json(4)).status() == 201
-    expect create(4).client.post("/simulations", setup_json(4)).status() == 403
+    expect post_simulation(Options {}, anonymous()).status() == 401
+    expect post_simulation(Options {}, operator()).status() == 201
+    expect post_simulation(Options {}, create().client).status() == 403
   })
 }
 
 test "a setup that could never be arranged is refused" {
   with_server(() => {
-    for body in [setup_json(3), setup_json(0), setup_json(8192), setup_json(4, min_nodes: 5)] {
-      expect operator().post("/simulations", body).status() == 400
-    }
-
-    for grid in ["4,4,4", "4,4,4,0", "4,4,4,4,4"] {
-      expect operator().post("/simulations", setup_json(4).replace("4,4,4,32", grid)).status()
-        == 400
+    for options in [
+      Options { nodes: 3 },
+      Options { nodes: 0 },
+      Options { nodes: 8192 },
+      Options { nodes: 4, min_nodes: 5 },
+      Options { grid: [4, 4, 4] },
+      Options { grid: [4, 4, 4, 0] },
+      Options { grid: [4, 4, 4, 4, 4] },
+    ] {
+      expect post_simulation(options).status() == 400
     }
   })
 }
 
 test "a node checks in and waits, and a crash doesn't forget it" {
   with_server(() => {
-    job = create(4)
+    job = create(Options { nodes: 4 })
     expect job.check_in("a1").text_at("order") == "wait"
     expect job.check_in("a2", memory: 0).status() == 400
     kill()
@@ -101,7 +140,7 @@ test "a node checks in and waits, and a crash doesn't forget it" {
 
 test "a key only works for its own simulation, and an operator can't speak for a node" {
   with_server(() => {
-    (job, other) = (create(4), create(4))
+    (job, other) = (create(Options { nodes: 4 }), create(Options { nodes: 4 }))
     _ = job.check_in("a1")
     intruder = Job { ..job, client: other.client }
     expect intruder.check_in("a2").status() == 403 and intruder.orders("a1").status() == 403
@@ -120,7 +159,7 @@ fn Job.check_in_all(self, names: [Str]) {
 
 test "once enough nodes with enough memory are in, each learns its block and neighbors" {
   with_server(() => {
-    job = create(4)
+    job = create(Options { grid: long_grid, nodes: 4 })
     job.check_in_all(["a1", "b1", "a2"])
     expect job.check_in("c1", memory: 511).text_at("reason") == "too_few_nodes"
     expect job.check_in("b2", memory: 512).text_at("order") == "load"
@@ -138,7 +177,7 @@ test "once enough nodes with enough memory are in, each learns its block and nei
 
 test "with three blocks along every axis, each label names the node on that side" {
   with_server(() => {
-    job = create_from(`{"name":"quarks","grid":[3,6,12,15],"bytes_per_point":1,"nodes":81}`)
+    job = create(Options { grid: [3, 6, 12, 15], nodes: 81 })
     names = List.filled_by(81, n => "a{n}")
     for name in names { _ = job.check_in(name) }
     told = Map.of(names, name => (copy name, job.orders(name)))
@@ -161,7 +200,7 @@ test "with three blocks along every axis, each label names the node on that side
 
 test "a repeated check-in changes nothing, but a member's reboot makes a new arrangement" {
   with_server(() => {
-    job = create(2)
+    job = create()
     job.check_in_all(["a1", "a2", "b1"])
     expect job.check_in("a1").int_at("arrangement") == 1
     expect job.check_in("b1", boot: "second").text_at("order") == "spare"
@@ -176,7 +215,7 @@ fn Job.ack(self, name: Str, arrangement: Int, boot: Str = "first") -> Reply {
 
 test "nobody runs until every member has acknowledged" {
   with_server(() => {
-    job = create(2)
+    job = create()
     job.check_in_all(["a1"])
     expect job.ack("a1", 1).text_at("error") == "not_current"
     job.check_in_all(["a2", "b1"])
@@ -192,7 +231,7 @@ test "nobody runs until every member has acknowledged" {
 
 test "an old arrangement's acknowledgments don't count, and nor do an old process's" {
   with_server(() => {
-    job = create(2)
+    job = create()
     job.check_in_all(["a1", "a2"])
     _ = job.ack("a1", 1)
     _ = job.check_in("a2", boot: "second")
@@ -205,7 +244,7 @@ test "an old arrangement's acknowledgments don't count, and nor do an old proces
 
 test "nodes that check in and acknowledge all at once end up running one arrangement" {
   with_server(() => {
-    job = create(4)
+    job = create(Options { nodes: 4 })
     names = ["a1", "a2", "b1", "b2"]
     simulate(only: [], () => {
       expect tasks.map(names, name => job.check_in(name).status()).all(status => status == 200)
@@ -227,7 +266,7 @@ fn Job.run_with(self, members: [Str], arrangement: Int) {
 
 test "a spare takes a failed member's block, and the others keep theirs" {
   with_server(() => {
-    job = create(4)
+    job = create(Options { grid: long_grid, nodes: 4 })
     job.check_in_all(["a1", "a2", "b1", "b2", "c1", "b3"])
     _ = job.check_in("a3", memory: 511)
     job.run_with(["a1", "a2", "b1", "b2"], 1)
@@ -243,7 +282,7 @@ test "a spare takes a failed member's block, and the others keep theirs" {
 
 test "spares come and go without disturbing a run" {
   with_server(() => {
-    job = create(2)
+    job = create()
     job.check_in_all(["a1", "b1"])
     job.run_with(["a1", "b1"], 1)
     job.check_in_all(["a2"])
@@ -255,7 +294,7 @@ test "spares come and go without disturbing a run" {
 
 test "with no spare it shrinks, as far as min_nodes and memory allow" {
   with_server(() => {
-    job = create(4, min_nodes: 2)
+    job = create(Options { grid: long_grid, nodes: 4, min_nodes: 2 })
     job.check_in_all(["a1", "a2", "a3"])
     _ = job.check_in("a4", memory: 1023)
     job.drop("a1")
@@ -269,7 +308,7 @@ test "with no spare it shrinks, as far as min_nodes and memory allow" {
 
 test "returning nodes enlarge an arrangement that hasn't started, but not one that has" {
   with_server(() => {
-    job = create(2)
+    job = create()
     job.check_in_all(["a1", "a2"])
     job.drop("a2")
     expect job.check_in("a2").json_at("shape") == "[1,1,1,2]"
@@ -281,7 +320,7 @@ test "returning nodes enlarge an arrangement that hasn't started, but not one th
 
 test "when a failure races the last acknowledgment, nobody is left running with the lost node" {
   with_server(() => {
-    job = create(2)
+    job = create()
     job.check_in_all(["a1", "a2", "a3"])
     _ = job.ack("a1", 1)
     _ = simulate(only: [], () => tasks.all(() => job.ack("a2", 1), () => job.drop("a1")))
@@ -294,9 +333,12 @@ fn Job.heartbeat(self, name: Str, boot: Str = "first") -> Reply {
   @client.post("{@path}/nodes/{name}/heartbeat", json.object().put("boot", boot).finish())
 }
 
+// The service's own timeout is 30 s.
+const default_timeout = Options { timeout_seconds: none }
+
 test "a node that's silent for longer than the timeout drops out" {
   with_server(() => {
-    job = create(2)
+    job = create(default_timeout)
     job.check_in_all(["a1", "a2", "a3"])
     job.run_with(["a1", "a2"], 1)
     wait(29s)
@@ -311,7 +353,7 @@ test "a node that's silent for longer than the timeout drops out" {
 
 test "nobody is dropped because the service was down or its clock jumped" {
   with_server(() => {
-    job = create(2)
+    job = create(default_timeout)
     job.check_in_all(["a1", "a2"])
     job.run_with(["a1", "a2"], 1)
     kill()
@@ -327,7 +369,7 @@ test "nobody is dropped because the service was down or its clock jumped" {
 
 test "a rebooted node gets a full timeout, which the process that it replaced can't extend" {
   with_server(() => {
-    job = create(2)
+    job = create(default_timeout)
     job.check_in_all(["a1"])
     wait(29s)
     _ = job.check_in("a1", boot: "second")
@@ -344,7 +386,7 @@ test "a rebooted node gets a full timeout, which the process that it replaced ca
 
 test "a node isn't dropped as silent while its check-in is being saved" {
   with_server(() => {
-    job = create(1)
+    job = create(Options { ..default_timeout, nodes: 1 })
     job.check_in_all(["a1"])
     wait(29s)
     set_disk_fault(:slow(3s))
@@ -357,7 +399,7 @@ test "a node isn't dropped as silent while its check-in is being saved" {
 
 test "a process that checks in as its silent predecessor is being dropped stays" {
   with_server(() => {
-    job = create(1)
+    job = create(Options { ..default_timeout, nodes: 1 })
     job.check_in_all(["a1"])
     wait(29s)
     set_disk_fault(:slow(3s))
@@ -394,7 +436,7 @@ fn Job.send(self, name: Str, message: Message) {
 test "any message that arrives in time earns one more timeout, even on a slow disk" {
   set_time_limit(120s)
   with_server(() => {
-    job = create(1)
+    job = create(Options { ..default_timeout, nodes: 1 })
     expect job.check_in("a1", sequence: 1).status() == 200
     wait(each(10s, 29s))
     sent = Clock.monotonic()
@@ -448,7 +490,7 @@ fn Job.report(
 
 // a1 and a2 are running, and b1 is a spare.
 fn running_pair() -> Job {
-  job = create(2)
+  job = create(Options { ..default_timeout, grid: long_grid })
   job.check_in_all(["a1", "a2", "b1"])
   job.run_with(["a1", "a2"], 1)
   job
@@ -492,7 +534,7 @@ test "with its saved work lost, a simulation waits for the holder to come back" 
 
 test "a replaced process's late check-in doesn't cost its successor's block or pieces" {
   with_server(() => {
-    job = create(2)
+    job = create()
     _ = job.check_in("a1", boot: "crashed")
     job.check_in_all(["a1", "a2"])
     job.run_with(["a1", "a2"], 1)
@@ -634,7 +676,7 @@ test "a sequence is a whole number from 0, and counts even if the pieces are the
 
 test "a replaced process's numbers don't count against its successor, nor a timed-out one's" {
   with_server(() => {
-    job = create(2)
+    job = create(default_timeout)
     _ = job.check_in("a1", sequence: 5)
     _ = job.check_in("a1", boot: "second", sequence: 3)
     for sequence in [1, 9] {
@@ -710,7 +752,7 @@ test "a failure before the first whole checkpoint starts again from the beginnin
 
 test "a new simulation waits for all of an earlier job's checkpoint" {
   with_server(() => {
-    job = create(2)
+    job = create()
     job.check_in_all(["a1"])
     _ = job.report("a1", [saved(0, 500, [0, 1, 2], of: 4)])
     expect job.check_in("a2").text_at("reason") == "no_checkpoint"
@@ -729,7 +771,7 @@ test "a checkpoint that can't exist is refused" {
 
 test "an arrangement can't have saved anything until its last member has acknowledged" {
   with_server(() => {
-    job = create(2)
+    job = create()
     job.check_in_all(["a1", "a2"])
     for name in ["a1", "a2"] {
       expect job.report("a1", [saved(1, 10, [0, 1])]).text_at("error") == "bad_checkpoint"
@@ -740,21 +782,9 @@ test "an arrangement can't have saved anything until its last member has acknowl
   })
 }
 
-// A grid of 256 points, whose nodes needn't send heartbeats.
-fn small_setup(nodes: Int = 2) -> json.Writer {
-  json.object()
-    .put("name", "quarks")
-    .put("grid", [4, 4, 4, 4])
-    .put("bytes_per_point", 1)
-    .put("nodes", nodes)
-    .put("timeout_seconds", 3600)
-}
-
-fn small_job() -> Job { create_from(small_setup().finish()) }
-
 // a1 and a2 are running arrangement 1, as [1, 1, 1, 2].
 fn small_pair() -> Job {
-  job = small_job()
+  job = create()
   job.check_in_all(["a1", "a2"])
   job.run_with(["a1", "a2"], 1)
   job
@@ -778,7 +808,7 @@ test "one piece in the wrong shape doesn't pass for the whole grid" {
 
 test "an arrangement that was passed over can't have saved anything" {
   with_server(() => {
-    job = small_job()
+    job = create()
     job.check_in_all(["a1", "a2"])
     expect job.arrange().int_at("arrangement") == 2
     job.run_with(["a1", "a2"], 2)
@@ -865,7 +895,7 @@ test "a holder that returns as an operator starts over has its work used, whiche
 
 test "only a piece's four nearest holders are listed" {
   with_server(() => {
-    job = create(1)
+    job = create(Options { nodes: 1 })
     names = ["c3", "a1", "b1", "c1", "c2"]
     job.check_in_all(names)
     for name in names { _ = job.report(name, [saved(0, 10, [0], of: 1)]) }
@@ -879,7 +909,7 @@ test "only a piece's four nearest holders are listed" {
 
 test "after shrinking, a node is told each piece to load and its nearest holders" {
   with_server(() => {
-    job = create(4)
+    job = create(Options { grid: long_grid, nodes: 4 })
     job.check_in_all(["a1", "a2", "b1", "b2"])
     job.run_with(["a1", "a2", "b1", "b2"], 1)
     _ = job.report("a1", [saved(1, 10, [0, 2, 3], of: 4)])
@@ -913,7 +943,7 @@ test "an operator sees the whole map" {
     expect shown.int_at("checkpoints.0.checkpoint.step") == 20
     expect shown.int_at("checkpoints.0.surviving") == 1
 
-    other = create(2)
+    other = create()
     expect operator().get("/simulations").text_at("simulations.1.reason") == "too_few_nodes"
     expect other.client.get(job.path).status() == 403
     expect other.client.get("/simulations").status() == 403
@@ -940,7 +970,7 @@ fn Job.arrange(self, may_start_over: Bool = false) -> Reply {
 
 test "an operator can start short of nodes, and grow the run later" {
   with_server(() => {
-    job = create(4, min_nodes: 2)
+    job = create(Options { nodes: 4, min_nodes: 2 })
     job.check_in_all(["a1"])
     expect job.arrange().text_at("error") == "too_few_nodes"
     job.check_in_all(["a2"])
@@ -974,10 +1004,6 @@ test "only an operator's word gives up lost work" {
   })
 }
 
-fn gathering_job(nodes: Int, seconds: Int) -> Job {
-  create_from(small_setup(nodes).put("gather_seconds", seconds).finish())
-}
-
 // Why the status says that it's waiting, or else that it's loading or running.
 fn Job.stage(self) -> Text {
   shown = operator().get(@path)
@@ -990,7 +1016,7 @@ const eight = ["n0", "n1", "n2", "n3", "n4", "n5", "n6", "n7"]
 // Eight members are running arrangement 1. Each holds its own piece of step 900, and n0 has all of
 // step 10 too. This also returns each one's list.
 fn running_eight(gather_seconds: Int) -> (Job, List<List<Text>>) {
-  job = gathering_job(8, gather_seconds)
+  job = create(Options { nodes: 8, gather_seconds })
   job.check_in_all(eight)
   _ = job.arrange()
   job.run_with(eight, 1)
@@ -1084,7 +1110,7 @@ test "whenever members come back within a pause, one arrangement has them all, i
 
 test "the first arrangement pauses too, until an operator asks for it" {
   with_server(() => {
-    job = gathering_job(2, 60)
+    job = create(Options { gather_seconds: 60 })
     names = ["a1", "a2"]
     job.check_in_all(names)
     expect names.all(name => job.orders(name).text_at("reason") == "gathering")
@@ -1110,7 +1136,7 @@ test "during a pause, the status has no arrangement, and no acknowledgment count
 
 test "neither a refused arrange, a timeout nor a new date moves the end of a pause" {
   with_server(() => {
-    job = create_from(setup_json(2).replace("}", `,"gather_seconds":40}`))
+    job = create(Options { ..default_timeout, gather_seconds: 40 })
     job.check_in_all(["a1", "a2"])
     wait(35s)
     expect job.orders("a1").status() == 404
@@ -1126,7 +1152,7 @@ test "neither a refused arrange, a timeout nor a new date moves the end of a pau
 
 test "a pause gets its full time, even just after an operator has ended another" {
   with_server(() => {
-    job = gathering_job(2, 10)
+    job = create(Options { gather_seconds: 10 })
     job.check_in_all(["a1", "a2"])
     wait(8s)
     _ = job.arrange()
@@ -1140,7 +1166,7 @@ test "a pause gets its full time, even just after an operator has ended another"
 
 test "a pause begins afresh when the service restarts, and still keeps the members' blocks" {
   with_server(() => {
-    job = gathering_job(2, 10)
+    job = create(Options { gather_seconds: 10 })
     job.check_in_all(["a1", "a2"])
     _ = job.arrange()
     job.check_in_all(["a3"])
@@ -1158,7 +1184,7 @@ test "a pause begins afresh when the service restarts, and still keeps the membe
 
 test "pauses that are due together don't wait in line for the disk" {
   with_server(() => {
-    jobs = List.filled_by(20, _ => gathering_job(1, 5))
+    jobs = List.filled_by(20, _ => create(Options { nodes: 1, gather_seconds: 5 }))
     for job in jobs { job.check_in_all(["a1"]) }
     set_disk_fault(:slow(200ms))
     wait(7s)
@@ -1168,7 +1194,7 @@ test "pauses that are due together don't wait in line for the disk" {
 
 test "a pause that can't be ended on a full disk ends once there's room" {
   with_server(() => {
-    job = gathering_job(2, 5)
+    job = create(Options { gather_seconds: 5 })
     job.check_in_all(["a1", "a2"])
     set_disk_fault(:full)
     wait(10s)
@@ -1179,7 +1205,7 @@ test "a pause that can't be ended on a full disk ends once there's room" {
 
 test "an arrange or a removal that races the end of a pause has the last word" {
   with_server(() => {
-    job = gathering_job(2, 2)
+    job = create(Options { gather_seconds: 2 })
     job.check_in_all(["a1", "a2"])
     wait(1500ms)
     set_disk_fault(:slow(3s))
@@ -1199,22 +1225,15 @@ test "an arrange or a removal that races the end of a pause has the last word" {
 test "a pause is from 0 to 3,600 seconds" {
   with_server(() => {
     for (seconds, status) in [(-1, 400), (0, 201), (3600, 201), (3601, 400)] {
-      setup = small_setup().put("gather_seconds", seconds).finish()
-      expect operator().post("/simulations", setup).status() == status
+      expect post_simulation(Options { gather_seconds: seconds }).status() == status
     }
   })
-}
-
-// A simulated fault can last longer than the usual timeout, and the tests' nodes send no
-// heartbeats.
-fn patient_pair() -> Job {
-  create_from(setup_json(2).replace("}", `,"timeout_seconds":86400}`))
 }
 
 // These run many times, with a crash, a power loss, a full disk or a failed sync at each write.
 test "whatever fails, an order to run is never forgotten" {
   with_server(() => {
-    job = patient_pair()
+    job = create()
     names = ["a1", "a2"]
     job.check_in_all(names)
     replies = simulate(() => tasks.map(names, name => job.ack(name, 1)))
@@ -1228,7 +1247,7 @@ test "whatever fails, an order to run is never forgotten" {
 
 test "whatever fails, a lost member is replaced once, and its pieces go with it" {
   with_server(() => {
-    job = patient_pair()
+    job = create()
     job.check_in_all(["a1", "a2", "b1"])
     job.run_with(["a1", "a2"], 1)
     _ = job.report("a1", [saved(1, 10, [0, 1]), saved(1, 20, [0])])
@@ -1243,7 +1262,7 @@ test "whatever fails, a lost member is replaced once, and its pieces go with it"
 
 // A simulation whose two members are running, and have saved a checkpoint.
 fn set_up_customer(name: Str) -> Customer {
-  job = create_from(setup_json(2).replace("quarks", name).replace("}", `,"timeout_seconds":86400}`))
+  job = create(Options { name, grid: long_grid, min_nodes: 1 })
   names = ["{name}-1", "{name}-2", "{name}-3"]
   for node in names { expect job.check_in(node).status() == 200 }
   job.run_with([names[0], names[1]], 1)
@@ -1273,7 +1292,7 @@ test "no request breaks a rule, or gets a 500" (seed: request_search.Seed) {
 test "one simulation's nodes can't tell what another's have done" {
   set_time_limit(5m)
   two_worlds.run(with_server, worlds => {
-    (job, other) = (create(2), create(1))
+    (job, other) = (create(default_timeout), create(Options { ..default_timeout, nodes: 1 }))
     job.check_in_all(["a1"])
     other.check_in_all(["a1"])
     _ = worlds.secretly(owner: job.client, outsiders: [other.client, anonymous()], () => {
@@ -1287,7 +1306,7 @@ test "one simulation's nodes can't tell what another's have done" {
 
 test "a key is shown once, and its hash never is" {
   with_server(() => {
-    made = operator().post("/simulations", setup_json(1).replace("}", each("}", `,"copies":2}`)))
+    made = post_simulation(Options { nodes: 1, copies: each(none, some(2)) })
     key = made.text_at("node_key")
     hash = codec.hex(sha256.sha256(key))
     job = job_of(made)
@@ -1305,7 +1324,7 @@ test "a key is shown once, and its hash never is" {
       job.client.get(job.path),
       operator().get(job.path),
       operator().get("/simulations"),
-      create(1).client.get(job.path),
+      create(Options { nodes: 1 }).client.get(job.path),
     ]
     expect replies.all(reply => not reply.contains(key) and not reply.contains(hash))
   })
@@ -1313,21 +1332,17 @@ test "a key is shown once, and its hash never is" {
 
 // ## Copies
 
-fn copying_setup(copies: Int, keep: Int = 1, nodes: Int = 2) -> json.Writer {
-  small_setup(nodes).put("copies", copies).put("keep", keep)
-}
-
 test "copies is from 0 to 3, and keep is from 1 to 8" {
   with_server(() => {
     for (copies, keep) in [(-1, 1), (4, 1), (2, 0), (2, 9)] {
-      expect operator().post("/simulations", copying_setup(copies, keep).finish()).status() == 400
+      expect post_simulation(Options { copies, keep }).status() == 400
     }
 
     for (copies, keep) in [(0, 1), (3, 8)] {
-      expect create_from(copying_setup(copies, keep).finish()).copies_and_keep() == (copies, keep)
+      expect create(Options { copies, keep }).copies_and_keep() == (copies, keep)
     }
 
-    expect small_job().copies_and_keep() == (0, 2)
+    expect create().copies_and_keep() == (0, 2)
   })
 }
 
@@ -1397,7 +1412,7 @@ fn copying_pair(
   keep: Int = 1,
   gather_seconds: Int = 0,
 ) -> Job {
-  job = create_from(copying_setup(copies, keep).put("gather_seconds", gather_seconds).finish())
+  job = create(Options { copies, keep, gather_seconds })
   job.join("a", "r1")
   job.join("b", rack_of_b)
   if gather_seconds > 0 { _ = job.arrange() }
@@ -1603,7 +1618,7 @@ test "each piece goes to one node in each rack that it needs, and stays there" {
 
 test "a fetch goes to another node when its own falls silent" {
   with_server(() => {
-    job = create_from(setup_json(1).replace("}", `,"copies":2}`))
+    job = create(Options { ..default_timeout, nodes: 1, copies: 2 })
     _ = job.check_in("a1", listed: [saved(0, 10, [0], of: 1)])
     job.check_in_all(["b1", "b2"])
     wait(29s)
@@ -1629,7 +1644,7 @@ test "when lists race a failure, the lost copies are replaced whichever comes fi
 
 test "whatever fails, a list and the fetches that it leads to are saved together" {
   with_server(() => {
-    job = create_from(setup_json(2).replace("}", `,"timeout_seconds":86400,"copies":2}`))
+    job = create(Options { copies: 2 })
     job.check_in_all(["a1", "b1"])
     _ = simulate(() => job.report("a1", [saved(0, 10, [0, 1])]))
     is_listed = operator().get(job.path).int_at("checkpoints.size") == 1
@@ -1655,7 +1670,7 @@ test "removing a simulation removes its fetches and counts, and no other's" {
 
 // Like `copying_pair`, but `keep` is 3, and node a has a limit.
 fn limited_pair(limit: Int = 2, copies: Int = 2) -> Job {
-  job = create_from(copying_setup(copies, keep: 3).finish())
+  job = create(Options { copies, keep: 3 })
   job.join("a", "r1", limit: limit)
   job.join("b", "r2")
   job.run_with(["a", "b"], 1)
@@ -1908,7 +1923,7 @@ test "after a restore, a lost arrangement's piece stays refused, so a restart do
 
 test "arrangements are numbered above a refused number, unless it's over 1,000,000 ahead" {
   with_server(() => {
-    job = create_from(copying_setup(1, keep: 2).finish())
+    job = create(Options { copies: 1, keep: 2 })
     expect refusal(job.check_in("a", listed: [saved(7, 10, [0])])) == "400 bad_checkpoint"
     expect operator().get(job.path).json_at("spares") == "[]"
     told = job.check_in("a")
@@ -1953,7 +1968,7 @@ test "however an arrangement comes about, it takes the first number above all th
 ) {
   set_time_limit(120s)
   with_server(() => {
-    job = gathering_job(2, Int(gathers))
+    job = create(Options { gather_seconds: Int(gathers) })
     _ = job.check_in("a1", sequence: 1)
     var latest = 0, refused = List<Int>(), boot = "first"
     warm_up: List<Incident> = if is_warm { [:joins, :all_ack] } else { [] }
@@ -2020,7 +2035,7 @@ test "a refused check-in saves nothing but the numbers that it named" {
 
 test "whatever fails, no arrangement takes a number once a list has been refused for it" {
   with_server(() => {
-    job = patient_pair()
+    job = create()
     names = ["a1", "a2"]
     job.check_in_all(names)
     replies = simulate(() => tasks.map(names, name => job.report(name, [saved(7, 10, [0])])))
@@ -2185,7 +2200,7 @@ test "data in which old pieces have piled up goes on running, and they're discar
 
 test "a DELETE with its boot in the body, or with another parameter, drops nobody" {
   with_server(() => {
-    job = create_from(copying_setup(1, keep: 2).finish())
+    job = create(Options { copies: 1, keep: 2 })
     _ = job.check_in("a", boot: "2")
     _ = job.check_in("b")
     _ = (job.ack("a", 1, boot: "2"), job.ack("b", 1))

@@ -81,7 +81,8 @@ fn job_with(id: Str, key: Str) -> Job {
   }
 }
 
-// A node's rack is the first letter of its name.
+// Unless it's given, a node's rack is the first letter of its name. `raw` has further fields, whose
+// values are JSON.
 fn Job.check_in(
   self,
   name: Str,
@@ -89,16 +90,24 @@ fn Job.check_in(
   boot: Str = "first",
   listed: [Text] = [],
   sequence: Int? = none,
+  rack: Str? = none,
+  limit: Int? = none,
+  raw: [(Str, Str)] = [],
 ) -> Reply {
   var body = json.object()
     .put("boot", boot)
-    .put("rack", name[..1])
+    .put("rack", rack else name[..1])
     .put("address", "{name}:7000")
     .put("memory", memory)
   if not listed.is_empty() { body = body.raw_list("checkpoints", listed) }
-  if sequence is some(number) { body = body.put("sequence", number) }
-  @client.put("{@path}/nodes/{name}", body.finish())
+  for (field, value) in raw { body = body.raw(field, value) }
+  @client.put("{@path}/nodes/{name}", finish_with(body, [
+    ("sequence", sequence),
+    ("max_checkpoints", limit),
+  ]))
 }
+
+fn expect_ok(reply: Reply) { expect reply.status() == 200 }
 
 fn Job.orders(self, name: Str) -> Reply { @client.get("{@path}/nodes/{name}") }
 
@@ -154,7 +163,7 @@ test "a key only works for its own simulation, and an operator can't speak for a
 }
 
 fn Job.check_in_all(self, names: [Str]) {
-  for name in names { expect @check_in(name).status() == 200 }
+  for name in names { expect_ok(@check_in(name)) }
 }
 
 test "once enough nodes with enough memory are in, each learns its block and neighbors" {
@@ -483,9 +492,8 @@ fn Job.report(
   boot: Str = "first",
   sequence: Int? = none,
 ) -> Reply {
-  var body = json.object().put("boot", boot).raw_list("checkpoints", listed)
-  if sequence is some(number) { body = body.put("sequence", number) }
-  @client.put("{@path}/nodes/{name}/checkpoints", body.finish())
+  body = json.object().put("boot", boot).raw_list("checkpoints", listed)
+  @client.put("{@path}/nodes/{name}/checkpoints", finish_with(body, [("sequence", sequence)]))
 }
 
 // a1 and a2 are running, and b1 is a spare.
@@ -525,10 +533,8 @@ test "with its saved work lost, a simulation waits for the holder to come back" 
     _ = job.report("a2", [saved(1, 10, [1])])
     job.drop("a2")
     expect job.orders("a1").text_at("reason") == "no_checkpoint"
-    body = `{"boot":"second","rack":"a","address":"a2:7000","memory":2048,"checkpoints":[`
-      + saved(1, 10, [1])
-      + "]}"
-    expect job.client.put("{job.path}/nodes/a2", body).int_at("restart.step") == 10
+    told = job.check_in("a2", boot: "second", listed: [saved(1, 10, [1])])
+    expect told.int_at("restart.step") == 10
   })
 }
 
@@ -1383,38 +1389,16 @@ fn step_json(step: Int, arrangement: Int = 1) -> Text {
     .finish()
 }
 
-fn join_body(name: Str, rack: Str, memory: Int = 2048, listed: [Text] = []) -> json.Writer {
-  json.object()
-    .put("boot", "first")
-    .put("rack", rack)
-    .put("address", "{name}:1")
-    .put("memory", memory)
-    .raw_list("checkpoints", listed)
-}
-
-fn Job.join(
-  self,
-  name: Str,
-  rack: Str,
-  memory: Int = 2048,
-  listed: [Text] = [],
-  limit: Int? = none,
-) {
-  var body = join_body(name, rack, memory, listed)
-  if limit is some(most) { body = body.put("max_checkpoints", most) }
-  expect @client.put("{@path}/nodes/{name}", body.finish()).status() == 200
-}
-
-// Node a, in rack r1, has block 0 and b has block 1. They're running arrangement 1.
+// Node a has block 0 and b has block 1. They're running arrangement 1.
 fn copying_pair(
-  rack_of_b: Str = "r2",
+  rack_of_b: Str = "b",
   copies: Int = 2,
   keep: Int = 1,
   gather_seconds: Int = 0,
 ) -> Job {
   job = create(Options { copies, keep, gather_seconds })
-  job.join("a", "r1")
-  job.join("b", rack_of_b)
+  job.check_in_all(["a"])
+  expect_ok(job.check_in("b", rack: rack_of_b))
   if gather_seconds > 0 { _ = job.arrange() }
   job.run_with(["a", "b"], 1)
   job
@@ -1433,15 +1417,15 @@ fn Job.coverage(self) -> Text {
 
 test "a checkpoint is safe in one rack, for just as long as there's no other" {
   with_server(() => {
-    job = copying_pair("r1")
+    job = copying_pair("a")
     job.list(["a", "b"], [saved(1, 10, [0])])
     expect job.coverage() == "0 0 false"
     job.list(["a"], [saved(1, 10, [0, 1])])
     expect job.coverage() == "1 1 false"
     job.list(["b"], [saved(1, 10, [0, 1])])
-    _ = copying_pair("r3")  // Another simulation's racks make no difference.
+    _ = copying_pair("c")  // Another simulation's racks make no difference.
     expect job.coverage() == "2 1 true"
-    job.join("c", "r2", memory: 1)
+    expect_ok(job.check_in("c", memory: 1, rack: "b"))
     expect job.coverage() == "2 1 false"
     job.drop("c")
     expect job.coverage() == "2 1 true"
@@ -1453,9 +1437,12 @@ test "the fewest holders and the fewest racks may be those of different pieces" 
     job = copying_pair()
     job.list(["a"], [saved(1, 10, [0, 1])])
     job.list(["b"], [saved(1, 10, [1])])
-    for name in ["c", "d"] { job.join(name, "r1", listed: [saved(1, 10, [0])]) }
+    for name in ["c", "d"] {
+      expect_ok(job.check_in(name, listed: [saved(1, 10, [0])], rack: "a"))
+    }
+
     expect job.coverage() == "2 1 false"
-    job.join("d", "r3", listed: [saved(1, 10, [0])])
+    expect_ok(job.check_in("d", listed: [saved(1, 10, [0])], rack: "c"))
     expect job.coverage() == "2 2 true"
   })
 }
@@ -1519,7 +1506,7 @@ test "from a failure until the restart runs, lost copies are replaced and nothin
   with_server(() => {
     gather_seconds = each(0, 60)
     job = copying_pair(gather_seconds: gather_seconds)
-    job.join("c", "r2")
+    expect_ok(job.check_in("c", rack: "b"))
     job.list(["a", "b"], [saved(1, 10, [0, 1]), saved(1, 20, [0, 1])])
     expect job.discards("a") == [10] and job.discards("b") == [10]
     job.drop("b")
@@ -1562,7 +1549,9 @@ test "once a checkpoint is whole, each node fetches the other's piece, which cou
     told = job.report("b", [saved(1, 10, [1])])
     expect told.text_at("order") == "run" and told.json_at("discard") == "[]"
     expect told.json_at("fetch")
-      == `[{"checkpoint":` + step_json(10) + `,"piece":0,"sources":[{"node":"a","address":"a:1"}]}]`
+      == `[{"checkpoint":`
+        + step_json(10)
+        + `,"piece":0,"sources":[{"node":"a","address":"a:7000"}]}]`
     expect job.fetches("a") == ["10/1 from b"]
     expect job.fetching() == `["a","b"]` and job.coverage() == "1 1 false"
     if each(true, false) {
@@ -1584,9 +1573,9 @@ test "once a checkpoint is whole, each node fetches the other's piece, which cou
 
 test "a node in a new rack fetches every piece, whatever its memory, even after a crash" {
   with_server(() => {
-    job = copying_pair("r1")
+    job = copying_pair("a")
     job.list(["a", "b"], [saved(1, 10, [0, 1])])
-    job.join("c", "r2", memory: 1)
+    expect_ok(job.check_in("c", memory: 1, rack: "b"))
     expect job.orders("c").text_at("order") == "spare"
     expect job.fetches("c") == ["10/0 from a b", "10/1 from a b"]
     kill()
@@ -1603,8 +1592,11 @@ test "a node in a new rack fetches every piece, whatever its memory, even after 
 
 test "each piece goes to one node in each rack that it needs, and stays there" {
   with_server(() => {
-    job = copying_pair("r1", copies: 3)
-    for (name, rack) in [("c", "r2"), ("d", "r2"), ("e", "r3")] { job.join(name, rack) }
+    job = copying_pair("a", copies: 3)
+    for (name, rack) in [("c", "b"), ("d", "b"), ("e", "c")] {
+      expect_ok(job.check_in(name, rack: rack))
+    }
+
     job.list(["a", "b"], [saved(1, 10, [0, 1])])
     expect job.fetches("e") == ["10/0 from a b", "10/1 from a b"]
     expect job.fetches("c") == ["10/0 from a b"] and job.fetches("d") == ["10/1 from a b"]
@@ -1632,7 +1624,7 @@ test "a fetch goes to another node when its own falls silent" {
 test "when lists race a failure, the lost copies are replaced whichever comes first" {
   with_server(() => {
     job = copying_pair()
-    job.join("c", "r2")
+    expect_ok(job.check_in("c", rack: "b"))
     both = [saved(1, 10, [0, 1])]
     _ = simulate(only: [], () => {
       tasks.all(() => tasks.map(["a", "b"], name => job.report(name, both)), () => job.drop("b"))
@@ -1671,20 +1663,13 @@ test "removing a simulation removes its fetches and counts, and no other's" {
 // Like `copying_pair`, but `keep` is 3, and node a has a limit.
 fn limited_pair(limit: Int = 2, copies: Int = 2) -> Job {
   job = create(Options { copies, keep: 3 })
-  job.join("a", "r1", limit: limit)
-  job.join("b", "r2")
+  expect_ok(job.check_in("a", limit: limit))
+  expect_ok(job.check_in("b"))
   job.run_with(["a", "b"], 1)
   job
 }
 
 fn whole_steps(steps: [Int]) -> List<Text> { steps.map(step => saved(1, step, [0, 1])) }
-
-// Node a checks in again, with the same details. `limit` is JSON.
-fn Job.set_limit(self, limit: Str?, listed: [Text] = []) -> Reply {
-  var body = join_body("a", "r1", listed: listed)
-  if limit is some(value) { body = body.raw("max_checkpoints", value) }
-  @client.put("{@path}/nodes/a", body.finish())
-}
 
 fn runs_first_arrangement(orders: Reply) -> Bool {
   orders.text_at("order") == "run" and orders.int_at("arrangement") == 1
@@ -1693,9 +1678,12 @@ fn runs_first_arrangement(orders: Reply) -> Bool {
 test "a member that changes only its limit hasn't restarted" {
   with_server(() => {
     job = limited_pair()
-    for limit in ["1", "1024"] { expect runs_first_arrangement(job.set_limit(limit)) }
-    expect runs_first_arrangement(job.set_limit(none)) and runs_first_arrangement(job.orders("b"))
-    job.join("a", "r1", memory: 4096, limit: 1)
+    for limit in [1, 1024] {
+      expect runs_first_arrangement(job.check_in("a", limit: limit))
+    }
+
+    expect runs_first_arrangement(job.check_in("a")) and runs_first_arrangement(job.orders("b"))
+    expect_ok(job.check_in("a", memory: 4096, limit: 1))
     expect job.orders("b").int_at("arrangement") == 2
   })
 }
@@ -1704,7 +1692,10 @@ test "a limit is a whole number from 1 to 1,024" {
   with_server(() => {
     job = limited_pair()
     job.list(["b", "a"], whole_steps([10, 20, 30]))
-    for limit in ["0", "1025", "1.5", `"2"`] { expect job.set_limit(limit).status() == 400 }
+    for limit in ["0", "1025", "1.5", `"2"`] {
+      expect job.check_in("a", raw: [("max_checkpoints", limit)]).status() == 400
+    }
+
     expect job.discards("a") == [10]
   })
 }
@@ -1781,7 +1772,7 @@ test "each check-in sets the limit afresh, and it outlasts lists, heartbeats and
     job = limited_pair()
     listed = whole_steps([10, 20, 30])
     job.list(["b", "a"], listed)
-    lowered = job.set_limit("1", listed)
+    lowered = job.check_in("a", listed: listed, limit: 1)
     expect runs_first_arrangement(lowered)
     expect lowered.json_at("discard") == "[{step_json(10)},{step_json(20)}]"
     job.list(["a"], listed)
@@ -1789,7 +1780,7 @@ test "each check-in sets the limit afresh, and it outlasts lists, heartbeats and
     kill()
     start([])
     expect job.discards("a") == [10, 20]
-    removed = job.set_limit(none, listed)
+    removed = job.check_in("a", listed: listed)
     expect runs_first_arrangement(removed) and removed.json_at("discard") == "[]"
   })
 }
@@ -1798,9 +1789,8 @@ test "a check-in that's refused leaves the limit alone" {
   with_server(() => {
     job = limited_pair()
     for name in ["b", "a"] { _ = job.report(name, whole_steps([10, 20, 30]), sequence: 5) }
-    late = join_body("a", "r1").put("max_checkpoints", 1).put("sequence", 4)
-    expect refusal(job.client.put("{job.path}/nodes/a", late.finish())) == "409 stale"
-    expect refusal(job.set_limit(none, [saved(2, 10, [0])])) == "400 bad_checkpoint"
+    expect refusal(job.check_in("a", sequence: 4, limit: 1)) == "409 stale"
+    expect refusal(job.check_in("a", listed: [saved(2, 10, [0])])) == "400 bad_checkpoint"
     expect job.discards("a") == [10]
   })
 }
@@ -1808,7 +1798,7 @@ test "a check-in that's refused leaves the limit alone" {
 test "a spare has a limit too, and no limit applies until the restart runs" {
   with_server(() => {
     job = limited_pair()
-    job.join("c", "r2", limit: 1)
+    expect_ok(job.check_in("c", rack: "b", limit: 1))
     job.list(["b", "a", "c"], whole_steps([10, 20, 30]))
     expect job.orders("c").text_at("order") == "spare" and job.discards("c") == [10, 20]
     job.drop("b")
@@ -1824,7 +1814,7 @@ test "a spare has a limit too, and no limit applies until the restart runs" {
 test "nodes stay over their limits until a newer checkpoint is safe, so one failure loses no work" {
   with_server(() => {
     job = limited_pair(1)
-    job.join("b", "r2", limit: 1)
+    expect_ok(job.check_in("b", limit: 1))
     ten = saved(1, 10, [0, 1])
     job.list(["b", "a"], [ten])
 
@@ -1865,7 +1855,7 @@ test "when a new limit races the list that makes a checkpoint safe, both count" 
     job = limited_pair()
     listed = whole_steps([10, 20, 30])
     _ = simulate(only: [], () => {
-      tasks.all(() => job.set_limit("1", listed), () => job.report("b", listed))
+      tasks.all(() => job.check_in("a", listed: listed, limit: 1), () => job.report("b", listed))
     })
 
     expect runs_first_arrangement(job.orders("b")) and job.discards("a") == [10, 20]
@@ -1895,7 +1885,7 @@ fn restore(backup: Map<Text, List<u8>?>) {
 test "after a restore, a lost arrangement's piece stays refused, so a restart doesn't mix two runs" {
   with_server(() => {
     job = copying_pair(copies: 0, keep: 2)
-    job.join("c", "r2")
+    expect_ok(job.check_in("c", rack: "b"))
     ten = saved(1, 10, [0, 1])
     job.list(["a", "b"], [ten])
     backup = back_up()
@@ -2065,7 +2055,7 @@ test "an earlier job's checkpoint is kept until a safe one has a higher step" {
   with_server(() => {
     job = copying_pair(copies: 1, keep: 2)
     earlier = each(saved(0, 1_000_000, [0, 1]), saved(0, 1_000_000, [0]))
-    job.join("f", "r3", memory: 1, listed: [earlier])
+    expect_ok(job.check_in("f", memory: 1, listed: [earlier]))
     job.list(["a", "b"], whole_steps([10, 20]))
     expect job.discards("f").is_empty()
     job.list(["a", "b"], whole_steps([10, 20, 1_000_000]))
@@ -2078,7 +2068,14 @@ test "an earlier job's checkpoint is kept until a safe one has a higher step" {
 test "a node's limit doesn't have it discard an earlier job's checkpoint any sooner" {
   with_server(() => {
     job = copying_pair(copies: 1, keep: 2)
-    job.join("f", "r3", 1, [saved(0, 1_000_000, [0, 1]), saved(1, 20, [0, 1])], limit: 1)
+    expect_ok(
+      job.check_in(
+        "f",
+        memory: 1,
+        listed: [saved(0, 1_000_000, [0, 1]), saved(1, 20, [0, 1])],
+        limit: 1,
+      )
+    )
     job.list(["a", "b"], whole_steps([10, 20]))
     expect job.discards("f").is_empty()
     job.list(["a", "b"], whole_steps([10, 20, 1_000_000]))
@@ -2126,7 +2123,7 @@ test "one small disk doesn't stop another node from discarding" {
   set_time_limit(120s)
   with_server(() => {
     job = copying_pair(copies: 1, keep: 2)
-    job.join("a", "r1", limit: 1)
+    expect_ok(job.check_in("a", limit: 1))
     var on_a = List<Int>(), on_b = List<Int>()
     for step in 1..=1100 {
       on_b.push(step)

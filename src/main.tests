@@ -291,9 +291,7 @@ test "a spare takes a failed member's block, and the others keep theirs" {
 
 test "spares come and go without disturbing a run" {
   with_server(() => {
-    job = create()
-    job.check_in_all(["a1", "b1"])
-    job.run_with(["a1", "b1"], 1)
+    job = running_job(["a1", "b1"])
     job.check_in_all(["a2"])
     job.drop("a2")
     expect job.orders("a1").text_at("order") == "run"
@@ -347,9 +345,7 @@ const default_timeout = Options { timeout_seconds: none }
 
 test "a node that's silent for longer than the timeout drops out" {
   with_server(() => {
-    job = create(default_timeout)
-    job.check_in_all(["a1", "a2", "a3"])
-    job.run_with(["a1", "a2"], 1)
+    job = running_job(["a1", "a2"], default_timeout, spares: ["a3"])
     wait(29s)
     for name in ["a1", "a3"] { expect job.heartbeat(name).status() == 200 }
     expect job.heartbeat("a2", boot: "another").text_at("error") == "replaced"
@@ -362,9 +358,7 @@ test "a node that's silent for longer than the timeout drops out" {
 
 test "nobody is dropped because the service was down or its clock jumped" {
   with_server(() => {
-    job = create(default_timeout)
-    job.check_in_all(["a1", "a2"])
-    job.run_with(["a1", "a2"], 1)
+    job = running_job(["a1", "a2"], default_timeout)
     kill()
     wait(5m)
     start([])
@@ -464,7 +458,7 @@ test "any message that arrives in time earns one more timeout, even on a slow di
 
 test "a silent member is still dropped after the disk has been full" {
   with_server(() => {
-    job = running_pair()
+    job = running_job(["a1", "a2"], default_timeout, spares: ["b1"])
     wait(20s)
     for name in ["a1", "b1"] { _ = job.heartbeat(name) }
     set_disk_fault(:full)
@@ -496,17 +490,26 @@ fn Job.report(
   @client.put("{@path}/nodes/{name}/checkpoints", finish_with(body, [("sequence", sequence)]))
 }
 
-// a1 and a2 are running, and b1 is a spare.
-fn running_pair() -> Job {
-  job = create(Options { ..default_timeout, grid: long_grid })
-  job.check_in_all(["a1", "a2", "b1"])
-  job.run_with(["a1", "a2"], 1)
+// A new simulation whose `members` are running arrangement 1. Two members get the shape
+// [1, 1, 1, 2], and the first has block 0. The first checks in with `limit_of_first`, if any.
+fn running_job(
+  members: [Str],
+  options: Options = Options {},
+  spares: [Str] = [],
+  limit_of_first: Int? = none,
+) -> Job {
+  job = create(Options { ..options, nodes: members.size })
+  expect_ok(job.check_in(members[0], limit: limit_of_first))
+  job.check_in_all(members[1..])
+  job.check_in_all(spares)
+  if (options.gather_seconds else 0) > 0 { expect_ok(job.arrange()) }
+  job.run_with(members, 1)
   job
 }
 
 test "a restart passes over a newer checkpoint that has lost a piece" {
   with_server(() => {
-    job = running_pair()
+    job = running_job(["a1", "a2"], spares: ["b1"])
     _ = job.report("a1", [saved(1, 10, [0, 1]), saved(1, 20, [0, 1]), saved(1, 30, [0])])
     expect job.report("a2", [saved(1, 30, [1])]).text_at("order") == "run"
     job.drop("a2")
@@ -516,7 +519,7 @@ test "a restart passes over a newer checkpoint that has lost a piece" {
 
 test "a piece that turns up or is lost before the start changes the checkpoint" {
   with_server(() => {
-    job = running_pair()
+    job = running_job(["a1", "a2"], spares: ["b1"])
     _ = job.report("a1", [saved(1, 10, [0, 1]), saved(1, 20, [0])])
     job.drop("a2")
     _ = job.ack("a1", 2)
@@ -528,7 +531,7 @@ test "a piece that turns up or is lost before the start changes the checkpoint" 
 
 test "with its saved work lost, a simulation waits for the holder to come back" {
   with_server(() => {
-    job = running_pair()
+    job = running_job(["a1", "a2"], spares: ["b1"])
     _ = job.report("a1", [saved(1, 10, [0])])
     _ = job.report("a2", [saved(1, 10, [1])])
     job.drop("a2")
@@ -563,7 +566,7 @@ fn Job.drop_process(self, name: Str, boot: Str) -> Reply {
 
 test "a late report of a failure doesn't drop the process that came after" {
   with_server(() => {
-    job = small_pair()
+    job = running_job(["a1", "a2"])
     _ = job.report("a1", [saved(1, 10, [0, 1]), saved(1, 900, [0])])
     _ = job.check_in("a2", boot: "second", listed: [saved(1, 900, [1])])
     orders = job.orders("a1")
@@ -587,7 +590,7 @@ test "a late report of a failure doesn't drop the process that came after" {
 
 test "a boot that's empty, too long or given twice drops nobody" {
   with_server(() => {
-    job = small_pair()
+    job = running_job(["a1", "a2"])
     for query in ["boot=", "boot", "boot={"x".repeat(256)}", "boot=other&boot=first"] {
       expect job.client.delete("{job.path}/nodes/a2?{query}").status() == 400
     }
@@ -598,7 +601,7 @@ test "a boot that's empty, too long or given twice drops nobody" {
 
 test "a node that reboots as its failure is reported stays, whichever comes first" {
   with_server(() => {
-    job = small_pair()
+    job = running_job(["a1", "a2"])
     _ = simulate(only: [], () => {
       tasks.all(() => job.drop_process("a2", "first"), () => job.check_in("a2", boot: "second"))
     })
@@ -616,7 +619,7 @@ type Failure = reboot | of_latest | of(Process) | of_whoever
 test "a report of a failure drops the process that it names, and no other" (events: List<Failure>) {
   set_time_limit(120s)
   with_server(() => {
-    job = small_pair()
+    job = running_job(["a1", "a2"])
     var started = 0, present: Text? = "first", latest = "first"
     for event in events.first_items(7) {
       if event is :reboot {
@@ -651,7 +654,7 @@ test "a report of a failure drops the process that it names, and no other" (even
 
 test "a late list doesn't hide a newer one" {
   with_server(() => {
-    job = small_pair()
+    job = running_job(["a1", "a2"])
     (older, newer) = ([saved(1, 10, [0, 1])], [saved(1, 900, [0, 1])])
     expect job.report("a1", newer, sequence: 5).status() == 200
     expect refusal(job.report("a1", older, sequence: 4)) == "409 stale"
@@ -669,7 +672,7 @@ test "a late list doesn't hide a newer one" {
 
 test "a sequence is a whole number from 0, and counts even if the pieces are the same" {
   with_server(() => {
-    job = small_pair()
+    job = running_job(["a1", "a2"])
     expect job.report("a1", [], sequence: -1).status() == 400
     expect job.check_in("a1", sequence: -1).status() == 400
     for sequence in [0, Int.max_value()] {
@@ -698,7 +701,7 @@ test "a replaced process's numbers don't count against its successor, nor a time
 
 test "of lists that are sent together, the one with the highest number stands" {
   with_server(() => {
-    job = small_pair()
+    job = running_job(["a1", "a2"])
     _ = simulate(only: [], () => {
       tasks.map_index(4, n => job.report("a1", [saved(1, n, [0, 1])], sequence: n))
     })
@@ -718,7 +721,7 @@ test "in whatever order a process's lists arrive, none replaces one with a highe
 ) {
   set_time_limit(120s)
   with_server(() => {
-    job = small_pair()
+    job = running_job(["a1", "a2"])
     _ = job.report("a2", [], sequence: 9)  // Another node's numbers make no difference.
     var boot = "first", accepted = List<Int>()
     for step, (carrier, sequence) in messages.first_items(10) {
@@ -749,7 +752,7 @@ test "in whatever order a process's lists arrive, none replaces one with a highe
 
 test "a failure before the first whole checkpoint starts again from the beginning" {
   with_server(() => {
-    job = running_pair()
+    job = running_job(["a1", "a2"], spares: ["b1"])
     _ = job.report("a1", [saved(1, 10, [0])])
     job.drop("a2")
     expect job.orders("a1").json_at("restart") == "null"
@@ -768,7 +771,7 @@ test "a new simulation waits for all of an earlier job's checkpoint" {
 
 test "a checkpoint that can't exist is refused" {
   with_server(() => {
-    job = running_pair()
+    job = running_job(["a1", "a2"], spares: ["b1"])
     for bad in [saved(2, 10, [0]), saved(1, -1, [0]), saved(1, 10, [2]), saved(1, 10, [0], of: 3)] {
       expect job.report("a1", [bad]).status() == 400
     }
@@ -788,19 +791,11 @@ test "an arrangement can't have saved anything until its last member has acknowl
   })
 }
 
-// a1 and a2 are running arrangement 1, as [1, 1, 1, 2].
-fn small_pair() -> Job {
-  job = create()
-  job.check_in_all(["a1", "a2"])
-  job.run_with(["a1", "a2"], 1)
-  job
-}
-
 fn refusal(reply: Reply) -> Text { "{reply.status()} {reply.text_at("error")}" }
 
 test "one piece in the wrong shape doesn't pass for the whole grid" {
   with_server(() => {
-    job = small_pair()
+    job = running_job(["a1", "a2"])
     expect job.report("a1", [saved(1, 10, [0, 1])]).status() == 200
     expect refusal(job.report("a2", [saved(1, 20, [0], of: 1)])) == "400 bad_checkpoint"
     kill()
@@ -829,9 +824,9 @@ test "an arrangement that was passed over can't have saved anything" {
   })
 }
 
-// The program wrote this folder before it recorded shapes. It has two simulations like
-// `small_pair`. In `running`, arrangement 1 is running. In `loading`, 1 never ran, 2 did, and 3 is
-// loading.
+// The program wrote this folder before it recorded shapes. It has two simulations, each with the
+// members a1 and a2. In `running`, arrangement 1 is running. In `loading`, 1 never ran, 2 did, and
+// 3 is loading.
 const old_data: [(Str, [u8])] = embed "../test/old_data/"
 
 type OldJobs { running: Job, loading: Job }
@@ -884,7 +879,7 @@ test "in old data, just the arrangements up to the last that ran take any shape"
 
 test "a holder that returns as an operator starts over has its work used, whichever comes first" {
   with_server(() => {
-    job = running_pair()
+    job = running_job(["a1", "a2"], spares: ["b1"])
     _ = job.report("a2", [saved(1, 10, [0, 1])])
     job.drop("a2")
     (started, reported) = simulate(only: [], () => {
@@ -915,9 +910,7 @@ test "only a piece's four nearest holders are listed" {
 
 test "after shrinking, a node is told each piece to load and its nearest holders" {
   with_server(() => {
-    job = create(Options { grid: long_grid, nodes: 4 })
-    job.check_in_all(["a1", "a2", "b1", "b2"])
-    job.run_with(["a1", "a2", "b1", "b2"], 1)
+    job = running_job(["a1", "a2", "b1", "b2"], Options { grid: long_grid })
     _ = job.report("a1", [saved(1, 10, [0, 2, 3], of: 4)])
     _ = job.report("a2", [saved(1, 10, [1], of: 4)])
     _ = job.report("b1", [saved(1, 10, [2, 1], of: 4)])
@@ -940,7 +933,7 @@ test "after shrinking, a node is told each piece to load and its nearest holders
 
 test "an operator sees the whole map" {
   with_server(() => {
-    job = running_pair()
+    job = running_job(["a1", "a2"], Options { grid: long_grid }, spares: ["b1"])
     _ = job.report("a1", [saved(1, 10, [0, 1]), saved(1, 20, [0])])
     shown = operator().get(job.path)
     expect shown.text_at("simulation.status") == "running" and shown.json_at("spares") == `["b1"]`
@@ -958,7 +951,8 @@ test "an operator sees the whole map" {
 
 test "removing a simulation ends its key, and leaves other simulations alone" {
   with_server(() => {
-    (job, other) = (running_pair(), running_pair())
+    job = running_job(["a1", "a2"], spares: ["b1"])
+    other = running_job(["a1", "a2"], spares: ["b1"])
     _ = job.report("a1", [saved(1, 10, [0, 1])], sequence: 1)
     expect job.client.delete(job.path).status() == 403
     expect operator().delete(job.path).status() == 204
@@ -995,7 +989,7 @@ test "an operator can start short of nodes, and grow the run later" {
 
 test "only an operator's word gives up lost work" {
   with_server(() => {
-    job = running_pair()
+    job = running_job(["a1", "a2"], spares: ["b1"])
     _ = job.report("b1", [saved(1, 10, [0, 1])])
     job.drop("b1")
     expect job.arrange().text_at("error") == "no_checkpoint"
@@ -1021,11 +1015,8 @@ const eight = ["n0", "n1", "n2", "n3", "n4", "n5", "n6", "n7"]
 
 // Eight members are running arrangement 1. Each holds its own piece of step 900, and n0 has all of
 // step 10 too. This also returns each one's list.
-fn running_eight(gather_seconds: Int) -> (Job, List<List<Text>>) {
-  job = create(Options { nodes: 8, gather_seconds })
-  job.check_in_all(eight)
-  _ = job.arrange()
-  job.run_with(eight, 1)
+fn eight_with_saved_work(gather_seconds: Int) -> (Job, List<List<Text>>) {
+  job = running_job(eight, Options { gather_seconds })
   var lists = List<List<Text>>()
   for name in eight {
     orders = job.orders(name)
@@ -1049,7 +1040,7 @@ fn running_eight(gather_seconds: Int) -> (Job, List<List<Text>>) {
 
 test "after an outage, the first node back waits for the rest" {
   with_server(() => {
-    (job, lists) = running_eight(5)
+    (job, lists) = eight_with_saved_work(5)
 
     // If n0 goes first, no checkpoint is whole for the others.
     first = each(0, 1)
@@ -1084,7 +1075,7 @@ test "whenever members come back within a pause, one arrangement has them all, i
 ) {
   set_time_limit(120s)
   with_server(() => {
-    (job, lists) = running_eight(seconds)
+    (job, lists) = eight_with_saved_work(seconds)
     blocks = eight.map(name => job.orders(name).int_at("block"))
     pause = Duration.from_seconds(seconds)
     wait(10ms * offset)
@@ -1129,7 +1120,7 @@ test "the first arrangement pauses too, until an operator asks for it" {
 
 test "during a pause, the status has no arrangement, and no acknowledgment counts" {
   with_server(() => {
-    (job, lists) = running_eight(5)
+    (job, lists) = eight_with_saved_work(5)
     _ = job.check_in("n1", boot: "second", listed: lists[1])
     expect eight.all(name => job.orders(name).body == `{"order":"wait","reason":"gathering"}`)
     for number in [1, 2] { expect refusal(job.ack("n0", number)) == "409 not_current" }
@@ -1253,9 +1244,7 @@ test "whatever fails, an order to run is never forgotten" {
 
 test "whatever fails, a lost member is replaced once, and its pieces go with it" {
   with_server(() => {
-    job = create()
-    job.check_in_all(["a1", "a2", "b1"])
-    job.run_with(["a1", "a2"], 1)
+    job = running_job(["a1", "a2"], spares: ["b1"])
     _ = job.report("a1", [saved(1, 10, [0, 1]), saved(1, 20, [0])])
     _ = job.report("a2", [saved(1, 20, [1])])
     client = job.client.with_header("idempotency-key", "k")
@@ -1338,6 +1327,8 @@ test "a key is shown once, and its hash never is" {
 
 // ## Copies
 
+const two_copies = Options { copies: 2, keep: 1 }
+
 test "copies is from 0 to 3, and keep is from 1 to 8" {
   with_server(() => {
     for (copies, keep) in [(-1, 1), (4, 1), (2, 0), (2, 9)] {
@@ -1389,21 +1380,6 @@ fn step_json(step: Int, arrangement: Int = 1) -> Text {
     .finish()
 }
 
-// Node a has block 0 and b has block 1. They're running arrangement 1.
-fn copying_pair(
-  rack_of_b: Str = "b",
-  copies: Int = 2,
-  keep: Int = 1,
-  gather_seconds: Int = 0,
-) -> Job {
-  job = create(Options { copies, keep, gather_seconds })
-  job.check_in_all(["a"])
-  expect_ok(job.check_in("b", rack: rack_of_b))
-  if gather_seconds > 0 { _ = job.arrange() }
-  job.run_with(["a", "b"], 1)
-  job
-}
-
 // Each of these nodes sends the same list.
 fn Job.list(self, names: [Str], listed: [Text]) {
   for name in names { expect @report(name, listed).status() == 200 }
@@ -1417,24 +1393,24 @@ fn Job.coverage(self) -> Text {
 
 test "a checkpoint is safe in one rack, for just as long as there's no other" {
   with_server(() => {
-    job = copying_pair("a")
-    job.list(["a", "b"], [saved(1, 10, [0])])
+    job = running_job(["a1", "a2"], two_copies)
+    job.list(["a1", "a2"], [saved(1, 10, [0])])
     expect job.coverage() == "0 0 false"
-    job.list(["a"], [saved(1, 10, [0, 1])])
+    job.list(["a1"], [saved(1, 10, [0, 1])])
     expect job.coverage() == "1 1 false"
-    job.list(["b"], [saved(1, 10, [0, 1])])
-    _ = copying_pair("c")  // Another simulation's racks make no difference.
+    job.list(["a2"], [saved(1, 10, [0, 1])])
+    _ = running_job(["a1", "c1"], two_copies)  // Another simulation's racks make no difference.
     expect job.coverage() == "2 1 true"
-    expect_ok(job.check_in("c", memory: 1, rack: "b"))
+    expect_ok(job.check_in("b1", memory: 1))
     expect job.coverage() == "2 1 false"
-    job.drop("c")
+    job.drop("b1")
     expect job.coverage() == "2 1 true"
   })
 }
 
 test "the fewest holders and the fewest racks may be those of different pieces" {
   with_server(() => {
-    job = copying_pair()
+    job = running_job(["a", "b"], two_copies)
     job.list(["a"], [saved(1, 10, [0, 1])])
     job.list(["b"], [saved(1, 10, [1])])
     for name in ["c", "d"] {
@@ -1455,7 +1431,7 @@ fn Job.discards(self, name: Str) -> List<Int> {
 
 test "a checkpoint is discarded once a newer one is safe, even if it isn't whole" {
   with_server(() => {
-    job = copying_pair()
+    job = running_job(["a", "b"], two_copies)
     (five, ten, twenty) = (saved(0, 5, [0]), saved(1, 10, [0, 1]), saved(1, 20, [0, 1]))
     job.list(["b"], [ten, saved(1, 20, [1])])
     job.list(["a"], [ten, five, saved(1, 20, [0])])
@@ -1475,7 +1451,7 @@ test "a checkpoint is discarded once a newer one is safe, even if it isn't whole
 
 test "it takes keep newer whole checkpoints, of which any one may be the safe one" {
   with_server(() => {
-    job = copying_pair(keep: 2)
+    job = running_job(["a", "b"], Options { copies: 2, keep: 2 })
     (five, ten, twenty) = (saved(0, 5, [0]), saved(1, 10, [0, 1]), saved(1, 20, [0, 1]))
     job.list(["b"], [ten])
     job.list(["a"], [five, ten, saved(1, 20, [0])])
@@ -1493,7 +1469,7 @@ test "it takes keep newer whole checkpoints, of which any one may be the safe on
 test "two shapes of one step count as one, and neither is discarded for the other" {
   with_server(() => {
     keep = each(1, 2)
-    job = copying_pair(keep: keep)
+    job = running_job(["a", "b"], Options { copies: 2, keep })
     (halves, single) = (saved(0, 10, [0, 1]), saved(0, 10, [0], of: 1))
     job.list(["a"], [saved(0, 5, [0, 1]), halves, single])
     job.list(["b"], [each(halves, single)])
@@ -1505,7 +1481,7 @@ test "two shapes of one step count as one, and neither is discarded for the othe
 test "from a failure until the restart runs, lost copies are replaced and nothing is discarded" {
   with_server(() => {
     gather_seconds = each(0, 60)
-    job = copying_pair(gather_seconds: gather_seconds)
+    job = running_job(["a", "b"], Options { ..two_copies, gather_seconds })
     expect_ok(job.check_in("c", rack: "b"))
     job.list(["a", "b"], [saved(1, 10, [0, 1]), saved(1, 20, [0, 1])])
     expect job.discards("a") == [10] and job.discards("b") == [10]
@@ -1543,7 +1519,7 @@ fn Job.fetching(self) -> Text { operator().get(@path).json_at("fetching") }
 
 test "once a checkpoint is whole, each node fetches the other's piece, which counts when it's listed" {
   with_server(() => {
-    job = copying_pair()
+    job = running_job(["a", "b"], two_copies)
     job.list(["a"], [saved(1, 10, [0])])
     expect job.fetching() == "[]" and job.coverage() == "0 0 false"
     told = job.report("b", [saved(1, 10, [1])])
@@ -1573,18 +1549,18 @@ test "once a checkpoint is whole, each node fetches the other's piece, which cou
 
 test "a node in a new rack fetches every piece, whatever its memory, even after a crash" {
   with_server(() => {
-    job = copying_pair("a")
-    job.list(["a", "b"], [saved(1, 10, [0, 1])])
-    expect_ok(job.check_in("c", memory: 1, rack: "b"))
-    expect job.orders("c").text_at("order") == "spare"
-    expect job.fetches("c") == ["10/0 from a b", "10/1 from a b"]
+    job = running_job(["a1", "a2"], two_copies)
+    job.list(["a1", "a2"], [saved(1, 10, [0, 1])])
+    expect_ok(job.check_in("b1", memory: 1))
+    expect job.orders("b1").text_at("order") == "spare"
+    expect job.fetches("b1") == ["10/0 from a1 a2", "10/1 from a1 a2"]
     kill()
     start([])
-    expect job.fetches("c") == ["10/0 from a b", "10/1 from a b"]
-    expect job.report("c", [saved(1, 10, [0, 1])]).body
+    expect job.fetches("b1") == ["10/0 from a1 a2", "10/1 from a1 a2"]
+    expect job.report("b1", [saved(1, 10, [0, 1])]).body
       == `{"order":"spare","fetch":[],"discard":[]}`
     expect job.coverage() == "3 2 true"
-    for name in ["a", "b"] {
+    for name in ["a1", "a2"] {
       expect job.fetches(name).is_empty() and job.discards(name).is_empty()
     }
   })
@@ -1592,18 +1568,16 @@ test "a node in a new rack fetches every piece, whatever its memory, even after 
 
 test "each piece goes to one node in each rack that it needs, and stays there" {
   with_server(() => {
-    job = copying_pair("a", copies: 3)
-    for (name, rack) in [("c", "b"), ("d", "b"), ("e", "c")] {
-      expect_ok(job.check_in(name, rack: rack))
-    }
-
-    job.list(["a", "b"], [saved(1, 10, [0, 1])])
-    expect job.fetches("e") == ["10/0 from a b", "10/1 from a b"]
-    expect job.fetches("c") == ["10/0 from a b"] and job.fetches("d") == ["10/1 from a b"]
-    job.list(["e"], [saved(1, 10, [0, 1])])
-    expect job.fetches("c") == ["10/0 from a b e"] and job.fetches("d") == ["10/1 from a b e"]
-    job.list(["c"], [saved(1, 10, [0])])
-    job.list(["d"], [saved(1, 10, [1])])
+    job = running_job(["a1", "a2"], Options { copies: 3, keep: 1 })
+    job.check_in_all(["b1", "b2", "c1"])
+    job.list(["a1", "a2"], [saved(1, 10, [0, 1])])
+    expect job.fetches("c1") == ["10/0 from a1 a2", "10/1 from a1 a2"]
+    expect job.fetches("b1") == ["10/0 from a1 a2"] and job.fetches("b2") == ["10/1 from a1 a2"]
+    job.list(["c1"], [saved(1, 10, [0, 1])])
+    expect job.fetches("b1") == ["10/0 from a1 a2 c1"]
+      and job.fetches("b2") == ["10/1 from a1 a2 c1"]
+    job.list(["b1"], [saved(1, 10, [0])])
+    job.list(["b2"], [saved(1, 10, [1])])
     expect job.coverage() == "4 3 true"
   })
 }
@@ -1623,7 +1597,7 @@ test "a fetch goes to another node when its own falls silent" {
 
 test "when lists race a failure, the lost copies are replaced whichever comes first" {
   with_server(() => {
-    job = copying_pair()
+    job = running_job(["a", "b"], two_copies)
     expect_ok(job.check_in("c", rack: "b"))
     both = [saved(1, 10, [0, 1])]
     _ = simulate(only: [], () => {
@@ -1646,7 +1620,8 @@ test "whatever fails, a list and the fetches that it leads to are saved together
 
 test "removing a simulation removes its fetches and counts, and no other's" {
   with_server(() => {
-    (job, other) = (copying_pair(), copying_pair())
+    job = running_job(["a", "b"], two_copies)
+    other = running_job(["a", "b"], two_copies)
     for pair in [job, other] {
       pair.list(["a"], [saved(1, 10, [0, 1])])
       pair.list(["b"], [saved(1, 10, [1])])
@@ -1660,14 +1635,7 @@ test "removing a simulation removes its fetches and counts, and no other's" {
 
 // ## A node's limit on checkpoints
 
-// Like `copying_pair`, but `keep` is 3, and node a has a limit.
-fn limited_pair(limit: Int = 2, copies: Int = 2) -> Job {
-  job = create(Options { copies, keep: 3 })
-  expect_ok(job.check_in("a", limit: limit))
-  expect_ok(job.check_in("b"))
-  job.run_with(["a", "b"], 1)
-  job
-}
+const keep_three = Options { copies: 2, keep: 3 }
 
 fn whole_steps(steps: [Int]) -> List<Text> { steps.map(step => saved(1, step, [0, 1])) }
 
@@ -1677,7 +1645,7 @@ fn runs_first_arrangement(orders: Reply) -> Bool {
 
 test "a member that changes only its limit hasn't restarted" {
   with_server(() => {
-    job = limited_pair()
+    job = running_job(["a", "b"], keep_three, limit_of_first: 2)
     for limit in [1, 1024] {
       expect runs_first_arrangement(job.check_in("a", limit: limit))
     }
@@ -1690,7 +1658,7 @@ test "a member that changes only its limit hasn't restarted" {
 
 test "a limit is a whole number from 1 to 1,024" {
   with_server(() => {
-    job = limited_pair()
+    job = running_job(["a", "b"], keep_three, limit_of_first: 2)
     job.list(["b", "a"], whole_steps([10, 20, 30]))
     for limit in ["0", "1025", "1.5", `"2"`] {
       expect job.check_in("a", raw: [("max_checkpoints", limit)]).status() == 400
@@ -1702,7 +1670,7 @@ test "a limit is a whole number from 1 to 1,024" {
 
 test "with copies at 0, a limit is accepted and has no effect" {
   with_server(() => {
-    job = limited_pair(copies: 0)
+    job = running_job(["a", "b"], Options { copies: 0, keep: 3 }, limit_of_first: 2)
     job.list(["b", "a"], whole_steps([10, 20, 30]))
     orders = job.orders("a")
     expect runs_first_arrangement(orders)
@@ -1710,8 +1678,8 @@ test "with copies at 0, a limit is accepted and has no effect" {
   })
 }
 
-// The program wrote this folder before it had `max_checkpoints`. It has a `copying_pair` whose
-// `keep` is 3, and each node lists all of steps 10, 20, 30 and 40.
+// The program wrote this folder before it had `max_checkpoints`. `copies` is 2 and `keep` is 3.
+// Nodes a and b are running arrangement 1, and each lists all of steps 10, 20, 30 and 40.
 const data_before_limits: [(Str, [u8])] = embed "../test/data_before_limits/"
 
 test "data from before limits goes on running, and no node has one" {
@@ -1725,7 +1693,7 @@ test "data from before limits goes on running, and no node has one" {
 
 test "a node over its limit discards its oldest checkpoint, and the others keep theirs" {
   with_server(() => {
-    job = limited_pair()
+    job = running_job(["a", "b"], keep_three, limit_of_first: 2)
     job.list(["b", "a"], whole_steps([10, 20]))
     expect job.discards("a").is_empty() and job.discards("b").is_empty()
     job.list(["b"], whole_steps([10, 20, 30]))
@@ -1742,7 +1710,8 @@ test "a node over its limit discards its oldest checkpoint, and the others keep 
 
 test "a limit adds to what keep discards, and takes nothing from it" {
   with_server(() => {
-    (small, large) = (limited_pair(1), limited_pair(8))
+    small = running_job(["a", "b"], keep_three, limit_of_first: 1)
+    large = running_job(["a", "b"], keep_three, limit_of_first: 8)
     for job in [small, large] {
       job.list(["b", "a"], whole_steps([10, 20, 30, 40]))
       expect job.discards("b") == [10]
@@ -1755,7 +1724,7 @@ test "a limit adds to what keep discards, and takes nothing from it" {
 test "toward a limit, one piece counts, two shapes count as one, and no pieces don't count" {
   with_server(() => {
     limit = each(2, 3)
-    job = limited_pair(limit)
+    job = running_job(["a", "b"], keep_three, limit_of_first: limit)
     five = saved(0, 5, [0])
     var listed = whole_steps([20, 30]) + [cut_along_x(five), five]
     if each(false, true) { listed.push(saved(1, 40, [])) }
@@ -1769,7 +1738,7 @@ fn cut_along_x(halves: Str) -> Text { halves.replace("[1,1,1,2]", "[2,1,1,1]") }
 
 test "each check-in sets the limit afresh, and it outlasts lists, heartbeats and a crash" {
   with_server(() => {
-    job = limited_pair()
+    job = running_job(["a", "b"], keep_three, limit_of_first: 2)
     listed = whole_steps([10, 20, 30])
     job.list(["b", "a"], listed)
     lowered = job.check_in("a", listed: listed, limit: 1)
@@ -1787,7 +1756,7 @@ test "each check-in sets the limit afresh, and it outlasts lists, heartbeats and
 
 test "a check-in that's refused leaves the limit alone" {
   with_server(() => {
-    job = limited_pair()
+    job = running_job(["a", "b"], keep_three, limit_of_first: 2)
     for name in ["b", "a"] { _ = job.report(name, whole_steps([10, 20, 30]), sequence: 5) }
     expect refusal(job.check_in("a", sequence: 4, limit: 1)) == "409 stale"
     expect refusal(job.check_in("a", listed: [saved(2, 10, [0])])) == "400 bad_checkpoint"
@@ -1797,7 +1766,7 @@ test "a check-in that's refused leaves the limit alone" {
 
 test "a spare has a limit too, and no limit applies until the restart runs" {
   with_server(() => {
-    job = limited_pair()
+    job = running_job(["a", "b"], keep_three, limit_of_first: 2)
     expect_ok(job.check_in("c", rack: "b", limit: 1))
     job.list(["b", "a", "c"], whole_steps([10, 20, 30]))
     expect job.orders("c").text_at("order") == "spare" and job.discards("c") == [10, 20]
@@ -1813,7 +1782,7 @@ test "a spare has a limit too, and no limit applies until the restart runs" {
 
 test "nodes stay over their limits until a newer checkpoint is safe, so one failure loses no work" {
   with_server(() => {
-    job = limited_pair(1)
+    job = running_job(["a", "b"], keep_three, limit_of_first: 1)
     expect_ok(job.check_in("b", limit: 1))
     ten = saved(1, 10, [0, 1])
     job.list(["b", "a"], [ten])
@@ -1840,7 +1809,7 @@ test "nodes stay over their limits until a newer checkpoint is safe, so one fail
 
 test "a node at its limit still fetches, and isn't told to discard what it has just fetched" {
   with_server(() => {
-    job = limited_pair(1)
+    job = running_job(["a", "b"], keep_three, limit_of_first: 1)
     thirty = saved(1, 30, [0])
     job.list(["b"], whole_steps([10, 20]))
     job.list(["a"], whole_steps([10]) + [thirty])
@@ -1852,7 +1821,7 @@ test "a node at its limit still fetches, and isn't told to discard what it has j
 
 test "when a new limit races the list that makes a checkpoint safe, both count" {
   with_server(() => {
-    job = limited_pair()
+    job = running_job(["a", "b"], keep_three, limit_of_first: 2)
     listed = whole_steps([10, 20, 30])
     _ = simulate(only: [], () => {
       tasks.all(() => job.check_in("a", listed: listed, limit: 1), () => job.report("b", listed))
@@ -1884,7 +1853,7 @@ fn restore(backup: Map<Text, List<u8>?>) {
 
 test "after a restore, a lost arrangement's piece stays refused, so a restart doesn't mix two runs" {
   with_server(() => {
-    job = copying_pair(copies: 0, keep: 2)
+    job = running_job(["a", "b"], Options { copies: 0, keep: 2 })
     expect_ok(job.check_in("c", rack: "b"))
     ten = saved(1, 10, [0, 1])
     job.list(["a", "b"], [ten])
@@ -2013,7 +1982,7 @@ test "however an arrangement comes about, it takes the first number above all th
 
 test "a refused check-in saves nothing but the numbers that it named" {
   with_server(() => {
-    job = small_pair()
+    job = running_job(["a1", "a2"])
     _ = job.report("a1", [saved(1, 10, [0, 1])], sequence: 5)
     before = stored_rows()
     told = job.check_in(each("a1", "b1"), 4096, "second", [saved(each(1, 7), 10, [0], of: 1)], 9)
@@ -2036,7 +2005,7 @@ test "whatever fails, no arrangement takes a number once a list has been refused
 
 test "when refused lists race a failure, the arrangement is numbered before them or above one" {
   with_server(() => {
-    job = running_pair()
+    job = running_job(["a1", "a2"], spares: ["b1"])
     _ = simulate(only: [], () => {
       tasks.all(
         () => tasks.map([7, 5], number => job.report("a1", [saved(number, 10, [0])])),
@@ -2053,7 +2022,7 @@ test "when refused lists race a failure, the arrangement is numbered before them
 
 test "an earlier job's checkpoint is kept until a safe one has a higher step" {
   with_server(() => {
-    job = copying_pair(copies: 1, keep: 2)
+    job = running_job(["a", "b"], Options { copies: 1, keep: 2 })
     earlier = each(saved(0, 1_000_000, [0, 1]), saved(0, 1_000_000, [0]))
     expect_ok(job.check_in("f", memory: 1, listed: [earlier]))
     job.list(["a", "b"], whole_steps([10, 20]))
@@ -2067,15 +2036,9 @@ test "an earlier job's checkpoint is kept until a safe one has a higher step" {
 
 test "a node's limit doesn't have it discard an earlier job's checkpoint any sooner" {
   with_server(() => {
-    job = copying_pair(copies: 1, keep: 2)
-    expect_ok(
-      job.check_in(
-        "f",
-        memory: 1,
-        listed: [saved(0, 1_000_000, [0, 1]), saved(1, 20, [0, 1])],
-        limit: 1,
-      )
-    )
+    job = running_job(["a", "b"], Options { copies: 1, keep: 2 })
+    listed = [saved(0, 1_000_000, [0, 1]), saved(1, 20, [0, 1])]
+    expect_ok(job.check_in("f", memory: 1, listed: listed, limit: 1))
     job.list(["a", "b"], whole_steps([10, 20]))
     expect job.discards("f").is_empty()
     job.list(["a", "b"], whole_steps([10, 20, 1_000_000]))
@@ -2122,7 +2085,7 @@ fn Job.list_own(self, name: Str, steps: [Int]) -> List<Int> {
 test "one small disk doesn't stop another node from discarding" {
   set_time_limit(120s)
   with_server(() => {
-    job = copying_pair(copies: 1, keep: 2)
+    job = running_job(["a", "b"], Options { copies: 1, keep: 2 })
     expect_ok(job.check_in("a", limit: 1))
     var on_a = List<Int>(), on_b = List<Int>()
     for step in 1..=1100 {
@@ -2146,7 +2109,7 @@ test "one small disk doesn't stop another node from discarding" {
 test "a checkpoint that isn't whole goes once keep newer ones are listed, and one is safe" {
   with_server(() => {
     (copies, keep) = each((1, 2), (1, 3), (2, 2))
-    job = copying_pair(copies: copies, keep: keep)
+    job = running_job(["a", "b"], Options { copies, keep })
     job.list(["a"], whole_steps([10, 40]) + [saved(1, 20, [0]), saved(1, 30, [0])])
     expect job.orders("a").json_at("discard")
       == if (copies, keep) == (1, 2) { "[{step_json(20)}]" } else { "[]" }
@@ -2155,7 +2118,7 @@ test "a checkpoint that isn't whole goes once keep newer ones are listed, and on
 
 test "toward discarding one that isn't whole, any node's piece counts, up to the newest whole step" {
   with_server(() => {
-    job = copying_pair(copies: 1, keep: 2)
+    job = running_job(["a", "b"], Options { copies: 1, keep: 2 })
     thirty = saved(1, 30, [0, 1])
     job.list(["a"], [saved(0, 30, [0]), saved(1, 10, [0]), thirty, saved(1, 40, [0])])
     expect job.discards("a").is_empty()
@@ -2168,7 +2131,7 @@ test "toward discarding one that isn't whole, any node's piece counts, up to the
 
 test "toward discarding one that isn't whole, two shapes of one step count as one" {
   with_server(() => {
-    job = copying_pair(copies: 1, keep: 3)
+    job = running_job(["a", "b"], Options { copies: 1, keep: 3 })
     twenty = saved(0, 20, [0])
     thirty = [saved(0, 30, [0, 1]), cut_along_x(saved(0, 30, [0]))]
     job.list(["a"], [saved(0, 10, [0]), twenty, cut_along_x(twenty)] + thirty)
@@ -2178,8 +2141,8 @@ test "toward discarding one that isn't whole, two shapes of one step count as on
   })
 }
 
-// The program wrote this folder when only whole checkpoints counted toward `keep`. It has a
-// `copying_pair` whose `copies` is 1 and whose `keep` is 2. Node a has a limit of 1, and lists
+// The program wrote this folder when only whole checkpoints counted toward `keep`. `copies` is 1
+// and `keep` is 2. Nodes a and b are running arrangement 1. Node a has a limit of 1, and lists
 // piece 0 of step 5, and b lists piece 1 of steps 1 to 5.
 const data_before_partials: [(Str, [u8])] = embed "../test/data_before_partials/"
 
@@ -2243,7 +2206,7 @@ test "a DELETE is only obeyed if all that it says is understood" (
 ) {
   set_time_limit(120s)
   with_server(() => {
-    job = small_pair()
+    job = running_job(["a1", "a2"])
     sent = parameters.first_items(2)
     query =
       sent.map(((name, is_live)) => "{name.spelling()}={if is_live { "first" } else { "old" }}")

@@ -15,8 +15,18 @@ with scenarios
 
 const operator_token = "a-token-that-is-only-for-tests"
 
-fn with_server(scene: fn()) {
-  scenarios.run(main, settings: ["OPERATOR_TOKENS=olga:{operator_token}"], scene)
+// Runs a scene against a new server, whose data folder starts with these files.
+fn with_data(folder: [(Str, [u8])], scene: fn()) {
+  paths = folder.map(((name, _)) => "data/{name}")
+  files = List.filled_by(paths.size, n => (paths[n][..], folder[n].1))
+  scenarios.run(main, settings: ["OPERATOR_TOKENS=olga:{operator_token}"], files: files, scene)
+}
+
+fn with_server(scene: fn()) { with_data([], scene) }
+
+fn crash_and_restart() {
+  kill()
+  start([])
 }
 
 fn operator() -> TestClient {
@@ -111,6 +121,9 @@ fn expect_ok(reply: Reply) { expect reply.status() == 200 }
 
 fn Job.orders(self, name: Str) -> Reply { @client.get("{@path}/nodes/{name}") }
 
+// The simulation's status, as an operator sees it.
+fn Job.show(self) -> Reply { operator().get(@path) }
+
 test "only an operator can create a simulation" {
   with_server(() => {
     expect post_simulation(Options {}, anonymous()).status() == 401
@@ -140,8 +153,7 @@ test "a node checks in and waits, and a crash doesn't forget it" {
     job = create(Options { nodes: 4 })
     expect job.check_in("a1").text_at("order") == "wait"
     expect job.check_in("a2", memory: 0).status() == 400
-    kill()
-    start([])
+    crash_and_restart()
     expect job.orders("a1").text_at("order") == "wait"
     expect job.orders("a2").status() == 404
   })
@@ -264,12 +276,15 @@ test "nodes that check in and acknowledge all at once end up running one arrange
   })
 }
 
-fn Job.drop(self, name: Str) {
-  expect @client.delete("{@path}/nodes/{name}").status() == 204
+fn Job.delete(self, name: Str, boot: Str? = none) -> Reply {
+  query = if boot is some(named) { "?boot={named.percent_encode()}" } else { "" }
+  @client.delete("{@path}/nodes/{name}{query}")
 }
 
+fn Job.drop(self, name: Str) { expect @delete(name).status() == 204 }
+
 fn Job.run_with(self, members: [Str], arrangement: Int) {
-  for name in members { expect @ack(name, arrangement).status() == 200 }
+  for name in members { expect_ok(@ack(name, arrangement)) }
   expect @orders(members[0]).text_at("order") == "run"
 }
 
@@ -295,7 +310,7 @@ test "spares come and go without disturbing a run" {
     job.check_in_all(["a2"])
     job.drop("a2")
     expect job.orders("a1").text_at("order") == "run"
-    expect job.client.delete("{job.path}/nodes/a2").status() == 404
+    expect job.delete("a2").status() == 404
   })
 }
 
@@ -381,7 +396,7 @@ test "a rebooted node gets a full timeout, which the process that it replaced ca
       expect reply.status() == 409 and reply.text_at("error") == "replaced"
     }
 
-    expect operator().get(job.path).int_at("checkpoints.size") == 0
+    expect job.show().int_at("checkpoints.size") == 0
     wait(3s)
     expect job.orders("a1").status() == 404
   })
@@ -469,14 +484,20 @@ test "a silent member is still dropped after the disk has been full" {
   })
 }
 
-// Some pieces of a checkpoint whose shape is [1, 1, 1, `of`].
-fn saved(arrangement: Int, step: Int, pieces: [Int], of: Int = 2) -> Text {
-  json.object()
-    .put("arrangement", arrangement)
-    .put("step", step)
-    .put("shape", [1, 1, 1, of])
-    .put("pieces", pieces)
-    .finish()
+const halves: List<Int> = [1, 1, 1, 2]
+
+// An entry in a node's list, which has some pieces of one checkpoint.
+fn saved(arrangement: Int, step: Int, pieces: [Int], shape: [Int] = halves) -> Text {
+  checkpoint_fields(arrangement, step, shape).put("pieces", pieces).finish()
+}
+
+// A checkpoint, as a reply shows it.
+fn checkpoint_json(arrangement: Int, step: Int, shape: [Int] = halves) -> Text {
+  checkpoint_fields(arrangement, step, shape).finish()
+}
+
+fn checkpoint_fields(arrangement: Int, step: Int, shape: [Int]) -> json.Writer {
+  json.object().put("arrangement", arrangement).put("step", step).put("shape", shape)
 }
 
 fn Job.report(
@@ -549,8 +570,7 @@ test "a replaced process's late check-in doesn't cost its successor's block or p
     job.run_with(["a1", "a2"], 1)
     _ = job.report("a2", [saved(1, 10, [0, 1])])
     _ = job.report("a1", [saved(1, 900, [0, 1])])
-    kill()
-    start([])
+    crash_and_restart()
 
     late = job.check_in("a1", boot: "crashed")
     expect late.status() == 409 and late.text_at("error") == "replaced"
@@ -558,10 +578,6 @@ test "a replaced process's late check-in doesn't cost its successor's block or p
     job.drop("a2")
     expect job.heartbeat("a1").int_at("restart.step") == 900
   })
-}
-
-fn Job.drop_process(self, name: Str, boot: Str) -> Reply {
-  @client.delete("{@path}/nodes/{name}?boot={boot.percent_encode()}")
 }
 
 test "a late report of a failure doesn't drop the process that came after" {
@@ -572,19 +588,19 @@ test "a late report of a failure doesn't drop the process that came after" {
     orders = job.orders("a1")
     expect orders.int_at("arrangement") == 2 and orders.int_at("restart.step") == 900
 
-    late = job.drop_process("a2", "first")
+    late = job.delete("a2", "first")
     expect job.orders("a1").body == orders.body
     expect refusal(late) == "409 replaced"
     expect orders.text_at("neighbors.6.boot") == "second"
-    shown = operator().get(job.path)
+    shown = job.show()
     expect shown.text_at("arrangement.members.0.boot") == "first"
     expect shown.text_at("arrangement.members.1.boot") == "second"
 
-    expect job.drop_process("a2", "second").status() == 204
+    expect job.delete("a2", "second").status() == 204
     alone = job.orders("a1")
     expect alone.int_at("arrangement") == 3 and alone.json_at("shape") == "[1,1,1,1]"
     expect alone.int_at("restart.step") == 10
-    expect refusal(job.drop_process("a2", "second")) == "404 not_checked_in"
+    expect refusal(job.delete("a2", "second")) == "404 not_checked_in"
   })
 }
 
@@ -603,7 +619,7 @@ test "a node that reboots as its failure is reported stays, whichever comes firs
   with_server(() => {
     job = running_job(["a1", "a2"])
     _ = simulate(only: [], () => {
-      tasks.all(() => job.drop_process("a2", "first"), () => job.check_in("a2", boot: "second"))
+      tasks.all(() => job.delete("a2", "first"), () => job.check_in("a2", boot: "second"))
     })
 
     expect job.orders("a1").text_at("neighbors.6.boot") == "second"
@@ -635,17 +651,13 @@ test "a report of a failure drops the process that it names, and no other" (even
         else => none
       }
 
-      before = operator().get(job.path).body
-      reply = match named {
-        some(boot) => job.drop_process("a2", boot)
-        none => job.client.delete("{job.path}/nodes/a2")
-      }
-
+      before = job.show().body
+      reply = job.delete("a2", named)
       if present is not none and (named is none or named == present) {
         expect reply.status() == 204 and job.orders("a2").status() == 404
         present = none
       } else {
-        expect operator().get(job.path).body == before
+        expect job.show().body == before
         expect refusal(reply) == if present is none { "404 not_checked_in" } else { "409 replaced" }
       }
     }
@@ -659,10 +671,9 @@ test "a late list doesn't hide a newer one" {
     expect job.report("a1", newer, sequence: 5).status() == 200
     expect refusal(job.report("a1", older, sequence: 4)) == "409 stale"
     expect refusal(job.check_in("a1", listed: older, sequence: 4)) == "409 stale"
-    kill()
-    start([])
+    crash_and_restart()
     expect refusal(job.check_in("a1", listed: older, sequence: 4)) == "409 stale"
-    expect operator().get(job.path).int_at("checkpoints.0.checkpoint.step") == 900
+    expect job.show().int_at("checkpoints.0.checkpoint.step") == 900
     expect job.report("a1", newer, sequence: 5).status() == 200
     job.drop("a2")
     expect job.orders("a1").int_at("restart.step") == 900
@@ -706,7 +717,7 @@ test "of lists that are sent together, the one with the highest number stands" {
       tasks.map_index(4, n => job.report("a1", [saved(1, n, [0, 1])], sequence: n))
     })
 
-    expect operator().get(job.path).int_at("checkpoints.0.checkpoint.step") == 3
+    expect job.show().int_at("checkpoints.0.checkpoint.step") == 3
   })
 }
 
@@ -729,15 +740,15 @@ test "in whatever order a process's lists arrive, none replaces one with a highe
       if carrier is :after_a_drop { job.drop("a1") }
       if carrier is :reboot | :after_a_drop { accepted = [] }
 
-      before = operator().get(job.path).body
-      listed = [saved(1, step, [0], of: if carrier is :wrong { 1 } else { 2 })]
+      before = job.show().body
+      listed = [saved(1, step, [0], [1, 1, 1, if carrier is :wrong { 1 } else { 2 }])]
       reply = match carrier {
         :list | :wrong => job.report("a1", listed, boot, sequence)
         :moves => job.check_in("a1", 4096 + step, boot, listed, sequence)
         else => job.check_in("a1", 2048, boot, listed, sequence)
       }
 
-      shown = operator().get(job.path)
+      shown = job.show()
       is_late = sequence is some(number) and accepted.any(earlier => earlier > number)
       if is_late or carrier is :wrong {
         expect refusal(reply) == if is_late { "409 stale" } else { "400 bad_checkpoint" }
@@ -763,16 +774,21 @@ test "a new simulation waits for all of an earlier job's checkpoint" {
   with_server(() => {
     job = create()
     job.check_in_all(["a1"])
-    _ = job.report("a1", [saved(0, 500, [0, 1, 2], of: 4)])
+    _ = job.report("a1", [saved(0, 500, [0, 1, 2], [1, 1, 1, 4])])
     expect job.check_in("a2").text_at("reason") == "no_checkpoint"
-    expect job.report("a2", [saved(0, 500, [3], of: 4)]).int_at("restart.step") == 500
+    expect job.report("a2", [saved(0, 500, [3], [1, 1, 1, 4])]).int_at("restart.step") == 500
   })
 }
 
 test "a checkpoint that can't exist is refused" {
   with_server(() => {
     job = running_job(["a1", "a2"], spares: ["b1"])
-    for bad in [saved(2, 10, [0]), saved(1, -1, [0]), saved(1, 10, [2]), saved(1, 10, [0], of: 3)] {
+    for bad in [
+      saved(2, 10, [0]),
+      saved(1, -1, [0]),
+      saved(1, 10, [2]),
+      saved(1, 10, [0], [1, 1, 1, 3]),
+    ] {
       expect job.report("a1", [bad]).status() == 400
     }
   })
@@ -793,15 +809,20 @@ test "an arrangement can't have saved anything until its last member has acknowl
 
 fn refusal(reply: Reply) -> Text { "{reply.status()} {reply.text_at("error")}" }
 
+// The names of the sources of one entry in a node's orders, such as "load.0".
+fn sources(orders: Reply, entry: Str) -> List<Text> {
+  path = "{entry}.sources"
+  List.filled_by(orders.int_at("{path}.size"), n => orders.text_at("{path}.{n}.node"))
+}
+
 test "one piece in the wrong shape doesn't pass for the whole grid" {
   with_server(() => {
     job = running_job(["a1", "a2"])
     expect job.report("a1", [saved(1, 10, [0, 1])]).status() == 200
-    expect refusal(job.report("a2", [saved(1, 20, [0], of: 1)])) == "400 bad_checkpoint"
-    kill()
-    start([])
-    expect refusal(job.report("a2", [saved(1, 20, [0], of: 1)])) == "400 bad_checkpoint"
-    expect job.report("a2", [saved(0, 20, [0], of: 1)]).status() == 200
+    expect refusal(job.report("a2", [saved(1, 20, [0], [1, 1, 1, 1])])) == "400 bad_checkpoint"
+    crash_and_restart()
+    expect refusal(job.report("a2", [saved(1, 20, [0], [1, 1, 1, 1])])) == "400 bad_checkpoint"
+    expect job.report("a2", [saved(0, 20, [0], [1, 1, 1, 1])]).status() == 200
     expect job.arrange().status() == 200
     expect job.orders("a1").json_at("restart") == `{"arrangement":1,"step":10,"shape":[1,1,1,2]}`
   })
@@ -831,12 +852,6 @@ const old_data: [(Str, [u8])] = embed "../test/old_data/"
 
 type OldJobs { running: Job, loading: Job }
 
-fn with_data(folder: [(Str, [u8])], scene: fn()) {
-  paths = folder.map(((name, _)) => "data/{name}")
-  files = List.filled_by(paths.size, n => (paths[n][..], folder[n].1))
-  scenarios.run(main, settings: ["OPERATOR_TOKENS=olga:{operator_token}"], files: files, scene)
-}
-
 fn with_old_data(scene: fn(OldJobs)) {
   with_data(old_data, () => {
     scene(OldJobs {
@@ -850,13 +865,13 @@ test "old data goes on running, and its next arrangement's shape is checked" {
   with_old_data(jobs => {
     job = jobs.running
     expect job.orders("a1").text_at("order") == "run"
-    expect operator().get(job.path).int_at("simulation.setup.gather_seconds") == 0
+    expect job.show().int_at("simulation.setup.gather_seconds") == 0
     expect job.report("a1", [saved(1, 10, [0, 1])]).status() == 200
     job.drop("a2")
     expect job.orders("a1").int_at("arrangement") == 2
     expect job.ack("a1", 2).json_at("shape") == "[1,1,1,1]"
     expect refusal(job.report("a1", [saved(2, 20, [0, 1])])) == "400 bad_checkpoint"
-    expect job.report("a1", [saved(1, 10, [0, 1]), saved(2, 20, [0], of: 1)]).status() == 200
+    expect job.report("a1", [saved(1, 10, [0, 1]), saved(2, 20, [0], [1, 1, 1, 1])]).status() == 200
   })
 }
 
@@ -865,12 +880,11 @@ test "in old data, just the arrangements up to the last that ran take any shape"
     job = jobs.loading
     expect refusal(job.report("a1", [saved(3, 10, [0])])) == "400 bad_checkpoint"
     job.run_with(["a1", "a2"], 3)
-    kill()
-    start([])
+    crash_and_restart()
     for number in 0..=4 {
       for blocks in 1..=4 {
         is_taken = if number <= 2 { blocks != 3 } else { (number, blocks) == (3, 2) }
-        expect job.report("a1", [saved(number, 10, [0], of: blocks)]).status()
+        expect job.report("a1", [saved(number, 10, [0], [1, 1, 1, blocks])]).status()
           == if is_taken { 200 } else { 400 }
       }
     }
@@ -899,32 +913,28 @@ test "only a piece's four nearest holders are listed" {
     job = create(Options { nodes: 1 })
     names = ["c3", "a1", "b1", "c1", "c2"]
     job.check_in_all(names)
-    for name in names { _ = job.report(name, [saved(0, 10, [0], of: 1)]) }
-    orders = job.orders("c3")
-    expect List.filled_by(
-      orders.int_at("load.0.sources.size"),
-      n => orders.text_at("load.0.sources.{n}.node"),
-    ) == ["c3", "c1", "c2", "a1"]
+    for name in names { _ = job.report(name, [saved(0, 10, [0], [1, 1, 1, 1])]) }
+    expect sources(job.orders("c3"), "load.0") == ["c3", "c1", "c2", "a1"]
   })
 }
 
 test "after shrinking, a node is told each piece to load and its nearest holders" {
   with_server(() => {
     job = running_job(["a1", "a2", "b1", "b2"], Options { grid: long_grid })
-    _ = job.report("a1", [saved(1, 10, [0, 2, 3], of: 4)])
-    _ = job.report("a2", [saved(1, 10, [1], of: 4)])
-    _ = job.report("b1", [saved(1, 10, [2, 1], of: 4)])
-    _ = job.report("b2", [saved(1, 10, [3, 2], of: 4)])
+    _ = job.report("a1", [saved(1, 10, [0, 2, 3], [1, 1, 1, 4])])
+    _ = job.report("a2", [saved(1, 10, [1], [1, 1, 1, 4])])
+    _ = job.report("b1", [saved(1, 10, [2, 1], [1, 1, 1, 4])])
+    _ = job.report("b2", [saved(1, 10, [3, 2], [1, 1, 1, 4])])
     job.drop("a2")
 
     orders = job.orders("b2")
     expect orders.int_at("block") == 1 and orders.int_at("load.size") == 2
     expect orders.int_at("load.0.piece") == 2 and orders.int_at("load.1.piece") == 3
     expect orders.json_at("load.1.needed") == `{"origin":[0,0,0,24],"size":[4,4,4,8]}`
-    expect List.filled_by(3, n => orders.text_at("load.0.sources.{n}.node")) == ["b2", "b1", "a1"]
+    expect sources(orders, "load.0") == ["b2", "b1", "a1"]
 
     // Losing one copy of a piece only shortens its list of holders.
-    _ = job.report("a1", [saved(1, 10, [0], of: 4)])
+    _ = job.report("a1", [saved(1, 10, [0], [1, 1, 1, 4])])
     expect job.orders("b2").json_at("load.1.sources") == `[{"node":"b2","address":"b2:7000"}]`
     job.run_with(["b1", "b2"], 2)
     expect job.orders("b2").int_at("load.size") == 0
@@ -935,7 +945,7 @@ test "an operator sees the whole map" {
   with_server(() => {
     job = running_job(["a1", "a2"], Options { grid: long_grid }, spares: ["b1"])
     _ = job.report("a1", [saved(1, 10, [0, 1]), saved(1, 20, [0])])
-    shown = operator().get(job.path)
+    shown = job.show()
     expect shown.text_at("simulation.status") == "running" and shown.json_at("spares") == `["b1"]`
     expect shown.text_at("arrangement.members.1.node") == "a2"
     expect shown.json_at("arrangement.members.1.region.origin") == "[0,0,0,16]"
@@ -956,7 +966,7 @@ test "removing a simulation ends its key, and leaves other simulations alone" {
     _ = job.report("a1", [saved(1, 10, [0, 1])], sequence: 1)
     expect job.client.delete(job.path).status() == 403
     expect operator().delete(job.path).status() == 204
-    expect operator().get(job.path).status() == 404 and job.heartbeat("a1").status() == 401
+    expect job.show().status() == 404 and job.heartbeat("a1").status() == 401
     expect other.heartbeat("a1").text_at("order") == "run"
     expect stored_rows("nodes").size == 3 and stored_rows("seats").size == 2
     expect stored_rows("boots.arrivals").size == 3 and stored_rows("runs").size == 1
@@ -1006,7 +1016,7 @@ test "only an operator's word gives up lost work" {
 
 // Why the status says that it's waiting, or else that it's loading or running.
 fn Job.stage(self) -> Text {
-  shown = operator().get(@path)
+  shown = @show()
   status = shown.text_at("simulation.status")
   if status == "waiting" { shown.text_at("simulation.reason") } else { status }
 }
@@ -1020,16 +1030,11 @@ fn eight_with_saved_work(gather_seconds: Int) -> (Job, List<List<Text>>) {
   var lists = List<List<Text>>()
   for name in eight {
     orders = job.orders(name)
-    var steps: List<(Int, List<Int>)> = [(900, [orders.int_at("block")])]
-    if name == "n0" { steps.push((10, List.filled_by(8, block => block))) }
-    listed = steps.map(((step, pieces)) => {
-      json.object()
-        .put("arrangement", 1)
-        .put("step", step)
-        .raw("shape", orders.json_at("shape"))
-        .put("pieces", pieces)
-        .finish()
-    })
+    shape = List.filled_by(4, axis => orders.int_at("shape.{axis}"))
+    var listed: List<Text> = [saved(1, 900, [orders.int_at("block")], shape)]
+    if name == "n0" {
+      listed.push(saved(1, 10, List.filled_by(8, block => block), shape))
+    }
 
     expect job.report(name, listed).status() == 200
     lists.push(listed)
@@ -1056,7 +1061,7 @@ test "after an outage, the first node back waits for the rest" {
     wait(1900ms)
     expect job.stage() == "gathering"
     wait(2100ms)
-    shown = operator().get(job.path)
+    shown = job.show()
     expect shown.int_at("arrangement.number") == 2 and shown.int_at("arrangement.members.size") == 8
     expect eight.all(name => job.orders(name).int_at("restart.step") == 900)
   })
@@ -1124,7 +1129,7 @@ test "during a pause, the status has no arrangement, and no acknowledgment count
     _ = job.check_in("n1", boot: "second", listed: lists[1])
     expect eight.all(name => job.orders(name).body == `{"order":"wait","reason":"gathering"}`)
     for number in [1, 2] { expect refusal(job.ack("n0", number)) == "409 not_current" }
-    shown = operator().get(job.path)
+    shown = job.show()
     expect not shown.contains("members") and shown.json_at("spares") == json.encode(eight)
     expect shown.int_at("simulation.setup.gather_seconds") == 5
     expect operator().get("/simulations").text_at("simulations.0.reason") == "gathering"
@@ -1317,7 +1322,7 @@ test "a key is shown once, and its hash never is" {
       job.check_in("b1", listed: [saved(0, 10, [0, 1])]),
       job.heartbeat("a1"),
       job.client.get(job.path),
-      operator().get(job.path),
+      job.show(),
       operator().get("/simulations"),
       create(Options { nodes: 1 }).client.get(job.path),
     ]
@@ -1344,7 +1349,7 @@ test "copies is from 0 to 3, and keep is from 1 to 8" {
 }
 
 fn Job.copies_and_keep(self) -> (Int, Int) {
-  shown = operator().get(@path)
+  shown = @show()
   (shown.int_at("simulation.setup.copies"), shown.int_at("simulation.setup.keep"))
 }
 
@@ -1362,43 +1367,35 @@ test "data from before copies goes on running, with nothing to fetch or discard"
       expect not orders.contains("fetch") and not orders.contains("discard")
     }
 
-    shown = operator().get(job.path)
+    shown = job.show()
     for at, step in [30, 20, 10] {
       expect shown.json_at("checkpoints.{at}")
-        == "\{\"checkpoint\":{step_json(step)},\"surviving\":2,\"holders\":2,\"racks\":2}"
+        == "\{\"checkpoint\":{checkpoint_json(1, step)},\"surviving\":2,\"holders\":2,\"racks\":2}"
     }
 
     expect not shown.contains("fetching")
   })
 }
 
-fn step_json(step: Int, arrangement: Int = 1) -> Text {
-  json.object()
-    .put("arrangement", arrangement)
-    .put("step", step)
-    .put("shape", [1, 1, 1, 2])
-    .finish()
-}
-
 // Each of these nodes sends the same list.
-fn Job.list(self, names: [Str], listed: [Text]) {
-  for name in names { expect @report(name, listed).status() == 200 }
+fn Job.report_all(self, names: [Str], listed: [Text]) {
+  for name in names { expect_ok(@report(name, listed)) }
 }
 
 // The newest checkpoint's `holders`, `racks` and `safe`.
 fn Job.coverage(self) -> Text {
-  shown = operator().get(@path)
+  shown = @show()
   ["holders", "racks", "safe"].map(field => shown.json_at("checkpoints.0.{field}")).join(" ")
 }
 
 test "a checkpoint is safe in one rack, for just as long as there's no other" {
   with_server(() => {
     job = running_job(["a1", "a2"], two_copies)
-    job.list(["a1", "a2"], [saved(1, 10, [0])])
+    job.report_all(["a1", "a2"], [saved(1, 10, [0])])
     expect job.coverage() == "0 0 false"
-    job.list(["a1"], [saved(1, 10, [0, 1])])
+    job.report_all(["a1"], [saved(1, 10, [0, 1])])
     expect job.coverage() == "1 1 false"
-    job.list(["a2"], [saved(1, 10, [0, 1])])
+    job.report_all(["a2"], [saved(1, 10, [0, 1])])
     _ = running_job(["a1", "c1"], two_copies)  // Another simulation's racks make no difference.
     expect job.coverage() == "2 1 true"
     expect_ok(job.check_in("b1", memory: 1))
@@ -1411,8 +1408,8 @@ test "a checkpoint is safe in one rack, for just as long as there's no other" {
 test "the fewest holders and the fewest racks may be those of different pieces" {
   with_server(() => {
     job = running_job(["a", "b"], two_copies)
-    job.list(["a"], [saved(1, 10, [0, 1])])
-    job.list(["b"], [saved(1, 10, [1])])
+    job.report_all(["a"], [saved(1, 10, [0, 1])])
+    job.report_all(["b"], [saved(1, 10, [1])])
     for name in ["c", "d"] {
       expect_ok(job.check_in(name, listed: [saved(1, 10, [0])], rack: "a"))
     }
@@ -1424,8 +1421,9 @@ test "the fewest holders and the fewest racks may be those of different pieces" 
 }
 
 // The steps that a node is told to discard.
-fn Job.discards(self, name: Str) -> List<Int> {
-  orders = @orders(name)
+fn Job.discards(self, name: Str) -> List<Int> { steps_to_discard(@orders(name)) }
+
+fn steps_to_discard(orders: Reply) -> List<Int> {
   List.filled_by(orders.int_at("discard.size"), n => orders.int_at("discard.{n}.step"))
 }
 
@@ -1433,18 +1431,18 @@ test "a checkpoint is discarded once a newer one is safe, even if it isn't whole
   with_server(() => {
     job = running_job(["a", "b"], two_copies)
     (five, ten, twenty) = (saved(0, 5, [0]), saved(1, 10, [0, 1]), saved(1, 20, [0, 1]))
-    job.list(["b"], [ten, saved(1, 20, [1])])
-    job.list(["a"], [ten, five, saved(1, 20, [0])])
-    job.list(["a"], [ten, five, twenty])
+    job.report_all(["b"], [ten, saved(1, 20, [1])])
+    job.report_all(["a"], [ten, five, saved(1, 20, [0])])
+    job.report_all(["a"], [ten, five, twenty])
     expect job.discards("a") == [5] and job.discards("b").is_empty()
-    expect job.report("b", [ten, twenty]).json_at("discard") == "[{step_json(10)}]"
-    kill()
-    start([])
-    expect job.heartbeat("a").json_at("discard") == "[{step_json(5, 0)},{step_json(10)}]"
+    expect job.report("b", [ten, twenty]).json_at("discard") == "[{checkpoint_json(1, 10)}]"
+    crash_and_restart()
+    expect job.heartbeat("a").json_at("discard")
+      == "[{checkpoint_json(0, 5)},{checkpoint_json(1, 10)}]"
 
     // A piece counts until it's no longer listed.
-    expect operator().get(job.path).int_at("checkpoints.1.holders") == 2
-    job.list(["b"], [ten, saved(1, 20, [1])])
+    expect job.show().int_at("checkpoints.1.holders") == 2
+    job.report_all(["b"], [ten, saved(1, 20, [1])])
     expect job.discards("a") == [5] and job.discards("b").is_empty()
   })
 }
@@ -1453,15 +1451,15 @@ test "it takes keep newer whole checkpoints, of which any one may be the safe on
   with_server(() => {
     job = running_job(["a", "b"], Options { copies: 2, keep: 2 })
     (five, ten, twenty) = (saved(0, 5, [0]), saved(1, 10, [0, 1]), saved(1, 20, [0, 1]))
-    job.list(["b"], [ten])
-    job.list(["a"], [five, ten, saved(1, 20, [0])])
+    job.report_all(["b"], [ten])
+    job.report_all(["a"], [five, ten, saved(1, 20, [0])])
     expect job.discards("a").is_empty()
-    job.list(["b"], [ten, saved(1, 20, [1])])
+    job.report_all(["b"], [ten, saved(1, 20, [1])])
     expect job.discards("a") == [5]
-    job.list(["b"], [ten, twenty])
-    job.list(["a"], [five, ten, twenty, saved(1, 30, [0])])
+    job.report_all(["b"], [ten, twenty])
+    job.report_all(["a"], [five, ten, twenty, saved(1, 30, [0])])
     expect job.discards("a") == [5] and job.discards("b").is_empty()
-    job.list(["b"], [ten, twenty, saved(1, 30, [1])])
+    job.report_all(["b"], [ten, twenty, saved(1, 30, [1])])
     expect job.discards("a") == [5, 10] and job.discards("b") == [10]
   })
 }
@@ -1470,11 +1468,11 @@ test "two shapes of one step count as one, and neither is discarded for the othe
   with_server(() => {
     keep = each(1, 2)
     job = running_job(["a", "b"], Options { copies: 2, keep })
-    (halves, single) = (saved(0, 10, [0, 1]), saved(0, 10, [0], of: 1))
-    job.list(["a"], [saved(0, 5, [0, 1]), halves, single])
-    job.list(["b"], [each(halves, single)])
+    (halved, single) = (saved(0, 10, [0, 1]), saved(0, 10, [0], [1, 1, 1, 1]))
+    job.report_all(["a"], [saved(0, 5, [0, 1]), halved, single])
+    job.report_all(["b"], [each(halved, single)])
     expect job.orders("a").json_at("discard")
-      == if keep == 1 { "[{step_json(5, 0)}]" } else { "[]" }
+      == if keep == 1 { "[{checkpoint_json(0, 5)}]" } else { "[]" }
   })
 }
 
@@ -1483,12 +1481,12 @@ test "from a failure until the restart runs, lost copies are replaced and nothin
     gather_seconds = each(0, 60)
     job = running_job(["a", "b"], Options { ..two_copies, gather_seconds })
     expect_ok(job.check_in("c", rack: "b"))
-    job.list(["a", "b"], [saved(1, 10, [0, 1]), saved(1, 20, [0, 1])])
+    job.report_all(["a", "b"], [saved(1, 10, [0, 1]), saved(1, 20, [0, 1])])
     expect job.discards("a") == [10] and job.discards("b") == [10]
     job.drop("b")
     expect job.discards("a").is_empty() and job.fetches("c") == ["20/0 from a", "20/1 from a"]
     expect job.orders("c").text_at("order") == if gather_seconds > 0 { "wait" } else { "load" }
-    job.list(["c"], [saved(1, 20, [0, 1])])
+    job.report_all(["c"], [saved(1, 20, [0, 1])])
     expect job.coverage() == "2 2 true"
     if gather_seconds > 0 {
       expect job.orders("c").text_at("reason") == "gathering" and job.discards("a").is_empty()
@@ -1509,24 +1507,23 @@ fn Job.fetches(self, name: Str) -> List<Text> {
   orders = @orders(name)
   List.filled_by(orders.int_at("fetch.size"), n => {
     (step, piece) = (orders.int_at("fetch.{n}.checkpoint.step"), orders.int_at("fetch.{n}.piece"))
-    path = "fetch.{n}.sources"
-    sources = List.filled_by(orders.int_at("{path}.size"), at => orders.text_at("{path}.{at}.node"))
-    "{step}/{piece} from {sources.join(" ")}"
+    names = sources(orders, "fetch.{n}")
+    "{step}/{piece} from {names.join(" ")}"
   })
 }
 
-fn Job.fetching(self) -> Text { operator().get(@path).json_at("fetching") }
+fn Job.fetching(self) -> Text { @show().json_at("fetching") }
 
 test "once a checkpoint is whole, each node fetches the other's piece, which counts when it's listed" {
   with_server(() => {
     job = running_job(["a", "b"], two_copies)
-    job.list(["a"], [saved(1, 10, [0])])
+    job.report_all(["a"], [saved(1, 10, [0])])
     expect job.fetching() == "[]" and job.coverage() == "0 0 false"
     told = job.report("b", [saved(1, 10, [1])])
     expect told.text_at("order") == "run" and told.json_at("discard") == "[]"
     expect told.json_at("fetch")
       == `[{"checkpoint":`
-        + step_json(10)
+        + checkpoint_json(1, 10)
         + `,"piece":0,"sources":[{"node":"a","address":"a:7000"}]}]`
     expect job.fetches("a") == ["10/1 from b"]
     expect job.fetching() == `["a","b"]` and job.coverage() == "1 1 false"
@@ -1537,7 +1534,7 @@ test "once a checkpoint is whole, each node fetches the other's piece, which cou
       return
     }
 
-    job.list(["a", "b"], [saved(1, 10, [0, 1])])
+    job.report_all(["a", "b"], [saved(1, 10, [0, 1])])
     expect job.fetching() == "[]" and job.coverage() == "2 2 true"
     job.drop("b")
     alone = job.orders("a")
@@ -1550,12 +1547,11 @@ test "once a checkpoint is whole, each node fetches the other's piece, which cou
 test "a node in a new rack fetches every piece, whatever its memory, even after a crash" {
   with_server(() => {
     job = running_job(["a1", "a2"], two_copies)
-    job.list(["a1", "a2"], [saved(1, 10, [0, 1])])
+    job.report_all(["a1", "a2"], [saved(1, 10, [0, 1])])
     expect_ok(job.check_in("b1", memory: 1))
     expect job.orders("b1").text_at("order") == "spare"
     expect job.fetches("b1") == ["10/0 from a1 a2", "10/1 from a1 a2"]
-    kill()
-    start([])
+    crash_and_restart()
     expect job.fetches("b1") == ["10/0 from a1 a2", "10/1 from a1 a2"]
     expect job.report("b1", [saved(1, 10, [0, 1])]).body
       == `{"order":"spare","fetch":[],"discard":[]}`
@@ -1570,14 +1566,14 @@ test "each piece goes to one node in each rack that it needs, and stays there" {
   with_server(() => {
     job = running_job(["a1", "a2"], Options { copies: 3, keep: 1 })
     job.check_in_all(["b1", "b2", "c1"])
-    job.list(["a1", "a2"], [saved(1, 10, [0, 1])])
+    job.report_all(["a1", "a2"], [saved(1, 10, [0, 1])])
     expect job.fetches("c1") == ["10/0 from a1 a2", "10/1 from a1 a2"]
     expect job.fetches("b1") == ["10/0 from a1 a2"] and job.fetches("b2") == ["10/1 from a1 a2"]
-    job.list(["c1"], [saved(1, 10, [0, 1])])
+    job.report_all(["c1"], [saved(1, 10, [0, 1])])
     expect job.fetches("b1") == ["10/0 from a1 a2 c1"]
       and job.fetches("b2") == ["10/1 from a1 a2 c1"]
-    job.list(["b1"], [saved(1, 10, [0])])
-    job.list(["b2"], [saved(1, 10, [1])])
+    job.report_all(["b1"], [saved(1, 10, [0])])
+    job.report_all(["b2"], [saved(1, 10, [1])])
     expect job.coverage() == "4 3 true"
   })
 }
@@ -1585,7 +1581,7 @@ test "each piece goes to one node in each rack that it needs, and stays there" {
 test "a fetch goes to another node when its own falls silent" {
   with_server(() => {
     job = create(Options { ..default_timeout, nodes: 1, copies: 2 })
-    _ = job.check_in("a1", listed: [saved(0, 10, [0], of: 1)])
+    _ = job.check_in("a1", listed: [saved(0, 10, [0], [1, 1, 1, 1])])
     job.check_in_all(["b1", "b2"])
     wait(29s)
     for name in ["a1", "b2"] { _ = job.heartbeat(name) }
@@ -1613,7 +1609,7 @@ test "whatever fails, a list and the fetches that it leads to are saved together
     job = create(Options { copies: 2 })
     job.check_in_all(["a1", "b1"])
     _ = simulate(() => job.report("a1", [saved(0, 10, [0, 1])]))
-    is_listed = operator().get(job.path).int_at("checkpoints.size") == 1
+    is_listed = job.show().int_at("checkpoints.size") == 1
     expect job.fetches("b1").size == if is_listed { 2 } else { 0 }
   })
 }
@@ -1623,8 +1619,8 @@ test "removing a simulation removes its fetches and counts, and no other's" {
     job = running_job(["a", "b"], two_copies)
     other = running_job(["a", "b"], two_copies)
     for pair in [job, other] {
-      pair.list(["a"], [saved(1, 10, [0, 1])])
-      pair.list(["b"], [saved(1, 10, [1])])
+      pair.report_all(["a"], [saved(1, 10, [0, 1])])
+      pair.report_all(["b"], [saved(1, 10, [1])])
     }
 
     expect operator().delete(job.path).status() == 204
@@ -1659,7 +1655,7 @@ test "a member that changes only its limit hasn't restarted" {
 test "a limit is a whole number from 1 to 1,024" {
   with_server(() => {
     job = running_job(["a", "b"], keep_three, limit_of_first: 2)
-    job.list(["b", "a"], whole_steps([10, 20, 30]))
+    job.report_all(["b", "a"], whole_steps([10, 20, 30]))
     for limit in ["0", "1025", "1.5", `"2"`] {
       expect job.check_in("a", raw: [("max_checkpoints", limit)]).status() == 400
     }
@@ -1671,7 +1667,7 @@ test "a limit is a whole number from 1 to 1,024" {
 test "with copies at 0, a limit is accepted and has no effect" {
   with_server(() => {
     job = running_job(["a", "b"], Options { copies: 0, keep: 3 }, limit_of_first: 2)
-    job.list(["b", "a"], whole_steps([10, 20, 30]))
+    job.report_all(["b", "a"], whole_steps([10, 20, 30]))
     orders = job.orders("a")
     expect runs_first_arrangement(orders)
     expect not orders.contains("fetch") and not orders.contains("discard")
@@ -1694,17 +1690,20 @@ test "data from before limits goes on running, and no node has one" {
 test "a node over its limit discards its oldest checkpoint, and the others keep theirs" {
   with_server(() => {
     job = running_job(["a", "b"], keep_three, limit_of_first: 2)
-    job.list(["b", "a"], whole_steps([10, 20]))
+    job.report_all(["b", "a"], whole_steps([10, 20]))
     expect job.discards("a").is_empty() and job.discards("b").is_empty()
-    job.list(["b"], whole_steps([10, 20, 30]))
+    job.report_all(["b"], whole_steps([10, 20, 30]))
     told = job.report("a", whole_steps([10, 20, 30]))
-    expect told.text_at("order") == "run" and told.json_at("discard") == "[{step_json(10)}]"
+    expect told.text_at("order") == "run"
+      and told.json_at("discard") == "[{checkpoint_json(1, 10)}]"
     expect job.discards("b").is_empty()
 
-    job.list(["a"], whole_steps([20, 30]))
+    job.report_all(["a"], whole_steps([20, 30]))
     expect job.discards("a").is_empty() and job.fetches("a").is_empty()
-    expect operator().get(job.path).json_at("checkpoints.2")
-      == `{"checkpoint":` + step_json(10) + `,"surviving":2,"holders":1,"racks":1,"safe":false}`
+    expect job.show().json_at("checkpoints.2")
+      == `{"checkpoint":`
+        + checkpoint_json(1, 10)
+        + `,"surviving":2,"holders":1,"racks":1,"safe":false}`
   })
 }
 
@@ -1713,7 +1712,7 @@ test "a limit adds to what keep discards, and takes nothing from it" {
     small = running_job(["a", "b"], keep_three, limit_of_first: 1)
     large = running_job(["a", "b"], keep_three, limit_of_first: 8)
     for job in [small, large] {
-      job.list(["b", "a"], whole_steps([10, 20, 30, 40]))
+      job.report_all(["b", "a"], whole_steps([10, 20, 30, 40]))
       expect job.discards("b") == [10]
     }
 
@@ -1726,28 +1725,29 @@ test "toward a limit, one piece counts, two shapes count as one, and no pieces d
     limit = each(2, 3)
     job = running_job(["a", "b"], keep_three, limit_of_first: limit)
     five = saved(0, 5, [0])
-    var listed = whole_steps([20, 30]) + [cut_along_x(five), five]
+    var listed = whole_steps([20, 30]) + [saved(0, 5, [0], [2, 1, 1, 1]), five]
     if each(false, true) { listed.push(saved(1, 40, [])) }
-    job.list(["b"], whole_steps([20, 30]))
+    job.report_all(["b"], whole_steps([20, 30]))
     expect job.report("a", listed).json_at("discard")
-      == if limit == 2 { "[{step_json(5, 0)},{cut_along_x(step_json(5, 0))}]" } else { "[]" }
+      == if limit == 2 {
+        "[{checkpoint_json(0, 5)},{checkpoint_json(0, 5, [2, 1, 1, 1])}]"
+      } else {
+        "[]"
+      }
   })
 }
-
-fn cut_along_x(halves: Str) -> Text { halves.replace("[1,1,1,2]", "[2,1,1,1]") }
 
 test "each check-in sets the limit afresh, and it outlasts lists, heartbeats and a crash" {
   with_server(() => {
     job = running_job(["a", "b"], keep_three, limit_of_first: 2)
     listed = whole_steps([10, 20, 30])
-    job.list(["b", "a"], listed)
+    job.report_all(["b", "a"], listed)
     lowered = job.check_in("a", listed: listed, limit: 1)
     expect runs_first_arrangement(lowered)
-    expect lowered.json_at("discard") == "[{step_json(10)},{step_json(20)}]"
-    job.list(["a"], listed)
+    expect lowered.json_at("discard") == "[{checkpoint_json(1, 10)},{checkpoint_json(1, 20)}]"
+    job.report_all(["a"], listed)
     expect job.heartbeat("a").status() == 200 and job.discards("a") == [10, 20]
-    kill()
-    start([])
+    crash_and_restart()
     expect job.discards("a") == [10, 20]
     removed = job.check_in("a", listed: listed)
     expect runs_first_arrangement(removed) and removed.json_at("discard") == "[]"
@@ -1768,7 +1768,7 @@ test "a spare has a limit too, and no limit applies until the restart runs" {
   with_server(() => {
     job = running_job(["a", "b"], keep_three, limit_of_first: 2)
     expect_ok(job.check_in("c", rack: "b", limit: 1))
-    job.list(["b", "a", "c"], whole_steps([10, 20, 30]))
+    job.report_all(["b", "a", "c"], whole_steps([10, 20, 30]))
     expect job.orders("c").text_at("order") == "spare" and job.discards("c") == [10, 20]
     job.drop("b")
     for name in ["a", "c"] {
@@ -1785,7 +1785,7 @@ test "nodes stay over their limits until a newer checkpoint is safe, so one fail
     job = running_job(["a", "b"], keep_three, limit_of_first: 1)
     expect_ok(job.check_in("b", limit: 1))
     ten = saved(1, 10, [0, 1])
-    job.list(["b", "a"], [ten])
+    job.report_all(["b", "a"], [ten])
 
     // Step 20 is begun, then whole, and then half copied.
     for (name, twenty) in [
@@ -1793,7 +1793,7 @@ test "nodes stay over their limits until a newer checkpoint is safe, so one fail
       ("b", saved(1, 20, [1])),
       ("a", saved(1, 20, [0, 1])),
     ] {
-      job.list([name], [ten, twenty])
+      job.report_all([name], [ten, twenty])
       expect job.discards("a").is_empty() and job.discards("b").is_empty()
     }
 
@@ -1801,7 +1801,7 @@ test "nodes stay over their limits until a newer checkpoint is safe, so one fail
       job.drop("a")
       expect job.orders("b").int_at("restart.step") == 10
     } else {
-      job.list(["b"], whole_steps([10, 20]))
+      job.report_all(["b"], whole_steps([10, 20]))
       expect job.discards("a") == [10] and job.discards("b") == [10]
     }
   })
@@ -1811,10 +1811,10 @@ test "a node at its limit still fetches, and isn't told to discard what it has j
   with_server(() => {
     job = running_job(["a", "b"], keep_three, limit_of_first: 1)
     thirty = saved(1, 30, [0])
-    job.list(["b"], whole_steps([10, 20]))
-    job.list(["a"], whole_steps([10]) + [thirty])
+    job.report_all(["b"], whole_steps([10, 20]))
+    job.report_all(["a"], whole_steps([10]) + [thirty])
     expect job.fetches("a") == ["20/0 from b", "20/1 from b"] and job.discards("a").is_empty()
-    job.list(["a"], whole_steps([10, 20]) + [thirty])
+    job.report_all(["a"], whole_steps([10, 20]) + [thirty])
     expect job.fetches("a").is_empty() and job.discards("a") == [10]
   })
 }
@@ -1856,27 +1856,26 @@ test "after a restore, a lost arrangement's piece stays refused, so a restart do
     job = running_job(["a", "b"], Options { copies: 0, keep: 2 })
     expect_ok(job.check_in("c", rack: "b"))
     ten = saved(1, 10, [0, 1])
-    job.list(["a", "b"], [ten])
+    job.report_all(["a", "b"], [ten])
     backup = back_up()
     start([])
     job.drop("b")
     job.run_with(["a", "c"], 2)
     lost = [saved(2, 100, [1])]
-    job.list(["c"], lost)
+    job.report_all(["c"], lost)
 
     restore(backup)
     expect refusal(job.report("c", lost)) == "400 bad_checkpoint"
     expect runs_first_arrangement(job.orders("a"))
-    kill()
-    start([])
+    crash_and_restart()
     job.drop("b")
     expect job.orders("a").int_at("arrangement") == 3
-    expect job.orders("a").json_at("restart") == step_json(10)
+    expect job.orders("a").json_at("restart") == checkpoint_json(1, 10)
     job.run_with(["a", "c"], 3)
     expect refusal(job.report("c", lost)) == "400 bad_checkpoint"
 
     told = job.check_in("a", boot: "second", listed: [ten, saved(3, 100, [0])])
-    expect told.int_at("arrangement") == 4 and told.json_at("restart") == step_json(10)
+    expect told.int_at("arrangement") == 4 and told.json_at("restart") == checkpoint_json(1, 10)
   })
 }
 
@@ -1884,7 +1883,7 @@ test "arrangements are numbered above a refused number, unless it's over 1,000,0
   with_server(() => {
     job = create(Options { copies: 1, keep: 2 })
     expect refusal(job.check_in("a", listed: [saved(7, 10, [0])])) == "400 bad_checkpoint"
-    expect operator().get(job.path).json_at("spares") == "[]"
+    expect job.show().json_at("spares") == "[]"
     told = job.check_in("a")
     expect told.text_at("order") == "wait" and told.text_at("reason") == "too_few_nodes"
     told_last = job.check_in("b")
@@ -1938,10 +1937,10 @@ test "however an arrangement comes about, it takes the first number above all th
           numbers = mentions.map(mention => max(latest + mention.distance.above, 0))
           listed = List.filled_by(mentions.size, n => {
             pieces: List<Int> = if mentions[n].has_pieces { [0] } else { [] }
-            saved(numbers[n], 10, pieces, of: if mentions[n].is_misshapen { 3 } else { 2 })
+            saved(numbers[n], 10, pieces, [1, 1, 1, if mentions[n].is_misshapen { 3 } else { 2 }])
           })
 
-          before = operator().get(job.path).body
+          before = job.show().body
           reply = match sender {
             :list => job.report("a1", listed, boot)
             :check_in => job.check_in("a1", 2048, boot, listed)
@@ -1954,25 +1953,22 @@ test "however an arrangement comes about, it takes the first number above all th
           if reply.status() == 200 {
             if sender is :reboot { boot = "boot {turn}" }
           } else {
-            expect operator().get(job.path).body == before
+            expect job.show().body == before
             if refusal(reply) == "400 bad_checkpoint" {
               refused += numbers.filter(number => number <= latest + 1_000_000)
             }
           }
         }
         :joins => _ = job.check_in("a2")
-        :leaves => _ = job.client.delete("{job.path}/nodes/a2")
+        :leaves => _ = job.delete("a2")
         :all_ack => _ = (job.ack("a1", latest, boot), job.ack("a2", latest))
         :arrange => _ = job.arrange()
-        :crash => {
-          kill()
-          start([])
-        }
+        :crash => { crash_and_restart() }
       }
 
       if gathers { wait(3s) }
       if job.stage() is "loading" | "running" {
-        number = operator().get(job.path).int_at("arrangement.number")
+        number = job.show().int_at("arrangement.number")
         expect number == latest or number == max(latest, refused.max() else 0) + 1
         latest = number
       }
@@ -1985,7 +1981,8 @@ test "a refused check-in saves nothing but the numbers that it named" {
     job = running_job(["a1", "a2"])
     _ = job.report("a1", [saved(1, 10, [0, 1])], sequence: 5)
     before = stored_rows()
-    told = job.check_in(each("a1", "b1"), 4096, "second", [saved(each(1, 7), 10, [0], of: 1)], 9)
+    told =
+      job.check_in(each("a1", "b1"), 4096, "second", [saved(each(1, 7), 10, [0], [1, 1, 1, 1])], 9)
     expect refusal(told) == "400 bad_checkpoint"
     expect stored_rows().filter(row => row.table != "simulations")
       == before.filter(row => row.table != "simulations")
@@ -2025,12 +2022,12 @@ test "an earlier job's checkpoint is kept until a safe one has a higher step" {
     job = running_job(["a", "b"], Options { copies: 1, keep: 2 })
     earlier = each(saved(0, 1_000_000, [0, 1]), saved(0, 1_000_000, [0]))
     expect_ok(job.check_in("f", memory: 1, listed: [earlier]))
-    job.list(["a", "b"], whole_steps([10, 20]))
+    job.report_all(["a", "b"], whole_steps([10, 20]))
     expect job.discards("f").is_empty()
-    job.list(["a", "b"], whole_steps([10, 20, 1_000_000]))
+    job.report_all(["a", "b"], whole_steps([10, 20, 1_000_000]))
     expect job.discards("f").is_empty()
-    job.list(["a", "b"], whole_steps([10, 20, 1_000_000, 1_000_010]))
-    expect job.orders("f").json_at("discard") == "[{step_json(1_000_000, 0)}]"
+    job.report_all(["a", "b"], whole_steps([10, 20, 1_000_000, 1_000_010]))
+    expect job.orders("f").json_at("discard") == "[{checkpoint_json(0, 1_000_000)}]"
   })
 }
 
@@ -2039,13 +2036,14 @@ test "a node's limit doesn't have it discard an earlier job's checkpoint any soo
     job = running_job(["a", "b"], Options { copies: 1, keep: 2 })
     listed = [saved(0, 1_000_000, [0, 1]), saved(1, 20, [0, 1])]
     expect_ok(job.check_in("f", memory: 1, listed: listed, limit: 1))
-    job.list(["a", "b"], whole_steps([10, 20]))
+    job.report_all(["a", "b"], whole_steps([10, 20]))
     expect job.discards("f").is_empty()
-    job.list(["a", "b"], whole_steps([10, 20, 1_000_000]))
-    job.list(["a"], whole_steps([10, 20, 1_000_000]) + [saved(1, 1_000_010, [0])])
+    job.report_all(["a", "b"], whole_steps([10, 20, 1_000_000]))
+    job.report_all(["a"], whole_steps([10, 20, 1_000_000]) + [saved(1, 1_000_010, [0])])
     expect job.discards("f").is_empty()
-    job.list(["b"], whole_steps([10, 20, 1_000_000]) + [saved(1, 1_000_010, [1])])
-    expect job.orders("f").json_at("discard") == "[{step_json(1_000_000, 0)},{step_json(20)}]"
+    job.report_all(["b"], whole_steps([10, 20, 1_000_000]) + [saved(1, 1_000_010, [1])])
+    expect job.orders("f").json_at("discard")
+      == "[{checkpoint_json(0, 1_000_000)},{checkpoint_json(1, 20)}]"
   })
 }
 
@@ -2061,11 +2059,9 @@ test "data from before lists had racks still has the nearest sources, and is sti
     for _ in 0..2 {
       orders = job.orders("b2")
       expect orders.text_at("order") == "load" and orders.int_at("arrangement") == 1
-      expect List.filled_by(4, n => orders.text_at("load.0.sources.{n}.node"))
-        == ["b2", "b1", "a1", "a2"]
+      expect sources(orders, "load.0") == ["b2", "b1", "a1", "a2"]
       expect job.coverage() == "6 2 true"
-      kill()
-      start([])
+      crash_and_restart()
     }
 
     job.drop("a1")
@@ -2076,10 +2072,10 @@ test "data from before lists had racks still has the nearest sources, and is sti
 // ## Checkpoints that aren't whole
 
 // A node lists its own piece of each of these steps, and returns those that it's told to discard.
-fn Job.list_own(self, name: Str, steps: [Int]) -> List<Int> {
+fn Job.report_own(self, name: Str, steps: [Int]) -> List<Int> {
   told = @report(name, steps.map(step => saved(1, step, [if name == "a" { 0 } else { 1 }])))
   expect told.status() == 200
-  List.filled_by(told.int_at("discard.size"), n => told.int_at("discard.{n}.step"))
+  steps_to_discard(told)
 }
 
 test "one small disk doesn't stop another node from discarding" {
@@ -2090,17 +2086,17 @@ test "one small disk doesn't stop another node from discarding" {
     var on_a = List<Int>(), on_b = List<Int>()
     for step in 1..=1100 {
       on_b.push(step)
-      expect job.list_own("b", on_b).is_empty()
+      expect job.report_own("b", on_b).is_empty()
       on_a.push(step)
-      for_a = job.list_own("a", on_a)
+      for_a = job.report_own("a", on_a)
       if step == 6 { expect for_a == [5] and job.discards("b") == [4] }
       on_a.retain(held => not for_a.has(held))
-      expect job.list_own("a", on_a).is_empty()
+      expect job.report_own("a", on_a).is_empty()
 
       // By the time that b asks, only the newest checkpoint is whole.
       for_b = job.discards("b")
       on_b.retain(held => not for_b.has(held))
-      expect job.list_own("b", on_b).is_empty()
+      expect job.report_own("b", on_b).is_empty()
       if step >= 5 { expect on_a == [step] and on_b == [step - 1, step] }
     }
   })
@@ -2110,9 +2106,9 @@ test "a checkpoint that isn't whole goes once keep newer ones are listed, and on
   with_server(() => {
     (copies, keep) = each((1, 2), (1, 3), (2, 2))
     job = running_job(["a", "b"], Options { copies, keep })
-    job.list(["a"], whole_steps([10, 40]) + [saved(1, 20, [0]), saved(1, 30, [0])])
+    job.report_all(["a"], whole_steps([10, 40]) + [saved(1, 20, [0]), saved(1, 30, [0])])
     expect job.orders("a").json_at("discard")
-      == if (copies, keep) == (1, 2) { "[{step_json(20)}]" } else { "[]" }
+      == if (copies, keep) == (1, 2) { "[{checkpoint_json(1, 20)}]" } else { "[]" }
   })
 }
 
@@ -2120,11 +2116,11 @@ test "toward discarding one that isn't whole, any node's piece counts, up to the
   with_server(() => {
     job = running_job(["a", "b"], Options { copies: 1, keep: 2 })
     thirty = saved(1, 30, [0, 1])
-    job.list(["a"], [saved(0, 30, [0]), saved(1, 10, [0]), thirty, saved(1, 40, [0])])
+    job.report_all(["a"], [saved(0, 30, [0]), saved(1, 10, [0]), thirty, saved(1, 40, [0])])
     expect job.discards("a").is_empty()
-    job.list(["b"], [saved(1, 20, [])])
+    job.report_all(["b"], [saved(1, 20, [])])
     expect job.discards("a").is_empty()
-    job.list(["b"], [saved(1, 20, [1])])
+    job.report_all(["b"], [saved(1, 20, [1])])
     expect job.discards("a") == [10] and job.discards("b").is_empty()
   })
 }
@@ -2133,10 +2129,10 @@ test "toward discarding one that isn't whole, two shapes of one step count as on
   with_server(() => {
     job = running_job(["a", "b"], Options { copies: 1, keep: 3 })
     twenty = saved(0, 20, [0])
-    thirty = [saved(0, 30, [0, 1]), cut_along_x(saved(0, 30, [0]))]
-    job.list(["a"], [saved(0, 10, [0]), twenty, cut_along_x(twenty)] + thirty)
+    thirty = [saved(0, 30, [0, 1]), saved(0, 30, [0], [2, 1, 1, 1])]
+    job.report_all(["a"], [saved(0, 10, [0]), twenty, saved(0, 20, [0], [2, 1, 1, 1])] + thirty)
     expect job.discards("a").is_empty()
-    job.list(["b"], [saved(0, 25, [0])])
+    job.report_all(["b"], [saved(0, 25, [0])])
     expect job.discards("a") == [10]
   })
 }
@@ -2152,7 +2148,7 @@ test "data in which old pieces have piled up goes on running, and they're discar
     for name in ["a", "b"] { expect runs_first_arrangement(job.heartbeat(name)) }
     expect job.discards("b") == [1, 2, 3] and job.discards("a").is_empty()
     expect job.arrange().int_at("arrangement") == 2
-    expect job.orders("a").json_at("restart") == step_json(5)
+    expect job.orders("a").json_at("restart") == checkpoint_json(1, 5)
   })
 }
 
@@ -2176,7 +2172,7 @@ test "a DELETE with its boot in the body, or with another parameter, drops nobod
     }
 
     expect runs_first_arrangement(job.orders("a"))
-    expect refusal(job.drop_process("a", "1")) == "409 replaced"
+    expect refusal(job.delete("a", "1")) == "409 replaced"
     expect job.client.delete(path + each("?boot=2", "")).status() == 204
   })
 }

@@ -6,123 +6,28 @@ import tasks
 import server/access_test { Customer }
 import server/request_search
 import server/scenarios {
-  BodyType, Reply, TestClient, anonymous, as_user, becomes_true, checkpoint, kill, move_clock,
-  read_file_bytes, remove_file, set_disk_fault, start, stored_rows, wait, write_file,
+  BodyType, anonymous, becomes_true, checkpoint, kill, move_clock, read_file_bytes, remove_file,
+  set_disk_fault, start, stored_rows, wait, write_file,
 }
 import server/two_worlds
+import ./scenes/helpers {
+  checkpoint_json, crash_and_restart, create, default_timeout, expect_ok, Job, job_of, job_with,
+  long_grid, operator, Options, post_simulation, refusal, running_job, runs_first_arrangement,
+  saved, sources, steps_to_discard, two_copies, whole_steps,
+}
 
 with scenarios
 
-const operator_token = "a-token-that-is-only-for-tests"
+pub const operator_token = "a-token-that-is-only-for-tests"
 
 // Runs a scene against a new server, whose data folder starts with these files.
-fn with_data(folder: [(Str, [u8])], scene: fn()) {
+pub fn with_data(folder: [(Str, [u8])], scene: fn()) {
   paths = folder.map(((name, _)) => "data/{name}")
   files = List.filled_by(paths.size, n => (paths[n][..], folder[n].1))
   scenarios.run(main, settings: ["OPERATOR_TOKENS=olga:{operator_token}"], files: files, scene)
 }
 
-fn with_server(scene: fn()) { with_data([], scene) }
-
-fn crash_and_restart() {
-  kill()
-  start([])
-}
-
-fn operator() -> TestClient {
-  as_user("olga").with_header("authorization", "Bearer {operator_token}")
-}
-
-// What an operator asks for in a new simulation. A field that's none isn't sent, so the service's
-// own default applies. Each point takes a byte.
-data Options {
-  name: Text = "quarks",
-  grid: List<Int> = [4, 4, 4, 4],
-  nodes: Int = 2,
-  min_nodes: Int? = none,
-  timeout_seconds: Int? = 86_400,  // so that nodes needn't send heartbeats, even through a fault
-  gather_seconds: Int? = none,
-  copies: Int? = none,
-  keep: Int? = none,
-}
-
-// This has 2,048 points, and is best cut along t alone.
-const long_grid: List<Int> = [4, 4, 4, 32]
-
-fn Options.body(self) -> Text {
-  required = json.object()
-    .put("name", @name)
-    .put("grid", @grid)
-    .put("bytes_per_point", 1)
-    .put("nodes", @nodes)
-  finish_with(required, [
-    ("min_nodes", @min_nodes),
-    ("timeout_seconds", @timeout_seconds),
-    ("gather_seconds", @gather_seconds),
-    ("copies", @copies),
-    ("keep", @keep),
-  ])
-}
-
-// Ends a request's body with those of these fields that aren't none.
-fn finish_with(take body: json.Writer, optional: [(Str, Int?)]) -> Text {
-  for (name, value) in optional {
-    if value is some(number) { body = body.put(name, number) }
-  }
-
-  body.finish()
-}
-
-fn post_simulation(options: Options, client: TestClient = operator()) -> Reply {
-  client.post("/simulations", options.body())
-}
-
-// A simulation, as the nodes that have its key see it.
-type Job { path: Text, client: TestClient }
-
-fn create(options: Options = Options {}) -> Job { job_of(post_simulation(options)) }
-
-fn job_of(reply: Reply) -> Job { job_with(reply.text_at("id"), reply.text_at("node_key")) }
-
-fn job_with(id: Str, key: Str) -> Job {
-  Job {
-    path: "/simulations/{id}",
-    client: as_user("nodes of {id}").with_header("authorization", "Bearer {key}"),
-  }
-}
-
-// Unless it's given, a node's rack is the first letter of its name. `raw` has further fields, whose
-// values are JSON.
-fn Job.check_in(
-  self,
-  name: Str,
-  memory: Int = 2048,
-  boot: Str = "first",
-  listed: [Text] = [],
-  sequence: Int? = none,
-  rack: Str? = none,
-  limit: Int? = none,
-  raw: [(Str, Str)] = [],
-) -> Reply {
-  var body = json.object()
-    .put("boot", boot)
-    .put("rack", rack else name[..1])
-    .put("address", "{name}:7000")
-    .put("memory", memory)
-  if not listed.is_empty() { body = body.raw_list("checkpoints", listed) }
-  for (field, value) in raw { body = body.raw(field, value) }
-  @client.put("{@path}/nodes/{name}", finish_with(body, [
-    ("sequence", sequence),
-    ("max_checkpoints", limit),
-  ]))
-}
-
-fn expect_ok(reply: Reply) { expect reply.status() == 200 }
-
-fn Job.orders(self, name: Str) -> Reply { @client.get("{@path}/nodes/{name}") }
-
-// The simulation's status, as an operator sees it.
-fn Job.show(self) -> Reply { operator().get(@path) }
+pub fn with_server(scene: fn()) { with_data([], scene) }
 
 test "only an operator can create a simulation" {
   with_server(() => {
@@ -172,10 +77,6 @@ test "a key only works for its own simulation, and an operator can't speak for a
     stranger = Job { ..job, client: anonymous().with_header("authorization", "Bearer a-guess") }
     expect stranger.check_in("a2").status() == 401 and stranger.orders("a1").status() == 401
   })
-}
-
-fn Job.check_in_all(self, names: [Str]) {
-  for name in names { expect_ok(@check_in(name)) }
 }
 
 test "once enough nodes with enough memory are in, each learns its block and neighbors" {
@@ -229,11 +130,6 @@ test "a repeated check-in changes nothing, but a member's reboot makes a new arr
   })
 }
 
-fn Job.ack(self, name: Str, arrangement: Int, boot: Str = "first") -> Reply {
-  body = json.object().put("boot", boot).put("arrangement", arrangement)
-  @client.post("{@path}/nodes/{name}/ack", body.finish())
-}
-
 test "nobody runs until every member has acknowledged" {
   with_server(() => {
     job = create()
@@ -274,18 +170,6 @@ test "nodes that check in and acknowledge all at once end up running one arrange
 
     expect names.all(name => job.orders(name).text_at("order") == "run")
   })
-}
-
-fn Job.delete(self, name: Str, boot: Str? = none) -> Reply {
-  query = if boot is some(named) { "?boot={named.percent_encode()}" } else { "" }
-  @client.delete("{@path}/nodes/{name}{query}")
-}
-
-fn Job.drop(self, name: Str) { expect @delete(name).status() == 204 }
-
-fn Job.run_with(self, members: [Str], arrangement: Int) {
-  for name in members { expect_ok(@ack(name, arrangement)) }
-  expect @orders(members[0]).text_at("order") == "run"
 }
 
 test "a spare takes a failed member's block, and the others keep theirs" {
@@ -350,13 +234,6 @@ test "when a failure races the last acknowledgment, nobody is left running with 
     expect job.ack("a3", 2).text_at("order") == "load"
   })
 }
-
-fn Job.heartbeat(self, name: Str, boot: Str = "first") -> Reply {
-  @client.post("{@path}/nodes/{name}/heartbeat", json.object().put("boot", boot).finish())
-}
-
-// The service's own timeout is 30 s.
-const default_timeout = Options { timeout_seconds: none }
 
 test "a node that's silent for longer than the timeout drops out" {
   with_server(() => {
@@ -482,50 +359,6 @@ test "a silent member is still dropped after the disk has been full" {
     wait(10s)
     expect job.heartbeat("a1").text_at("neighbors.6.node") == "b1"
   })
-}
-
-const halves: List<Int> = [1, 1, 1, 2]
-
-// An entry in a node's list, which has some pieces of one checkpoint.
-fn saved(arrangement: Int, step: Int, pieces: [Int], shape: [Int] = halves) -> Text {
-  checkpoint_fields(arrangement, step, shape).put("pieces", pieces).finish()
-}
-
-// A checkpoint, as a reply shows it.
-fn checkpoint_json(arrangement: Int, step: Int, shape: [Int] = halves) -> Text {
-  checkpoint_fields(arrangement, step, shape).finish()
-}
-
-fn checkpoint_fields(arrangement: Int, step: Int, shape: [Int]) -> json.Writer {
-  json.object().put("arrangement", arrangement).put("step", step).put("shape", shape)
-}
-
-fn Job.report(
-  self,
-  name: Str,
-  listed: [Text],
-  boot: Str = "first",
-  sequence: Int? = none,
-) -> Reply {
-  body = json.object().put("boot", boot).raw_list("checkpoints", listed)
-  @client.put("{@path}/nodes/{name}/checkpoints", finish_with(body, [("sequence", sequence)]))
-}
-
-// A new simulation whose `members` are running arrangement 1. Two members get the shape
-// [1, 1, 1, 2], and the first has block 0. The first checks in with `limit_of_first`, if any.
-fn running_job(
-  members: [Str],
-  options: Options = Options {},
-  spares: [Str] = [],
-  limit_of_first: Int? = none,
-) -> Job {
-  job = create(Options { ..options, nodes: members.size })
-  expect_ok(job.check_in(members[0], limit: limit_of_first))
-  job.check_in_all(members[1..])
-  job.check_in_all(spares)
-  if (options.gather_seconds else 0) > 0 { expect_ok(job.arrange()) }
-  job.run_with(members, 1)
-  job
 }
 
 test "a restart passes over a newer checkpoint that has lost a piece" {
@@ -807,14 +640,6 @@ test "an arrangement can't have saved anything until its last member has acknowl
   })
 }
 
-fn refusal(reply: Reply) -> Text { "{reply.status()} {reply.text_at("error")}" }
-
-// The names of the sources of one entry in a node's orders, such as "load.0".
-fn sources(orders: Reply, entry: Str) -> List<Text> {
-  path = "{entry}.sources"
-  List.filled_by(orders.int_at("{path}.size"), n => orders.text_at("{path}.{n}.node"))
-}
-
 test "one piece in the wrong shape doesn't pass for the whole grid" {
   with_server(() => {
     job = running_job(["a1", "a2"])
@@ -974,10 +799,6 @@ test "removing a simulation ends its key, and leaves other simulations alone" {
   })
 }
 
-fn Job.arrange(self, may_start_over: Bool = false) -> Reply {
-  operator().post("{@path}/arrange", json.object().put("may_start_over", may_start_over).finish())
-}
-
 test "an operator can start short of nodes, and grow the run later" {
   with_server(() => {
     job = create(Options { nodes: 4, min_nodes: 2 })
@@ -1012,13 +833,6 @@ test "only an operator's word gives up lost work" {
     expect job.orders("a1").json_at("restart") == "null"
     job.run_with(["a1"], 2)
   })
-}
-
-// Why the status says that it's waiting, or else that it's loading or running.
-fn Job.stage(self) -> Text {
-  shown = @show()
-  status = shown.text_at("simulation.status")
-  if status == "waiting" { shown.text_at("simulation.reason") } else { status }
 }
 
 const eight = ["n0", "n1", "n2", "n3", "n4", "n5", "n6", "n7"]
@@ -1332,8 +1146,6 @@ test "a key is shown once, and its hash never is" {
 
 // ## Copies
 
-const two_copies = Options { copies: 2, keep: 1 }
-
 test "copies is from 0 to 3, and keep is from 1 to 8" {
   with_server(() => {
     for (copies, keep) in [(-1, 1), (4, 1), (2, 0), (2, 9)] {
@@ -1346,11 +1158,6 @@ test "copies is from 0 to 3, and keep is from 1 to 8" {
 
     expect create().copies_and_keep() == (0, 2)
   })
-}
-
-fn Job.copies_and_keep(self) -> (Int, Int) {
-  shown = @show()
-  (shown.int_at("simulation.setup.copies"), shown.int_at("simulation.setup.keep"))
 }
 
 // The program wrote this folder before it had `copies`. Nodes a and b, in racks r1 and r2, are
@@ -1375,17 +1182,6 @@ test "data from before copies goes on running, with nothing to fetch or discard"
 
     expect not shown.contains("fetching")
   })
-}
-
-// Each of these nodes sends the same list.
-fn Job.report_all(self, names: [Str], listed: [Text]) {
-  for name in names { expect_ok(@report(name, listed)) }
-}
-
-// The newest checkpoint's `holders`, `racks` and `safe`.
-fn Job.coverage(self) -> Text {
-  shown = @show()
-  ["holders", "racks", "safe"].map(field => shown.json_at("checkpoints.0.{field}")).join(" ")
 }
 
 test "a checkpoint is safe in one rack, for just as long as there's no other" {
@@ -1418,13 +1214,6 @@ test "the fewest holders and the fewest racks may be those of different pieces" 
     expect_ok(job.check_in("d", listed: [saved(1, 10, [0])], rack: "c"))
     expect job.coverage() == "2 2 true"
   })
-}
-
-// The steps that a node is told to discard.
-fn Job.discards(self, name: Str) -> List<Int> { steps_to_discard(@orders(name)) }
-
-fn steps_to_discard(orders: Reply) -> List<Int> {
-  List.filled_by(orders.int_at("discard.size"), n => orders.int_at("discard.{n}.step"))
 }
 
 test "a checkpoint is discarded once a newer one is safe, even if it isn't whole" {
@@ -1501,18 +1290,6 @@ test "from a failure until the restart runs, lost copies are replaced and nothin
     expect job.discards("a") == [10] and job.discards("c").is_empty()
   })
 }
-
-// The step, the piece and the sources of each fetch.
-fn Job.fetches(self, name: Str) -> List<Text> {
-  orders = @orders(name)
-  List.filled_by(orders.int_at("fetch.size"), n => {
-    (step, piece) = (orders.int_at("fetch.{n}.checkpoint.step"), orders.int_at("fetch.{n}.piece"))
-    names = sources(orders, "fetch.{n}")
-    "{step}/{piece} from {names.join(" ")}"
-  })
-}
-
-fn Job.fetching(self) -> Text { @show().json_at("fetching") }
 
 test "once a checkpoint is whole, each node fetches the other's piece, which counts when it's listed" {
   with_server(() => {
@@ -1632,12 +1409,6 @@ test "removing a simulation removes its fetches and counts, and no other's" {
 // ## A node's limit on checkpoints
 
 const keep_three = Options { copies: 2, keep: 3 }
-
-fn whole_steps(steps: [Int]) -> List<Text> { steps.map(step => saved(1, step, [0, 1])) }
-
-fn runs_first_arrangement(orders: Reply) -> Bool {
-  orders.text_at("order") == "run" and orders.int_at("arrangement") == 1
-}
 
 test "a member that changes only its limit hasn't restarted" {
   with_server(() => {

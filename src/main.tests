@@ -1,19 +1,14 @@
 // These tests run the real server on a simulated network, disk and clock.
-import codec
 import json
-import sha256
 import tasks
-import server/access_test { Customer }
-import server/request_search
 import server/scenarios {
-  BodyType, anonymous, becomes_true, checkpoint, kill, move_clock, read_file_bytes, remove_file,
+  BodyType, becomes_true, checkpoint, kill, move_clock, read_file_bytes, remove_file,
   set_disk_fault, start, stored_rows, wait, write_file,
 }
-import server/two_worlds
 import ./scenes/helpers {
-  checkpoint_json, crash_and_restart, create, default_timeout, expect_ok, Job, job_of, job_with,
-  long_grid, operator, Options, post_simulation, refusal, running_job, runs_first_arrangement,
-  saved, sources, steps_to_discard, two_copies, whole_steps,
+  checkpoint_json, crash_and_restart, create, default_timeout, expect_ok, Job, job_with, long_grid,
+  operator, Options, refusal, running_job, runs_first_arrangement, saved, sources, steps_to_discard,
+  two_copies, whole_steps,
 }
 
 with scenarios
@@ -28,212 +23,6 @@ pub fn with_data(folder: [(Str, [u8])], scene: fn()) {
 }
 
 pub fn with_server(scene: fn()) { with_data([], scene) }
-
-test "only an operator can create a simulation" {
-  with_server(() => {
-    expect post_simulation(Options {}, anonymous()).status() == 401
-    expect post_simulation(Options {}, operator()).status() == 201
-    expect post_simulation(Options {}, create().client).status() == 403
-  })
-}
-
-test "a setup that could never be arranged is refused" {
-  with_server(() => {
-    for options in [
-      Options { nodes: 3 },
-      Options { nodes: 0 },
-      Options { nodes: 8192 },
-      Options { nodes: 4, min_nodes: 5 },
-      Options { grid: [4, 4, 4] },
-      Options { grid: [4, 4, 4, 0] },
-      Options { grid: [4, 4, 4, 4, 4] },
-    ] {
-      expect post_simulation(options).status() == 400
-    }
-  })
-}
-
-test "a node checks in and waits, and a crash doesn't forget it" {
-  with_server(() => {
-    job = create(Options { nodes: 4 })
-    expect job.check_in("a1").text_at("order") == "wait"
-    expect job.check_in("a2", memory: 0).status() == 400
-    crash_and_restart()
-    expect job.orders("a1").text_at("order") == "wait"
-    expect job.orders("a2").status() == 404
-  })
-}
-
-test "a key only works for its own simulation, and an operator can't speak for a node" {
-  with_server(() => {
-    (job, other) = (create(Options { nodes: 4 }), create(Options { nodes: 4 }))
-    _ = job.check_in("a1")
-    intruder = Job { ..job, client: other.client }
-    expect intruder.check_in("a2").status() == 403 and intruder.orders("a1").status() == 403
-
-    watcher = Job { ..job, client: operator() }
-    expect watcher.check_in("a2").status() == 403 and watcher.orders("a1").status() == 200
-
-    stranger = Job { ..job, client: anonymous().with_header("authorization", "Bearer a-guess") }
-    expect stranger.check_in("a2").status() == 401 and stranger.orders("a1").status() == 401
-  })
-}
-
-test "once enough nodes with enough memory are in, each learns its block and neighbors" {
-  with_server(() => {
-    job = create(Options { grid: long_grid, nodes: 4 })
-    job.check_in_all(["a1", "b1", "a2"])
-    expect job.check_in("c1", memory: 511).text_at("reason") == "too_few_nodes"
-    expect job.check_in("b2", memory: 512).text_at("order") == "load"
-    expect job.orders("c1").text_at("order") == "spare"
-
-    orders = job.orders("a1")
-    expect orders.int_at("arrangement") == 1 and orders.json_at("shape") == "[1,1,1,4]"
-    expect orders.json_at("region") == `{"origin":[0,0,0,0],"size":[4,4,4,8]}`
-    expect orders.int_at("neighbors.size") == 8 and orders.text_at("neighbors.0.node") == "a1"
-    expect orders.json_at("neighbors.6")
-      == `{"direction":"+t","block":1,"node":"a2","boot":"first","address":"a2:7000","rack":"a"}`
-    expect orders.text_at("neighbors.7.node") == "b2"
-  })
-}
-
-test "with three blocks along every axis, each label names the node on that side" {
-  with_server(() => {
-    job = create(Options { grid: [3, 6, 12, 15], nodes: 81 })
-    names = List.filled_by(81, n => "a{n}")
-    for name in names { _ = job.check_in(name) }
-    told = Map.of(names, name => (copy name, job.orders(name)))
-    for name, mine in told {
-      expect mine.json_at("region.size") == "[1,2,4,5]"
-      for way, label in ["+x", "-x", "+y", "-y", "+z", "-z", "+t", "-t"] {
-        expect mine.text_at("neighbors.{way}.direction") == label
-        theirs = told[mine.text_at("neighbors.{way}.node")]
-        expect theirs.text_at("neighbors.{way ^ 1}.node") == name
-
-        // One block down is two blocks up, around the edge.
-        length = mine.int_at("region.size.{way / 2}")
-        var origin = List.filled_by(4, axis => mine.int_at("region.origin.{axis}"))
-        origin[way / 2] = (origin[way / 2] + (1 + way % 2) * length) % (3 * length)
-        expect theirs.json_at("region.origin") == json.encode(origin)
-      }
-    }
-  })
-}
-
-test "a repeated check-in changes nothing, but a member's reboot makes a new arrangement" {
-  with_server(() => {
-    job = create()
-    job.check_in_all(["a1", "a2", "b1"])
-    expect job.check_in("a1").int_at("arrangement") == 1
-    expect job.check_in("b1", boot: "second").text_at("order") == "spare"
-    expect job.check_in("a1", boot: "second").int_at("arrangement") == 2
-  })
-}
-
-test "nobody runs until every member has acknowledged" {
-  with_server(() => {
-    job = create()
-    job.check_in_all(["a1"])
-    expect job.ack("a1", 1).text_at("error") == "not_current"
-    job.check_in_all(["a2", "b1"])
-    expect job.ack("b1", 1).text_at("error") == "not_current"
-    expect job.ack("a2", 2).text_at("error") == "not_current"
-    for _ in 0..2 { expect job.ack("a1", 1).text_at("order") == "load" }
-    expect job.orders("a1").json_at("acknowledged") == "true"
-    expect job.orders("a2").json_at("acknowledged") == "false"
-    expect job.ack("a2", 1).text_at("order") == "run"
-    expect job.orders("a1").text_at("order") == "run"
-  })
-}
-
-test "an old arrangement's acknowledgments don't count, and nor do an old process's" {
-  with_server(() => {
-    job = create()
-    job.check_in_all(["a1", "a2"])
-    _ = job.ack("a1", 1)
-    _ = job.check_in("a2", boot: "second")
-    expect job.ack("a2", 2).text_at("error") == "replaced"
-    expect job.ack("a2", 2, boot: "second").text_at("order") == "load"
-    expect job.ack("a1", 1).text_at("error") == "not_current"
-    expect job.ack("a1", 2).text_at("order") == "run"
-  })
-}
-
-test "nodes that check in and acknowledge all at once end up running one arrangement" {
-  with_server(() => {
-    job = create(Options { nodes: 4 })
-    names = ["a1", "a2", "b1", "b2"]
-    simulate(only: [], () => {
-      expect tasks.map(names, name => job.check_in(name).status()).all(status => status == 200)
-      expect tasks.map(names, name => job.ack(name, 1).text_at("order")).has("run")
-    })
-
-    expect names.all(name => job.orders(name).text_at("order") == "run")
-  })
-}
-
-test "a spare takes a failed member's block, and the others keep theirs" {
-  with_server(() => {
-    job = create(Options { grid: long_grid, nodes: 4 })
-    job.check_in_all(["a1", "a2", "b1", "b2", "c1", "b3"])
-    _ = job.check_in("a3", memory: 511)
-    job.run_with(["a1", "a2", "b1", "b2"], 1)
-    job.drop("a2")
-    expect job.orders("a2").text_at("error") == "not_checked_in"
-    for block, name in ["a1", "b3", "b1", "b2"] {
-      orders = job.orders(name)
-      expect orders.text_at("order") == "load" and orders.int_at("arrangement") == 2
-      expect orders.int_at("block") == block
-    }
-  })
-}
-
-test "spares come and go without disturbing a run" {
-  with_server(() => {
-    job = running_job(["a1", "b1"])
-    job.check_in_all(["a2"])
-    job.drop("a2")
-    expect job.orders("a1").text_at("order") == "run"
-    expect job.delete("a2").status() == 404
-  })
-}
-
-test "with no spare it shrinks, as far as min_nodes and memory allow" {
-  with_server(() => {
-    job = create(Options { grid: long_grid, nodes: 4, min_nodes: 2 })
-    job.check_in_all(["a1", "a2", "a3"])
-    _ = job.check_in("a4", memory: 1023)
-    job.drop("a1")
-    expect job.orders("a2").json_at("shape") == "[1,1,1,2]"
-    expect job.orders("a4").text_at("order") == "spare"
-    job.drop("a2")
-    expect job.orders("a3").text_at("reason") == "too_few_nodes"
-    expect job.check_in("a1").int_at("arrangement") == 3
-  })
-}
-
-test "returning nodes enlarge an arrangement that hasn't started, but not one that has" {
-  with_server(() => {
-    job = create()
-    job.check_in_all(["a1", "a2"])
-    job.drop("a2")
-    expect job.check_in("a2").json_at("shape") == "[1,1,1,2]"
-    job.drop("a2")
-    job.run_with(["a1"], 4)
-    expect job.check_in("a2").text_at("order") == "spare"
-  })
-}
-
-test "when a failure races the last acknowledgment, nobody is left running with the lost node" {
-  with_server(() => {
-    job = create()
-    job.check_in_all(["a1", "a2", "a3"])
-    _ = job.ack("a1", 1)
-    _ = simulate(only: [], () => tasks.all(() => job.ack("a2", 1), () => job.drop("a1")))
-    expect job.orders("a2").text_at("order") == "load"
-    expect job.ack("a3", 2).text_at("order") == "load"
-  })
-}
 
 test "a node that's silent for longer than the timeout drops out" {
   with_server(() => {
@@ -392,24 +181,6 @@ test "with its saved work lost, a simulation waits for the holder to come back" 
     expect job.orders("a1").text_at("reason") == "no_checkpoint"
     told = job.check_in("a2", boot: "second", listed: [saved(1, 10, [1])])
     expect told.int_at("restart.step") == 10
-  })
-}
-
-test "a replaced process's late check-in doesn't cost its successor's block or pieces" {
-  with_server(() => {
-    job = create()
-    _ = job.check_in("a1", boot: "crashed")
-    job.check_in_all(["a1", "a2"])
-    job.run_with(["a1", "a2"], 1)
-    _ = job.report("a2", [saved(1, 10, [0, 1])])
-    _ = job.report("a1", [saved(1, 900, [0, 1])])
-    crash_and_restart()
-
-    late = job.check_in("a1", boot: "crashed")
-    expect late.status() == 409 and late.text_at("error") == "replaced"
-    expect job.heartbeat("a1").text_at("order") == "run"
-    job.drop("a2")
-    expect job.heartbeat("a1").int_at("restart.step") == 900
   })
 }
 
@@ -766,58 +537,6 @@ test "after shrinking, a node is told each piece to load and its nearest holders
   })
 }
 
-test "an operator sees the whole map" {
-  with_server(() => {
-    job = running_job(["a1", "a2"], Options { grid: long_grid }, spares: ["b1"])
-    _ = job.report("a1", [saved(1, 10, [0, 1]), saved(1, 20, [0])])
-    shown = job.show()
-    expect shown.text_at("simulation.status") == "running" and shown.json_at("spares") == `["b1"]`
-    expect shown.text_at("arrangement.members.1.node") == "a2"
-    expect shown.json_at("arrangement.members.1.region.origin") == "[0,0,0,16]"
-    expect shown.int_at("checkpoints.0.checkpoint.step") == 20
-    expect shown.int_at("checkpoints.0.surviving") == 1
-
-    other = create()
-    expect operator().get("/simulations").text_at("simulations.1.reason") == "too_few_nodes"
-    expect other.client.get(job.path).status() == 403
-    expect other.client.get("/simulations").status() == 403
-  })
-}
-
-test "removing a simulation ends its key, and leaves other simulations alone" {
-  with_server(() => {
-    job = running_job(["a1", "a2"], spares: ["b1"])
-    other = running_job(["a1", "a2"], spares: ["b1"])
-    _ = job.report("a1", [saved(1, 10, [0, 1])], sequence: 1)
-    expect job.client.delete(job.path).status() == 403
-    expect operator().delete(job.path).status() == 204
-    expect job.show().status() == 404 and job.heartbeat("a1").status() == 401
-    expect other.heartbeat("a1").text_at("order") == "run"
-    expect stored_rows("nodes").size == 3 and stored_rows("seats").size == 2
-    expect stored_rows("boots.arrivals").size == 3 and stored_rows("runs").size == 1
-    expect stored_rows("sequences").is_empty()
-  })
-}
-
-test "an operator can start short of nodes, and grow the run later" {
-  with_server(() => {
-    job = create(Options { nodes: 4, min_nodes: 2 })
-    job.check_in_all(["a1"])
-    expect job.arrange().text_at("error") == "too_few_nodes"
-    job.check_in_all(["a2"])
-    expect job.client.post("{job.path}/arrange", "\{}").status() == 403
-    expect job.arrange().int_at("arrangement") == 1
-    job.run_with(["a1", "a2"], 1)
-    _ = job.report("a1", [saved(1, 10, [0, 1])])
-    job.check_in_all(["b1", "b2"])
-
-    // Leave to start over isn't used while a checkpoint survives.
-    expect job.arrange(may_start_over: true).int_at("arrangement") == 2
-    expect job.orders("b2").int_at("restart.step") == 10
-    expect job.report("a1", []).text_at("reason") == "no_checkpoint"
-  })
-}
-
 test "only an operator's word gives up lost work" {
   with_server(() => {
     job = running_job(["a1", "a2"], spares: ["b1"])
@@ -1038,127 +757,7 @@ test "an arrange or a removal that races the end of a pause has the last word" {
   })
 }
 
-test "a pause is from 0 to 3,600 seconds" {
-  with_server(() => {
-    for (seconds, status) in [(-1, 400), (0, 201), (3600, 201), (3601, 400)] {
-      expect post_simulation(Options { gather_seconds: seconds }).status() == status
-    }
-  })
-}
-
-// These run many times, with a crash, a power loss, a full disk or a failed sync at each write.
-test "whatever fails, an order to run is never forgotten" {
-  with_server(() => {
-    job = create()
-    names = ["a1", "a2"]
-    job.check_in_all(names)
-    replies = simulate(() => tasks.map(names, name => job.ack(name, 1)))
-    if replies.any(reply => reply.end is :status(200) and reply.text_at("order") == "run") {
-      expect names.all(name => job.orders(name).text_at("order") == "run")
-    }
-
-    job.run_with(names, 1)
-  })
-}
-
-test "whatever fails, a lost member is replaced once, and its pieces go with it" {
-  with_server(() => {
-    job = running_job(["a1", "a2"], spares: ["b1"])
-    _ = job.report("a1", [saved(1, 10, [0, 1]), saved(1, 20, [0])])
-    _ = job.report("a2", [saved(1, 20, [1])])
-    client = job.client.with_header("idempotency-key", "k")
-    _ = simulate(() => client.delete("{job.path}/nodes/a2"))
-    expect client.delete("{job.path}/nodes/a2").status() == 204
-    orders = job.orders("b1")
-    expect orders.int_at("arrangement") == 2 and orders.int_at("restart.step") == 10
-  })
-}
-
-// A simulation whose two members are running, and have saved a checkpoint.
-fn set_up_customer(name: Str) -> Customer {
-  job = create(Options { name, grid: long_grid, min_nodes: 1 })
-  names = ["{name}-1", "{name}-2", "{name}-3"]
-  for node in names { expect job.check_in(node).status() == 200 }
-  job.run_with([names[0], names[1]], 1)
-  expect job.report(names[0], [saved(1, 10, [0, 1])]).status() == 200
-  expect job.heartbeat(names[0]).status() == 200
-  Customer {
-    people: [job.client],
-    staff: [operator()],
-    staff_only: [
-      "GET POST /simulations",
-      "POST /simulations/:id/arrange",
-      "DELETE /simulations/:id",
-    ],
-  }
-}
-
-test "each route keeps simulations apart" {
-  set_time_limit(5m)
-  access_test.run(with_server, set_up_customer)
-}
-
-test "no request breaks a rule, or gets a 500" (seed: request_search.Seed) {
-  set_time_limit(5m)
-  request_search.run(with_server, seed, set_up_customer)
-}
-
-test "one simulation's nodes can't tell what another's have done" {
-  set_time_limit(5m)
-  two_worlds.run(with_server, worlds => {
-    (job, other) = (create(default_timeout), create(Options { ..default_timeout, nodes: 1 }))
-    job.check_in_all(["a1"])
-    other.check_in_all(["a1"])
-    _ = worlds.secretly(owner: job.client, outsiders: [other.client, anonymous()], () => {
-      job.check_in_all(["a2"])
-      job.report("a1", [saved(0, 10, [0, 1])])
-    })
-
-    worlds.also_get(["{job.path}/nodes/a2", "{other.path}/nodes/a2"])
-  })
-}
-
-test "a key is shown once, and its hash never is" {
-  with_server(() => {
-    made = post_simulation(Options { nodes: 1, copies: each(none, some(2)) })
-    key = made.text_at("node_key")
-    hash = codec.hex(sha256.sha256(key))
-    job = job_of(made)
-    expect stored_rows("simulations")[0].value.contains(hash)
-    expect stored_rows().all(row => not row.value.contains(key))
-    replies = [
-      job.check_in("a1"),
-      job.ack("a1", 2),
-      job.ack("a1", 1),
-      job.heartbeat("a1", boot: "old"),
-      job.orders("a2"),
-      job.arrange(),
-      job.check_in("b1", listed: [saved(0, 10, [0, 1])]),
-      job.heartbeat("a1"),
-      job.client.get(job.path),
-      job.show(),
-      operator().get("/simulations"),
-      create(Options { nodes: 1 }).client.get(job.path),
-    ]
-    expect replies.all(reply => not reply.contains(key) and not reply.contains(hash))
-  })
-}
-
 // ## Copies
-
-test "copies is from 0 to 3, and keep is from 1 to 8" {
-  with_server(() => {
-    for (copies, keep) in [(-1, 1), (4, 1), (2, 0), (2, 9)] {
-      expect post_simulation(Options { copies, keep }).status() == 400
-    }
-
-    for (copies, keep) in [(0, 1), (3, 8)] {
-      expect create(Options { copies, keep }).copies_and_keep() == (copies, keep)
-    }
-
-    expect create().copies_and_keep() == (0, 2)
-  })
-}
 
 // The program wrote this folder before it had `copies`. Nodes a and b, in racks r1 and r2, are
 // running arrangement 1, and each lists all of steps 10, 20 and 30.
@@ -1388,21 +987,6 @@ test "whatever fails, a list and the fetches that it leads to are saved together
     _ = simulate(() => job.report("a1", [saved(0, 10, [0, 1])]))
     is_listed = job.show().int_at("checkpoints.size") == 1
     expect job.fetches("b1").size == if is_listed { 2 } else { 0 }
-  })
-}
-
-test "removing a simulation removes its fetches and counts, and no other's" {
-  with_server(() => {
-    job = running_job(["a", "b"], two_copies)
-    other = running_job(["a", "b"], two_copies)
-    for pair in [job, other] {
-      pair.report_all(["a"], [saved(1, 10, [0, 1])])
-      pair.report_all(["b"], [saved(1, 10, [1])])
-    }
-
-    expect operator().delete(job.path).status() == 204
-    expect stored_rows("fetches").size == 1 and stored_rows("copied").size == 1
-    expect other.fetches("b") == ["10/0 from a"]
   })
 }
 

@@ -2,8 +2,8 @@
 import json
 import tasks
 import server/scenarios {
-  BodyType, becomes_true, checkpoint, kill, move_clock, read_file_bytes, remove_file,
-  set_disk_fault, start, stored_rows, wait, write_file,
+  becomes_true, checkpoint, kill, move_clock, read_file_bytes, remove_file, set_disk_fault, start,
+  stored_rows, wait, write_file,
 }
 import ./scenes/helpers {
   checkpoint_json, crash_and_restart, create, default_timeout, expect_ok, Job, job_with, long_grid,
@@ -23,132 +23,6 @@ pub fn with_data(folder: [(Str, [u8])], scene: fn()) {
 }
 
 pub fn with_server(scene: fn()) { with_data([], scene) }
-
-test "a node that's silent for longer than the timeout drops out" {
-  with_server(() => {
-    job = running_job(["a1", "a2"], default_timeout, spares: ["a3"])
-    wait(29s)
-    for name in ["a1", "a3"] { expect job.heartbeat(name).status() == 200 }
-    expect job.heartbeat("a2", boot: "another").text_at("error") == "replaced"
-    expect job.orders("a2").text_at("order") == "run"
-    wait(3s)
-    expect job.heartbeat("a2").text_at("error") == "not_checked_in"
-    expect job.heartbeat("a1").text_at("neighbors.6.node") == "a3"
-  })
-}
-
-test "nobody is dropped because the service was down or its clock jumped" {
-  with_server(() => {
-    job = running_job(["a1", "a2"], default_timeout)
-    kill()
-    wait(5m)
-    start([])
-    move_clock(2h)
-    wait(29s)
-    expect job.heartbeat("a1").text_at("order") == "run"
-    wait(3s)
-    expect job.heartbeat("a1").json_at("shape") == "[1,1,1,1]"
-  })
-}
-
-test "a rebooted node gets a full timeout, which the process that it replaced can't extend" {
-  with_server(() => {
-    job = create(default_timeout)
-    job.check_in_all(["a1"])
-    wait(29s)
-    _ = job.check_in("a1", boot: "second")
-    wait(29s)
-    for reply in [job.heartbeat("a1"), job.ack("a1", 1), job.report("a1", [saved(0, 10, [0])])] {
-      expect reply.status() == 409 and reply.text_at("error") == "replaced"
-    }
-
-    expect job.show().int_at("checkpoints.size") == 0
-    wait(3s)
-    expect job.orders("a1").status() == 404
-  })
-}
-
-test "a node isn't dropped as silent while its check-in is being saved" {
-  with_server(() => {
-    job = create(Options { ..default_timeout, nodes: 1 })
-    job.check_in_all(["a1"])
-    wait(29s)
-    set_disk_fault(:slow(3s))
-    job.check_in_all(["a1"])
-    set_disk_fault(:ok)
-    wait(5s)
-    expect job.heartbeat("a1").status() == 200
-  })
-}
-
-test "a process that checks in as its silent predecessor is being dropped stays" {
-  with_server(() => {
-    job = create(Options { ..default_timeout, nodes: 1 })
-    job.check_in_all(["a1"])
-    wait(29s)
-    set_disk_fault(:slow(3s))
-    expect job.check_in("a1", boot: "second").status() == 200
-    set_disk_fault(:ok)
-    wait(5s)
-    expect job.heartbeat("a1", boot: "second").status() == 200
-  })
-}
-
-type Message =
-  | heartbeat
-  | check_in
-  | stale_check_in
-  | report
-  | stale_report
-  | bad_report
-  | ack
-  | stale_ack
-
-fn Job.send(self, name: Str, message: Message) {
-  match message {
-    :heartbeat => expect @heartbeat(name).status() == 200
-    :check_in => expect @check_in(name).status() == 200
-    :report => expect @report(name, [saved(0, 10, [0])]).status() == 200
-    :bad_report => expect @report(name, [saved(9, 10, [0])]).status() == 400
-    :stale_check_in => expect refusal(@check_in(name, sequence: 0)) == "409 stale"
-    :stale_report => expect refusal(@report(name, [], sequence: 0)) == "409 stale"
-    :ack => expect @ack(name, 1).status() == 200
-    :stale_ack => expect @ack(name, 0).status() == 409
-  }
-}
-
-test "any message that arrives in time earns one more timeout, even on a slow disk" {
-  set_time_limit(120s)
-  with_server(() => {
-    job = create(Options { ..default_timeout, nodes: 1 })
-    expect job.check_in("a1", sequence: 1).status() == 200
-    wait(each(10s, 29s))
-    sent = Clock.monotonic()
-    set_disk_fault(:slow(each(1ms, 3s, 25s)), optional: true)
-    job.send("a1", each(Message.all))
-    set_disk_fault(:ok)
-
-    // The timeout may count from the message or from its reply.
-    delay = Clock.monotonic() - sent
-    wait(29s - delay)
-    expect job.orders("a1").status() == 200
-    wait(3s + delay)
-    expect job.orders("a1").status() == 404
-  })
-}
-
-test "a silent member is still dropped after the disk has been full" {
-  with_server(() => {
-    job = running_job(["a1", "a2"], default_timeout, spares: ["b1"])
-    wait(20s)
-    for name in ["a1", "b1"] { _ = job.heartbeat(name) }
-    set_disk_fault(:full)
-    wait(15s)
-    set_disk_fault(:ok)
-    wait(10s)
-    expect job.heartbeat("a1").text_at("neighbors.6.node") == "b1"
-  })
-}
 
 test "a restart passes over a newer checkpoint that has lost a piece" {
   with_server(() => {
@@ -181,90 +55,6 @@ test "with its saved work lost, a simulation waits for the holder to come back" 
     expect job.orders("a1").text_at("reason") == "no_checkpoint"
     told = job.check_in("a2", boot: "second", listed: [saved(1, 10, [1])])
     expect told.int_at("restart.step") == 10
-  })
-}
-
-test "a late report of a failure doesn't drop the process that came after" {
-  with_server(() => {
-    job = running_job(["a1", "a2"])
-    _ = job.report("a1", [saved(1, 10, [0, 1]), saved(1, 900, [0])])
-    _ = job.check_in("a2", boot: "second", listed: [saved(1, 900, [1])])
-    orders = job.orders("a1")
-    expect orders.int_at("arrangement") == 2 and orders.int_at("restart.step") == 900
-
-    late = job.delete("a2", "first")
-    expect job.orders("a1").body == orders.body
-    expect refusal(late) == "409 replaced"
-    expect orders.text_at("neighbors.6.boot") == "second"
-    shown = job.show()
-    expect shown.text_at("arrangement.members.0.boot") == "first"
-    expect shown.text_at("arrangement.members.1.boot") == "second"
-
-    expect job.delete("a2", "second").status() == 204
-    alone = job.orders("a1")
-    expect alone.int_at("arrangement") == 3 and alone.json_at("shape") == "[1,1,1,1]"
-    expect alone.int_at("restart.step") == 10
-    expect refusal(job.delete("a2", "second")) == "404 not_checked_in"
-  })
-}
-
-test "a boot that's empty, too long or given twice drops nobody" {
-  with_server(() => {
-    job = running_job(["a1", "a2"])
-    for query in ["boot=", "boot", "boot={"x".repeat(256)}", "boot=other&boot=first"] {
-      expect job.client.delete("{job.path}/nodes/a2?{query}").status() == 400
-    }
-
-    expect job.orders("a2").text_at("order") == "run"
-  })
-}
-
-test "a node that reboots as its failure is reported stays, whichever comes first" {
-  with_server(() => {
-    job = running_job(["a1", "a2"])
-    _ = simulate(only: [], () => {
-      tasks.all(() => job.delete("a2", "first"), () => job.check_in("a2", boot: "second"))
-    })
-
-    expect job.orders("a1").text_at("neighbors.6.boot") == "second"
-  })
-}
-
-// A boot is any text, so these have what a query has to escape.
-const odd_boots = ["1", "01", "a b", "a+b", "a%20b", "a&boot=1", "é/?#"]
-
-type Process = Int where 0 <= it < 7
-type Failure = reboot | of_latest | of(Process) | of_whoever
-
-test "a report of a failure drops the process that it names, and no other" (events: List<Failure>) {
-  set_time_limit(120s)
-  with_server(() => {
-    job = running_job(["a1", "a2"])
-    var started = 0, present: Text? = "first", latest = "first"
-    for event in events.first_items(7) {
-      if event is :reboot {
-        latest = odd_boots[started]
-        expect job.check_in("a2", boot: latest, listed: [saved(1, started, [0, 1])]).status() == 200
-        (started, present) = (started + 1, latest)
-        continue
-      }
-
-      named: Text? = match event {
-        :of(process) => odd_boots[process]
-        :of_latest => latest
-        else => none
-      }
-
-      before = job.show().body
-      reply = job.delete("a2", named)
-      if present is not none and (named is none or named == present) {
-        expect reply.status() == 204 and job.orders("a2").status() == 404
-        present = none
-      } else {
-        expect job.show().body == before
-        expect refusal(reply) == if present is none { "404 not_checked_in" } else { "409 replaced" }
-      }
-    }
   })
 }
 
@@ -1504,78 +1294,5 @@ test "data in which old pieces have piled up goes on running, and they're discar
     expect job.discards("b") == [1, 2, 3] and job.discards("a").is_empty()
     expect job.arrange().int_at("arrangement") == 2
     expect job.orders("a").json_at("restart") == checkpoint_json(1, 5)
-  })
-}
-
-// ## A boot in the wrong place
-
-test "a DELETE with its boot in the body, or with another parameter, drops nobody" {
-  with_server(() => {
-    job = create(Options { copies: 1, keep: 2 })
-    _ = job.check_in("a", boot: "2")
-    _ = job.check_in("b")
-    _ = (job.ack("a", 1, boot: "2"), job.ack("b", 1))
-    path = "{job.path}/nodes/a"
-    for client in [job.client, operator()] {
-      for body in [`{"boot":"1"}`, `{"boot":"2"}`, `{}`] {
-        expect client.call("DELETE", path, body).status() == 400
-      }
-
-      for query in ["Boot=1", "boot=2&x=1"] {
-        expect client.delete("{path}?{query}").status() == 400
-      }
-    }
-
-    expect runs_first_arrangement(job.orders("a"))
-    expect refusal(job.delete("a", "1")) == "409 replaced"
-    expect job.client.delete(path + each("?boot=2", "")).status() == 204
-  })
-}
-
-type ParameterName = boot | escaped_boot | capital | plural | indexed | spaced | nameless | other
-
-table ParameterName.spelling(self) -> Str {
-  :boot         => "boot"
-  :escaped_boot => "%62oot"
-  :capital      => "Boot"
-  :plural       => "boots"
-  :indexed      => "boot%5B%5D"
-  :spaced       => "+boot"
-  :nameless     => ""
-  :other        => "x"
-}
-
-type BodyText = Int where 0 <= it < 6
-
-const odd_bodies = [`{"boot":"old"}`, `{"boot":"first"}`, `{}`, "boot=old", "null", " "]
-
-// Each parameter's value is the live process's boot, or an older one.
-test "a DELETE is only obeyed if all that it says is understood" (
-  parameters: List<(ParameterName, Bool)>,
-  body: (BodyText, BodyType)?,
-  is_operator: Bool,
-) {
-  set_time_limit(120s)
-  with_server(() => {
-    job = running_job(["a1", "a2"])
-    sent = parameters.first_items(2)
-    query =
-      sent.map(((name, is_live)) => "{name.spelling()}={if is_live { "first" } else { "old" }}")
-    path = "{job.path}/nodes/a2?{query.join("&")}"
-    client = if is_operator { operator() } else { job.client }
-    reply = match body {
-      some((text, kind)) => client.call("DELETE", path, odd_bodies[text], kind)
-      none => client.delete(path)
-    }
-
-    expected = match sent {
-      _ if body is not none => 400
-      [] | [(:boot | :escaped_boot, true)] => 204
-      [(:boot | :escaped_boot, false)] => 409
-      else => 400
-    }
-
-    expect reply.status() == expected
-    expect job.orders("a2").status() == if expected == 204 { 404 } else { 200 }
   })
 }

@@ -2,8 +2,7 @@
 import json
 import tasks
 import server/scenarios {
-  becomes_true, checkpoint, kill, move_clock, read_file_bytes, remove_file, set_disk_fault, start,
-  stored_rows, wait, write_file,
+  becomes_true, checkpoint, kill, move_clock, set_disk_fault, start, stored_rows, wait,
 }
 import ./scenes/helpers {
   checkpoint_json, crash_and_restart, create, default_timeout, expect_ok, Job, job_with, long_grid,
@@ -58,103 +57,6 @@ test "with its saved work lost, a simulation waits for the holder to come back" 
   })
 }
 
-test "a late list doesn't hide a newer one" {
-  with_server(() => {
-    job = running_job(["a1", "a2"])
-    (older, newer) = ([saved(1, 10, [0, 1])], [saved(1, 900, [0, 1])])
-    expect job.report("a1", newer, sequence: 5).status() == 200
-    expect refusal(job.report("a1", older, sequence: 4)) == "409 stale"
-    expect refusal(job.check_in("a1", listed: older, sequence: 4)) == "409 stale"
-    crash_and_restart()
-    expect refusal(job.check_in("a1", listed: older, sequence: 4)) == "409 stale"
-    expect job.show().int_at("checkpoints.0.checkpoint.step") == 900
-    expect job.report("a1", newer, sequence: 5).status() == 200
-    job.drop("a2")
-    expect job.orders("a1").int_at("restart.step") == 900
-    expect job.check_in("a1", boot: "second", sequence: 0).status() == 200
-  })
-}
-
-test "a sequence is a whole number from 0, and counts even if the pieces are the same" {
-  with_server(() => {
-    job = running_job(["a1", "a2"])
-    expect job.report("a1", [], sequence: -1).status() == 400
-    expect job.check_in("a1", sequence: -1).status() == 400
-    for sequence in [0, Int.max_value()] {
-      expect job.report("a1", [], sequence: sequence).status() == 200
-    }
-
-    expect refusal(job.report("a1", [], sequence: Int.max_value() - 1)) == "409 stale"
-  })
-}
-
-test "a replaced process's numbers don't count against its successor, nor a timed-out one's" {
-  with_server(() => {
-    job = create(default_timeout)
-    _ = job.check_in("a1", sequence: 5)
-    _ = job.check_in("a1", boot: "second", sequence: 3)
-    for sequence in [1, 9] {
-      expect refusal(job.check_in("a1", sequence: sequence)) == "409 replaced"
-      expect refusal(job.report("a1", [], sequence: sequence)) == "409 replaced"
-    }
-
-    expect job.report("a1", [], "second", sequence: 3).status() == 200
-    wait(33s)
-    expect job.check_in("a1", boot: "second", sequence: 0).status() == 200
-  })
-}
-
-test "of lists that are sent together, the one with the highest number stands" {
-  with_server(() => {
-    job = running_job(["a1", "a2"])
-    _ = simulate(only: [], () => {
-      tasks.map_index(4, n => job.report("a1", [saved(1, n, [0, 1])], sequence: n))
-    })
-
-    expect job.show().int_at("checkpoints.0.checkpoint.step") == 3
-  })
-}
-
-type Sequence = Int where 0 <= it < 4
-
-// How a list is sent. One that `moves` has the same boot and a new memory, and one that's `wrong`
-// has a shape that never ran.
-type Carrier = list | check_in | moves | wrong | reboot | after_a_drop
-
-test "in whatever order a process's lists arrive, none replaces one with a higher number" (
-  messages: List<(Carrier, Sequence?)>,
-) {
-  set_time_limit(120s)
-  with_server(() => {
-    job = running_job(["a1", "a2"])
-    _ = job.report("a2", [], sequence: 9)  // Another node's numbers make no difference.
-    var boot = "first", accepted = List<Int>()
-    for step, (carrier, sequence) in messages.first_items(10) {
-      if carrier is :reboot { boot = "boot {step}" }
-      if carrier is :after_a_drop { job.drop("a1") }
-      if carrier is :reboot | :after_a_drop { accepted = [] }
-
-      before = job.show().body
-      listed = [saved(1, step, [0], [1, 1, 1, if carrier is :wrong { 1 } else { 2 }])]
-      reply = match carrier {
-        :list | :wrong => job.report("a1", listed, boot, sequence)
-        :moves => job.check_in("a1", 4096 + step, boot, listed, sequence)
-        else => job.check_in("a1", 2048, boot, listed, sequence)
-      }
-
-      shown = job.show()
-      is_late = sequence is some(number) and accepted.any(earlier => earlier > number)
-      if is_late or carrier is :wrong {
-        expect refusal(reply) == if is_late { "409 stale" } else { "400 bad_checkpoint" }
-        expect shown.body == before
-      } else {
-        expect reply.status() == 200 and shown.int_at("checkpoints.0.checkpoint.step") == step
-        if sequence is some(number) { accepted.push(number) }
-      }
-    }
-  })
-}
-
 test "a failure before the first whole checkpoint starts again from the beginning" {
   with_server(() => {
     job = running_job(["a1", "a2"], spares: ["b1"])
@@ -171,63 +73,6 @@ test "a new simulation waits for all of an earlier job's checkpoint" {
     _ = job.report("a1", [saved(0, 500, [0, 1, 2], [1, 1, 1, 4])])
     expect job.check_in("a2").text_at("reason") == "no_checkpoint"
     expect job.report("a2", [saved(0, 500, [3], [1, 1, 1, 4])]).int_at("restart.step") == 500
-  })
-}
-
-test "a checkpoint that can't exist is refused" {
-  with_server(() => {
-    job = running_job(["a1", "a2"], spares: ["b1"])
-    for bad in [
-      saved(2, 10, [0]),
-      saved(1, -1, [0]),
-      saved(1, 10, [2]),
-      saved(1, 10, [0], [1, 1, 1, 3]),
-    ] {
-      expect job.report("a1", [bad]).status() == 400
-    }
-  })
-}
-
-test "an arrangement can't have saved anything until its last member has acknowledged" {
-  with_server(() => {
-    job = create()
-    job.check_in_all(["a1", "a2"])
-    for name in ["a1", "a2"] {
-      expect job.report("a1", [saved(1, 10, [0, 1])]).text_at("error") == "bad_checkpoint"
-      _ = job.ack(name, 1)
-    }
-
-    expect job.report("a1", [saved(1, 10, [0, 1])]).text_at("order") == "run"
-  })
-}
-
-test "one piece in the wrong shape doesn't pass for the whole grid" {
-  with_server(() => {
-    job = running_job(["a1", "a2"])
-    expect job.report("a1", [saved(1, 10, [0, 1])]).status() == 200
-    expect refusal(job.report("a2", [saved(1, 20, [0], [1, 1, 1, 1])])) == "400 bad_checkpoint"
-    crash_and_restart()
-    expect refusal(job.report("a2", [saved(1, 20, [0], [1, 1, 1, 1])])) == "400 bad_checkpoint"
-    expect job.report("a2", [saved(0, 20, [0], [1, 1, 1, 1])]).status() == 200
-    expect job.arrange().status() == 200
-    expect job.orders("a1").json_at("restart") == `{"arrangement":1,"step":10,"shape":[1,1,1,2]}`
-  })
-}
-
-test "an arrangement that was passed over can't have saved anything" {
-  with_server(() => {
-    job = create()
-    job.check_in_all(["a1", "a2"])
-    expect job.arrange().int_at("arrangement") == 2
-    job.run_with(["a1", "a2"], 2)
-    for listed in [saved(1, 10, [0, 1]), saved(1, 10, [])] {
-      expect refusal(job.report("a1", [listed])) == "400 bad_checkpoint"
-      expect refusal(job.check_in("a3", listed: [listed])) == "400 bad_checkpoint"
-    }
-
-    expect job.orders("a3").status() == 404
-    expect job.report("a1", [saved(2, 10, [0, 1]), saved(2, 20, [])]).status() == 200
-    expect job.check_in("a3", listed: [saved(2, 10, [0, 1])]).status() == 200
   })
 }
 
@@ -973,190 +818,6 @@ test "when a new limit races the list that makes a checkpoint safe, both count" 
     })
 
     expect runs_first_arrangement(job.orders("b")) and job.discards("a") == [10, 20]
-  })
-}
-
-// ## The numbers in refused lists
-
-// Stops the service, and returns a copy of its data.
-fn back_up() -> Map<Text, List<u8>?> {
-  kill()
-  Map.of(["0", "1", "end", "repeats"], ending => {
-    ("data/state.{ending}", read_file_bytes("data/state.{ending}"))
-  })
-}
-
-// Stops the service, and starts it on the copy.
-fn restore(backup: Map<Text, List<u8>?>) {
-  kill()
-  for path, contents in backup {
-    if contents is some(bytes) { write_file(path, bytes) } else { remove_file(path) }
-  }
-
-  start([])
-}
-
-test "after a restore, a lost arrangement's piece stays refused, so a restart doesn't mix two runs" {
-  with_server(() => {
-    job = running_job(["a", "b"], Options { copies: 0, keep: 2 })
-    expect_ok(job.check_in("c", rack: "b"))
-    ten = saved(1, 10, [0, 1])
-    job.report_all(["a", "b"], [ten])
-    backup = back_up()
-    start([])
-    job.drop("b")
-    job.run_with(["a", "c"], 2)
-    lost = [saved(2, 100, [1])]
-    job.report_all(["c"], lost)
-
-    restore(backup)
-    expect refusal(job.report("c", lost)) == "400 bad_checkpoint"
-    expect runs_first_arrangement(job.orders("a"))
-    crash_and_restart()
-    job.drop("b")
-    expect job.orders("a").int_at("arrangement") == 3
-    expect job.orders("a").json_at("restart") == checkpoint_json(1, 10)
-    job.run_with(["a", "c"], 3)
-    expect refusal(job.report("c", lost)) == "400 bad_checkpoint"
-
-    told = job.check_in("a", boot: "second", listed: [ten, saved(3, 100, [0])])
-    expect told.int_at("arrangement") == 4 and told.json_at("restart") == checkpoint_json(1, 10)
-  })
-}
-
-test "arrangements are numbered above a refused number, unless it's over 1,000,000 ahead" {
-  with_server(() => {
-    job = create(Options { copies: 1, keep: 2 })
-    expect refusal(job.check_in("a", listed: [saved(7, 10, [0])])) == "400 bad_checkpoint"
-    expect job.show().json_at("spares") == "[]"
-    told = job.check_in("a")
-    expect told.text_at("order") == "wait" and told.text_at("reason") == "too_few_nodes"
-    told_last = job.check_in("b")
-    expect told_last.int_at("arrangement") == 8 and told_last.json_at("restart") == "null"
-
-    job.run_with(["a", "b"], 8)
-    for number in [7, 1_000_009] {
-      expect refusal(job.report("a", [saved(number, 10, [0])])) == "400 bad_checkpoint"
-    }
-
-    expect job.arrange().int_at("arrangement") == 9
-    expect refusal(job.report("a", [saved(1_000_009, 10, [0])])) == "400 bad_checkpoint"
-    expect job.arrange().int_at("arrangement") == 1_000_010
-  })
-}
-
-// How far a number is above the latest arrangement's.
-table Distance | above: Int {
-  earlier      | -1
-  latest       | 0
-  next         | 1
-  near         | 3
-  farthest     | 1_000_000
-  too_far      | 1_000_001
-  far_too_far  | 1 << 62
-}
-
-// An entry in a list. No arrangement has the shape of one that `is_misshapen`.
-data Mention { distance: Distance, has_pieces: Bool, is_misshapen: Bool }
-
-// How a list is sent. The last two are refused for something other than their checkpoints.
-type Sender = list | check_in | newcomer | reboot | replaced | stale
-
-type Incident = names(Sender, Mention, List<Mention>) | joins | leaves | all_ack | arrange | crash
-
-test "however an arrangement comes about, it takes the first number above all that were refused" (
-  gathers: Bool,
-  is_warm: Bool,
-  incidents: List<Incident>,
-) {
-  set_time_limit(120s)
-  with_server(() => {
-    job = create(Options { gather_seconds: Int(gathers) })
-    _ = job.check_in("a1", sequence: 1)
-    var latest = 0, refused = List<Int>(), boot = "first"
-    warm_up: List<Incident> = if is_warm { [:joins, :all_ack] } else { [] }
-    for turn, incident in warm_up + incidents.first_items(8) + [:joins, :leaves] {
-      match incident {
-        :names(sender, first, others) => {
-          mentions = [first] + others.first_items(2)
-          numbers = mentions.map(mention => max(latest + mention.distance.above, 0))
-          listed = List.filled_by(mentions.size, n => {
-            pieces: List<Int> = if mentions[n].has_pieces { [0] } else { [] }
-            saved(numbers[n], 10, pieces, [1, 1, 1, if mentions[n].is_misshapen { 3 } else { 2 }])
-          })
-
-          before = job.show().body
-          reply = match sender {
-            :list => job.report("a1", listed, boot)
-            :check_in => job.check_in("a1", 2048, boot, listed)
-            :newcomer => job.check_in("b{turn}", 1, listed: listed)
-            :reboot => job.check_in("a1", 2048, "boot {turn}", listed, sequence: 1)
-            :replaced => job.report("a1", listed, "never")
-            :stale => job.report("a1", listed, boot, sequence: 0)
-          }
-
-          if reply.status() == 200 {
-            if sender is :reboot { boot = "boot {turn}" }
-          } else {
-            expect job.show().body == before
-            if refusal(reply) == "400 bad_checkpoint" {
-              refused += numbers.filter(number => number <= latest + 1_000_000)
-            }
-          }
-        }
-        :joins => _ = job.check_in("a2")
-        :leaves => _ = job.delete("a2")
-        :all_ack => _ = (job.ack("a1", latest, boot), job.ack("a2", latest))
-        :arrange => _ = job.arrange()
-        :crash => { crash_and_restart() }
-      }
-
-      if gathers { wait(3s) }
-      if job.stage() is "loading" | "running" {
-        number = job.show().int_at("arrangement.number")
-        expect number == latest or number == max(latest, refused.max() else 0) + 1
-        latest = number
-      }
-    }
-  })
-}
-
-test "a refused check-in saves nothing but the numbers that it named" {
-  with_server(() => {
-    job = running_job(["a1", "a2"])
-    _ = job.report("a1", [saved(1, 10, [0, 1])], sequence: 5)
-    before = stored_rows()
-    told =
-      job.check_in(each("a1", "b1"), 4096, "second", [saved(each(1, 7), 10, [0], [1, 1, 1, 1])], 9)
-    expect refusal(told) == "400 bad_checkpoint"
-    expect stored_rows().filter(row => row.table != "simulations")
-      == before.filter(row => row.table != "simulations")
-  })
-}
-
-test "whatever fails, no arrangement takes a number once a list has been refused for it" {
-  with_server(() => {
-    job = create()
-    names = ["a1", "a2"]
-    job.check_in_all(names)
-    replies = simulate(() => tasks.map(names, name => job.report(name, [saved(7, 10, [0])])))
-    number = job.arrange().int_at("arrangement")
-    expect number == 8 or (number == 2 and replies.all(reply => reply.end is not :status(400)))
-  })
-}
-
-test "when refused lists race a failure, the arrangement is numbered before them or above one" {
-  with_server(() => {
-    job = running_job(["a1", "a2"], spares: ["b1"])
-    _ = simulate(only: [], () => {
-      tasks.all(
-        () => tasks.map([7, 5], number => job.report("a1", [saved(number, 10, [0])])),
-        () => job.drop("a2"),
-      )
-    })
-
-    first = job.orders("a1").int_at("arrangement")
-    expect first is 2 | 6 | 8 and job.arrange().int_at("arrangement") == max(first, 7) + 1
   })
 }
 

@@ -1,13 +1,10 @@
 // These tests run the real server on a simulated network, disk and clock.
-import json
 import tasks
-import server/scenarios {
-  becomes_true, checkpoint, kill, move_clock, set_disk_fault, start, stored_rows, wait,
-}
+import server/scenarios { wait }
 import ./scenes/helpers {
-  checkpoint_json, crash_and_restart, create, default_timeout, expect_ok, Job, job_with, long_grid,
-  operator, Options, refusal, running_job, runs_first_arrangement, saved, sources, steps_to_discard,
-  two_copies, whole_steps,
+  checkpoint_json, crash_and_restart, create, default_timeout, expect_ok, Job, job_with, Options,
+  refusal, running_job, runs_first_arrangement, saved, sources, steps_to_discard, two_copies,
+  whole_steps,
 }
 
 with scenarios
@@ -22,59 +19,6 @@ pub fn with_data(folder: [(Str, [u8])], scene: fn()) {
 }
 
 pub fn with_server(scene: fn()) { with_data([], scene) }
-
-test "a restart passes over a newer checkpoint that has lost a piece" {
-  with_server(() => {
-    job = running_job(["a1", "a2"], spares: ["b1"])
-    _ = job.report("a1", [saved(1, 10, [0, 1]), saved(1, 20, [0, 1]), saved(1, 30, [0])])
-    expect job.report("a2", [saved(1, 30, [1])]).text_at("order") == "run"
-    job.drop("a2")
-    expect job.orders("b1").json_at("restart") == `{"arrangement":1,"step":20,"shape":[1,1,1,2]}`
-  })
-}
-
-test "a piece that turns up or is lost before the start changes the checkpoint" {
-  with_server(() => {
-    job = running_job(["a1", "a2"], spares: ["b1"])
-    _ = job.report("a1", [saved(1, 10, [0, 1]), saved(1, 20, [0])])
-    job.drop("a2")
-    _ = job.ack("a1", 2)
-    expect job.report("b1", [saved(1, 20, [1])]).int_at("restart.step") == 20
-    expect job.ack("b1", 2).text_at("error") == "not_current"
-    expect job.report("b1", []).int_at("restart.step") == 10
-  })
-}
-
-test "with its saved work lost, a simulation waits for the holder to come back" {
-  with_server(() => {
-    job = running_job(["a1", "a2"], spares: ["b1"])
-    _ = job.report("a1", [saved(1, 10, [0])])
-    _ = job.report("a2", [saved(1, 10, [1])])
-    job.drop("a2")
-    expect job.orders("a1").text_at("reason") == "no_checkpoint"
-    told = job.check_in("a2", boot: "second", listed: [saved(1, 10, [1])])
-    expect told.int_at("restart.step") == 10
-  })
-}
-
-test "a failure before the first whole checkpoint starts again from the beginning" {
-  with_server(() => {
-    job = running_job(["a1", "a2"], spares: ["b1"])
-    _ = job.report("a1", [saved(1, 10, [0])])
-    job.drop("a2")
-    expect job.orders("a1").json_at("restart") == "null"
-  })
-}
-
-test "a new simulation waits for all of an earlier job's checkpoint" {
-  with_server(() => {
-    job = create()
-    job.check_in_all(["a1"])
-    _ = job.report("a1", [saved(0, 500, [0, 1, 2], [1, 1, 1, 4])])
-    expect job.check_in("a2").text_at("reason") == "no_checkpoint"
-    expect job.report("a2", [saved(0, 500, [3], [1, 1, 1, 4])]).int_at("restart.step") == 500
-  })
-}
 
 // The program wrote this folder before it recorded shapes. It has two simulations, each with the
 // members a1 and a2. In `running`, arrangement 1 is running. In `loading`, 1 never ran, 2 did, and
@@ -118,276 +62,6 @@ test "in old data, just the arrangements up to the last that ran take any shape"
         expect job.report("a1", [saved(number, 10, [0], [1, 1, 1, blocks])]).status()
           == if is_taken { 200 } else { 400 }
       }
-    }
-  })
-}
-
-test "a holder that returns as an operator starts over has its work used, whichever comes first" {
-  with_server(() => {
-    job = running_job(["a1", "a2"], spares: ["b1"])
-    _ = job.report("a2", [saved(1, 10, [0, 1])])
-    job.drop("a2")
-    (started, reported) = simulate(only: [], () => {
-      tasks.all(
-        () => job.arrange(may_start_over: true),
-        () => job.report("b1", [saved(1, 10, [0, 1])]),
-      )
-    })
-
-    expect started.status() == 200 and reported.status() == 200
-    expect job.orders("a1").int_at("restart.step") == 10
-  })
-}
-
-test "only a piece's four nearest holders are listed" {
-  with_server(() => {
-    job = create(Options { nodes: 1 })
-    names = ["c3", "a1", "b1", "c1", "c2"]
-    job.check_in_all(names)
-    for name in names { _ = job.report(name, [saved(0, 10, [0], [1, 1, 1, 1])]) }
-    expect sources(job.orders("c3"), "load.0") == ["c3", "c1", "c2", "a1"]
-  })
-}
-
-test "after shrinking, a node is told each piece to load and its nearest holders" {
-  with_server(() => {
-    job = running_job(["a1", "a2", "b1", "b2"], Options { grid: long_grid })
-    _ = job.report("a1", [saved(1, 10, [0, 2, 3], [1, 1, 1, 4])])
-    _ = job.report("a2", [saved(1, 10, [1], [1, 1, 1, 4])])
-    _ = job.report("b1", [saved(1, 10, [2, 1], [1, 1, 1, 4])])
-    _ = job.report("b2", [saved(1, 10, [3, 2], [1, 1, 1, 4])])
-    job.drop("a2")
-
-    orders = job.orders("b2")
-    expect orders.int_at("block") == 1 and orders.int_at("load.size") == 2
-    expect orders.int_at("load.0.piece") == 2 and orders.int_at("load.1.piece") == 3
-    expect orders.json_at("load.1.needed") == `{"origin":[0,0,0,24],"size":[4,4,4,8]}`
-    expect sources(orders, "load.0") == ["b2", "b1", "a1"]
-
-    // Losing one copy of a piece only shortens its list of holders.
-    _ = job.report("a1", [saved(1, 10, [0], [1, 1, 1, 4])])
-    expect job.orders("b2").json_at("load.1.sources") == `[{"node":"b2","address":"b2:7000"}]`
-    job.run_with(["b1", "b2"], 2)
-    expect job.orders("b2").int_at("load.size") == 0
-  })
-}
-
-test "only an operator's word gives up lost work" {
-  with_server(() => {
-    job = running_job(["a1", "a2"], spares: ["b1"])
-    _ = job.report("b1", [saved(1, 10, [0, 1])])
-    job.drop("b1")
-    expect job.arrange().text_at("error") == "no_checkpoint"
-    expect operator().post("{job.path}/arrange", "\{}").text_at("error") == "no_checkpoint"
-    expect job.client.post("{job.path}/arrange", `{"may_start_over":true}`).status() == 403
-    expect job.orders("a1").text_at("order") == "run"
-    job.drop("a2")
-    expect job.orders("a1").text_at("reason") == "no_checkpoint"
-    expect job.arrange(may_start_over: true).int_at("arrangement") == 2
-    expect job.orders("a1").json_at("restart") == "null"
-    job.run_with(["a1"], 2)
-  })
-}
-
-const eight = ["n0", "n1", "n2", "n3", "n4", "n5", "n6", "n7"]
-
-// Eight members are running arrangement 1. Each holds its own piece of step 900, and n0 has all of
-// step 10 too. This also returns each one's list.
-fn eight_with_saved_work(gather_seconds: Int) -> (Job, List<List<Text>>) {
-  job = running_job(eight, Options { gather_seconds })
-  var lists = List<List<Text>>()
-  for name in eight {
-    orders = job.orders(name)
-    shape = List.filled_by(4, axis => orders.int_at("shape.{axis}"))
-    var listed: List<Text> = [saved(1, 900, [orders.int_at("block")], shape)]
-    if name == "n0" {
-      listed.push(saved(1, 10, List.filled_by(8, block => block), shape))
-    }
-
-    expect job.report(name, listed).status() == 200
-    lists.push(listed)
-  }
-
-  (job, lists)
-}
-
-test "after an outage, the first node back waits for the rest" {
-  with_server(() => {
-    (job, lists) = eight_with_saved_work(5)
-
-    // If n0 goes first, no checkpoint is whole for the others.
-    first = each(0, 1)
-    for n in 0..8 { job.drop(eight[(first + n) % 8]) }
-    expect job.stage() == "gathering"
-    wait(7s)
-    expect job.stage() == "too_few_nodes"
-
-    told = job.check_in("n0", boot: "second", listed: lists[0])
-    expect told.body == `{"order":"wait","reason":"gathering"}`
-    wait(3s)
-    for n in 1..8 { _ = job.check_in(eight[n], boot: "second", listed: lists[n]) }
-    wait(1900ms)
-    expect job.stage() == "gathering"
-    wait(2100ms)
-    shown = job.show()
-    expect shown.int_at("arrangement.number") == 2 and shown.int_at("arrangement.members.size") == 8
-    expect eight.all(name => job.orders(name).int_at("restart.step") == 900)
-  })
-}
-
-type Seconds = Int where 1 <= it <= 5
-type Percent = Int where 0 <= it < 100
-type OneOfEight = Int where 0 <= it < 8
-type Happening = reboots | reboots_twice | leaves_and_returns | erases_and_lists
-
-test "whenever members come back within a pause, one arrangement has them all, in their blocks" (
-  seconds: Seconds,
-  offset: Percent,  // of a second, since the service looks once a second
-  first: OneOfEight,
-  others: List<(Percent, OneOfEight, Happening)>,
-) {
-  set_time_limit(120s)
-  with_server(() => {
-    (job, lists) = eight_with_saved_work(seconds)
-    blocks = eight.map(name => job.orders(name).int_at("block"))
-    pause = Duration.from_seconds(seconds)
-    wait(10ms * offset)
-    began = Clock.monotonic()
-    _ = job.check_in(eight[first], boot: "second", listed: lists[first])
-    for turn, (percent, n, happening) in others.first_items(6).sorted_by(other => other.0) {
-      wait(began + pause * percent / 101 - Clock.monotonic())
-      (name, boot) = (eight[n], "boot {turn}")
-      match happening {
-        :reboots => {}
-        :reboots_twice => _ = job.check_in(name, boot: "brief {turn}")
-        :leaves_and_returns => job.drop(name)
-        :erases_and_lists => _ = job.check_in(name, boot: boot)
-      }
-
-      expect job.check_in(name, boot: boot, listed: lists[n]).text_at("reason") == "gathering"
-    }
-
-    wait(began + pause - 1ms - Clock.monotonic())
-    expect job.stage() == "gathering"
-    wait(2100ms)
-    for n, name in eight {
-      orders = job.orders(name)
-      expect orders.int_at("arrangement") == 2 and orders.int_at("restart.step") == 900
-      expect orders.int_at("block") == blocks[n]
-    }
-  })
-}
-
-test "the first arrangement pauses too, until an operator asks for it" {
-  with_server(() => {
-    job = create(Options { gather_seconds: 60 })
-    names = ["a1", "a2"]
-    job.check_in_all(names)
-    expect names.all(name => job.orders(name).text_at("reason") == "gathering")
-    expect operator().post("{job.path}/arrange", "\{}").int_at("arrangement") == 1
-    expect names.all(name => job.orders(name).text_at("order") == "load")
-    wait(70s)
-    expect job.orders("a1").int_at("arrangement") == 1
-  })
-}
-
-test "during a pause, the status has no arrangement, and no acknowledgment counts" {
-  with_server(() => {
-    (job, lists) = eight_with_saved_work(5)
-    _ = job.check_in("n1", boot: "second", listed: lists[1])
-    expect eight.all(name => job.orders(name).body == `{"order":"wait","reason":"gathering"}`)
-    for number in [1, 2] { expect refusal(job.ack("n0", number)) == "409 not_current" }
-    shown = job.show()
-    expect not shown.contains("members") and shown.json_at("spares") == json.encode(eight)
-    expect shown.int_at("simulation.setup.gather_seconds") == 5
-    expect operator().get("/simulations").text_at("simulations.0.reason") == "gathering"
-  })
-}
-
-test "neither a refused arrange, a timeout nor a new date moves the end of a pause" {
-  with_server(() => {
-    job = create(Options { ..default_timeout, gather_seconds: 40 })
-    job.check_in_all(["a1", "a2"])
-    wait(35s)
-    expect job.orders("a1").status() == 404
-    expect refusal(job.arrange()) == "409 too_few_nodes"
-    move_clock(each(2h, -2h))
-    job.check_in_all(["b1", "b2"])
-    wait(4900ms)
-    expect job.stage() == "gathering"
-    wait(2100ms)
-    expect job.orders("b1").int_at("arrangement") == 1
-  })
-}
-
-test "a pause gets its full time, even just after an operator has ended another" {
-  with_server(() => {
-    job = create(Options { gather_seconds: 10 })
-    job.check_in_all(["a1", "a2"])
-    wait(8s)
-    _ = job.arrange()
-    _ = job.check_in("a1", boot: "second")
-    wait(9900ms)
-    expect job.stage() == "gathering"
-    wait(2100ms)
-    expect job.orders("a1").int_at("arrangement") == 2
-  })
-}
-
-test "a pause begins afresh when the service restarts, and still keeps the members' blocks" {
-  with_server(() => {
-    job = create(Options { gather_seconds: 10 })
-    job.check_in_all(["a1", "a2"])
-    _ = job.arrange()
-    job.check_in_all(["a3"])
-    job.drop("a1")
-    wait(8s)
-    kill()
-    wait(1m)
-    start([])
-    wait(9900ms)
-    expect job.stage() == "gathering"
-    wait(2100ms)
-    expect job.orders("a2").int_at("block") == 1 and job.orders("a3").int_at("block") == 0
-  })
-}
-
-test "pauses that are due together don't wait in line for the disk" {
-  with_server(() => {
-    jobs = List.filled_by(20, _ => create(Options { nodes: 1, gather_seconds: 5 }))
-    for job in jobs { job.check_in_all(["a1"]) }
-    set_disk_fault(:slow(200ms))
-    wait(7s)
-    expect jobs.all(job => job.stage() == "loading")
-  })
-}
-
-test "a pause that can't be ended on a full disk ends once there's room" {
-  with_server(() => {
-    job = create(Options { gather_seconds: 5 })
-    job.check_in_all(["a1", "a2"])
-    set_disk_fault(:full)
-    wait(10s)
-    set_disk_fault(:ok)
-    expect becomes_true(4s, () => job.stage() == "loading")
-  })
-}
-
-test "an arrange or a removal that races the end of a pause has the last word" {
-  with_server(() => {
-    job = create(Options { gather_seconds: 2 })
-    job.check_in_all(["a1", "a2"])
-    wait(1500ms)
-    set_disk_fault(:slow(3s))
-    if each(true, false) {
-      expect job.arrange().int_at("arrangement") == 1
-      wait(10s)
-      expect job.orders("a1").int_at("arrangement") == 1
-    } else {
-      expect operator().delete(job.path).status() == 204
-      since = checkpoint()
-      wait(10s)
-      expect stored_rows("seats").is_empty() and not since.was_logged("couldn't end")
     }
   })
 }

@@ -295,7 +295,7 @@ For the lists `fetch` and `discard`, that's only tested.
   Generated histories check these against a plain model, and others check how the work is shared.
 - That this run's old checkpoints don't pile up, whatever the nodes' limits.
 - That a member can change its `max_checkpoints` without a new arrangement.
-- That data from earlier versions still opens. test/old_data and test/data_before_* are such folders.
+- That data from earlier versions still opens. test/data_before_* are such folders.
 - That a process which has checked in before can't take its name from a later one.
 - The choice of shape, racks and spares, which is a heuristic and may miss the best, and the order
   of a piece's sources.

@@ -39,6 +39,10 @@ test "only an operator can create a simulation" {
   })
 }
 
+test "anyone can ask whether the service is healthy" {
+  with_server(() => { expect anonymous().get("/healthz").status() == 200 })
+}
+
 test "a key only works for its own simulation, and an operator can't speak for a node" {
   with_server(() => {
     (job, other) = (create(Options { nodes: 4 }), create(Options { nodes: 4 }))

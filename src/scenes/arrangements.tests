@@ -3,7 +3,9 @@ import json
 import tasks
 import server/scenarios
 import ../main { with_server }
-import ./helpers { crash_and_restart, create, long_grid, Options, running_job, saved }
+import ./helpers {
+  crash_and_restart, create, expect_ok, long_grid, one_copy, Options, running_job, saved,
+}
 
 with scenarios
 
@@ -208,6 +210,21 @@ test "with no spare it shrinks, as far as min_nodes and memory allow" {
     job.drop("a2")
     expect job.orders("a3").text_at("reason") == "too_few_nodes"
     expect job.check_in("a1").int_at("arrangement") == 3
+  })
+}
+
+test "after a wait for nodes, every block is given out afresh" {
+  with_server(() => {
+    job = create(Options { ..one_copy, nodes: 4, min_nodes: 4 })
+    members = ["a", "b", "c", "d"]
+    for name in members { expect_ok(job.check_in(name, rack: "r1")) }
+    job.run_with(members, 1)
+    expect members.map(name => job.orders(name).int_at("block")) == [0, 1, 2, 3]
+    job.drop("a")
+    waiting = job.orders("b")
+    expect waiting.text_at("order") == "wait" and waiting.text_at("reason") == "too_few_nodes"
+    expect job.check_in("e", rack: "r1").int_at("arrangement") == 2
+    expect ["b", "c", "d", "e"].map(name => job.orders(name).int_at("block")) == [0, 1, 2, 3]
   })
 }
 

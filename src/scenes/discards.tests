@@ -2,8 +2,8 @@
 import server/scenarios { wait }
 import ../main { with_server }
 import ./helpers {
-  checkpoint_json, crash_and_restart, expect_ok, Job, Options, running_job, saved, steps_to_discard,
-  two_copies, whole_steps,
+  checkpoint_json, crash_and_restart, expect_ok, Job, one_copy, Options, running_job, saved,
+  steps_to_discard, two_copies, whole_steps,
 }
 
 with scenarios
@@ -99,7 +99,7 @@ test "a checkpoint that isn't whole goes once keep newer ones are listed, and on
 
 test "toward discarding one that isn't whole, any node's piece counts, up to the newest whole step" {
   with_server(() => {
-    job = running_job(["a", "b"], Options { copies: 1, keep: 2 })
+    job = running_job(["a", "b"], one_copy)
     thirty = saved(1, 30, [0, 1])
     job.report_all(["a"], [saved(0, 30, [0]), saved(1, 10, [0]), thirty, saved(1, 40, [0])])
     expect job.discards("a").is_empty()
@@ -122,6 +122,15 @@ test "toward discarding one that isn't whole, two shapes of one step count as on
   })
 }
 
+test "a shape that isn't whole may go while a whole one of the same step stays" {
+  with_server(() => {
+    job = running_job(["a", "b"], one_copy)
+    whole = [saved(0, 10, [0, 1]), saved(0, 30, [0, 1])]
+    told = job.report("a", whole + [saved(0, 20, [0]), saved(0, 10, [0], [2, 1, 1, 1])])
+    expect told.json_at("discard") == "[{checkpoint_json(0, 10, [2, 1, 1, 1])}]"
+  })
+}
+
 // A node lists its own piece of each of these steps, and returns those that it's told to discard.
 fn Job.report_own(self, name: Str, steps: [Int]) -> List<Int> {
   told = @report(name, steps.map(step => saved(1, step, [if name == "a" { 0 } else { 1 }])))
@@ -132,7 +141,7 @@ fn Job.report_own(self, name: Str, steps: [Int]) -> List<Int> {
 test "one small disk doesn't stop another node from discarding" {
   set_time_limit(120s)
   with_server(() => {
-    job = running_job(["a", "b"], Options { copies: 1, keep: 2 })
+    job = running_job(["a", "b"], one_copy)
     expect_ok(job.check_in("a", limit: 1))
     var on_a = List<Int>(), on_b = List<Int>()
     for step in 1..=1100 {
@@ -157,7 +166,7 @@ test "one small disk doesn't stop another node from discarding" {
 
 test "an earlier job's checkpoint is kept until a safe one has a higher step" {
   with_server(() => {
-    job = running_job(["a", "b"], Options { copies: 1, keep: 2 })
+    job = running_job(["a", "b"], one_copy)
     earlier = each(saved(0, 1_000_000, [0, 1]), saved(0, 1_000_000, [0]))
     expect_ok(job.check_in("f", memory: 1, listed: [earlier]))
     job.report_all(["a", "b"], whole_steps([10, 20]))
@@ -171,7 +180,7 @@ test "an earlier job's checkpoint is kept until a safe one has a higher step" {
 
 test "a node's limit doesn't have it discard an earlier job's checkpoint any sooner" {
   with_server(() => {
-    job = running_job(["a", "b"], Options { copies: 1, keep: 2 })
+    job = running_job(["a", "b"], one_copy)
     listed = [saved(0, 1_000_000, [0, 1]), saved(1, 20, [0, 1])]
     expect_ok(job.check_in("f", memory: 1, listed: listed, limit: 1))
     job.report_all(["a", "b"], whole_steps([10, 20]))

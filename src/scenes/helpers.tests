@@ -34,6 +34,7 @@ pub const long_grid: List<Int> = [4, 4, 4, 32]
 // The service's own timeout is 30 s.
 pub const default_timeout = Options { timeout_seconds: none }
 
+pub const one_copy = Options { copies: 1, keep: 2 }
 pub const two_copies = Options { copies: 2, keep: 1 }
 
 fn Options.body(self) -> Text {

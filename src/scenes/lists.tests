@@ -2,7 +2,10 @@
 import tasks
 import server/scenarios { wait }
 import ../main { with_server }
-import ./helpers { crash_and_restart, create, default_timeout, refusal, running_job, saved }
+import ./helpers {
+  crash_and_restart, create, default_timeout, expect_ok, one_copy, refusal, running_job, saved,
+  whole_steps,
+}
 
 with scenarios
 
@@ -161,5 +164,47 @@ test "in whatever order a process's lists arrive, none replaces one with a highe
         if sequence is some(number) { accepted.push(number) }
       }
     }
+  })
+}
+
+// ## Repeats and limits
+
+test "a piece that's listed twice counts once, and two entries for a checkpoint add up" {
+  with_server(() => {
+    job = running_job(["a", "b"], one_copy)
+    expect_ok(job.report("a", [saved(1, 10, [0, 0]), saved(1, 10, [0])]))
+    expect job.show().int_at("checkpoints.size") == 1
+    expect job.show().int_at("checkpoints.0.surviving") == 1 and job.coverage() == "0 0 false"
+
+    expect_ok(job.report("a", [saved(1, 10, [1]), saved(1, 10, [0, 1])]))
+    expect job.show().int_at("checkpoints.size") == 1
+    expect job.show().int_at("checkpoints.0.surviving") == 2 and job.coverage() == "1 1 true"
+  })
+}
+
+test "a list or a check-in with one checkpoint too many changes nothing, not even the sequence" {
+  with_server(() => {
+    job = running_job(["a", "b"], one_copy)
+    steps = List.filled_by(1025, n => saved(1, n + 1, [0]))
+    expect_ok(job.report("a", steps[..1024], sequence: 1))
+    before = job.show().body
+
+    expect refusal(job.report("a", steps, sequence: 9)) == "409 too_many_pieces"
+    rebooted = job.check_in("b", boot: "second", listed: [saved(1, 1025, [1])])
+    expect refusal(rebooted) == "409 too_many_pieces"
+    expect job.show().body == before and job.heartbeat("b").text_at("order") == "run"
+    expect_ok(job.report("a", steps[1..], sequence: 2))
+  })
+}
+
+test "a list can have 1 MiB, and no more" {
+  with_server(() => {
+    job = running_job(["a", "b"], one_copy)
+    expect_ok(job.report("a", whole_steps([10])))
+    (path, empty) = ("{job.path}/nodes/a/checkpoints", `{"boot":"first","checkpoints":[]}`)
+    expect job.client.put(path, empty.pad_end(1_048_577)).status() == 413
+    expect job.show().int_at("checkpoints.0.checkpoint.step") == 10
+    expect_ok(job.client.put(path, empty.pad_end(1_048_576)))
+    expect job.show().int_at("checkpoints.size") == 0
   })
 }

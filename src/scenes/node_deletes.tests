@@ -1,10 +1,21 @@
 // A node's DELETE, by which it leaves or is reported as failed.
 import tasks
-import server/scenarios { BodyType }
+import server/scenarios { BodyType, Reply, close, write }
 import ../main { with_server }
-import ./helpers { create, operator, Options, refusal, running_job, runs_first_arrangement, saved }
+import ./helpers {
+  create, Job, one_copy, operator, refusal, running_job, runs_first_arrangement, saved,
+}
 
 with scenarios
+
+// Writes the request out, since a TestClient chooses for itself how to frame a body.
+fn Job.delete_by_hand(self, name: Str, framing: Str, body: Str) -> Reply {
+  var request = "DELETE {@path}/nodes/{name} HTTP/1.1\r\nhost: 127.0.0.1\r\n"
+  for (header, value) in @client.headers { request.add("{header}: {value}\r\n") }
+  replies = write("by hand", "{request}{framing}\r\n\r\n{body}", 2s)
+  close("by hand")
+  replies[0]
+}
 
 // ## Which process is dropped
 
@@ -96,7 +107,7 @@ test "a boot that's empty, too long or given twice drops nobody" {
 
 test "a DELETE with its boot in the body, or with another parameter, drops nobody" {
   with_server(() => {
-    job = create(Options { copies: 1, keep: 2 })
+    job = create(one_copy)
     _ = job.check_in("a", boot: "2")
     _ = job.check_in("b")
     _ = (job.ack("a", 1, boot: "2"), job.ack("b", 1))
@@ -114,6 +125,16 @@ test "a DELETE with its boot in the body, or with another parameter, drops nobod
     expect runs_first_arrangement(job.orders("a"))
     expect refusal(job.delete("a", "1")) == "409 replaced"
     expect job.client.delete(path + each("?boot=2", "")).status() == 204
+  })
+}
+
+test "a DELETE's body is refused even if it's chunked and empty, but a length of 0 is no body" {
+  with_server(() => {
+    job = running_job(["a", "b"], one_copy)
+    expect job.delete_by_hand("a", "transfer-encoding: chunked", "0\r\n\r\n").status() == 400
+    expect job.client.call("DELETE", "{job.path}/nodes/a", " ".repeat(65_537)).status() == 413
+    expect job.heartbeat("a").text_at("order") == "run"
+    expect job.delete_by_hand("a", "content-length: 0", "").status() == 204
   })
 }
 

@@ -3,7 +3,7 @@ import tasks
 import server/scenarios
 import ../main { with_server }
 import ./helpers {
-  checkpoint_json, crash_and_restart, expect_ok, Options, refusal, running_job,
+  checkpoint_json, crash_and_restart, expect_ok, one_copy, Options, refusal, running_job,
   runs_first_arrangement, saved, whole_steps,
 }
 
@@ -52,6 +52,19 @@ test "each check-in sets the limit afresh, and it outlasts lists, heartbeats and
     expect job.discards("a") == [10, 20]
     removed = job.check_in("a", listed: listed)
     expect runs_first_arrangement(removed) and removed.json_at("discard") == "[]"
+  })
+}
+
+test "a null limit removes the limit, and a null sequence is accepted" {
+  with_server(() => {
+    job = running_job(["a", "b"], one_copy)
+    expect_ok(job.check_in("a", limit: 1))
+    listed = whole_steps([10, 20])
+    job.report_all(["a", "b"], listed)
+    expect job.discards("a") == [10]
+    told =
+      job.check_in("a", listed: listed, raw: [("max_checkpoints", "null"), ("sequence", "null")])
+    expect runs_first_arrangement(told) and told.json_at("discard") == "[]"
   })
 }
 

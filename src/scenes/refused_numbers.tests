@@ -3,7 +3,7 @@ import tasks
 import server/scenarios { kill, read_file_bytes, remove_file, start, stored_rows, wait, write_file }
 import ../main { with_server }
 import ./helpers {
-  checkpoint_json, crash_and_restart, create, expect_ok, Options, refusal, running_job,
+  checkpoint_json, crash_and_restart, create, expect_ok, one_copy, Options, refusal, running_job,
   runs_first_arrangement, saved,
 }
 
@@ -57,7 +57,7 @@ test "after a restore, a lost arrangement's piece stays refused, so a restart do
 
 test "arrangements are numbered above a refused number, unless it's over 1,000,000 ahead" {
   with_server(() => {
-    job = create(Options { copies: 1, keep: 2 })
+    job = create(one_copy)
     expect refusal(job.check_in("a", listed: [saved(7, 10, [0])])) == "400 bad_checkpoint"
     expect job.show().json_at("spares") == "[]"
     told = job.check_in("a")

@@ -2,7 +2,7 @@
 import server/scenarios { stored_rows }
 import ../main { with_server }
 import ./helpers {
-  create, long_grid, operator, Options, post_simulation, running_job, saved, two_copies,
+  create, long_grid, one_copy, operator, Options, post_simulation, running_job, saved, two_copies,
 }
 
 with scenarios
@@ -60,6 +60,20 @@ test "an operator sees the whole map" {
     expect operator().get("/simulations").text_at("simulations.1.reason") == "too_few_nodes"
     expect other.client.get(job.path).status() == 403
     expect other.client.get("/simulations").status() == 403
+  })
+}
+
+test "simulations are listed 100 to a page" {
+  with_server(() => {
+    paths = List.filled_by(101, _ => create(one_copy).path)
+    first = operator().get("/simulations")
+    expect first.int_at("simulations.size") == 100
+    second = operator().get("/simulations?from={first.text_at("next").percent_encode()}")
+    expect second.int_at("simulations.size") == 1 and not second.body.contains(`"next"`)
+
+    ids = List.filled_by(100, n => first.text_at("simulations.{n}.id"))
+      + [second.text_at("simulations.0.id")]
+    expect Set.of(ids.map(id => "/simulations/{id}")) == Set.of(paths)
   })
 }
 

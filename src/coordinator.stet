@@ -4,9 +4,9 @@
 import error
 import ./arrangement { Arrangement }
 import ./checkpoints { Checkpoint, Counter, Piece }
-import ./copying
 import ./lattice { BlockCount, Layout }
 import ./placement { Candidate, Plan }
+import ./replication
 import ./safety { counts_are_sound }
 import ./setup { PositiveBytes, Setup }
 import ./state { Node, Obstacle, Pause, Simulation, State, replaced }
@@ -62,7 +62,7 @@ pub fn check_in(edit state: State, id: Str, name: Str, node: Node, held: Invento
     and state.nodes.get((id, name))?.is_same_process(node) != true
   state.nodes.put((id, name), node)
   record_pieces(edit state, id, name, held)
-  copying.follow(edit state, was, id, [name])
+  replication.update(edit state, was, id, [name])
   settle(edit state, id, is_broken)
 }
 
@@ -84,7 +84,7 @@ pub fn report(edit state: State, id: Str, name: Str, boot: Str, held: Inventory)
   state.require_boot(id, name, boot)
   was = copy state
   record_pieces(edit state, id, name, held)
-  copying.follow(edit state, was, id, [name])
+  replication.update(edit state, was, id, [name])
   settle(edit state, id, is_broken: false)
 }
 
@@ -233,7 +233,7 @@ pub fn drop_out(edit state: State, id: Str, names: [Text]) {
     state.catalog.report(id, name, Set())
   }
 
-  copying.follow(edit state, was, id, names)
+  replication.update(edit state, was, id, names)
   settle(edit state, id, is_broken)
   proof others_stay_valid(old state, state, id)
 }
@@ -316,7 +316,7 @@ pub fn remove_simulation(edit state: State, id: Str) {
       if other != id and counts_are_sound(old state) { safety.is_count_sound(state, other, piece) }
     }
   } by {
-    copying.count_stays_sound(old state, state, other, piece)
+    replication.count_stays_sound(old state, state, other, piece)
   }
 }
 

@@ -2,12 +2,11 @@
 import format { Flat }
 import json { Json }
 import ./checkpoints { Checkpoint, Piece }
-import ./lattice { Block, volume }
+import ./discards
+import ./lattice { Block }
 import ./orders { Orders, Source }
 import ./safety
 import ./state { State }
-
-part proofs/copying
 
 // If `copies` is 0, this is just the orders.
 pub data Instructions is Json {
@@ -17,6 +16,14 @@ pub data Instructions is Json {
 }
 
 pub data Fetch { checkpoint: Checkpoint, piece: Block, sources: List<Source> }
+
+// It's a piece of the newest whole checkpoint, and its sources are checked-in nodes that hold it.
+spec fn Fetch.can_be_done(self, state: State, id: Str) -> Bool {
+  state.catalog.is_newest(id, @checkpoint)
+    and not @sources.is_empty()
+    and @checkpoint.piece(@piece) is some(piece)
+    and orders.are_sources_of(@sources, state, id, piece)
+}
 
 pub fn instructions(state: State, id: Str, name: Str) -> Instructions {
   claim succeeds == (orders.for_node(state, id, name) returns _)
@@ -28,7 +35,7 @@ pub fn instructions(state: State, id: Str, name: Str) -> Instructions {
       and state.is_valid()
       and safety.counts_are_sound(state)
       and result.discard is some(unwanted) {
-    every checkpoint in unwanted { can_be_spared(state, id, checkpoint) }
+    every checkpoint in unwanted { discards.has_safe_successor(state, id, checkpoint) }
   }
 
   // Nobody is told to discard an earlier job's checkpoint unless a safe one has a higher step.
@@ -37,14 +44,15 @@ pub fn instructions(state: State, id: Str, name: Str) -> Instructions {
       and safety.counts_are_sound(state)
       and result.discard is some(unwanted) {
     every checkpoint in unwanted {
-      checkpoint.arrangement > 0 or is_overtaken(state, id, checkpoint)
+      checkpoint.arrangement > 0 or discards.has_safe_higher_step(state, id, checkpoint)
     }
   }
 
   // Only `keep` has a node discard one of its newest `max_checkpoints`, or any if it has no limit.
   claim if succeeds and state.is_valid() and result.discard is some(unwanted) {
     every checkpoint in unwanted {
-      is_past_keep(state, id, checkpoint) or is_past_limit(state, id, name, checkpoint)
+      discards.is_past_keep(state, id, checkpoint)
+        or discards.is_past_limit(state, id, name, checkpoint)
     }
   }
 
@@ -57,7 +65,7 @@ pub fn instructions(state: State, id: Str, name: Str) -> Instructions {
   Instructions {
     orders: told,
     fetch: fetch_list(state, id, name),
-    discard: discard_list(state, id, name),
+    discard: discards.for_node(state, id, name),
   }
 }
 
@@ -82,130 +90,4 @@ fn fetch_list(state: State, id: Str, name: Str) -> List<Fetch> {
     piece: block,
     sources: orders.sources(state, id, Piece { checkpoint, block }, name, rack),
   })
-}
-
-// Oldest first.
-fn discard_list(state: State, id: Str, name: Str) -> List<Checkpoint> {
-  require state.copies(id) > 0
-  claim succeeds == state.simulations.has(id)
-  claim if succeeds and state.is_valid() and safety.counts_are_sound(state) {
-    every checkpoint in result { can_be_spared(state, id, checkpoint) }
-  }
-
-  claim if succeeds and state.is_valid() and safety.counts_are_sound(state) {
-    every checkpoint in result {
-      checkpoint.arrangement > 0 or is_overtaken(state, id, checkpoint)
-    }
-  }
-
-  claim if succeeds and state.is_valid() {
-    every checkpoint in result {
-      is_past_keep(state, id, checkpoint) or is_past_limit(state, id, name, checkpoint)
-    }
-  }
-
-  // Until it runs, a restart's checkpoint may yet prove unreadable.
-  simulation = state.simulation(id)
-  if simulation.arrangement()?.is_running() != true { return [] }
-
-  whole = state.catalog.whole_checkpoints(id)
-  safe = safety.newest_safe(state, id, whole) else return []
-  outdated = past_keep(state, id, whole, simulation.setup.keep)
-  limit = state.nodes.get((id, name))?.max_checkpoints
-  if outdated.is_empty() and limit is none { return [] }  // A file server's list is slow to read.
-
-  held = state.catalog.checkpoints_of(id, name)
-  oldest_with_room = if limit is some(most) { nth_newest(held, most) } else { none }
-
-  // Even a node that's over its limit waits for a newer checkpoint to be safe.
-  held
-    .filter(checkpoint => {
-      is_superseded(checkpoint, safe)
-        and (outdated.has(checkpoint) or is_before(checkpoint, oldest_with_room))
-    })
-    .sorted_by(checkpoint => checkpoint.key())
-}
-
-// The checkpoints that have `keep` newer ones. For one that isn't whole, those needn't be whole
-// either, since a node's limit may never leave that many whole. `whole` is oldest first.
-fn past_keep(state: State, id: Str, whole: [Checkpoint], keep: Int) -> Set<Checkpoint> {
-  claim if state.is_valid() and every each in whole { state.catalog.is_whole(id, each) } {
-    every checkpoint in result { is_past(state, id, checkpoint, keep) }
-  }
-
-  // Those that are newer than every whole one may never be finished.
-  newest = whole.last() else return Set()
-  partial = state.catalog.partial_checkpoints(id).filter(each => each.written() <= newest.written())
-  counted = whole + partial
-  oldest_whole = nth_newest(whole, keep)
-  oldest_partial = nth_newest(counted, keep)
-
-  spec is_sound = state.is_valid() and every each in whole { state.catalog.is_whole(id, each) }
-  prove every each in whole {
-    if is_sound {
-      state.catalog.has_block(id, each, 0) and is_counted(state, id, each)
-    }
-  }
-
-  prove every each in partial {
-    if is_sound {
-      is_counted(state, id, each) and not state.catalog.is_whole(id, each)
-    }
-  }
-
-  prove every each in counted {
-    if is_sound { is_counted(state, id, each) }
-  }
-
-  prove every each in whole {
-    if is_sound and is_before(each, oldest_whole) {
-      has_newer(each, keep, newer => state.catalog.is_whole(id, newer))
-    }
-  }
-
-  prove every each in partial {
-    if is_sound and is_before(each, oldest_partial) {
-      has_newer(each, keep, newer => is_counted(state, id, newer))
-    }
-  }
-
-  Set.of(
-    whole.filter(each => is_before(each, oldest_whole))
-      + partial.filter(each => is_before(each, oldest_partial))
-  )
-}
-
-// A run that started from the beginning is newer than an earlier job, but may not have got as far.
-fn is_superseded(checkpoint: Checkpoint, safe: Checkpoint) -> Bool {
-  if checkpoint.arrangement == 0 { return checkpoint.step < safe.step }
-  checkpoint.written() < safe.written()
-}
-
-// When the nth newest of these was written, if there are that many. Two shapes of one step count as
-// one.
-fn nth_newest(checkpoints: [Checkpoint], n: Int) -> (Int, Int)? {
-  claim every older: Checkpoint {
-    if is_before(older, result) { has_newer(older, n, each => checkpoints.has(each)) }
-  }
-
-  times = Set.of(checkpoints.map(checkpoint => checkpoint.written())).keys().sorted()
-  prove every time in times {
-    any each in checkpoints { each.written() == time }
-  }
-
-  prove if times.get(times.size - n) is some(cutoff) {
-    every time in times[times.size - n..] { time >= cutoff and times.has(time) }
-  }
-
-  prove every older: Checkpoint {
-    if is_before(older, times.get(times.size - n)) {
-      are_newer(times[times.size - n..], older, each => checkpoints.has(each))
-    }
-  }
-
-  times.get(times.size - n)
-}
-
-fn is_before(checkpoint: Checkpoint, cutoff: (Int, Int)?) -> Bool {
-  cutoff is some(written) and checkpoint.written() < written
 }

@@ -1,5 +1,6 @@
 import ./coordinator
 import ./invariants
+import ./planner
 import ./setup { Setup }
 import ./state { Node, Simulation, State }
 
@@ -82,7 +83,7 @@ test "a lost tally doesn't hide a checkpoint from the check on each change" {
   is_lost = each(false, true)
   if is_lost { before.catalog.tallies.remove(("s", halves(0, 20).key())) }
   var after = copy before
-  coordinator.rearrange(edit after, "s", may_start_over: false)
+  planner.rearrange(edit after, "s", may_start_over: false)
   expect after.arrangement("s")?.restart == halves(0, if is_lost { 10 } else { 20 })
   expect invariants.restarts_are_newest(before, after) == not is_lost
 }

@@ -5,6 +5,8 @@ import server/saved_state
 import ./access
 import ./lattice { Axis, Extents, Point, Region }
 import ./orders { Assignment }
+import ./setup { Setup }
+import ./state { Obstacle }
 
 // Each has 24 points. Between them, they get three or more blocks along each axis, which it takes
 // for the + and - neighbors to differ.
@@ -177,7 +179,7 @@ fn World.list_hearsay(edit self, edit state: State, name: Str, hearsay: Hearsay)
 
 fn World.end_pause(edit self, edit state: State) {
   latest = state.simulation("s")
-  expect attempt(edit state, s => end_pause(edit s, "s", latest.last_pause.number)) is none
+  expect attempt(edit state, s => planner.end_pause(edit s, "s", latest.last_pause.number)) is none
   earlier = @paused.take() else return
   @check(state, may_pause: false)
   for name, (mine, _) in @told {
@@ -276,8 +278,11 @@ fn World.play(edit self, edit state: State, step: Step) {
     :rearrange(may_start_over) => {
       is_possible =
         @best_size(2) is not none and (@newest() is not none or not @has_saved or may_start_over)
-      refusal =
-        attempt(edit state, s => rearrange(edit s, "s", may_start_over), access.operator_role)
+      refusal = attempt(
+        edit state,
+        s => planner.rearrange(edit s, "s", may_start_over),
+        access.operator_role,
+      )
       expect (refusal is none) == is_possible
       if is_possible { (@has_started, @has_saved, @paused) = (true, false, none) }
       @check(state, must_end: is_possible, may_pause: not is_possible)
@@ -285,7 +290,7 @@ fn World.play(edit self, edit state: State, step: Step) {
     :time_is_up => @end_pause(edit state)
     :old_time_is_up => {
       number = state.simulation("s").last_pause.number - 1
-      expect attempt(edit state, s => end_pause(edit s, "s", number)) is none
+      expect attempt(edit state, s => planner.end_pause(edit s, "s", number)) is none
     }
   }
 

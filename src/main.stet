@@ -14,6 +14,7 @@ import ./heartbeats { Heard, Inbox }
 import ./node_routes
 import ./operator_routes
 import ./pauses
+import ./planner
 import ./state { database }
 
 // A block is only ever marked as acknowledged by a node's request to acknowledge.
@@ -24,10 +25,10 @@ claim never uses coordinator.acknowledge except [node_routes.acknowledge]
 claim never uses coordinator.drop_out except [coordinator.dismiss, heartbeats.watch]
 
 // No request ends a pause by passing for its timer.
-claim never uses coordinator.end_pause except [pauses.watch]
+claim never uses planner.end_pause except [pauses.watch]
 
 // These are the two changes that can give up saved work, and only operators' routes make them.
-claim never uses coordinator.rearrange except [operator_routes.arrange]
+claim never uses planner.rearrange except [operator_routes.arrange]
 claim never uses coordinator.remove_simulation except [operator_routes.remove]
 
 fn add_routes(edit router: http.Router<Text>) {

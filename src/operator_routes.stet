@@ -6,6 +6,7 @@ import server/http { Request, Response }
 import server/verbs { Verbs }
 import ./access { Operator, Participant }
 import ./coordinator
+import ./planner
 import ./setup { Setup }
 import ./state { database, Simulation }
 import ./status { Status, Summary }
@@ -46,12 +47,12 @@ data Arrange is Json { may_start_over: Bool = false }
 
 fn arrange(caller: Operator, request: Request, id: Str, body: Arrange) -> Response {
   // Saved work is only given up if the request says that it may be.
-  claim before coordinator.rearrange(_, simulation, may_start_over) {
+  claim before planner.rearrange(_, simulation, may_start_over) {
     simulation == id and may_start_over == body.may_start_over
   }
 
   database.write(request, caller, (state, _) => {
-    coordinator.rearrange(edit state, id, body.may_start_over)
+    planner.rearrange(edit state, id, body.may_start_over)
     http.json(200, json.object().put("arrangement", state.simulation(id).last_number).finish())
   })
 }

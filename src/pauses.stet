@@ -4,7 +4,7 @@
 // restarts, and a change of the date makes no difference.
 import tasks
 import server/rules
-import ./coordinator
+import ./planner
 import ./state { database, State }
 
 // Runs for as long as the server does. It takes up to a second to see a pause, and as long again to
@@ -46,6 +46,6 @@ fn updated(
 fn end(id: Str, number: Int) {
   database.change(rules.no_caller(), (state, tx) => {
     tx.allow_when_full()
-    coordinator.end_pause(edit state, id, number)
+    planner.end_pause(edit state, id, number)
   })
 }

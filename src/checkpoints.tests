@@ -1,5 +1,6 @@
 import ./coordinator
 import ./invariants
+import ./inventory { Inventory }
 import ./planner
 import ./setup { Setup }
 import ./state { Node, Simulation, State }
@@ -78,7 +79,7 @@ test "a lost tally doesn't hide a checkpoint from the check on each change" {
   before.simulations.insert("s", Simulation { setup, key_hash: "hash" })
   node = Node { boot: "first", rack: "a", address: "a:7000", memory: 2 }
   pieces = pieces_of(halves(0, 10), [0, 1]).union(pieces_of(halves(0, 20), [0, 1]))
-  coordinator.check_in(edit before, "s", "a", node, coordinator.Inventory { pieces })
+  coordinator.check_in(edit before, "s", "a", node, Inventory { pieces })
 
   is_lost = each(false, true)
   if is_lost { before.catalog.tallies.remove(("s", halves(0, 20).key())) }

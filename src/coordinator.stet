@@ -2,26 +2,16 @@
 // inside one change to the store, which saves nothing if it fails. Each claims to keep
 // `State.is_valid`, which is rule 4 of NOTES.md, and `counts_are_sound`, which rule 11 rests on.
 import error
-import ./checkpoints { Checkpoint, Counter, Piece }
+import ./checkpoints { Counter, Piece }
 import ./planner { respects_pauses }
 import ./replication
 import ./safety { counts_are_sound }
-import ./state { Node, Simulation, State, replaced }
-import ./lattice
+import ./state { is_confined, Node, State, replaced }
+import ./inventory { could_be_saved, Inventory }
 
 part proofs/coordinator
 
 const max_nodes = 8192
-
-// How far a refused list can move the numbering on, so that no list can use up the numbers.
-const max_skip = 1_000_000
-
-// What a node says that it holds.
-pub data Inventory {
-  pieces: Set<Piece> = Set(),
-  empty: List<Checkpoint> = [],  // These are named without any pieces.
-  sequence: Counter? = none,     // A process gives its later lists higher numbers.
-}
 
 pub fn check_in(edit state: State, id: Str, name: Str, node: Node, held: Inventory) {
   // It saves just what this node says, and nothing about any other.
@@ -59,7 +49,7 @@ pub fn check_in(edit state: State, id: Str, name: Str, node: Node, held: Invento
   is_broken = state.block_of(id, name) is not none
     and state.nodes.get((id, name))?.is_same_process(node) != true
   state.nodes.put((id, name), node)
-  record_pieces(edit state, id, name, held)
+  inventory.record(edit state, id, name, held)
   replication.update(edit state, was, id, [name])
   planner.settle(edit state, id, is_broken)
 }
@@ -81,106 +71,9 @@ pub fn report(edit state: State, id: Str, name: Str, boot: Str, held: Inventory)
 
   state.require_boot(id, name, boot)
   was = copy state
-  record_pieces(edit state, id, name, held)
+  inventory.record(edit state, id, name, held)
   replication.update(edit state, was, id, [name])
   planner.settle(edit state, id, is_broken: false)
-}
-
-fn record_pieces(edit state: State, id: Str, name: Str, held: Inventory) {
-  claim if succeeds {
-    state.catalog.is_report_of(old state.catalog, id, name, held.pieces)
-  }
-
-  claim if succeeds {
-    is_confined(old state, state, id)
-      and state.keeps_saved_work(old state)
-      and state.keeps_copies(old state)
-  }
-
-  claim if succeeds { could_be_saved(old state, id, held) }
-  claim if succeeds and (old state).simulations.row(id) is some(was) {
-    state.simulations.row(id) is some(now)
-      and identical(now, Simulation { ..was, has_saved_work: now.has_saved_work })
-  }
-
-  claim if succeeds and (old state).catalog.is_valid() and (old state).notes_saved_work(id) {
-    state.catalog.is_valid() and state.notes_saved_work(id)
-  }
-
-  if held.sequence is some(sequence) {
-    if state.sequences.get((id, name)) is some(highest) and sequence < highest {
-      fail error.conflict("A list with a higher sequence has been accepted.", code: "stale")
-    }
-
-    state.sequences.put((id, name), sequence)
-  }
-
-  simulation = state.simulation(id)
-  for piece in held.pieces {
-    if not lattice.can_cut(simulation.setup.grid, piece.checkpoint.shape) {
-      fail bad_checkpoint("A checkpoint's shape doesn't divide the grid.")
-    }
-
-    require_run(state, id, simulation, piece.checkpoint)
-  }
-
-  for checkpoint in held.empty { require_run(state, id, simulation, checkpoint) }
-
-  state.catalog.report(id, name, held.pieces, state.node(id, name).rack)
-  if simulation.has_saved_work { return }
-
-  // Before the first arrangement, even one piece shows that there's earlier work to continue.
-  is_continued = simulation.last_number == 0 and not held.pieces.is_empty()
-  if is_continued or state.catalog.newest_checkpoint(id) is not none {
-    state.simulations.put(id, Simulation { ..simulation, has_saved_work: true })
-  }
-}
-
-// Refuses a checkpoint that no run can have saved, which could otherwise pass for the newest whole
-// one. Nothing is known of the shapes of an earlier job, or of runs that weren't recorded.
-fn require_run(state: State, id: Str, simulation: Simulation, checkpoint: Checkpoint) {
-  if checkpoint.arrangement <= simulation.last_unrecorded { return }
-  shape = state.runs.get((id, checkpoint.arrangement))
-    else fail bad_checkpoint("A checkpoint's arrangement hasn't run.")
-  if shape != checkpoint.shape {
-    fail bad_checkpoint("A checkpoint's arrangement ran with another shape.")
-  }
-}
-
-fn bad_checkpoint(why: error.Sentence) -> error.Error {
-  error.bad_request(why, code: "bad_checkpoint")
-}
-
-// Keeps later arrangements from taking a number that a refused list named. After a restore, its
-// pieces may be from a run that was lost, and would pass for those of a new run with that number.
-pub fn reserve_numbers(edit state: State, id: Str, held: Inventory) {
-  claim if succeeds {
-    state.simulations.row(id) is some(now)
-      and (every piece in held.pieces { is_out_of_use(now, piece.checkpoint.arrangement) })
-      and every checkpoint in held.empty { is_out_of_use(now, checkpoint.arrangement) }
-  }
-
-  // Nothing else changes.
-  claim identical(state, State { ..old state, simulations: state.simulations })
-  claim state.simulations.differs_only_at(old state.simulations, id)
-  claim if (old state).simulations.row(id) is some(was) {
-    state.simulations.row(id) is some(now)
-      and identical(now, Simulation { ..was, highest_refused: now.highest_refused })
-  }
-
-  claim if succeeds and (old state).is_valid() { state.is_valid() }
-  claim if succeeds and counts_are_sound(old state) { counts_are_sound(state) }
-
-  simulation = state.simulation(id)
-  named = held.pieces.keys().map(piece => piece.checkpoint) + held.empty
-  highest = named
-      .map(checkpoint => checkpoint.arrangement)
-      .filter(number => number - simulation.last_number <= max_skip)
-      .max()
-    else return
-  if highest > max(simulation.last_number, simulation.highest_refused) {
-    state.simulations.put(id, Simulation { ..simulation, highest_refused: highest })
-  }
 }
 
 // Gives the catalog each holder's rack, which data from an earlier version lacks.

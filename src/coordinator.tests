@@ -3,10 +3,11 @@
 // counting.
 import server/saved_state
 import ./access
+import ./checkpoints { Checkpoint }
 import ./lattice { Axis, Extents, Point, Region }
 import ./orders { Assignment }
 import ./setup { Setup }
-import ./state { Obstacle }
+import ./state { Obstacle, Simulation }
 
 // Each has 24 points. Between them, they get three or more blocks along each axis, which it takes
 // for the + and - neighbors to differ.

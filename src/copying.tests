@@ -2,7 +2,8 @@
 // rules on copies. The model uses only what the nodes have said, and none of the program's counts.
 import error
 import server/saved_state
-import ./coordinator { Inventory }
+import ./coordinator
+import ./inventory { Inventory }
 import ./lattice { BlockCount }
 import ./setup { Keep, Setup }
 import ./state { CheckpointLimit, Node, Simulation }

@@ -6,9 +6,10 @@ import server/http { Request, Response }
 import server/verbs { Verbs }
 import ./access { KeyHolder, Participant }
 import ./checkpoints { Checkpoint, Counter, Piece }
-import ./coordinator { Inventory }
+import ./coordinator
 import ./copying { Instructions }
 import ./heartbeats { Boot, Heard }
+import ./inventory { Inventory }
 import ./lattice { Block, Extents }
 import ./setup { Label, PositiveBytes }
 import ./state { CheckpointLimit, database, Node, State }
@@ -61,7 +62,7 @@ data Saved { arrangement: Counter, step: Counter, shape: Extents, pieces: List<B
   where pieces.all(block => block < lattice.volume(shape)),
     "lists a piece that its shape doesn't have"
 
-fn inventory(listed: [Saved], sequence: Counter?) -> Inventory {
+fn inventory_of(listed: [Saved], sequence: Counter?) -> Inventory {
   var held = Inventory { sequence }
   for saved in listed {
     checkpoint = Checkpoint { arrangement: saved.arrangement, step: saved.step, shape: saved.shape }
@@ -86,7 +87,7 @@ inline fn save_list(
       if e.client_code() != "bad_checkpoint" { fail e }
       state = was
       tx.allow_when_full()
-      coordinator.reserve_numbers(edit state, id, held)
+      inventory.reserve_numbers(edit state, id, held)
       return some(e)
     }
 
@@ -122,7 +123,7 @@ fn check_in(
     max_checkpoints: body.max_checkpoints,
   }
 
-  held = inventory(body.checkpoints, body.sequence)
+  held = inventory_of(body.checkpoints, body.sequence)
   save_list(caller, id, held, state => coordinator.check_in(edit state, id, name, node, held))
   answer(request, id, name, body.boot)
 }
@@ -131,7 +132,7 @@ data Report is Json { boot: Label, checkpoints: List<Saved>, sequence: Counter? 
 
 fn report(caller: KeyHolder, request: Request, id: Str, name: Label, body: Report) -> Instructions {
   Heard.record(Boot { id, name, boot: body.boot })
-  held = inventory(body.checkpoints, body.sequence)
+  held = inventory_of(body.checkpoints, body.sequence)
   save_list(caller, id, held, state => coordinator.report(edit state, id, name, body.boot, held))
   answer(request, id, name, body.boot)
 }

@@ -228,6 +228,15 @@ pub spec fn State.keeps_saved_work(self, was: State) -> Bool {
   }
 }
 
+// No other simulation's row or pieces have changed.
+pub spec fn is_confined(was: State, now: State, id: Str) -> Bool {
+  now.simulations.differs_only_at(was.simulations, id) and every other: Text {
+    every piece: Piece {
+      other == id or now.catalog.survives(other, piece) == was.catalog.survives(other, piece)
+    }
+  }
+}
+
 // Unless a simulation has saved work, none of its checkpoints is whole, and before its first
 // arrangement it has no pieces at all.
 pub spec fn State.notes_saved_work(self, id: Str) -> Bool {

@@ -1,6 +1,7 @@
 // These tests break each rule in `State.rules` on purpose, which the routes never do.
 import ./checkpoints { Checkpoint, Piece }
-import ./coordinator { Inventory }
+import ./coordinator
+import ./inventory { Inventory }
 import ./lattice { Layout }
 
 const node = Node { boot: "first", rack: "a", address: "host:7000", memory: 8 }

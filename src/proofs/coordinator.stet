@@ -1,15 +1,6 @@
 // What a change to one simulation leaves alone.
 part of coordinator
 
-// No other simulation's row or pieces have changed.
-spec fn is_confined(was: State, now: State, id: Str) -> Bool {
-  now.simulations.differs_only_at(was.simulations, id) and every other: Text {
-    every piece: Piece {
-      other == id or now.catalog.survives(other, piece) == was.catalog.survives(other, piece)
-    }
-  }
-}
-
 // The simulation has gained no piece, and the others have neither gained nor lost one.
 spec fn only_loses(was: checkpoints.Catalog, now: checkpoints.Catalog, id: Str) -> Bool {
   every other: Text {
@@ -29,22 +20,6 @@ spec fn forgets_just(was: State, now: State, id: Str, names: [Text]) -> Bool {
         == (not is_gone and was.catalog.holds(key.0, key.1, piece))
     }
   }
-}
-
-// Each piece is from an earlier job or an unrecorded run, or has the shape that its arrangement ran
-// with.
-spec fn could_be_saved(state: State, id: Str, held: Inventory) -> Bool {
-  state.simulations.row(id) is some(simulation) and every piece in held.pieces {
-    piece.checkpoint.arrangement <= simulation.last_unrecorded
-      or state.runs.row((id, piece.checkpoint.arrangement)) == piece.checkpoint.shape
-  }
-}
-
-// Later arrangements will be numbered above this, unless it's so far ahead that it's ignored.
-spec fn is_out_of_use(simulation: Simulation, number: Int) -> Bool {
-  number <= simulation.last_number
-    or number <= simulation.highest_refused
-    or number > simulation.last_number + 1_000_000
 }
 
 // A numbered list is no lower than its process's highest, and becomes the highest. One without a

@@ -1,6 +1,12 @@
-// Every change to a simulation's nodes and arrangement. These functions use no ports, and each runs
-// inside one change to the store, which saves nothing if it fails. Each claims to keep
-// `State.is_valid`, which is rule 4 of NOTES.md, and `counts_are_sound`, which rule 11 rests on.
+// What nodes do to a simulation: they check in, list their pieces, acknowledge and drop out.
+// Removing a simulation, with all of its nodes, is here too.
+//
+// These functions use no ports, and each runs inside one change to the store. One that fails may be
+// half done, and the store then undoes it. The exception is a `BadCheckpoint`, which
+// `node_routes.save_list` undoes for itself, so that it can still save the list's numbers.
+//
+// Each claims to keep `State.is_valid`, which is rule 4 of NOTES.md, and `counts_are_sound`, which
+// rule 11 rests on.
 import error
 import ./checkpoints { Counter, Piece }
 import ./planner { respects_pauses }

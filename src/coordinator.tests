@@ -4,6 +4,7 @@
 import server/saved_state
 import ./access
 import ./checkpoints { Checkpoint }
+import ./inventory { BadCheckpoint }
 import ./lattice { Axis, Extents, Point, Region }
 import ./orders { Assignment }
 import ./setup { Setup }
@@ -92,11 +93,20 @@ fn World.members(self, state: State) -> Map<Text, (Assignment, Bool)> {
 }
 
 // Does what the store does with a change. If it's refused, this returns the error's code.
-fn attempt(edit state: State, change: fn(edit State) fails error.Error, role: Int = 0) -> Text? {
+fn attempt(
+  edit state: State,
+  change: fn(edit State) fails error.Error | BadCheckpoint,
+  role: Int = 0,
+) -> Text? {
   var after = copy state, tx = saved_state.fake_tx("", Moment.epoch(), role)
-  change(edit after) catch e {
-    expect e.status is 404 | 409 or e.client_code() == "bad_checkpoint"
-    return copy e.client_code()
+  change(edit after) catch failure {
+    match failure {
+      BadCheckpoint(bad) => return copy bad.refusal().client_code()
+      error.Error(e) => {
+        expect e.status is 404 | 409
+        return copy e.client_code()
+      }
+    }
   }
 
   saved_state.run_rules(state, after, edit tx)

@@ -3,7 +3,7 @@
 import error
 import server/saved_state
 import ./coordinator
-import ./inventory { Inventory }
+import ./inventory { BadCheckpoint, Inventory }
 import ./lattice { BlockCount }
 import ./setup { Keep, Setup }
 import ./state { CheckpointLimit, Node, Simulation }
@@ -42,7 +42,7 @@ fn all_of(checkpoint: Checkpoint) -> List<Piece> {
 fn Cluster.change(
   edit self,
   may_move: fn(Piece) -> Bool,
-  make_edit: fn(edit State) fails error.Error,
+  make_edit: fn(edit State) fails error.Error | BadCheckpoint,
 ) {
   var after = copy @state, tx = saved_state.fake_tx("", Moment.epoch(), 0)
   make_edit(edit after)

@@ -17,6 +17,20 @@ pub data Inventory {
   sequence: Counter? = none,     // A process gives its later lists higher numbers.
 }
 
+// Why a list is refused as naming a checkpoint that no run can have saved. This isn't an
+// `error.Error`, so a route has to catch it, and then calls `reserve_numbers` before it replies.
+pub type BadCheckpoint = does_not_divide | never_ran | other_shape
+
+pub fn BadCheckpoint.refusal(self) -> error.Error {
+  why: error.Sentence = match self {
+    :does_not_divide => "A checkpoint's shape doesn't divide the grid."
+    :never_ran => "A checkpoint's arrangement hasn't run."
+    :other_shape => "A checkpoint's arrangement ran with another shape."
+  }
+
+  error.bad_request(why, code: "bad_checkpoint")
+}
+
 // Replaces a checked-in node's list. If this fails, the caller has to undo what it changed.
 pub fn record(edit state: State, id: Str, name: Str, held: Inventory) {
   claim if succeeds {
@@ -61,7 +75,7 @@ fn advance_sequence(edit state: State, id: Str, name: Str, sequence: Counter?) {
 fn require_possible(state: State, id: Str, simulation: Simulation, held: Inventory) {
   for piece in held.pieces {
     if not lattice.can_cut(simulation.setup.grid, piece.checkpoint.shape) {
-      fail bad_checkpoint("A checkpoint's shape doesn't divide the grid.")
+      fail BadCheckpoint.does_not_divide
     }
 
     require_run(state, id, simulation, piece.checkpoint)
@@ -74,15 +88,8 @@ fn require_possible(state: State, id: Str, simulation: Simulation, held: Invento
 // an earlier job, or of runs that weren't recorded.
 fn require_run(state: State, id: Str, simulation: Simulation, checkpoint: Checkpoint) {
   if checkpoint.arrangement <= simulation.last_unrecorded { return }
-  shape = state.runs.get((id, checkpoint.arrangement))
-    else fail bad_checkpoint("A checkpoint's arrangement hasn't run.")
-  if shape != checkpoint.shape {
-    fail bad_checkpoint("A checkpoint's arrangement ran with another shape.")
-  }
-}
-
-fn bad_checkpoint(why: error.Sentence) -> error.Error {
-  error.bad_request(why, code: "bad_checkpoint")
+  shape = state.runs.get((id, checkpoint.arrangement)) else fail BadCheckpoint.never_ran
+  if shape != checkpoint.shape { fail BadCheckpoint.other_shape }
 }
 
 // Once `held` is in the catalog, this notes whether starting from the beginning would lose work.

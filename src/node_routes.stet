@@ -9,7 +9,7 @@ import ./checkpoints { Checkpoint, Counter, Piece }
 import ./coordinator
 import ./copying { Instructions }
 import ./heartbeats { Boot, Heard }
-import ./inventory { Inventory }
+import ./inventory { BadCheckpoint, Inventory }
 import ./lattice { Block, Extents }
 import ./setup { Label, PositiveBytes }
 import ./state { CheckpointLimit, database, Node, State }
@@ -73,22 +73,21 @@ fn inventory_of(listed: [Saved], sequence: Counter?) -> Inventory {
   held
 }
 
-// Saves what `accept` does with a list. If that fails with `bad_checkpoint`, this saves only the
+// Saves what `accept` does with a list. If that fails with a `BadCheckpoint`, this saves only the
 // numbers that the list named, and in the same change, so that no arrangement can take one first.
 inline fn save_list(
   caller: KeyHolder,
   id: Str,
   held: Inventory,
-  accept: pure fn(edit State) fails error.Error,
+  accept: pure fn(edit State) fails error.Error | BadCheckpoint,
 ) {
   refusal: error.Error? = database.change(caller.by, (state, tx) => {
     was = copy state
-    accept(edit state) catch e {
-      if e.client_code() != "bad_checkpoint" { fail e }
+    accept(edit state) catch BadCheckpoint(bad) {
       state = was
       tx.allow_when_full()
       inventory.reserve_numbers(edit state, id, held)
-      return some(e)
+      return some(bad.refusal())
     }
 
     none

@@ -8,6 +8,7 @@
 // Each claims to keep `State.is_valid`, which is rule 4 of NOTES.md, and `counts_are_sound`, which
 // rule 11 rests on.
 import error
+import ./catalog { Catalog }
 import ./checkpoints { Counter, Piece }
 import ./planner { respects_pauses }
 import ./replication

@@ -1,7 +1,8 @@
 // What a node is told. proofs/orders.stet proves that different nodes' orders fit together.
 import json { Json }
 import ./arrangement { Arrangement }
-import ./checkpoints { Catalog, Checkpoint, Piece, rack_key }
+import ./catalog { Catalog, rack_key }
+import ./checkpoints { Checkpoint, Piece }
 import ./lattice { Block, Direction, Extents, Layout, Point, Region }
 import ./state { Node, Obstacle, State }
 

@@ -5,7 +5,8 @@ import server/store
 import ./access
 import ./arrangement { Arrangement }
 import ./boots { BootOrder }
-import ./checkpoints { Catalog, CheckpointKey, Counter, Piece }
+import ./catalog { Catalog }
+import ./checkpoints { CheckpointKey, Counter, Piece }
 import ./invariants
 import ./lattice { Block, Extents, Layout }
 import ./safety

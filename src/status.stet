@@ -1,7 +1,8 @@
 // A whole simulation, as it's shown to an operator.
 import json { Json }
 import ./arrangement { Arrangement }
-import ./checkpoints { Checkpoint, Tally }
+import ./catalog { Tally }
+import ./checkpoints { Checkpoint }
 import ./lattice { Block, Extents, Region }
 import ./safety
 import ./setup { Setup }

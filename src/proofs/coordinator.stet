@@ -2,7 +2,7 @@
 part of coordinator
 
 // The simulation has gained no piece, and the others have neither gained nor lost one.
-spec fn only_loses(was: checkpoints.Catalog, now: checkpoints.Catalog, id: Str) -> Bool {
+spec fn only_loses(was: Catalog, now: Catalog, id: Str) -> Bool {
   every other: Text {
     every piece: Piece {
       now.survives(other, piece) == was.survives(other, piece)

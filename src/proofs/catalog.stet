@@ -1,5 +1,5 @@
 // Why adding up the pieces that each report loses and finds gives the same as a recount.
-part of checkpoints
+part of catalog
 
 // Whether `lost` and `found` are just the pieces that survive in one catalog and not the other.
 spec fn differ_by(

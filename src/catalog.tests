@@ -1,6 +1,8 @@
+import ./checkpoints { Counter }
 import ./coordinator
 import ./invariants
 import ./inventory { Inventory }
+import ./lattice { Block }
 import ./planner
 import ./setup { Setup }
 import ./state { Node, Simulation, State }

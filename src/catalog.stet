@@ -49,11 +49,11 @@ pub fn rack_key(label: Str) -> RackKey {
   RackKey { high, low }
 }
 
-// `rack` repeats the node's, so that a piece's holders can be found by rack. Data from before it
-// was kept has "", until `coordinator.note_racks` fills it in.
-data Holding { pieces: List<Piece>, rack: Text = "" }
+// One node's list. `rack` repeats the node's, so that a piece's holders can be found by rack. It's
+// only empty in an earlier version's data, until upgrade.stet fills it in.
+pub data Holding { pieces: List<Piece>, rack: Text = "" }
 
-data HoldingIndexes {
+pub data HoldingIndexes {
   copies: store.Index<(Text, CheckpointKey, Int)>,
   by_rack: store.Index<(Text, CheckpointKey, Int, RackKey)>,
 }
@@ -84,7 +84,9 @@ HoldingIndexes is store.Indexes<(Text, Text), Holding> {
 // Every key begins with a simulation's id. `tallies` follows from `holdings`, and is kept so that
 // one node's report doesn't have to look at every other's.
 pub type Catalog {
-  holdings: store.Table<(Text, Text), Holding, store.InMemory, HoldingIndexes> = store.Table(),
+  // By name. A node that holds nothing has no row.
+  pub readonly holdings: store.Table<(Text, Text), Holding, store.InMemory, HoldingIndexes> =
+    store.Table(),
   tallies: store.Table<(Text, CheckpointKey), Tally> = store.Table(),
 }
 
@@ -272,47 +274,9 @@ pub fn Catalog.checkpoints_of(self, id: Str, name: Str) -> List<Checkpoint> {
   Set.of(@pieces_of(id, name).map(piece => piece.checkpoint)).keys()
 }
 
-// The checkpoints of which some node holds a piece. This reads every holding, and no tally.
-pub fn Catalog.held_checkpoints(self, id: Str) -> List<Checkpoint> {
-  var found = Set<Checkpoint>()
-  for row in @holdings.all().under(id) {
-    for piece in row.value().pieces { found.add(piece.checkpoint) }
-  }
-
-  found.keys()
-}
-
-// Tests the simulation's id and the name of each node that has listed new pieces since `before`.
-pub fn Catalog.all_reporters(self, before: Catalog, rule: fn(Str, Str) -> Bool) -> Bool {
-  @holdings.all_changes(before.holdings, ((id, name), _, now) => now is none or rule(id, name))
-}
-
-// The simulation's id and the name of each node whose list has changed since `before`.
-pub fn Catalog.changed_lists(self, before: Catalog) -> Set<(Text, Text)> {
-  var keys = Set<(Text, Text)>()
-  _ = @holdings.all_changes(before.holdings, (key, _, _) => {
-    keys.add(key)
-    true
-  })
-
-  keys
-}
-
-pub fn Catalog.holds_any(self, id: Str, name: Str) -> Bool { @holdings.has((id, name)) }
-
 // This is none if the node holds nothing.
 pub fn Catalog.rack_of(self, id: Str, name: Str) -> Text? {
   @holdings.read((id, name), holding => copy holding.rack)
-}
-
-// The simulations that have a holding whose rack hasn't been filled in.
-pub fn Catalog.lacking_racks(self) -> Set<Text> {
-  var ids = Set<Text>()
-  for row in @holdings.all() {
-    if row.read(holding => holding.rack.is_empty()) { ids.add(row.key().0) }
-  }
-
-  ids
 }
 
 pub fn Catalog.count_copies(self, id: Str, piece: Piece) -> Int {

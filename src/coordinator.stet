@@ -83,19 +83,6 @@ pub fn report(edit state: State, id: Str, name: Str, boot: Str, held: Inventory)
   planner.settle(edit state, id, is_broken: false)
 }
 
-// Gives the catalog each holder's rack, which data from an earlier version lacks.
-pub fn note_racks(edit state: State, id: Str) {
-  claim if succeeds and (old state).is_valid() { state.is_valid() }
-  claim if succeeds and counts_are_sound(old state) { counts_are_sound(state) }
-
-  for (key, node) in state.nodes.all().under(id).to_list() {
-    invariant state.catalog.has_same_pieces(old state.catalog)
-    invariant if (old state).catalog.is_valid() { state.catalog.is_valid() }
-
-    state.catalog.report(id, key.1, Set.of(state.catalog.pieces_of(id, key.1)), node.rack)
-  }
-}
-
 // Drops a node that has left or failed. With a `boot`, it only drops that process.
 pub fn dismiss(edit state: State, id: Str, name: Str, boot: Text?) {
   claim if succeeds and boot is not none { (old state).nodes.row((id, name))?.boot == boot }

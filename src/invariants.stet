@@ -119,14 +119,24 @@ pub fn restarts_are_newest(before: State, after: State) -> Bool {
     starts = arrangement.is_running() and was?.arrangement()?.is_running() != true
     if keeps_arrangement(before, after, id) and not starts { return true }
 
-    oldest_first = after.catalog.held_checkpoints(id)
-      .sorted_by(held => (held.arrangement, held.step, held.shape))
+    oldest_first =
+      held_checkpoints(after, id).sorted_by(held => (held.arrangement, held.step, held.shape))
     for checkpoint in reverse oldest_first {
       if is_whole(after, id, checkpoint) { return arrangement.restart == checkpoint }
     }
 
     arrangement.restart is none and not simulation.has_saved_work
   })
+}
+
+// The checkpoints of which some node holds a piece. This reads every holding, and no tally.
+fn held_checkpoints(state: State, id: Str) -> List<Checkpoint> {
+  var found = Set<Checkpoint>()
+  for row in state.catalog.holdings.all().under(id) {
+    for piece in row.value().pieces { found.add(piece.checkpoint) }
+  }
+
+  found.keys()
 }
 
 fn is_whole(state: State, id: Str, checkpoint: Checkpoint) -> Bool {
@@ -141,11 +151,18 @@ fn is_whole(state: State, id: Str, checkpoint: Checkpoint) -> Bool {
 // to be set by a whole checkpoint, or by any piece that's listed before the first arrangement. A
 // recount would be too slow for every report, so this reads the tallies, which are proved right.
 pub fn saved_work_is_noted(before: State, after: State) -> Bool {
-  after.catalog.all_reporters(before.catalog, (id, _) => {
+  all_reporters(before, after, (id, _) => {
     simulation = after.simulations.get(id) else return false
     simulation.has_saved_work
       or ((before.simulations.get(id)?.last_number else 0) != 0
         and after.catalog.newest_checkpoint(id) is none)
+  })
+}
+
+// Tests the simulation's id and the name of each node whose list has changed, and isn't now empty.
+fn all_reporters(before: State, after: State, rule: fn(Str, Str) -> Bool) -> Bool {
+  after.catalog.holdings.all_changes(before.catalog.holdings, ((id, name), _, now) => {
+    now is none or rule(id, name)
   })
 }
 
@@ -162,17 +179,16 @@ pub fn saved_work_is_kept(before: State, after: State, is_by_operator: Bool) -> 
 
 pub fn holders_are_checked_in(before: State, after: State) -> Bool {
   none_left = after.nodes.all_changes(before.nodes, ((id, name), _, now) => {
-    now is not none or not after.catalog.holds_any(id, name)
+    now is not none or not after.catalog.holdings.has((id, name))
   })
 
-  none_left
-    and after.catalog.all_reporters(before.catalog, (id, name) => after.nodes.has((id, name)))
+  none_left and all_reporters(before, after, (id, name) => after.nodes.has((id, name)))
 }
 
 // The catalog's copy of each holder's rack is the same as the node's.
 pub fn holders_have_racks(before: State, after: State) -> Bool {
   after.nodes.all_changes(before.nodes, ((id, name), _, _) => has_its_rack(after, id, name))
-    and after.catalog.all_reporters(before.catalog, (id, name) => has_its_rack(after, id, name))
+    and all_reporters(before, after, (id, name) => has_its_rack(after, id, name))
 }
 
 fn has_its_rack(state: State, id: Str, name: Str) -> Bool {
@@ -197,7 +213,12 @@ pub fn sequences_only_rise(before: State, after: State) -> Bool {
 // all that a changed node held or was to fetch, and at every piece if the checkpoint or the goal is
 // new.
 pub fn fetches_suffice(before: State, after: State) -> Bool {
-  var keys = after.catalog.changed_lists(before.catalog)
+  var keys = Set<(Text, Text)>()
+  _ = after.catalog.holdings.all_changes(before.catalog.holdings, (key, _, _) => {
+    keys.add(key)
+    true
+  })
+
   _ = after.nodes.all_changes(before.nodes, (key, _, _) => {
     keys.add(key)
     true

@@ -5,7 +5,6 @@ import settings
 import system
 import server/config
 import server/http
-import server/rules
 import server/saved_state
 import ./access
 import ./arrangement { Arrangement }
@@ -16,6 +15,7 @@ import ./operator_routes
 import ./pauses
 import ./planner
 import ./state { database }
+import ./upgrade
 
 // A block is only ever marked as acknowledged by a node's request to acknowledge.
 claim never uses Arrangement.acknowledge except [coordinator.acknowledge]
@@ -39,16 +39,6 @@ fn add_routes(edit router: http.Router<Text>) {
   router.health("/healthz", () => true)
 }
 
-// Adds what an earlier version didn't save. If it's cut short, the next start does the rest.
-fn upgrade_data() {
-  for id in database.state().catalog.lacking_racks() {
-    database.change(rules.no_caller(), (state, tx) => {
-      tx.allow_when_full()
-      coordinator.note_racks(edit state, id)
-    })
-  }
-}
-
 fn main() {
   system.private_file_modes()
   host = settings.host("HOST") else "127.0.0.1"
@@ -69,7 +59,7 @@ fn main() {
   // Check the settings first, since opening the data may upgrade it, and that can't be undone.
   http_config.validate(host)
   with saved_state.Store = database.open(), Heard = Inbox {} {
-    upgrade_data()
+    upgrade.run()
     cores.each(config.core_count(port), _ => {
       http.serve(
         host,

@@ -19,24 +19,7 @@ spec fn count_of(pieces: [Piece], checkpoint: Checkpoint) -> Int {
 // `surviving` is the number of different pieces that checked-in nodes hold.
 pub data Tally is Json { checkpoint: Checkpoint, surviving: Int }
 
-// Of two that are equally new, this takes the later in the list.
-fn newest_whole(tallies: [Tally]) -> Checkpoint? {
-  claim if result is some(chosen) {
-    any tally in tallies {
-      tally.checkpoint == chosen and tally.surviving == volume(chosen.shape)
-    }
-  }
-
-  claim every tally in tallies {
-    if tally.surviving == volume(tally.checkpoint.shape) {
-      result is some(chosen) and not tally.checkpoint.is_newer_than(chosen)
-    }
-  }
-
-  whole = tallies.filter(tally => tally.surviving == volume(tally.checkpoint.shape))
-  whole.reversed()
-    .max_by(tally => (tally.checkpoint.arrangement, tally.checkpoint.step))?.checkpoint
-}
+fn Tally.is_whole(self) -> Bool { @surviving == volume(@checkpoint.shape) }
 
 // A digest of a rack's label. With a long label itself in each copy's key, replacing a long list
 // would pass the store's limit on the index keys that one change may edit.
@@ -184,7 +167,7 @@ pub spec fn Catalog.is_newest(self, id: Str, restart: Checkpoint?) -> Bool {
 pub fn Catalog.newest_checkpoint(self, id: Str) -> Checkpoint? {
   claim if @is_valid() { @is_newest(id, result) }
 
-  newest_whole(@survey(id))
+  checkpoints.newest(@whole_checkpoints(id))
 }
 
 // Oldest first.
@@ -193,9 +176,11 @@ pub fn Catalog.whole_checkpoints(self, id: Str) -> List<Checkpoint> {
     every checkpoint in result { @is_whole(id, checkpoint) }
   }
 
-  @survey(id)
-    .filter(tally => tally.surviving == volume(tally.checkpoint.shape))
-    .map(tally => tally.checkpoint)
+  claim every checkpoint: Checkpoint {
+    if @is_valid() and @is_whole(id, checkpoint) { result.has(checkpoint) }
+  }
+
+  @survey(id).filter(tally => tally.is_whole()).map(tally => tally.checkpoint)
 }
 
 // Those that have some of their pieces, but not all.
@@ -206,9 +191,7 @@ pub fn Catalog.partial_checkpoints(self, id: Str) -> List<Checkpoint> {
     }
   }
 
-  @survey(id)
-    .filter(tally => tally.surviving < volume(tally.checkpoint.shape))
-    .map(tally => tally.checkpoint)
+  @survey(id).filter(tally => not tally.is_whole()).map(tally => tally.checkpoint)
 }
 
 // The first `most` of a piece's holders, by name. On a shared file system, every node is one.
@@ -313,9 +296,8 @@ pub spec fn Catalog.has_same_pieces(self, other: Catalog) -> Bool {
   }
 }
 
-// Replaces all that a node holds, which needs its `rack` unless that's nothing. If this fails, the
-// change that it's in has to fail too.
-pub fn Catalog.report(edit self, id: Str, name: Str, pieces: Set<Piece>, rack: Str = "") {
+// Replaces all that a node holds. If this fails, the change that it's in has to fail too.
+pub fn Catalog.report(edit self, id: Str, name: Str, pieces: Set<Piece>, rack: Str) {
   claim if succeeds { @is_report_of(old self, id, name, pieces) }
   claim if succeeds and (old self).is_valid() { @is_valid() }
 
@@ -419,6 +401,14 @@ fn too_many() -> error.Error {
     "A simulation can have {max_checkpoints} checkpoints, in {max_copies} copies of pieces.",
     code: "too_many_pieces",
   )
+}
+
+pub fn Catalog.forget_node(edit self, id: Str, name: Str) {
+  claim if succeeds { @is_report_of(old self, id, name, Set()) }
+  claim if succeeds and (old self).is_valid() { @is_valid() }
+
+  rack = @rack_of(id, name) else return
+  @report(id, name, Set(), rack)
 }
 
 pub fn Catalog.forget(edit self, id: Str) {

@@ -19,27 +19,30 @@ fn Catalog.newest(self) -> Checkpoint? { @newest_checkpoint("s") }
 
 test "two copies of one piece don't stand in for another" {
   var catalog = Catalog()
-  for name in ["a", "b"] { catalog.report("s", name, pieces_of(halves(1, 10), [0])) }
-  catalog.report("other", "c", pieces_of(halves(1, 10), [1]))
+  for name in ["a", "b"] {
+    catalog.report("s", name, pieces_of(halves(1, 10), [0]), "r1")
+  }
+
+  catalog.report("other", "c", pieces_of(halves(1, 10), [1]), "r1")
   expect catalog.newest() is none
-  catalog.report("s", "c", pieces_of(halves(1, 10), [1]))
-  catalog.report("s", "a", Set())
+  catalog.report("s", "c", pieces_of(halves(1, 10), [1]), "r1")
+  catalog.forget_node("s", "a")
   expect catalog.newest() == halves(1, 10)
-  catalog.report("s", "b", Set())
+  catalog.forget_node("s", "b")
   expect catalog.newest() is none
 }
 
 test "pieces of one step from different arrangements don't mix" {
   var catalog = Catalog()
-  catalog.report("s", "a", pieces_of(halves(1, 10), [0]))
-  catalog.report("s", "b", pieces_of(halves(2, 10), [1]))
+  catalog.report("s", "a", pieces_of(halves(1, 10), [0]), "r1")
+  catalog.report("s", "b", pieces_of(halves(2, 10), [1]), "r1")
   expect catalog.newest() is none
 }
 
 test "what a later arrangement saved is newer than an abandoned later step" {
   var catalog = Catalog()
   for number, checkpoint in [halves(2, 60), halves(1, 100), halves(2, 55)] {
-    catalog.report("s", "{number}", pieces_of(checkpoint, [0, 1]))
+    catalog.report("s", "{number}", pieces_of(checkpoint, [0, 1]), "r1")
   }
 
   expect catalog.newest() == halves(2, 60)
@@ -48,8 +51,8 @@ test "what a later arrangement saved is newer than an abandoned later step" {
 test "a simulation's checkpoints are limited" {
   var catalog = Catalog()
   many = List.filled_by(1024, step => Piece { checkpoint: halves(1, step), block: 0 })
-  catalog.report("s", "a", Set.of(many))
-  expect catalog.report("s", "b", pieces_of(halves(2, 0), [0])) fails error.Error {
+  catalog.report("s", "a", Set.of(many), "r1")
+  expect catalog.report("s", "b", pieces_of(halves(2, 0), [0]), "r1") fails error.Error {
     status: 409,
     ..,
   }
@@ -64,7 +67,7 @@ test "the tallies always match a recount" (reports: List<(Few, List<(Few, Bool)>
       Piece { checkpoint: halves(1, step), block: if is_second { 1 } else { 0 } }
     }))
 
-    catalog.report("s", "{node}", held[node])
+    catalog.report("s", "{node}", held[node], "r1")
     everything = held[0].union(held[1]).union(held[2])
     recount = List.filled_by(3, step => Tally {
       checkpoint: halves(1, step),

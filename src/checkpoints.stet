@@ -16,6 +16,16 @@ pub spec fn Checkpoint.is_newer_than(self, other: Checkpoint) -> Bool {
 // This is greater for a newer checkpoint. Two shapes of one step are equally new.
 pub fn Checkpoint.written(self) -> (Int, Int) { (@arrangement, @step) }
 
+// Of two that are equally new, this takes the later in the list.
+pub fn newest(checkpoints: [Checkpoint]) -> Checkpoint? {
+  claim if result is some(chosen) { checkpoints.has(chosen) }
+  claim every checkpoint in checkpoints {
+    result is some(chosen) and not checkpoint.is_newer_than(chosen)
+  }
+
+  checkpoints.reversed().max_by(checkpoint => checkpoint.written())
+}
+
 pub data Piece { checkpoint: Checkpoint, block: Block } where block < volume(checkpoint.shape)
 
 // This is none if the checkpoint has no such block.

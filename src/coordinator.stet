@@ -115,7 +115,7 @@ pub fn drop_out(edit state: State, id: Str, names: [Text]) {
 
     state.nodes.remove((id, name))
     state.sequences.remove((id, name))
-    state.catalog.report(id, name, Set())
+    state.catalog.forget_node(id, name)
   }
 
   replication.update(edit state, was, id, names)

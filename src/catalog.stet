@@ -12,9 +12,7 @@ part proofs/catalog
 const max_copies = 131_072
 const max_checkpoints = 1024
 
-spec fn count_of(pieces: [Piece], checkpoint: Checkpoint) -> Int {
-  pieces.count(piece => piece.checkpoint == checkpoint)
-}
+// ## The stored data
 
 // `surviving` is the number of different pieces that checked-in nodes hold.
 pub data Tally is Json { checkpoint: Checkpoint, surviving: Int }
@@ -77,44 +75,7 @@ pub Catalog is store.Tables
 
 pub fn Catalog.new() -> Catalog { Catalog {} }
 
-// Whether a node's last report listed this piece.
-pub spec fn Catalog.holds(self, id: Str, name: Str, piece: Piece) -> Bool {
-  @holdings.row((id, name)) is some(holding) and holding.pieces.has(piece)
-}
-
-pub spec fn Catalog.holds_part_of(self, id: Str, name: Str, checkpoint: Checkpoint) -> Bool {
-  any piece: Piece { piece.checkpoint == checkpoint and @holds(id, name, piece) }
-}
-
-pub spec fn Catalog.survives(self, id: Str, piece: Piece) -> Bool {
-  any name: Text { @holds(id, name, piece) }
-}
-
-pub spec fn Catalog.has_block(self, id: Str, checkpoint: Checkpoint, block: Int) -> Bool {
-  checkpoint.piece(block) is some(piece) and @survives(id, piece)
-}
-
-spec fn Catalog.recount(self, id: Str, checkpoint: Checkpoint) -> Int {
-  range_list(0, volume(checkpoint.shape)).count(block => @has_block(id, checkpoint, block))
-}
-
-spec fn Catalog.tallied(self, id: Str, checkpoint: Checkpoint) -> Int {
-  @tallies.row((id, checkpoint.key()))?.surviving else 0
-}
-
-// Each tally is under its own checkpoint's key, and none is 0.
-spec fn Catalog.is_tidy(self) -> Bool {
-  every key: (Text, CheckpointKey) {
-    if @tallies.row(key) is some(tally) { key.1 == tally.checkpoint.key() and tally.surviving != 0 }
-  }
-}
-
-// Whether every tally matches a recount, and none is missing.
-pub spec fn Catalog.is_valid(self) -> Bool {
-  @is_tidy() and every id: Text {
-    every checkpoint: Checkpoint { @tallied(id, checkpoint) == @recount(id, checkpoint) }
-  }
-}
+// ## A simulation's checkpoints
 
 // Oldest first.
 pub fn Catalog.survey(self, id: Str) -> List<Tally> {
@@ -148,22 +109,6 @@ pub fn Catalog.survey(self, id: Str) -> List<Tally> {
   tallies
 }
 
-// Whether each of a checkpoint's pieces has a holder. This doesn't look at the tallies.
-pub spec fn Catalog.is_whole(self, id: Str, checkpoint: Checkpoint) -> Bool {
-  every block in 0..volume(checkpoint.shape) { @has_block(id, checkpoint, block) }
-}
-
-pub spec fn Catalog.has_some_of(self, id: Str, checkpoint: Checkpoint) -> Bool {
-  any block in 0..volume(checkpoint.shape) { @has_block(id, checkpoint, block) }
-}
-
-// Whether `restart` is whole and no whole checkpoint is newer, or it's none and none is whole.
-pub spec fn Catalog.is_newest(self, id: Str, restart: Checkpoint?) -> Bool {
-  (if restart is some(chosen) { @is_whole(id, chosen) } else { true }) and every other: Checkpoint {
-    if @is_whole(id, other) { restart is some(chosen) and not other.is_newer_than(chosen) }
-  }
-}
-
 pub fn Catalog.newest_checkpoint(self, id: Str) -> Checkpoint? {
   claim if @is_valid() { @is_newest(id, result) }
 
@@ -193,6 +138,8 @@ pub fn Catalog.partial_checkpoints(self, id: Str) -> List<Checkpoint> {
 
   @survey(id).filter(tally => not tally.is_whole()).map(tally => tally.checkpoint)
 }
+
+// ## A piece's holders
 
 // The first `most` of a piece's holders, by name. On a shared file system, every node is one.
 pub fn Catalog.first_holders(self, id: Str, piece: Piece, most: Int) -> List<Text> {
@@ -242,6 +189,22 @@ pub fn Catalog.is_holder(self, id: Str, name: Str, piece: Piece) -> Bool {
   rows.from((id, name)).limit(1).keys().any(((_, holder)) => holder == name)
 }
 
+pub fn Catalog.count_copies(self, id: Str, piece: Piece) -> Int {
+  claim result >= 0 and (result > 0) == @survives(id, piece)
+  claim every name: Text {
+    if @holds(id, name, piece) {
+      (result > 1) == any other: Text { other != name and @holds(id, other, piece) }
+    }
+  }
+
+  count = @holdings.count_by(it => it.copies, (id, piece.checkpoint.key(), piece.block))
+  spec rows = @holdings.rows_with(it => it.copies, (id, piece.checkpoint.key(), piece.block))
+  prove every key in rows.keys() { key.0 == id and @holds(id, key.1, piece) }
+  count
+}
+
+// ## One node's list
+
 pub fn Catalog.pieces_of(self, id: Str, name: Str) -> List<Piece> {
   claim every piece: Piece { result.has(piece) == @holds(id, name, piece) }
 
@@ -262,39 +225,7 @@ pub fn Catalog.rack_of(self, id: Str, name: Str) -> Text? {
   @holdings.read((id, name), holding => copy holding.rack)
 }
 
-pub fn Catalog.count_copies(self, id: Str, piece: Piece) -> Int {
-  claim result >= 0 and (result > 0) == @survives(id, piece)
-  claim every name: Text {
-    if @holds(id, name, piece) {
-      (result > 1) == any other: Text { other != name and @holds(id, other, piece) }
-    }
-  }
-
-  count = @holdings.count_by(it => it.copies, (id, piece.checkpoint.key(), piece.block))
-  spec rows = @holdings.rows_with(it => it.copies, (id, piece.checkpoint.key(), piece.block))
-  prove every key in rows.keys() { key.0 == id and @holds(id, key.1, piece) }
-  count
-}
-
-// Whether this is `was`, except that one node now holds just these pieces.
-pub spec fn Catalog.is_report_of(
-  self,
-  was: Catalog,
-  id: Str,
-  name: Str,
-  pieces: Set<Piece>,
-) -> Bool {
-  @holdings.differs_only_at(was.holdings, (id, name))
-    and every piece: Piece { @holds(id, name, piece) == pieces.has(piece) }
-}
-
-pub spec fn Catalog.has_same_pieces(self, other: Catalog) -> Bool {
-  every key: (Text, Text) {
-    every piece: Piece {
-      @holds(key.0, key.1, piece) == other.holds(key.0, key.1, piece)
-    }
-  }
-}
+// ## Changes
 
 // Replaces all that a node holds. If this fails, the change that it's in has to fail too.
 pub fn Catalog.report(edit self, id: Str, name: Str, pieces: Set<Piece>, rack: Str) {

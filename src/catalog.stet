@@ -8,9 +8,9 @@ import ./lattice { volume }
 
 part proofs/catalog
 
-// These are for each simulation. A copy is one piece on one node.
-const max_copies = 131_072
-const max_checkpoints = 1024
+// A copy is one piece on one node.
+const max_copies_per_simulation = 131_072
+const max_checkpoints_per_simulation = 1024
 
 // ## The stored data
 
@@ -238,7 +238,8 @@ pub fn Catalog.report(edit self, id: Str, name: Str, pieces: Set<Piece>, rack: S
 
   // Count before editing, since an index is much slower to count once it has many unsaved edits.
   added = pieces.size - held.size
-  if added > 0 and @holdings.all_by(it => it.copies).under(id).count() + added > max_copies {
+  if added > 0
+      and @holdings.all_by(it => it.copies).under(id).count() + added > max_copies_per_simulation {
     fail too_many()
   }
 
@@ -261,7 +262,7 @@ pub fn Catalog.report(edit self, id: Str, name: Str, pieces: Set<Piece>, rack: S
 
   @add_to_tallies(id, net_changes(lost, found))
 
-  if @tallies.count_under(id) > max_checkpoints { fail too_many() }
+  if @tallies.count_under(id) > max_checkpoints_per_simulation { fail too_many() }
   if pieces.is_empty() {
     @holdings.remove((id, name))
   } else {
@@ -328,8 +329,9 @@ fn Catalog.add_to_tallies(edit self, id: Str, changes: Map<Checkpoint, Int>) {
 }
 
 fn too_many() -> error.Error {
+  (most, copies) = (max_checkpoints_per_simulation, max_copies_per_simulation)
   error.conflict(
-    "A simulation can have {max_checkpoints} checkpoints, in {max_copies} copies of pieces.",
+    "A simulation can have {most} checkpoints, in {copies} copies of pieces.",
     code: "too_many_pieces",
   )
 }

@@ -10,11 +10,11 @@
 import error
 import ./catalog { Catalog }
 import ./checkpoints { Counter, Piece }
+import ./inventory { could_be_saved, Inventory }
 import ./planner { respects_pauses }
 import ./replication
 import ./safety { counts_are_sound }
 import ./state { is_confined, Node, State, replaced }
-import ./inventory { could_be_saved, Inventory }
 
 part proofs/coordinator
 

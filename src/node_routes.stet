@@ -25,7 +25,7 @@ pub fn add_routes(edit router: http.Router<Text>) {
   })
 
   router.write("POST /simulations/:id/nodes/:name/ack", acknowledge)
-  router.write("DELETE /simulations/:id/nodes/:name", drop_out)
+  router.write("DELETE /simulations/:id/nodes/:name", dismiss)
   router.read("POST /simulations/:id/nodes/:name/heartbeat", heartbeat)
   router.read("GET /simulations/:id/nodes/:name", show)
 }
@@ -163,7 +163,7 @@ data Departure { boot: Label? }
 Departure is http.Query { null_is_none = false }
 
 // A node leaves, or a neighbor or an operator reports that it has failed.
-fn drop_out(
+fn dismiss(
   caller: Participant,
   request: Request,
   id: Str,

@@ -40,8 +40,9 @@ pub fn Group.add(edit self, name: Str, rack: Str) {
 
 pub fn Group.spread(self) -> Spread { Spread { holders: @names.size, racks: @racks.size } }
 
-// A piece's holders, or just some of them, which fall short of `enough` only where all of them do.
-// It has no more racks than the larger of those two numbers.
+// Finds a piece's holders, but stops once it has `enough` nodes and racks, since there may be
+// thousands. So a count of nodes or racks that's below `enough` is exact, and any other may be too
+// low. It never returns more racks than the larger of `enough.holders` and `enough.racks`.
 pub fn holders(state: State, id: Str, piece: Piece, enough: Spread) -> Group {
   claim is_spread(state, id, piece, result.names.size, result.racks.size)
 

@@ -19,7 +19,7 @@ pub data Setup is Json {
   timeout_seconds: Timeout = 30,  // how long a node may be silent
   gather_seconds: GatherTime = 0,  // how long to pause before each arrangement
   copies: Copies = 0,  // how many holders make a piece safe, or 0 to leave copying to the nodes
-  keep: Keep = 2,  // how many newer whole checkpoints it takes to discard one
+  keep: Keep = 2,  // how many newer checkpoints it takes to discard one (rule 14 of NOTES.md)
 }
   where min_nodes <= nodes, "min_nodes can't be more than nodes",
     lattice.volume(grid) % nodes == 0, "the grid can't be cut into that many equal blocks"

@@ -2,10 +2,9 @@
 """Checks that orders name the nearest sources, and that check-ins and heartbeats cost the built
 server little more, however many of 4,096 members hold the pieces, and wherever they are. It
 compares the server's CPU time, which other work on the machine disturbs less than the clock."""
-import gc
 import os
 
-from full_size import MEMBERS, OPERATOR, call, stage, start
+from helpers import LARGE_GRID, MEMBERS, Server, Simulation, saved, stage, stage_each
 
 PIECES = 16
 SPARE = MEMBERS  # It holds nothing, in a rack of its own, so it may have to fetch.
@@ -26,34 +25,27 @@ CROWDS = {
 
 
 def cpu_seconds(server):
-    with open(f"/proc/{server.pid}/stat") as stat:
+    with open(f"/proc/{server.process.pid}/stat") as stat:
         fields = stat.read().rsplit(")", 1)[1].split()
     return (int(fields[11]) + int(fields[12])) / os.sysconf("SC_CLK_TCK")
 
 
 def costs(server, rack_of, holds):
     """Returns the CPU time of all the check-ins, and that of heartbeats for each piece they name."""
-    setup = {"name": "holders", "grid": [128, 128, 128, 256], "bytes_per_point": 1,
-             "nodes": MEMBERS, "timeout_seconds": 3600, "copies": 2}
-    [made] = stage("create", lambda _: call(OPERATOR, "POST", "/simulations", setup, 201))
-    path = f"/simulations/{made['id']}"
-    saved = [{"arrangement": 0, "step": 100, "shape": [PIECES, 1, 1, 1],
-              "pieces": list(range(PIECES))}]
+    job = Simulation(LARGE_GRID, MEMBERS, copies=2)
+    listed = [saved(0, 100, [PIECES, 1, 1, 1], range(PIECES))]
     racks = [f"r{rack_of(n)}" for n in range(MEMBERS)] + ["spare"]
     holders = [n for n in range(MEMBERS) if holds(n)]
 
-    def node(method, n, action, **body):
-        return call(made["node_key"], method, f"{path}/nodes/n{n:04}{action}", dict(body, boot="1"))
-
     def check_in(n):
-        node("PUT", n, "", rack=racks[n], address=f"n{n}:1", memory=1 if n == SPARE else 1 << 40,
-             checkpoints=saved if n != SPARE and holds(n) else [])
+        job.check_in(f"n{n:04}", racks[n], memory=1 if n == SPARE else 1 << 40,
+                     checkpoints=listed if n != SPARE and holds(n) else [])
 
     began = cpu_seconds(server)
-    stage("check in", check_in, [SPARE, *range(MEMBERS)])
+    stage_each("check in", check_in, [SPARE, *range(MEMBERS)])
     checked_in = cpu_seconds(server)
     readers = [*range(0, MEMBERS, 5), *[SPARE] * 200]
-    told = stage("heartbeats", lambda n: node("POST", n, "/heartbeat"), readers)
+    told = stage_each("heartbeats", lambda n: job.heartbeat(f"n{n:04}"), readers)
     ended = cpu_seconds(server)
 
     entries = [orders.get("load", []) + orders["fetch"] for orders in told]
@@ -61,20 +53,16 @@ def costs(server, rack_of, holds):
         nearest = sorted(holders, key=lambda n: (n != reader, racks[n] != racks[reader]))[:4]
         assert mine or (reader == SPARE and len(set(racks)) > 2)
         for entry in mine:
-            assert entry["sources"] == [{"node": f"n{n:04}", "address": f"n{n}:1"} for n in nearest]
-    stage("remove", lambda _: call(OPERATOR, "DELETE", path, expect=204))
+            assert entry["sources"] == [{"node": f"n{n:04}", "address": f"n{n:04}:7000"}
+                                        for n in nearest]
+    stage("remove", job.remove)
     return checked_in - began, (ended - checked_in) / sum(map(len, entries))
 
 
-if __name__ == "__main__":
-    gc.disable()  # Scanning thousands of parsed orders would take longer than the server does.
-    server = start()
-    try:
-        usual = costs(server, *FOUR_HOLDERS)
-        for title, crowd in CROWDS.items():
-            check_ins, heartbeats = (cost / base for cost, base in zip(costs(server, *crowd), usual))
-            print(f"{title}: check-ins cost {check_ins:.1f} times as much as with four holders, "
-                  f"and heartbeats {heartbeats:.1f}", flush=True)
-            assert check_ins <= MOST_FOR_CHECK_INS and heartbeats <= MOST_FOR_HEARTBEATS
-    finally:
-        server.kill()
+with Server() as running:
+    usual = costs(running, *FOUR_HOLDERS)
+    for title, crowd in CROWDS.items():
+        check_ins, heartbeats = (cost / base for cost, base in zip(costs(running, *crowd), usual))
+        print(f"{title}: check-ins cost {check_ins:.1f} times as much as with four holders, "
+              f"and heartbeats {heartbeats:.1f}", flush=True)
+        assert check_ins <= MOST_FOR_CHECK_INS and heartbeats <= MOST_FOR_HEARTBEATS

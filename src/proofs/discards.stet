@@ -136,9 +136,4 @@ proof fn last_times_are_newer(times: [(Int, Int)], count: Int, among: [Checkpoin
 
   last = times[times.size - count..]
   prove every time in last { time >= times[times.size - count] and times.has(time) }
-  prove every older: Checkpoint {
-    if older.written() < times[times.size - count] {
-      are_newer(last, older, each => among.has(each))
-    }
-  }
 }

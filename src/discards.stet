@@ -1,7 +1,7 @@
 // Which checkpoints a node is told to discard. The rules' numbers are those in NOTES.md.
 //
-// A checkpoint needs a reason to go, which is either `keep` (rule 14) or the node's limit (rule
-// 13). Even then, it stays until a safe one has replaced it (rules 11 and 16).
+// A checkpoint needs a reason to go, which is the node's limit (rule 13) or `keep` (rule 14). Even
+// then, it stays until a safe one has replaced it (rules 11 and 16).
 import ./checkpoints { Checkpoint }
 import ./safety { counts_are_sound }
 import ./state { CheckpointLimit, State }

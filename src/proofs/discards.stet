@@ -1,5 +1,5 @@
-// Terms for the claims on what nodes are told to discard, and their lemmas. The terms say the rules
-// afresh, and share none of the code that they check.
+// Terms for the claims on what nodes are told to discard, and their lemmas. The terms state the
+// rules afresh, so keep them apart from the code that they check.
 part of discards
 
 // Rule 11: an arrangement is running, and a newer checkpoint is whole and safe.
